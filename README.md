@@ -1,0 +1,3 @@
+# series
+
+Continues a series of labels from a few examples. SPEC.md describes it.

@@ -1,0 +1,3 @@
+// Continues a series of labels from a few examples.
+
+pub module
