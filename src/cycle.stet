@@ -1,0 +1,43 @@
+// A list of names that starts over after its last one, such as the months.
+
+// The names are Frozen because every counter that's tried in a search holds its cycle.
+pub type Cycle { pub readonly names: Frozen<List<Text>> } where names.value.size >= 2
+
+pub Cycle is Equal
+
+pub type BadCycle = too_few_names | empty_name | repeated_name(Text)
+
+pub BadCycle is Shown {
+  fn text(self) -> Text {
+    match self {
+      :too_few_names => "a cycle needs at least two names"
+      :empty_name => "a cycle can't have an empty name"
+      :repeated_name(name) => "a cycle has the name \"{name}\" twice"
+    }
+  }
+}
+
+// Makes a cycle of names, in their order. It carries when it goes from the last to the first.
+pub fn Cycle.new(names: [Text]) -> Cycle fails BadCycle {
+  if names.size < 2 { fail :too_few_names }
+
+  // A label has to say where in the cycle it is, which an empty or a repeated name wouldn't.
+  var seen = Set<Text>()
+  for name in names {
+    if name.is_empty() { fail :empty_name }
+    if seen.has(name) { fail :repeated_name(name) }
+    seen.add(name)
+  }
+
+  Cycle { names: Frozen.of(copy names) }
+}
+
+// Makes a cycle of the numbers from `first` to `last`, padded with zeros to `width` digits. Minutes
+// are `Cycle.of_numbers(0, 59, 2)`.
+pub fn Cycle.of_numbers(first: Size, last: Size, width: Size = 1) -> Cycle fails BadCycle {
+  var names = List<Text>()
+  for number in first..=last { names.push(number.zero_pad(width)) }
+  Cycle(names)
+}
+
+pub fn Cycle.size(self) -> Int { @names.value.size }

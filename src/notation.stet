@@ -1,0 +1,65 @@
+// The ways to write a counter's value. Values count from 0, and have no upper limit.
+
+import big { Integer }
+import ./cycle { Cycle }
+
+const alphabet_size = 26
+
+pub table Case | first: u8 | last: u8 {
+  upper        | 'A'       | 'Z'
+  lower        | 'a'       | 'z'
+}
+
+pub type Notation =
+  | digits(Size)   // Padded with zeros to at least this many digits.
+  | letters(Case)  // A to Z, and then AA, AB and so on, like a spreadsheet's columns.
+  | names(Cycle)
+
+// Returns none if there's no way to write the value, as with a negative one.
+pub fn Notation.write(self, value: Integer) -> Text? {
+  if value.negative { return none }
+
+  match self {
+    :digits(width) => value.decimal().pad_start(width, '0')
+    :letters(case) => write_letters(value, case)
+    :names(cycle) => copy try cycle.names.value.get(try value.to_int())
+  }
+}
+
+// Returns the value that `write` would write as exactly this text, if there is one.
+pub fn Notation.read(self, text: Str) -> Integer? {
+  match self {
+    :digits(_) => {
+      value = try Integer.parse_decimal(text, text.size)
+      if @write(value) == text { value } else { none }
+    }
+    :letters(case) => read_letters(text, case)
+    :names(cycle) => Integer.from_int(try cycle.names.value.find_where(name => name == text))
+  }
+}
+
+fn write_letters(value: Integer, case: Case) -> Text {
+  radix = Integer.from_int(alphabet_size)
+  var letters = List<u8>(), rest = copy value
+  while not rest.negative {
+    division = rest.div_rem_floor(radix) else panic("the radix isn't zero")
+    letter = division.remainder.to_int() else panic("a remainder is less than the radix")
+    letters.push(u8(case.first + letter))
+    rest = division.quotient.sub_int(1)
+  }
+
+  letters.reverse()
+  letters.into_text() else panic("the letters are ASCII")
+}
+
+fn read_letters(text: Str, case: Case) -> Integer? {
+  if text.is_empty() { return none }
+
+  var value = Integer.from_int(-1)
+  for letter in text.bytes {
+    if not (case.first <= letter <= case.last) { return none }
+    value = value.add_int(1).mul_int(alphabet_size).add_int(letter - case.first)
+  }
+
+  value
+}
