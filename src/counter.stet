@@ -1,0 +1,58 @@
+// One part of a label that counts.
+
+import big { Integer }
+import ./notation { Notation }
+
+pub type Side = left | right
+
+// The `size` values from `low` up, which a counter goes around in.
+pub data Range { low: Integer, size: Integer } where size.sign() > 0
+
+pub data Counter {
+  notation: Notation,
+  start: Integer,  // Its value in the first example.
+  step: Integer,   // What it adds for each label, not counting carries from a neighbor.
+  range: Range?,   // Without one, it widens.
+  carry: Side?,    // The neighbor that advances each time this counter goes around its range.
+} where if notation is :names(_) { range is not none } else { (range is none) == (carry is none) }
+
+// A counter's value, and how many times it has gone around to get there, or minus that if it went
+// backward.
+pub data Position { value: Integer, turns: Integer }
+
+// Returns where the counter is `index` labels after the first example, given all that its neighbors
+// have carried into it since then.
+pub fn Counter.position_at(self, index: Int, carried: Integer) -> Position {
+  total = @start.add(@step.mul_int(index)).add(carried)
+  range = @range else return Position { value: total, turns: Integer.from_int(0) }
+  range.wrap(total)
+}
+
+pub fn Range.wrap(self, total: Integer) -> Position {
+  division = total.sub(@low).div_rem_floor(@size) else panic("a range isn't empty")
+  Position { value: @low.add(division.remainder), turns: division.quotient }
+}
+
+// A counter that only changes by a neighbor's carry isn't moving.
+pub fn Counter.is_moving(self) -> Bool { not @step.is_zero() }
+
+// Describes the counter, as in "Q3 +1 in Q1..Q4, carries right".
+pub Counter is Shown {
+  fn text(self) -> Text {
+    var text = @describe(@start)
+    if @is_moving() {
+      text.add(if @step.negative { " {@step}" } else { " +{@step}" })
+    }
+
+    if @range is some(range) {
+      text.add(" in {@describe(range.low)}..{@describe(range.low.add(range.size).sub_int(1))}")
+    }
+
+    if @carry is some(side) { text.add(", carries {side.name}") }
+    text
+  }
+}
+
+fn Counter.describe(self, value: Integer) -> Text {
+  @notation.write(value) else panic("a counter's start and range can be written")
+}

@@ -1,0 +1,60 @@
+import ./counter { Range, Side }
+import ./cycle { Cycle }
+
+fn widening(start: Int, step: Int, width: Size = 1) -> Counter {
+  Counter {
+    notation: :digits(width),
+    start: Integer.from_int(start),
+    step: Integer.from_int(step),
+    range: none,
+    carry: none,
+  }
+}
+
+fn carrying(start: Int, step: Int, low: Int, size: Int, side: Side) -> Counter {
+  range = Range { low: Integer.from_int(low), size: Integer.from_int(size) }
+  Counter { ..widening(start, step, 2), range, carry: side }
+}
+
+test "a padded number widens, and runs out below zero" {
+  pages = assemble(["p", ".txt"], [widening(2, 49, 2)], 2)
+  expect pages.later(2) == ["p100.txt", "p149.txt"]
+  expect pages.previous() is none
+  expect assemble(["", ""], [widening(2, 1)], 1).earlier(3) fails RanOut { available: 2 }
+  expect assemble(["", ""], [widening(1, -1)], 1).later(3) fails RanOut { available: 1 }
+  expect "{RanOut { available: 2 }}" == "the series runs out after 2 labels"
+}
+
+test "a cycle carries to its right, and borrows on the way back" {
+  quarter = Counter {
+    ..carrying(2, 1, 0, 4, :right),
+    notation: :names(Cycle(["Q1", "Q2", "Q3", "Q4"])),
+  }
+
+  quarters = assemble(["", " ", ""], [quarter, widening(2024, 0)], 2)
+  expect quarters.next() == "Q1 2025"
+  expect quarters.earlier(3) == ["Q2 2024", "Q1 2024", "Q4 2023"]
+  expect quarters.moving_count() == 1
+  expect "{quarters}" == "\{Q3 +1 in Q1..Q4, carries right} \{2024}"
+}
+
+test "a carry passes along a chain in either direction" {
+  clock = [widening(0, 0), carrying(59, 0, 0, 60, :left), carrying(59, 1, 0, 60, :left)]
+  expect assemble(["", ":", ":", ""], clock, 1).next() == "1:00:00"
+  mirrored = [carrying(59, 1, 0, 60, :right), carrying(59, 0, 0, 60, :right), widening(0, 0)]
+  expect assemble(["", ":", ":", ""], mirrored, 1).next() == "00:00:1"
+}
+
+test "the farthest indexes don't overflow" {
+  numbers = assemble(["", ""], [widening(0, 10)], 1)
+  expect numbers.label_at(Int.max_value()) == "92233720368547758070"
+  expect numbers.label_at(Int.min_value()) is none
+}
+
+test "a carry needs a neighbor that doesn't carry back" {
+  (leftward, rightward) = (carrying(0, 1, 0, 9, :left), carrying(0, 1, 0, 9, :right))
+  expect has_every_neighbor([rightward, widening(0, 0), leftward])
+  expect not has_every_neighbor([leftward, widening(0, 0)])
+  expect not has_every_neighbor([widening(0, 0), rightward])
+  expect not has_every_neighbor([rightward, leftward])
+}
