@@ -1,0 +1,125 @@
+// Divides the examples into fixed text and columns of values, in every way that suits all of them.
+//
+// "Q3" and "Q4" may be a column of quarters, or a fixed "Q" and a column of numbers. A list of all
+// the combinations would grow exponentially, so they're kept as a graph.
+
+import big { Integer }
+import ./cycle { Cycle }
+import ./notation { Case, Notation }
+import ./words
+
+// Words that share this many first letters have a stem, which may be fixed text, like "file" in
+// "filea" and "fileb". With fewer, as in "AY" and "AZ", only the whole word can count.
+const shortest_stem = 3
+
+// What might be a counter, and its value in each example.
+pub data Column {
+  notation: Notation,
+  values: List<Integer>,
+  common_size: Size?,  // The size of its text, if that's the same in every example.
+  has_stem: Bool,      // Whether it's letters whose start could be fixed text instead.
+}
+
+pub type Content = fixed(Text) | column(Column)
+
+// A stretch of the examples between two places. A place is a position in every example at once.
+pub data Span { from: Size, to: Size, content: Content }
+
+// Each chain of spans from place 0 to the place `end` is one way to divide the examples.
+pub data Division {
+  spans: List<Span>,
+  offsets: List<Size>,  // Where each place is in the first example. It rises along every span.
+  end: Size,
+}
+
+// A span's content, and how many bytes of each example it covers.
+data Cut { content: Content, sizes: List<Size> }
+
+pub fn divide(examples: [Text], cycles: [Cycle]) -> Division {
+  require not examples.is_empty()
+
+  var places = Places {}, spans = List<Span>()
+  var from = places.id_of(List.filled(examples.size, 0))
+  end = places.id_of(examples.map(example => example.size))
+  while from < places.offsets.size {
+    offsets = copy places.offsets[from]
+    rests = List.filled_by(examples.size, i => examples[i][offsets[i]..])
+    for cut in take first_cuts(rests, cycles) {
+      to = places.id_of(List.filled_by(examples.size, i => offsets[i] + cut.sizes[i]))
+      spans.push(Span { from, to, content: cut.content })
+    }
+
+    from += 1
+  }
+
+  Division { spans, offsets: places.offsets.map(offsets => offsets[0]), end }
+}
+
+type Places { offsets: List<List<Size>> = [], ids: Map<List<Size>, Size> = Map() }
+
+fn Places.id_of(edit self, offsets: List<Size>) -> Size {
+  if @ids.get(offsets) is some(id) { return id }
+  @ids[offsets] = @offsets.size
+  @offsets.push(offsets)
+  @offsets.size - 1
+}
+
+// Returns each thing that all of these texts could start with.
+fn first_cuts(texts: [Str], cycles: [Cycle]) -> List<Cut> {
+  if texts.any(text => text.is_empty()) { return [] }
+
+  var cuts = cycles.filter_map(cycle => cycle_cut(texts, cycle))
+  first_words = texts.map(text => words.first_word(text))
+  if column_cut(first_words, :digits(padding(first_words))) is some(cut) { cuts.push(cut) }
+  cuts.append(Case.all.filter_map(case => column_cut(first_words, :letters(case))))
+  if stem_of(first_words) is some(stem) { cuts.push(fixed_cut(stem, texts.size)) }
+  if first_words.all(word => word == first_words[0]) {
+    cuts.push(fixed_cut(first_words[0], texts.size))
+  }
+
+  cuts
+}
+
+fn fixed_cut(text: Str, example_count: Size) -> Cut {
+  Cut { content: :fixed(text), sizes: List.filled(example_count, text.size) }
+}
+
+fn column_cut(texts: [Str], take notation: Notation) -> Cut? {
+  var values = List<Integer>()
+  for text in texts { values.push(try notation.read(text)) }
+
+  sizes: List<Size> = texts.map(text => text.size)
+  common_size = if sizes.all(size => size == sizes[0]) { sizes[0] } else { none }
+  has_stem = notation is :letters(_) and stem_of(texts) is not none
+  Cut { content: :column(Column { notation, values, common_size, has_stem }), sizes }
+}
+
+// Where two names match, as "North" and "North East" may, the longer one is read.
+fn cycle_cut(texts: [Str], cycle: Cycle) -> Cut? {
+  var names = List<Str>()
+  for text in texts {
+    var longest = 0
+    for name in cycle.names.value {
+      if name.size > longest and words.starts_with_words(text, name) { longest = name.size }
+    }
+
+    if longest == 0 { return none }
+    names.push(text[..longest])
+  }
+
+  column_cut(names, :names(cycle))
+}
+
+// A number is only known to be padded if one of its examples has a leading zero.
+fn padding(numbers: [Str]) -> Size {
+  numbers.first_where(number => number.size > 1 and number[0] == '0')?.size else 1
+}
+
+// Returns the stem that some words share, unless they're all the same word. A run of As isn't one,
+// since it pads letters as zeros pad digits.
+fn stem_of(first_words: [Str]) -> Str? {
+  var shared = first_words[0]
+  for word in first_words { shared = shared.common_prefix(word) }
+  if shared.char_count() < shortest_stem or first_words.all(word => word == shared) { return none }
+  if shared.bytes.all(byte => byte.is_digit() or byte is 'a' | 'A') { none } else { shared }
+}

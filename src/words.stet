@@ -1,0 +1,50 @@
+// Finds where words end, so that "Mar" isn't found in "Market", or "Q1" in "Q10".
+//
+// A word is a run of ASCII digits, or of letters up to a change of case, as in "Row|B" and
+// "FY|Jan". Any other character is a word by itself, which suits scripts that have no case and no
+// spaces.
+
+import unicode
+
+type Kind = digit | upper | lower | accent | other
+
+// Returns the word that a text starts with, which is empty only if the text is.
+pub fn first_word(text: Str) -> Str {
+  for end in 1..text.size {
+    if is_word_end(text, end) { return text[..end] }
+  }
+
+  text
+}
+
+pub fn starts_with_words(text: Str, words: Str) -> Bool {
+  text.starts_with(words) and is_word_end(text, words.size)
+}
+
+fn is_word_end(text: Str, at: Size) -> Bool {
+  var before = text.slice(0, at) else return false
+  var after = text[at..]
+  not are_joined(
+    kind_of(before.next_back()),
+    kind_of(after.next_char()),
+    kind_of(after.next_char()),
+  )
+}
+
+table are_joined(before: Kind, after: Kind, following: Kind) -> Bool {
+  :digit                      | :digit            | _      => true
+  :upper or :lower or :accent | :lower or :accent | _      => true
+  :upper or :accent           | :upper            | :lower => false
+  :upper or :accent           | :upper            | _      => true
+  _                           | _                 | _      => false
+}
+
+fn kind_of(character: Char?) -> Kind {
+  match character {
+    some('0'..='9') => :digit
+    some('\u{300}'..='\u{36f}') => :accent
+    some(letter) if unicode.is_upper(letter) => :upper
+    some(letter) if unicode.is_lower(letter) => :lower
+    else => :other
+  }
+}

@@ -1,0 +1,24 @@
+fn divided(text: Str) -> Text {
+  var words = List<Str>(), rest = text
+  while not rest.is_empty() {
+    word = first_word(rest)
+    words.push(word)
+    rest = rest[word.size..]
+  }
+
+  words.join("|")
+}
+
+expect divided("IMG_0099.jpg") == "IMG|_|0099|.|jpg"
+expect divided("FY24Q3") == "FY|24|Q|3"
+expect divided("RowB FYJan") == "Row|B| |FY|Jan"
+expect divided("März ÉTÉ") == "März| |ÉTÉ"
+expect divided("e\u{301}te\u{301} E\u{301}T") == "e\u{301}te\u{301}| |E\u{301}T"
+expect divided("第一章12月") == "第|一|章|12|月"
+
+expect starts_with_words("Mar 3", "Mar") and starts_with_words("New York", "New York")
+expect not starts_with_words("Market", "Mar") and not starts_with_words("Q10", "Q1")
+
+test "dividing a text loses none of it" (text: Text) {
+  expect divided(text).replace("|", "") == text.replace("|", "")
+}
