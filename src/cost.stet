@@ -1,0 +1,23 @@
+// How readings are ranked. A reading's cost is the sum of its parts', and the lowest wins.
+
+// The fields are compared in order, so each one only settles ties in those above it. The first is
+// the spec's rule, and the rest choose what a person most likely meant.
+pub data Cost {
+  moving: Int = 0,        // Counters with a step of their own.
+  guesses: Int = 0,       // Things that are assumed though nothing asked for them.
+  cycles: Int = 0,        // Minus the number of counters that use one of the caller's cycles.
+  uneven_steps: Int = 0,  // Steps that don't divide their counter's range.
+  cycle_order: Int = 0,   // The positions of those cycles in the caller's list.
+}
+
+pub Cost is Ordered
+
+pub fn Cost.plus(self, other: Cost) -> Cost {
+  Cost {
+    moving: @moving + other.moving,
+    guesses: @guesses + other.guesses,
+    cycles: @cycles + other.cycles,
+    uneven_steps: @uneven_steps + other.uneven_steps,
+    cycle_order: @cycle_order + other.cycle_order,
+  }
+}

@@ -1,0 +1,41 @@
+type Node = Int where 0 <= it < 6
+type Price = Int where -2 <= it <= 2
+
+fn graph_of(drawn: [(Node, Node, Price, Price)]) -> Graph {
+  var arcs = List<Arc>()
+  for (a, b, moving, guesses) in drawn.first_items(24) {
+    if a != b {
+      arcs.push(Arc { from: min(a, b), to: max(a, b), cost: Cost { moving, guesses } })
+    }
+  }
+
+  Graph { arcs: arcs.sorted_by(arc => arc.from), node_count: 6, start: 0, end: 4 }
+}
+
+fn Graph.every_route(self, from: Size) -> List<List<Size>> {
+  if from == @end { return [[]] }
+
+  var routes = List<List<Size>>()
+  for at, arc in @arcs {
+    if arc.from != from { continue }
+    for rest in @every_route(arc.to) { routes.push([at] + rest) }
+  }
+
+  routes
+}
+
+fn Graph.price(self, route: [Size]) -> (Int, Int) {
+  (route.sum(at => @arcs[at].cost.moving), route.sum(at => @arcs[at].cost.guesses))
+}
+
+test "no route is cheaper than the one that's found" (drawn: [(Node, Node, Price, Price)]) {
+  graph = graph_of(drawn)
+  routes = graph.every_route(graph.start)
+  found = graph.cheapest_route() else {
+    expect routes.is_empty()
+    return
+  }
+
+  expect routes.has(found)
+  expect routes.all(route => graph.price(found) <= graph.price(route))
+}
