@@ -1,3 +1,60 @@
 // Continues a series of labels from a few examples.
 
 pub module
+
+import ./src/counter
+import ./src/cycle
+import ./src/notation
+import ./src/reading
+import ./src/search
+
+pub type Series = reading.Series
+pub type RanOut = reading.RanOut
+pub type Cycle = cycle.Cycle
+pub type BadCycle = cycle.BadCycle
+
+// These are only needed to look inside a Series.
+pub type Counter = counter.Counter
+pub type Range = counter.Range
+pub type Side = counter.Side
+pub type Notation = notation.Notation
+pub type Case = notation.Case
+
+pub const quarters: Cycle = known_cycle("Q1 Q2 Q3 Q4")
+
+pub const months: Cycle = known_cycle(
+  "January February March April May June July August September October November December"
+)
+
+pub const short_months: Cycle = known_cycle("Jan Feb Mar Apr May Jun Jul Aug Sep Oct Nov Dec")
+
+pub const weekdays: Cycle = known_cycle("Monday Tuesday Wednesday Thursday Friday Saturday Sunday")
+
+pub const short_weekdays: Cycle = known_cycle("Mon Tue Wed Thu Fri Sat Sun")
+
+// All of the cycles above.
+pub const calendar: List<Cycle> = [quarters, months, short_months, weekdays, short_weekdays]
+
+pub type NoSeries = no_examples | nothing_fits
+
+pub NoSeries is Shown {
+  fn text(self) -> Text {
+    match self {
+      :no_examples => "a series needs at least one example"
+      :nothing_fits => "no series gives these labels in this order"
+    }
+  }
+}
+
+// Finds the series that starts with these labels. Where two cycles suit them equally well, the one
+// that's listed first is used.
+pub fn infer(examples: [Text], cycles: [Cycle] = []) -> Series fails NoSeries {
+  if examples.is_empty() { fail :no_examples }
+
+  readings = search.readings_of(examples, cycles)
+  readings.series_along(readings.graph.cheapest_route() else fail :nothing_fits)
+}
+
+fn known_cycle(names: Str) -> Cycle {
+  Cycle(names.words().map(name => copy name)) catch _ { panic("the names are all different") }
+}

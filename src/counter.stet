@@ -8,27 +8,39 @@ pub type Side = left | right
 // The `size` values from `low` up, which a counter goes around in.
 pub data Range { low: Integer, size: Integer } where size.sign() > 0
 
-pub data Counter {
-  notation: Notation,
-  start: Integer,  // Its value in the first example.
-  step: Integer,   // What it adds for each label, not counting carries from a neighbor.
-  range: Range?,   // Without one, it widens.
-  carry: Side?,    // The neighbor that advances each time this counter goes around its range.
+pub type Counter {
+  pub readonly notation: Notation,
+  pub readonly start: Integer,  // Its value in the first example.
+  pub readonly step: Integer,   // What it adds for each label, apart from a neighbor's carries.
+  pub readonly range: Range?,   // Without one, it widens.
+  pub readonly carry: Side?,    // The neighbor that advances each time it goes around its range.
 } where if notation is :names(_) { range is not none } else { (range is none) == (carry is none) }
+
+pub Counter is Equal
+
+internal fn Counter.new(
+  take notation: Notation,
+  take start: Integer,
+  take step: Integer,
+  take range: Range? = none,
+  carry: Side? = none,
+) -> Counter {
+  Counter { notation, start, step, range, carry }
+}
 
 // A counter's value, and how many times it has gone around to get there, or minus that if it went
 // backward.
-pub data Position { value: Integer, turns: Integer }
+internal data Position { value: Integer, turns: Integer }
 
 // Returns where the counter is `index` labels after the first example, given all that its neighbors
 // have carried into it since then.
-pub fn Counter.position_at(self, index: Int, carried: Integer) -> Position {
+internal fn Counter.position_at(self, index: Int, carried: Integer) -> Position {
   total = @start.add(@step.mul_int(index)).add(carried)
   range = @range else return Position { value: total, turns: Integer.from_int(0) }
   range.wrap(total)
 }
 
-pub fn Range.wrap(self, total: Integer) -> Position {
+internal fn Range.wrap(self, total: Integer) -> Position {
   division = total.sub(@low).div_rem_floor(@size) else panic("a range isn't empty")
   Position { value: @low.add(division.remainder), turns: division.quotient }
 }

@@ -1,7 +1,6 @@
 // A list of names that starts over after its last one, such as the months.
 
-// The names are Frozen because every counter that's tried in a search holds its cycle.
-pub type Cycle { pub readonly names: Frozen<List<Text>> } where names.value.size >= 2
+pub type Cycle { pub readonly names: List<Text> } where names.size >= 2
 
 pub Cycle is Equal
 
@@ -29,7 +28,7 @@ pub fn Cycle.new(names: [Text]) -> Cycle fails BadCycle {
     seen.add(name)
   }
 
-  Cycle { names: Frozen.of(copy names) }
+  Cycle { names }
 }
 
 // Makes a cycle of the numbers from `first` to `last`, padded with zeros to `width` digits. Minutes
@@ -40,4 +39,4 @@ pub fn Cycle.of_numbers(first: Size, last: Size, width: Size = 1) -> Cycle fails
   Cycle(names)
 }
 
-pub fn Cycle.size(self) -> Int { @names.value.size }
+pub fn Cycle.size(self) -> Int { @names.size }

@@ -99,7 +99,7 @@ fn cycle_cut(texts: [Str], cycle: Cycle) -> Cut? {
   var names = List<Str>()
   for text in texts {
     var longest = 0
-    for name in cycle.names.value {
+    for name in cycle.names {
       if name.size > longest and words.starts_with_words(text, name) { longest = name.size }
     }
 

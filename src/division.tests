@@ -18,7 +18,7 @@ fn described(content: Content) -> Text {
       kind: Text = match column.notation {
         :digits(width) => "0".repeat(width)
         :letters(case) => case.name
-        :names(cycle) => cycle.names.value[0]
+        :names(cycle) => cycle.names[0]
       }
 
       "<{kind} {column.values.map(value => value.decimal()).join(",")}>"

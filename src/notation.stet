@@ -22,7 +22,7 @@ pub fn Notation.write(self, value: Integer) -> Text? {
   match self {
     :digits(width) => value.decimal().pad_start(width, '0')
     :letters(case) => write_letters(value, case)
-    :names(cycle) => copy try cycle.names.value.get(try value.to_int())
+    :names(cycle) => copy try cycle.names.get(try value.to_int())
   }
 }
 
@@ -34,7 +34,7 @@ pub fn Notation.read(self, text: Str) -> Integer? {
       if @write(value) == text { value } else { none }
     }
     :letters(case) => read_letters(text, case)
-    :names(cycle) => Integer.from_int(try cycle.names.value.find_where(name => name == text))
+    :names(cycle) => Integer.from_int(try cycle.names.find_where(name => name == text))
   }
 }
 

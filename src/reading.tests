@@ -2,18 +2,12 @@ import ./counter { Range, Side }
 import ./cycle { Cycle }
 
 fn widening(start: Int, step: Int, width: Size = 1) -> Counter {
-  Counter {
-    notation: :digits(width),
-    start: Integer.from_int(start),
-    step: Integer.from_int(step),
-    range: none,
-    carry: none,
-  }
+  Counter(:digits(width), Integer.from_int(start), Integer.from_int(step))
 }
 
 fn carrying(start: Int, step: Int, low: Int, size: Int, side: Side) -> Counter {
   range = Range { low: Integer.from_int(low), size: Integer.from_int(size) }
-  Counter { ..widening(start, step, 2), range, carry: side }
+  Counter(:digits(2), Integer.from_int(start), Integer.from_int(step), range, side)
 }
 
 test "a padded number widens, and runs out below zero" {
@@ -26,11 +20,9 @@ test "a padded number widens, and runs out below zero" {
 }
 
 test "a cycle carries to its right, and borrows on the way back" {
-  quarter = Counter {
-    ..carrying(2, 1, 0, 4, :right),
-    notation: :names(Cycle(["Q1", "Q2", "Q3", "Q4"])),
-  }
-
+  number = carrying(2, 1, 0, 4, :right)
+  names = Cycle(["Q1", "Q2", "Q3", "Q4"])
+  quarter = Counter(:names(names), number.start, number.step, number.range, number.carry)
   quarters = assemble(["", " ", ""], [quarter, widening(2024, 0)], 2)
   expect quarters.next() == "Q1 2025"
   expect quarters.earlier(3) == ["Q2 2024", "Q1 2024", "Q4 2023"]
