@@ -56,6 +56,43 @@ test "the cycle that's listed first settles a tie" {
   expect best("spring|fall", [moves, seasons]).next() == "land"
 }
 
+test "a cycle carries into its neighbor before the examples show it" {
+  expect after("Q3 2024|Q4 2024", [quarters]) == "Q1 2025|Q2 2025|Q3 2025"
+  expect before("Q3 2024|Q4 2024", [quarters]) == "Q2 2024|Q1 2024|Q4 2023"
+  expect after("2024-Q2|2024-Q1", calendar) == "2023-Q4|2023-Q3|2023-Q2"
+  expect after("Nov FY99|Dec FY99", calendar) == "Jan FY100|Feb FY100|Mar FY100"
+  expect after("Jan 2024|Oct 2024", calendar) == "Jul 2025|Apr 2026|Jan 2027"
+  expect after("09:30|09:45", [Cycle.of_numbers(0, 59, 2)]) == "10:00|10:15|10:30"
+}
+
+test "a carry that isn't shown goes to the longer number, and then the nearer" {
+  expect best("Store 12 Q3 2024|Store 12 Q4 2024", calendar).next() == "Store 12 Q1 2025"
+  expect best("2024, Q3 12|2024, Q4 12", calendar).next() == "2025, Q1 12"
+  expect best("11, Q3 22|11, Q4 22", calendar).next() == "11, Q1 23"
+  expect best("11 Q3 22|11 Q4 22", calendar).next() == "12 Q1 22"
+  expect best("Plan A Q3|Plan A Q4", calendar).next() == "Plan A Q1"
+}
+
+test "the examples can show where a carry goes, or that there's none" {
+  expect after("Q4 2024|Q1 2025", calendar) == "Q2 2025|Q3 2025|Q4 2025"
+  expect after("Dec 15, 2024|Jan 15, 2025", calendar) == "Feb 15, 2025|Mar 15, 2025|Apr 15, 2025"
+  expect best("Plan A Q4|Plan B Q1", calendar).later(4).last() == "Plan C Q1"
+  expect after("Q3 2024|Q4 2024|Q1 2024", calendar) == "Q2 2024|Q3 2024|Q4 2024"
+  expect best("Dec 2024|Jan 2024", calendar).next() == "Feb 2024"
+}
+
+test "a carry passes along a chain of cycles" {
+  cycles = [short_weekdays, Cycle(["AM", "PM"])]
+  expect after("W1 Sun AM|W1 Sun PM", cycles) == "W2 Mon AM|W2 Mon PM|W2 Tue AM"
+  clock = [Cycle.of_numbers(0, 23, 2), Cycle.of_numbers(0, 59, 2)]
+  expect after("23:00|23:20", clock) == "23:40|00:00|00:20"
+}
+
+test "a step can be longer than a cycle" {
+  expect after("Jan 2024|Jul 2025|Jan 2027", calendar) == "Jul 2028|Jan 2030|Jul 2031"
+  expect best("Mon 1|Tue 2", calendar).later(6).last() == "Mon 8"
+}
+
 test "several counters can move at once" {
   expect after("A1|B3") == "C5|D7|E9"
   expect after("1-10|11-20") == "21-30|31-40|41-50"

@@ -3,11 +3,15 @@
 // The fields are compared in order, so each one only settles ties in those above it. The first is
 // the spec's rule, and the rest choose what a person most likely meant.
 pub data Cost {
-  moving: Int = 0,        // Counters with a step of their own.
-  guesses: Int = 0,       // Things that are assumed though nothing asked for them.
-  cycles: Int = 0,        // Minus the number of counters that use one of the caller's cycles.
-  uneven_steps: Int = 0,  // Steps that don't divide their counter's range.
-  cycle_order: Int = 0,   // The positions of those cycles in the caller's list.
+  moving: Int = 0,           // Counters with a step of their own.
+  guesses: Int = 0,          // Things that are assumed though nothing asked for them.
+  cycles: Int = 0,           // Minus the number of counters that use one of the caller's cycles.
+  lost_carries: Int = 0,     // Cycles that go around without carrying.
+  uneven_steps: Int = 0,     // Steps that don't divide their counter's range.
+  cycle_order: Int = 0,      // The positions of the cycles in the caller's list.
+  neighbor_digits: Int = 0,  // Minus the digits of the numbers that take carries, to favor a year.
+  carry_distance: Int = 0,   // The bytes of fixed text that carries cross.
+  rightward_carries: Int = 0,
 }
 
 pub Cost is Ordered
@@ -17,7 +21,11 @@ pub fn Cost.plus(self, other: Cost) -> Cost {
     moving: @moving + other.moving,
     guesses: @guesses + other.guesses,
     cycles: @cycles + other.cycles,
+    lost_carries: @lost_carries + other.lost_carries,
     uneven_steps: @uneven_steps + other.uneven_steps,
     cycle_order: @cycle_order + other.cycle_order,
+    neighbor_digits: @neighbor_digits + other.neighbor_digits,
+    carry_distance: @carry_distance + other.carry_distance,
+    rightward_carries: @rightward_carries + other.rightward_carries,
   }
 }

@@ -45,6 +45,21 @@ internal fn Range.wrap(self, total: Integer) -> Position {
   Position { value: @low.add(division.remainder), turns: division.quotient }
 }
 
+internal fn Range.is_over_half(self, step: Integer) -> Bool {
+  step.abs().mul_int(2).compare(@size) > 0
+}
+
+internal fn Range.is_divided_by(self, step: Integer) -> Bool {
+  step.is_zero() or remainder(@size, step).is_zero()
+}
+
+// Returns a remainder with the divisor's sign.
+internal fn remainder(number: Integer, divisor: Integer) -> Integer {
+  require not divisor.is_zero()
+
+  number.div_rem_floor(divisor)?.remainder else panic("the divisor isn't zero")
+}
+
 // A counter that only changes by a neighbor's carry isn't moving.
 pub fn Counter.is_moving(self) -> Bool { not @step.is_zero() }
 

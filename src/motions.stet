@@ -1,41 +1,98 @@
 // Works out each way that a counter could move to give the values in a column.
 
 import big { Integer }
-import ./cost { Cost }
-import ./counter { Counter, Range }
+import ./counter { Counter, Range, Side }
 import ./cycle { Cycle }
 import ./division { Column }
+import ./link { Direction, Link }
 
 // Two words can be joined by some step, however unrelated they are. So until a third example
 // confirms it, a step in words of several letters is at most one turn of the alphabet.
 const largest_unconfirmed_letter_step = 26
 
-pub data Motion { counter: Counter, cost: Cost }
+// A counter, and the carry that it passes on.
+pub data Motion { counter: Counter, outgoing: Link? = none }
 
-pub fn motions_of(column: Column, cycles: [Cycle]) -> List<Motion> {
-  changes = List.filled_by(column.values.size - 1, i => column.values[i + 1].sub(column.values[i]))
-  counter = match column.notation {
-    :names(cycle) => circling(column, changes, whole_range(cycle))
-    :digits(_) | :letters(_) => widening(column, changes)
+// Returns the counters that give a column's values while they take the `incoming` carry.
+pub fn motions_of(column: Column, incoming: Link?) -> List<Motion> {
+  if incoming is some(link) and not can_take(column, link) { return [] }
+
+  changes = own_changes(column, incoming)
+  var motions = List<Motion>()
+  if without_carry(column, changes, incoming?.direction) is some(counter) {
+    motions.push(Motion { counter })
   }
 
-  found = counter else return []
-  if not found.is_moving() or is_coincidence(column, found) { return [] }
-  [Motion { counter: found, cost: cost_of(column, found, cycles) }]
+  for direction in Direction.all {
+    for side in Side.all {
+      if incoming is some(link) and (link.direction, link.side) != (direction, side) { continue }
+      if column.notation is :names(cycle)
+          and with_carry(column, changes, whole_range(cycle), direction, side) is some(motion) {
+        motions.push(motion)
+      }
+    }
+  }
+
+  motions.retain(motion => {
+    (motion.counter.is_moving() or incoming is not none)
+      and not is_coincidence(column, motion.counter)
+  })
+
+  motions
 }
 
-fn widening(column: Column, changes: [Integer]) -> Counter? {
+fn can_take(column: Column, link: Link) -> Bool {
+  if link.is_shown() { return column.values.any(value => value != column.values[0]) }
+
+  // With nothing to show for it, a word isn't taken for a counter, though one capital may be.
+  match column.notation {
+    :letters(case) => case == :upper and column.common_size == 1
+    :digits(_) | :names(_) => true
+  }
+}
+
+// Returns how the value changes from each example to the next, apart from what's carried into it.
+fn own_changes(column: Column, incoming: Link?) -> List<Integer> {
+  List.filled_by(column.values.size - 1, i => {
+    carried = if incoming is some(link) and link.carries[i] { link.direction.sign } else { 0 }
+    column.values[i + 1].sub(column.values[i]).sub_int(carried)
+  })
+}
+
+fn without_carry(column: Column, changes: [Integer], direction: Direction?) -> Counter? {
+  if column.notation is :names(cycle) {
+    // Both ways around give the same names, so a cycle that's free to takes the shorter.
+    range = whole_range(cycle)
+    upward = try step_around(changes, range, :up)
+    way = direction else if range.is_over_half(upward) { Direction.down } else { Direction.up }
+    return Counter(column.notation, column.values[0], try step_around(changes, range, way), range)
+  }
+
   step = try changes.first()
   if changes.any(change => change != step) { return none }
+  if direction is some(way) and step.sign() == -way.sign { return none }
   Counter(column.notation, column.values[0], step)
 }
 
-// Without a carry, both ways around give the same names, so this takes the shorter.
-fn circling(column: Column, changes: [Integer], range: Range) -> Counter? {
-  forward = remainder(try changes.first(), range.size)
-  if changes.any(change => remainder(change, range.size) != forward) { return none }
-  step = if is_over_half(forward, range) { forward.sub(range.size) } else { forward }
-  Counter(column.notation, column.values[0], step, range)
+fn with_carry(
+  column: Column,
+  changes: [Integer],
+  range: Range,
+  direction: Direction,
+  side: Side,
+) -> Motion? {
+  step = try step_around(changes, range, direction)
+  Motion {
+    counter: Counter(column.notation, column.values[0], step, range, side),
+    outgoing: Link { side, direction, carries: changes.map(change => change != step) },
+  }
+}
+
+// Returns the step of less than a full turn that makes all of these changes, if there is one.
+fn step_around(changes: [Integer], range: Range, direction: Direction) -> Integer? {
+  turn = range.size.mul_int(direction.sign)
+  step = counter.remainder(try changes.first(), turn)
+  if changes.all(change => counter.remainder(change, turn) == step) { step } else { none }
 }
 
 fn is_coincidence(column: Column, counter: Counter) -> Bool {
@@ -44,34 +101,6 @@ fn is_coincidence(column: Column, counter: Counter) -> Bool {
     and counter.step.abs().compare(Integer.from_int(largest_unconfirmed_letter_step)) > 0
 }
 
-fn cost_of(column: Column, counter: Counter, cycles: [Cycle]) -> Cost {
-  var cost = Cost {}
-  if counter.is_moving() { cost.moving = 1 }
-  if column.has_stem { cost.guesses += 1 }
-  if counter.range is some(range) and is_uneven(counter.step, range) { cost.uneven_steps = 1 }
-  if column.notation is :names(cycle) {
-    cost.cycles = -1
-    cost.cycle_order = cycles.find(cycle) else panic("a column's cycle is one of the caller's")
-  }
-
-  cost
-}
-
 fn whole_range(cycle: Cycle) -> Range {
   Range { low: Integer.from_int(0), size: Integer.from_int(cycle.size()) }
-}
-
-fn is_over_half(step: Integer, range: Range) -> Bool {
-  step.abs().mul_int(2).compare(range.size) > 0
-}
-
-fn is_uneven(step: Integer, range: Range) -> Bool {
-  not step.is_zero() and not remainder(range.size, step).is_zero()
-}
-
-// Returns a remainder with the divisor's sign.
-fn remainder(number: Integer, divisor: Integer) -> Integer {
-  require not divisor.is_zero()
-
-  number.div_rem_floor(divisor)?.remainder else panic("the divisor isn't zero")
 }

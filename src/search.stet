@@ -1,10 +1,16 @@
 // Lays out all the readings of some examples as a graph, in which each route is one reading.
+//
+// A node is a place in the examples, with the carry that's crossing it, if there is one. An arc is
+// a fixed text or a counter. So whether a counter fits only depends on the nodes beside it, and the
+// readings never have to be listed.
 
 import ./cost { Cost }
-import ./counter { Counter }
+import ./counter { Counter, Side }
 import ./cycle { Cycle }
 import ./division { Division, Span }
+import ./link { Link }
 import ./motions
+import ./ranking
 import ./reading { Series }
 import ./routes { Arc, Graph }
 
@@ -14,14 +20,16 @@ type Part = fixed(Text) | counter(Counter)
 pub type Readings { pub readonly graph: Graph, parts: List<Part>, example_count: Size }
   where parts.size == graph.arcs.size
 
+data Node { place: Size, link: Link? = none }
+
 // A part, and the nodes on its left and its right.
-data Piece { from: Size, to: Size, part: Part, cost: Cost }
+data Piece { from: Node, to: Node, part: Part, cost: Cost }
 
 pub fn readings_of(examples: [Text], cycles: [Cycle]) -> Readings {
   require not examples.is_empty()
 
   divided = division.divide(examples, cycles)
-  lay_out(divided.spans.flat_map(span => pieces_of(span, cycles)), divided, examples.size)
+  lay_out(every_piece(divided, cycles), divided, examples.size)
 }
 
 pub fn Readings.series_along(self, route: [Size]) -> Series {
@@ -39,26 +47,88 @@ pub fn Readings.series_along(self, route: [Size]) -> Series {
   reading.assemble(texts, counters, @example_count)
 }
 
-fn pieces_of(span: Span, cycles: [Cycle]) -> List<Piece> {
-  (from, to) = (span.from, span.to)
+// Starts with the pieces that take no carry, and follows each carry to the pieces that take it.
+fn every_piece(divided: Division, cycles: [Cycle]) -> List<Piece> {
+  var spans_beside = Map<(Size, Side), List<Size>>()
+  for at, span in divided.spans {
+    spans_beside.get_or_insert((span.from, :right), []).push(at)
+    spans_beside.get_or_insert((span.to, :left), []).push(at)
+  }
+
+  var pieces = divided.spans.flat_map(span => pieces_of(span, none, cycles))
+  var followed = Set<Node>(), done = 0
+  while done < pieces.size {
+    reached = pieces[done].reached_by_carry()
+    done += 1
+    if reached is some(node) and node.link is some(link) and not followed.has(node) {
+      followed.add(node)
+      for at in spans_beside.get((node.place, link.side)) else [] {
+        pieces.append(pieces_of(divided.spans[at], link, cycles))
+      }
+    }
+  }
+
+  pieces
+}
+
+// Returns the node where a carry leaves this piece, if one does.
+fn Piece.reached_by_carry(self) -> Node? {
+  if @from.link?.side == :left { @from } else if @to.link?.side == :right { @to } else { none }
+}
+
+fn pieces_of(span: Span, incoming: Link?, cycles: [Cycle]) -> List<Piece> {
   match span.content {
-    :fixed(text) => [Piece { from, to, part: :fixed(text), cost: Cost {} }]
-    :column(column) => motions.motions_of(column, cycles).map(motion => {
-      Piece { from, to, part: :counter(motion.counter), cost: motion.cost }
+    :fixed(text) => {
+      link = incoming else return [piece_over(span, none, none, :fixed(text), Cost {})]
+
+      // A carry only passes over a number if the examples show that it does.
+      if not link.is_shown() and text[0].is_digit() { return [] }
+      [piece_over(span, link, link, :fixed(text), Cost { carry_distance: text.size })]
+    }
+    :column(column) => motions.motions_of(column, incoming).map(motion => {
+      cost = ranking.cost_of(motion, column, incoming, cycles)
+      piece_over(span, incoming, motion.outgoing, :counter(motion.counter), cost)
     })
+  }
+}
+
+fn piece_over(span: Span, incoming: Link?, outgoing: Link?, take part: Part, cost: Cost) -> Piece {
+  is_leftward = (incoming else outgoing)?.side == :left
+  (left, right) = if is_leftward { (outgoing, incoming) } else { (incoming, outgoing) }
+  Piece {
+    from: Node { place: span.from, link: left },
+    to: Node { place: span.to, link: right },
+    part,
+    cost,
   }
 }
 
 // Numbers the nodes from left to right, and sorts the pieces to match, as a Graph needs.
 fn lay_out(take pieces: List<Piece>, divided: Division, example_count: Size) -> Readings {
-  node_count = divided.offsets.size
-  in_order = List.filled_by(node_count, node => node).sorted_by(node => divided.offsets[node])
-  var numbers = List<Size>.filled(node_count, 0)
-  for number, node in in_order { numbers[node] = number }
+  (start, end) = (Node { place: 0 }, Node { place: divided.end })
+  var nodes = Set.of([start, end])
+  for piece in pieces { nodes.extend([piece.from, piece.to]) }
 
-  pieces.sort_by_int(piece => numbers[piece.from])
-  arcs =
-    pieces.map(piece => Arc { from: numbers[piece.from], to: numbers[piece.to], cost: piece.cost })
-  graph = Graph { arcs, node_count, start: numbers[0], end: numbers[divided.end] }
+  var numbers = Map<Node, Size>()
+  for number, node in nodes.keys().sorted_by(node => divided.offsets[node.place]) {
+    numbers[node] = number
+  }
+
+  pieces.sort_by_int(piece => number_of(piece.from, numbers))
+  arcs = pieces.map(piece => {
+    Arc { from: number_of(piece.from, numbers), to: number_of(piece.to, numbers), cost: piece.cost }
+  })
+
+  graph = Graph {
+    arcs,
+    node_count: numbers.size,
+    start: number_of(start, numbers),
+    end: number_of(end, numbers),
+  }
+
   Readings { graph, parts: pieces.map(piece => piece.part), example_count }
+}
+
+fn number_of(node: Node, numbers: Map<Node, Size>) -> Size {
+  numbers.get(node) else panic("every node was numbered")
 }

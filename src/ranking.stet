@@ -1,0 +1,50 @@
+// Says what each counter adds to the cost of a reading.
+
+import ./cost { Cost }
+import ./cycle { Cycle }
+import ./division { Column }
+import ./link { Link }
+import ./motions { Motion }
+
+pub fn cost_of(motion: Motion, column: Column, incoming: Link?, cycles: [Cycle]) -> Cost {
+  counter = motion.counter
+  var cost = Cost { guesses: guess_count(motion, column, incoming) }
+  if counter.is_moving() { cost.moving = 1 }
+  if counter.range is some(range) and not range.is_divided_by(counter.step) {
+    cost.uneven_steps = 1
+  }
+
+  if counter.carry == :right { cost.rightward_carries = 1 }
+
+  if column.notation is :names(cycle) {
+    cost.cycles = -1
+    cost.cycle_order = cycles.find(cycle) else panic("a column's cycle is one of the caller's")
+    if counter.carry is none { cost.lost_carries = 1 }
+  }
+
+  if incoming is not none and column.notation is :digits(_) {
+    cost.neighbor_digits = -column.values[0].decimal().size
+  }
+
+  cost
+}
+
+fn guess_count(motion: Motion, column: Column, incoming: Link?) -> Int {
+  counter = motion.counter
+  guesses = [
+    // In "filea" and "fileb", "file" is probably fixed.
+    column.has_stem,
+    // "Mon 1" and "Tue 2" probably move side by side, and not 8 days at a time.
+    incoming is not none and counter.is_moving(),
+    // "Plan A Q3" and "Plan A Q4" probably don't lead to a plan B.
+    incoming is some(link) and not link.is_shown() and column.notation is :letters(_),
+    // "Dec 2024" and "Jan 2024" probably aren't 11 months back.
+    motion.outgoing is some(link)
+      and not link.is_shown()
+      and counter.step.negative
+      and counter.range is some(range)
+      and range.is_over_half(counter.step),
+  ]
+
+  guesses.count(is_guess => is_guess)
+}
