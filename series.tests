@@ -93,6 +93,43 @@ test "a step can be longer than a cycle" {
   expect best("Mon 1|Tue 2", calendar).later(6).last() == "Mon 8"
 }
 
+test "a number wraps when the examples show it carrying" {
+  expect after("A98|A99|B00") == "B01|B02|B03"
+  expect after("1.9.9|2.0.0") == "2.0.1|2.0.2|2.0.3"
+  expect before("1.9.9|2.0.0") == "1.9.8|1.9.7|1.9.6"
+  expect best("A99|B00").label_at(101) == "C00"
+  expect best("Z99|AA00").next() == "AA01"
+  expect after("2.1|2.0|1.9") == "1.8|1.7|1.6"
+}
+
+test "three examples give the size of a range" {
+  expect after("09:30|09:45|10:00") == "10:15|10:30|10:45"
+  expect after("9:15|9:50|10:25") == "11:00|11:35|12:10"
+  expect after("09:00|10:30|12:00") == "13:30|15:00|16:30"
+  expect after("04/2024|09/2024|02/2025") == "07/2025|12/2025|05/2026"
+  expect best("0:20|0:45|1:10").label_at(4) == "2:00"
+  expect after("1B|1C|2A") == "2B|2C|3A"
+  expect after("Mon 10|Mon 11|Tue 9", calendar) == "Tue 10|Tue 11|Wed 9"
+  expect best("Q3 2024|Q4 2024|Q1 2025").later(4).last() == "Q1 2026"
+}
+
+test "with two examples, a range ends where they leave it or where its digits do" {
+  expect best("2024-12|2025-01").later(12).last() == "2026-01"
+  expect after("2025-01|2024-12") == "2024-11|2024-10|2024-09"
+  expect after("H2 2024|H1 2025") == "H2 2025|H1 2026|H2 2026"
+  expect after("1C|2A") == "2B|2C|3A"
+  expect after("1-ZZ|2-AA") == "2-AB|2-AC|2-AD"
+  expect after("A99|B01") == "B02|B03|B04"
+  expect after("1.5|2.0") == "2.5|3.0|3.5"
+  expect after("09:59|10:00") == "10:01|10:02|10:03"
+}
+
+test "counters that go opposite ways aren't mistaken for a carry" {
+  expect after("5 left, 8 done|4 left, 9 done") == "3 left, 10 done|2 left, 11 done|1 left, 12 done"
+  expect after("1 of 9|2 of 8") == "3 of 7|4 of 6|5 of 5"
+  expect after("8 10|9 9") == "10 8|11 7|12 6"
+}
+
 test "several counters can move at once" {
   expect after("A1|B3") == "C5|D7|E9"
   expect after("1-10|11-20") == "21-30|31-40|41-50"

@@ -2,9 +2,10 @@
 
 import big { Integer }
 import ./counter { Counter, Range, Side }
-import ./cycle { Cycle }
 import ./division { Column }
 import ./link { Direction, Link }
+import ./notation { Notation }
+import ./ranges { Carrying }
 
 // Two words can be joined by some step, however unrelated they are. So until a third example
 // confirms it, a step in words of several letters is at most one turn of the alphabet.
@@ -26,9 +27,9 @@ pub fn motions_of(column: Column, incoming: Link?) -> List<Motion> {
   for direction in Direction.all {
     for side in Side.all {
       if incoming is some(link) and (link.direction, link.side) != (direction, side) { continue }
-      if column.notation is :names(cycle)
-          and with_carry(column, changes, whole_range(cycle), direction, side) is some(motion) {
-        motions.push(motion)
+      carrying = Carrying { changes, direction, side, takes_carry: incoming is not none }
+      for range in ranges.ranges_of(column, carrying) {
+        if with_carry(column, carrying, range) is some(motion) { motions.push(motion) }
       }
     }
   }
@@ -62,7 +63,7 @@ fn own_changes(column: Column, incoming: Link?) -> List<Integer> {
 fn without_carry(column: Column, changes: [Integer], direction: Direction?) -> Counter? {
   if column.notation is :names(cycle) {
     // Both ways around give the same names, so a cycle that's free to takes the shorter.
-    range = whole_range(cycle)
+    range = ranges.whole_range(cycle)
     upward = try step_around(changes, range, :up)
     way = direction else if range.is_over_half(upward) { Direction.down } else { Direction.up }
     return Counter(column.notation, column.values[0], try step_around(changes, range, way), range)
@@ -74,17 +75,20 @@ fn without_carry(column: Column, changes: [Integer], direction: Direction?) -> C
   Counter(column.notation, column.values[0], step)
 }
 
-fn with_carry(
-  column: Column,
-  changes: [Integer],
-  range: Range,
-  direction: Direction,
-  side: Side,
-) -> Motion? {
-  step = try step_around(changes, range, direction)
+fn with_carry(column: Column, carrying: Carrying, range: Range) -> Motion? {
+  step = try step_around(carrying.changes, range, carrying.direction)
+  carries = carrying.changes.map(change => change != step)
+
+  // A number that wraps keeps its width, so that "9:50" and "10:25" go on to "11:00", not "11:0".
+  notation = if column.notation is :digits(_) and column.common_size is some(width) {
+    Notation.digits(width)
+  } else {
+    column.notation
+  }
+
   Motion {
-    counter: Counter(column.notation, column.values[0], step, range, side),
-    outgoing: Link { side, direction, carries: changes.map(change => change != step) },
+    counter: Counter(notation, column.values[0], step, range, carrying.side),
+    outgoing: Link { side: carrying.side, direction: carrying.direction, carries },
   }
 }
 
@@ -99,8 +103,4 @@ fn is_coincidence(column: Column, counter: Counter) -> Bool {
   column.notation is :letters(_)
     and column.values.size < 3
     and counter.step.abs().compare(Integer.from_int(largest_unconfirmed_letter_step)) > 0
-}
-
-fn whole_range(cycle: Cycle) -> Range {
-  Range { low: Integer.from_int(0), size: Integer.from_int(cycle.size()) }
 }

@@ -32,6 +32,8 @@ pub fn cost_of(motion: Motion, column: Column, incoming: Link?, cycles: [Cycle])
 fn guess_count(motion: Motion, column: Column, incoming: Link?) -> Int {
   counter = motion.counter
   guesses = [
+    // A number or a letter widens, unless a carry explains the examples better.
+    counter.carry is not none and column.notation is not :names(_),
     // In "filea" and "fileb", "file" is probably fixed.
     column.has_stem,
     // "Mon 1" and "Tue 2" probably move side by side, and not 8 days at a time.
