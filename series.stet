@@ -2,6 +2,7 @@
 
 pub module
 
+import ./src/comparing
 import ./src/counter
 import ./src/cycle
 import ./src/notation
@@ -35,6 +36,17 @@ pub const short_weekdays: Cycle = known_cycle("Mon Tue Wed Thu Fri Sat Sun")
 // All of the cycles above.
 pub const calendar: List<Cycle> = [quarters, months, short_months, weekdays, short_weekdays]
 
+// The series that fits the examples best, and whether another fits too.
+pub type Fit =
+  | only(Series)
+  | ambiguous(best: Series, rival: Series)  // The rival is the next best that gives other labels.
+
+pub fn Fit.best(self) -> Series {
+  match self {
+    :only(best) | :ambiguous(best, _) => best
+  }
+}
+
 pub type NoSeries = no_examples | nothing_fits
 
 pub NoSeries is Shown {
@@ -48,11 +60,18 @@ pub NoSeries is Shown {
 
 // Finds the series that starts with these labels. Where two cycles suit them equally well, the one
 // that's listed first is used.
-pub fn infer(examples: [Text], cycles: [Cycle] = []) -> Series fails NoSeries {
+pub fn infer(examples: [Text], cycles: [Cycle] = []) -> Fit fails NoSeries {
   if examples.is_empty() { fail :no_examples }
 
   readings = search.readings_of(examples, cycles)
-  readings.series_along(readings.graph.cheapest_route() else fail :nothing_fits)
+  cheapest = readings.graph.cheapest_route() else fail :nothing_fits
+  best = readings.series_along(cheapest)
+  for route in readings.graph.detours_from(cheapest) {
+    rival = readings.series_along(route)
+    if comparing.find_difference(best, rival) is not none { return :ambiguous(best, rival) }
+  }
+
+  :only(best)
 }
 
 fn known_cycle(names: Str) -> Cycle {

@@ -1,7 +1,11 @@
 // Labels are written with | between them.
 fn labels(text: Str) -> List<Text> { text.split('|').map(label => copy label) }
 
-fn best(examples: Str, cycles: [Cycle] = []) -> Series { infer(labels(examples), cycles) }
+fn best(examples: Str, cycles: [Cycle] = []) -> Series { infer(labels(examples), cycles).best() }
+
+fn rival(examples: Str, cycles: [Cycle] = []) -> Series? {
+  if infer(labels(examples), cycles) is :ambiguous(_, other) { other } else { none }
+}
 
 fn after(examples: Str, cycles: [Cycle] = []) -> Text { best(examples, cycles).later(3).join("|") }
 
@@ -135,6 +139,34 @@ test "several counters can move at once" {
   expect after("1-10|11-20") == "21-30|31-40|41-50"
   expect after("Fri 4|Sat 5", calendar) == "Sun 6|Mon 7|Tue 8"
   expect best("A1|B3").moving_count() == 2
+}
+
+test "another reading that fits is reported" {
+  expect rival("Q3 2024|Q4 2024", calendar)?.next() == "Q1 2024"
+  expect rival("Q3|Q4", calendar)?.next() == "Q5"
+  expect rival("Q4 2024|Q1 2025", calendar)?.next() == "Q2 2026"
+  expect rival("A98|A99")?.next() == "B00"
+  expect rival("1.8|1.9")?.next() == "2.0"
+  expect rival("filey|filez")?.next() == "filfa"
+  expect rival("Store 12 Q3 2024|Store 12 Q4 2024", calendar)?.next() == "Store 13 Q1 2024"
+}
+
+test "a rival is reported even if it only differs much later" {
+  expect rival("S01E01|S01E02")?.label_at(99) == "S02E00"
+  expect rival("1/04|1/09|2/02")?.later(2) == ["2/07", "3/00"]
+  expect rival("1/4|1/603|2/203") is not none  // They differ at one label in 999.
+}
+
+test "a reading that gives the same labels isn't a rival" {
+  expect rival("Q3 2024|Q4 2024|Q1 2025", calendar) is none
+  expect rival("09:30|09:45|10:00") is none
+  expect rival("Mon|Tue", [short_weekdays, short_weekdays]) is none
+  expect rival("b|c", [Cycle(["a", "b", "c"]), Cycle(["c", "a", "b"])])?.next() == "d"
+}
+
+test "an ordinary series has no rival" {
+  expect rival(each("IMG_001.jpg|IMG_002.jpg", "v1|v2", "Row A|Row B", "10|20", "A1|A1")) is none
+  expect rival("January|February", calendar) is none
 }
 
 test "a repeated label goes on repeating, since that moves no counter" {

@@ -29,7 +29,7 @@ pub fn motions_of(column: Column, incoming: Link?) -> List<Motion> {
       if incoming is some(link) and (link.direction, link.side) != (direction, side) { continue }
       carrying = Carrying { changes, direction, side, takes_carry: incoming is not none }
       for range in ranges.ranges_of(column, carrying) {
-        if with_carry(column, carrying, range) is some(motion) { motions.push(motion) }
+        if with_carry(column, carrying, range) is some(motion) { motions.push_unique(motion) }
       }
     }
   }

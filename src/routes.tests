@@ -39,3 +39,19 @@ test "no route is cheaper than the one that's found" (drawn: [(Node, Node, Price
   expect routes.has(found)
   expect routes.all(route => graph.price(found) <= graph.price(route))
 }
+
+test "detours cover every arc of every route, cheapest first" (
+  drawn: [(Node, Node, Price, Price)],
+) {
+  graph = graph_of(drawn)
+  routes = graph.every_route(graph.start)
+  best = graph.cheapest_route() else return
+  found = [best] + graph.detours_from(best).list()
+  expect found.all(route => routes.has(route))
+  expect found.map(route => graph.price(route)).is_sorted()
+  for route in routes {
+    for at in route {
+      expect found.any(other => other.has(at) and graph.price(other) <= graph.price(route))
+    }
+  }
+}

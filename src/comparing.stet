@@ -1,0 +1,32 @@
+// Tells readings that give different labels from those that only describe them differently, as
+// "Q" and a number from 1 to 4 describe the quarters.
+
+import ./reading { Series }
+
+// The most labels that are compared one by one on each side of the examples. It only matters when a
+// counter takes longer than this to go around, and it bounds the time that one comparison takes.
+const longest_scan = 10_000
+
+// Returns an index where two series give different labels. It looks at one whole turn of every
+// counter, where a difference between ranges shows, and then ever farther, for one between carries.
+pub fn find_difference(a: Series, b: Series) -> Int? {
+  var distance = 1
+  scan = max(turn_length(a), turn_length(b))
+  loop {
+    for index in [a.example_count - 1 + distance, -distance] {
+      if a.label_at(index) != b.label_at(index) { return index }
+    }
+
+    if distance > (Int.max_value() - a.example_count) / 2 { return none }
+    distance = if distance < scan { distance + 1 } else { distance + distance / 2 + 1 }
+  }
+}
+
+fn turn_length(series: Series) -> Int {
+  lengths = series.counters.filter_map(counter => {
+    size = (try counter.range).size
+    if size.to_int() is some(length) and length < longest_scan { length } else { longest_scan }
+  })
+
+  lengths.max() else 0
+}
