@@ -2,7 +2,6 @@
 
 pub module
 
-import ./src/comparing
 import ./src/counter
 import ./src/cycle
 import ./src/notation
@@ -47,12 +46,13 @@ pub fn Fit.best(self) -> Series {
   }
 }
 
-pub type NoSeries = no_examples | nothing_fits
+pub type NoSeries = no_examples | no_counter | nothing_fits
 
 pub NoSeries is Shown {
   fn text(self) -> Text {
     match self {
       :no_examples => "a series needs at least one example"
+      :no_counter => "the label has nothing to count with"
       :nothing_fits => "no series gives these labels in this order"
     }
   }
@@ -64,14 +64,10 @@ pub fn infer(examples: [Text], cycles: [Cycle] = []) -> Fit fails NoSeries {
   if examples.is_empty() { fail :no_examples }
 
   readings = search.readings_of(examples, cycles)
-  cheapest = readings.graph.cheapest_route() else fail :nothing_fits
-  best = readings.series_along(cheapest)
-  for route in readings.graph.detours_from(cheapest) {
-    rival = readings.series_along(route)
-    if comparing.find_difference(best, rival) is not none { return :ambiguous(best, rival) }
-  }
-
-  :only(best)
+  route = readings.best_route()
+    else fail if examples.size == 1 { :no_counter } else { :nothing_fits }
+  best = readings.series_along(route)
+  if readings.rival_of(route) is some(rival) { :ambiguous(best, rival) } else { :only(best) }
 }
 
 fn known_cycle(names: Str) -> Cycle {

@@ -169,6 +169,30 @@ test "an ordinary series has no rival" {
   expect rival("January|February", calendar) is none
 }
 
+test "a lone label goes up by one" {
+  expect after("Item 9") == "Item 10|Item 11|Item 12"
+  expect before("Item 009") == "Item 008|Item 007|Item 006"
+  expect after("Appendix Z") == "Appendix AA|Appendix AB|Appendix AC"
+  expect after("Q4 2024", calendar) == "Q1 2025|Q2 2025|Q3 2025"
+  expect best("Column AZ").next() == "Column BA"
+  expect rival(each("Item 9", "IMG_001.jpg", "Monday"), calendar) is none
+}
+
+test "in a lone label, a cycle counts before a number, and a number before a letter" {
+  expect best("Friday 13", calendar).next() == "Saturday 13"
+  expect best("track01.mp3").next() == "track02.mp3"
+  expect best("1.2.3").next() == "1.2.4"
+  expect best("12B").next() == "13B"
+  expect best("a-b").next() == "a-c"
+  expect rival("12B")?.next() == "12C"
+  expect best("May", calendar).next() == "June" and rival("May", calendar)?.next() == "Jun"
+}
+
+test "a lone label with nothing to count is refused" {
+  expect best(each("", "Total", "go on", "TBD", "Market"), calendar) fails :no_counter
+  expect "{NoSeries.no_counter}" == "the label has nothing to count with"
+}
+
 test "a repeated label goes on repeating, since that moves no counter" {
   expect after("Q1|Q1", calendar) == "Q1|Q1|Q1"
   expect after("|") == "||"

@@ -8,6 +8,8 @@ pub data Cost {
   cycles: Int = 0,           // Minus the number of counters that use one of the caller's cycles.
   lost_carries: Int = 0,     // Cycles that go around without carrying.
   uneven_steps: Int = 0,     // Steps that don't divide their counter's range.
+  lone_doubt: Int = 0,       // For a lone example, how unlikely its moving counter's notation is.
+  lone_offset: Int = 0,      // For a lone example, minus where that counter is, to favor the last.
   cycle_order: Int = 0,      // The positions of the cycles in the caller's list.
   neighbor_digits: Int = 0,  // Minus the digits of the numbers that take carries, to favor a year.
   carry_distance: Int = 0,   // The bytes of fixed text that carries cross.
@@ -23,6 +25,8 @@ pub fn Cost.plus(self, other: Cost) -> Cost {
     cycles: @cycles + other.cycles,
     lost_carries: @lost_carries + other.lost_carries,
     uneven_steps: @uneven_steps + other.uneven_steps,
+    lone_doubt: @lone_doubt + other.lone_doubt,
+    lone_offset: @lone_offset + other.lone_offset,
     cycle_order: @cycle_order + other.cycle_order,
     neighbor_digits: @neighbor_digits + other.neighbor_digits,
     carry_distance: @carry_distance + other.carry_distance,

@@ -20,6 +20,8 @@ pub data Column {
   has_stem: Bool,      // Whether it's letters whose start could be fixed text instead.
 }
 
+pub fn Column.is_lone(self) -> Bool { @values.size == 1 }
+
 pub type Content = fixed(Text) | column(Column)
 
 // A stretch of the examples between two places. A place is a position in every example at once.

@@ -54,6 +54,11 @@ fn can_take(column: Column, link: Link) -> Bool {
 
 // Returns how the value changes from each example to the next, apart from what's carried into it.
 fn own_changes(column: Column, incoming: Link?) -> List<Integer> {
+  // A lone example shows no change, so a counter goes up by one, unless it's taking a carry.
+  if column.is_lone() {
+    return [Integer.from_int(if incoming is none { 1 } else { 0 })]
+  }
+
   List.filled_by(column.values.size - 1, i => {
     carried = if incoming is some(link) and link.carries[i] { link.direction.sign } else { 0 }
     column.values[i + 1].sub(column.values[i]).sub_int(carried)
@@ -69,7 +74,7 @@ fn without_carry(column: Column, changes: [Integer], direction: Direction?) -> C
     return Counter(column.notation, column.values[0], try step_around(changes, range, way), range)
   }
 
-  step = try changes.first()
+  step = changes[0]
   if changes.any(change => change != step) { return none }
   if direction is some(way) and step.sign() == -way.sign { return none }
   Counter(column.notation, column.values[0], step)
@@ -95,12 +100,16 @@ fn with_carry(column: Column, carrying: Carrying, range: Range) -> Motion? {
 // Returns the step of less than a full turn that makes all of these changes, if there is one.
 fn step_around(changes: [Integer], range: Range, direction: Direction) -> Integer? {
   turn = range.size.mul_int(direction.sign)
-  step = counter.remainder(try changes.first(), turn)
+  step = counter.remainder(changes[0], turn)
   if changes.all(change => counter.remainder(change, turn) == step) { step } else { none }
 }
 
+// Whether these letters are more likely to be ordinary words than a counter.
 fn is_coincidence(column: Column, counter: Counter) -> Bool {
-  column.notation is :letters(_)
-    and column.values.size < 3
-    and counter.step.abs().compare(Integer.from_int(largest_unconfirmed_letter_step)) > 0
+  :letters(case) = column.notation else return false
+  match column.values.size {
+    1 => not (column.common_size == 1 or (column.common_size == 2 and case == :upper))
+    2 => counter.step.abs().compare(Integer.from_int(largest_unconfirmed_letter_step)) > 0
+    else => false
+  }
 }

@@ -63,21 +63,16 @@ fn full_range(column: Column, carrying: Carrying) -> Range? {
   }
 
   // From "3 left, 8 done" to "2 left, 9 done", the 8 went up by 1, and not around by 9.
-  if carrying.changes.first() is some(change)
-      and change.sign() == -carrying.direction.sign
-      and range.is_over_half(range.size.sub(change.abs())) {
-    return none
-  }
-
-  range
+  change = carrying.changes[0]
+  wraps = change.sign() == -carrying.direction.sign
+  if wraps and range.is_over_half(range.size.sub(change.abs())) { none } else { range }
 }
 
 // Returns the range that a column leaves at one end and enters at the other, as from 12 to 1.
 fn tight_range(column: Column, carrying: Carrying) -> Range? {
-  change = try carrying.changes.first()
   low = lowest(column)
   size = highest(column).sub(low).add_int(1)
-  step = change.add(size.mul_int(carrying.direction.sign))
+  step = carrying.changes[0].add(size.mul_int(carrying.direction.sign))
   smallest_step = if carrying.takes_carry { 0 } else { carrying.direction.sign }
   if step != Integer.from_int(smallest_step) or not usual_starts(column).has(low) { return none }
 

@@ -5,8 +5,16 @@ import ./cycle { Cycle }
 import ./division { Column }
 import ./link { Link }
 import ./motions { Motion }
+import ./notation { Notation }
 
-pub fn cost_of(motion: Motion, column: Column, incoming: Link?, cycles: [Cycle]) -> Cost {
+// `offset` is where the column is in the first example.
+pub fn cost_of(
+  motion: Motion,
+  column: Column,
+  offset: Size,
+  incoming: Link?,
+  cycles: [Cycle],
+) -> Cost {
   counter = motion.counter
   var cost = Cost { guesses: guess_count(motion, column, incoming) }
   if counter.is_moving() { cost.moving = 1 }
@@ -26,7 +34,21 @@ pub fn cost_of(motion: Motion, column: Column, incoming: Link?, cycles: [Cycle])
     cost.neighbor_digits = -column.values[0].decimal().size
   }
 
+  if column.is_lone() and counter.is_moving() {
+    cost.lone_doubt = doubt(column.notation)
+    cost.lone_offset = -offset
+  }
+
   cost
+}
+
+// Padding marks a number as a counter, as in "track01.mp3".
+fn doubt(notation: Notation) -> Int {
+  match notation {
+    :names(_) => 0
+    :digits(width) => if width > 1 { 1 } else { 2 }
+    :letters(_) => 3
+  }
 }
 
 fn guess_count(motion: Motion, column: Column, incoming: Link?) -> Int {

@@ -4,6 +4,7 @@
 // a fixed text or a counter. So whether a counter fits only depends on the nodes beside it, and the
 // readings never have to be listed.
 
+import ./comparing
 import ./cost { Cost }
 import ./counter { Counter, Side }
 import ./cycle { Cycle }
@@ -32,6 +33,28 @@ pub fn readings_of(examples: [Text], cycles: [Cycle]) -> Readings {
   lay_out(every_piece(divided, cycles), divided, examples.size)
 }
 
+// Returns the route of the best reading, if any fits.
+pub fn Readings.best_route(self) -> List<Size>? {
+  cheapest = try @graph.cheapest_route()
+  if @example_count > 1 { return cheapest }
+
+  // The cheapest way to read a lone example is as fixed text, which doesn't continue it. Each
+  // detour from that has one moving counter.
+  @graph.detours_from(cheapest).first()
+}
+
+// Returns the best reading that gives different labels from this route's.
+pub fn Readings.rival_of(self, route: [Size]) -> Series? {
+  series = @series_along(route)
+  for detour in @graph.detours_from(route) {
+    other = @series_along(detour)
+    if @example_count == 1 and other.moving_count() == 0 { continue }
+    if comparing.find_difference(series, other) is not none { return other }
+  }
+
+  none
+}
+
 pub fn Readings.series_along(self, route: [Size]) -> Series {
   var texts: List<Text> = [""], counters = List<Counter>()
   for at in route {
@@ -55,7 +78,7 @@ fn every_piece(divided: Division, cycles: [Cycle]) -> List<Piece> {
     spans_beside.get_or_insert((span.to, :left), []).push(at)
   }
 
-  var pieces = divided.spans.flat_map(span => pieces_of(span, none, cycles))
+  var pieces = divided.spans.flat_map(span => pieces_of(span, none, divided, cycles))
   var followed = Set<Node>(), done = 0
   while done < pieces.size {
     reached = pieces[done].reached_by_carry()
@@ -63,7 +86,7 @@ fn every_piece(divided: Division, cycles: [Cycle]) -> List<Piece> {
     if reached is some(node) and node.link is some(link) and not followed.has(node) {
       followed.add(node)
       for at in spans_beside.get((node.place, link.side)) else [] {
-        pieces.append(pieces_of(divided.spans[at], link, cycles))
+        pieces.append(pieces_of(divided.spans[at], link, divided, cycles))
       }
     }
   }
@@ -76,7 +99,7 @@ fn Piece.reached_by_carry(self) -> Node? {
   if @from.link?.side == :left { @from } else if @to.link?.side == :right { @to } else { none }
 }
 
-fn pieces_of(span: Span, incoming: Link?, cycles: [Cycle]) -> List<Piece> {
+fn pieces_of(span: Span, incoming: Link?, divided: Division, cycles: [Cycle]) -> List<Piece> {
   match span.content {
     :fixed(text) => {
       link = incoming else return [piece_over(span, none, none, :fixed(text), Cost {})]
@@ -86,7 +109,7 @@ fn pieces_of(span: Span, incoming: Link?, cycles: [Cycle]) -> List<Piece> {
       [piece_over(span, link, link, :fixed(text), Cost { carry_distance: text.size })]
     }
     :column(column) => motions.motions_of(column, incoming).map(motion => {
-      cost = ranking.cost_of(motion, column, incoming, cycles)
+      cost = ranking.cost_of(motion, column, divided.offsets[span.from], incoming, cycles)
       piece_over(span, incoming, motion.outgoing, :counter(motion.counter), cost)
     })
   }
