@@ -77,6 +77,13 @@ test "a carry that isn't shown goes to the longer number, and then the nearer" {
   expect best("Plan A Q3|Plan A Q4", calendar).next() == "Plan A Q1"
 }
 
+test "a month carries past a day to the year, and other cycles stop at their neighbor" {
+  expect before("Jan 1 2024|Feb 1 2024", calendar) == "Dec 1 2023|Nov 1 2023|Oct 1 2023"
+  expect best("November 15, 2024|December 15, 2024", calendar).next() == "January 15, 2025"
+  expect best("Nov 2024 #10001|Dec 2024 #10001", calendar).next() == "Jan 2025 #10001"
+  expect best("2024 W3 Sat|2024 W3 Sun", calendar).next() == "2024 W4 Mon"
+}
+
 test "the examples can show where a carry goes, or that there's none" {
   expect after("Q4 2024|Q1 2025", calendar) == "Q2 2025|Q3 2025|Q4 2025"
   expect after("Dec 15, 2024|Jan 15, 2025", calendar) == "Feb 15, 2025|Mar 15, 2025|Apr 15, 2025"

@@ -13,7 +13,14 @@ pub data Link {
   side: Side,
   direction: Direction,
   carries: List<Bool>,  // Whether there's a carry between each example and the next.
+  is_from_months: Bool,
 }
 
 // Whether the examples show a carry. If they don't, it's still to come.
 pub fn Link.is_shown(self) -> Bool { @carries.has(true) }
+
+// A carry only passes over a number if the examples show that it does. The exception is a month's
+// carry, which passes over the day in "Dec 15, 2024".
+pub fn Link.can_pass(self, word: Str) -> Bool {
+  @is_shown() or not word.bytes.any(byte => byte.is_digit()) or (@is_from_months and word.size <= 2)
+}

@@ -103,9 +103,7 @@ fn pieces_of(span: Span, incoming: Link?, divided: Division, cycles: [Cycle]) ->
   match span.content {
     :fixed(text) => {
       link = incoming else return [piece_over(span, none, none, :fixed(text), Cost {})]
-
-      // A carry only passes over a number if the examples show that it does.
-      if not link.is_shown() and text[0].is_digit() { return [] }
+      if not link.can_pass(text) { return [] }
       [piece_over(span, link, link, :fixed(text), Cost { carry_distance: text.size })]
     }
     :column(column) => motions.motions_of(column, incoming).map(motion => {
