@@ -35,12 +35,26 @@ internal data Position { value: Integer, turns: Integer }
 // Returns where the counter is `index` labels after the first example, given all that its neighbors
 // have carried into it since then.
 internal fn Counter.position_at(self, index: Int, carried: Integer) -> Position {
+  claim result.value.value() == @value_after(index, carried.value())
+  claim result.turns.value() == @turns_after(index, carried.value())
+
+  // Nothing is lost: whatever doesn't stay in the range is counted in its turns.
+  claim if @range is some(range) {
+    range.holds(result.value.value())
+      and result.value.value() + result.turns.value() * range.size.value()
+        == @total_after(index, carried.value())
+  }
+
   total = @start.add(@step.mul_int(index)).add(carried)
   range = @range else return Position { value: total, turns: Integer.from_int(0) }
   range.wrap(total)
 }
 
 internal fn Range.wrap(self, total: Integer) -> Position {
+  claim @holds(result.value.value())
+  claim result.value.value() + result.turns.value() * @size.value() == total.value()
+  claim result.turns.value() == (total.value() - @low.value()).floor_div(@size.value())
+
   division = total.sub(@low).div_rem_floor(@size) else panic("a range isn't empty")
   Position { value: @low.add(division.remainder), turns: division.quotient }
 }
@@ -82,4 +96,24 @@ pub Counter is Shown {
 
 fn Counter.describe(self, value: Integer) -> Text {
   @notation.write(value) else panic("a counter's start and range can be written")
+}
+
+// The claims are written in terms of these definitions, which are never compiled.
+
+pub spec fn Range.holds(self, value: Int) -> Bool {
+  @low.value() <= value < @low.value() + @size.value()
+}
+
+pub spec fn Counter.total_after(self, index: Int, carried: Int) -> Int {
+  @start.value() + @step.value() * index + carried
+}
+
+pub spec fn Counter.turns_after(self, index: Int, carried: Int) -> Int {
+  range = @range else return 0
+  (@total_after(index, carried) - range.low.value()).floor_div(range.size.value())
+}
+
+pub spec fn Counter.value_after(self, index: Int, carried: Int) -> Int {
+  range = @range else return @total_after(index, carried)
+  @total_after(index, carried) - @turns_after(index, carried) * range.size.value()
 }

@@ -17,7 +17,18 @@ pub type Notation =
 
 // Returns none if there's no way to write the value, as with a negative one.
 pub fn Notation.write(self, value: Integer) -> Text? {
-  if value.negative { return none }
+  claim if value.value() < 0 { result is none }
+
+  // A number keeps all of its digits, however narrow its padding is.
+  claim if self is :digits(width) and value.value() >= 0 {
+    result is some(text) and text.bytes == decimal(value.value()).pad_start(width, '0')
+  }
+
+  claim if self is :names(cycle) and 0 <= value.value() < cycle.names.size {
+    result == cycle.names[value.value()]
+  }
+
+  if value.compare(Integer.from_int(0)) < 0 { return none }
 
   match self {
     :digits(width) => value.decimal().pad_start(width, '0')
