@@ -61,6 +61,16 @@ pub NoSeries is Shown {
 // Finds the series that starts with these labels. Where two cycles suit them equally well, the one
 // that's listed first is used.
 pub fn infer(examples: [Text], cycles: [Cycle] = []) -> Fit fails NoSeries {
+  // Of the readings that the search lays out, none moves fewer counters than the best, and the
+  // examples are only refused if there's none.
+  claim if examples.size > 1 and search.readings_of(examples, cycles) returns found {
+    every route: List<Size> {
+      if found.graph.is_route(route, found.graph.start) {
+        succeeds and result.best().moving_count() <= found.graph.moving_along(route)
+      }
+    }
+  }
+
   if examples.is_empty() { fail :no_examples }
 
   readings = search.readings_of(examples, cycles)

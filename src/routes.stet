@@ -9,14 +9,31 @@ pub data Graph { arcs: List<Arc>, node_count: Size, start: Size, end: Size }
   where start < node_count
     and end < node_count
     and (every arc in arcs { arc.to < node_count })
-    and every i in 1..arcs.size { arcs[i - 1].from <= arcs[i].from }
+    and arcs.map(arc => arc.from).is_sorted()
 
 // The cheapest way between a node and one end of the graph. `arc` is its arc at that node, which it
 // lacks only at the end itself.
 data Way { cost: Cost, arc: Size? }
 
 pub fn Graph.cheapest_route(self) -> List<Size>? {
+  claim if result is some(route) { @is_route(route, @start) }
+
+  // If there's any route, one is found, and no other has fewer moving counters.
+  claim every other: List<Size> {
+    if @is_route(other, @start) {
+      result is some(route) and @moving_along(route) <= @moving_along(other)
+    }
+  }
+
   onward = @ways_to_end()
+  prove every other: List<Size> {
+    if @is_route(other, @start) {
+      onward[@start] is some(way) and way.cost.moving <= @moving_along(other)
+    }
+  } by {
+    no_route_is_cheaper(self, onward, other, @start, @end)
+  }
+
   if onward[@start] is none { none } else { @route_from(@start, onward) }
 }
 
@@ -60,9 +77,13 @@ pub Detours is Iterator {
 }
 
 fn Graph.ways_to_end(self) -> List<Way?> {
+  claim @are_real(result, 0) and @are_cheapest(result, 0)
+
   var ways = List<Way?>.filled(@node_count, none)
   ways[@end] = Way { cost: Cost {}, arc: none }
   for at, arc in reverse @arcs {
+    invariant @are_real(ways, at) and @are_cheapest(ways, at)
+
     rest = ways[arc.to] else continue
     cost = arc.cost.plus(rest.cost)
     if ways[arc.from] is some(known) and known.cost < cost { continue }
@@ -86,8 +107,19 @@ fn Graph.ways_to_start(self) -> List<Way?> {
 }
 
 fn Graph.route_from(self, node: Size, onward: [Way?]) -> List<Size> {
+  claim if @are_real(onward, 0) and node < onward.size and onward[node] is some(first) {
+    @is_route(result, node) and @moving_along(result) == first.cost.moving
+  }
+
   var route = List<Size>(), here = node
   while onward[here] is some(way) and way.arc is some(at) {
+    invariant if @are_real(onward, 0) and node < onward.size and onward[node] is some(first) {
+      here < onward.size
+        and onward[here] is some(rest)
+        and @leads(route, node, here)
+        and @moving_along(route) + rest.cost.moving == first.cost.moving
+    }
+
     route.push(at)
     here = @arcs[at].to
   }
@@ -103,4 +135,59 @@ fn Graph.route_to(self, node: Size, back: [Way?]) -> List<Size> {
   }
 
   route.reversed()
+}
+
+// The claims are written in terms of these definitions, which are never compiled.
+
+pub spec fn Graph.is_route(self, route: [Size], from: Int) -> Bool { @leads(route, from, @end) }
+
+spec fn Graph.leads(self, route: [Size], from: Int, to: Int) -> Bool {
+  at = route.last() else return from == to
+  at < @arcs.size and @arcs[at].to == to and @leads(route[..route.size - 1], from, @arcs[at].from)
+}
+
+pub spec fn Graph.moving_along(self, route: [Size]) -> Int {
+  at = route.last() else return 0
+  @moving_along(route[..route.size - 1]) + if at < @arcs.size { @arcs[at].cost.moving } else { 0 }
+}
+
+// Each way to the end goes along one of the arcs from `first` on, and costs what it says.
+spec fn Graph.are_real(self, ways: [Way?], first: Int) -> Bool {
+  ways.size == @node_count and every node in 0..ways.size {
+    if ways[node] is some(way) {
+      if way.arc is some(at) {
+        first <= at < @arcs.size
+          and @arcs[at].from == node
+          and ways[@arcs[at].to] is some(rest)
+          and way.cost.moving == @arcs[at].cost.moving + rest.cost.moving
+      } else {
+        node == @end and way.cost.moving == 0
+      }
+    }
+  }
+}
+
+// None of the arcs from `first` on is a shortcut to the end.
+spec fn Graph.are_cheapest(self, ways: [Way?], first: Int) -> Bool {
+  ways.size == @node_count
+    and ways[@end] is some(last)
+    and last.cost.moving == 0
+    and (every node in @end + 1..ways.size { ways[node] is none })
+    and every at in max(first, 0)..@arcs.size {
+      if ways[@arcs[at].to] is some(rest) {
+        ways[@arcs[at].from] is some(way)
+          and way.cost.moving <= @arcs[at].cost.moving + rest.cost.moving
+      }
+    }
+}
+
+proof fn no_route_is_cheaper(graph: Graph, ways: [Way?], route: [Size], from: Size, to: Size) {
+  require graph.are_cheapest(ways, 0), from < ways.size, to < ways.size
+  claim if graph.leads(route, from, to) and ways[to] is some(rest) {
+    ways[from] is some(way) and way.cost.moving <= graph.moving_along(route) + rest.cost.moving
+  }
+
+  if route.last() is some(at) and at < graph.arcs.size {
+    no_route_is_cheaper(graph, ways, route[..route.size - 1], from, graph.arcs[at].from)
+  }
 }

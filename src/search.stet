@@ -19,7 +19,10 @@ type Part = fixed(Text) | counter(Counter)
 
 // Arc i of the graph adds parts[i] to a reading.
 pub type Readings { pub readonly graph: Graph, parts: List<Part>, example_count: Size }
-  where parts.size == graph.arcs.size
+  where parts.size == graph.arcs.size and every at, part in parts {
+    graph.arcs[at].cost.moving
+      == if part is :counter(counter) and counter.is_moving() { 1 } else { 0 }
+  }
 
 data Node { place: Size, link: Link? = none }
 
@@ -35,6 +38,8 @@ pub fn readings_of(examples: [Text], cycles: [Cycle]) -> Readings {
 
 // Returns the route of the best reading, if any fits.
 pub fn Readings.best_route(self) -> List<Size>? {
+  claim if @example_count > 1 { result == @graph.cheapest_route() }
+
   cheapest = try @graph.cheapest_route()
   if @example_count > 1 { return cheapest }
 
@@ -56,8 +61,12 @@ pub fn Readings.rival_of(self, route: [Size]) -> Series? {
 }
 
 pub fn Readings.series_along(self, route: [Size]) -> Series {
+  claim result.moving_count() == @graph.moving_along(route)
+
   var texts: List<Text> = [""], counters = List<Counter>()
-  for at in route {
+  for done, at in route {
+    invariant counters.count(counter => counter.is_moving()) == @graph.moving_along(route[..done])
+
     match @parts[at] {
       :fixed(text) => texts[counters.size].add(text)
       :counter(counter) => {
