@@ -2,6 +2,7 @@
 
 pub module
 
+import ./src/comparing
 import ./src/counter
 import ./src/cycle
 import ./src/notation
@@ -61,6 +62,13 @@ pub NoSeries is Shown {
 // Finds the series that starts with these labels. Where two cycles suit them equally well, the one
 // that's listed first is used.
 pub fn infer(examples: [Text], cycles: [Cycle] = []) -> Fit fails NoSeries {
+  claim if succeeds { starts_with(result.best(), examples) }
+  claim if succeeds and result is :ambiguous(best, rival) {
+    starts_with(rival, examples)
+      and comparing.find_difference(best, rival) is some(index)
+      and best.label_at(index) != rival.label_at(index)
+  }
+
   // Of the readings that the search lays out, none moves fewer counters than the best, and the
   // examples are only refused if there's none.
   claim if examples.size > 1 and search.readings_of(examples, cycles) returns found {
@@ -76,8 +84,20 @@ pub fn infer(examples: [Text], cycles: [Cycle] = []) -> Fit fails NoSeries {
   readings = search.readings_of(examples, cycles)
   route = readings.best_route()
     else fail if examples.size == 1 { :no_counter } else { :nothing_fits }
-  best = readings.series_along(route)
-  if readings.rival_of(route) is some(rival) { :ambiguous(best, rival) } else { :only(best) }
+  best = checked(readings.series_along(route), examples)
+  rival = readings.rival_of(route) else return :only(best)
+  :ambiguous(best, checked(rival, examples))
+}
+
+// A mistake in the search must never reach a caller as a series that contradicts the examples.
+fn checked(take found: Series, examples: [Text]) -> Series {
+  if not starts_with(found, examples) { panic("the search only finds series that fit") }
+  found
+}
+
+fn starts_with(found: Series, examples: [Text]) -> Bool {
+  found.example_count == examples.size
+    and every index, example in examples { found.label_at(index) == example }
 }
 
 fn known_cycle(names: Str) -> Cycle {

@@ -212,3 +212,9 @@ test "labels that make no series are refused" {
   expect "{NoSeries.no_examples}" == "a series needs at least one example"
   expect "{NoSeries.nothing_fits}" == "no series gives these labels in this order"
 }
+
+test "the final check rejects labels that are wrong, out of order, missing or extra" {
+  found = best("1|2")
+  expect starts_with(found, ["1", "2"])
+  expect not starts_with(found, labels(each("1|3", "2|1", "01|02", "1", "1|2|3")))
+}

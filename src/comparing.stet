@@ -10,6 +10,8 @@ const longest_scan = 10_000
 // Returns an index where two series give different labels. It looks at one whole turn of every
 // counter, where a difference between ranges shows, and then ever farther, for one between carries.
 pub fn find_difference(a: Series, b: Series) -> Int? {
+  claim if result is some(index) { a.label_at(index) != b.label_at(index) }
+
   var distance = 1
   scan = max(turn_length(a), turn_length(b))
   loop {

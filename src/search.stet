@@ -50,6 +50,10 @@ pub fn Readings.best_route(self) -> List<Size>? {
 
 // Returns the best reading that gives different labels from this route's.
 pub fn Readings.rival_of(self, route: [Size]) -> Series? {
+  claim if result is some(rival) {
+    comparing.find_difference(@series_along(route), rival) is not none
+  }
+
   series = @series_along(route)
   for detour in @graph.detours_from(route) {
     other = @series_along(detour)
