@@ -218,3 +218,19 @@ test "the final check rejects labels that are wrong, out of order, missing or ex
   expect starts_with(found, ["1", "2"])
   expect not starts_with(found, labels(each("1|3", "2|1", "01|02", "1", "1|2|3")))
 }
+
+test "asking for far more labels than there are says how many there are" {
+  expect best("3|4").earlier(1 << 50) fails RanOut { available: 3 }
+  expect best("4|3").later(1 << 50) fails RanOut { available: 3 }
+}
+
+test "a long list of examples is continued" {
+  examples = List.filled_by(10_000, i => "INV-{2024 + i / 4}-Q{i % 4 + 1}")
+  expect infer(examples, calendar).best().next() == "INV-4524-Q1"
+}
+
+// Each of these 20 quarters is also a fixed "Q" and a number, which makes a million readings.
+test "a label with many counters is continued" {
+  expect best("1{" Q4".repeat(20)}|2{" Q1".repeat(20)}", calendar).next()
+    == "2{" Q1".repeat(19)} Q2"
+}
