@@ -1,8 +1,9 @@
 # Notes
 
 ## Open questions about the spec
-- **What is a "moving" counter?** Here it's one with a step of its own. The year in "Q4 2024", "Q1 2025" changes only by a carry, so it isn't moving. If it counted, "Q5 2024" would beat the spec's own example.
-- **Does a carry have to show in the examples?** A cycle's doesn't, as in the spec's example. A number's or a letter's does, or else nothing beside another counter would ever widen.
+- **What is a "moving" counter?** Here it's one with a step of its own. The year in "Q4 2024", "Q1 2025" changes only by a carry, so it isn't moving. If it counted, "Q5 2024" would beat the spec's own example. The price is that "Sun 5", "Mon 6" goes on to "Tue 6", with "Tue 7" as the rival.
+- **Does a carry have to show in the examples?** A cycle's doesn't, as in the spec's example. A number's or a letter's does, or else nothing beside another counter would ever widen. So "A98", "A99" goes on to "A100", with "B00" as the rival.
+- **Which readings count as fitting?** Endlessly many fit any examples, so only those below are tried. Only the best rival is returned.
 - **Are any cycles built in?** None is used unless the caller passes it, so "Q3", "Q4" with no cycles goes on to "Q5".
 
 ## Rules that must always hold
@@ -12,3 +13,26 @@
 4. Of the readings that fit, I get one with the fewest moving counters.
 5. I'm told when another reading fits, and only when that reading really gives different labels.
 6. I get a refusal, and never a made-up label, when nothing fits or the series has run out.
+
+## Other rules
+Dividing labels:
+- A run of ASCII digits is one number, so "202412" is never a year and a month.
+- A number is padded only if an example has a leading zero, or if it wraps and has the same width in every example. So "9" comes before "10", "11".
+- A word of ASCII letters in one case may count. If the words share three or more first letters, those are fixed text, unless they're all As.
+- With two examples, letters step by at most 26, so that "cat", "dog" is refused. A third example can confirm any step.
+- A cycle's names match whole words, in their exact case. Where two of them match, the longer is read.
+- A label that's repeated goes on repeating.
+- A lone label goes up by one, and other steps aren't rivals. A cycle counts first, then a padded number, any number, and last one letter or two capitals. Among equals, the last in the label counts.
+
+Carries:
+- A chain of carries goes all left or all right, and its counters count all up or all down.
+- A carry that the examples show may pass over any fixed text. One that they don't goes to a cycle, a number or one capital, and passes over no number, except that a cycle of twelve names passes over one or two digits, to reach the year.
+- If the examples show a number or letter both wrapping and not wrapping, that gives its range's size. The range starts at 0, 1 or A if it can, and otherwise at one of the ends that the examples show.
+- Otherwise two ranges are tried. One is its full width, such as 00 to 99, which only carries left, and isn't tried if the examples would wrap by more than half a turn. The other runs from 0, 1 or A to the highest example, with a step of one, and isn't tried for a countdown through two values.
+
+Ties in moving counters go, in this order, to the reading:
+1. with the fewest guesses. Those are a number or letter that wraps, a counter that both moves and takes a carry, a word whose shared start counts too, and a carry that isn't shown and either goes to a letter or goes back more than half a turn.
+2. that uses the most of the caller's cycles, and then that has the fewest which don't carry.
+3. whose steps divide their ranges.
+4. whose cycles the caller listed first.
+5. that carries into the longer number, then the nearer, and then the one on the left.

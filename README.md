@@ -1,3 +1,63 @@
 # series
+Continues a series of labels from a few examples. It divides them into fixed text and counters (numbers, letters, and cycles such as the months), and works out each counter's step, padding and carry.
 
-Continues a series of labels from a few examples. SPEC.md describes it.
+Add it to a Stet project with `stet add PATH/TO/THIS/FOLDER labels/series`, and then:
+
+```stet
+import labels/series
+
+fn main() {
+  fit = series.infer(["Q3 2024", "Q4 2024"], [series.quarters])
+  Console.print(fit.best().later(2).join(", "))    // Q1 2025, Q2 2025
+  Console.print(fit.best().earlier(3).join(", "))  // Q2 2024, Q1 2024, Q4 2023
+
+  if fit is :ambiguous(_, rival) {
+    Console.print("or maybe {rival.later(2).join(", ")}")  // or maybe Q1 2024, Q2 2024
+  }
+}
+```
+
+| Examples | Cycles | What follows |
+|-|-|-|
+| IMG_998.jpg, IMG_999.jpg | | IMG_1000.jpg, IMG_1001.jpg |
+| Row Y, Row Z | | Row AA, Row AB |
+| A99, B00 | | B01, B02 |
+| 09:15, 09:45, 10:15 | | 10:45, 11:15 |
+| 1-10, 11-20 | | 21-30, 31-40 |
+| Nov 1 2024, Dec 1 2024 | `calendar` | Jan 1 2025, Feb 1 2025 |
+| Item 9 | | Item 10, Item 11 |
+
+demo/main.stet continues the labels on its command line. Build it with `stet build demo/main.stet -o tmp/demo`, and try `tmp/demo "Q3 2024" "Q4 2024"`.
+
+## Calls
+| Call | What it does |
+|-|-|
+| `infer(examples, cycles = [])` | Returns `:only(series)`, or `:ambiguous(best, rival)` if another reading fits too. It fails with `NoSeries` if none does. |
+| `fit.best()` | Returns the winning series in either case. |
+| `next()`, `previous()` | Return the label after the last example, or before the first. That's none if the series has run out, below 0 or before A. |
+| `later(n)`, `earlier(n)` | Return n labels, nearest first, or fail with `RanOut`, which says how many there are. |
+| `label_at(index)` | Returns any label directly. The first example is at 0, and earlier ones are negative. |
+| `texts`, `counters`, `moving_count()` | Say what was inferred. A series also prints, as in `{Q3 +1 in Q1..Q4, carries right} {2024}`. |
+| `Cycle(names)`, `Cycle.of_numbers(0, 59, 2)` | Make a cycle, or fail with `BadCycle`. |
+| `quarters`, `months`, `short_months`, `weekdays`, `short_weekdays` | Ready-made English cycles. `calendar` lists all five. |
+
+The reading with the fewest moving counters wins, where a counter that only takes a carry isn't moving. NOTES.md says which readings are tried, and how ties are settled.
+
+Numbers can be of any size. It knows nothing of the lengths of months, ordinals, Roman numerals, signs or decimal points, so "Jan 30", "Jan 31" goes on to "Jan 32". 50,000 examples take about 0.1 s. Time can grow with the square of the counters in one label, to 0.4 s for 60 and 15 s for 600.
+
+## What's proved
+- Every label is the series' fixed texts, unchanged and in order, with its counters between them. There's no label only where a counter's value can't be written.
+- A number or letter that doesn't carry never starts over, and a number is written with all of its digits, whatever its padding. A counter that wraps stays in its range, and if it carries, its neighbor gets exactly its turns.
+- `later` and `earlier` return just the labels that were asked for, and only fail where the series has no label.
+- With two or more examples, none of the readings that the search finds has fewer moving counters than the winner, and the examples are only refused if it finds none.
+- A rival differs from the winner in at least one label.
+
+## What's checked on every call
+- The winner and the rival both give back every example, exactly and in order. If one didn't, `infer` would panic.
+- A number or letter has a range only if it carries, and each carry has a neighbor to go into.
+
+## What's only tested
+- Dividing the examples and finding their readings, and so that a rival is reported whenever there is one. The tests compare these with odometers that share no code with the package.
+- Settling ties, continuing a lone example, and writing letters.
+
+Readings are compared on a sample of their labels: one whole turn of their longest counter, up to 10,000 labels each way, and about 200 more out to the farthest index. A rival that only differs elsewhere isn't reported.

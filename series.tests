@@ -234,3 +234,13 @@ test "a label with many counters is continued" {
   expect best("1{" Q4".repeat(20)}|2{" Q1".repeat(20)}", calendar).next()
     == "2{" Q1".repeat(19)} Q2"
 }
+
+test "the README's table is right" {
+  expect best("IMG_998.jpg|IMG_999.jpg").later(2).join(", ") == "IMG_1000.jpg, IMG_1001.jpg"
+  expect best("Row Y|Row Z").later(2).join(", ") == "Row AA, Row AB"
+  expect best("A99|B00").later(2).join(", ") == "B01, B02"
+  expect best("09:15|09:45|10:15").later(2).join(", ") == "10:45, 11:15"
+  expect best("1-10|11-20").later(2).join(", ") == "21-30, 31-40"
+  expect best("Nov 1 2024|Dec 1 2024", calendar).later(2).join(", ") == "Jan 1 2025, Feb 1 2025"
+  expect best("Item 9").later(2).join(", ") == "Item 10, Item 11"
+}
