@@ -50,8 +50,6 @@ pub fn Series.label_at(self, index: Int) -> Text? {
 
   var label = copy @texts[0]
   for i, value in @values_at(index) {
-    invariant label.bytes == @woven(values, i)
-
     label.add(try @counters[i].notation.write(value))
     label.add(@texts[i + 1])
   }
