@@ -1,10 +1,7 @@
 # Notes
 
 ## Open questions about the spec
-- **What is a "moving" counter?** Here it's one with a step of its own. The year in "Q4 2024", "Q1 2025" changes only by a carry, so it isn't moving. If it counted, "Q5 2024" would beat the spec's own example. The price is that "Sun 5", "Mon 6" goes on to "Tue 6", with "Tue 7" as the rival.
-- **Does a carry have to show in the examples?** A cycle's doesn't, as in the spec's example. A number's or a letter's does, or else nothing beside another counter would ever widen. So "A98", "A99" goes on to "A100", with "B00" as the rival.
-- **Which readings count as fitting?** Endlessly many fit any examples, so only those below are tried. Only the best rival is returned.
-- **Are any cycles built in?** None is used unless the caller passes it, so "Q3", "Q4" with no cycles goes on to "Q5".
+None.
 
 ## Rules that must always hold
 1. The series gives back my examples exactly, and in order.
@@ -15,7 +12,12 @@
 6. I get a refusal, and never a made-up label, when nothing fits or the series has run out.
 
 ## Other rules
+Readings:
+- A counter is "moving" if it has a step of its own. The year in "Q4 2024", "Q1 2025" changes only by a carry, so it isn't moving. So "Sun 5", "Mon 6" goes on to "Tue 6", with "Tue 7" as the rival, since it has the same shape as "Week 5 Sun", "Week 6 Mon".
+- Endlessly many readings fit any examples, so only those below are tried. Only the best rival is returned.
+
 Dividing labels:
+- No cycle is used unless the caller passes it, so "Q3", "Q4" with no cycles goes on to "Q5".
 - A run of ASCII digits is one number, so "202412" is never a year and a month.
 - A number is padded only if an example has a leading zero, or if it wraps and has the same width in every example. So "9" comes before "10", "11".
 - A word of ASCII letters in one case may count. If the words share three or more first letters, those are fixed text, unless they're all As.
@@ -25,6 +27,7 @@ Dividing labels:
 - A lone label goes up by one, and other steps aren't rivals. A cycle counts first, then a padded number, any number, and last one letter or two capitals. Among equals, the last in the label counts.
 
 Carries:
+- A cycle carries before the examples show it. A number or a letter widens until they do, so "A98", "A99" goes on to "A100", with "B00" as the rival.
 - A chain of carries goes all left or all right, and its counters count all up or all down.
 - A carry that the examples show may pass over any fixed text. One that they don't goes to a cycle, a number or one capital, and passes over no number, except that a cycle of twelve names passes over one or two digits, to reach the year.
 - If the examples show a number or letter both wrapping and not wrapping, that gives its range's size. The range starts at 0, 1 or A if it can, and otherwise at one of the ends that the examples show.

@@ -92,6 +92,12 @@ test "the examples can show where a carry goes, or that there's none" {
   expect best("Dec 2024|Jan 2024", calendar).next() == "Feb 2024"
 }
 
+test "a weekday that starts over beside a number that goes up is read as a carry" {
+  expect best("Sun 5|Mon 6", calendar).next() == "Tue 6"
+  expect rival("Sun 5|Mon 6", calendar)?.next() == "Tue 7"
+  expect best("Week 5 Sun|Week 6 Mon", calendar).next() == "Week 6 Tue"
+}
+
 test "a carry passes along a chain of cycles" {
   cycles = [short_weekdays, Cycle(["AM", "PM"])]
   expect after("W1 Sun AM|W1 Sun PM", cycles) == "W2 Mon AM|W2 Mon PM|W2 Tue AM"
