@@ -69,6 +69,26 @@ test "a cycle carries into its neighbor before the examples show it" {
   expect after("09:30|09:45", [Cycle.of_numbers(0, 59, 2)]) == "10:00|10:15|10:30"
 }
 
+test "a cycle's carry that isn't shown goes to the year, and not to another number" {
+  store = "Store 1234 Nov 2024|Store 1234 Dec 2024"
+  expect best(store, calendar).later(2) == ["Store 1234 Jan 2025", "Store 1234 Feb 2025"]
+  expect rival(store, calendar)?.next() == "Store 1235 Jan 2024"
+  expect best("Store 1234 Dec 2024", calendar).next() == "Store 1234 Jan 2025"
+
+  account = "Acct 40010 Q3 2024|Acct 40010 Q4 2024"
+  expect best(account, calendar).next() == "Acct 40010 Q1 2025"
+  expect before(account, calendar) == "Acct 40010 Q2 2024|Acct 40010 Q1 2024|Acct 40010 Q4 2023"
+
+  expect best("2024 Q2 #55501|2024 Q1 #55501", calendar).next() == "2023 Q4 #55501"
+  expect best("Store 1234, Nov 15, 2024|Store 1234, Dec 15, 2024", calendar).next()
+    == "Store 1234, Jan 15, 2025"
+}
+
+test "a year doesn't outrank a carry that's shown, or another year" {
+  expect best("Store 1234 Dec 2024|Store 1235 Jan 2024", calendar).next() == "Store 1235 Feb 2024"
+  expect best("Store 2001 Nov 2024|Store 2001 Dec 2024", calendar).next() == "Store 2002 Jan 2024"
+}
+
 test "a carry that isn't shown goes to the longer number, and then the nearer" {
   expect best("Store 12 Q3 2024|Store 12 Q4 2024", calendar).next() == "Store 12 Q1 2025"
   expect best("2024, Q3 12|2024, Q4 12", calendar).next() == "2025, Q1 12"
