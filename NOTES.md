@@ -10,6 +10,8 @@ None.
 4. Of the readings that fit, I get one with the fewest moving counters.
 5. I'm told when another reading fits, and only when that reading really gives different labels.
 6. I get a refusal, and never a made-up label, when nothing fits or the series has run out.
+7. When my examples don't show where a cycle carries, and it could go to the year or to another number, the year advances and the other number stays.
+8. What my examples show always outranks that guess.
 
 ## Other rules
 Readings:
@@ -38,4 +40,5 @@ Ties in moving counters go, in this order, to the reading:
 2. that uses the most of the caller's cycles, and then that has the fewest which don't carry.
 3. whose steps divide their ranges.
 4. whose cycles the caller listed first.
-5. that carries into the longer number, then the nearer, and then the one on the left.
+5. in which the most years take a cycle's carry that isn't shown. README.md says what looks like a year.
+6. that carries into the longer number, then the nearer, and then the one on the left.

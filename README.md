@@ -45,6 +45,14 @@ The reading with the fewest moving counters wins, where a counter that only take
 
 Numbers can be of any size. It knows nothing of the lengths of months, ordinals, Roman numerals, signs or decimal points, so "Jan 30", "Jan 31" goes on to "Jan 32". 50,000 examples take about 0.1 s. Time can grow with the square of the counters in one label, to 0.4 s for 60 and 15 s for 600.
 
+## Guesses
+These only choose among the readings that fit, and what the examples show outranks them. The reading that loses still fits, so the answer is `:ambiguous`.
+
+**A cycle carries to the year.** A number looks like a year if it has four digits, from 1900 to 2099, in the first example. Where readings differ only in which number takes a cycle's carry that the examples don't show, one that looks like a year wins over one that doesn't. So "Store 1234 Nov 2024", "Store 1234 Dec 2024" goes on to "Store 1234 Jan 2025". That holds for every cycle, for a lone label, and for counting down. If both numbers look like years or neither does, the longer wins, then the nearer, and then the one on the left.
+- A year of two digits isn't recognized, so "Store 1234 Dec 24" goes on to "Store 1235 Jan 24".
+- A store number such as 2001 looks like a year, so "Store 2001 Dec 2024" goes on to "Store 2002 Jan 2024".
+- A carry reaches no farther for a year, so "2024 Store 1234 Dec" goes on to "2024 Store 1235 Jan".
+
 ## What's proved
 - Every label is the series' fixed texts, unchanged and in order, with its counters between them. There's no label only where a counter's value can't be written.
 - A number or letter that doesn't carry never starts over, and a number is written with all of its digits, whatever its padding. A counter that wraps stays in its range, and if it carries, its neighbor gets exactly its turns.
@@ -58,6 +66,7 @@ Numbers can be of any size. It knows nothing of the lengths of months, ordinals,
 
 ## What's only tested
 - Dividing the examples and finding their readings, and so that a rival is reported whenever there is one. The tests compare these with odometers that share no code with the package.
-- Settling ties, continuing a lone example, and writing letters.
+- That a cycle carries to the year and leaves another number alone, on drawn labels.
+- Settling other ties, continuing a lone example, and writing letters.
 
 Readings are compared on a sample of their labels: one whole turn of their longest counter, up to 10,000 labels each way, and about 200 more out to the farthest index. A rival that only differs elsewhere isn't reported.

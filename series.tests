@@ -89,7 +89,19 @@ test "a year doesn't outrank a carry that's shown, or another year" {
   expect best("Store 2001 Nov 2024|Store 2001 Dec 2024", calendar).next() == "Store 2002 Jan 2024"
 }
 
-test "a carry that isn't shown goes to the longer number, and then the nearer" {
+test "only four digits from 1900 to 2099 look like a year" {
+  year = each(1900, 2099)
+  expect best("55555 Q4 {year}", calendar).next() == "55555 Q1 {year + 1}"
+  other = each("1899", "2100", "02024", "24")
+  expect best("55555 Q4 {other}", calendar).next() == "55556 Q1 {other}"
+}
+
+test "a year draws no carry from a number, and none that can't reach it" {
+  expect rival("55555 8, 2024 8|55555 9, 2024 9")?.next() == "55556 0, 2024 10"
+  expect best("2024 Store 1234 Dec", calendar).next() == "2024 Store 1235 Jan"
+}
+
+test "a carry that isn't shown otherwise goes to the longer number, and then the nearer" {
   expect best("Store 12 Q3 2024|Store 12 Q4 2024", calendar).next() == "Store 12 Q1 2025"
   expect best("2024, Q3 12|2024, Q4 12", calendar).next() == "2025, Q1 12"
   expect best("11, Q3 22|11, Q4 22", calendar).next() == "11, Q1 23"

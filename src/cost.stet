@@ -11,7 +11,8 @@ pub data Cost {
   lone_doubt: Int = 0,       // For a lone example, how unlikely its moving counter's notation is.
   lone_offset: Int = 0,      // For a lone example, minus where that counter is, to favor the last.
   cycle_order: Int = 0,      // The positions of the cycles in the caller's list.
-  neighbor_digits: Int = 0,  // Minus the digits of the numbers that take carries, to favor a year.
+  years: Int = 0,            // Minus the number of years that take a cycle's unshown carry.
+  neighbor_digits: Int = 0,  // Minus the digits of the numbers that take carries.
   carry_distance: Int = 0,   // The bytes of fixed text that carries cross.
   rightward_carries: Int = 0,
 }
@@ -28,6 +29,7 @@ pub fn Cost.plus(self, other: Cost) -> Cost {
     lone_doubt: @lone_doubt + other.lone_doubt,
     lone_offset: @lone_offset + other.lone_offset,
     cycle_order: @cycle_order + other.cycle_order,
+    years: @years + other.years,
     neighbor_digits: @neighbor_digits + other.neighbor_digits,
     carry_distance: @carry_distance + other.carry_distance,
     rightward_carries: @rightward_carries + other.rightward_carries,

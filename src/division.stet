@@ -22,6 +22,11 @@ pub data Column {
 
 pub fn Column.is_lone(self) -> Bool { @values.size == 1 }
 
+// Whether it has four digits, from 1900 to 2099, in the first example.
+pub fn Column.looks_like_year(self) -> Bool {
+  @notation is :digits(width) and width <= 4 and @values[0].to_int() is some(1900..=2099)
+}
+
 pub type Content = fixed(Text) | column(Column)
 
 // A stretch of the examples between two places. A place is a position in every example at once.

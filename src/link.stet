@@ -14,6 +14,7 @@ pub data Link {
   direction: Direction,
   carries: List<Bool>,  // Whether there's a carry between each example and the next.
   is_from_months: Bool,
+  seeks_year: Bool,  // Whether it's a cycle's, and the examples don't show where it goes.
 }
 
 // Whether the examples show a carry. If they don't, it's still to come.

@@ -86,6 +86,7 @@ fn with_carry(column: Column, carrying: Carrying, range: Range) -> Motion? {
 
   // Any cycle of twelve names is taken for the months, so that they work in every language.
   is_from_months = column.notation is :names(cycle) and cycle.size() == 12
+  seeks_year = column.notation is :names(_) and not carries.has(true)
 
   // A number that wraps keeps its width, so that "9:50" and "10:25" go on to "11:00", not "11:0".
   notation = if column.notation is :digits(_) and column.common_size is some(width) {
@@ -96,7 +97,13 @@ fn with_carry(column: Column, carrying: Carrying, range: Range) -> Motion? {
 
   Motion {
     counter: Counter(notation, column.values[0], step, range, carrying.side),
-    outgoing: Link { side: carrying.side, direction: carrying.direction, carries, is_from_months },
+    outgoing: Link {
+      side: carrying.side,
+      direction: carrying.direction,
+      carries,
+      is_from_months,
+      seeks_year,
+    },
   }
 }
 

@@ -30,6 +30,8 @@ pub fn cost_of(
     if counter.carry is none { cost.lost_carries = 1 }
   }
 
+  if incoming is some(link) and link.seeks_year and column.looks_like_year() { cost.years = -1 }
+
   if incoming is not none and column.notation is :digits(_) {
     cost.neighbor_digits = -column.values[0].decimal().size
   }
