@@ -84,6 +84,20 @@ test "a cycle's carry that isn't shown goes to the year, and not to another numb
     == "Store 1234, Jan 15, 2025"
 }
 
+test "a year with a step of its own still takes the carry from another number" {
+  store = "Store 1234 Nov 2024|Store 1234 Dec 2025"
+  expect best(store, calendar).next() == "Store 1234 Jan 2027"
+  expect rival(store, calendar)?.next() == "Store 1235 Jan 2026"
+  expect best("Nov 15, 2024|Dec 15, 2025", calendar).next() == "Jan 15, 2027"
+}
+
+test "a year with a step of its own takes no carry that wouldn't go to another number" {
+  expect best("Nov 2024|Dec 2025", calendar).next() == "Jan 2026"
+  expect best("No. 1 Nov 2024|No. 2 Dec 2025", calendar).next() == "No. 3 Jan 2026"
+  expect best("2001, Nov 15 2024|2001, Dec 15 2025", calendar).next() == "2002, Jan 15 2026"
+  expect best("1234 Sat Dec 2024|1234 Sun Dec 2025", calendar).next() == "1234 Mon Jan 2026"
+}
+
 test "a year doesn't outrank a carry that's shown, or another year" {
   expect best("Store 1234 Dec 2024|Store 1235 Jan 2024", calendar).next() == "Store 1235 Feb 2024"
   expect best("Store 2001 Nov 2024|Store 2001 Dec 2024", calendar).next() == "Store 2002 Jan 2024"

@@ -6,6 +6,7 @@ import series { Cycle }
 type Year = Int where 1900 <= it <= 2099
 type Position = Int where 0 <= it < 12
 type Step = Int where 1 <= it <= 2
+type YearStep = Int where 0 <= it <= 2
 type ExampleCount = Int where 1 <= it <= 3
 type Period = quarter | month | weekday | season
 
@@ -60,15 +61,18 @@ fn Report.turns(self, elapsed: Int) -> Int {
 test "the year advances and the other number stays" (
   report: Report,
   drawn_step: Step,
+  drawn_year_step: YearStep,
   drawn_count: ExampleCount,
 ) {
   // A lone label goes up by one, and the examples all come before the cycle starts over.
   count = if report.is_down { max(drawn_count, 2) } else { drawn_count }
   step = if count == 2 { drawn_step } else { 1 }
+  year_step = if count > 1 { drawn_year_step } else { 0 }
   first = report.first % (report.cycle().size() - step * (count - 1))
   expected = List.filled_by(60, at => {
     elapsed = first + step * (at - 30)
-    report.label(elapsed, report.year + report.turns(elapsed), other_numbers[report.other])
+    year = report.year + report.turns(elapsed + year_step * (at - 30) * report.cycle().size())
+    report.label(elapsed, year, other_numbers[report.other])
   })
 
   fit = series.infer(expected[30..30 + count], [report.cycle()])
