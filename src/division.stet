@@ -4,6 +4,7 @@
 // the combinations would grow exponentially, so they're kept as a graph.
 
 import big { Integer }
+import ./counter { Side }
 import ./cycle { Cycle }
 import ./notation { Case, Notation }
 import ./words
@@ -22,6 +23,8 @@ pub data Column {
 
 pub fn Column.is_lone(self) -> Bool { @values.size == 1 }
 
+pub fn Column.is_constant(self) -> Bool { @values.all(value => value == @values[0]) }
+
 // Whether it has four digits, from 1900 to 2099, in the first example.
 pub fn Column.looks_like_year(self) -> Bool {
   @notation is :digits(width) and width <= 4 and @values[0].to_int() is some(1900..=2099)
@@ -32,11 +35,21 @@ pub type Content = fixed(Text) | column(Column)
 // A stretch of the examples between two places. A place is a position in every example at once.
 pub data Span { from: Size, to: Size, content: Content }
 
+pub fn Span.end_on(self, side: Side) -> Size {
+  if side == :left { @from } else { @to }
+}
+
 // Each chain of spans from place 0 to the place `end` is one way to divide the examples.
 pub data Division {
   spans: List<Span>,
   offsets: List<Size>,  // Where each place is in the first example. It rises along every span.
   end: Size,
+  beside: Map<(Size, Side), List<Size>>,
+}
+
+// Returns the positions in `spans` of those that touch a place on one side.
+pub fn Division.spans_beside(self, place: Size, side: Side) -> [Size] {
+  @beside.get((place, side)) else []
 }
 
 // A span's content, and how many bytes of each example it covers.
@@ -45,7 +58,7 @@ data Cut { content: Content, sizes: List<Size> }
 pub fn divide(examples: [Text], cycles: [Cycle]) -> Division {
   require not examples.is_empty()
 
-  var places = Places {}, spans = List<Span>()
+  var places = Places {}, spans = List<Span>(), beside = Map<(Size, Side), List<Size>>()
   var from = places.id_of(List.filled(examples.size, 0))
   end = places.id_of(examples.map(example => example.size))
   while from < places.offsets.size {
@@ -53,13 +66,15 @@ pub fn divide(examples: [Text], cycles: [Cycle]) -> Division {
     rests = List.filled_by(examples.size, i => examples[i][offsets[i]..])
     for cut in take first_cuts(rests, cycles) {
       to = places.id_of(List.filled_by(examples.size, i => offsets[i] + cut.sizes[i]))
+      beside.get_or_insert((from, :right), []).push(spans.size)
+      beside.get_or_insert((to, :left), []).push(spans.size)
       spans.push(Span { from, to, content: cut.content })
     }
 
     from += 1
   }
 
-  Division { spans, offsets: places.offsets.map(offsets => offsets[0]), end }
+  Division { spans, offsets: places.offsets.map(offsets => offsets[0]), end, beside }
 }
 
 type Places { offsets: List<List<Size>> = [], ids: Map<List<Size>, Size> = Map() }

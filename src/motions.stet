@@ -43,7 +43,7 @@ pub fn motions_of(column: Column, incoming: Link?) -> List<Motion> {
 }
 
 fn can_take(column: Column, link: Link) -> Bool {
-  if link.is_shown() { return column.values.any(value => value != column.values[0]) }
+  if link.is_shown() { return not column.is_constant() }
 
   // With nothing to show for it, a word isn't taken for a counter, though one capital may be.
   match column.notation {

@@ -7,16 +7,21 @@ import ./link { Link }
 import ./motions { Motion }
 import ./notation { Notation }
 
-// `offset` is where the column is in the first example.
+// What the rest of the label says about a column.
+pub data Site {
+  offset: Size,               // Where it is in the first example.
+  spares_other_number: Bool,  // Whether it's a year whose carry would change another number.
+}
+
 pub fn cost_of(
   motion: Motion,
   column: Column,
-  offset: Size,
+  site: Site,
   incoming: Link?,
   cycles: [Cycle],
 ) -> Cost {
   counter = motion.counter
-  var cost = Cost { guesses: guess_count(motion, column, incoming) }
+  var cost = Cost { guesses: guess_count(motion, column, site, incoming) }
   if counter.is_moving() { cost.moving = 1 }
   if counter.range is some(range) and not range.is_divided_by(counter.step) {
     cost.uneven_steps = 1
@@ -38,7 +43,7 @@ pub fn cost_of(
 
   if column.is_lone() and counter.is_moving() {
     cost.lone_doubt = doubt(column.notation)
-    cost.lone_offset = -offset
+    cost.lone_offset = -site.offset
   }
 
   cost
@@ -53,15 +58,16 @@ fn doubt(notation: Notation) -> Int {
   }
 }
 
-fn guess_count(motion: Motion, column: Column, incoming: Link?) -> Int {
+fn guess_count(motion: Motion, column: Column, site: Site, incoming: Link?) -> Int {
   counter = motion.counter
   guesses = [
     // A number or a letter widens, unless a carry explains the examples better.
     counter.carry is not none and column.notation is not :names(_),
     // In "filea" and "fileb", "file" is probably fixed.
     column.has_stem,
-    // "Mon 1" and "Tue 2" probably move side by side, and not 8 days at a time.
-    incoming is not none and counter.is_moving(),
+    // "Mon 1" and "Tue 2" probably move side by side, and not 8 days at a time. But that's no
+    // reason for "Store 1234 Nov 2024" and "Store 1234 Dec 2025" to carry into the store's number.
+    incoming is not none and counter.is_moving() and not site.spares_other_number,
     // "Plan A Q3" and "Plan A Q4" probably don't lead to a plan B.
     incoming is some(link) and not link.is_shown() and column.notation is :letters(_),
     // "Dec 2024" and "Jan 2024" probably aren't 11 months back.

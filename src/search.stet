@@ -6,14 +6,15 @@
 
 import ./comparing
 import ./cost { Cost }
-import ./counter { Counter, Side }
+import ./counter { Counter }
 import ./cycle { Cycle }
 import ./division { Division, Span }
 import ./link { Link }
 import ./motions
-import ./ranking
+import ./ranking { Site }
 import ./reading { Series }
 import ./routes { Arc, Graph }
+import ./years
 
 type Part = fixed(Text) | counter(Counter)
 
@@ -85,12 +86,6 @@ pub fn Readings.series_along(self, route: [Size]) -> Series {
 
 // Starts with the pieces that take no carry, and follows each carry to the pieces that take it.
 fn every_piece(divided: Division, cycles: [Cycle]) -> List<Piece> {
-  var spans_beside = Map<(Size, Side), List<Size>>()
-  for at, span in divided.spans {
-    spans_beside.get_or_insert((span.from, :right), []).push(at)
-    spans_beside.get_or_insert((span.to, :left), []).push(at)
-  }
-
   var pieces = divided.spans.flat_map(span => pieces_of(span, none, divided, cycles))
   var followed = Set<Node>(), done = 0
   while done < pieces.size {
@@ -98,7 +93,7 @@ fn every_piece(divided: Division, cycles: [Cycle]) -> List<Piece> {
     done += 1
     if reached is some(node) and node.link is some(link) and not followed.has(node) {
       followed.add(node)
-      for at in spans_beside.get((node.place, link.side)) else [] {
+      for at in divided.spans_beside(node.place, link.side) {
         pieces.append(pieces_of(divided.spans[at], link, divided, cycles))
       }
     }
@@ -119,10 +114,18 @@ fn pieces_of(span: Span, incoming: Link?, divided: Division, cycles: [Cycle]) ->
       if not link.can_pass(text) { return [] }
       [piece_over(span, link, link, :fixed(text), Cost { carry_distance: text.size })]
     }
-    :column(column) => motions.motions_of(column, incoming).map(motion => {
-      cost = ranking.cost_of(motion, column, divided.offsets[span.from], incoming, cycles)
-      piece_over(span, incoming, motion.outgoing, :counter(motion.counter), cost)
-    })
+    :column(column) => {
+      site = Site {
+        offset: divided.offsets[span.from],
+        spares_other_number: incoming is some(link)
+          and years.spares_other_number(span, link, divided),
+      }
+
+      motions.motions_of(column, incoming).map(motion => {
+        cost = ranking.cost_of(motion, column, site, incoming, cycles)
+        piece_over(span, incoming, motion.outgoing, :counter(motion.counter), cost)
+      })
+    }
   }
 }
 
