@@ -247,6 +247,41 @@ test "in a lone label, a cycle counts before a number, and a number before a let
   expect best("May", calendar).next() == "June" and rival("May", calendar)?.next() == "Jun"
 }
 
+test "a lone file name keeps its extension" {
+  expect best("IMG_1234.mp4", calendar).next() == "IMG_1235.mp4"
+  expect best("IMG_1234.MP4", calendar).next() == "IMG_1235.MP4"
+  expect rival("IMG_1234.MP4", calendar)?.next() == "IMG_1234.MP5"
+  expect best("Lecture 1.mp4", calendar).next() == "Lecture 2.mp4"
+  expect best("Lecture 1.mp4", calendar).previous() == "Lecture 0.mp4"
+  expect best("Side A.m4a", calendar).next() == "Side B.m4a"
+}
+
+test "a cycle in a lone file name doesn't carry into its extension" {
+  expect best("Report Dec.mp4", calendar).next() == "Report Jan.mp4"
+  expect rival("Report Dec.mp4", calendar)?.next() == "Report Jan.mp5"
+}
+
+test "an extension counts if nothing else can, if it's a cycle's name, or if the examples say so" {
+  expect best("report.v2", calendar).next() == "report.v3"
+  expect best("song.mp3", calendar).next() == "song.mp4"
+  expect best("take.PM1", [Cycle(["AM", "PM"])]).next() == "take.AM2"
+  expect best("2024.Q4", calendar).next() == "2025.Q1"
+  expect best("take 1.mp3|take 1.mp4", calendar).next() == "take 1.mp5"
+  expect best("Nov.mp4|Dec.mp4", calendar).next() == "Jan.mp5"
+}
+
+test "other endings aren't extensions" {
+  expect best("2024.W05", calendar).next() == "2024.W06"
+  expect best("1.2.3", calendar).next() == "1.2.4"
+  expect best("1.7z").next() == "1.8z"
+  expect best("A.c").next() == "A.d"
+  expect best("1.mpg4").next() == "1.mpg5"
+  expect best("1.mp4 ").next() == "1.mp5 "
+  expect best("1-mp4").next() == "1-mp5"
+  expect best("1.é4").next() == "1.é5"
+  expect best("1.v-4").next() == "1.v-5"
+}
+
 test "a lone label with nothing to count is refused" {
   expect best(each("", "Total", "go on", "TBD", "Market"), calendar) fails :no_counter
   expect "{NoSeries.no_counter}" == "the label has nothing to count with"
