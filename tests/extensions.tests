@@ -1,0 +1,36 @@
+// Tests that a lone file name goes on just as its name would without the extension.
+
+import series
+
+type Piece = Int where 0 <= it < 16
+type Start = Int where 0 <= it < 6
+type Ending = Int where 0 <= it < 7
+
+// Each kind of counter, and text that can't count.
+const pieces: List<Text> = [
+  "0", "9", "1234", "007", "2024", "A", "Z", "b", "TV", "Dec", "Q4", "Sunday", "clip", "é", "v2",
+  ".",
+]
+
+// No cycle's name can be made of these.
+const letters: List<Text> = ["a", "m", "z", "A", "P", "Z"]
+const letters_and_digits: List<Text> = ["a", "p", "P", "Z", "0", "4", "9"]
+
+test "a lone file name with something else to count keeps its extension in every label" (
+  drawn_name: [Piece],
+  has_spaces: Bool,
+  drawn_extension: (Start, Ending, Ending?),
+) {
+  name = drawn_name.first_items(4).map(at => pieces[at]).join(if has_spaces { " " } else { "" })
+  (first, second, third) = drawn_extension
+  var extension = ".{letters[first]}{letters_and_digits[second]}"
+  if third is some(at) { extension.add(letters_and_digits[at]) }
+  if extension.bytes.count(byte => byte.is_digit()) == 2 { return }
+
+  // The ! ends the name as the dot does, and keeps the name's own ending from being an extension.
+  plain = (series.infer(["{name}!"], series.calendar) catch :no_counter { return }).best()
+  file = series.infer([name + extension], series.calendar).best()
+  for index in -30..30 {
+    expect file.label_at(index) == plain.label_at(index).map(label => label.replace("!", extension))
+  }
+}
