@@ -1,7 +1,8 @@
 # Notes
 
 ## Open questions about the spec
-None.
+- **Should a year also win over another cycle?** In "Store 1234 Q4 Dec 2024", December carries into Q4, and that into the store number. The reading that carries to the year differs in more than which number takes the carry, so it doesn't win. Rule 7 is taken to be about a choice between two numbers.
+- **What if a cycle's name is only part of an extension?** With a cycle of the numbers 1 to 6, "Lecture 1.mp4" goes on to "Lecture 1.mp5", because a cycle's name counts first wherever it is. Rule 8's exception is taken to cover that.
 
 ## Rules that must always hold
 1. The series gives back my examples exactly, and in order.
@@ -11,7 +12,8 @@ None.
 5. I'm told when another reading fits, and only when that reading really gives different labels.
 6. I get a refusal, and never a made-up label, when nothing fits or the series has run out.
 7. When my examples don't show where a cycle carries, and it could go to the year or to another number, the year advances and the other number stays.
-8. What my examples show always outranks that guess.
+8. A lone file name with something else to count keeps its extension in every label, unless the extension is a cycle's name.
+9. What my examples show always outranks both of these guesses.
 
 ## Other rules
 Readings:
@@ -26,7 +28,7 @@ Dividing labels:
 - With two examples, letters step by at most 26, so that "cat", "dog" is refused. A third example can confirm any step.
 - A cycle's names match whole words, in their exact case. Where two of them match, the longer is read.
 - A label that's repeated goes on repeating.
-- A lone label goes up by one, and other steps aren't rivals. A cycle counts first, then a padded number, any number, and last one letter or two capitals. Among equals, the last in the label counts.
+- A lone label goes up by one, and other steps aren't rivals. A cycle counts first, then a padded number, any number, and last one letter or two capitals. Among equals, the last in the label counts. But a number or letter in an extension comes after all of those, and takes no carry if anything before the extension can count.
 
 Carries:
 - A cycle carries before the examples show it. A number or a letter widens until they do, so "A98", "A99" goes on to "A100", with "B00" as the rival.
@@ -37,7 +39,7 @@ Carries:
 
 Ties in moving counters go, in this order, to the reading:
 1. with the fewest guesses. Those are a number or letter that wraps, a counter that both moves and takes a carry, a word whose shared start counts too, and a carry that isn't shown and either goes to a letter or goes back more than half a turn. But a moving year that takes a cycle's unshown carry isn't a guess if the carry would otherwise go to a number that's no year and doesn't change. So "Store 1234 Nov 2024", "Store 1234 Dec 2025" goes on to "Store 1234 Jan 2027", though "Nov 2024", "Dec 2025" goes on to "Jan 2026".
-2. that uses the most of the caller's cycles, and then that has the fewest which don't carry.
+2. that uses the most of the caller's cycles, then that keeps a lone label's extension, and then that has the fewest cycles which don't carry.
 3. whose steps divide their ranges.
 4. whose cycles the caller listed first.
 5. in which the most years take a cycle's carry that isn't shown. README.md says what looks like a year.

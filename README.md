@@ -54,6 +54,12 @@ These only choose among the readings that fit, and what the examples show outran
 - A carry reaches no farther for a year, so "2024 Store 1234 Dec" goes on to "2024 Store 1235 Jan". Nor can it go to a year that counts the opposite way.
 - Another cycle takes a carry before any number does, so "Store 1234 Q4 Dec 2024" goes on to "Store 1235 Q1 Jan 2024".
 
+**A lone file name keeps its extension.** An extension is the very end of a label: a dot, an ASCII letter in either case, and then one or two more ASCII letters or digits that aren't both digits. In a lone label, a number or letter inside it counts, or takes a carry, only if nothing before it can count. So "IMG_1234.mp4" goes on to "IMG_1235.mp4", and "Report Dec.mp4" to "Report Jan.mp4".
+- "song.mp3" has only its extension to count with, so it goes on to "song.mp4".
+- A cycle's name still counts first, wherever it is, so "2024.Q4" goes on to "2025.Q1".
+- Endings such as ".7z", ".c" and ".W05" aren't extensions.
+- With two or more examples this rule plays no part, so "take 1.mp3", "take 1.mp4" goes on to "take 1.mp5", and "Nov.mp4", "Dec.mp4" to "Jan.mp5".
+
 ## What's proved
 - Every label is the series' fixed texts, unchanged and in order, with its counters between them. There's no label only where a counter's value can't be written.
 - A number or letter that doesn't carry never starts over, and a number is written with all of its digits, whatever its padding. A counter that wraps stays in its range, and if it carries, its neighbor gets exactly its turns.
@@ -67,7 +73,7 @@ These only choose among the readings that fit, and what the examples show outran
 
 ## What's only tested
 - Dividing the examples and finding their readings, and so that a rival is reported whenever there is one. The tests compare these with odometers that share no code with the package.
-- That a cycle carries to the year and leaves another number alone, on drawn labels.
-- Settling other ties, continuing a lone example, and writing letters.
+- That a cycle carries to the year and leaves another number alone, and that a lone file name keeps its extension. The tests draw labels of both kinds.
+- Settling other ties, choosing what counts in a lone example, and writing letters.
 
 Readings are compared on a sample of their labels: one whole turn of their longest counter, up to 10,000 labels each way, and about 200 more out to the farthest index. A rival that only differs elsewhere isn't reported.

@@ -266,6 +266,7 @@ test "an extension counts if nothing else can, if it's a cycle's name, or if the
   expect best("song.mp3", calendar).next() == "song.mp4"
   expect best("take.PM1", [Cycle(["AM", "PM"])]).next() == "take.AM2"
   expect best("2024.Q4", calendar).next() == "2025.Q1"
+  expect best("Lecture 1.mp4", [Cycle.of_numbers(1, 6)]).next() == "Lecture 1.mp5"
   expect best("take 1.mp3|take 1.mp4", calendar).next() == "take 1.mp5"
   expect best("Nov.mp4|Dec.mp4", calendar).next() == "Jan.mp5"
 }
@@ -330,4 +331,11 @@ test "the README's table is right" {
   expect best("1-10|11-20").later(2).join(", ") == "21-30, 31-40"
   expect best("Nov 1 2024|Dec 1 2024", calendar).later(2).join(", ") == "Jan 1 2025, Feb 1 2025"
   expect best("Item 9").later(2).join(", ") == "Item 10, Item 11"
+}
+
+test "the README's limits on finding the year are right" {
+  expect best("Store 1234 Dec 24", calendar).next() == "Store 1235 Jan 24"
+  expect best("Store 2001 Dec 2024", calendar).next() == "Store 2002 Jan 2024"
+  expect best("Store 1234 Q4 Dec 2024", calendar).next() == "Store 1235 Q1 Jan 2024"
+  expect best("Store 1234 Nov 2026|Store 1234 Dec 2024", calendar).next() == "Store 1235 Jan 2022"
 }

@@ -6,6 +6,7 @@ pub data Cost {
   moving: Int = 0,           // Counters with a step of their own.
   guesses: Int = 0,          // Things that are assumed though nothing asked for them.
   cycles: Int = 0,           // Minus the number of counters that use one of the caller's cycles.
+  in_extension: Int = 0,     // Numbers and letters that count in a lone file name's extension.
   lost_carries: Int = 0,     // Cycles that go around without carrying.
   uneven_steps: Int = 0,     // Steps that don't divide their counter's range.
   lone_doubt: Int = 0,       // For a lone example, how unlikely its moving counter's notation is.
@@ -24,6 +25,7 @@ pub fn Cost.plus(self, other: Cost) -> Cost {
     moving: @moving + other.moving,
     guesses: @guesses + other.guesses,
     cycles: @cycles + other.cycles,
+    in_extension: @in_extension + other.in_extension,
     lost_carries: @lost_carries + other.lost_carries,
     uneven_steps: @uneven_steps + other.uneven_steps,
     lone_doubt: @lone_doubt + other.lone_doubt,

@@ -11,6 +11,7 @@ import ./notation { Notation }
 pub data Site {
   offset: Size,               // Where it is in the first example.
   spares_other_number: Bool,  // Whether it's a year whose carry would change another number.
+  is_in_extension: Bool,      // Whether it's in an extension that should be kept.
 }
 
 pub fn cost_of(
@@ -34,6 +35,9 @@ pub fn cost_of(
     cost.cycle_order = cycles.find(cycle) else panic("a column's cycle is one of the caller's")
     if counter.carry is none { cost.lost_carries = 1 }
   }
+
+  // This covers one that takes a carry, as the 4 in "Report Dec.mp4" could.
+  if site.is_in_extension and column.notation is not :names(_) { cost.in_extension = 1 }
 
   if incoming is some(link) and link.seeks_year and column.looks_like_year() { cost.years = -1 }
 

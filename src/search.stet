@@ -9,6 +9,7 @@ import ./cost { Cost }
 import ./counter { Counter }
 import ./cycle { Cycle }
 import ./division { Division, Span }
+import ./extensions
 import ./link { Link }
 import ./motions
 import ./ranking { Site }
@@ -34,7 +35,8 @@ pub fn readings_of(examples: [Text], cycles: [Cycle]) -> Readings {
   require not examples.is_empty()
 
   divided = division.divide(examples, cycles)
-  lay_out(every_piece(divided, cycles), divided, examples.size)
+  extension_start = extensions.start_of_kept(examples, divided)
+  lay_out(every_piece(divided, cycles, extension_start), divided, examples.size)
 }
 
 // Returns the route of the best reading, if any fits.
@@ -85,8 +87,9 @@ pub fn Readings.series_along(self, route: [Size]) -> Series {
 }
 
 // Starts with the pieces that take no carry, and follows each carry to the pieces that take it.
-fn every_piece(divided: Division, cycles: [Cycle]) -> List<Piece> {
-  var pieces = divided.spans.flat_map(span => pieces_of(span, none, divided, cycles))
+fn every_piece(divided: Division, cycles: [Cycle], extension_start: Size?) -> List<Piece> {
+  var pieces =
+    divided.spans.flat_map(span => pieces_of(span, none, divided, cycles, extension_start))
   var followed = Set<Node>(), done = 0
   while done < pieces.size {
     reached = pieces[done].reached_by_carry()
@@ -94,7 +97,7 @@ fn every_piece(divided: Division, cycles: [Cycle]) -> List<Piece> {
     if reached is some(node) and node.link is some(link) and not followed.has(node) {
       followed.add(node)
       for at in divided.spans_beside(node.place, link.side) {
-        pieces.append(pieces_of(divided.spans[at], link, divided, cycles))
+        pieces.append(pieces_of(divided.spans[at], link, divided, cycles, extension_start))
       }
     }
   }
@@ -107,7 +110,13 @@ fn Piece.reached_by_carry(self) -> Node? {
   if @from.link?.side == :left { @from } else if @to.link?.side == :right { @to } else { none }
 }
 
-fn pieces_of(span: Span, incoming: Link?, divided: Division, cycles: [Cycle]) -> List<Piece> {
+fn pieces_of(
+  span: Span,
+  incoming: Link?,
+  divided: Division,
+  cycles: [Cycle],
+  extension_start: Size?,
+) -> List<Piece> {
   match span.content {
     :fixed(text) => {
       link = incoming else return [piece_over(span, none, none, :fixed(text), Cost {})]
@@ -115,10 +124,12 @@ fn pieces_of(span: Span, incoming: Link?, divided: Division, cycles: [Cycle]) ->
       [piece_over(span, link, link, :fixed(text), Cost { carry_distance: text.size })]
     }
     :column(column) => {
+      offset = divided.offsets[span.from]
       site = Site {
-        offset: divided.offsets[span.from],
+        offset,
         spares_other_number: incoming is some(link)
           and years.spares_other_number(span, link, divided),
+        is_in_extension: extension_start is some(dot) and offset > dot,
       }
 
       motions.motions_of(column, incoming).map(motion => {

@@ -1,0 +1,30 @@
+// Finds the extension of a lone file name, since a file no longer opens if that changes.
+
+import ./division { Division }
+import ./motions
+
+// Returns where the extension starts, if there's one example and it has something before its
+// extension that can count instead.
+pub fn start_of_kept(examples: [Text], divided: Division) -> Size? {
+  [label] = examples else return none
+  dot = try start_of(label)
+  can_name_count = divided.spans.any(span => {
+    divided.offsets[span.from] < dot
+      and span.content is :column(column)
+      and not motions.motions_of(column, none).is_empty()
+  })
+
+  if can_name_count { dot } else { none }
+}
+
+// An extension is a dot, a letter, and one or two more letters or digits. Two digits are more
+// likely a count, as in "2024.W05".
+fn start_of(label: Str) -> Size? {
+  dot = try label.find_last('.')
+  ending = label.bytes[dot + 1..]
+  is_extension = 2 <= ending.size <= 3
+    and ending[0].is_letter()
+    and ending.all(byte => byte.is_letter() or byte.is_digit())
+    and ending.count(byte => byte.is_digit()) < 2
+  if is_extension { dot } else { none }
+}
