@@ -63,6 +63,7 @@ These only choose among the readings that fit, and what the examples show outran
 ## What's proved
 - Every label is the series' fixed texts, unchanged and in order, with its counters between them. There's no label only where a counter's value can't be written.
 - A number or letter that doesn't carry never starts over, and a number is written with all of its digits, whatever its padding. A counter that wraps stays in its range, and if it carries, its neighbor gets exactly its turns.
+- Letters count like a spreadsheet's columns, in their own case and without end, so no two values get the same letters.
 - `later` and `earlier` return just the labels that were asked for, and only fail where the series has no label.
 - With two or more examples, none of the readings that the search finds has fewer moving counters than the winner, and the examples are only refused if it finds none.
 - A rival differs from the winner in at least one label.
@@ -74,6 +75,6 @@ These only choose among the readings that fit, and what the examples show outran
 ## What's only tested
 - Dividing the examples and finding their readings, and so that a rival is reported whenever there is one. The tests compare these with odometers that share no code with the package.
 - That a cycle carries to the year and leaves another number alone, and that a lone file name keeps its extension. The tests draw labels of both kinds.
-- Settling other ties, choosing what counts in a lone example, and writing letters.
+- Settling other ties, and choosing what counts in a lone example.
 
 Readings are compared on a sample of their labels: one whole turn of their longest counter, up to 10,000 labels each way, and about 200 more out to the farthest index. A rival that only differs elsewhere isn't reported.

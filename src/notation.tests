@@ -21,6 +21,18 @@ test "letters run like a spreadsheet's columns" {
   }
 }
 
+test "letters go through every word in order, with shorter ones first" {
+  alphabet = "ABCDEFGHIJKLMNOPQRSTUVWXYZ".char_list()
+  var words: List<Text> = [""], value = 0
+  for _ in 0..3 {
+    words = words.flat_map(word => alphabet.map(letter => "{word}{letter}"))
+    for word in words {
+      expect written(:letters(:upper), value) == word
+      value += 1
+    }
+  }
+}
+
 test "a cycle has no name past its last" {
   sizes = Notation.names(Cycle(["S", "M", "L"]))
   expect written(sizes, 2) == "L"
