@@ -24,7 +24,8 @@ Dividing labels:
 - No cycle is used unless the caller passes it, so "Q3", "Q4" with no cycles goes on to "Q5".
 - A run of ASCII digits is one number, so "202412" is never a year and a month.
 - A number is padded only if an example has a leading zero, or if it wraps and has the same width in every example. So "9" comes before "10", "11".
-- A word of ASCII letters in one case may count. If the words share three or more first letters, those are fixed text, unless they're all As.
+- A word ends where its case changes, as in "RowB" and "FYJan", though it may start with a capital.
+- A word of ASCII letters in one case may count. If the words share three or more first letters, those may be fixed text, unless they're all As.
 - With two examples, letters step by at most 26, so that "cat", "dog" is refused. A third example can confirm any step.
 - A cycle's names match whole words, in their exact case. Where two of them match, the longer is read.
 - A label that's repeated goes on repeating.
@@ -32,10 +33,11 @@ Dividing labels:
 
 Carries:
 - A cycle carries before the examples show it. A number or a letter widens until they do, so "A98", "A99" goes on to "A100", with "B00" as the rival.
-- A chain of carries goes all left or all right, and its counters count all up or all down.
-- A carry that the examples show may pass over any fixed text. One that they don't goes to a cycle, a number or one capital, and passes over no number, except that a cycle of twelve names passes over one or two digits, to reach the year.
+- A chain of carries goes all left or all right, and its counters count all up or all down. No counter takes carries from both sides.
+- A counter that wraps steps by less than a whole turn. A cycle on its own goes the shorter way around, or up if both are as long.
+- A carry that the examples show may pass over any fixed text, and goes to a counter that changes in them. One that they don't goes to a cycle, a number or one capital, and passes over no number, except that a cycle of twelve names passes over those of one or two digits, to reach the year.
 - If the examples show a number or letter both wrapping and not wrapping, that gives its range's size. The range starts at 0, 1 or A if it can, and otherwise at one of the ends that the examples show.
-- Otherwise two ranges are tried. One is its full width, such as 00 to 99, which only carries left, and isn't tried if the examples would wrap by more than half a turn. The other runs from 0, 1 or A to the highest example, with a step of one, and isn't tried for a countdown through two values.
+- Otherwise two ranges are tried. One is its full width, such as 00 to 99, which only carries left, and isn't tried if the examples would wrap by more than half a turn. The other runs from 0, 1 or A to the highest example. It's only tried if the examples wrap from one of those ends to the other, by a step of one or by a carry alone, and not for a countdown through two values.
 
 Ties in moving counters go, in this order, to the reading:
 1. with the fewest guesses. Those are a number or letter that wraps, a counter that both moves and takes a carry, a word whose shared start counts too, and a carry that isn't shown and either goes to a letter or goes back more than half a turn. But a moving year that takes a cycle's unshown carry isn't a guess if the carry would otherwise go to a number that's no year and doesn't change. So "Store 1234 Nov 2024", "Store 1234 Dec 2025" goes on to "Store 1234 Jan 2027", though "Nov 2024", "Dec 2025" goes on to "Jan 2026".

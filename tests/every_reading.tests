@@ -1,0 +1,83 @@
+// Tests the package against the model in model/, which lists all the readings of some examples.
+
+import random
+import series { Cycle }
+import ./model/judge
+
+// The words that a place in a label can have, in order. They're on both sides of where a counter
+// may come around. The _ keeps long words apart, since the model's values have to fit an Int.
+table Place | words: Str {
+  digit     | "0 1 2 3 8 9"
+  number    | "1 2 8 9 10 11 12 20"
+  padded    | "00 01 02 12 15 30 45 59 98 99"
+  year      | "2023 2024 2025"
+  near_year | "0042 1234 1899 1900 2099 2100"
+  capital   | "A B C Y Z AA AB BB ZZ"
+  small     | "a b y z aa"
+  stemmed   | "_filea _fileb _filez _fileaa"
+  quarter   | "Q1 Q2 Q3 Q4"
+  month     | "Jan Feb May Jul Nov Dec"
+  weekday   | "Mon Tue Fri Sat Sun"
+  half_day  | "AM PM"
+}
+
+table Gap | text: Str {
+  space   | " "
+  comma   | ", "
+  dash    | "-"
+  word    | " No. "
+  nothing | ""
+}
+
+table Ending | text: Str {
+  nothing    | ""
+  video      | ".mp4"
+  version    | ".V2"
+  quarter    | ".Q4"
+  week       | ".W05"
+  archive    | ".7z"
+}
+
+const cycle_lists: List<List<Cycle>> = [
+  series.calendar,
+  [],
+  [series.short_weekdays, cycle_of(["AM", "PM"]), series.quarters, series.short_months],
+  [numbers(1, 12, 1), numbers(0, 59, 2), series.months, series.short_months],
+]
+
+fn cycle_of(names: [Text]) -> Cycle {
+  Cycle(names) catch _ { panic("the names are all different") }
+}
+
+fn numbers(first: Size, last: Size, width: Size) -> Cycle {
+  Cycle.of_numbers(first, last, width) catch _ { panic("the names are all different") }
+}
+
+fn pick<T: Copy>(edit rng: random.Rng, choices: [T]) -> T { choices[rng.below(choices.size)] }
+
+fn drawn_examples(edit rng: random.Rng, count: Size) -> List<Text> {
+  var examples = List<Text>.filled(count, "")
+  place_count = 1 + rng.below(4)
+  for done in 0..place_count {
+    words = pick(edit rng, Place.all).words.words().list()
+    gap = if done == 0 { "" } else { pick(edit rng, Gap.all).text }
+    var at = rng.below(words.size)
+    usual = pick(edit rng, [0, 0, 0, 1, 1, -1, 2])
+    for edit example in examples {
+      example.add("{gap}{words[at.floor_mod(words.size)]}")
+      at += if rng.below(4) == 0 { rng.below(3) - 1 } else { usual }
+    }
+  }
+
+  ending = if rng.below(3) == 0 { pick(edit rng, Ending.all).text } else { "" }
+  examples.map(example => example + ending)
+}
+
+// Some of these have no series at all, and many have several.
+test "drawn labels are read as the model reads them" (seed: u64) {
+  var rng = random.new(seed)
+  for count in [1, 2, 2, 3, 3, 4] {
+    examples = drawn_examples(edit rng, count)
+    judge.check_answer(examples, pick(edit rng, cycle_lists))
+  }
+}

@@ -1,0 +1,63 @@
+// Compares the package's answer with the model's list of all the readings.
+
+import big { Integer }
+import series { Cycle, Series }
+import ./layouts { Style }
+import ./readings { Dial, Range, Reading }
+
+// Tests that the answer is the one that NOTES.md asks for.
+pub fn check_answer(examples: [Text], cycles: [Cycle]) {
+  compare(examples, cycles) catch Disagreement { reason } {
+    panic("{examples} with {cycles.map(cycle => cycle.names[0])}: {reason}")
+  }
+}
+
+data Disagreement { reason: Text }
+
+fn compare(examples: [Text], cycles: [Cycle]) {
+  listed = readings.readings_of(examples, cycles.map(cycle => cycle.names))
+  fit = series.infer(examples, cycles) catch refusal {
+    if not listed.is_empty() {
+      fail Disagreement { reason: "refused, though {listed[0]} fits" }
+    }
+
+    expect refusal == if examples.size == 1 { :no_counter } else { :nothing_fits }
+    return
+  }
+
+  best = listed_as(fit.best(), listed)
+  if listed.first_where(other => other.moving_count() < best.moving_count()) is some(other) {
+    fail Disagreement { reason: "{fit.best()} won, though {other} moves fewer counters" }
+  }
+}
+
+// Returns the listed reading that has just this series' texts and counters.
+fn listed_as(found: Series, listed: [Reading]) -> Reading {
+  dials = found.counters.map(counter => dial_of(counter))
+  reading = listed.first_where(reading => reading.texts == found.texts and reading.dials == dials)
+    else fail Disagreement { reason: "{found} isn't one of the readings that are tried" }
+  for index in [-1000, -13, -1, 0, 1, 5, 13, 1000] {
+    expect found.label_at(index) == reading.label_at(index)
+  }
+
+  expect found.moving_count() == reading.moving_count()
+  reading
+}
+
+fn dial_of(counter: series.Counter) -> Dial {
+  style: Style = match counter.notation {
+    :digits(width) => :digits(width)
+    :letters(case) => if case == :upper { :capitals } else { :small_letters }
+    :names(cycle) => :names(cycle.names)
+  }
+
+  Dial {
+    style,
+    start: small(counter.start),
+    step: small(counter.step),
+    range: counter.range.map(range => Range { low: small(range.low), size: small(range.size) }),
+    carry: counter.carry.map(side => if side == :left { -1 } else { 1 }) else 0,
+  }
+}
+
+fn small(number: Integer) -> Int { number.to_int() else panic("the model's numbers fit an Int") }
