@@ -29,7 +29,7 @@ Dividing labels:
 - With two examples, letters step by at most 26, so that "cat", "dog" is refused. A third example can confirm any step.
 - A cycle's names match whole words, in their exact case. Where two of them match, the longer is read.
 - A label that's repeated goes on repeating.
-- A lone label goes up by one, and other steps aren't rivals. A cycle counts first, then a padded number, any number, and last one letter or two capitals. Among equals, the last in the label counts. But a number or letter in an extension comes after all of those, and takes no carry if anything before the extension can count.
+- A lone label goes up by one, and other steps aren't rivals. Its letters only count if there's one, or two capitals. A number or letter in its extension only counts, or takes a carry, if nothing before the extension can count.
 
 Carries:
 - A cycle carries before the examples show it. A number or a letter widens until they do, so "A98", "A99" goes on to "A100", with "B00" as the rival.
@@ -43,6 +43,10 @@ Ties in moving counters go, in this order, to the reading:
 1. with the fewest guesses. Those are a number or letter that wraps, a counter that both moves and takes a carry, a word whose shared start counts too, and a carry that isn't shown and either goes to a letter or goes back more than half a turn. But a moving year that takes a cycle's unshown carry isn't a guess if the carry would otherwise go to a number that's no year and doesn't change. So "Store 1234 Nov 2024", "Store 1234 Dec 2025" goes on to "Store 1234 Jan 2027", though "Nov 2024", "Dec 2025" goes on to "Jan 2026".
 2. that uses the most of the caller's cycles, then that keeps a lone label's extension, and then that has the fewest cycles which don't carry.
 3. whose steps divide their ranges.
-4. whose cycles the caller listed first.
-5. in which the most years take a cycle's carry that isn't shown. README.md says what looks like a year.
-6. that carries into the longer number, then the nearer, and then the one on the left.
+4. in which, for a lone label, a cycle moves, or else a padded number, any number, and last letters. Among equals, the last in the label moves.
+5. whose cycles the caller listed first, by the sum of their positions in the list.
+6. in which the most years take a cycle's carry that isn't shown. README.md says what looks like a year.
+7. that carries into the longer number, not counting its padding, then the nearer, and then the one on the left. Each is added up over all of its carries.
+8. that has the likelier range for a counter. A size that's a multiple of 10 starts at 0 before 1, and any other at 1 before 0. A range starts at the lowest example before it ends at the highest. The full width is likelier for a number that's 0 in some example, and otherwise less likely.
+
+Any reading that's still tied may win.

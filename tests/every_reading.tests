@@ -21,6 +21,11 @@ table Place | words: Str {
   half_day  | "AM PM"
 }
 
+// Drawing from fewer places makes the later ties come up often.
+const every_place: List<Place> = Place.all
+const date_places: List<Place> = [:number, :year, :near_year, :quarter, :month, :month, :weekday]
+const number_places: List<Place> = [:digit, :number, :padded, :capital]
+
 table Gap | text: Str {
   space   | " "
   comma   | ", "
@@ -55,11 +60,11 @@ fn numbers(first: Size, last: Size, width: Size) -> Cycle {
 
 fn pick<T: Copy>(edit rng: random.Rng, choices: [T]) -> T { choices[rng.below(choices.size)] }
 
-fn drawn_examples(edit rng: random.Rng, count: Size) -> List<Text> {
+fn drawn_examples(edit rng: random.Rng, count: Size, places: [Place]) -> List<Text> {
   var examples = List<Text>.filled(count, "")
   place_count = 1 + rng.below(4)
   for done in 0..place_count {
-    words = pick(edit rng, Place.all).words.words().list()
+    words = pick(edit rng, places).words.words().list()
     gap = if done == 0 { "" } else { pick(edit rng, Gap.all).text }
     var at = rng.below(words.size)
     usual = pick(edit rng, [0, 0, 0, 1, 1, -1, 2])
@@ -75,9 +80,10 @@ fn drawn_examples(edit rng: random.Rng, count: Size) -> List<Text> {
 
 // Some of these have no series at all, and many have several.
 test "drawn labels are read as the model reads them" (seed: u64) {
+  places = each(every_place, date_places, number_places)
   var rng = random.new(seed)
   for count in [1, 2, 2, 3, 3, 4] {
-    examples = drawn_examples(edit rng, count)
+    examples = drawn_examples(edit rng, count, places)
     judge.check_answer(examples, pick(edit rng, cycle_lists))
   }
 }

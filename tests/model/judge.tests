@@ -3,6 +3,7 @@
 import big { Integer }
 import series { Cycle, Series }
 import ./layouts { Style }
+import ./ranks
 import ./readings { Dial, Range, Reading }
 
 // Tests that the answer is the one that NOTES.md asks for.
@@ -15,7 +16,8 @@ pub fn check_answer(examples: [Text], cycles: [Cycle]) {
 data Disagreement { reason: Text }
 
 fn compare(examples: [Text], cycles: [Cycle]) {
-  listed = readings.readings_of(examples, cycles.map(cycle => cycle.names))
+  names = cycles.map(cycle => cycle.names)
+  listed = readings.readings_of(examples, names)
   fit = series.infer(examples, cycles) catch refusal {
     if not listed.is_empty() {
       fail Disagreement { reason: "refused, though {listed[0]} fits" }
@@ -26,8 +28,19 @@ fn compare(examples: [Text], cycles: [Cycle]) {
   }
 
   best = listed_as(fit.best(), listed)
-  if listed.first_where(other => other.moving_count() < best.moving_count()) is some(other) {
-    fail Disagreement { reason: "{fit.best()} won, though {other} moves fewer counters" }
+  ranked = listed
+    .map(reading => (ranks.rank_of(reading, listed, names), reading))
+    .sorted_by(((rank, _)) => rank)
+  (top_rank, top) = ranked[0]
+  best_rank = ranks.rank_of(best, listed, names)
+  if top_rank < best_rank {
+    fail Disagreement { reason: "{fit.best()} won with {best_rank}, but {top} has {top_rank}" }
+  }
+
+  for (rank, other) in ranked {
+    if rank == best_rank and ranks.has_likelier_range(other, best) {
+      fail Disagreement { reason: "{fit.best()} won, but {other} has a likelier range" }
+    }
   }
 }
 

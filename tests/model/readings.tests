@@ -33,7 +33,16 @@ pub fn Reading.source_of(self, at: Int) -> Int? {
   [at - 1, at + 1].first_where(other => @dials.get(other)?.carry == at - other)
 }
 
-pub fn Reading.carried_into(self, at: Int, index: Int) -> Int {
+// Returns where a dial is in the first example.
+pub fn Reading.offset_of(self, at: Int) -> Int {
+  @texts[..at + 1].sum(text => text.size) + @fields[..at].sum(field => field.words[0].size)
+}
+
+pub fn Reading.shows_carry_into(self, at: Int) -> Bool {
+  @carried_into(at, @fields[at].values.size - 1) != 0
+}
+
+fn Reading.carried_into(self, at: Int, index: Int) -> Int {
   source = @source_of(at) else return 0
   @dials[source].turns_at(index, @carried_into(source, index))
 }

@@ -1,0 +1,151 @@
+// Ranks a reading by the order of ties in NOTES.md. It looks at a whole reading at once, and asks
+// the other readings where else a carry could go.
+
+import ./layouts { Field }
+import ./readings { Reading }
+
+// The lowest wins, and each field only settles ties in those above it.
+pub data Rank {
+  moving: Int,
+  guesses: Int,
+  minus_cycles: Int,
+  in_extension: Int,
+  cycles_without_carry: Int,
+  uneven_steps: Int,
+  lone_choice: (Int, Int),
+  cycle_order: Int,
+  minus_years: Int,
+  minus_digits: Int,
+  distance: Int,
+  rightward: Int,
+}
+
+pub Rank is Ordered
+
+pub fn rank_of(reading: Reading, listed: [Reading], cycles: [List<Text>]) -> Rank {
+  dials = reading.dials
+  positions = List.filled_by(dials.size, at => at)
+  takers = positions.filter(at => reading.source_of(at) is not none)
+  dot = kept_extension(reading, listed)
+  Rank {
+    moving: reading.moving_count(),
+    guesses: positions.sum(at => guess_count(reading, at, listed)),
+    minus_cycles: -dials.count(dial => dial.style is :names(_)),
+    in_extension: positions.count(at => {
+      dot is some(start) and reading.offset_of(at) > start and dials[at].style is not :names(_)
+    }),
+    cycles_without_carry: dials.count(dial => dial.style is :names(_) and dial.carry == 0),
+    uneven_steps: dials.count(dial => {
+      dial.range is some(range) and dial.step != 0 and range.size % dial.step != 0
+    }),
+    lone_choice: lone_choice(reading),
+    cycle_order: dials.sum(dial => {
+      if dial.style is :names(names) { cycles.find(names) else panic("it's listed") } else { 0 }
+    }),
+    minus_years: -takers.count(at => {
+      unshown_cycle_into(reading, at) is not none and is_year(reading.fields[at])
+    }),
+    minus_digits: -takers.sum(at => {
+      if dials[at].style is :digits(_) { "{dials[at].start}".size } else { 0 }
+    }),
+    distance: positions.sum(at => {
+      carry = dials[at].carry
+      if carry == 0 { 0 } else { reading.texts[max(at, at + carry)].size }
+    }),
+    rightward: dials.count(dial => dial.carry == 1),
+  }
+}
+
+fn guess_count(reading: Reading, at: Int, listed: [Reading]) -> Int {
+  (field, dial) = (reading.fields[at], reading.dials[at])
+  takes_carry = reading.source_of(at) is not none
+  guesses = [
+    dial.range is not none and dial.style is not :names(_),
+    dial.step != 0 and takes_carry and not spares_number(reading, at, listed),
+    field.is_letters() and layouts.stem_of(field.words) is not none,
+    field.is_letters() and takes_carry and not reading.shows_carry_into(at),
+    dial.carry != 0
+      and not reading.shows_carry_into(at + dial.carry)
+      and dial.range is some(range)
+      and -2 * dial.step > range.size,
+  ]
+
+  guesses.count(is_guess => is_guess)
+}
+
+// Whether this is a year that takes a cycle's unshown carry, which other readings give to a number
+// that doesn't change, and never to such a number that's a year.
+fn spares_number(reading: Reading, at: Int, listed: [Reading]) -> Bool {
+  cycle = unshown_cycle_into(reading, at) else return false
+  if not is_year(reading.fields[at]) { return false }
+
+  numbers = listed.flat_map(other => {
+    List
+      .filled_by(other.dials.size, to => to)
+      .filter(to => unshown_cycle_into(other, to) == cycle)
+      .map(to => other.fields[to])
+      .filter(field => field.style is :digits(_) and field.is_constant())
+  })
+
+  not numbers.is_empty() and not numbers.any(number => is_year(number))
+}
+
+// Returns the offset of the cycle that carries into a dial, if the examples don't show that.
+fn unshown_cycle_into(reading: Reading, at: Int) -> Int? {
+  source = try reading.source_of(at)
+  is_cycle = reading.dials[source].style is :names(_)
+  if is_cycle and not reading.shows_carry_into(at) { reading.offset_of(source) } else { none }
+}
+
+fn is_year(field: Field) -> Bool {
+  field.style is :digits(_) and field.words[0].size == 4 and 1900 <= field.values[0] <= 2099
+}
+
+// Returns the kind of a lone label's moving counter, likeliest first, and minus where it is.
+fn lone_choice(reading: Reading) -> (Int, Int) {
+  at = reading.dials.find_where(dial => dial.step != 0) else return (0, 0)
+  [word] = reading.fields[at].words else return (0, 0)
+  kind = match reading.fields[at].style {
+    :names(_) => 0
+    :digits(_) => if word.size > 1 and word[0] == '0' { 1 } else { 2 }
+    :capitals | :small_letters => 3
+  }
+
+  (kind, -reading.offset_of(at))
+}
+
+// Returns where a lone label's extension starts, if some reading counts before it.
+fn kept_extension(reading: Reading, listed: [Reading]) -> Int? {
+  [_] = (try reading.fields.first()).words else return none
+  (name, ending) = (try reading.label_at(0)).cut_last('.')
+  shape = (try ending).bytes.map(byte => {
+    if byte.is_letter() { u8('a') } else if byte.is_digit() { '0' } else { ' ' }
+  })
+
+  is_extension = ["aa", "a0", "aaa", "aa0", "a0a"].any(allowed => shape == allowed.bytes)
+  if is_extension and listed.any(other => other.offset_of(0) < name.size) {
+    name.size
+  } else {
+    none
+  }
+}
+
+// Whether two readings only differ in one counter's range, and the first has the likelier one.
+pub fn has_likelier_range(reading: Reading, other: Reading) -> Bool {
+  if reading.texts != other.texts or reading.fields != other.fields { return false }
+
+  positions = List.filled_by(reading.dials.size, at => at)
+  [at] = positions.filter(at => reading.dials[at] != other.dials[at]) else return false
+  (some(range), some(instead)) = (reading.dials[at].range, other.dials[at].range) else return false
+  field = reading.fields[at]
+  if range == instead { return false }
+  if range.size != instead.size {
+    return (range.size > instead.size) == (field.style is :digits(_) and field.values.has(0))
+  }
+
+  if range.low + instead.low == 1 {
+    (range.low == 0) == (range.size % 10 == 0)
+  } else {
+    range.low > instead.low
+  }
+}
