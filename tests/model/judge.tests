@@ -6,6 +6,9 @@ import ./layouts { Style }
 import ./ranks
 import ./readings { Dial, Range, Reading }
 
+// The model only takes a dial all the way around if it has at most this many values.
+const largest_lap = 1000
+
 // Tests that the answer is the one that NOTES.md asks for.
 pub fn check_answer(examples: [Text], cycles: [Cycle]) {
   compare(examples, cycles) catch Disagreement { reason } {
@@ -42,6 +45,39 @@ fn compare(examples: [Text], cycles: [Cycle]) {
       fail Disagreement { reason: "{fit.best()} won, but {other} has a likelier range" }
     }
   }
+
+  // It's proved that a rival gives other labels. What's left is that no better one was missed.
+  var rival_rank: ranks.Rank? = none
+  if fit is :ambiguous(_, rival) {
+    rival_rank = ranks.rank_of(listed_as(rival, listed), listed, names)
+  }
+
+  for (rank, other) in ranked {
+    if rival_rank is some(limit) and rank >= limit { return }
+    if differ(best, other) { fail Disagreement { reason: "{other} was missed by {fit}" } }
+  }
+}
+
+// Looks ever farther, since most readings part ways for good. Then it takes each dial around a few
+// times, by strides that let it show every value.
+fn differ(a: Reading, b: Reading) -> Bool {
+  if a == b { return false }
+
+  for power in 0..=20 {
+    if differ_at(a, b, 3.pow(power)) { return true }
+  }
+
+  for (stride, size) in Set.of([(1, 25)] + a.laps() + b.laps()) {
+    for done in 1..=4 * min(size, largest_lap) {
+      if differ_at(a, b, done * stride) { return true }
+    }
+  }
+
+  false
+}
+
+fn differ_at(a: Reading, b: Reading, distance: Int) -> Bool {
+  a.label_at(distance) != b.label_at(distance) or a.label_at(-distance) != b.label_at(-distance)
 }
 
 // Returns the listed reading that has just this series' texts and counters.

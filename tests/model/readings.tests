@@ -23,7 +23,16 @@ pub fn Reading.label_at(self, index: Int) -> Text? {
 }
 
 pub Reading is Shown {
-  fn text(self) -> Text { "{@texts} around {@dials}" }
+  fn text(self) -> Text {
+    var text = copy @texts[0]
+    for at, dial in @dials {
+      text.add("\{{@fields[at].words[0]} by {dial.step}")
+      if dial.range is some(range) { text.add(", {range.size} from {range.low}") }
+      text.add("{[", left", "", ", right"][dial.carry + 1]}}{@texts[at + 1]}")
+    }
+
+    text
+  }
 }
 
 pub fn Reading.moving_count(self) -> Int { @dials.count(dial => dial.step != 0) }
@@ -31,6 +40,21 @@ pub fn Reading.moving_count(self) -> Int { @dials.count(dial => dial.step != 0) 
 // Returns the position of the dial that carries into this one.
 pub fn Reading.source_of(self, at: Int) -> Int? {
   [at - 1, at + 1].first_where(other => @dials.get(other)?.carry == at - other)
+}
+
+// Returns, for each dial that wraps, about how many labels it takes to turn a notch, and its size.
+pub fn Reading.laps(self) -> List<(Int, Int)> {
+  List.filled_by(@dials.size, at => at).filter_map(at => {
+    size = (try @dials[at].range).size
+    (max((1.0 / @speed_of(at)).to_int() else panic("it turns"), 1), size)
+  })
+}
+
+// Returns how many notches a dial turns for each label, on average.
+fn Reading.speed_of(self, at: Int) -> F64 {
+  own = F64(@dials[at].step.abs())
+  source = @source_of(at) else return own
+  own + @speed_of(source) / F64(@dials[source].range?.size else panic("it carries"))
 }
 
 // Returns where a dial is in the first example.
