@@ -98,6 +98,14 @@ test "a year with a step of its own takes no carry that wouldn't go to another n
   expect best("1234 Sat Dec 2024|1234 Sun Dec 2025", calendar).next() == "1234 Mon Jan 2026"
 }
 
+test "a moving year spares only the numbers that its own carry could reach" {
+  // July's carry passes over the 9 on its way to February, so February's can't go there.
+  expect best("2023 Feb 9 Jul|2024 Feb 9 Nov", calendar).label_at(36) == "2059 Feb 9 Jul"
+
+  // The carry comes from the month, and not from the weekday that it passes over.
+  expect rival("1234 Nov Tue 2024|1234 Dec Tue 2025", calendar)?.next() == "1234 Jan Tue 2027"
+}
+
 test "a year doesn't outrank a carry that's shown, or another year" {
   expect best("Store 1234 Dec 2024|Store 1235 Jan 2024", calendar).next() == "Store 1235 Feb 2024"
   expect best("Store 2001 Nov 2024|Store 2001 Dec 2024", calendar).next() == "Store 2002 Jan 2024"

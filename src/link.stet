@@ -9,12 +9,17 @@ pub table Direction | sign: Int {
   down              | -1
 }
 
+// What else a cycle's carry could go to, among the numbers that don't change. A year outranks the
+// others.
+pub type Alternative = nothing | other_number | year
+
 pub data Link {
   side: Side,
   direction: Direction,
   carries: List<Bool>,  // Whether there's a carry between each example and the next.
   is_from_months: Bool,
   seeks_year: Bool,  // Whether it's a cycle's, and the examples don't show where it goes.
+  alternative: Alternative = :nothing,  // Only one that seeks a year has any.
 }
 
 // Whether the examples show a carry. If they don't, it's still to come.
@@ -24,4 +29,12 @@ pub fn Link.is_shown(self) -> Bool { @carries.has(true) }
 // carry, which passes over the day in "Dec 15, 2024".
 pub fn Link.can_pass(self, word: Str) -> Bool {
   @is_shown() or not word.bytes.any(byte => byte.is_digit()) or (@is_from_months and word.size <= 2)
+}
+
+// Returns the carry after it has passed over a word. A number that it can pass is too short to be a
+// year.
+pub fn Link.past(self, word: Str) -> Link {
+  is_first_number =
+    @seeks_year and @alternative == :nothing and word.bytes.any(byte => byte.is_digit())
+  Link { ..self, alternative: if is_first_number { :other_number } else { @alternative } }
 }

@@ -9,9 +9,8 @@ import ./notation { Notation }
 
 // What the rest of the label says about a column.
 pub data Site {
-  offset: Size,               // Where it is in the first example.
-  spares_other_number: Bool,  // Whether it's a year whose carry would change another number.
-  is_in_extension: Bool,      // Whether it's in an extension that should be kept.
+  offset: Size,           // Where it is in the first example.
+  is_in_extension: Bool,  // Whether it's in an extension that should be kept.
 }
 
 pub fn cost_of(
@@ -22,7 +21,7 @@ pub fn cost_of(
   cycles: [Cycle],
 ) -> Cost {
   counter = motion.counter
-  var cost = Cost { guesses: guess_count(motion, column, site, incoming) }
+  var cost = Cost { guesses: guess_count(motion, column, incoming) }
   if counter.is_moving() { cost.moving = 1 }
   if counter.range is some(range) and not range.is_divided_by(counter.step) {
     cost.uneven_steps = 1
@@ -62,7 +61,7 @@ fn doubt(notation: Notation) -> Int {
   }
 }
 
-fn guess_count(motion: Motion, column: Column, site: Site, incoming: Link?) -> Int {
+fn guess_count(motion: Motion, column: Column, incoming: Link?) -> Int {
   counter = motion.counter
   guesses = [
     // A number or a letter widens, unless a carry explains the examples better.
@@ -71,7 +70,9 @@ fn guess_count(motion: Motion, column: Column, site: Site, incoming: Link?) -> I
     column.has_stem,
     // "Mon 1" and "Tue 2" probably move side by side, and not 8 days at a time. But that's no
     // reason for "Store 1234 Nov 2024" and "Store 1234 Dec 2025" to carry into the store's number.
-    incoming is not none and counter.is_moving() and not site.spares_other_number,
+    incoming is some(link)
+      and counter.is_moving()
+      and not (link.alternative == :other_number and column.looks_like_year()),
     // "Plan A Q3" and "Plan A Q4" probably don't lead to a plan B.
     incoming is some(link) and not link.is_shown() and column.notation is :letters(_),
     // "Dec 2024" and "Jan 2024" probably aren't 11 months back.

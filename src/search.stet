@@ -121,20 +121,22 @@ fn pieces_of(
     :fixed(text) => {
       link = incoming else return [piece_over(span, none, none, :fixed(text), Cost {})]
       if not link.can_pass(text) { return [] }
-      [piece_over(span, link, link, :fixed(text), Cost { carry_distance: text.size })]
+      [piece_over(span, link, link.past(text), :fixed(text), Cost { carry_distance: text.size })]
     }
     :column(column) => {
       offset = divided.offsets[span.from]
-      site = Site {
-        offset,
-        spares_other_number: incoming is some(link)
-          and years.spares_other_number(span, link, divided),
-        is_in_extension: extension_start is some(dot) and offset > dot,
-      }
+      site = Site { offset, is_in_extension: extension_start is some(dot) and offset > dot }
 
       motions.motions_of(column, incoming).map(motion => {
         cost = ranking.cost_of(motion, column, site, incoming, cycles)
-        piece_over(span, incoming, motion.outgoing, :counter(motion.counter), cost)
+        var outgoing = motion.outgoing
+
+        // A cycle that takes a carry from one side can only pass it on to the other.
+        if edit outgoing is some(link) and link.seeks_year and incoming is none {
+          link.alternative = years.alternative_behind(span, link, divided)
+        }
+
+        piece_over(span, incoming, outgoing, :counter(motion.counter), cost)
       })
     }
   }

@@ -79,22 +79,29 @@ fn spares_number(reading: Reading, at: Int, listed: [Reading]) -> Bool {
   cycle = unshown_cycle_into(reading, at) else return false
   if not is_year(reading.fields[at]) { return false }
 
-  numbers = listed.flat_map(other => {
-    List
-      .filled_by(other.dials.size, to => to)
-      .filter(to => unshown_cycle_into(other, to) == cycle)
-      .map(to => other.fields[to])
-      .filter(field => field.style is :digits(_) and field.is_constant())
-  })
+  var numbers = List<Field>()
+  for other in listed {
+    for to, field in other.fields {
+      source = unshown_cycle_into(other, to) else continue
+      is_same_carry = other.offset_of(source) == reading.offset_of(cycle)
+        and other.fields[source] == reading.fields[cycle]
+        and side_fed_from(other, source) == side_fed_from(reading, cycle)
+      if is_same_carry and field.style is :digits(_) and field.is_constant() { numbers.push(field) }
+    }
+  }
 
   not numbers.is_empty() and not numbers.any(number => is_year(number))
 }
 
-// Returns the offset of the cycle that carries into a dial, if the examples don't show that.
+fn side_fed_from(reading: Reading, at: Int) -> Int? {
+  reading.source_of(at).map(source => source - at)
+}
+
+// Returns the cycle that carries into a dial, if the examples don't show that.
 fn unshown_cycle_into(reading: Reading, at: Int) -> Int? {
   source = try reading.source_of(at)
   is_cycle = reading.dials[source].style is :names(_)
-  if is_cycle and not reading.shows_carry_into(at) { reading.offset_of(source) } else { none }
+  if is_cycle and not reading.shows_carry_into(at) { source } else { none }
 }
 
 fn is_year(field: Field) -> Bool {
