@@ -77,4 +77,4 @@ These only choose among the readings that fit, and what the examples show outran
 - That a cycle carries to the year and leaves another number alone, and that a lone file name keeps its extension. The tests draw labels of both kinds.
 - Settling other ties, and choosing what counts in a lone example.
 
-Readings are compared on a sample of their labels: one whole turn of their longest counter, up to 10,000 labels each way, and about 200 more out to the farthest index. A rival that only differs elsewhere isn't reported.
+Readings are compared on a sample of their labels: one whole turn of their longest counter, up to 10,000 labels each way, about 200 more out to the farthest index, the labels where they run out, and the nearest at which a number or letter reaches an end of its range. A rival that only differs elsewhere isn't reported.

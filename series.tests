@@ -224,6 +224,18 @@ test "a rival is reported even if it only differs much later" {
   expect rival("1/4|1/603|2/203") is not none  // They differ at one label in 999.
 }
 
+test "a rival is reported even if it differs at very few labels" {
+  // The range may start at 0 or at 1, which shows once in each turn.
+  expect rival("1/4|1/61807|2/23607") is not none
+  expect rival("0 No. 1059 9|0 No. 1259 0|1 No. 159 1") is not none
+
+  // It may start at the lowest example, or end at the highest.
+  expect rival("820259Dec|9202410Nov|9202311Nov", [short_months]) is not none
+
+  // The middle digit starts over, or widens, in the last few labels before the letter runs out.
+  expect rival("Z, 0 0 01|Y, 0 1 00")?.label_at(19) == "G, 1 0 00"
+}
+
 test "a reading that gives the same labels isn't a rival" {
   expect rival("Q3 2024|Q4 2024|Q1 2025", calendar) is none
   expect rival("09:30|09:45|10:00") is none

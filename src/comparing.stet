@@ -1,6 +1,8 @@
 // Tells readings that give different labels from those that only describe them differently, as
 // "Q" and a number from 1 to 4 describe the quarters.
 
+import ./edges
+import ./link { Direction }
 import ./reading { Series }
 
 // The most labels that are compared one by one on each side of the examples. It only matters when a
@@ -9,6 +11,7 @@ const longest_scan = 10_000
 
 // Returns an index where two series give different labels. It looks at one whole turn of every
 // counter, where a difference between ranges shows, and then ever farther, for one between carries.
+// Last it looks at the edges, where a difference may be too rare for those to meet it.
 pub fn find_difference(a: Series, b: Series) -> Int? {
   claim if result is some(index) { a.label_at(index) != b.label_at(index) }
 
@@ -19,9 +22,18 @@ pub fn find_difference(a: Series, b: Series) -> Int? {
       if a.label_at(index) != b.label_at(index) { return index }
     }
 
-    if distance > (Int.max_value() - a.example_count) / 2 { return none }
+    if distance > (Int.max_value() - a.example_count) / 2 { break }
     distance = if distance < scan { distance + 1 } else { distance + distance / 2 + 1 }
   }
+
+  var indexes = edges.range_ends(a, b) + edges.range_ends(b, a)
+  for direction in Direction.all {
+    if edges.first_missing(a, direction) is some(end) {
+      indexes.extend([end, end - direction.sign])
+    }
+  }
+
+  indexes.first_where(index => a.label_at(index) != b.label_at(index))
 }
 
 fn turn_length(series: Series) -> Int {

@@ -1,0 +1,49 @@
+import ./counter { Range }
+
+fn number(start: Int, step: Int) -> Counter {
+  Counter(:digits(1), Integer.from_int(start), Integer.from_int(step))
+}
+
+fn wrapping(start: Int, step: Int, low: Int, size: Int) -> Counter {
+  range = Range { low: Integer.from_int(low), size: Integer.from_int(size) }
+  Counter(:digits(2), Integer.from_int(start), Integer.from_int(step), range, :left)
+}
+
+test "a series runs out just past its last label" {
+  start = each(0, 1, 2, 7, 1000, 1 << 62)
+  rising = reading.assemble(["", ""], [number(start, 1)], 1)
+  expect first_missing(rising, :down) == -start - 1 and first_missing(rising, :up) is none
+
+  falling = reading.assemble(["", ""], [number(start, -2)], 1)
+  expect first_missing(falling, :up) == start / 2 + 1 and first_missing(falling, :down) is none
+}
+
+test "the fewest steps are the ones that counting finds" {
+  for size in 1..=16 {
+    for step in -size..=size {
+      for start in 0..size {
+        for limit in 0..=size {
+          counted = List
+            .filled_by(size, steps => (start + steps * step).floor_mod(size))
+            .find_where(value => value < limit)
+          expect steps_to_get_below(limit, start, step, size).map(steps => Int(steps)) == counted
+        }
+      }
+    }
+  }
+}
+
+test "the longest lap takes few calls, and doesn't overflow" (start: Int, step: Int) {
+  size = each(Int.max_value(), 7_540_113_804_746_346_429)  // The second is Fibonacci's.
+  stride = each(step, 4_660_046_610_375_530_309)
+  steps = steps_to_get_below(1, start, stride, size) else return
+  expect (start + steps * stride).floor_mod(size) == 0
+}
+
+test "the ends of a range are found behind a carry" {
+  (hours, seconds) = (number(500, 0), wrapping(30, 7, 0, 60))
+  clock = reading.assemble(["", ":", ":", ""], [hours, wrapping(20, 0, 0, 60), seconds], 1)
+  other = reading.assemble(["", ":", ":", ""], [hours, wrapping(20, 0, 1, 60), seconds], 1)
+  expect Set.of(range_ends(clock, other).filter_map(index => clock.label_at(index)))
+    == Set.of(["501:00:03", "500:59:00", "500:00:54", "499:59:58"])
+}
