@@ -2,11 +2,11 @@
 
 pub module
 
-import ./src/comparing
 import ./src/counter
 import ./src/cycle
 import ./src/notation
 import ./src/reading
+import ./src/rivals
 import ./src/search
 
 pub type Series = reading.Series
@@ -64,9 +64,7 @@ pub NoSeries is Shown {
 pub fn infer(examples: [Text], cycles: [Cycle] = []) -> Fit fails NoSeries {
   claim if succeeds { starts_with(result.best(), examples) }
   claim if succeeds and result is :ambiguous(best, rival) {
-    starts_with(rival, examples)
-      and comparing.find_difference(best, rival) is some(index)
-      and best.label_at(index) != rival.label_at(index)
+    starts_with(rival, examples) and rivals.differ(best, rival)
   }
 
   // Of the readings that the search lays out, none moves fewer counters than the best, and the
@@ -85,7 +83,7 @@ pub fn infer(examples: [Text], cycles: [Cycle] = []) -> Fit fails NoSeries {
   route = readings.best_route()
     else fail if examples.size == 1 { :no_counter } else { :nothing_fits }
   best = checked(readings.series_along(route), examples)
-  rival = readings.rival_of(route) else return :only(best)
+  rival = rivals.rival_of(best, route, readings, examples, cycles) else return :only(best)
   :ambiguous(best, checked(rival, examples))
 }
 

@@ -236,6 +236,17 @@ test "a rival is reported even if it differs at very few labels" {
   expect rival("Z, 0 0 01|Y, 0 1 00")?.label_at(19) == "G, 1 0 00"
 }
 
+test "a rival is reported even if two counters have to differ for it to have another label" {
+  // Both the 3 and the A would run out before the first example, unless they both wrap.
+  expect best("8 3, 10A|2 8, 10B").previous() is none
+  expect rival("8 3, 10A|2 8, 10B")?.previous() == "13 8, 9Z"
+
+  expect rival("20 A-20 No. 2|1 C-1 No. 8")?.next() == "2 D-2 No. 13"
+
+  // It wins over the cheapest single change, which has one more guess.
+  expect rival("8 3, 59 No. 00|3 8, 45 No. 99")?.previous() == "12 8, 72 No. 01"
+}
+
 test "a reading that gives the same labels isn't a rival" {
   expect rival("Q3 2024|Q4 2024|Q1 2025", calendar) is none
   expect rival("09:30|09:45|10:00") is none

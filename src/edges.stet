@@ -108,6 +108,7 @@ fn steps_to_get_below(limit: i128, start: i128, step: i128, size: i128) -> i128?
     stride = size - stride
   }
 
+  // allow(deep-input): the size fits an Int, so it can only be halved 63 times.
   turns = 1 + try steps_to_get_below(limit, here - size, -size, stride)
   (turns * size - here + stride - 1) / stride
 }

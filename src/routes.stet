@@ -37,6 +37,12 @@ pub fn Graph.cheapest_route(self) -> List<Size>? {
   if onward[@start] is none { none } else { @route_from(@start, onward) }
 }
 
+pub fn Graph.cost_along(self, route: [Size]) -> Cost {
+  var total = Cost {}
+  for at in route { total = total.plus(@arcs[at].cost) }
+  total
+}
+
 // The other routes worth trying, cheapest first. There may be exponentially many routes, so this
 // only has the cheapest one through each arc, and leaves that out if an earlier route had the arc.
 pub type Detours {

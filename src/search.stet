@@ -4,7 +4,7 @@
 // a fixed text or a counter. So whether a counter fits only depends on the nodes beside it, and the
 // readings never have to be listed.
 
-import ./comparing
+import big { Integer }
 import ./cost { Cost }
 import ./counter { Counter }
 import ./cycle { Cycle }
@@ -31,12 +31,16 @@ data Node { place: Size, link: Link? = none }
 // A part, and the nodes on its left and its right.
 data Piece { from: Node, to: Node, part: Part, cost: Cost }
 
-pub fn readings_of(examples: [Text], cycles: [Cycle]) -> Readings {
+data Search { divided: read Division, cycles: [Cycle], extension_start: Size?, reach: Int? }
+
+// With a `reach`, it leaves out the readings that have no label at that index.
+pub fn readings_of(examples: [Text], cycles: [Cycle], reach: Int? = none) -> Readings {
   require not examples.is_empty()
 
   divided = division.divide(examples, cycles)
   extension_start = extensions.start_of_kept(examples, divided)
-  lay_out(every_piece(divided, cycles, extension_start), divided, examples.size)
+  pieces = Search { divided, cycles, extension_start, reach }.every_piece()
+  lay_out(pieces, divided, examples.size)
 }
 
 // Returns the route of the best reading, if any fits.
@@ -49,22 +53,6 @@ pub fn Readings.best_route(self) -> List<Size>? {
   // The cheapest way to read a lone example is as fixed text, which doesn't continue it. Each
   // detour from that has one moving counter.
   @graph.detours_from(cheapest).first()
-}
-
-// Returns the best reading that gives different labels from this route's.
-pub fn Readings.rival_of(self, route: [Size]) -> Series? {
-  claim if result is some(rival) {
-    comparing.find_difference(@series_along(route), rival) is not none
-  }
-
-  series = @series_along(route)
-  for detour in @graph.detours_from(route) {
-    other = @series_along(detour)
-    if @example_count == 1 and other.moving_count() == 0 { continue }
-    if comparing.find_difference(series, other) is not none { return other }
-  }
-
-  none
 }
 
 pub fn Readings.series_along(self, route: [Size]) -> Series {
@@ -87,17 +75,16 @@ pub fn Readings.series_along(self, route: [Size]) -> Series {
 }
 
 // Starts with the pieces that take no carry, and follows each carry to the pieces that take it.
-fn every_piece(divided: Division, cycles: [Cycle], extension_start: Size?) -> List<Piece> {
-  var pieces =
-    divided.spans.flat_map(span => pieces_of(span, none, divided, cycles, extension_start))
+fn Search.every_piece(self) -> List<Piece> {
+  var pieces = @divided.spans.flat_map(span => @pieces_of(span, none))
   var followed = Set<Node>(), done = 0
   while done < pieces.size {
     reached = pieces[done].reached_by_carry()
     done += 1
     if reached is some(node) and node.link is some(link) and not followed.has(node) {
       followed.add(node)
-      for at in divided.spans_beside(node.place, link.side) {
-        pieces.append(pieces_of(divided.spans[at], link, divided, cycles, extension_start))
+      for at in @divided.spans_beside(node.place, link.side) {
+        pieces.append(@pieces_of(@divided.spans[at], link))
       }
     }
   }
@@ -110,13 +97,7 @@ fn Piece.reached_by_carry(self) -> Node? {
   if @from.link?.side == :left { @from } else if @to.link?.side == :right { @to } else { none }
 }
 
-fn pieces_of(
-  span: Span,
-  incoming: Link?,
-  divided: Division,
-  cycles: [Cycle],
-  extension_start: Size?,
-) -> List<Piece> {
+fn Search.pieces_of(self, span: Span, incoming: Link?) -> List<Piece> {
   match span.content {
     :fixed(text) => {
       link = incoming else return [piece_over(span, none, none, :fixed(text), Cost {})]
@@ -124,16 +105,22 @@ fn pieces_of(
       [piece_over(span, link, link.past(text), :fixed(text), Cost { carry_distance: text.size })]
     }
     :column(column) => {
-      offset = divided.offsets[span.from]
-      site = Site { offset, is_in_extension: extension_start is some(dot) and offset > dot }
+      offset = @divided.offsets[span.from]
+      site = Site { offset, is_in_extension: @extension_start is some(dot) and offset > dot }
 
-      motions.motions_of(column, incoming).map(motion => {
-        cost = ranking.cost_of(motion, column, site, incoming, cycles)
+      motions.motions_of(column, incoming).filter_map(motion => {
+        cost = ranking.cost_of(motion, column, site, incoming, @cycles)
         var outgoing = motion.outgoing
 
         // A cycle that takes a carry from one side can only pass it on to the other.
         if edit outgoing is some(link) and link.seeks_year and incoming is none {
-          link.alternative = years.alternative_behind(span, link, divided)
+          link.alternative = years.alternative_behind(span, link, @divided)
+        }
+
+        if @reach is some(index) {
+          position = motion.counter.position_at(index, incoming?.amount else Integer.from_int(0))
+          if position.value.negative { return none }
+          if edit outgoing is some(link) { link.amount = position.turns }
         }
 
         piece_over(span, incoming, outgoing, :counter(motion.counter), cost)
