@@ -1,8 +1,12 @@
 // Tests the package against odometers, which make labels by clicking wheels one notch at a time.
 // They share no code with it. An odometer is one reading of its own labels, so the package has to
 // find one that moves no more counters, and has to continue the same way or else say it's unsure.
+// Even then, the winner and the rival have to be the two that the model ranks first, out of a list
+// that has the odometer in it.
 
 import series { Cycle, Series }
+import ./model/judge
+import ./model/readings
 
 type Face = quarter | weekday | digit | two_digits | letter | number | padded_number
 type Notch = Int where 0 <= it <= 12
@@ -105,12 +109,12 @@ fn check_against(odometers: [Odometer], example_count: Int) {
 
   fit = series.infer(examples, cycles)
   best = fit.best()
-  readings: List<Series> = match fit {
+  offered: List<Series> = match fit {
     :only(_) => [best]
     :ambiguous(_, rival) => [best, rival]
   }
 
-  for reading in readings {
+  for reading in offered {
     for index, example in examples { expect reading.label_at(index) == example }
     for index in -9..40 {
       label = reading.label_at(index) else continue
@@ -119,8 +123,17 @@ fn check_against(odometers: [Odometer], example_count: Int) {
   }
 
   expect best.moving_count() <= odometers.sum(odometer => 1 + odometer.last_step)
-  expect readings.all(reading => best.moving_count() <= reading.moving_count())
+  expect offered.all(reading => best.moving_count() <= reading.moving_count())
   expect fit is :ambiguous(_, _) or follows(best, odometers)
+
+  judge.check_answer(examples, cycles)
+  (later, earlier) = (run(copy odometers, 40, 1), run(copy odometers, 40, -1))
+  listed = readings.readings_of(examples, cycles.map(cycle => cycle.names))
+  expect listed.any(reading => {
+    every at in 0..40 {
+      reading.label_at(at) == later[at] and reading.label_at(-at) == earlier[at]
+    }
+  })
 }
 
 data Plan {
