@@ -3,6 +3,7 @@
 ## Open questions about the spec
 - **Should a year also win over another cycle?** In "Store 1234 Q4 Dec 2024", December carries into Q4, and that into the store number. The reading that carries to the year differs in more than which number takes the carry, so it doesn't win. Rule 7 is taken to be about a choice between two numbers.
 - **What if a cycle's name is only part of an extension?** With a cycle of the numbers 1 to 6, "Lecture 1.mp4" goes on to "Lecture 1.mp5", because a cycle's name counts first wherever it is. Rule 8's exception is taken to cover that.
+- **Should a padded number win in a lone label even when it's far from the end?** "S01E09" goes on to "S01E10", but "S01E10" goes on to "S02E10", because only its first number shows any padding. "S01E11" is the rival.
 
 ## Rules that must always hold
 1. The series gives back my examples exactly, and in order.
