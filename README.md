@@ -65,7 +65,7 @@ These only choose among the readings that fit, and what the examples show outran
 - A number or letter that doesn't carry never starts over, and a number is written with all of its digits, whatever its padding. A counter that wraps stays in its range, and if it carries, its neighbor gets exactly its turns.
 - Letters count like a spreadsheet's columns, in their own case and without end, so no two values get the same letters.
 - `later` and `earlier` return just the labels that were asked for, and only fail where the series has no label.
-- With two or more examples, none of the readings that the search finds has fewer moving counters than the winner, and the examples are only refused if it finds none.
+- None of the readings that the search finds has fewer moving counters than the winner, and the examples are only refused if it finds none. For a lone label, that's among the readings that move a counter, and the winner is one of them.
 - A rival differs from the winner in at least one label.
 
 ## What's checked on every call

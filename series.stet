@@ -68,10 +68,12 @@ pub fn infer(examples: [Text], cycles: [Cycle] = []) -> Fit fails NoSeries {
   }
 
   // Of the readings that the search lays out, none moves fewer counters than the best, and the
-  // examples are only refused if there's none.
-  claim if examples.size > 1 and search.readings_of(examples, cycles) returns found {
+  // examples are only refused if there's none. For a lone label, only those that move are readings.
+  claim if examples.size == 1 and succeeds { result.best().moving_count() >= 1 }
+  claim if examples.size > 0 and search.readings_of(examples, cycles) returns found {
     every route: List<Size> {
-      if found.graph.is_route(route, found.graph.start) {
+      if found.graph.is_route(route, found.graph.start)
+          and (examples.size > 1 or found.graph.moving_along(route) >= 1) {
         succeeds and result.best().moving_count() <= found.graph.moving_along(route)
       }
     }

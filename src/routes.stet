@@ -37,6 +37,50 @@ pub fn Graph.cheapest_route(self) -> List<Size>? {
   if onward[@start] is none { none } else { @route_from(@start, onward) }
 }
 
+// Returns the cheapest of the routes that have a moving counter.
+pub fn Graph.cheapest_moving_route(self) -> List<Size>? {
+  require @has_no_negative_arc()
+  claim if result is some(route) { @is_route(route, @start) and @moving_along(route) >= 1 }
+  claim every other: List<Size> {
+    if @is_route(other, @start) and @moving_along(other) >= 1 {
+      result is some(route) and @moving_along(route) <= @moving_along(other)
+    }
+  }
+
+  onward = @ways_to_end()
+  unmoved = @ways_with_a_move(onward)
+  prove every other: List<Size> {
+    if @is_route(other, @start) and @moving_along(other) >= 1 {
+      unmoved[@start] is some(way) and way.cost.moving <= @moving_along(other)
+    }
+  } by {
+    no_moving_route_is_cheaper(self, unmoved, onward, other, @start, @end)
+  }
+
+  first = try unmoved[@start]
+  var route = List<Size>(), here = @start, has_moved = false
+  loop {
+    invariant here < @node_count and @leads(route, @start, here)
+    invariant if has_moved {
+      onward[here] is some(rest)
+        and @moving_along(route) + rest.cost.moving == first.cost.moving
+        and @moving_along(route) >= 1
+    } else {
+      unmoved[here] is some(rest)
+        and @moving_along(route) == 0
+        and rest.cost.moving == first.cost.moving
+    }
+
+    way = if has_moved { onward[here] } else { unmoved[here] }
+    at = way?.arc else return route
+    route.push(at)
+    here = @arcs[at].to
+    has_moved = has_moved or @arcs[at].cost.moving > 0
+  }
+}
+
+fn Graph.has_no_negative_arc(self) -> Bool { @arcs.all(arc => arc.cost.moving >= 0) }
+
 pub fn Graph.cost_along(self, route: [Size]) -> Cost {
   var total = Cost {}
   for at in route { total = total.plus(@arcs[at].cost) }
@@ -91,6 +135,24 @@ fn Graph.ways_to_end(self) -> List<Way?> {
     invariant @are_real(ways, at) and @are_cheapest(ways, at)
 
     rest = ways[arc.to] else continue
+    cost = arc.cost.plus(rest.cost)
+    if ways[arc.from] is some(known) and known.cost < cost { continue }
+    ways[arc.from] = Way { cost, arc: at }
+  }
+
+  ways
+}
+
+// Returns the cheapest ways to the end that pass a moving counter, and go `onward` from there.
+fn Graph.ways_with_a_move(self, onward: [Way?]) -> List<Way?> {
+  require onward.size == @node_count
+  claim @are_cheapest_moves(result, onward, 0)
+
+  var ways = List<Way?>.filled(@node_count, none)
+  for at, arc in reverse @arcs {
+    invariant @are_cheapest_moves(ways, onward, at)
+
+    rest = (if arc.cost.moving > 0 { onward[arc.to] } else { ways[arc.to] }) else continue
     cost = arc.cost.plus(rest.cost)
     if ways[arc.from] is some(known) and known.cost < cost { continue }
     ways[arc.from] = Way { cost, arc: at }
@@ -185,6 +247,55 @@ spec fn Graph.are_cheapest(self, ways: [Way?], first: Int) -> Bool {
           and way.cost.moving <= @arcs[at].cost.moving + rest.cost.moving
       }
     }
+}
+
+// Each way goes along one of the arcs from `first` on and costs what it says, and none of those
+// arcs is a shortcut.
+spec fn Graph.are_cheapest_moves(self, ways: [Way?], onward: [Way?], first: Int) -> Bool {
+  ways.size == @node_count
+    and onward.size == @node_count
+    and (every node in 0..ways.size {
+      if ways[node] is some(way) {
+        way.arc is some(at)
+          and first <= at < @arcs.size
+          and @arcs[at].from == node
+          and way_after(@arcs[at], ways, onward) is some(rest)
+          and way.cost.moving == @arcs[at].cost.moving + rest.cost.moving
+      }
+    })
+    and every at in max(first, 0)..@arcs.size {
+      if way_after(@arcs[at], ways, onward) is some(rest) {
+        ways[@arcs[at].from] is some(way)
+          and way.cost.moving <= @arcs[at].cost.moving + rest.cost.moving
+      }
+    }
+}
+
+spec fn way_after(arc: Arc, ways: [Way?], onward: [Way?]) -> Way? {
+  if arc.to >= ways.size or arc.to >= onward.size { return none }
+  if arc.cost.moving > 0 { onward[arc.to] } else { ways[arc.to] }
+}
+
+proof fn no_moving_route_is_cheaper(
+  graph: Graph,
+  unmoved: [Way?],
+  onward: [Way?],
+  route: [Size],
+  from: Size,
+  to: Size,
+) {
+  require graph.has_no_negative_arc(), from < onward.size, to < onward.size
+  require graph.are_cheapest(onward, 0), graph.are_cheapest_moves(unmoved, onward, 0)
+  claim graph.moving_along(route) >= 0
+  claim if graph.leads(route, from, to)
+      and (if graph.moving_along(route) >= 1 { onward[to] } else { unmoved[to] }) is some(rest) {
+    unmoved[from] is some(way) and way.cost.moving <= graph.moving_along(route) + rest.cost.moving
+  }
+
+  if route.last() is some(at) {
+    before = if at < graph.arcs.size { graph.arcs[at].from } else { to }
+    no_moving_route_is_cheaper(graph, unmoved, onward, route[..route.size - 1], from, before)
+  }
 }
 
 proof fn no_route_is_cheaper(graph: Graph, ways: [Way?], route: [Size], from: Size, to: Size) {

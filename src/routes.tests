@@ -40,6 +40,20 @@ test "no route is cheaper than the one that's found" (drawn: [(Node, Node, Price
   expect routes.all(route => graph.price(found) <= graph.price(route))
 }
 
+test "no route with a moving counter is cheaper than the one that's found" (
+  drawn: [(Node, Node, Price, Price)],
+) {
+  graph = graph_of(drawn.map(((a, b, moving, guesses)) => (a, b, Price(max(moving, 0)), guesses)))
+  routes = graph.every_route(graph.start).filter(route => graph.price(route).0 > 0)
+  found = graph.cheapest_moving_route() else {
+    expect routes.is_empty()
+    return
+  }
+
+  expect routes.has(found)
+  expect routes.all(route => graph.price(found) <= graph.price(route))
+}
+
 test "detours cover every arc of every route, cheapest first" (
   drawn: [(Node, Node, Price, Price)],
 ) {

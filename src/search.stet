@@ -45,14 +45,8 @@ pub fn readings_of(examples: [Text], cycles: [Cycle], reach: Int? = none) -> Rea
 
 // Returns the route of the best reading, if any fits.
 pub fn Readings.best_route(self) -> List<Size>? {
-  claim if @example_count > 1 { result == @graph.cheapest_route() }
-
-  cheapest = try @graph.cheapest_route()
-  if @example_count > 1 { return cheapest }
-
-  // The cheapest way to read a lone example is as fixed text, which doesn't continue it. Each
-  // detour from that has one moving counter.
-  @graph.detours_from(cheapest).first()
+  // The cheapest way to read a lone example is as fixed text, which doesn't continue it.
+  if @example_count > 1 { @graph.cheapest_route() } else { @graph.cheapest_moving_route() }
 }
 
 pub fn Readings.series_along(self, route: [Size]) -> Series {
