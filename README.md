@@ -61,16 +61,17 @@ These only choose among the readings that fit, and what the examples show outran
 - With two or more examples this rule plays no part, so "take 1.mp3", "take 1.mp4" goes on to "take 1.mp5", and "Nov.mp4", "Dec.mp4" to "Jan.mp5".
 
 ## What's proved
-- Every label is the series' fixed texts, unchanged and in order, with its counters between them. There's no label only where a counter's value can't be written.
+- Every label is the series' fixed texts, unchanged and in order, with its counters between them. There's no label exactly where a number would go below 0 or a letter before A, and a counter that wraps never does.
 - A number or letter that doesn't carry never starts over, and a number is written with all of its digits, whatever its padding. A counter that wraps stays in its range, and if it carries, its neighbor gets exactly its turns.
 - Letters count like a spreadsheet's columns, in their own case and without end, so no two values get the same letters.
-- `later` and `earlier` return just the labels that were asked for, and only fail where the series has no label.
+- `later` and `earlier` return just the labels that were asked for, or else fail with the number that there are before the first gap.
+- A cycle is made exactly when it has two or more names, none of them empty or repeated, and it keeps them in order.
 - None of the readings that the search finds has fewer moving counters than the winner, and the examples are only refused if it finds none. For a lone label, that's among the readings that move a counter, and the winner is one of them.
 - A rival differs from the winner in at least one label.
 
 ## What's checked on every call
 - The winner and the rival both give back every example, exactly and in order. If one didn't, `infer` would panic.
-- A number or letter has a range only if it carries, and each carry has a neighbor to go into.
+- A number or letter has a range only if it carries, no range goes below 0, a cycle's range is all of its names, and each carry has a neighbor to go into.
 
 ## What's only tested
 - Dividing the examples and finding their readings, and so that a rival is reported whenever there is one. The tests compare these with odometers that share no code with the package.

@@ -62,9 +62,9 @@ pub NoSeries is Shown {
 // Finds the series that starts with these labels. Where two cycles suit them equally well, the one
 // that's listed first is used.
 pub fn infer(examples: [Text], cycles: [Cycle] = []) -> Fit fails NoSeries {
-  claim if succeeds { starts_with(result.best(), examples) }
+  claim if succeeds { gives_back(result.best(), examples) }
   claim if succeeds and result is :ambiguous(best, rival) {
-    starts_with(rival, examples) and rivals.differ(best, rival)
+    gives_back(rival, examples) and rivals.differ(best, rival)
   }
 
   // Of the readings that the search lays out, none moves fewer counters than the best, and the
@@ -96,10 +96,19 @@ fn checked(take found: Series, examples: [Text]) -> Series {
 }
 
 fn starts_with(found: Series, examples: [Text]) -> Bool {
+  claim result == gives_back(found, examples)
+
   found.example_count == examples.size
     and every index, example in examples { found.label_at(index) == example }
 }
 
 fn known_cycle(names: Str) -> Cycle {
   Cycle(names.words().map(name => copy name)) catch _ { panic("the names are all different") }
+}
+
+// The claims are written in terms of this definition, which is never compiled.
+
+spec fn gives_back(found: Series, examples: [Text]) -> Bool {
+  found.example_count == examples.size
+    and every index in 0..examples.size { found.label_at(index) == examples[index] }
 }

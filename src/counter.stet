@@ -6,7 +6,7 @@ import ./notation { Notation }
 pub type Side = left | right
 
 // The `size` values from `low` up, which a counter goes around in.
-pub data Range { low: Integer, size: Integer } where size.sign() > 0
+pub data Range { low: Integer, size: Integer } where not low.negative and size.sign() > 0
 
 pub type Counter {
   pub readonly notation: Notation,
@@ -14,7 +14,12 @@ pub type Counter {
   pub readonly step: Integer,   // What it adds for each label, apart from a neighbor's carries.
   pub readonly range: Range?,   // Without one, it widens.
   pub readonly carry: Side?,    // The neighbor that advances each time it goes around its range.
-} where if notation is :names(_) { range is not none } else { (range is none) == (carry is none) }
+}
+  where if notation is :names(cycle) {
+    range is some(whole) and whole.low.is_zero() and whole.size.to_int() == cycle.names.size
+  } else {
+    (range is none) == (carry is none)
+  }
 
 pub Counter is Equal
 

@@ -1,6 +1,8 @@
 // A list of names that starts over after its last one, such as the months.
 
 pub type Cycle { pub readonly names: List<Text> } where names.size >= 2
+  // A label has to say where in the cycle it is, which an empty or a repeated name wouldn't.
+  claim are_distinct(@names)
 
 pub Cycle is Equal
 
@@ -18,11 +20,16 @@ pub BadCycle is Shown {
 
 // Makes a cycle of names, in their order. It carries when it goes from the last to the first.
 pub fn Cycle.new(names: [Text]) -> Cycle fails BadCycle {
+  claim succeeds == (names.size >= 2 and are_distinct(names))
+  claim if succeeds { result.names == names }
+
   if names.size < 2 { fail :too_few_names }
 
-  // A label has to say where in the cycle it is, which an empty or a repeated name wouldn't.
   var seen = Set<Text>()
-  for name in names {
+  for at, name in names {
+    invariant are_distinct(names[..at])
+    invariant every other: Text { seen.has(other) == names[..at].has(other) }
+
     if name.is_empty() { fail :empty_name }
     if seen.has(name) { fail :repeated_name(name) }
     seen.add(name)
@@ -40,3 +47,9 @@ pub fn Cycle.of_numbers(first: Size, last: Size, width: Size = 1) -> Cycle fails
 }
 
 pub fn Cycle.size(self) -> Int { @names.size }
+
+pub spec fn are_distinct(names: [Text]) -> Bool {
+  every i, name in names {
+    not name.is_empty() and every j in 0..i { names[j] != name }
+  }
+}

@@ -48,6 +48,12 @@ pub fn Series.label_at(self, index: Int) -> Text? {
   claim (result is none)
     == any i in 0..values.size { @counters[i].notation.write(values[i]) is none }
 
+  // It runs out just where a number would go below 0 or a letter before A, and never in a range.
+  claim (result is none) == any i in 0..values.size { values[i].value() < 0 }
+  claim every i, counter in @counters {
+    if counter.range is not none { values[i].value() >= 0 }
+  }
+
   var label = copy @texts[0]
   for i, value in @values_at(index) {
     label.add(try @counters[i].notation.write(value))
@@ -70,7 +76,9 @@ pub fn Series.later(self, count: Size) -> List<Text> fails RanOut {
   }
 
   claim if fails RanOut { available } {
-    0 <= available < count and @label_at(@example_count + available) is none
+    0 <= available < count
+      and @label_at(@example_count + available) is none
+      and every i in 0..available { @label_at(@example_count + i) is not none }
   }
 
   List.filled_by(count, i => @label_at(@example_count + i) else fail RanOut { available: i })
@@ -83,14 +91,20 @@ pub fn Series.earlier(self, count: Size) -> List<Text> fails RanOut {
   }
 
   claim if fails RanOut { available } {
-    0 <= available < count and @label_at(-1 - available) is none
+    0 <= available < count
+      and @label_at(-1 - available) is none
+      and every i in 0..available { @label_at(-1 - i) is not none }
   }
 
   List.filled_by(count, i => @label_at(-1 - i) else fail RanOut { available: i })
 }
 
 // Returns how many counters have a step of their own.
-pub fn Series.moving_count(self) -> Int { @counters.count(counter => counter.is_moving()) }
+pub fn Series.moving_count(self) -> Int {
+  claim result == @counters.count(counter => counter.step.value() != 0)
+
+  @counters.count(counter => counter.is_moving())
+}
 
 fn Series.values_at(self, index: Int) -> List<Integer> {
   claim result.size == @counters.size
