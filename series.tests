@@ -58,6 +58,11 @@ test "the cycle that's listed first settles a tie" {
   (seasons, moves) = (Cycle(["spring", "fall", "rest"]), Cycle(["spring", "fall", "land"]))
   expect best("spring|fall", [seasons, moves]).next() == "rest"
   expect best("spring|fall", [moves, seasons]).next() == "land"
+
+  // That comes before the year, which only the twelve months can reach here.
+  terms = Cycle(["Sep", "Dec"])
+  expect best("Dec 15, 2024", [terms, short_months]).next() == "Sep 16, 2024"
+  expect best("Dec 15, 2024", [short_months, terms]).next() == "Jan 15, 2025"
 }
 
 test "a cycle carries into its neighbor before the examples show it" {
@@ -95,6 +100,7 @@ test "a year with a step of its own takes no carry that wouldn't go to another n
   expect best("Nov 2024|Dec 2025", calendar).next() == "Jan 2026"
   expect best("No. 1 Nov 2024|No. 2 Dec 2025", calendar).next() == "No. 3 Jan 2026"
   expect best("2001, Nov 15 2024|2001, Dec 15 2025", calendar).next() == "2002, Jan 15 2026"
+  expect best("2001 of 15 Nov 2024|2001 of 15 Dec 2025", calendar).next() == "2002 of 15 Jan 2026"
   expect best("1234 Sat Dec 2024|1234 Sun Dec 2025", calendar).next() == "1234 Mon Jan 2026"
 }
 
@@ -244,7 +250,9 @@ test "a rival is reported even if two counters have to differ for it to have ano
   expect rival("20 A-20 No. 2|1 C-1 No. 8")?.next() == "2 D-2 No. 13"
 
   // It wins over the cheapest single change, which has one more guess.
-  expect rival("8 3, 59 No. 00|3 8, 45 No. 99")?.previous() == "12 8, 72 No. 01"
+  found = rival("8 3, 59 No. 00|3 8, 45 No. 99") else panic("there's a rival")
+  expect found.previous() == "12 8, 72 No. 01"
+  expect found.counters.map(counter => counter.carry is not none) == [false, true, false, true]
 }
 
 test "a reading that gives the same labels isn't a rival" {
