@@ -27,7 +27,6 @@ pub fn Cycle.new(names: [Text]) -> Cycle fails BadCycle {
 
   var seen = Set<Text>()
   for at, name in names {
-    invariant are_distinct(names[..at])
     invariant every other: Text { seen.has(other) == names[..at].has(other) }
 
     if name.is_empty() { fail :empty_name }

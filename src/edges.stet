@@ -15,6 +15,7 @@ pub fn first_missing(series: Series, direction: Direction) -> Int? {
   if series.label_at(missing * direction.sign) is not none { return none }
 
   while missing - present > 1 {
+    // The end is always between these two distances.
     invariant 0 <= present < missing and series.label_at(missing * direction.sign) is none
 
     // Most series end close by, so this doubles its way out before it starts halving.

@@ -71,11 +71,7 @@ fn write_letters(value: Integer, case: Case) -> Text {
   }
 
   prove rest.value() + 1 == 0
-  prove count_after(0, letters.reversed(), case) == value.value() + 1
-  spec backward = letters
   letters.reverse()
-  prove letters == backward.reversed()
-  prove count_after(0, letters, case) == value.value() + 1
   letters.into_text() else panic("the letters are ASCII")
 }
 

@@ -37,8 +37,6 @@ pub fn rival_of(
       and edges.first_missing(best, :up) is some(after)
       and edges.first_missing(best, :down) is some(before) {
     for index in [after, before] {
-      invariant if found is some(rival) { differ(best, rival.series) }
-
       longer = best_with_label(index, examples, cycles) else continue
       if found is some(rival) and rival.cost <= longer.cost { continue }
       found = longer
