@@ -43,7 +43,7 @@ demo/main.stet continues the labels on its command line. Build it with `stet bui
 
 The reading with the fewest moving counters wins, where a counter that only takes a carry isn't moving. NOTES.md says which readings are tried, and how ties are settled.
 
-Numbers can be of any size. It knows nothing of the lengths of months, ordinals, Roman numerals, signs or decimal points, so "Jan 30", "Jan 31" goes on to "Jan 32". 50,000 examples take about 0.1 s. Time can grow with the square of the counters in one label, to 0.4 s for 60 and 15 s for 600.
+Numbers can be of any size. It knows nothing of the lengths of months, ordinals, Roman numerals, signs or decimal points, so "Jan 30", "Jan 31" goes on to "Jan 32". 50,000 examples take about 0.1 s. Time can grow with the square of the counters in one label, to 0.4 s for 60 and 40 s for 600.
 
 ## Guesses
 These only choose among the readings that fit, and what the examples show outranks them. The reading that loses still fits, so the answer is `:ambiguous`.
@@ -66,16 +66,18 @@ These only choose among the readings that fit, and what the examples show outran
 - Letters count like a spreadsheet's columns, in their own case and without end, so no two values get the same letters.
 - `later` and `earlier` return just the labels that were asked for, or else fail with the number that there are before the first gap.
 - A cycle is made exactly when it has two or more names, none of them empty or repeated, and it keeps them in order.
-- None of the readings that the search finds has fewer moving counters than the winner, and the examples are only refused if it finds none. For a lone label, that's among the readings that move a counter, and the winner is one of them.
-- A rival differs from the winner in at least one label.
+- None of the readings that the search finds has fewer moving counters than the winner, and the examples are only refused if it finds none. For a lone label, that's among the readings that move a counter, and the winner moves at least one. The proof stops at the search's own list of readings. That the list is complete is only tested.
+
+The proofs are about calls that return, so they don't rule out a panic.
 
 ## What's checked on every call
 - The winner and the rival both give back every example, exactly and in order. If one didn't, `infer` would panic.
+- A rival differs from the winner in at least one label. It's only returned once such a label has been found.
 - A number or letter has a range only if it carries, no range goes below 0, a cycle's range is all of its names, and each carry has a neighbor to go into.
 
 ## What's only tested
-- Dividing the examples and finding their readings, and so that a rival is reported whenever there is one. The tests compare these with odometers that share no code with the package.
+- That the search finds all the readings that NOTES.md says are tried, that ties are settled in its order, and that the rival is the best reading with other labels, whenever there is one. The tests compare each answer with a slow model in tests/model, which lists the readings one by one and shares no code with the package. They use drawn labels of up to four parts, and odometers. The model only knows ASCII and values that fit an Int, so other scripts and huge numbers only have a few examples.
+- That everyday series, such as invoices, episodes, dates and times, go on as they were meant to even when there's a rival.
 - That a cycle carries to the year and leaves another number alone, and that a lone file name keeps its extension. The tests draw labels of both kinds.
-- Settling other ties, and choosing what counts in a lone example.
 
 Readings are compared on a sample of their labels: one whole turn of their longest counter, up to 10,000 labels each way, about 200 more out to the farthest index, the labels where they run out, and the nearest at which a number or letter reaches an end of its range. A rival that only differs elsewhere isn't reported.
