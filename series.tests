@@ -300,12 +300,19 @@ test "a cycle in a lone file name doesn't carry into its extension" {
   expect rival("Report Dec.mp4", calendar)?.next() == "Report Jan.mp5"
 }
 
+test "a cycle's name that's only part of an extension doesn't change it" {
+  month_numbers = Cycle.of_numbers(1, 12)
+  expect best("IMG_1234.mp4", [month_numbers]).next() == "IMG_1235.mp4"
+  expect rival("IMG_1234.mp4", [month_numbers])?.next() == "IMG_1234.mp5"
+  expect best("Report Dec.mp4", [month_numbers, short_months]).next() == "Report Jan.mp4"
+  expect best("Lecture 1.mp4", [Cycle.of_numbers(1, 6)]).next() == "Lecture 2.mp4"
+}
+
 test "an extension counts if nothing else can, if it's a cycle's name, or if the examples say so" {
   expect best("report.v2", calendar).next() == "report.v3"
   expect best("song.mp3", calendar).next() == "song.mp4"
   expect best("take.PM1", [Cycle(["AM", "PM"])]).next() == "take.AM2"
   expect best("2024.Q4", calendar).next() == "2025.Q1"
-  expect best("Lecture 1.mp4", [Cycle.of_numbers(1, 6)]).next() == "Lecture 1.mp5"
   expect best("take 1.mp3|take 1.mp4", calendar).next() == "take 1.mp5"
   expect best("Nov.mp4|Dec.mp4", calendar).next() == "Jan.mp5"
 }
