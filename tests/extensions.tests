@@ -1,6 +1,6 @@
 // Tests that a lone file name goes on just as its name would without the extension.
 
-import series
+import series { Cycle }
 
 type Piece = Int where 0 <= it < 16
 type Start = Int where 0 <= it < 6
@@ -12,7 +12,7 @@ const pieces: List<Text> = [
   ".",
 ]
 
-// No cycle's name can be made of these.
+// No extension that's made of these is a cycle's name, though part of one may be.
 const letters: List<Text> = ["a", "m", "z", "A", "P", "Z"]
 const letters_and_digits: List<Text> = ["a", "p", "P", "Z", "0", "4", "9"]
 
@@ -21,6 +21,8 @@ test "a lone file name with something else to count keeps its extension in every
   has_spaces: Bool,
   drawn_extension: (Start, Ending, Ending?),
 ) {
+  cycles =
+    each(series.calendar, [Cycle.of_numbers(0, 12), Cycle(["a", "P", "Z"])] + series.calendar)
   name = drawn_name.first_items(4).map(at => pieces[at]).join(if has_spaces { " " } else { "" })
   (first, second, third) = drawn_extension
   var extension = ".{letters[first]}{letters_and_digits[second]}"
@@ -28,8 +30,8 @@ test "a lone file name with something else to count keeps its extension in every
   if extension.bytes.count(byte => byte.is_digit()) == 2 { return }
 
   // The ! ends the name as the dot does, and keeps the name's own ending from being an extension.
-  plain = (series.infer(["{name}!"], series.calendar) catch :no_counter { return }).best()
-  file = series.infer([name + extension], series.calendar).best()
+  plain = (series.infer(["{name}!"], cycles) catch :no_counter { return }).best()
+  file = series.infer([name + extension], cycles).best()
   for index in -30..30 {
     expect file.label_at(index) == plain.label_at(index).map(label => label.replace("!", extension))
   }

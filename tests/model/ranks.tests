@@ -27,13 +27,12 @@ pub fn rank_of(reading: Reading, listed: [Reading], cycles: [List<Text>]) -> Ran
   positions = List.filled_by(dials.size, at => at)
   takers = positions.filter(at => reading.source_of(at) is not none)
   dot = kept_extension(reading, listed)
+  breakers = positions.filter(at => dot is some(start) and breaks_extension(reading, at, start))
   Rank {
     moving: reading.moving_count(),
     guesses: positions.sum(at => guess_count(reading, at, listed)),
-    minus_cycles: -dials.count(dial => dial.style is :names(_)),
-    in_extension: positions.count(at => {
-      dot is some(start) and reading.offset_of(at) > start and dials[at].style is not :names(_)
-    }),
+    minus_cycles: -positions.count(at => dials[at].style is :names(_) and not breakers.has(at)),
+    in_extension: breakers.size,
     cycles_without_carry: dials.count(dial => dial.style is :names(_) and dial.carry == 0),
     uneven_steps: dials.count(dial => {
       dial.range is some(range) and dial.step != 0 and range.size % dial.step != 0
@@ -135,6 +134,14 @@ fn kept_extension(reading: Reading, listed: [Reading]) -> Int? {
   } else {
     none
   }
+}
+
+// Whether a dial is after the dot, and isn't a cycle whose name is all of the extension.
+fn breaks_extension(reading: Reading, at: Int, dot: Int) -> Bool {
+  label = reading.label_at(0) else panic("a reading gives its example")
+  field = reading.fields[at]
+  reading.offset_of(at) > dot
+    and (field.style is not :names(_) or field.words[0] != label[dot + 1..])
 }
 
 // Whether two readings only differ in one counter's range, and the first has the likelier one.
