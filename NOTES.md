@@ -2,7 +2,7 @@
 
 ## Open questions about the spec
 - **Should a year also win over another cycle?** In "Store 1234 Q4 Dec 2024", December carries into Q4, and that into the store number. The reading that carries to the year differs in more than which number takes the carry, so it doesn't win. Rule 7 is taken to be about a choice between two numbers.
-- **What if a cycle's name is only part of an extension?** With a cycle of the numbers 1 to 6, "Lecture 1.mp4" goes on to "Lecture 1.mp5", because a cycle's name counts first wherever it is. Rule 8's exception is taken to cover that.
+- **What if a cycle's name is only part of an extension?** "A cycle's name counts first, wherever it is" would take "IMG_1234.mp4" to "IMG_1234.mp5" for a caller with a cycle of the numbers 1 to 12, and rule 8 forbids that. Rule 8 is taken to win, so it goes on to "IMG_1235.mp4".
 - **Should a padded number win in a lone label even when it's far from the end?** "S01E09" goes on to "S01E10", but "S01E10" goes on to "S02E10", because only its first number shows any padding. "S01E11" is the rival.
 
 ## Rules that must always hold
@@ -30,7 +30,7 @@ Dividing labels:
 - With two examples, letters step by at most 26, so that "cat", "dog" is refused. A third example can confirm any step.
 - A cycle's names match whole words, in their exact case. Where two of them match, the longer is read.
 - A label that's repeated goes on repeating.
-- A lone label goes up by one, and other steps aren't rivals. Its letters only count if there's one, or two capitals. A number or letter in its extension only counts, or takes a carry, if nothing before the extension can count.
+- A lone label goes up by one, and other steps aren't rivals. Its letters only count if there's one, or two capitals. A number, a letter or a cycle's name that's only part of its extension only counts, or takes a carry, if nothing before the extension can count.
 
 Carries:
 - A cycle carries before the examples show it. A number or a letter widens until they do, so "A98", "A99" goes on to "A100", with "B00" as the rival.
@@ -42,7 +42,7 @@ Carries:
 
 Ties in moving counters go, in this order, to the reading:
 1. with the fewest guesses. Those are a number or letter that wraps, a counter that both moves and takes a carry, a word whose shared start counts too, and a carry that isn't shown and either goes to a letter or goes back more than half a turn. But a moving year that takes a cycle's unshown carry isn't a guess if that carry could otherwise go to a number that doesn't change, and no such number is a year. So "Store 1234 Nov 2024", "Store 1234 Dec 2025" goes on to "Store 1234 Jan 2027", though "Nov 2024", "Dec 2025" goes on to "Jan 2026".
-2. that uses the most of the caller's cycles, then that keeps a lone label's extension, and then that has the fewest cycles which don't carry.
+2. that uses the most of the caller's cycles, apart from any that change an extension which should be kept, then that keeps a lone label's extension, and then that has the fewest cycles which don't carry.
 3. whose steps divide their ranges.
 4. in which, for a lone label, a cycle moves, or else a padded number, any number, and last letters. Among equals, the last in the label moves.
 5. whose cycles the caller listed first, by the sum of their positions in the list.

@@ -56,7 +56,7 @@ These only choose among the readings that fit, and what the examples show outran
 
 **A lone file name keeps its extension.** An extension is the very end of a label: a dot, an ASCII letter in either case, and then one or two more ASCII letters or digits that aren't both digits. In a lone label, a number or letter inside it counts, or takes a carry, only if nothing before it can count. So "IMG_1234.mp4" goes on to "IMG_1235.mp4", and "Report Dec.mp4" to "Report Jan.mp4".
 - "song.mp3" has only its extension to count with, so it goes on to "song.mp4".
-- A cycle's name still counts first, wherever it is, so "2024.Q4" goes on to "2025.Q1".
+- A cycle's name still counts first if it's the whole extension, so "2024.Q4" goes on to "2025.Q1". One that's only part of it doesn't, as with the 4 of ".mp4" and a cycle of the numbers 1 to 12.
 - Endings such as ".7z", ".c" and ".W05" aren't extensions.
 - With two or more examples this rule plays no part, so "take 1.mp3", "take 1.mp4" goes on to "take 1.mp5", and "Nov.mp4", "Dec.mp4" to "Jan.mp5".
 

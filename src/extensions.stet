@@ -1,6 +1,6 @@
 // Finds the extension of a lone file name, since a file no longer opens if that changes.
 
-import ./division { Division }
+import ./division { Division, Span }
 import ./motions
 
 // Returns where the extension starts, if there's one example and it has something before its
@@ -15,6 +15,17 @@ pub fn start_of_kept(examples: [Text], divided: Division) -> Size? {
   })
 
   if can_name_count { dot } else { none }
+}
+
+// Whether counting in this span would break the extension that starts at `dot`. A cycle doesn't if
+// its name is the whole extension, as in "2024.Q4".
+pub fn is_broken_by(span: Span, dot: Size, divided: Division) -> Bool {
+  offset = divided.offsets[span.from]
+  is_whole_name = offset == dot + 1
+    and span.to == divided.end
+    and span.content is :column(column)
+    and column.notation is :names(_)
+  offset > dot and not is_whole_name
 }
 
 // An extension is a dot, a letter, and one or two more letters or digits. Two digits are more

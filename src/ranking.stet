@@ -9,8 +9,8 @@ import ./notation { Notation }
 
 // What the rest of the label says about a column.
 pub data Site {
-  offset: Size,           // Where it is in the first example.
-  is_in_extension: Bool,  // Whether it's in an extension that should be kept.
+  offset: Size,            // Where it is in the first example.
+  breaks_extension: Bool,  // Whether it would change an extension that should be kept.
 }
 
 pub fn cost_of(
@@ -30,13 +30,13 @@ pub fn cost_of(
   if counter.carry == :right { cost.rightward_carries = 1 }
 
   if column.notation is :names(cycle) {
-    cost.cycles = -1
+    if not site.breaks_extension { cost.cycles = -1 }
     cost.cycle_order = cycles.find(cycle) else panic("a column's cycle is one of the caller's")
     if counter.carry is none { cost.lost_carries = 1 }
   }
 
   // This covers one that takes a carry, as the 4 in "Report Dec.mp4" could.
-  if site.is_in_extension and column.notation is not :names(_) { cost.in_extension = 1 }
+  if site.breaks_extension { cost.in_extension = 1 }
 
   if incoming is some(link) and link.seeks_year and column.looks_like_year() { cost.years = -1 }
 

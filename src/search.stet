@@ -99,8 +99,11 @@ fn Search.pieces_of(self, span: Span, incoming: Link?) -> List<Piece> {
       [piece_over(span, link, link.past(text), :fixed(text), Cost { carry_distance: text.size })]
     }
     :column(column) => {
-      offset = @divided.offsets[span.from]
-      site = Site { offset, is_in_extension: @extension_start is some(dot) and offset > dot }
+      site = Site {
+        offset: @divided.offsets[span.from],
+        breaks_extension: @extension_start is some(dot)
+          and extensions.is_broken_by(span, dot, @divided),
+      }
 
       motions.motions_of(column, incoming).filter_map(motion => {
         cost = ranking.cost_of(motion, column, site, incoming, @cycles)
