@@ -45,6 +45,16 @@ test "two unrelated words aren't a series, but a third example can confirm a lon
   expect best("AA|BB|CC").next() == "DD"
 }
 
+test "a third word confirms nothing if it only gives the size of a range" {
+  expect best("Ch 1 intro|Ch 1 summary|Ch 2 basics") fails :nothing_fits
+  expect best("1 cat|1 dog|2 ant") fails :nothing_fits
+
+  // It does confirm the step if it comes back to the first word, or uses up the letters' width.
+  expect after("1 am|1 pm|2 am") == "2 pm|3 am|3 pm"
+  expect after("1-YA|1-ZB|2-AC") == "2-BD|2-CE|2-DF"
+  expect best("1-BA|1-DA|2-AA|2-CA").next() == "2-EA"
+}
+
 test "a cycle goes around" {
   expect after("Fri|Sat", calendar) == "Sun|Mon|Tue"
   expect before("January|April", calendar) == "October|July|April"
