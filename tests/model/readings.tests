@@ -204,7 +204,18 @@ fn Turning.is_tried(self, dial: Dial) -> Bool {
     return @field.words[0].size <= if @field.style == :capitals { 2 } else { 1 }
   }
 
-  @given.size > 2 or dial.step.abs() <= 26
+  dial.step.abs() <= 26 or @confirms(dial)
+}
+
+// Whether the examples say anything more than it takes to work out a dial's step and size.
+fn Turning.confirms(self, dial: Dial) -> Bool {
+  changes = @changes()
+  if Set.of(changes).size < changes.size { return true }
+
+  range = dial.range else return false
+  is_telling_size = range.size == 2 * dial.step.abs()
+    or (@field.width() is some(width) and range.size == 26.pow(width))
+  changes.size == 2 and is_telling_size
 }
 
 fn Turning.ranges(self) -> List<Range?> {
