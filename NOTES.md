@@ -27,7 +27,7 @@ Dividing labels:
 - A number is padded only if an example has a leading zero, or if it wraps and has the same width in every example. So "9" comes before "10", "11".
 - A word ends where its case changes, as in "RowB" and "FYJan", though it may start with a capital.
 - A word of ASCII letters in one case may count. If the words share three or more first letters, those may be fixed text, unless they're all As.
-- With two examples, letters step by at most 26, so that "cat", "dog" is refused. A third example can confirm any step.
+- With two examples, letters step by at most 26, so that "cat", "dog" is refused. A third example can confirm any step, unless the letters wrap just once, so that it's needed for the size of their range. Then that size has to be two steps, as in "1 am", "1 pm", "2 am", or their full width. So "1 cat", "1 dog", "2 ant" is refused.
 - A cycle's names match whole words, in their exact case. Where two of them match, the longer is read.
 - A label that's repeated goes on repeating.
 - A lone label goes up by one, and other steps aren't rivals. Its letters only count if there's one, or two capitals. A number, a letter or a cycle's name that's only part of its extension only counts, or takes a carry, if nothing before the extension can count.

@@ -7,7 +7,7 @@ import ./link { Direction, Link }
 import ./notation { Notation }
 import ./ranges { Carrying }
 
-// Two words can be joined by some step, however unrelated they are. So until a third example
+// Two words can be joined by some step, however unrelated they are. So until another example
 // confirms it, a step in words of several letters is at most one turn of the alphabet.
 const largest_unconfirmed_letter_step = 26
 
@@ -35,8 +35,7 @@ pub fn motions_of(column: Column, incoming: Link?) -> List<Motion> {
   }
 
   motions.retain(motion => {
-    (motion.counter.is_moving() or incoming is not none)
-      and not is_coincidence(column, motion.counter)
+    (motion.counter.is_moving() or incoming is not none) and not is_coincidence(column, motion)
   })
 
   motions
@@ -115,11 +114,25 @@ fn step_around(changes: [Integer], range: Range, direction: Direction) -> Intege
 }
 
 // Whether these letters are more likely to be ordinary words than a counter.
-fn is_coincidence(column: Column, counter: Counter) -> Bool {
+fn is_coincidence(column: Column, motion: Motion) -> Bool {
   :letters(case) = column.notation else return false
-  match column.values.size {
-    1 => not (column.common_size == 1 or (column.common_size == 2 and case == :upper))
-    2 => counter.step.abs().compare(Integer.from_int(largest_unconfirmed_letter_step)) > 0
-    else => false
+  if column.is_lone() {
+    return not (column.common_size == 1 or (column.common_size == 2 and case == :upper))
   }
+
+  motion.counter.step.abs().compare(Integer.from_int(largest_unconfirmed_letter_step)) > 0
+    and not is_step_confirmed(column, motion)
+}
+
+fn is_step_confirmed(column: Column, motion: Motion) -> Bool {
+  if column.values.size != 3 { return column.values.size > 3 }
+
+  link = motion.outgoing else return true
+  if link.carries[0] == link.carries[1] { return true }
+
+  // Letters that wrap just once need the third example for the size of their range. So only a size
+  // that's no accident confirms them: two steps, as in "am", "pm", "am", or their full width.
+  size = motion.counter.range?.size else panic("a counter that carries has a range")
+  size == motion.counter.step.abs().mul_int(2)
+    or (column.common_size is some(width) and size == Integer.from_int(26).pow(width))
 }
