@@ -143,6 +143,7 @@ test "a carry that isn't shown otherwise goes to the longer number, and then the
   expect best("Store 12 Q3 2024|Store 12 Q4 2024", calendar).next() == "Store 12 Q1 2025"
   expect best("2024, Q3 12|2024, Q4 12", calendar).next() == "2025, Q1 12"
   expect best("11, Q3 22|11, Q4 22", calendar).next() == "11, Q1 23"
+  expect best("11、Q3, 22|11、Q4, 22", calendar).next() == "12、Q1, 22"
   expect best("11 Q3 22|11 Q4 22", calendar).next() == "12 Q1 22"
   expect best("Plan A Q3|Plan A Q4", calendar).next() == "Plan A Q1"
 }
@@ -294,6 +295,13 @@ test "in a lone label, a cycle counts before a number, and a number before a let
   expect best("a-b").next() == "a-c"
   expect rival("12B")?.next() == "12C"
   expect best("May", calendar).next() == "June" and rival("May", calendar)?.next() == "Jun"
+}
+
+test "an accent that's written apart from its letter doesn't hide what counts" {
+  cafe = "Cafe\u{301}"
+  expect best("{cafe}Q3|{cafe}Q4", calendar).next() == "{cafe}Q1"
+  expect best("{cafe}AY|{cafe}AZ").next() == "{cafe}BA"
+  expect best("{cafe}A").next() == "{cafe}B"
 }
 
 test "a lone file name keeps its extension" {
