@@ -25,10 +25,10 @@ Dividing labels:
 - No cycle is used unless the caller passes it, so "Q3", "Q4" with no cycles goes on to "Q5".
 - A run of ASCII digits is one number, so "202412" is never a year and a month.
 - A number is padded only if an example has a leading zero, or if it wraps and has the same width in every example. So "9" comes before "10", "11".
-- A word ends where its case changes, as in "RowB" and "FYJan", though it may start with a capital.
+- A word ends where its case changes, as in "RowB" and "FYJan", though it may start with a capital. An accent is part of its letter, even if it's written apart.
 - A word of ASCII letters in one case may count. If the words share three or more first letters, those may be fixed text, unless they're all As.
 - With two examples, letters step by at most 26, so that "cat", "dog" is refused. A third example can confirm any step, unless the letters wrap just once, so that it's needed for the size of their range. Then that size has to be two steps, as in "1 am", "1 pm", "2 am", or their full width. So "1 cat", "1 dog", "2 ant" is refused.
-- A cycle's names match whole words, in their exact case. Where two of them match, the longer is read.
+- A cycle's names match whole words, or what's left of one after those shared first letters, in their exact case and spelling. Where two of them match, the longer is read.
 - A label that's repeated goes on repeating.
 - A lone label goes up by one, and other steps aren't rivals. Its letters only count if there's one, or two capitals. A number, a letter or a cycle's name that's only part of its extension only counts, or takes a carry, if nothing before the extension can count.
 
@@ -47,7 +47,7 @@ Ties in moving counters go, in this order, to the reading:
 4. in which, for a lone label, a cycle moves, or else a padded number, any number, and last letters. Among equals, the last in the label moves.
 5. whose cycles the caller listed first, by the sum of their positions in the list.
 6. in which the most years take a cycle's carry that isn't shown. README.md says what looks like a year.
-7. that carries into the longer number, not counting its padding, then the nearer, and then the one on the left. Each is added up over all of its carries.
+7. that carries into the longer number, not counting its padding, then the nearer in characters, and then the one on the left. Each is added up over all of its carries.
 8. that has the likelier range for a counter. A size that's a multiple of 10 starts at 0 before 1, and any other at 1 before 0. A range starts at the lowest example before it ends at the highest. The full width is likelier for a number that's 0 in some example, and otherwise less likely.
 
 Any reading that's still tied may win.

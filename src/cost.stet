@@ -14,7 +14,7 @@ pub data Cost {
   cycle_order: Int = 0,  // The positions of the cycles in the caller's list.
   years: Int = 0,  // Minus the number of years that take a cycle's unshown carry.
   neighbor_digits: Int = 0,  // Minus the digits of the numbers that take carries.
-  carry_distance: Int = 0,  // The bytes of fixed text that carries cross.
+  carry_distance: Int = 0,  // The characters of fixed text that carries cross.
   rightward_carries: Int = 0,
 }
 

@@ -4,6 +4,7 @@
 // the combinations would grow exponentially, so they're kept as a graph.
 
 import big { Integer }
+import unicode
 import ./counter { Side }
 import ./cycle { Cycle }
 import ./notation { Case, Notation }
@@ -142,6 +143,9 @@ fn padding(numbers: [Str]) -> Size {
 fn stem_of(first_words: [Str]) -> Str? {
   var shared = first_words[0]
   for word in first_words { shared = shared.common_prefix(word) }
-  if shared.char_count() < shortest_stem or first_words.all(word => word == shared) { return none }
+  if unicode.grapheme_count(shared) < shortest_stem or first_words.all(word => word == shared) {
+    return none
+  }
+
   if shared.bytes.all(byte => byte.is_digit() or byte is 'a' | 'A') { none } else { shared }
 }

@@ -5,6 +5,7 @@
 // readings never have to be listed.
 
 import big { Integer }
+import unicode
 import ./cost { Cost }
 import ./counter { Counter }
 import ./cycle { Cycle }
@@ -96,7 +97,8 @@ fn Search.pieces_of(self, span: Span, incoming: Link?) -> List<Piece> {
     :fixed(text) => {
       link = incoming else return [piece_over(span, none, none, :fixed(text), Cost {})]
       if not link.can_pass(text) { return [] }
-      [piece_over(span, link, link.past(text), :fixed(text), Cost { carry_distance: text.size })]
+      cost = Cost { carry_distance: unicode.grapheme_count(text) }
+      [piece_over(span, link, link.past(text), :fixed(text), cost)]
     }
     :column(column) => {
       site = Site {

@@ -2,7 +2,7 @@
 //
 // A word is a run of ASCII digits, or of letters up to a change of case, as in "Row|B" and
 // "FY|Jan". Any other character is a word by itself, which suits scripts that have no case and no
-// spaces.
+// spaces. An accent that's written apart from its letter is part of that letter.
 
 import unicode
 
@@ -24,19 +24,26 @@ pub fn starts_with_words(text: Str, words: Str) -> Bool {
 fn is_word_end(text: Str, at: Size) -> Bool {
   var before = text.slice(0, at) else return false
   var after = text[at..]
-  not are_joined(
-    kind_of(before.next_back()),
-    kind_of(after.next_char()),
-    kind_of(after.next_char()),
-  )
+  var last = kind_of(before.next_back())
+  next = kind_of(after.next_char())
+
+  // A number is only its digits. Any other character keeps its accents, which don't change its
+  // case.
+  if last == :digit { return next != :digit }
+  if next == :accent { return false }
+
+  var following = kind_of(after.next_char())
+  while following == :accent { following = kind_of(after.next_char()) }
+  while last == :accent { last = kind_of(before.next_back()) }
+
+  not are_joined(last, next, following)
 }
 
 table are_joined(before: Kind, after: Kind, following: Kind) -> Bool {
-  :digit                      | :digit            | _      => true
-  :upper or :lower or :accent | :lower or :accent | _      => true
-  :upper or :accent           | :upper            | :lower => false
-  :upper or :accent           | :upper            | _      => true
-  _                           | _                 | _      => false
+  :upper or :lower | :lower | _      => true
+  :upper           | :upper | :lower => false
+  :upper           | :upper | _      => true
+  _                | _      | _      => false
 }
 
 fn kind_of(character: Char?) -> Kind {

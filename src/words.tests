@@ -14,6 +14,8 @@ expect divided("FY24Q3") == "FY|24|Q|3"
 expect divided("RowB FYJan") == "Row|B| |FY|Jan"
 expect divided("März ÉTÉ") == "März| |ÉTÉ"
 expect divided("e\u{301}te\u{301} E\u{301}T") == "e\u{301}te\u{301}| |E\u{301}T"
+expect divided("e\u{301}\u{302}B FYE\u{301}te") == "e\u{301}\u{302}|B| |FY|E\u{301}te"
+expect divided("1\u{301}2=\u{338}A") == "1|\u{301}|2|=\u{338}|A"
 expect divided("第一章12月") == "第|一|章|12|月"
 
 expect starts_with_words("Mar 3", "Mar") and starts_with_words("New York", "New York")
