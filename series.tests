@@ -253,6 +253,20 @@ test "a rival is reported even if it differs at very few labels" {
   expect rival("Z, 0 0 01|Y, 0 1 00")?.label_at(19) == "G, 1 0 00"
 }
 
+test "a rival is reported even if its range is too long for an Int" {
+  // One range starts at 0 and the other at 1, and the first 0 comes 20,000 labels later.
+  examples = "1/86419755308642000130|2/19765434320876568004|2/53111113333111135917"
+  expect rival(examples)?.label_at(20_000) == "6671/00000000000000000000"
+}
+
+test "a rival is reported even if only one name differs, in a cycle that takes a carry" {
+  rooms = List.filled_by(100, at => "Room{at}")
+  renamed: List<Text> = rooms.map(name => if name == "Room12" { "Library" } else { name })
+  cycles = [Cycle(rooms), Cycle(renamed), short_weekdays, Cycle.of_numbers(0, 59, 2)]
+  found = rival("Room1 Sun 58|Room1 Sun 59|Room2 Mon 00", cycles)
+  expect found?.label_at(11 * 7 * 60) == "Library Sun 58"
+}
+
 test "a rival is reported even if two counters have to differ for it to have another label" {
   // Both the 3 and the A would run out before the first example, unless they both wrap.
   expect best("8 3, 10A|2 8, 10B").previous() is none
