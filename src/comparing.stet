@@ -26,7 +26,7 @@ pub fn find_difference(a: Series, b: Series) -> Int? {
     distance = if distance < scan { distance + 1 } else { distance + distance / 2 + 1 }
   }
 
-  var indexes = edges.range_ends(a, b) + edges.range_ends(b, a)
+  var indexes = edges.rare_values(a, b) + edges.rare_values(b, a)
   for direction in Direction.all {
     if edges.first_missing(a, direction) is some(end) {
       indexes.extend([end, end - direction.sign])
