@@ -401,6 +401,13 @@ test "a label with many counters is continued" {
     == "2{" Q1".repeat(19)} Q2"
 }
 
+test "a long range doesn't slow down a label with many counters" {
+  examples = [("Q3 2024, ", "A9998"), ("Q4 2024, ", "A9999"), ("Q1 2025, ", "B0000")].map(
+    ((quarter, serial)) => quarter.repeat(30) + serial
+  )
+  expect infer(examples, calendar).best().next() == "Q2 2025, ".repeat(30) + "B0001"
+}
+
 test "the README's table is right" {
   expect best("IMG_998.jpg|IMG_999.jpg").later(2).join(", ") == "IMG_1000.jpg, IMG_1001.jpg"
   expect best("Row Y|Row Z").later(2).join(", ") == "Row AA, Row AB"
