@@ -9,14 +9,15 @@ import ./reading { Series }
 // counter takes longer than this to go around, and it bounds the time that one comparison takes.
 const longest_scan = 10_000
 
-// Returns an index where two series give different labels. It looks at one whole turn of every
-// counter, where a difference between ranges shows, and then ever farther, for one between carries.
-// Last it looks at the edges, where a difference may be too rare for those to meet it.
+// Returns an index where two series give different labels. It looks at one whole turn of each
+// counter that only one of them has, where a difference between ranges shows, and then ever
+// farther, for one between carries. Last it looks at the edges, where a difference may be too rare
+// for those to meet it.
 pub fn find_difference(a: Series, b: Series) -> Int? {
   claim if result is some(index) { a.label_at(index) != b.label_at(index) }
 
   var distance = 1
-  scan = max(turn_length(a), turn_length(b))
+  scan = max(turn_length(a, b), turn_length(b, a))
   loop {
     for index in [a.example_count - 1 + distance, -distance] {
       if a.label_at(index) != b.label_at(index) { return index }
@@ -36,9 +37,11 @@ pub fn find_difference(a: Series, b: Series) -> Int? {
   indexes.first_where(index => a.label_at(index) != b.label_at(index))
 }
 
-fn turn_length(series: Series) -> Int {
+// Returns the longest turn among the counters that the other series lacks.
+fn turn_length(series: Series, other: Series) -> Int {
   lengths = series.counters.filter_map(counter => {
     size = (try counter.range).size
+    if other.counters.has(counter) { return none }
     if size.to_int() is some(length) and length < longest_scan { length } else { longest_scan }
   })
 
