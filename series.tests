@@ -408,6 +408,14 @@ test "a long range doesn't slow down a label with many counters" {
   expect infer(examples, calendar).best().next() == "Q2 2025, ".repeat(30) + "B0001"
 }
 
+// Each 6 may wrap after 6 or after 9, and the two long numbers run out far away on either side.
+test "a long chain of carries is continued in a series that runs out both ways" {
+  (first, second) = ("170000000000 of 1700000000000", "170000000002 of 1699999999998")
+  examples = "{first}, 1{" 6".repeat(30)}|{second}, 2{" 0".repeat(30)}"
+  expect best(examples, [Cycle.of_numbers(0, 6)]).next()
+    == "170000000004 of 1699999999996, 2{" 0".repeat(29)} 1"
+}
+
 test "the README's table is right" {
   expect best("IMG_998.jpg|IMG_999.jpg").later(2).join(", ") == "IMG_1000.jpg, IMG_1001.jpg"
   expect best("Row Y|Row Z").later(2).join(", ") == "Row AA, Row AB"
