@@ -1,7 +1,7 @@
 // Tests that labels of many counters are answered within a test's time limit, whichever
 // kinds of counter they have together.
 
-import series
+import series { Cycle }
 
 // Each part has three examples and the label that follows. The quarters can be read
 // in two ways that give the same labels, and each such pair has to be compared to the end.
@@ -18,4 +18,20 @@ test "many counters of one kind are continued beside one of any other" {
   parts = List.filled(30, many) + [other]
   labels = List.filled_by(4, at => parts.map(part => part.words.words().list()[at]).join(", "))
   expect series.infer(labels[..3], series.calendar).best().next() == labels[3]
+}
+
+// Each wheel may wrap after `top` or after 9, and may be a cycle or a number. The two numbers in
+// front run out `distance` labels away, one on each side.
+test "a long chain of carries is continued, however far the series runs" {
+  top = each(5, 8)
+  distance = each(1000, 10.pow(9), 10.pow(17))
+  is_down = each(false, true)
+  wheels: List<Text> = if is_down {
+    ["2{" 0".repeat(30)}", "1{" {top}".repeat(30)}", "1{" {top}".repeat(29)} {top - 1}"]
+  } else {
+    ["1{" {top}".repeat(30)}", "2{" 0".repeat(30)}", "2{" 0".repeat(29)} 1"]
+  }
+
+  labels = List.filled_by(3, at => "{distance + 2 * at} of {distance - 2 * at}, {wheels[at]}")
+  expect series.infer(labels[..2], [Cycle.of_numbers(0, top)]).best().next() == labels[2]
 }
