@@ -85,7 +85,7 @@ pub fn infer(examples: [Text], cycles: [Cycle] = []) -> Fit fails NoSeries {
   route = readings.best_route()
     else fail if examples.size == 1 { :no_counter } else { :nothing_fits }
   best = checked(readings.series_along(route), examples)
-  rival = rivals.rival_of(best, route, readings, examples, cycles) else return :only(best)
+  rival = rivals.rival_of(best, route, readings) else return :only(best)
   :ambiguous(best, checked(rival, examples))
 }
 

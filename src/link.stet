@@ -1,6 +1,5 @@
 // A carry on its way from one counter to its neighbor.
 
-import big { Integer }
 import ./counter { Side }
 
 // Whether a chain of counters counts up or down. Its counters all go the same way, like the digits
@@ -21,7 +20,6 @@ pub data Link {
   is_from_months: Bool,
   seeks_year: Bool,  // Whether it's a cycle's, and the examples don't show where it goes.
   alternative: Alternative = :nothing,  // Only one that seeks a year has any.
-  amount: Integer = Integer.from_int(0),  // All that it has carried by the search's reach, if any.
 }
 
 // Whether the examples show a carry. If they don't, it's still to come.

@@ -2,21 +2,15 @@
 
 import ./comparing
 import ./cost { Cost }
-import ./cycle { Cycle }
 import ./edges
+import ./lasting
 import ./reading { Series }
 import ./search { Readings }
 
 data Rival { series: Series, cost: Cost }
 
 // `best` is the series along `route`.
-pub fn rival_of(
-  best: Series,
-  route: [Size],
-  readings: Readings,
-  examples: [Text],
-  cycles: [Cycle],
-) -> Series? {
+pub fn rival_of(best: Series, route: [Size], readings: Readings) -> Series? {
   claim if result is some(rival) { differ(best, rival) }
 
   var found: Rival? = none, has_twin = false
@@ -37,7 +31,7 @@ pub fn rival_of(
       and edges.first_missing(best, :up) is some(after)
       and edges.first_missing(best, :down) is some(before) {
     for index in [after, before] {
-      longer = best_with_label(index, examples, cycles) else continue
+      longer = best_with_label(index, readings) else continue
       if found is some(rival) and rival.cost <= longer.cost { continue }
       found = longer
     }
@@ -46,11 +40,10 @@ pub fn rival_of(
   found?.series
 }
 
-fn best_with_label(index: Int, examples: [Text], cycles: [Cycle]) -> Rival? {
+fn best_with_label(index: Int, readings: Readings) -> Rival? {
   claim if result is some(rival) { rival.series.label_at(index) is not none }
 
-  readings = search.readings_of(examples, cycles, reach: index)
-  route = try readings.best_route()
+  route = try lasting.best_route_reaching(index, readings)
   series = readings.series_along(route)
   if series.label_at(index) is none { panic("the search left out the counters that run out") }
   Rival { series, cost: readings.graph.cost_along(route) }

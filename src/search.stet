@@ -4,7 +4,6 @@
 // a fixed text or a counter. So whether a counter fits only depends on the nodes beside it, and the
 // readings never have to be listed.
 
-import big { Integer }
 import unicode
 import ./cost { Cost }
 import ./counter { Counter }
@@ -18,10 +17,15 @@ import ./reading { Series }
 import ./routes { Arc, Graph }
 import ./years
 
-type Part = fixed(Text) | counter(Counter)
+pub type Part = fixed(Text) | counter(Counter)
 
 // Arc i of the graph adds parts[i] to a reading.
-pub type Readings { pub readonly graph: Graph, parts: List<Part>, example_count: Size }
+pub type Readings {
+  pub readonly graph: Graph,
+  pub readonly parts: List<Part>,
+  pub readonly is_crossed: List<Bool>,  // Whether a carry crosses each node.
+  example_count: Size,
+}
   where parts.size == graph.arcs.size and every at, part in parts {
     graph.arcs[at].cost.moving
       == if part is :counter(counter) and counter.is_moving() { 1 } else { 0 }
@@ -32,15 +36,14 @@ data Node { place: Size, link: Link? = none }
 // A part, and the nodes on its left and its right.
 data Piece { from: Node, to: Node, part: Part, cost: Cost }
 
-data Search { divided: read Division, cycles: [Cycle], extension_start: Size?, reach: Int? }
+data Search { divided: read Division, cycles: [Cycle], extension_start: Size? }
 
-// With a `reach`, it leaves out the readings that have no label at that index.
-pub fn readings_of(examples: [Text], cycles: [Cycle], reach: Int? = none) -> Readings {
+pub fn readings_of(examples: [Text], cycles: [Cycle]) -> Readings {
   require not examples.is_empty()
 
   divided = division.divide(examples, cycles)
   extension_start = extensions.start_of_kept(examples, divided)
-  pieces = Search { divided, cycles, extension_start, reach }.every_piece()
+  pieces = Search { divided, cycles, extension_start }.every_piece()
   lay_out(pieces, divided, examples.size)
 }
 
@@ -107,19 +110,13 @@ fn Search.pieces_of(self, span: Span, incoming: Link?) -> List<Piece> {
           and extensions.is_broken_by(span, dot, @divided),
       }
 
-      motions.motions_of(column, incoming).filter_map(motion => {
+      motions.motions_of(column, incoming).map(motion => {
         cost = ranking.cost_of(motion, column, site, incoming, @cycles)
         var outgoing = motion.outgoing
 
         // A cycle that takes a carry from one side can only pass it on to the other.
         if edit outgoing is some(link) and link.seeks_year and incoming is none {
           link.alternative = years.alternative_behind(span, link, @divided)
-        }
-
-        if @reach is some(index) {
-          position = motion.counter.position_at(index, incoming?.amount else Integer.from_int(0))
-          if position.value.negative { return none }
-          if edit outgoing is some(link) { link.amount = position.turns }
         }
 
         piece_over(span, incoming, outgoing, :counter(motion.counter), cost)
@@ -145,10 +142,9 @@ fn lay_out(take pieces: List<Piece>, divided: Division, example_count: Size) -> 
   var nodes = Set.of([start, end])
   for piece in pieces { nodes.extend([piece.from, piece.to]) }
 
+  ordered = nodes.keys().sorted_by(node => divided.offsets[node.place])
   var numbers = Map<Node, Size>()
-  for number, node in nodes.keys().sorted_by(node => divided.offsets[node.place]) {
-    numbers[node] = number
-  }
+  for number, node in ordered { numbers[node] = number }
 
   pieces.sort_by_int(piece => number_of(piece.from, numbers))
   arcs = pieces.map(piece => {
@@ -162,7 +158,8 @@ fn lay_out(take pieces: List<Piece>, divided: Division, example_count: Size) -> 
     end: number_of(end, numbers),
   }
 
-  Readings { graph, parts: pieces.map(piece => piece.part), example_count }
+  is_crossed = ordered.map(node => node.link is not none)
+  Readings { graph, parts: pieces.map(piece => piece.part), is_crossed, example_count }
 }
 
 fn number_of(node: Node, numbers: Map<Node, Size>) -> Size {
