@@ -395,6 +395,11 @@ test "a long list of examples is continued" {
   expect infer(examples, calendar).best().next() == "INV-4524-Q1"
 }
 
+test "a long list of examples is continued in a long cycle" {
+  tickets = Cycle.of_numbers(0, 99_999, 5)
+  expect infer(tickets.names, [tickets]).best().next() == "00000"
+}
+
 // Each of these 20 quarters is also a fixed "Q" and a number, which makes a million readings.
 test "a label with many counters is continued" {
   expect best("1{" Q4".repeat(20)}|2{" Q1".repeat(20)}", calendar).next()
