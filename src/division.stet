@@ -59,13 +59,14 @@ data Cut { content: Content, sizes: List<Size> }
 pub fn divide(examples: [Text], cycles: [Cycle]) -> Division {
   require not examples.is_empty()
 
+  glossaries = cycles.map(cycle => glossary_of(cycle))
   var places = Places {}, spans = List<Span>(), beside = Map<(Size, Side), List<Size>>()
   var from = places.id_of(List.filled(examples.size, 0))
   end = places.id_of(examples.map(example => example.size))
   while from < places.offsets.size {
     offsets = copy places.offsets[from]
     rests = List.filled_by(examples.size, i => examples[i][offsets[i]..])
-    for cut in take first_cuts(rests, cycles) {
+    for cut in take first_cuts(rests, glossaries) {
       to = places.id_of(List.filled_by(examples.size, i => offsets[i] + cut.sizes[i]))
       beside.get_or_insert((from, :right), []).push(spans.size)
       beside.get_or_insert((to, :left), []).push(spans.size)
@@ -88,10 +89,10 @@ fn Places.id_of(edit self, offsets: List<Size>) -> Size {
 }
 
 // Returns each thing that all of these texts could start with.
-fn first_cuts(texts: [Str], cycles: [Cycle]) -> List<Cut> {
+fn first_cuts(texts: [Str], glossaries: [Glossary]) -> List<Cut> {
   if texts.any(text => text.is_empty()) { return [] }
 
-  var cuts = cycles.filter_map(cycle => cycle_cut(texts, cycle))
+  var cuts = glossaries.filter_map(glossary => cycle_cut(texts, glossary))
   first_words = texts.map(text => words.first_word(text))
   if column_cut(first_words, :digits(padding(first_words))) is some(cut) { cuts.push(cut) }
   cuts.append(Case.all.filter_map(case => column_cut(first_words, :letters(case))))
@@ -110,27 +111,53 @@ fn fixed_cut(text: Str, example_count: Size) -> Cut {
 fn column_cut(texts: [Str], take notation: Notation) -> Cut? {
   var values = List<Integer>()
   for text in texts { values.push(try notation.read(text)) }
+  cut_with_values(texts, notation, values)
+}
 
+fn cut_with_values(texts: [Str], take notation: Notation, take values: List<Integer>) -> Cut {
   sizes: List<Size> = texts.map(text => text.size)
   common_size = if sizes.all(size => size == sizes[0]) { sizes[0] } else { none }
   has_stem = notation is :letters(_) and stem_of(texts) is not none
   Cut { content: :column(Column { notation, values, common_size, has_stem }), sizes }
 }
 
-// Where two names match, as "North" and "North East" may, the longer one is read.
-fn cycle_cut(texts: [Str], cycle: Cycle) -> Cut? {
-  var names = List<Str>()
-  for text in texts {
-    var longest = 0
-    for name in cycle.names {
-      if name.size > longest and words.starts_with_words(text, name) { longest = name.size }
-    }
+// A cycle, with what it takes to find a name without going through them all.
+data Glossary {
+  cycle: Cycle,
+  positions: Map<Text, Int>,
+  sizes: List<Size>,  // The sizes that its names have, shortest first.
+}
 
-    if longest == 0 { return none }
-    names.push(text[..longest])
+fn glossary_of(cycle: Cycle) -> Glossary {
+  var positions = Map<Text, Int>(), sizes = Set<Size>()
+  for at, name in cycle.names {
+    positions[name] = at
+    sizes.add(name.size)
   }
 
-  column_cut(names, :names(cycle))
+  Glossary { cycle, positions, sizes: sizes.keys().sorted() }
+}
+
+// Returns the position of the name that a text starts with. Where two match, as "North" and
+// "North East" may, the longer one is read.
+fn Glossary.first_name(self, text: Str) -> Int? {
+  for size in reverse @sizes {
+    name = text.slice(0, size) else continue
+    if @positions.get(name) is some(at) and words.starts_with_words(text, name) { return at }
+  }
+
+  none
+}
+
+fn cycle_cut(texts: [Str], glossary: Glossary) -> Cut? {
+  var names = List<Str>(), values = List<Integer>()
+  for text in texts {
+    at = try glossary.first_name(text)
+    names.push(glossary.cycle.names[at])
+    values.push(Integer.from_int(at))
+  }
+
+  cut_with_values(names, :names(glossary.cycle), values)
 }
 
 // A number is only known to be padded if one of its examples has a leading zero.
