@@ -1,9 +1,12 @@
 # Notes
 
 ## Open questions about the spec
-- **Should a year also win over another cycle?** In "Store 1234 Q4 Dec 2024", December carries into Q4, and that into the store number. The reading that carries to the year differs in more than which number takes the carry, so it doesn't win. Rule 7 is taken to be about a choice between two numbers.
+- **Should a year also win over another cycle?** In "Store 1234 Q4 Dec 2024", December carries into Q4, and that into the store number. The reading that carries to the year differs in more than which number takes the carry, so it doesn't win. Rule 7 is taken to be about a choice between two numbers. A name that never changes takes the carry too, so "Sunday service Nov 2024", "Sunday service Dec 2024" goes on to "Monday service Jan 2024", and "May Smith Q3 2024", "May Smith Q4 2024" to "June Smith Q1 2024". The alternative is to prefer the year to a cycle that doesn't change, though "2024 Sun AM", "2024 Sun PM" would still need its weekday to take the carry.
 - **What if a cycle's name is only part of an extension?** "A cycle's name counts first, wherever it is" would take "IMG_1234.mp4" to "IMG_1234.mp5" for a caller with a cycle of the numbers 1 to 12, and rule 8 forbids that. Rule 8 is taken to win, so it goes on to "IMG_1235.mp4".
 - **Should a padded number win in a lone label even when it's far from the end?** "S01E09" goes on to "S01E10", but "S01E10" goes on to "S02E10", because only its first number shows any padding. "S01E11" is the rival.
+- **Should two times be read as a clock?** Without a cycle of minutes, "09:30", "10:00" goes on to "10:01", since a range from 00 to 30 moves the fewest counters. A third example or `Cycle.of_numbers(0, 59, 2)` gives "10:30". The alternative is to try a range of 60 after a colon.
+- **Should a letter after an apostrophe count?** The lone label "John's report" goes on to "John't report", as its only reading. The alternative is to refuse it.
+- **Should more endings be extensions?** ".3gp", ".m3u8" and ".h264" aren't, by the rule in README.md, so "IMG_1234.3gp" goes on to "IMG_1234.4gp".
 
 ## Rules that must always hold
 1. The series gives back my examples exactly, and in order.
@@ -26,7 +29,7 @@ Dividing labels:
 - A run of ASCII digits is one number, so "202412" is never a year and a month.
 - A number is padded only if an example has a leading zero, or if it wraps and has the same width in every example. So "9" comes before "10", "11".
 - A word ends where its case changes, as in "RowB" and "FYJan", though it may start with a capital. An accent is part of its letter, even if it's written apart.
-- A word of ASCII letters in one case may count. If the words share three or more first letters, those may be fixed text, unless they're all As.
+- A word of ASCII letters in one case may count. If the words share three or more first letters, those may be fixed text, unless they're all As. It's all of them or none, so "fileay", "fileaz" goes on to "fileaaa", with "fileba" as the rival.
 - With two examples, letters step by at most 26, so that "cat", "dog" is refused. A third example can confirm any step, unless the letters wrap just once, so that it's needed for the size of their range. Then that size has to be two steps, as in "1 am", "1 pm", "2 am", or their full width. So "1 cat", "1 dog", "2 ant" is refused.
 - A cycle's names match whole words, or what's left of one after those shared first letters, in their exact case and spelling. Where two of them match, the longer is read.
 - A label that's repeated goes on repeating.

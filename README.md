@@ -43,7 +43,7 @@ demo/main.stet continues the labels on its command line. Build it with `stet bui
 
 The reading with the fewest moving counters wins, where a counter that only takes a carry isn't moving. NOTES.md says which readings are tried, and how ties are settled.
 
-Numbers can be of any size. It knows nothing of the lengths of months, ordinals, Roman numerals, signs or decimal points, so "Jan 30", "Jan 31" goes on to "Jan 32". 50,000 examples take about 0.1 s. Time can grow with the square of the counters in one label, to 0.4 s for 60 and 40 s for 600.
+Numbers can be of any size. It knows nothing of the lengths of months, ordinals, Roman numerals, signs or decimal points, so "Jan 30", "Jan 31" goes on to "Jan 32". 50,000 examples take about 0.1 s. Time can grow with the square of the counters in one label, to 0.6 s for 60 and 50 s for 600. It also grows with the cycles that those counters use, to 20 s for 30 counters that each use one of 10,000 names, and with the square of a word's length, to 4 s for 100,000 letters. So limit the size of a label that comes from someone you don't trust.
 
 ## Guesses
 These only choose among the readings that fit, and what the examples show outranks them. The reading that loses still fits, so the answer is `:ambiguous`.
@@ -78,6 +78,7 @@ The proofs are about calls that return, so they don't rule out a panic.
 ## What's only tested
 - That the search finds all the readings that NOTES.md says are tried, that ties are settled in its order, and that the rival is the best reading with other labels, whenever there is one. The tests compare each answer with a slow model in tests/model, which lists the readings one by one and shares no code with the package. They use drawn labels of up to four parts, and odometers. The model only knows ASCII and values that fit an Int, so other scripts and huge numbers only have a few examples.
 - That everyday series, such as invoices, episodes, dates and times, go on as they were meant to even when there's a rival.
+- That unrelated words are refused, and that a label goes on alike whether or not its accents are written apart from their letters. A cycle's names have to be spelled as the labels are.
 - That a cycle carries to the year and leaves another number alone, and that a lone file name keeps its extension. The tests draw labels of both kinds.
 
-Readings are compared on a sample of their labels: one whole turn of their longest counter, up to 10,000 labels each way, about 200 more out to the farthest index, the labels where they run out, and the nearest at which a number or letter reaches an end of its range. A rival that only differs elsewhere isn't reported.
+Readings are compared on a sample of their labels: one whole turn of the longest counter that they don't share, up to 10,000 labels each way, about 200 more out to the farthest index, the labels where they run out, and the nearest at which such a counter shows each of its cycle's names or reaches an end of its range. A rival that only differs elsewhere isn't reported.
