@@ -3,18 +3,18 @@
 // The fields are compared in order, so each one only settles ties in those above it. The first is
 // the spec's rule, and the rest choose what a person most likely meant.
 pub data Cost {
-  moving: Int = 0,  // Counters with a step of their own.
-  guesses: Int = 0,  // Things that are assumed though nothing asked for them.
-  cycles: Int = 0,  // Minus the counters that use a caller's cycle, and break no extension.
-  in_extension: Int = 0,  // Counters that break a lone file name's extension.
-  lost_carries: Int = 0,  // Cycles that go around without carrying.
-  uneven_steps: Int = 0,  // Steps that don't divide their counter's range.
-  lone_doubt: Int = 0,  // For a lone example, how unlikely its moving counter's notation is.
-  lone_offset: Int = 0,  // For a lone example, minus where that counter is, to favor the last.
-  cycle_order: Int = 0,  // The positions of the cycles in the caller's list.
-  years: Int = 0,  // Minus the number of years that take a cycle's unshown carry.
+  moving: Int = 0,           // Counters with a step of their own.
+  guesses: Int = 0,          // Things that are assumed though nothing asked for them.
+  cycles: Int = 0,           // Minus the caller's cycles in use that break no extension.
+  in_extension: Int = 0,     // Counters that break a lone file name's extension.
+  lost_carries: Int = 0,     // Cycles that go around without carrying.
+  uneven_steps: Int = 0,     // Steps that don't divide their counter's range.
+  lone_doubt: Int = 0,       // For a lone example, how unlikely its moving counter's notation is.
+  lone_offset: Int = 0,      // For a lone example, minus where that counter is, to favor the last.
+  cycle_order: Int = 0,      // The positions of the cycles in the caller's list.
+  years: Int = 0,            // Minus the number of years that take a cycle's unshown carry.
   neighbor_digits: Int = 0,  // Minus the digits of the numbers that take carries.
-  carry_distance: Int = 0,  // The characters of fixed text that carries cross.
+  carry_distance: Int = 0,   // The characters of fixed text that carries cross.
   rightward_carries: Int = 0,
 }
 
