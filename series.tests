@@ -139,6 +139,51 @@ test "a year draws no carry from a number, and none that can't reach it" {
   expect best("2024 Store 1234 Dec", calendar).next() == "2024 Store 1235 Jan"
 }
 
+test "a ready-made name that never changes doesn't take the year's carry" {
+  service = "Sunday service Nov 2024|Sunday service Dec 2024"
+  expect best(service, calendar).later(2) == ["Sunday service Jan 2025", "Sunday service Feb 2025"]
+  expect rival(service, calendar) is not none
+  expect best("Sunday service Dec 2024", calendar).next() == "Sunday service Jan 2025"
+  expect best("Sunday service Jan 2025|Sunday service Feb 2025", calendar).previous()
+    == "Sunday service Dec 2024"
+
+  expect best("Sun Life Q3 2024|Sun Life Q4 2024", calendar).next() == "Sun Life Q1 2025"
+  expect best("May Smith Q3 2024|May Smith Q4 2024", calendar).next() == "May Smith Q1 2025"
+  expect best("Sun Life Q2 2024|Sun Life Q1 2024", calendar).next() == "Sun Life Q4 2023"
+  expect best("2024 Sunday service Nov|2024 Sunday service Dec", calendar).next()
+    == "2025 Sunday service Jan"
+  expect best("Jan-Nov 2024|Jan-Dec 2024", calendar).next() == "Jan-Jan 2025"
+}
+
+test "a ready-made name stays when there's no year, and the reading that moves it is a rival" {
+  expect best("Sunday service Nov 24|Sunday service Dec 24", calendar).next()
+    == "Sunday service Jan 25"
+  expect best("Sunday service Nov|Sunday service Dec", calendar).next() == "Sunday service Jan"
+  expect rival("Sunday service Nov|Sunday service Dec", calendar)?.next() == "Monday service Jan"
+  expect best("April rota Saturday|April rota Sunday", calendar).next() == "April rota Monday"
+}
+
+test "a quarter that never changes stays whole" {
+  cycles = each(calendar, calendar + [Cycle.of_numbers(1, 12)])
+  expect best("Store 1234 Q4 Nov 2024|Store 1234 Q4 Dec 2024", cycles).next()
+    == "Store 1234 Q4 Jan 2025"
+  expect best("Q4 Nov|Q4 Dec", cycles).next() == "Q4 Jan"
+
+  // Its 4 isn't another number, which a moving year would take the carry from.
+  expect best("Q4 Nov 2024|Q4 Dec 2025", cycles).next() == "Q4 Jan 2026"
+  expect best("Nov Q4 2024|Dec Q4 2025", cycles).next() == "Jan Q4 2026"
+}
+
+test "a carry that's shown, or that's from or into another cycle, still moves a ready-made name" {
+  shown = best("Monday Nov|Monday Dec|Tuesday Jan", calendar)
+  expect shown.next() == "Tuesday Feb" and shown.later(12).last() == "Wednesday Jan"
+
+  cycles = calendar + [Cycle(["Early", "Late", "Night"])]
+  expect best("Mon Late|Mon Night", cycles).next() == "Tue Early"
+  expect best("Late Sat|Late Sun", cycles).next() == "Night Mon"
+  expect best("Mon Night Nov|Mon Night Dec", cycles).next() == "Tue Early Jan"
+}
+
 test "a carry that isn't shown otherwise goes to the longer number, and then the nearer" {
   expect best("Store 12 Q3 2024|Store 12 Q4 2024", calendar).next() == "Store 12 Q1 2025"
   expect best("2024, Q3 12|2024, Q4 12", calendar).next() == "2025, Q1 12"
