@@ -48,6 +48,7 @@ const cycle_lists: List<List<Cycle>> = [
   [],
   [series.short_weekdays, cycle_of(["AM", "PM"]), series.quarters, series.short_months],
   [numbers(1, 12, 1), numbers(0, 59, 2), series.months, series.short_months],
+  [series.quarters, numbers(1, 12, 1), series.short_months, cycle_of(["Sat", "Sun"])],
 ]
 
 fn cycle_of(names: [Text]) -> Cycle {

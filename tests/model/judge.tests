@@ -31,11 +31,12 @@ fn compare(examples: [Text], cycles: [Cycle]) {
   }
 
   best = listed_as(fit.best(), listed)
+  named = ranks.ready_made_names(examples, names)
   ranked = listed
-    .map(reading => (ranks.rank_of(reading, listed, names), reading))
+    .map(reading => (ranks.rank_of(reading, listed, names, named), reading))
     .sorted_by(((rank, _)) => rank)
   (top_rank, top) = ranked[0]
-  best_rank = ranks.rank_of(best, listed, names)
+  best_rank = ranks.rank_of(best, listed, names, named)
   if top_rank < best_rank {
     fail Disagreement { reason: "{fit.best()} won with {best_rank}, but {top} has {top_rank}" }
   }
@@ -49,7 +50,7 @@ fn compare(examples: [Text], cycles: [Cycle]) {
   // It's proved that a rival gives other labels. What's left is that no better one was missed.
   var rival_rank: ranks.Rank? = none
   if fit is :ambiguous(_, rival) {
-    rival_rank = ranks.rank_of(listed_as(rival, listed), listed, names)
+    rival_rank = ranks.rank_of(listed_as(rival, listed), listed, names, named)
   }
 
   for (rank, other) in ranked {

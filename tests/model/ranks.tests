@@ -1,12 +1,13 @@
 // Ranks a reading by the order of ties in NOTES.md. It looks at a whole reading at once, and asks
 // the other readings where else a carry could go.
 
-import ./layouts { Field }
+import ./layouts { Field, Style }
 import ./readings { Reading }
 
 // The lowest wins, and each field only settles ties in those above it.
 pub data Rank {
   moving: Int,
+  renamings: Int,
   guesses: Int,
   minus_cycles: Int,
   in_extension: Int,
@@ -22,7 +23,42 @@ pub data Rank {
 
 pub Rank is Ordered
 
-pub fn rank_of(reading: Reading, listed: [Reading], cycles: [List<Text>]) -> Rank {
+const ready_made: List<Text> = [
+  "Q1 Q2 Q3 Q4",
+  "January February March April May June July August September October November December",
+  "Jan Feb Mar Apr May Jun Jul Aug Sep Oct Nov Dec",
+  "Monday Tuesday Wednesday Thursday Friday Saturday Sunday",
+  "Mon Tue Wed Thu Fri Sat Sun",
+]
+
+// The bytes of the first example that a field takes up.
+pub data Stretch { from: Int, to: Int }
+
+// Returns each place where the examples can be read as a ready-made cycle.
+pub fn ready_made_names(examples: [Text], cycles: [List<Text>]) -> Set<Stretch> {
+  var found = Set<Stretch>()
+  for layout in layouts.layouts_of(examples, cycles) {
+    var to = 0
+    for at, field in layout.fields {
+      from = to + layout.texts[at].size
+      to = from + field.words[0].size
+      if is_ready_made(field.style) { found.add(Stretch { from, to }) }
+    }
+  }
+
+  found
+}
+
+fn is_ready_made(style: Style) -> Bool {
+  style is :names(names) and ready_made.has(names.join(" "))
+}
+
+pub fn rank_of(
+  reading: Reading,
+  listed: [Reading],
+  cycles: [List<Text>],
+  named: Set<Stretch>,
+) -> Rank {
   dials = reading.dials
   positions = List.filled_by(dials.size, at => at)
   takers = positions.filter(at => reading.source_of(at) is not none)
@@ -30,7 +66,8 @@ pub fn rank_of(reading: Reading, listed: [Reading], cycles: [List<Text>]) -> Ran
   breakers = positions.filter(at => dot is some(start) and breaks_extension(reading, at, start))
   Rank {
     moving: reading.moving_count(),
-    guesses: positions.sum(at => guess_count(reading, at, listed)),
+    renamings: takers.count(at => is_renamed(reading, at, named)),
+    guesses: positions.sum(at => guess_count(reading, at, listed, named)),
     minus_cycles: -positions.count(at => dials[at].style is :names(_) and not breakers.has(at)),
     in_extension: breakers.size,
     cycles_without_carry: dials.count(dial => dial.style is :names(_) and dial.carry == 0),
@@ -55,12 +92,23 @@ pub fn rank_of(reading: Reading, listed: [Reading], cycles: [List<Text>]) -> Ran
   }
 }
 
-fn guess_count(reading: Reading, at: Int, listed: [Reading]) -> Int {
+// Whether a dial in a ready-made name takes an unshown carry from a cycle in another such name.
+fn is_renamed(reading: Reading, at: Int, named: Set<Stretch>) -> Bool {
+  source = unshown_cycle_into(reading, at) else return false
+  [source, at].all(end => {
+    (field, from) = (reading.fields[end], reading.offset_of(end))
+    own = Stretch { from, to: from + field.words[0].size }
+    is_ready_made(field.style)
+      or named.any(name => name != own and name.from <= own.from and own.to <= name.to)
+  })
+}
+
+fn guess_count(reading: Reading, at: Int, listed: [Reading], named: Set<Stretch>) -> Int {
   (field, dial) = (reading.fields[at], reading.dials[at])
   takes_carry = reading.source_of(at) is not none
   guesses = [
     dial.range is not none and dial.style is not :names(_),
-    dial.step != 0 and takes_carry and not spares_number(reading, at, listed),
+    dial.step != 0 and takes_carry and not spares_number(reading, at, listed, named),
     field.is_letters() and layouts.stem_of(field.words) is not none,
     field.is_letters() and takes_carry and not reading.shows_carry_into(at),
     dial.carry != 0
@@ -74,7 +122,7 @@ fn guess_count(reading: Reading, at: Int, listed: [Reading]) -> Int {
 
 // Whether this is a year that takes a cycle's unshown carry, which other readings give to a number
 // that doesn't change, and never to such a number that's a year.
-fn spares_number(reading: Reading, at: Int, listed: [Reading]) -> Bool {
+fn spares_number(reading: Reading, at: Int, listed: [Reading], named: Set<Stretch>) -> Bool {
   cycle = unshown_cycle_into(reading, at) else return false
   if not is_year(reading.fields[at]) { return false }
 
@@ -82,6 +130,7 @@ fn spares_number(reading: Reading, at: Int, listed: [Reading]) -> Bool {
   for other in listed {
     for to, field in other.fields {
       source = unshown_cycle_into(other, to) else continue
+      if is_renamed(other, to, named) { continue }
       is_same_carry = other.offset_of(source) == reading.offset_of(cycle)
         and other.fields[source] == reading.fields[cycle]
         and side_fed_from(other, source) == side_fed_from(reading, cycle)
