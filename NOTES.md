@@ -1,7 +1,9 @@
 # Notes
 
 ## Open questions about the spec
-- **Should a year also win over another cycle?** In "Store 1234 Q4 Dec 2024", December carries into Q4, and that into the store number. The reading that carries to the year differs in more than which number takes the carry, so it doesn't win. Rule 7 is taken to be about a choice between two numbers. A name that never changes takes the carry too, so "Sunday service Nov 2024", "Sunday service Dec 2024" goes on to "Monday service Jan 2024", and "May Smith Q3 2024", "May Smith Q4 2024" to "June Smith Q1 2024". The alternative is to prefer the year to a cycle that doesn't change, though "2024 Sun AM", "2024 Sun PM" would still need its weekday to take the carry.
+- **May a ready-made cycle move another by way of the caller's own?** With Early, Late and Night, "Mon Night Nov", "Mon Night Dec" goes on to "Tue Early Jan", since carries from or into any other cycle stay as they are. So rule 9 is taken to be about a direct carry. The alternative is to stop such a chain before the weekday.
+- **What if the caller's own cycle has some of the ready-made names?** It's another cycle, so it may carry, and the reading that uses the most cycles wins even if the calendar is listed first. With Mon to Fri listed after the calendar, "May Smith Thu", "May Smith Fri" goes on to "June Smith Mon". The alternative is to let the cycle that's listed first decide, which gives "May Smith Sat".
+- **Should the 4 of a fixed Q4 stop a carry?** It's taken to, like a number in any other fixed text, and only a month's carry passes it. So "2024 Q4 Sat", "2024 Q4 Sun" goes on to "2024 Q4 Mon", and "2024 Q1-Q3", "2024 Q1-Q4" to "2024 Q1-Q1". The alternative is to pass it like a word, and reach the year.
 - **What if a cycle's name is only part of an extension?** "A cycle's name counts first, wherever it is" would take "IMG_1234.mp4" to "IMG_1234.mp5" for a caller with a cycle of the numbers 1 to 12, and rule 8 forbids that. Rule 8 is taken to win, so it goes on to "IMG_1235.mp4".
 - **Should a padded number win in a lone label even when it's far from the end?** "S01E09" goes on to "S01E10", but "S01E10" goes on to "S02E10", because only its first number shows any padding. "S01E11" is the rival.
 - **Should two times be read as a clock?** Without a cycle of minutes, "09:30", "10:00" goes on to "10:01", since a range from 00 to 30 moves the fewest counters. A third example or `Cycle.of_numbers(0, 59, 2)` gives "10:30". The alternative is to try a range of 60 after a colon.
@@ -17,7 +19,8 @@
 6. I get a refusal, and never a made-up label, when nothing fits or the series has run out.
 7. When my examples don't show where a cycle carries, and it could go to the year or to another number, the year advances and the other number stays.
 8. A lone file name with something else to count keeps its extension in every label, unless the extension is a cycle's name.
-9. What my examples show always outranks both of these guesses.
+9. One ready-made cycle going round never moves another in the best reading, unless my examples show it doing so.
+10. What my examples show always outranks the guesses in rules 7 to 9.
 
 ## Other rules
 Readings:
@@ -44,13 +47,14 @@ Carries:
 - Otherwise two ranges are tried. One is its full width, such as 00 to 99, which only carries left, and isn't tried if the examples would wrap by more than half a turn. The other runs from 0, 1 or A to the highest example. It's only tried if the examples wrap from one of those ends to the other, by a step of one or by a carry alone, and not for a countdown through two values.
 
 Ties in moving counters go, in this order, to the reading:
-1. with the fewest guesses. Those are a number or letter that wraps, a counter that both moves and takes a carry, a word whose shared start counts too, and a carry that isn't shown and either goes to a letter or goes back more than half a turn. But a moving year that takes a cycle's unshown carry isn't a guess if that carry could otherwise go to a number that doesn't change, and no such number is a year. So "Store 1234 Nov 2024", "Store 1234 Dec 2025" goes on to "Store 1234 Jan 2027", though "Nov 2024", "Dec 2025" goes on to "Jan 2026".
-2. that uses the most of the caller's cycles, apart from any that change an extension which should be kept, then that keeps a lone label's extension, and then that has the fewest cycles which don't carry.
-3. whose steps divide their ranges.
-4. in which, for a lone label, a cycle moves, or else a padded number, any number, and last letters. Among equals, the last in the label moves.
-5. whose cycles the caller listed first, by the sum of their positions in the list.
-6. in which the most years take a cycle's carry that isn't shown. README.md says what looks like a year.
-7. that carries into the longer number, not counting its padding, then the nearer in characters, and then the one on the left. Each is added up over all of its carries.
-8. that has the likelier range for a counter. A size that's a multiple of 10 starts at 0 before 1, and any other at 1 before 0. A range starts at the lowest example before it ends at the highest. The full width is likelier for a number that's 0 in some example, and otherwise less likely.
+1. with the fewest unshown carries from one ready-made cycle into another, or into a second use of itself. Carrying into part of a name, such as the Q or the 4 of Q4, counts as carrying into the name. If a cycle of the caller's reads just that part, its carry counts as the name's too.
+2. with the fewest guesses. Those are a number or letter that wraps, a counter that both moves and takes a carry, a word whose shared start counts too, and a carry that isn't shown and either goes to a letter or goes back more than half a turn. But a moving year that takes a cycle's unshown carry isn't a guess if that carry could otherwise go to a number that doesn't change, and no such number is a year. So "Store 1234 Nov 2024", "Store 1234 Dec 2025" goes on to "Store 1234 Jan 2027", though "Nov 2024", "Dec 2025" goes on to "Jan 2026". The 4 of a Q4 that tie 1 keeps whole isn't such a number.
+3. that uses the most of the caller's cycles, apart from any that change an extension which should be kept, then that keeps a lone label's extension, and then that has the fewest cycles which don't carry.
+4. whose steps divide their ranges.
+5. in which, for a lone label, a cycle moves, or else a padded number, any number, and last letters. Among equals, the last in the label moves.
+6. whose cycles the caller listed first, by the sum of their positions in the list.
+7. in which the most years take a cycle's carry that isn't shown. README.md says what looks like a year.
+8. that carries into the longer number, not counting its padding, then the nearer in characters, and then the one on the left. Each is added up over all of its carries.
+9. that has the likelier range for a counter. A size that's a multiple of 10 starts at 0 before 1, and any other at 1 before 0. A range starts at the lowest example before it ends at the highest. The full width is likelier for a number that's 0 in some example, and otherwise less likely.
 
 Any reading that's still tied may win.

@@ -52,7 +52,14 @@ These only choose among the readings that fit, and what the examples show outran
 - A year of two digits isn't recognized, so "Store 1234 Dec 24" goes on to "Store 1235 Jan 24".
 - A store number such as 2001 looks like a year, so "Store 2001 Dec 2024" goes on to "Store 2002 Jan 2024".
 - A carry reaches no farther for a year, so "2024 Store 1234 Dec" goes on to "2024 Store 1235 Jan". Nor can it go to a year that counts the opposite way.
-- Another cycle takes a carry before any number does, so "Store 1234 Q4 Dec 2024" goes on to "Store 1235 Q1 Jan 2024".
+- Another cycle takes a carry before any number does, unless both are ready-made. So with a cycle of AM and PM, "Store 1234 PM Dec 2024" goes on to "Store 1235 AM Jan 2024".
+
+**One ready-made cycle doesn't move another.** One of the five only carries into another of them, or into a second use of itself, if the examples show that carry. Otherwise that name stays whole, even the 4 of Q4, and the carry goes where it would past any other fixed text, which may be nowhere. So "Sunday service Nov 2024", "Sunday service Dec 2024" goes on to "Sunday service Jan 2025", and "April rota Saturday", "April rota Sunday" to "April rota Monday". That holds for a lone label, for earlier labels, and for counting down. A cycle with the same names in the same order as a ready-made one counts as that one.
+- Any other cycle takes and gives carries before the examples show them. With Early, Late and Night, "Mon Late", "Mon Night" goes on to "Tue Early". It also passes a carry on, so "Mon Night Nov", "Mon Night Dec" goes on to "Tue Early Jan".
+- Months in another language aren't known, so with German ones "Sun Life Nov 2024", "Sun Life Dez 2024" goes on to "Mon Life Jan 2024".
+- A quarter that never changes beside a month stays as it is, so "Store 1234 Q4 Dec 2024" goes on to "Store 1234 Q4 Jan 2025".
+- Only a month's carry passes the 4 of Q4, so "2024 Q4 Sat", "2024 Q4 Sun" goes on to "2024 Q4 Mon".
+- In a lone label, just one of those names counts, and it's the last if all else is equal. So "Mon Dec 15 2024" goes on to "Mon Jan 15 2025".
 
 **A lone file name keeps its extension.** An extension is the very end of a label: a dot, an ASCII letter in either case, and then one or two more ASCII letters or digits that aren't both digits. In a lone label, a number or letter inside it counts, or takes a carry, only if nothing before it can count. So "IMG_1234.mp4" goes on to "IMG_1235.mp4", and "Report Dec.mp4" to "Report Jan.mp4".
 - "song.mp3" has only its extension to count with, so it goes on to "song.mp4".
@@ -80,5 +87,6 @@ The proofs are about calls that return, so they don't rule out a panic.
 - That everyday series, such as invoices, episodes, dates and times, go on as they were meant to even when there's a rival.
 - That unrelated words are refused, and that a label goes on alike whether or not its accents are written apart from their letters. A cycle's names have to be spelled as the labels are.
 - That a cycle carries to the year and leaves another number alone, and that a lone file name keeps its extension. The tests draw labels of both kinds.
+- That one ready-made cycle doesn't move another unless the examples show it. The tests draw labels with names in them, and compare each with the same label that has a plain word instead.
 
 Readings are compared on a sample of their labels: one whole turn of the longest counter that they don't share, up to 10,000 labels each way, about 200 more out to the farthest index, the labels where they run out, and the nearest at which such a counter shows each of its cycle's names or reaches an end of its range. A rival that only differs elsewhere isn't reported.

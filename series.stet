@@ -6,6 +6,7 @@ import ./src/counter
 import ./src/cycle
 import ./src/notation
 import ./src/reading
+import ./src/ready_made
 import ./src/rivals
 import ./src/search
 
@@ -21,20 +22,14 @@ pub type Side = counter.Side
 pub type Notation = notation.Notation
 pub type Case = notation.Case
 
-pub const quarters: Cycle = known_cycle("Q1 Q2 Q3 Q4")
+pub const quarters: Cycle = ready_made.quarters
+pub const months: Cycle = ready_made.months
+pub const short_months: Cycle = ready_made.short_months
+pub const weekdays: Cycle = ready_made.weekdays
+pub const short_weekdays: Cycle = ready_made.short_weekdays
 
-pub const months: Cycle = known_cycle(
-  "January February March April May June July August September October November December"
-)
-
-pub const short_months: Cycle = known_cycle("Jan Feb Mar Apr May Jun Jul Aug Sep Oct Nov Dec")
-
-pub const weekdays: Cycle = known_cycle("Monday Tuesday Wednesday Thursday Friday Saturday Sunday")
-
-pub const short_weekdays: Cycle = known_cycle("Mon Tue Wed Thu Fri Sat Sun")
-
-// All of the cycles above.
-pub const calendar: List<Cycle> = [quarters, months, short_months, weekdays, short_weekdays]
+// All of the cycles above. One of them only carries into another if the examples show that it does.
+pub const calendar: List<Cycle> = ready_made.all
 
 // The series that fits the examples best, and whether another fits too.
 pub type Fit =
@@ -100,10 +95,6 @@ fn starts_with(found: Series, examples: [Text]) -> Bool {
 
   found.example_count == examples.size
     and every index, example in examples { found.label_at(index) == example }
-}
-
-fn known_cycle(names: Str) -> Cycle {
-  Cycle(names.words().map(name => copy name)) catch _ { panic("the names are all different") }
 }
 
 // The claims are written in terms of this definition, which is never compiled.

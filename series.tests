@@ -111,15 +111,24 @@ test "a year with a step of its own takes no carry that wouldn't go to another n
   expect best("No. 1 Nov 2024|No. 2 Dec 2025", calendar).next() == "No. 3 Jan 2026"
   expect best("2001, Nov 15 2024|2001, Dec 15 2025", calendar).next() == "2002, Jan 15 2026"
   expect best("2001 of 15 Nov 2024|2001 of 15 Dec 2025", calendar).next() == "2002 of 15 Jan 2026"
-  expect best("1234 Sat Dec 2024|1234 Sun Dec 2025", calendar).next() == "1234 Mon Jan 2026"
+  cycles = calendar + [Cycle(["AM", "PM"])]
+  expect best("1234 AM Dec 2024|1234 PM Dec 2025", cycles).next() == "1234 AM Jan 2026"
 }
 
 test "a moving year spares only the numbers that its own carry could reach" {
   // July's carry passes over the 9 on its way to February, so February's can't go there.
-  expect best("2023 Feb 9 Jul|2024 Feb 9 Nov", calendar).label_at(36) == "2059 Feb 9 Jul"
+  from_april = Cycle(short_months.names[3..] + short_months.names[..3])
+  expect best("2023 Feb 9 Jul|2024 Feb 9 Nov", [from_april]).label_at(36) == "2059 Feb 9 Jul"
 
-  // The carry comes from the month, and not from the weekday that it passes over.
-  expect rival("1234 Nov Tue 2024|1234 Dec Tue 2025", calendar)?.next() == "1234 Jan Tue 2027"
+  // The carry comes from the month, and not from the cycle that it passes over.
+  cycles = calendar + [Cycle(["AM", "PM"])]
+  expect rival("1234 Nov AM 2024|1234 Dec AM 2025", cycles)?.next() == "1234 Jan AM 2027"
+}
+
+test "a moving year takes the carry that passes a ready-made name, and spares another number" {
+  expect best("1234 Sat Dec 2024|1234 Sun Dec 2025", calendar).next() == "1234 Mon Dec 2027"
+  expect best("2023 Feb 9 Jul|2024 Feb 9 Nov", calendar).label_at(36) == "2071 Feb 9 Jul"
+  expect best("1234 Nov Tue 2024|1234 Dec Tue 2025", calendar).next() == "1234 Jan Tue 2027"
 }
 
 test "a year doesn't outrank a carry that's shown, or another year" {
@@ -479,6 +488,25 @@ test "the README's table is right" {
 test "the README's limits on finding the year are right" {
   expect best("Store 1234 Dec 24", calendar).next() == "Store 1235 Jan 24"
   expect best("Store 2001 Dec 2024", calendar).next() == "Store 2002 Jan 2024"
-  expect best("Store 1234 Q4 Dec 2024", calendar).next() == "Store 1235 Q1 Jan 2024"
+  cycles = calendar + [Cycle(["AM", "PM"])]
+  expect best("Store 1234 PM Dec 2024", cycles).next() == "Store 1235 AM Jan 2024"
   expect best("Store 1234 Nov 2026|Store 1234 Dec 2024", calendar).next() == "Store 1235 Jan 2022"
+}
+
+test "the README's limits on keeping a name are right" {
+  expect best("Store 1234 Q4 Dec 2024", calendar).next() == "Store 1234 Q4 Jan 2025"
+  expect best("2024 Q4 Sat|2024 Q4 Sun", calendar).next() == "2024 Q4 Mon"
+  expect best("2024 Q1-Q3|2024 Q1-Q4", calendar).next() == "2024 Q1-Q1"
+  expect best("Mon Dec 15 2024", calendar).next() == "Mon Jan 15 2025"
+
+  german = Cycle(labels("Jan|Feb|Mär|Apr|Mai|Jun|Jul|Aug|Sep|Okt|Nov|Dez"))
+  expect best("Sun Life Nov 2024|Sun Life Dez 2024", calendar + [german]).next()
+    == "Mon Life Jan 2024"
+}
+
+test "another cycle with the same names is preferred if it can carry, but the 3 of Q3 isn't" {
+  workdays = Cycle(short_weekdays.names[..5])
+  expect best("May Smith Thu|May Smith Fri", calendar + [workdays]).next() == "June Smith Mon"
+  expect best("May Smith Q3 2024|May Smith Q4 2024", calendar + [Cycle.of_numbers(1, 12)]).next()
+    == "May Smith Q1 2025"
 }

@@ -4,6 +4,7 @@
 // the spec's rule, and the rest choose what a person most likely meant.
 pub data Cost {
   moving: Int = 0,           // Counters with a step of their own.
+  renamings: Int = 0,        // Unshown carries from one ready-made name into another.
   guesses: Int = 0,          // Things that are assumed though nothing asked for them.
   cycles: Int = 0,           // Minus the caller's cycles in use that break no extension.
   in_extension: Int = 0,     // Counters that break a lone file name's extension.
@@ -23,6 +24,7 @@ pub Cost is Ordered
 pub fn Cost.plus(self, other: Cost) -> Cost {
   Cost {
     moving: @moving + other.moving,
+    renamings: @renamings + other.renamings,
     guesses: @guesses + other.guesses,
     cycles: @cycles + other.cycles,
     in_extension: @in_extension + other.in_extension,

@@ -53,6 +53,9 @@ pub fn Division.spans_beside(self, place: Size, side: Side) -> [Size] {
   @beside.get((place, side)) else []
 }
 
+// Returns how many bytes of the first example a span covers.
+pub fn Division.size_of(self, span: Span) -> Int { @offsets[span.to] - @offsets[span.from] }
+
 // A span's content, and how many bytes of each example it covers.
 data Cut { content: Content, sizes: List<Size> }
 

@@ -1,6 +1,8 @@
 // A carry on its way from one counter to its neighbor.
 
 import ./counter { Side }
+import ./division { Division, Span }
+import ./ready_made
 
 // Whether a chain of counters counts up or down. Its counters all go the same way, like the digits
 // of one number.
@@ -19,7 +21,10 @@ pub data Link {
   carries: List<Bool>,  // Whether there's a carry between each example and the next.
   is_from_months: Bool,
   seeks_year: Bool,  // Whether it's a cycle's, and the examples don't show where it goes.
-  alternative: Alternative = :nothing,  // Only one that seeks a year has any.
+
+  // Only one that seeks a year has these.
+  alternative: Alternative = :nothing,
+  is_from_ready_made: Bool = false,
 }
 
 // Whether the examples show a carry. If they don't, it's still to come.
@@ -31,10 +36,18 @@ pub fn Link.can_pass(self, word: Str) -> Bool {
   @is_shown() or not word.bytes.any(byte => byte.is_digit()) or (@is_from_months and word.size <= 2)
 }
 
-// Returns the carry after it has passed over a word. A number that it can pass is too short to be a
-// year.
-pub fn Link.past(self, word: Str) -> Link {
-  is_first_number =
-    @seeks_year and @alternative == :nothing and word.bytes.any(byte => byte.is_digit())
+// Whether it would change a name that should stay whole, if it went into this span. "Sunday service
+// Dec" doesn't lead to a Monday service.
+pub fn Link.would_rename(self, span: Span, divided: Division) -> Bool {
+  @is_from_ready_made and ready_made.covers(span, divided)
+}
+
+// Returns the carry after it has passed over a span's word. A number that it can pass is too short
+// to be a year.
+pub fn Link.past(self, word: Str, span: Span, divided: Division) -> Link {
+  is_first_number = @seeks_year
+    and @alternative == :nothing
+    and word.bytes.any(byte => byte.is_digit())
+    and not @would_rename(span, divided)
   Link { ..self, alternative: if is_first_number { :other_number } else { @alternative } }
 }

@@ -11,6 +11,7 @@ import ./notation { Notation }
 pub data Site {
   offset: Size,            // Where it is in the first example.
   breaks_extension: Bool,  // Whether it would change an extension that should be kept.
+  is_renamed: Bool,        // Whether its incoming carry changes a name that should stay whole.
 }
 
 pub fn cost_of(
@@ -23,6 +24,7 @@ pub fn cost_of(
   counter = motion.counter
   var cost = Cost { guesses: guess_count(motion, column, incoming) }
   if counter.is_moving() { cost.moving = 1 }
+  if site.is_renamed { cost.renamings = 1 }
   if counter.range is some(range) and not range.is_divided_by(counter.step) {
     cost.uneven_steps = 1
   }

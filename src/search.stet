@@ -14,6 +14,7 @@ import ./link { Link }
 import ./motions
 import ./ranking { Site }
 import ./reading { Series }
+import ./ready_made
 import ./routes { Arc, Graph }
 import ./years
 
@@ -101,22 +102,26 @@ fn Search.pieces_of(self, span: Span, incoming: Link?) -> List<Piece> {
       link = incoming else return [piece_over(span, none, none, :fixed(text), Cost {})]
       if not link.can_pass(text) { return [] }
       cost = Cost { carry_distance: unicode.grapheme_count(text) }
-      [piece_over(span, link, link.past(text), :fixed(text), cost)]
+      [piece_over(span, link, link.past(text, span, @divided), :fixed(text), cost)]
     }
     :column(column) => {
       site = Site {
         offset: @divided.offsets[span.from],
         breaks_extension: @extension_start is some(dot)
           and extensions.is_broken_by(span, dot, @divided),
+        is_renamed: incoming is some(link) and link.would_rename(span, @divided),
       }
 
       motions.motions_of(column, incoming).map(motion => {
         cost = ranking.cost_of(motion, column, site, incoming, @cycles)
         var outgoing = motion.outgoing
+        if edit outgoing is some(link) and link.seeks_year {
+          link.is_from_ready_made = ready_made.covers(span, @divided)
 
-        // A cycle that takes a carry from one side can only pass it on to the other.
-        if edit outgoing is some(link) and link.seeks_year and incoming is none {
-          link.alternative = years.alternative_behind(span, link, @divided)
+          // A cycle that takes a carry from one side can only pass it on to the other.
+          if incoming is none {
+            link.alternative = years.alternative_behind(span, link, @divided)
+          }
         }
 
         piece_over(span, incoming, outgoing, :counter(motion.counter), cost)

@@ -13,6 +13,7 @@ pub fn alternative_behind(span: Span, link: Link, divided: Division) -> Alternat
     for at in spans {
       :column(column) = divided.spans[at].content else continue
       if column.notation is not :digits(_) or not column.is_constant() { continue }
+      if link.would_rename(divided.spans[at], divided) { continue }
       if column.looks_like_year() { return :year }
       found = :other_number
     }
