@@ -420,6 +420,36 @@ test "a lone label with nothing to count is refused" {
   expect "{NoSeries.no_counter}" == "the label has nothing to count with"
 }
 
+test "a lone label isn't counted by the words that an apostrophe joins" {
+  label = each(
+    "John's report",
+    "John’s report",
+    "André's report",
+    "Andre\u{301}'s report",
+    "O'Brien report",
+    "Team A's notes",
+  )
+  expect best(label, calendar) fails :no_counter
+}
+
+test "a lone label with an apostrophe counts with what else it has" {
+  expect best("Plan B for John's team", calendar).next() == "Plan C for John's team"
+  expect best("John's report 7", calendar).next() == "John's report 8"
+  expect rival(each("Plan B for John's team", "John's report 7"), calendar) is none
+
+  // The O takes no carry, and the s doesn't count in place of the extension.
+  expect rival("O'Brien Dec", calendar) is none
+  expect best("John's song.mp3", calendar).next() == "John's song.mp4"
+}
+
+test "a quoted letter, a cycle's name and a second example still count beside an apostrophe" {
+  expect best("Plan 'A'", calendar).next() == "Plan 'B'"
+  expect best("May's report", calendar).next() == "June's report"
+  expect best("Team A's notes", [Cycle(["A", "B"])]).next() == "Team B's notes"
+  expect best("Team A's notes|Team B's notes", calendar).next() == "Team C's notes"
+  expect best("John's|John't", calendar).next() == "John'u"
+}
+
 test "a repeated label goes on repeating, since that moves no counter" {
   expect after("Q1|Q1", calendar) == "Q1|Q1|Q1"
   expect after("|") == "||"
