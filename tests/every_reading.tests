@@ -31,6 +31,7 @@ table Gap | text: Str {
   comma   | ", "
   dash    | "-"
   word    | " No. "
+  quote   | "'"
   nothing | ""
 }
 

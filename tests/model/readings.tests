@@ -87,7 +87,21 @@ pub fn readings_of(examples: [Text], cycles: [List<Text>]) -> List<Reading> {
   })
 
   // A lone label has to go on to another.
-  readings.filter(reading => examples.size > 1 or reading.moving_count() > 0)
+  [label] = examples else return readings
+  readings.filter(reading => reading.moving_count() > 0 and not reading.counts_joined_word(label))
+}
+
+// Whether one of its letter counters touches an apostrophe that's between two letters.
+fn Reading.counts_joined_word(self, label: Str) -> Bool {
+  for at, field in @fields {
+    if not field.is_letters() { continue }
+    for mark in [@offset_of(at) - 1, @offset_of(at) + field.words[0].size] {
+      around = label.bytes.slice(mark - 1, mark + 2) else continue
+      if around[0].is_letter() and around[1] == '\'' and around[2].is_letter() { return true }
+    }
+  }
+
+  false
 }
 
 // Cuts the fields from `first` on into chains in every way. A chain may be just one field.
