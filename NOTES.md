@@ -7,7 +7,6 @@
 - **What if a cycle's name is only part of an extension?** "A cycle's name counts first, wherever it is" would take "IMG_1234.mp4" to "IMG_1234.mp5" for a caller with a cycle of the numbers 1 to 12, and rule 8 forbids that. Rule 8 is taken to win, so it goes on to "IMG_1235.mp4".
 - **Should a padded number win in a lone label even when it's far from the end?** "S01E09" goes on to "S01E10", but "S01E10" goes on to "S02E10", because only its first number shows any padding. "S01E11" is the rival.
 - **Should two times be read as a clock?** Without a cycle of minutes, "09:30", "10:00" goes on to "10:01", since a range from 00 to 30 moves the fewest counters. A third example or `Cycle.of_numbers(0, 59, 2)` gives "10:30". The alternative is to try a range of 60 after a colon.
-- **Should a letter after an apostrophe count?** The lone label "John's report" goes on to "John't report", as its only reading. The alternative is to refuse it.
 - **Should more endings be extensions?** ".3gp", ".m3u8" and ".h264" aren't, by the rule in README.md, so "IMG_1234.3gp" goes on to "IMG_1234.4gp".
 
 ## Rules that must always hold
@@ -20,7 +19,8 @@
 7. When my examples don't show where a cycle carries, and it could go to the year or to another number, the year advances and the other number stays.
 8. A lone file name with something else to count keeps its extension in every label, unless the extension is a cycle's name.
 9. One ready-made cycle going round never moves another in the best reading, unless my examples show it doing so.
-10. What my examples show always outranks the guesses in rules 7 to 9.
+10. A lone label keeps the words that an apostrophe joins, unless one is a cycle's name.
+11. What my examples show always outranks the guesses in rules 7 to 10.
 
 ## Other rules
 Readings:
@@ -36,7 +36,7 @@ Dividing labels:
 - With two examples, letters step by at most 26, so that "cat", "dog" is refused. A third example can confirm any step, unless the letters wrap just once, so that it's needed for the size of their range. Then that size has to be two steps, as in "1 am", "1 pm", "2 am", or their full width. So "1 cat", "1 dog", "2 ant" is refused.
 - A cycle's names match whole words, or what's left of one after those shared first letters, in their exact case and spelling. Where two of them match, the longer is read.
 - A label that's repeated goes on repeating.
-- A lone label goes up by one, and other steps aren't rivals. Its letters only count if there's one, or two capitals. A number, a letter or a cycle's name that's only part of its extension only counts, or takes a carry, if nothing before the extension can count.
+- A lone label goes up by one, and other steps aren't rivals. Its letters only count if there's one, or two capitals, and no apostrophe joins them to another letter, in any script. A number, a letter or a cycle's name that's only part of its extension only counts, or takes a carry, if nothing before the extension can count.
 
 Carries:
 - A cycle carries before the examples show it. A number or a letter widens until they do, so "A98", "A99" goes on to "A100", with "B00" as the rival.

@@ -46,7 +46,7 @@ The reading with the fewest moving counters wins, where a counter that only take
 Numbers can be of any size. It knows nothing of the lengths of months, ordinals, Roman numerals, signs or decimal points, so "Jan 30", "Jan 31" goes on to "Jan 32". 50,000 examples take about 0.1 s. Time can grow with the square of the counters in one label, to 0.6 s for 60 and 50 s for 600. It also grows with the cycles that those counters use, to 20 s for 30 counters that each use one of 10,000 names, and with the square of a word's length, to 4 s for 100,000 letters. So limit the size of a label that comes from someone you don't trust.
 
 ## Guesses
-These only choose among the readings that fit, and what the examples show outranks them. The reading that loses still fits, so the answer is `:ambiguous`.
+What the examples show outranks these. All but the last only choose among the readings that fit. The reading that loses still fits, so the answer is `:ambiguous`.
 
 **A cycle carries to the year.** A number looks like a year if it has four digits, from 1900 to 2099, in the first example. Where readings differ only in which number takes a cycle's carry that the examples don't show, one that looks like a year wins over one that doesn't. So "Store 1234 Nov 2024", "Store 1234 Dec 2024" goes on to "Store 1234 Jan 2025". That holds for every cycle, for a lone label, and for counting down. If both numbers look like years or neither does, the longer wins, then the nearer, and then the one on the left.
 - A year of two digits isn't recognized, so "Store 1234 Dec 24" goes on to "Store 1235 Jan 24".
@@ -66,6 +66,11 @@ These only choose among the readings that fit, and what the examples show outran
 - A cycle's name still counts first if it's the whole extension, so "2024.Q4" goes on to "2025.Q1". One that's only part of it doesn't, as with the 4 of ".mp4" and a cycle of the numbers 1 to 12.
 - Endings such as ".7z", ".c" and ".W05" aren't extensions.
 - With two or more examples this rule plays no part, so "take 1.mp3", "take 1.mp4" goes on to "take 1.mp5", and "Nov.mp4", "Dec.mp4" to "Jan.mp5".
+
+**A lone label keeps the words that an apostrophe joins.** Where ' or ’ has a letter directly on each side, the two words that it joins aren't letter counters. They neither count nor take a carry, even in a rival. So "Plan B for John's team" goes on to "Plan C for John's team", and "John's report" is refused, as having nothing to count with. A letter with an accent is a letter, whether the accent is joined or apart.
+- "Team A's notes" needs a second example. With two or more this rule plays no part, so "Team A's notes", "Team B's notes" goes on to "Team C's notes".
+- A cycle's name beside an apostrophe still counts, so "May's report" goes on to "June's report".
+- So does a letter in quotation marks, and "Plan 'A'" goes on to "Plan 'B'".
 
 ## What's proved
 - Every label is the series' fixed texts, unchanged and in order, with its counters between them. There's no label exactly where a number would go below 0 or a letter before A, and a counter that wraps never does.
@@ -87,6 +92,6 @@ The proofs are about calls that return, so they don't rule out a panic.
 - That everyday series, such as invoices, episodes, dates and times, go on as they were meant to even when there's a rival.
 - That unrelated words are refused, and that a label goes on alike whether or not its accents are written apart from their letters. A cycle's names have to be spelled as the labels are.
 - That a cycle carries to the year and leaves another number alone, and that a lone file name keeps its extension. The tests draw labels of both kinds.
-- That one ready-made cycle doesn't move another unless the examples show it. The tests draw labels with names in them, and compare each with the same label that has a plain word instead.
+- That one ready-made cycle doesn't move another unless the examples show it, and that a lone label keeps the words that an apostrophe joins. The tests draw labels of both kinds, and compare each with the same label that has a plain word instead.
 
 Readings are compared on a sample of their labels: one whole turn of the longest counter that they don't share, up to 10,000 labels each way, about 200 more out to the farthest index, the labels where they run out, and the nearest at which such a counter shows each of its cycle's names or reaches an end of its range. A rival that only differs elsewhere isn't reported.

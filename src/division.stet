@@ -70,6 +70,7 @@ pub fn divide(examples: [Text], cycles: [Cycle]) -> Division {
     offsets = copy places.offsets[from]
     rests = List.filled_by(examples.size, i => examples[i][offsets[i]..])
     for cut in take first_cuts(rests, glossaries) {
+      if is_joined_word(cut, examples, offsets[0]) { continue }
       to = places.id_of(List.filled_by(examples.size, i => offsets[i] + cut.sizes[i]))
       beside.get_or_insert((from, :right), []).push(spans.size)
       beside.get_or_insert((to, :left), []).push(spans.size)
@@ -80,6 +81,14 @@ pub fn divide(examples: [Text], cycles: [Cycle]) -> Division {
   }
 
   Division { spans, offsets: places.offsets.map(offsets => offsets[0]), end, beside }
+}
+
+// Whether a cut would count a word that an apostrophe joins, with no second example to ask for it.
+fn is_joined_word(cut: Cut, examples: [Text], offset: Size) -> Bool {
+  [label] = examples else return false
+  cut.content is :column(column)
+    and column.notation is :letters(_)
+    and words.is_joined_by_apostrophe(label[..offset], label[offset + cut.sizes[0]..])
 }
 
 type Places { offsets: List<List<Size>> = [], ids: Map<List<Size>, Size> = Map() }

@@ -21,6 +21,24 @@ pub fn starts_with_words(text: Str, words: Str) -> Bool {
   text.starts_with(words) and is_word_end(text, words.size)
 }
 
+// Whether an apostrophe joins the letters between these two texts to another letter, as it does the
+// s of "John's" and the O of "O'Brien".
+pub fn is_joined_by_apostrophe(before: Str, after: Str) -> Bool {
+  ["'", "’"].any(apostrophe => {
+    (before.strip_suffix(apostrophe) is some(left) and ends_with_letter(left))
+      or (after.strip_prefix(apostrophe) is some(right) and starts_with_letter(right))
+  })
+}
+
+fn starts_with_letter(text: Str) -> Bool {
+  var rest = text
+  rest.next_char() is some(first) and unicode.is_letter(first)
+}
+
+fn ends_with_letter(text: Str) -> Bool {
+  not text.is_empty() and starts_with_letter(text[unicode.grapheme_start(text, text.size - 1)..])
+}
+
 fn is_word_end(text: Str, at: Size) -> Bool {
   var before = text.slice(0, at) else return false
   var after = text[at..]
