@@ -4,10 +4,6 @@
 - **May a ready-made cycle move another by way of the caller's own?** With Early, Late and Night, "Mon Night Nov", "Mon Night Dec" goes on to "Tue Early Jan", since carries from or into any other cycle stay as they are. So rule 9 is taken to be about a direct carry. The alternative is to stop such a chain before the weekday.
 - **What if the caller's own cycle has some of the ready-made names?** It's another cycle, so it may carry, and the reading that uses the most cycles wins even if the calendar is listed first. With Mon to Fri listed after the calendar, "May Smith Thu", "May Smith Fri" goes on to "June Smith Mon". The alternative is to let the cycle that's listed first decide, which gives "May Smith Sat".
 - **Should the 4 of a fixed Q4 stop a carry?** It's taken to, like a number in any other fixed text, and only a month's carry passes it. So "2024 Q4 Sat", "2024 Q4 Sun" goes on to "2024 Q4 Mon", and "2024 Q1-Q3", "2024 Q1-Q4" to "2024 Q1-Q1". The alternative is to pass it like a word, and reach the year.
-- **What if a cycle's name is only part of an extension?** "A cycle's name counts first, wherever it is" would take "IMG_1234.mp4" to "IMG_1234.mp5" for a caller with a cycle of the numbers 1 to 12, and rule 8 forbids that. Rule 8 is taken to win, so it goes on to "IMG_1235.mp4".
-- **Should a padded number win in a lone label even when it's far from the end?** "S01E09" goes on to "S01E10", but "S01E10" goes on to "S02E10", because only its first number shows any padding. "S01E11" is the rival.
-- **Should two times be read as a clock?** Without a cycle of minutes, "09:30", "10:00" goes on to "10:01", since a range from 00 to 30 moves the fewest counters. A third example or `Cycle.of_numbers(0, 59, 2)` gives "10:30". The alternative is to try a range of 60 after a colon.
-- **Should more endings be extensions?** ".3gp", ".m3u8" and ".h264" aren't, by the rule in README.md, so "IMG_1234.3gp" goes on to "IMG_1234.4gp".
 
 ## Rules that must always hold
 1. The series gives back my examples exactly, and in order.
@@ -36,7 +32,8 @@ Dividing labels:
 - With two examples, letters step by at most 26, so that "cat", "dog" is refused. A third example can confirm any step, unless the letters wrap just once, so that it's needed for the size of their range. Then that size has to be two steps, as in "1 am", "1 pm", "2 am", or their full width. So "1 cat", "1 dog", "2 ant" is refused.
 - A cycle's names match whole words, or what's left of one after those shared first letters, in their exact case and spelling. Where two of them match, the longer is read.
 - A label that's repeated goes on repeating.
-- A lone label goes up by one, and other steps aren't rivals. Its letters only count if there's one, or two capitals, and no apostrophe joins them to another letter, in any script. A number, a letter or a cycle's name that's only part of its extension only counts, or takes a carry, if nothing before the extension can count.
+- A lone label goes up by one, and other steps aren't rivals. Its letters only count if there's one, or two capitals, and no apostrophe joins them to another letter, in any script. A number, a letter or a cycle's name that's only part of its extension only counts, or takes a carry, if nothing before the extension can count. So "IMG_1234.mp4" keeps its ending with a cycle of the numbers 1 to 12.
+- Only the endings that README.md describes are extensions. ".3gp", ".m3u8" and ".h264" aren't.
 
 Carries:
 - A cycle carries before the examples show it. A number or a letter widens until they do, so "A98", "A99" goes on to "A100", with "B00" as the rival.
@@ -45,13 +42,14 @@ Carries:
 - A carry that the examples show may pass over any fixed text, and goes to a counter that changes in them. One that they don't goes to a cycle, a number or one capital, and passes over no number, except that a cycle of twelve names passes over those of one or two digits, to reach the year.
 - If the examples show a number or letter both wrapping and not wrapping, that gives its range's size. The range starts at 0, 1 or A if it can, and otherwise at one of the ends that the examples show.
 - Otherwise two ranges are tried. One is its full width, such as 00 to 99, which only carries left, and isn't tried if the examples would wrap by more than half a turn. The other runs from 0, 1 or A to the highest example. It's only tried if the examples wrap from one of those ends to the other, by a step of one or by a carry alone, and not for a countdown through two values.
+- A colon doesn't make a clock. Without a third example or a cycle of minutes, "09:30", "10:00" goes on to "10:01".
 
 Ties in moving counters go, in this order, to the reading:
 1. with the fewest unshown carries from one ready-made cycle into another, or into a second use of itself. Carrying into part of a name, such as the Q or the 4 of Q4, counts as carrying into the name. If a cycle of the caller's reads just that part, its carry counts as the name's too.
 2. with the fewest guesses. Those are a number or letter that wraps, a counter that both moves and takes a carry, a word whose shared start counts too, and a carry that isn't shown and either goes to a letter or goes back more than half a turn. But a moving year that takes a cycle's unshown carry isn't a guess if that carry could otherwise go to a number that doesn't change, and no such number is a year. So "Store 1234 Nov 2024", "Store 1234 Dec 2025" goes on to "Store 1234 Jan 2027", though "Nov 2024", "Dec 2025" goes on to "Jan 2026". The 4 of a Q4 that tie 1 keeps whole isn't such a number.
 3. that uses the most of the caller's cycles, apart from any that change an extension which should be kept, then that keeps a lone label's extension, and then that has the fewest cycles which don't carry.
 4. whose steps divide their ranges.
-5. in which, for a lone label, a cycle moves, or else a padded number, any number, and last letters. Among equals, the last in the label moves.
+5. in which, for a lone label, a cycle moves, or else a padded number, any number, and last letters. Among equals, the last in the label moves. So "S01E10" goes on to "S02E10", with "S01E11" as the rival, since only its first number shows any padding.
 6. whose cycles the caller listed first, by the sum of their positions in the list.
 7. in which the most years take a cycle's carry that isn't shown. README.md says what looks like a year.
 8. that carries into the longer number, not counting its padding, then the nearer in characters, and then the one on the left. Each is added up over all of its carries.

@@ -43,7 +43,9 @@ demo/main.stet continues the labels on its command line. Build it with `stet bui
 
 The reading with the fewest moving counters wins, where a counter that only takes a carry isn't moving. NOTES.md says which readings are tried, and how ties are settled.
 
-Numbers can be of any size. It knows nothing of the lengths of months, ordinals, Roman numerals, signs or decimal points, so "Jan 30", "Jan 31" goes on to "Jan 32". 50,000 examples take about 0.1 s. Time can grow with the square of the counters in one label, to 0.6 s for 60 and 50 s for 600. It also grows with the cycles that those counters use, to 20 s for 30 counters that each use one of 10,000 names, and with the square of a word's length, to 4 s for 100,000 letters. So limit the size of a label that comes from someone you don't trust.
+Numbers can be of any size. It knows nothing of the lengths of months, ordinals, Roman numerals, signs or decimal points, so "Jan 30", "Jan 31" goes on to "Jan 32". Nor does it know the clock, so "09:30", "10:00" needs a third example or a cycle of minutes, `Cycle.of_numbers(0, 59, 2)`, or else it goes on to "10:01".
+
+50,000 examples take about 0.1 s. Time can grow with the square of the counters in one label, to 0.6 s for 60 and 50 s for 600. It also grows with the cycles that those counters use, to 20 s for 30 counters that each use one of 10,000 names, and with the square of a word's length, to 4 s for 100,000 letters. So limit the size of a label that comes from someone you don't trust.
 
 ## Guesses
 What the examples show outranks these. All but the last only choose among the readings that fit. The reading that loses still fits, so the answer is `:ambiguous`.
@@ -64,7 +66,7 @@ What the examples show outranks these. All but the last only choose among the re
 **A lone file name keeps its extension.** An extension is the very end of a label: a dot, an ASCII letter in either case, and then one or two more ASCII letters or digits that aren't both digits. In a lone label, a number or letter inside it counts, or takes a carry, only if nothing before it can count. So "IMG_1234.mp4" goes on to "IMG_1235.mp4", and "Report Dec.mp4" to "Report Jan.mp4".
 - "song.mp3" has only its extension to count with, so it goes on to "song.mp4".
 - A cycle's name still counts first if it's the whole extension, so "2024.Q4" goes on to "2025.Q1". One that's only part of it doesn't, as with the 4 of ".mp4" and a cycle of the numbers 1 to 12.
-- Endings such as ".7z", ".c" and ".W05" aren't extensions.
+- Endings such as ".7z", ".3gp", ".c" and ".W05" aren't extensions, so "IMG_1234.3gp" goes on to "IMG_1234.4gp".
 - With two or more examples this rule plays no part, so "take 1.mp3", "take 1.mp4" goes on to "take 1.mp5", and "Nov.mp4", "Dec.mp4" to "Jan.mp5".
 
 **A lone label keeps the words that an apostrophe joins.** Where ' or ’ has a letter directly on each side, the two words that it joins aren't letter counters. They neither count nor take a carry, even in a rival. So "Plan B for John's team" goes on to "Plan C for John's team", and "John's report" is refused, as having nothing to count with. A letter with an accent is a letter, whether the accent is joined or apart.

@@ -266,6 +266,12 @@ test "with two examples, a range ends where they leave it or where its digits do
   expect after("09:59|10:00") == "10:01|10:02|10:03"
 }
 
+test "two times need a third example or a cycle of minutes" {
+  expect best("09:30|10:00").next() == "10:01"
+  expect best("09:30|10:00|10:30").next() == "11:00"
+  expect best("09:30|10:00", [Cycle.of_numbers(0, 59, 2)]).next() == "10:30"
+}
+
 test "counters that go opposite ways aren't mistaken for a carry" {
   expect after("5 left, 8 done|4 left, 9 done") == "3 left, 10 done|2 left, 11 done|1 left, 12 done"
   expect after("1 of 9|2 of 8") == "3 of 7|4 of 6|5 of 5"
@@ -365,6 +371,10 @@ test "in a lone label, a cycle counts before a number, and a number before a let
   expect best("May", calendar).next() == "June" and rival("May", calendar)?.next() == "Jun"
 }
 
+test "in a lone label, a padded number counts even if a later one might be padded too" {
+  expect best("S01E10").next() == "S02E10" and rival("S01E10")?.next() == "S01E11"
+}
+
 test "an accent that's written apart from its letter doesn't hide what counts" {
   cafe = "Cafe\u{301}"
   expect best("{cafe}Q3|{cafe}Q4", calendar).next() == "{cafe}Q1"
@@ -407,6 +417,9 @@ test "other endings aren't extensions" {
   expect best("2024.W05", calendar).next() == "2024.W06"
   expect best("1.2.3", calendar).next() == "1.2.4"
   expect best("1.7z").next() == "1.8z"
+  expect best("IMG_1234.3gp").next() == "IMG_1234.4gp"
+  expect best("1.m3u8").next() == "1.m3u9"
+  expect best("1.h264").next() == "1.h265"
   expect best("A.c").next() == "A.d"
   expect best("1.mpg4").next() == "1.mpg5"
   expect best("1.mp4 ").next() == "1.mp5 "
