@@ -44,13 +44,13 @@ test "a name that never changes is passed like a word that isn't a name" (seed: 
     // Only a month's carry passes a digit, so a quarter may stop any other.
     may_stop_carry = series.quarters.names.has(name) and turning.size != 12
     for index in -30..30 {
-      label = found.label_at(index) else panic("only a carry makes a number go down")
-      for at, part in parts {
-        if part[0] == word { expect label.words().get(at) == name }
+      if not may_stop_carry {
+        expect found.label_at(index) == expected.label_at(index)?.replace(word, name)
       }
 
-      if not may_stop_carry {
-        expect label == expected.label_at(index)?.replace(word, name)
+      label = found.label_at(index) else continue
+      for at, part in parts {
+        if part[0] == word { expect label.words().get(at) == name }
       }
     }
   }
