@@ -1,9 +1,9 @@
 # Notes
 
 ## Open questions about the spec
-- **May a ready-made cycle move another by way of the caller's own?** With Early, Late and Night, "Mon Night Nov", "Mon Night Dec" goes on to "Tue Early Jan", since carries from or into any other cycle stay as they are. So rule 9 is taken to be about a direct carry. The alternative is to stop such a chain before the weekday.
-- **What if the caller's own cycle has some of the ready-made names?** It's another cycle, so it may carry, and the reading that uses the most cycles wins even if the calendar is listed first. With Mon to Fri listed after the calendar, "May Smith Thu", "May Smith Fri" goes on to "June Smith Mon". The alternative is to let the cycle that's listed first decide, which gives "May Smith Sat".
-- **Should the 4 of a fixed Q4 stop a carry?** It's taken to, like a number in any other fixed text, and only a month's carry passes it. So "2024 Q4 Sat", "2024 Q4 Sun" goes on to "2024 Q4 Mon", and "2024 Q1-Q3", "2024 Q1-Q4" to "2024 Q1-Q1". The alternative is to pass it like a word, and reach the year.
+- **Whose is a weekday that's right for the dates on both sides of it?** It can't stay right for both once they move apart, so it belongs to one, as "Dates" below says. The lone "Mon 1 Jan 2024 - Mon 8 Jan 2024" goes on to "Mon 1 Jan 2024 - Tue 9 Jan 2024". The alternative is that the earlier date always has it, which gives "Mon 9 Jan 2024".
+- **May a date start at the 4 of Q4?** The ticket only says that it touches no digit, so with dates on, the lone "Q4 Dec 2024" has the date "4 Dec 2024", and goes on to "Q5 Dec 2024". The alternative is that a date never starts inside a cycle's name, which gives "Q4 Jan 2025" as with dates off.
+- **Should a quarter beside a date carry into another number?** It may not move the date, so its carry goes where it would beside a ready-made name. "Store 1234 Q3 2024-10-15", "Store 1234 Q4 2024-10-15" goes on to "Store 1235 Q1 2024-10-15". Rule 7 is taken to be about a year that can count by itself. The alternative is that such a carry goes nowhere.
 
 ## Rules that must always hold
 1. The series gives back my examples exactly, and in order.
@@ -14,9 +14,12 @@
 6. I get a refusal, and never a made-up label, when nothing fits or the series has run out.
 7. When my examples don't show where a cycle carries, and it could go to the year or to another number, the year advances and the other number stays.
 8. A lone file name with something else to count keeps its extension in every label, unless the extension is a cycle's name.
-9. One ready-made cycle going round never moves another in the best reading, unless my examples show it doing so.
+9. One ready-made cycle going round never moves another in the best reading, unless my examples show it doing so. That's about a direct carry, and not one by way of a cycle of my own.
 10. A lone label keeps the words that an apostrophe joins, unless one is a cycle's name.
 11. What my examples show always outranks the guesses in rules 7 to 10.
+12. With dates on, a date in my examples is a real date in every label of every reading, and its weekday is right.
+13. Dates never drift, however far I go: a step of days is always exactly that many days, and a step of months returns to its day after a short month.
+14. With dates off, no rule about them changes any answer. With them on, rules 1 to 11 still hold.
 
 ## Other rules
 Readings:
@@ -25,7 +28,7 @@ Readings:
 
 Dividing labels:
 - No cycle is used unless the caller passes it, so "Q3", "Q4" with no cycles goes on to "Q5".
-- A run of ASCII digits is one number, so "202412" is never a year and a month.
+- A run of ASCII digits is one number, so "202412" is only a year and a month if dates are on.
 - A number is padded only if an example has a leading zero, or if it wraps and has the same width in every example. So "9" comes before "10", "11".
 - A word ends where its case changes, as in "RowB" and "FYJan", though it may start with a capital. An accent is part of its letter, even if it's written apart.
 - A word of ASCII letters in one case may count. If the words share three or more first letters, those may be fixed text, unless they're all As. It's all of them or none, so "fileay", "fileaz" goes on to "fileaaa", with "fileba" as the rival.
@@ -39,20 +42,32 @@ Carries:
 - A cycle carries before the examples show it. A number or a letter widens until they do, so "A98", "A99" goes on to "A100", with "B00" as the rival.
 - A chain of carries goes all left or all right, and its counters count all up or all down. No counter takes carries from both sides.
 - A counter that wraps steps by less than a whole turn. A cycle on its own goes the shorter way around, or up if both are as long.
-- A carry that the examples show may pass over any fixed text, and goes to a counter that changes in them. One that they don't goes to a cycle, a number or one capital, and passes over no number, except that a cycle of twelve names passes over those of one or two digits, to reach the year.
+- A carry that the examples show may pass over any fixed text, and goes to a counter that changes in them. One that they don't goes to a cycle, a date, a number or one capital, and passes over no number, except that a cycle of twelve names passes over those of one or two digits, to reach the year.
 - If the examples show a number or letter both wrapping and not wrapping, that gives its range's size. The range starts at 0, 1 or A if it can, and otherwise at one of the ends that the examples show.
 - Otherwise two ranges are tried. One is its full width, such as 00 to 99, which only carries left, and isn't tried if the examples would wrap by more than half a turn. The other runs from 0, 1 or A to the highest example. It's only tried if the examples wrap from one of those ends to the other, by a step of one or by a carry alone, and not for a countdown through two values.
 - A colon doesn't make a clock. Without a third example or a cycle of minutes, "09:30", "10:00" goes on to "10:01".
+- A cycle of the caller's passes a carry on from one ready-made cycle to another. With Early, Late and Night, "Mon Night Nov", "Mon Night Dec" goes on to "Tue Early Jan".
+- A cycle of the caller's that has some of the ready-made names is another cycle, so it may carry, even if the calendar is listed first. With Mon to Fri listed after the calendar, "May Smith Thu", "May Smith Fri" goes on to "June Smith Mon".
+- The 4 of a fixed Q4 stops a carry like any other number, and only a month's passes it. So "2024 Q4 Sat", "2024 Q4 Sun" goes on to "2024 Q4 Mon", and "2024 Q1-Q3", "2024 Q1-Q4" to "2024 Q1-Q1".
+
+Dates, when the caller turns them on:
+- README.md gives their forms, their padding and their steps. A date, with its weekday, is one counter or else fixed text. No part of it counts separately, even as a name in one of the caller's cycles.
+- Examples that show a day, or a month, both padded and unpadded don't have the same form, so they have no such date. After the first example, a year may be any from 0001 up.
+- The text between a date and its weekday has to be the same in every example. A date may have a weekday on each side.
+- A weekday that's right for the dates on both sides of it belongs to the one that has no other. If neither has, it belongs to the nearer, or the earlier if they're as near, and if both have, to the later.
+- A date's weekday counts as a cycle's name in rules 8 and 10, whatever cycles are passed. So "2024-01-01.Mon" goes on to "2024-01-02.Tue".
+- A date gives no carry, and a moving one takes none. One that isn't moving goes on by one unit for each turn, and in ties 1 and 3 it then ranks as a ready-made cycle that doesn't carry. So it takes the carry of a caller's cycle before any number does.
 
 Ties in moving counters go, in this order, to the reading:
 1. with the fewest unshown carries from one ready-made cycle into another, or into a second use of itself. Carrying into part of a name, such as the Q or the 4 of Q4, counts as carrying into the name. If a cycle of the caller's reads just that part, its carry counts as the name's too.
 2. with the fewest guesses. Those are a number or letter that wraps, a counter that both moves and takes a carry, a word whose shared start counts too, and a carry that isn't shown and either goes to a letter or goes back more than half a turn. But a moving year that takes a cycle's unshown carry isn't a guess if that carry could otherwise go to a number that doesn't change, and no such number is a year. So "Store 1234 Nov 2024", "Store 1234 Dec 2025" goes on to "Store 1234 Jan 2027", though "Nov 2024", "Dec 2025" goes on to "Jan 2026". The 4 of a Q4 that tie 1 keeps whole isn't such a number.
 3. that uses the most of the caller's cycles, apart from any that change an extension which should be kept, then that keeps a lone label's extension, and then that has the fewest cycles which don't carry.
 4. whose steps divide their ranges.
-5. in which, for a lone label, a cycle moves, or else a padded number, any number, and last letters. Among equals, the last in the label moves. So "S01E10" goes on to "S02E10", with "S01E11" as the rival, since only its first number shows any padding.
+5. in which, for a lone label, a cycle moves, or else a padded number, any number or date, and last letters. Among equals, the last in the label moves. So "S01E10" goes on to "S02E10", with "S01E11" as the rival, since only its first number shows any padding.
 6. whose cycles the caller listed first, by the sum of their positions in the list.
 7. in which the most years take a cycle's carry that isn't shown. README.md says what looks like a year.
 8. that carries into the longer number, not counting its padding, then the nearer in characters, and then the one on the left. Each is added up over all of its carries.
 9. that has the likelier range for a counter. A size that's a multiple of 10 starts at 0 before 1, and any other at 1 before 0. A range starts at the lowest example before it ends at the highest. The full width is likelier for a number that's 0 in some example, and otherwise less likely.
+10. with the fewest dates that step by days, then the latest days of the month for those that step by months, added up, and then the fewest dates with a month's short name.
 
 Any reading that's still tied may win.
