@@ -4,6 +4,8 @@ pub module
 
 import ./src/counter
 import ./src/cycle
+import ./src/date_notation
+import ./src/gregorian
 import ./src/notation
 import ./src/reading
 import ./src/ready_made
@@ -21,6 +23,11 @@ pub type Range = counter.Range
 pub type Side = counter.Side
 pub type Notation = notation.Notation
 pub type Case = notation.Case
+pub type DateNotation = date_notation.DateNotation
+pub type DateField = date_notation.DateField
+pub type DateUnit = date_notation.DateUnit
+pub type NameLength = date_notation.NameLength
+pub type Day = gregorian.Day
 
 pub const quarters: Cycle = ready_made.quarters
 pub const months: Cycle = ready_made.months

@@ -1,6 +1,7 @@
 // One part of a label that counts.
 
 import big { Integer }
+import ./date_notation { DateNotation }
 import ./notation { Notation }
 
 pub type Side = left | right
@@ -17,6 +18,8 @@ pub type Counter {
 }
   where if notation is :names(cycle) {
     range is some(whole) and whole.low.is_zero() and whole.size.to_int() == cycle.names.size
+  } else if notation is :date(_) {
+    range is none and carry is none
   } else {
     (range is none) == (carry is none)
   }
@@ -82,12 +85,13 @@ internal fn remainder(number: Integer, divisor: Integer) -> Integer {
 // A counter that only changes by a neighbor's carry isn't moving.
 pub fn Counter.is_moving(self) -> Bool { not @step.is_zero() }
 
-// Describes the counter, as in "Q3 +1 in Q1..Q4, carries right".
+// Describes the counter, as in "Q3 +1 in Q1..Q4, carries right" or "2024-01-31 +7 days".
 pub Counter is Shown {
   fn text(self) -> Text {
     var text = @describe(@start)
     if @is_moving() {
       text.add(if @step.negative { " {@step}" } else { " +{@step}" })
+      if @notation is :date(style) { text.add(describe_unit(style, @step)) }
     }
 
     if @range is some(range) {
@@ -101,6 +105,14 @@ pub Counter is Shown {
 
 fn Counter.describe(self, value: Integer) -> Text {
   @notation.write(value) else panic("a counter's start and range can be written")
+}
+
+fn describe_unit(style: DateNotation, step: Integer) -> Text {
+  plural = if step.abs().to_int() == 1 { "" } else { "s" }
+  match style.unit {
+    :days => " day{plural}"
+    :months(day) => if style.has_day() { " month{plural} on day {day}" } else { " month{plural}" }
+  }
 }
 
 // The claims are written in terms of these definitions, which are never compiled.

@@ -19,6 +19,7 @@ fn described(content: Content) -> Text {
         :digits(width) => "0".repeat(width)
         :letters(case) => case.name
         :names(cycle) => cycle.names[0]
+        :date(_) => "date"
       }
 
       "<{kind} {column.values.map(value => value.decimal()).join(",")}>"

@@ -47,7 +47,7 @@ fn can_take(column: Column, link: Link) -> Bool {
   // With nothing to show for it, a word isn't taken for a counter, though one capital may be.
   match column.notation {
     :letters(case) => case == :upper and column.common_size == 1
-    :digits(_) | :names(_) => true
+    :digits(_) | :names(_) | :date(_) => true
   }
 }
 

@@ -2,6 +2,7 @@
 
 import big { Integer }
 import ./cycle { Cycle }
+import ./date_notation { DateNotation }
 
 const alphabet_size = 26
 
@@ -14,6 +15,7 @@ pub type Notation =
   | digits(Size)   // Padded with zeros to at least this many digits.
   | letters(Case)  // A to Z, and then AA, AB and so on, like a spreadsheet's columns.
   | names(Cycle)
+  | date(DateNotation)
 
 // Returns none if there's no way to write the value, as with a negative one.
 pub fn Notation.write(self, value: Integer) -> Text? {
@@ -33,12 +35,17 @@ pub fn Notation.write(self, value: Integer) -> Text? {
     result == cycle.names[value.value()]
   }
 
+  claim if self is :date(style) and value.value() >= 0 {
+    result == date_notation.write(style.fields, style.date_at(value))
+  }
+
   if value.compare(Integer.from_int(0)) < 0 { return none }
 
   match self {
     :digits(width) => value.decimal().pad_start(width, '0')
     :letters(case) => write_letters(value, case)
     :names(cycle) => copy try cycle.names.get(try value.to_int())
+    :date(style) => date_notation.write(style.fields, style.date_at(value))
   }
 }
 
@@ -51,6 +58,7 @@ pub fn Notation.read(self, text: Str) -> Integer? {
     }
     :letters(case) => read_letters(text, case)
     :names(cycle) => Integer.from_int(try cycle.names.find_where(name => name == text))
+    :date(style) => style.read(text)
   }
 }
 

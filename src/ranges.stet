@@ -16,6 +16,7 @@ pub data Carrying { changes: [Integer], direction: Direction, side: Side, takes_
 // Returns the ranges to try, likeliest first. Each holds all of the column's values.
 pub fn ranges_of(column: Column, carrying: Carrying) -> List<Range> {
   if column.notation is :names(cycle) { return [whole_range(cycle)] }
+  if column.notation is :date(_) { return [] }
 
   changes = carrying.changes
   if changes.first_where(change => change != changes[0]) is some(other) {
@@ -60,6 +61,7 @@ fn full_range(column: Column, carrying: Carrying) -> Range? {
       size: Integer.from_int(26).pow(width),
     }
     :names(cycle) => whole_range(cycle)
+    :date(_) => return none
   }
 
   // From "3 left, 8 done" to "2 left, 9 done", the 8 went up by 1, and not around by 9.
@@ -85,7 +87,7 @@ fn tight_range(column: Column, carrying: Carrying) -> Range? {
 fn usual_starts(column: Column) -> List<Integer> {
   match column.notation {
     :letters(case) => [first_of_width(case, column.common_size else 1)]
-    :digits(_) | :names(_) => [Integer.from_int(0), Integer.from_int(1)]
+    :digits(_) | :names(_) | :date(_) => [Integer.from_int(0), Integer.from_int(1)]
   }
 }
 

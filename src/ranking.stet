@@ -59,6 +59,7 @@ fn doubt(notation: Notation) -> Int {
   match notation {
     :names(_) => 0
     :digits(width) => if width > 1 { 1 } else { 2 }
+    :date(_) => 2
     :letters(_) => 3
   }
 }

@@ -99,6 +99,7 @@ fn dial_of(counter: series.Counter) -> Dial {
     :digits(width) => :digits(width)
     :letters(case) => if case == :upper { :capitals } else { :small_letters }
     :names(cycle) => :names(cycle.names)
+    :date(_) => panic("dates are off")
   }
 
   Dial {
