@@ -5,6 +5,7 @@ pub module
 import ./src/counter
 import ./src/cycle
 import ./src/date_notation
+import ./src/dates
 import ./src/gregorian
 import ./src/notation
 import ./src/reading
@@ -16,6 +17,7 @@ pub type Series = reading.Series
 pub type RanOut = reading.RanOut
 pub type Cycle = cycle.Cycle
 pub type BadCycle = cycle.BadCycle
+pub type DateOrder = dates.DateOrder
 
 // These are only needed to look inside a Series.
 pub type Counter = counter.Counter
@@ -62,8 +64,9 @@ pub NoSeries is Shown {
 }
 
 // Finds the series that starts with these labels. Where two cycles suit them equally well, the one
-// that's listed first is used.
-pub fn infer(examples: [Text], cycles: [Cycle] = []) -> Fit fails NoSeries {
+// that's listed first is used. Dates are only recognized if `date_order` is given.
+pub fn infer(examples: [Text], cycles: [Cycle] = [], date_order: DateOrder? = none) -> Fit
+    fails NoSeries {
   claim if succeeds { gives_back(result.best(), examples) }
   claim if succeeds and result is :ambiguous(best, rival) {
     gives_back(rival, examples) and rivals.differ(best, rival)
@@ -72,7 +75,7 @@ pub fn infer(examples: [Text], cycles: [Cycle] = []) -> Fit fails NoSeries {
   // Of the readings that the search lays out, none moves fewer counters than the best, and the
   // examples are only refused if there's none. For a lone label, only those that move are readings.
   claim if examples.size == 1 and succeeds { result.best().moving_count() >= 1 }
-  claim if examples.size > 0 and search.readings_of(examples, cycles) returns found {
+  claim if examples.size > 0 and search.readings_of(examples, cycles, date_order) returns found {
     every route: List<Size> {
       if found.graph.is_route(route, found.graph.start)
           and (examples.size > 1 or found.graph.moving_along(route) >= 1) {
@@ -83,7 +86,7 @@ pub fn infer(examples: [Text], cycles: [Cycle] = []) -> Fit fails NoSeries {
 
   if examples.is_empty() { fail :no_examples }
 
-  readings = search.readings_of(examples, cycles)
+  readings = search.readings_of(examples, cycles, date_order)
   route = readings.best_route()
     else fail if examples.size == 1 { :no_counter } else { :nothing_fits }
   best = checked(readings.series_along(route), examples)

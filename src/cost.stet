@@ -17,6 +17,9 @@ pub data Cost {
   neighbor_digits: Int = 0,  // Minus the digits of the numbers that take carries.
   carry_distance: Int = 0,   // The characters of fixed text that carries cross.
   rightward_carries: Int = 0,
+  day_steps: Int = 0,      // Dates that count in days.
+  days_of_month: Int = 0,  // Minus the days that are kept by the dates that count in months.
+  short_names: Int = 0,    // Dates that have a month's short name.
 }
 
 pub Cost is Ordered
@@ -37,5 +40,8 @@ pub fn Cost.plus(self, other: Cost) -> Cost {
     neighbor_digits: @neighbor_digits + other.neighbor_digits,
     carry_distance: @carry_distance + other.carry_distance,
     rightward_carries: @rightward_carries + other.rightward_carries,
+    day_steps: @day_steps + other.day_steps,
+    days_of_month: @days_of_month + other.days_of_month,
+    short_names: @short_names + other.short_names,
   }
 }

@@ -111,7 +111,7 @@ fn describe_unit(style: DateNotation, step: Integer) -> Text {
   plural = if step.abs().to_int() == 1 { "" } else { "s" }
   match style.unit {
     :days => " day{plural}"
-    :months(day) => if style.has_day() { " month{plural} on day {day}" } else { " month{plural}" }
+    :months(day) => " month{plural}{if style.has_own_unit() { "" } else { " on day {day}" }}"
   }
 }
 

@@ -21,7 +21,10 @@ pub type DateUnit = days | months(Day)
 
 pub data DateNotation { fields: List<DateField>, unit: DateUnit }
 
-internal fn DateNotation.has_day(self) -> Bool { @fields.any(field => field is :day(_)) }
+pub fn has_day(fields: [DateField]) -> Bool { fields.any(field => field is :day(_)) }
+
+// Whether it counts in the smallest unit that it writes.
+internal fn DateNotation.has_own_unit(self) -> Bool { @unit == :days or not has_day(@fields) }
 
 internal fn DateNotation.date_at(self, value: Integer) -> Date {
   require not value.negative
@@ -42,7 +45,7 @@ internal fn DateNotation.date_at(self, value: Integer) -> Date {
 internal fn DateNotation.read(self, text: Str) -> Integer? {
   (date, size) = try read_start(@fields, text)
   value = if @unit == :days { date.day_number() } else { date.month_number() }
-  if size == text.size and (not @has_day() or @date_at(value) == date) { value } else { none }
+  if size == text.size and (@has_own_unit() or @date_at(value) == date) { value } else { none }
 }
 
 pub fn write(fields: [DateField], date: Date) -> Text {

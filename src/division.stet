@@ -7,6 +7,7 @@ import big { Integer }
 import unicode
 import ./counter { Side }
 import ./cycle { Cycle }
+import ./dates { DateOrder }
 import ./notation { Case, Notation }
 import ./words
 
@@ -28,13 +29,15 @@ pub fn Column.is_constant(self) -> Bool { @values.all(value => value == @values[
 
 // Whether it has four digits, from 1900 to 2099, in the first example.
 pub fn Column.looks_like_year(self) -> Bool {
-  @notation is :digits(width) and width <= 4 and @values[0].to_int() is some(1900..=2099)
+  @notation is :digits(width) and width <= 4 and dates.looks_like_year(@values[0])
 }
 
 pub type Content = fixed(Text) | column(Column)
 
 // A stretch of the examples between two places. A place is a position in every example at once.
 pub data Span { from: Size, to: Size, content: Content }
+
+pub fn Span.is_date(self) -> Bool { @content is :column(column) and column.notation is :date(_) }
 
 pub fn Span.end_on(self, side: Side) -> Size {
   if side == :left { @from } else { @to }
@@ -59,28 +62,58 @@ pub fn Division.size_of(self, span: Span) -> Int { @offsets[span.to] - @offsets[
 // A span's content, and how many bytes of each example it covers.
 data Cut { content: Content, sizes: List<Size> }
 
-pub fn divide(examples: [Text], cycles: [Cycle]) -> Division {
+pub fn divide(examples: [Text], cycles: [Cycle], order: DateOrder? = none) -> Division {
   require not examples.is_empty()
 
   glossaries = cycles.map(cycle => glossary_of(cycle))
-  var places = Places {}, spans = List<Span>(), beside = Map<(Size, Side), List<Size>>()
+  var places = Places {}, spans = List<Span>()
   var from = places.id_of(List.filled(examples.size, 0))
   end = places.id_of(examples.map(example => example.size))
   while from < places.offsets.size {
     offsets = copy places.offsets[from]
     rests = List.filled_by(examples.size, i => examples[i][offsets[i]..])
-    for cut in take first_cuts(rests, glossaries) {
+    cuts = if order is some(known) and dates.find_at(examples, offsets, known) is some(found) {
+      date_cuts(rests, found)
+    } else {
+      first_cuts(rests, glossaries)
+    }
+
+    for cut in take cuts {
       if is_joined_word(cut, examples, offsets[0]) { continue }
       to = places.id_of(List.filled_by(examples.size, i => offsets[i] + cut.sizes[i]))
-      beside.get_or_insert((from, :right), []).push(spans.size)
-      beside.get_or_insert((to, :left), []).push(spans.size)
       spans.push(Span { from, to, content: cut.content })
     }
 
     from += 1
   }
 
-  Division { spans, offsets: places.offsets.map(offsets => offsets[0]), end, beside }
+  offsets = places.offsets.map(each => each[0])
+  keep_dates_whole(edit spans, offsets)
+
+  var beside = Map<(Size, Side), List<Size>>()
+  for at, span in spans {
+    beside.get_or_insert((span.from, :right), []).push(at)
+    beside.get_or_insert((span.to, :left), []).push(at)
+  }
+
+  Division { spans, offsets, end, beside }
+}
+
+// A cycle's name may start before a date and end inside it. This drops such a span, and those that
+// go on from there, which may include a later date that overlaps the first.
+fn keep_dates_whole(edit spans: List<Span>, offsets: [Size]) {
+  found = spans.filter_map(span => if span.is_date() { (span.from, span.to) } else { none })
+  var kept = List<(Size, Size)>()
+  for (from, to) in found.sorted_by(((from, _)) => offsets[from]) {
+    if kept.last() is some((_, last_end)) and offsets[from] < offsets[last_end] { continue }
+    kept.push((from, to))
+  }
+
+  spans.retain(span => {
+    passed = kept.partition_point(((_, to)) => offsets[to] <= offsets[span.from])
+    (from, to) = kept.get(passed) else return true
+    offsets[span.to] <= offsets[from] or (span.from, span.to) == (from, to)
+  })
 }
 
 // Whether a cut would count a word that an apostrophe joins, with no second example to ask for it.
@@ -113,6 +146,14 @@ fn first_cuts(texts: [Str], glossaries: [Glossary]) -> List<Cut> {
     cuts.push(fixed_cut(first_words[0], texts.size))
   }
 
+  cuts
+}
+
+// A date is only ever read whole, as a counter or as fixed text.
+fn date_cuts(texts: [Str], found: dates.Found) -> List<Cut> {
+  written = List.filled_by(texts.size, i => texts[i][..found.sizes[i]])
+  var cuts = found.notations().filter_map(style => column_cut(written, :date(style)))
+  if written.all(text => text == written[0]) { cuts.push(fixed_cut(written[0], texts.size)) }
   cuts
 }
 

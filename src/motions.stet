@@ -17,6 +17,7 @@ pub data Motion { counter: Counter, outgoing: Link? = none }
 // Returns the counters that give a column's values while they take the `incoming` carry.
 pub fn motions_of(column: Column, incoming: Link?) -> List<Motion> {
   if incoming is some(link) and not can_take(column, link) { return [] }
+  if column.is_lone() and column.notation is :date(style) and not style.has_own_unit() { return [] }
 
   changes = own_changes(column, incoming)
   var motions = List<Motion>()
@@ -42,6 +43,7 @@ pub fn motions_of(column: Column, incoming: Link?) -> List<Motion> {
 }
 
 fn can_take(column: Column, link: Link) -> Bool {
+  if column.notation is :date(_) { return false }
   if link.is_shown() { return not column.is_constant() }
 
   // With nothing to show for it, a word isn't taken for a counter, though one capital may be.

@@ -37,6 +37,15 @@ pub fn cost_of(
     if counter.carry is none { cost.lost_carries = 1 }
   }
 
+  if column.notation is :date(style) {
+    match style.unit {
+      :days => cost.day_steps = 1
+      :months(day) => cost.days_of_month = -day
+    }
+
+    if style.fields.has(:month_name(:short)) { cost.short_names = 1 }
+  }
+
   // This covers one that takes a carry, as the 4 in "Report Dec.mp4" could.
   if site.breaks_extension { cost.in_extension = 1 }
 

@@ -8,6 +8,7 @@ import unicode
 import ./cost { Cost }
 import ./counter { Counter }
 import ./cycle { Cycle }
+import ./dates { DateOrder }
 import ./division { Division, Span }
 import ./extensions
 import ./link { Link }
@@ -39,10 +40,10 @@ data Piece { from: Node, to: Node, part: Part, cost: Cost }
 
 data Search { divided: read Division, cycles: [Cycle], extension_start: Size? }
 
-pub fn readings_of(examples: [Text], cycles: [Cycle]) -> Readings {
+pub fn readings_of(examples: [Text], cycles: [Cycle], order: DateOrder? = none) -> Readings {
   require not examples.is_empty()
 
-  divided = division.divide(examples, cycles)
+  divided = division.divide(examples, cycles, order)
   extension_start = extensions.start_of_kept(examples, divided)
   pieces = Search { divided, cycles, extension_start }.every_piece()
   lay_out(pieces, divided, examples.size)

@@ -1,0 +1,151 @@
+// Examples of how dates are read and continued. Labels are written with | between them.
+
+import series { Cycle, DateOrder, Fit, RanOut, Series }
+
+fn fit(examples: Str, cycles: [Cycle] = series.calendar, order: DateOrder? = :day_first) -> Fit {
+  series.infer(examples.split('|').map(label => copy label), cycles, order)
+}
+
+fn best(examples: Str, cycles: [Cycle] = series.calendar) -> Series { fit(examples, cycles).best() }
+
+fn after(examples: Str, count: Size = 1, cycles: [Cycle] = series.calendar) -> Text {
+  best(examples, cycles).later(count).join("|")
+}
+
+fn rival(examples: Str, cycles: [Cycle] = series.calendar) -> Series? {
+  if fit(examples, cycles) is :ambiguous(_, other) { other } else { none }
+}
+
+test "a date goes on past the end of its month, but only if dates are on" {
+  backups = "backup-2024-02-27.tar|backup-2024-02-28.tar"
+  expect after(backups, 2) == "backup-2024-02-29.tar|backup-2024-03-01.tar"
+  expect rival(backups) is none
+  expect fit(backups, order: none).best().later(2).last() == "backup-2024-02-30.tar"
+  expect series.infer(["2024-01-30", "2024-01-31"]).best().next() == "2024-01-32"
+  expect after("19000227|19000228") == "19000301"
+}
+
+test "a date with no day is a month" {
+  expect after("2024_11|2024_12") == "2025_01"
+  expect after("202502|202501") == "202412"
+  expect after("INV-2024-12") == "INV-2025-01"
+}
+
+test "months beat days, and then the latest day of the month wins" {
+  expect after("2024-01-31|2024-02-29", 2) == "2024-03-31|2024-04-30"
+  expect rival("2024-01-31|2024-02-29")?.next() == "2024-03-29"
+  expect after("2024-06-30|2024-09-30") == "2024-12-31"
+  expect rival("2024-06-30|2024-09-30")?.next() == "2024-12-30"
+  expect after("2024-12-30|2025-01-30", 2) == "2025-02-28|2025-03-30"
+
+  monthly = "2024-01-15|2024-02-15|2024-03-15"
+  expect best(monthly).previous() == "2023-12-15" and rival(monthly) is none
+}
+
+test "the day and the month are only read in the caller's order" {
+  expect after("11/01/2024|12/01/2024") == "13/01/2024"
+  expect fit("11/01/2024|12/01/2024", order: :month_first).best().next() == "01/01/2025"
+  expect after("01/30/2024|01/31/2024") == "01/32/2024"
+  expect fit("30/01/2024|31/01/2024", order: :month_first).best().next() == "32/01/2024"
+  expect fit("30-Jan-2024|31-Jan-2024", order: :month_first).best().next() == "1-Feb-2024"
+}
+
+test "padding that isn't shown follows the other part's, or else the kind of month" {
+  for (examples, next) in [
+    ("30.1.2024|31.1.2024", "1.2.2024"),
+    ("30.01.2024|31.01.2024", "01.02.2024"),
+    ("30/12/2024|31/12/2024", "01/01/2025"),
+    ("1/11/2024|1/12/2024", "1/1/2025"),
+    ("01/11/2024|01/12/2024", "01/01/2025"),
+    ("9/08/2024|9/09/2024", "9/10/2024"),
+    ("09/7/2024|09/8/2024", "09/9/2024"),
+    ("Dec 30, 2024|Dec 31, 2024", "Jan 1, 2025"),
+    ("Dec 09 2024|Dec 23 2024", "Jan 06 2025"),
+  ] {
+    expect after(examples) == next
+  }
+
+  expect rival(each("30/12/2024|31/12/2024", "Dec 30, 2024|Dec 31, 2024")) is none
+  expect best("1/1/2024|02/1/2024") fails :nothing_fits
+}
+
+test "long names beat short, whatever cycles are passed" {
+  cycles = each(series.calendar, [series.short_months], [])
+  expect after("30 May 2024|31 May 2024", 1, cycles) == "1 June 2024"
+  expect rival("30 May 2024|31 May 2024", cycles)?.next() == "1 Jun 2024"
+  expect after("1 Apr 2024|1 May 2024", 1, cycles) == "1 Jun 2024"
+
+  // A step of days comes after that, and the short names never show here.
+  expect rival("1 May 2026|1 May 2027", cycles)?.next() == "30 April 2028"
+}
+
+test "a label may have several dates and other counters" {
+  invoices = "Invoice 0098 due 2024-11-30|Invoice 0099 due 2024-12-31"
+  expect after(invoices, 2) == "Invoice 0100 due 2025-01-31|Invoice 0101 due 2025-02-28"
+  expect best(invoices).moving_count() == 2
+  expect after("2024-01-01 to 2024-01-31|2024-02-01 to 2024-02-29", 2)
+    == "2024-03-01 to 2024-03-31|2024-04-01 to 2024-04-30"
+
+  wings = Cycle(["North", "North East", "Room 1"])
+  expect after("North 2024-01-30|North East 2024-01-31", 1, [wings]) == "Room 1 2024-02-01"
+}
+
+test "in a lone label, a date goes up by one unit and ranks as an unpadded number" {
+  expect after("Minutes 2024-12-31.mp4") == "Minutes 2025-01-01.mp4"
+  expect after("Store 1234 2024-12") == "Store 1234 2025-01"
+  expect after("IMG_20240131_0042.jpg") == "IMG_20240131_0043.jpg"
+  expect after("INV-2024-03-1099") == "INV-2024-03-1100"
+  expect after("No. 007 of 2024-01-31") == "No. 008 of 2024-01-31"
+  expect after("2024-01-31 B") == "2024-02-01 B"
+  expect after("Q2 of 2024-01-31") == "Q3 of 2024-01-31"
+  expect rival("2024-01-31") is none
+}
+
+test "dates that no step fits are refused, though their parts could count" {
+  expect best("2024-01-01|2024-01-15|2024-02-01") fails :nothing_fits
+  expect best("2024-01-01|2024-02-02|2024-03-03") fails :nothing_fits
+}
+
+test "anything else is read as with dates off" {
+  expect after("Part 2024-01-31|Part 2024-01-32") == "Part 2024-01-33"
+  examples = each(
+    "1899-12-30|1899-12-31",
+    "2100-12-30|2100-12-31",
+    "30/12/24|31/12/24",
+    "Jan 30|Jan 31",
+    "2024-1-30|2024-1-31",
+    "30/12-2024|31/12-2024",
+    "30122024|31122024",
+    "12024-12-30|12024-12-31",
+    "130/12/2024|131/12/2024",
+    "7Dec 30 2024|7Dec 31 2024",
+    "30 DEC 2024|31 DEC 2024",
+    "28/02/2023|29/02/2023",
+  )
+  expect fit(examples) == fit(examples, order: none)
+}
+
+test "where forms overlap, the earliest is read, and no cycle reads part of it" {
+  expect after("30-12-2024-01-15|31-12-2024-01-15") == "01-01-2025-01-15"
+  expect after("2024-01-30-01-2025|2024-01-31-01-2025") == "2024-02-01-01-2025"
+  expect after("2024-12-31", 1, [Cycle.of_numbers(1, 31)]) == "2025-01-01"
+  expect after("No 31-12-2024-11 B", 1, [Cycle(["No 31-12-", "x"])]) == "No 31-12-2024-12 B"
+  expect rival("No 31-12-2024-11 B", [Cycle(["No 31-12-", "x"])])?.next() == "No 01-01-2025-11 B"
+  expect rival("No 31 Dec 2024", [Cycle(["No 31", "x"])]) is none
+}
+
+test "any date is returned directly, back to year 1" {
+  daily = best("2024-01-01|2024-01-02")
+  expect daily.label_at(3_000_000) == "10237-09-21"
+  expect daily.label_at(-738_885) == "0001-01-01" and daily.label_at(-738_886) is none
+  expect daily.label_at(Int.max_value()) == "25252734927768578-07-27"
+  expect best("202402|202401").later(1 << 50) fails RanOut { available: 2023 * 12 }
+  expect after("20240101|120240101") == "220240101"
+}
+
+test "a printed series gives each date's step" {
+  expect "{best("2024-01-01|2024-01-08")}" == "\{2024-01-01 +7 days}"
+  expect "{best("2024-01-02|2024-01-01")}" == "\{2024-01-02 -1 day}"
+  expect "{best("2024-06-30|2024-09-30")}" == "\{2024-06-30 +3 months on day 31}"
+  expect "{best("2024-06")}" == "\{2024-06 +1 month}"
+}
