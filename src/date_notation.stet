@@ -15,6 +15,7 @@ pub type DateField =
   | month(Size)  // Padded with zeros to at least this many digits.
   | day(Size)
   | month_name(NameLength)
+  | weekday(NameLength)
 
 // Counting in months keeps one day of the month, or the last day of a month that's shorter.
 pub type DateUnit = days | months(Day)
@@ -57,6 +58,7 @@ pub fn write(fields: [DateField], date: Date) -> Text {
       :month(width) => date.month.zero_pad(width)
       :day(width) => date.day.zero_pad(width)
       :month_name(length) => month_names(length)[date.month - 1]
+      :weekday(length) => weekday_names(length)[date.weekday()]
     })
   }
 
@@ -85,6 +87,9 @@ pub fn read_start(fields: [DateField], text: Str) -> (Date, Size)? {
         month = 1 + try month_names(length).find_where(name => rest.starts_with(name))
         size = month_names(length)[month - 1].size
       }
+      :weekday(length) => {
+        size = (try weekday_names(length).first_where(name => rest.starts_with(name))).size
+      }
     }
 
     rest = rest[size..]
@@ -97,4 +102,8 @@ pub fn read_start(fields: [DateField], text: Str) -> (Date, Size)? {
 
 fn month_names(length: NameLength) -> [Text] {
   if length == :long { ready_made.months.names } else { ready_made.short_months.names }
+}
+
+pub fn weekday_names(length: NameLength) -> [Text] {
+  if length == :long { ready_made.weekdays.names } else { ready_made.short_weekdays.names }
 }

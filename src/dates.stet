@@ -1,8 +1,10 @@
 // Finds a date that's at the same place, and in the same form, in every example.
 
 import big { Integer }
+import unicode
 import ./date_notation { DateField, DateNotation, DateUnit, NameLength }
 import ./gregorian { Date }
+import ./words
 
 // Which comes first in a date such as 01/02/2024.
 pub type DateOrder = day_first | month_first
@@ -44,12 +46,63 @@ fn forms_for(order: DateOrder) -> List<List<DateField>> {
 // A date's form, and what it is in each example.
 pub data Found { fields: List<DateField>, dates: List<Date>, sizes: List<Size> }
 
-// Returns the date that starts at these offsets, if there is one.
+// Returns the date that starts at these offsets, with its weekdays, if there is one.
 pub fn find_at(examples: [Text], offsets: [Size], order: DateOrder) -> Found? {
-  if any i, example in examples { is_digit_at(example, offsets[i] - 1) } { return none }
+  found = try first_form(examples, offsets, order)
+  longer = found.with_weekday_after(examples, offsets) else return found
+  if yields_weekday(found, examples, offsets, order) { found } else { longer }
+}
 
-  for fields in if order == :day_first { day_first_forms } else { month_first_forms } {
-    if read_all(fields, examples, offsets) is some(found) { return found }
+// Reads a date, and the weekday before it if the first example starts with one.
+fn first_form(examples: [Text], offsets: [Size], order: DateOrder) -> Found? {
+  forms = if order == :day_first { day_first_forms } else { month_first_forms }
+  rest = examples[0][offsets[0]..]
+  weekday = first_weekday(rest)
+  if weekday is none and any i, example in examples { is_digit_at(example, offsets[i] - 1) } {
+    return none
+  }
+
+  var before = List<DateField>()
+  if weekday is some((length, size)) {
+    before = [:weekday(length), :text(words.first_gap(rest[size..]))]
+  }
+
+  for fields in forms {
+    if weekday is not none and not date_notation.has_day(fields) { continue }
+    if read_all(before + fields, examples, offsets) is some(found) { return found }
+  }
+
+  none
+}
+
+fn Found.with_weekday_after(self, examples: [Text], offsets: [Size]) -> Found? {
+  if not date_notation.has_day(@fields) { return none }
+
+  rest = examples[0][offsets[0] + @sizes[0]..]
+  gap = words.first_gap(rest)
+  (length, _) = try first_weekday(rest[gap.size..])
+  read_all(@fields + [:text(gap), :weekday(length)], examples, offsets)
+}
+
+// Whether the weekday after a date is also the next date's, and that date has more claim to it.
+// It can't stay right for both, so it goes to one that has no other weekday, or else the nearer.
+fn yields_weekday(found: Found, examples: [Text], offsets: [Size], order: DateOrder) -> Bool {
+  gap = words.first_gap(examples[0][offsets[0] + found.sizes[0]..])
+  starts = List.filled_by(examples.size, i => Size(offsets[i] + found.sizes[i] + gap.size))
+  next = first_form(examples, starts, order) else return false
+  if found.fields[0] is :weekday(_) { return true }
+
+  next.with_weekday_after(examples, starts) is none
+    and next.fields[1] is :text(next_gap)
+    and unicode.grapheme_count(next_gap) < unicode.grapheme_count(gap)
+}
+
+// Returns the kind and the size of the weekday's name that a text starts with.
+fn first_weekday(text: Str) -> (NameLength, Size)? {
+  for length in NameLength.all {
+    for name in date_notation.weekday_names(length) {
+      if words.starts_with_words(text, name) { return (length, name.size) }
+    }
   }
 
   none
@@ -60,7 +113,7 @@ fn read_all(fields: [DateField], examples: [Text], offsets: [Size]) -> Found? {
   for i, example in examples {
     (date, size) = try date_notation.read_start(fields, example[offsets[i]..])
     if i == 0 and not looks_like_year(date.year) { return none }
-    if is_digit_at(example, offsets[i] + size) { return none }
+    if not words.is_word_end(example, offsets[i] + size) { return none }
     dates.push(date)
     sizes.push(size)
   }

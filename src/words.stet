@@ -30,6 +30,17 @@ pub fn is_joined_by_apostrophe(before: Str, after: Str) -> Bool {
   })
 }
 
+// Returns all that a text has before its first letter or digit.
+pub fn first_gap(text: Str) -> Str {
+  var size = 0
+  for character in text.chars {
+    if unicode.is_letter(character) or unicode.is_digit(character) { break }
+    size += character.utf8_size()
+  }
+
+  text[..size]
+}
+
 fn starts_with_letter(text: Str) -> Bool {
   var rest = text
   rest.next_char() is some(first) and unicode.is_letter(first)
@@ -39,7 +50,7 @@ fn ends_with_letter(text: Str) -> Bool {
   not text.is_empty() and starts_with_letter(text[unicode.grapheme_start(text, text.size - 1)..])
 }
 
-fn is_word_end(text: Str, at: Size) -> Bool {
+pub fn is_word_end(text: Str, at: Size) -> Bool {
   var before = text.slice(0, at) else return false
   var after = text[at..]
   var last = kind_of(before.next_back())

@@ -149,3 +149,44 @@ test "a printed series gives each date's step" {
   expect "{best("2024-06-30|2024-09-30")}" == "\{2024-06-30 +3 months on day 31}"
   expect "{best("2024-06")}" == "\{2024-06 +1 month}"
 }
+
+test "a weekday is part of its date, whatever cycles are passed" {
+  cycles = each(series.calendar, [])
+  days = "Sun 29 Dec 2024|Mon 30 Dec 2024"
+  expect after(days, 2, cycles) == "Tue 31 Dec 2024|Wed 1 Jan 2025"
+  expect best(days, cycles).moving_count() == 1 and rival(days, cycles) is none
+  for (examples, next) in [
+    ("2024-11-15 (Fri)|2024-12-15 (Sun)", "2025-01-15 (Wed)"),
+    ("Wednesday, January 31, 2024", "Thursday, February 1, 2024"),
+    ("Mon20240101|Thu20240201", "Fri20240301"),
+    ("20240101Monday|20240201Thursday", "20240301Friday"),
+    ("7Mon — 1.1.2024 (Monday)|8Thu — 1.2.2024 (Thursday)", "9Fri — 1.3.2024 (Friday)"),
+    ("2024-01-01.Mon", "2024-01-02.Tue"),
+  ] {
+    expect after(examples, 1, cycles) == next
+  }
+}
+
+test "a weekday isn't a date's if it's wrong, beyond a letter or a digit, or beside a month" {
+  expect after("Sunday service 2024-02-18|Sunday service 2024-02-25") == "Sunday service 2024-03-03"
+  expect after("Mon 2024-01-01|Mon 2024-02-01") == "Mon 2024-03-01"
+  expect after("2024-01-01 Mon|2024-02-01 Tue") == "2024-03-01 Wed"
+  expect after("Mon 2024-01|Thu 2024-02") == "Sun 2024-03"
+  expect after("2024-01 Mon|2024-02 Thu") == "2024-03 Sun"
+  gap = each(" é ", " 第 ", " 7 ", " ٧ ")
+  expect after("Mon{gap}2024-01-01|Thu{gap}2024-02-01") == "Sun{gap}2024-03-01"
+  expect after("2024-01-01{gap}Mon|2024-02-01{gap}Thu") == "2024-03-01{gap}Sun"
+}
+
+test "a word that only starts like a weekday isn't one" {
+  expect after("2024-01-01 Money") == "2024-01-02 Money"
+  expect best("2024-01-01 Mon|2024-01-02 Tues") fails :nothing_fits
+}
+
+test "a weekday that's right for the dates on both sides stays with its own" {
+  expect after("Mon 1 Jan 2024 - Mon 8 Jan 2024") == "Mon 1 Jan 2024 - Tue 9 Jan 2024"
+  expect after("Mon 1.1.2024 Mon 8.1.2024 Mon") == "Mon 1.1.2024 Tue 9.1.2024 Tue"
+  expect after("1.1.2024 - Mon, 8.1.2024 - Mon") == "1.1.2024 - Mon, 9.1.2024 - Tue"
+  expect after("2024-01-01 - Monday 1 January 2024") == "2024-01-01 - Tuesday 2 January 2024"
+  expect rival("2024-01-01 Mon 2024-01-08")?.next() == "2024-01-02 Tue 2024-01-08"
+}
