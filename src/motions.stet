@@ -17,9 +17,14 @@ pub data Motion { counter: Counter, outgoing: Link? = none }
 // Returns the counters that give a column's values while they take the `incoming` carry.
 pub fn motions_of(column: Column, incoming: Link?) -> List<Motion> {
   if incoming is some(link) and not can_take(column, link) { return [] }
-  if column.is_lone() and column.notation is :date(style) and not style.has_own_unit() { return [] }
 
   changes = own_changes(column, incoming)
+  if column.notation is :date(style) {
+    // A date only takes a carry if it isn't moving. That one, like a lone one, goes by its unit.
+    if incoming is not none and not changes[0].is_zero() { return [] }
+    if (incoming is not none or column.is_lone()) and not style.has_own_unit() { return [] }
+  }
+
   var motions = List<Motion>()
   if without_carry(column, changes, incoming?.direction) is some(counter) {
     motions.push(Motion { counter })
@@ -43,7 +48,6 @@ pub fn motions_of(column: Column, incoming: Link?) -> List<Motion> {
 }
 
 fn can_take(column: Column, link: Link) -> Bool {
-  if column.notation is :date(_) { return false }
   if link.is_shown() { return not column.is_constant() }
 
   // With nothing to show for it, a word isn't taken for a counter, though one capital may be.

@@ -38,6 +38,12 @@ pub fn cost_of(
   }
 
   if column.notation is :date(style) {
+    // It takes a carry as a ready-made cycle does, which is before any number.
+    if incoming is not none {
+      cost.cycles = -1
+      cost.lost_carries = 1
+    }
+
     match style.unit {
       :days => cost.day_steps = 1
       :months(day) => cost.days_of_month = -day

@@ -190,3 +190,47 @@ test "a weekday that's right for the dates on both sides stays with its own" {
   expect after("2024-01-01 - Monday 1 January 2024") == "2024-01-01 - Tuesday 2 January 2024"
   expect rival("2024-01-01 Mon 2024-01-08")?.next() == "2024-01-02 Tue 2024-01-08"
 }
+
+fn with_shifts() -> List<Cycle> { series.calendar + [Cycle(["Early", "Late", "Night"])] }
+
+test "a date that isn't moving takes a carry, one unit for each turn" {
+  for (examples, next) in [
+    ("2024-02-29 Late|2024-02-29 Night", "2024-03-01 Early"),
+    ("2024-03-01 Late|2024-03-01 Early", "2024-02-29 Night"),
+    ("Night, Thu 29 Feb 2024", "Early, Fri 1 Mar 2024"),
+    ("2024-12 Late|2024-12 Night", "2025-01 Early"),
+    ("2024-02-29 Night|2024-03-01 Early", "2024-03-01 Late"),
+  ] {
+    expect after(examples, 1, with_shifts()) == next
+    expect best(examples, with_shifts()).moving_count() == 1
+  }
+
+  expect after("2024-01-31 run 2|2024-01-31 run 3|2024-02-01 run 1", 3)
+    == "2024-02-01 run 2|2024-02-01 run 3|2024-02-02 run 1"
+}
+
+test "a date takes the carry of the caller's cycle before a number does" {
+  number = each("7", "123456789", "2024")
+  expect after("{number} Night, 2024-02-29", 1, with_shifts()) == "{number} Early, 2024-03-01"
+}
+
+test "a ready-made cycle only moves a date if the examples show it" {
+  expect after("2024-10-15 Q3|2024-10-15 Q4") == "2024-10-15 Q1"
+  expect after("2024-10 Q4|2024-11 Q1", 4) == "2024-11 Q2|2024-11 Q3|2024-11 Q4|2024-12 Q1"
+  expect after("Store 1234 Q3 2024-10-15|Store 1234 Q4 2024-10-15") == "Store 1235 Q1 2024-10-15"
+
+  // Nor does its carry pass the date.
+  expect after("7 2024-10-15 Nov|7 2024-10-15 Dec") == "7 2024-10-15 Jan"
+  expect rival("7 2024-10-15 Nov|7 2024-10-15 Dec")?.next() == "7 2024-10-16 Jan"
+}
+
+test "a date gives no carry, and takes none if it's moving" {
+  expect rival("7 2024-12-30|7 2024-12-31") is none
+  expect after("2024-01-01 Late|2024-01-02 Night", 1, with_shifts()) == "2024-01-03 Early"
+  expect rival("2024-01-01 Late|2024-01-02 Night", with_shifts()) is none
+  expect after("2024-01-15 Night|2024-02-15 Early", 1, with_shifts()) == "2024-03-15 Late"
+  expect best(
+    "2024-01-01 Late|2024-01-02 Night|2024-01-04 Early",
+    with_shifts(),
+  ) fails :nothing_fits
+}
