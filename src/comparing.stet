@@ -1,7 +1,10 @@
 // Tells readings that give different labels from those that only describe them differently, as
 // "Q" and a number from 1 to 4 describe the quarters.
 
+import big { Integer }
+import ./counter { Counter, remainder }
 import ./edges
+import ./gregorian
 import ./link { Direction }
 import ./reading { Series }
 
@@ -40,10 +43,18 @@ pub fn find_difference(a: Series, b: Series) -> Int? {
 // Returns the longest turn among the counters that the other series lacks.
 fn turn_length(series: Series, other: Series) -> Int {
   lengths = series.counters.filter_map(counter => {
-    size = (try counter.range).size
+    size = try period_of(counter)
     if other.counters.has(counter) { return none }
     if size.to_int() is some(length) and length < longest_scan { length } else { longest_scan }
   })
 
   lengths.max() else 0
+}
+
+// A date has no range, but all of it except the year comes around with the calendar.
+fn period_of(counter: Counter) -> Integer? {
+  :date(style) = counter.notation else return (try counter.range).size
+  era = if style.unit == :days { gregorian.days_in_era } else { gregorian.months_in_era }
+  step = remainder(counter.step, Integer.from_int(era)).to_int() else panic("it's less than an era")
+  Integer.from_int(era / era.gcd(step))
 }

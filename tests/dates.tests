@@ -234,3 +234,17 @@ test "a date gives no carry, and takes none if it's moving" {
     with_shifts(),
   ) fails :nothing_fits
 }
+
+test "a rival is reported even if it differs on just one leap day" {
+  // The numbers leave nine labels, and 2100 is no leap year.
+  examples = "0 8 2097-02-28|1 7 2098-02-28"
+  expect best(examples).later(7)[5..] == ["7 1 2104-02-29", "8 0 2105-02-28"]
+  expect rival(examples)?.later(7) is some(labels)
+    and labels[5..] == ["7 1 2104-02-28", "8 0 2105-02-28"]
+}
+
+test "days that always give the same dates as months aren't a rival" {
+  expect rival("2000-05-31|2400-05-31") is none
+  expect rival("31 May 2000|31 May 2400") is none
+  expect rival("2001-04-30|2005-04-30")?.label_at(25) == "2101-05-01"
+}
