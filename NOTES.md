@@ -56,7 +56,7 @@ Dates, when the caller turns them on:
 - The text between a date and its weekday has to be the same in every example. A date may have a weekday on each side.
 - A weekday that's right for the dates on both sides of it belongs to the one that has no other. If neither has, it belongs to the nearer, or the earlier if they're as near, and if both have, to the later.
 - A date's weekday counts as a cycle's name in rules 8 and 10, whatever cycles are passed. So "2024-01-01.Mon" goes on to "2024-01-02.Tue".
-- A date gives no carry, and a moving one takes none. One that isn't moving goes on by one unit for each turn, and in ties 1 and 3 it then ranks as a ready-made cycle that doesn't carry. So it takes the carry of a caller's cycle before any number does.
+- A date gives no carry, and a moving one takes none. One that isn't moving goes on by one unit for each turn, and in ties 1 and 3, one that takes an unshown carry ranks as a ready-made cycle that doesn't carry. So it takes such a carry from a caller's cycle before any number does.
 
 Ties in moving counters go, in this order, to the reading:
 1. with the fewest unshown carries from one ready-made cycle into another, or into a second use of itself. Carrying into part of a name, such as the Q or the 4 of Q4, counts as carrying into the name. If a cycle of the caller's reads just that part, its carry counts as the name's too.

@@ -38,8 +38,8 @@ pub fn cost_of(
   }
 
   if column.notation is :date(style) {
-    // It takes a carry as a ready-made cycle does, which is before any number.
-    if incoming is not none {
+    // Like a ready-made cycle, it takes a carry before any number if it would otherwise be fixed.
+    if incoming is some(link) and not link.is_shown() {
       cost.cycles = -1
       cost.lost_carries = 1
     }

@@ -214,6 +214,11 @@ test "a date takes the carry of the caller's cycle before a number does" {
   expect after("{number} Night, 2024-02-29", 1, with_shifts()) == "{number} Early, 2024-03-01"
 }
 
+test "a date that changes draws no carry away from a number, just as a weekday doesn't" {
+  expect after("Week 1 day 5, Mon|Week 2 day 1, Tue") == "Week 2 day 2, Wed"
+  expect after("Week 1 day 5, 2024-01-01|Week 2 day 1, 2024-01-02") == "Week 2 day 2, 2024-01-03"
+}
+
 test "a ready-made cycle only moves a date if the examples show it" {
   expect after("2024-10-15 Q3|2024-10-15 Q4") == "2024-10-15 Q1"
   expect after("2024-10 Q4|2024-11 Q1", 4) == "2024-11 Q2|2024-11 Q3|2024-11 Q4|2024-12 Q1"
