@@ -4,7 +4,7 @@
 // the spec's rule, and the rest choose what a person most likely meant.
 pub data Cost {
   moving: Int = 0,           // Counters with a step of their own.
-  renamings: Int = 0,        // Unshown carries from one ready-made name into another.
+  renamings: Int = 0,        // Unshown carries from a ready-made name into another, or a date.
   guesses: Int = 0,          // Things that are assumed though nothing asked for them.
   cycles: Int = 0,           // Minus the caller's cycles in use that break no extension.
   in_extension: Int = 0,     // Counters that break a lone file name's extension.
@@ -17,6 +17,7 @@ pub data Cost {
   neighbor_digits: Int = 0,  // Minus the digits of the numbers that take carries.
   carry_distance: Int = 0,   // The characters of fixed text that carries cross.
   rightward_carries: Int = 0,
+  range_doubt: Int = 0,    // In a label with a date, the likelier ranges that were passed over.
   day_steps: Int = 0,      // Dates that count in days.
   days_of_month: Int = 0,  // Minus the days that are kept by the dates that count in months.
   short_names: Int = 0,    // Dates that have a month's short name.
@@ -40,6 +41,7 @@ pub fn Cost.plus(self, other: Cost) -> Cost {
     neighbor_digits: @neighbor_digits + other.neighbor_digits,
     carry_distance: @carry_distance + other.carry_distance,
     rightward_carries: @rightward_carries + other.rightward_carries,
+    range_doubt: @range_doubt + other.range_doubt,
     day_steps: @day_steps + other.day_steps,
     days_of_month: @days_of_month + other.days_of_month,
     short_names: @short_names + other.short_names,

@@ -38,14 +38,15 @@ data Node { place: Size, link: Link? = none }
 // A part, and the nodes on its left and its right.
 data Piece { from: Node, to: Node, part: Part, cost: Cost }
 
-data Search { divided: read Division, cycles: [Cycle], extension_start: Size? }
+data Search { divided: read Division, cycles: [Cycle], extension_start: Size?, has_date: Bool }
 
 pub fn readings_of(examples: [Text], cycles: [Cycle], order: DateOrder? = none) -> Readings {
   require not examples.is_empty()
 
   divided = division.divide(examples, cycles, order)
   extension_start = extensions.start_of_kept(examples, divided)
-  pieces = Search { divided, cycles, extension_start }.every_piece()
+  has_date = divided.spans.any(span => span.is_date())
+  pieces = Search { divided, cycles, extension_start, has_date }.every_piece()
   lay_out(pieces, divided, examples.size)
 }
 
@@ -113,7 +114,7 @@ fn Search.pieces_of(self, span: Span, incoming: Link?) -> List<Piece> {
         is_renamed: incoming is some(link) and link.would_rename(span, @divided),
       }
 
-      motions.motions_of(column, incoming).map(motion => {
+      pieces = motions.motions_of(column, incoming).map(motion => {
         cost = ranking.cost_of(motion, column, site, incoming, @cycles)
         var outgoing = motion.outgoing
         if edit outgoing is some(link) and link.seeks_year {
@@ -127,8 +128,23 @@ fn Search.pieces_of(self, span: Span, incoming: Link?) -> List<Piece> {
 
         piece_over(span, incoming, outgoing, :counter(motion.counter), cost)
       })
+
+      if @has_date { with_ranges_ranked(pieces) } else { pieces }
     }
   }
+}
+
+// Of the pieces that only differ in their range, the likelier comes first, and so wins a tie. But
+// that has to be settled before the ties between a date's steps, which takes a cost.
+fn with_ranges_ranked(pieces: [Piece]) -> List<Piece> {
+  List.filled_by(pieces.size, at => {
+    piece = pieces[at]
+    range_doubt = pieces[..at].count(other => {
+      other.from == piece.from and other.to == piece.to and other.cost == piece.cost
+    })
+
+    Piece { ..piece, cost: Cost { ..piece.cost, range_doubt } }
+  })
 }
 
 fn piece_over(span: Span, incoming: Link?, outgoing: Link?, take part: Part, cost: Cost) -> Piece {

@@ -253,3 +253,9 @@ test "days that always give the same dates as months aren't a rival" {
   expect rival("31 May 2000|31 May 2400") is none
   expect rival("2001-04-30|2005-04-30")?.label_at(25) == "2101-05-01"
 }
+
+test "another step for a date is a better rival than a less likely range" {
+  expect after("1.9 2024-01-15|2.1 2024-02-15") == "2.2 2024-03-15"
+  expect rival("1.9 2024-01-15|2.1 2024-02-15")?.next() == "2.2 2024-03-17"
+  expect rival("1.9 2024-01-15|2.1 2024-01-16")?.next() == "2.3 2024-01-17"
+}
