@@ -1,8 +1,11 @@
 // Tests the package against the model in model/, which lists all the readings of some examples.
 
 import random
-import series { Cycle }
+import series { Cycle, DateOrder }
+import time
+import ./model/dates { DateStyle }
 import ./model/judge
+import ./model/layouts
 
 // The words that a place in a label can have, in order. They're on both sides of where a counter
 // may come around. The _ keeps long words apart, since the model's values have to fit an Int.
@@ -87,5 +90,55 @@ test "drawn labels are read as the model reads them" (seed: u64) {
   for count in [1, 2, 2, 3, 3, 4] {
     examples = drawn_examples(edit rng, count, places)
     judge.check_answer(examples, pick(edit rng, cycle_lists))
+  }
+}
+
+// The last row isn't dates, or is only in part.
+const date_patterns: List<Text> = [
+  "%Y-%m-%d", "%Y%m%d", "%Y_%m_%d", "%Y.%m", "%Y/%m", "%Y%m",
+  "%d/%m/%Y", "%m/%d/%Y", "%-d.%-m.%Y", "%-m-%d-%Y", "%-d_%m_%Y",
+  "%-d %b %Y", "%d-%B-%Y", "%b %d %Y", "%B %-d, %Y",
+  "%Y-%-m-%-d", "%d/%m-%Y", "%d%m%Y", "%b %Y", "%Y-%m/%d",
+]
+
+const weekday_patterns: List<Text> = ["#", "#", "#", "%a #", "%A, #", "# (%a)", "#%A", "%a # %A"]
+
+fn drawn_dates(edit rng: random.Rng, count: Size) -> List<Text> {
+  pattern = pick(edit rng, weekday_patterns).replace("#", pick(edit rng, date_patterns))
+  day = pick(edit rng, [1, 9, 12, 28, 29, 30, 31])
+  (year, month) = (pick(edit rng, [1900, 2023, 2024, 2099]), pick(edit rng, [1, 2, 4, 5, 9, 12]))
+  first = time.Date { year, month, day: 1 }.with_day(day)
+  by_months = rng.below(3) == 0
+  style = DateStyle { pattern, kept_day: if by_months { day } else { none } }
+  usual = pick(edit rng, if by_months { [1, 1, -1, 2, 3, 12, 48] } else { [0, 0, 0, 1, 1, -1, 7] })
+  var value = style.value_of(first), written = List<Text>()
+  for _ in 0..count {
+    written.push(style.write(value))
+    value += if rng.below(5) == 0 { rng.below(3) - 1 } else { usual }
+  }
+
+  written
+}
+
+// The model's list grows exponentially, and each date that isn't read is several parts. Its values
+// have to fit an Int even billions of labels on, which those of two joined dates don't.
+fn is_beyond_model(examples: [Text], order: DateOrder) -> Bool {
+  numbers = examples.join(" ")
+  layouts.part_count(examples, order) > 6
+    or numbers.bytes.split_where(byte => not byte.is_digit()).any(number => number.size > 9)
+}
+
+// Other parts may run into a date, to hide it or to make another.
+test "drawn labels with dates are read as the model reads them" (seed: u64) {
+  order = each(DateOrder.all)
+  var rng = random.new(seed)
+  for count in [1, 2, 2, 3, 3, 4] {
+    var parts = List.filled_by(1 + rng.below(2), _ => drawn_dates(edit rng, count))
+    if rng.below(4) > 0 { parts.push(drawn_examples(edit rng, count, every_place)) }
+    rng.shuffle(edit parts)
+    gap = pick(edit rng, Gap.all).text
+    examples = List.filled_by(count, at => parts.map(part => part[at]).join(gap))
+    if is_beyond_model(examples, order) { continue }
+    judge.check_answer(examples, pick(edit rng, cycle_lists), order)
   }
 }

@@ -1,7 +1,8 @@
 // Compares the package's answer with the model's list of all the readings.
 
 import big { Integer }
-import series { Cycle, Series }
+import series { Cycle, DateOrder, Series }
+import ./dates { DateStyle }
 import ./layouts { Style }
 import ./ranks
 import ./readings { Dial, Range, Reading }
@@ -10,18 +11,18 @@ import ./readings { Dial, Range, Reading }
 const largest_lap = 1000
 
 // Tests that the answer is the one that NOTES.md asks for.
-pub fn check_answer(examples: [Text], cycles: [Cycle]) {
-  compare(examples, cycles) catch Disagreement { reason } {
+pub fn check_answer(examples: [Text], cycles: [Cycle], order: DateOrder? = none) {
+  compare(examples, cycles, order) catch Disagreement { reason } {
     panic("{examples} with {cycles.map(cycle => cycle.names[0])}: {reason}")
   }
 }
 
 data Disagreement { reason: Text }
 
-fn compare(examples: [Text], cycles: [Cycle]) {
+fn compare(examples: [Text], cycles: [Cycle], order: DateOrder?) {
   names = cycles.map(cycle => cycle.names)
-  listed = readings.readings_of(examples, names)
-  fit = series.infer(examples, cycles) catch refusal {
+  listed = readings.readings_of(examples, names, order)
+  fit = series.infer(examples, cycles, order) catch refusal {
     if not listed.is_empty() {
       fail Disagreement { reason: "refused, though {listed[0]} fits" }
     }
@@ -31,7 +32,7 @@ fn compare(examples: [Text], cycles: [Cycle]) {
   }
 
   best = listed_as(fit.best(), listed)
-  named = ranks.ready_made_names(examples, names)
+  named = ranks.ready_made_names(examples, names, order)
   ranked = listed
     .map(reading => (ranks.rank_of(reading, listed, names, named), reading))
     .sorted_by(((rank, _)) => rank)
@@ -55,7 +56,16 @@ fn compare(examples: [Text], cycles: [Cycle]) {
 
   for (rank, other) in ranked {
     if rival_rank is some(limit) and rank >= limit { return }
-    if differ(best, other) { fail Disagreement { reason: "{other} was missed by {fit}" } }
+
+    // A rank leaves out the range, which is settled before the dates are.
+    is_behind = rival_rank is some(limit)
+      and ranks.Rank { ..rank, date_choice: limit.date_choice } == limit
+      and ranked.any(
+        ((tied, likelier)) => tied == rank and ranks.has_likelier_range(likelier, other)
+      )
+    if not is_behind and differ(best, other) {
+      fail Disagreement { reason: "{other} was missed by {fit}" }
+    }
   }
 }
 
@@ -99,7 +109,7 @@ fn dial_of(counter: series.Counter) -> Dial {
     :digits(width) => :digits(width)
     :letters(case) => if case == :upper { :capitals } else { :small_letters }
     :names(cycle) => :names(cycle.names)
-    :date(_) => panic("dates are off")
+    :date(date) => :date(date_style_of(date))
   }
 
   Dial {
@@ -108,6 +118,22 @@ fn dial_of(counter: series.Counter) -> Dial {
     step: small(counter.step),
     range: counter.range.map(range => Range { low: small(range.low), size: small(range.size) }),
     carry: counter.carry.map(side => if side == :left { -1 } else { 1 }) else 0,
+  }
+}
+
+fn date_style_of(date: series.DateNotation) -> DateStyle {
+  codes: List<Text> = date.fields.map(field => match field {
+    :text(text) => text
+    :year => "%Y"
+    :month(width) => if width == 2 { "%m" } else { "%-m" }
+    :day(width) => if width == 2 { "%d" } else { "%-d" }
+    :month_name(length) => if length == :long { "%B" } else { "%b" }
+    :weekday(length) => if length == :long { "%A" } else { "%a" }
+  })
+
+  DateStyle {
+    pattern: codes.join(""),
+    kept_day: if date.unit is :months(day) { day } else { none },
   }
 }
 

@@ -1,7 +1,10 @@
 // The first part of a slow model of the package, which follows NOTES.md and shares no code with it.
 // This lists every way to divide some examples. It only knows ASCII, and values that fit an Int.
 
-pub type Style = digits(Int) | capitals | small_letters | names(List<Text>)
+import series { DateOrder }
+import ./dates { DateStyle, Dated }
+
+pub type Style = digits(Int) | capitals | small_letters | names(List<Text>) | date(DateStyle)
 
 // What might count, with its text and its value in each example.
 pub data Field { style: Style, words: List<Text>, values: List<Int> }
@@ -17,6 +20,7 @@ pub fn Style.write(self, value: Int) -> Text? {
     :capitals => column_name(value)
     :small_letters => column_name(value).lower_ascii()
     :names(names) => names[value]
+    :date(style) => style.write(value)
   }
 }
 
@@ -34,14 +38,68 @@ pub fn Field.width(self) -> Int? {
   if @words.all(word => word.size == @words[0].size) { @words[0].size } else { none }
 }
 
-pub fn layouts_of(examples: [Text], cycles: [List<Text>]) -> List<Layout> {
+// Takes the dates out first, and divides the text around them as if it stood alone.
+pub fn layouts_of(
+  examples: [Text],
+  cycles: [List<Text>],
+  order: DateOrder? = none,
+) -> List<Layout> {
+  known = order else return dateless_layouts(examples, cycles)
+  rows = examples.map(example => words_of(example))
+  var layouts: List<Layout> = [Layout { texts: [""], fields: [] }], done = 0
+  for date in dates.dates_in(rows, known == :day_first) {
+    before = dateless_layouts(rows.map(row => row[done..date.from].join("")), cycles)
+    layouts = joined(joined(layouts, before), date_layouts(date, rows))
+    done = date.to
+  }
+
+  joined(layouts, dateless_layouts(rows.map(row => row[done..].join("")), cycles))
+}
+
+// Returns how many words and numbers the first example has, where a date is just one.
+pub fn part_count(examples: [Text], order: DateOrder) -> Int {
+  rows = examples.map(example => words_of(example))
+  found = dates.dates_in(rows, order == :day_first)
+  count_parts(rows[0]) - found.sum(date => count_parts(rows[0][date.from..date.to]) - 1)
+}
+
+fn count_parts(words: [Text]) -> Int { words.count(word => kind_of(word[0]) != ' ') }
+
+fn words_of(text: Str) -> List<Text> {
+  if text.is_empty() { return [] }
+  ends = [0] + word_ends(text)
+  List.filled_by(ends.size - 1, at => copy text[ends[at]..ends[at + 1]])
+}
+
+fn joined(firsts: [Layout], seconds: [Layout]) -> List<Layout> {
+  firsts.flat_map(first => seconds.map(second => {
+    var texts = copy first.texts
+    texts[first.fields.size].add(second.texts[0])
+    Layout { texts: texts + second.texts[1..], fields: first.fields + second.fields }
+  }))
+}
+
+fn date_layouts(date: Dated, rows: [List<Text>]) -> List<Layout> {
+  words: List<Text> = rows.map(row => row[date.from..date.to].join(""))
+  var layouts = List<Layout>()
+  if Set.of(words).size == 1 { layouts.push(Layout { texts: [words[0]], fields: [] }) }
+  for style in date.styles() {
+    values = date.dates.map(day => style.value_of(day))
+    if values.map(value => style.write(value)) != words { continue }
+    layouts.push(Layout { texts: ["", ""], fields: [Field { style: :date(style), words, values }] })
+  }
+
+  layouts
+}
+
+fn dateless_layouts(examples: [Text], cycles: [List<Text>]) -> List<Layout> {
   if examples.all(example => example.is_empty()) { return [Layout { texts: [""], fields: [] }] }
   if examples.any(example => example.is_empty()) { return [] }
 
   var layouts = List<Layout>()
   words: List<Text> = examples.map(example => copy example[..word_ends(example)[0]])
   if fixed_start(words) is some(text) {
-    for rest in layouts_of(examples.map(example => copy example[text.size..]), cycles) {
+    for rest in dateless_layouts(examples.map(example => copy example[text.size..]), cycles) {
       layouts.push(Layout { ..rest, texts: [text + rest.texts[0]] + rest.texts[1..] })
     }
   }
@@ -50,7 +108,7 @@ pub fn layouts_of(examples: [Text], cycles: [List<Text>]) -> List<Layout> {
     [number_field(words), letter_field(words)] + cycles.map(names => cycle_field(examples, names))
   for field in fields.filter_map(field => field) {
     rests = List.filled_by(examples.size, at => copy examples[at][field.words[at].size..])
-    for rest in layouts_of(rests, cycles) {
+    for rest in dateless_layouts(rests, cycles) {
       layouts.push(Layout { texts: [""] + rest.texts, fields: [field] + rest.fields })
     }
   }

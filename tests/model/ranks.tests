@@ -1,6 +1,7 @@
 // Ranks a reading by the order of ties in NOTES.md. It looks at a whole reading at once, and asks
 // the other readings where else a carry could go.
 
+import series { DateOrder }
 import ./layouts { Field, Style }
 import ./readings { Reading }
 
@@ -19,6 +20,7 @@ pub data Rank {
   minus_digits: Int,
   distance: Int,
   rightward: Int,
+  date_choice: (Int, Int, Int),
 }
 
 pub Rank is Ordered
@@ -35,9 +37,9 @@ const ready_made: List<Text> = [
 pub data Stretch { from: Int, to: Int }
 
 // Returns each place where the examples can be read as a ready-made cycle.
-pub fn ready_made_names(examples: [Text], cycles: [List<Text>]) -> Set<Stretch> {
+pub fn ready_made_names(examples: [Text], cycles: [List<Text>], order: DateOrder?) -> Set<Stretch> {
   var found = Set<Stretch>()
-  for layout in layouts.layouts_of(examples, cycles) {
+  for layout in layouts.layouts_of(examples, cycles, order) {
     var to = 0
     for at, field in layout.fields {
       from = to + layout.texts[at].size
@@ -64,13 +66,17 @@ pub fn rank_of(
   takers = positions.filter(at => reading.source_of(at) is not none)
   dot = kept_extension(reading, listed)
   breakers = positions.filter(at => dot is some(start) and breaks_extension(reading, at, start))
+  dates = dials.filter_map(dial => if dial.style is :date(style) { style } else { none })
+  drawn_in = takers.count(at => dials[at].style is :date(_) and not reading.shows_carry_into(at))
   Rank {
     moving: reading.moving_count(),
     renamings: takers.count(at => is_renamed(reading, at, named)),
     guesses: positions.sum(at => guess_count(reading, at, listed, named)),
-    minus_cycles: -positions.count(at => dials[at].style is :names(_) and not breakers.has(at)),
+    minus_cycles: -positions.count(at => dials[at].style is :names(_) and not breakers.has(at))
+      - drawn_in,
     in_extension: breakers.size,
-    cycles_without_carry: dials.count(dial => dial.style is :names(_) and dial.carry == 0),
+    cycles_without_carry: dials.count(dial => dial.style is :names(_) and dial.carry == 0)
+      + drawn_in,
     uneven_steps: dials.count(dial => {
       dial.range is some(range) and dial.step != 0 and range.size % dial.step != 0
     }),
@@ -89,16 +95,23 @@ pub fn rank_of(
       if carry == 0 { 0 } else { reading.texts[max(at, at + carry)].size }
     }),
     rightward: dials.count(dial => dial.carry == 1),
+    date_choice: (
+      dates.count(style => style.kept_day is none),
+      -dates.sum(style => style.kept_day else 0),
+      dates.count(style => style.pattern.contains("%b")),
+    ),
   }
 }
 
-// Whether a dial in a ready-made name takes an unshown carry from a cycle in another such name.
+// Whether a date, or a dial in a ready-made name, takes an unshown carry from a cycle in such a
+// name.
 fn is_renamed(reading: Reading, at: Int, named: Set<Stretch>) -> Bool {
   source = unshown_cycle_into(reading, at) else return false
   [source, at].all(end => {
     (field, from) = (reading.fields[end], reading.offset_of(end))
     own = Stretch { from, to: from + field.words[0].size }
     is_ready_made(field.style)
+      or field.style is :date(_)
       or named.any(name => name != own and name.from <= own.from and own.to <= name.to)
   })
 }
@@ -163,6 +176,7 @@ fn lone_choice(reading: Reading) -> (Int, Int) {
   kind = match reading.fields[at].style {
     :names(_) => 0
     :digits(_) => if word.size > 1 and word[0] == '0' { 1 } else { 2 }
+    :date(_) => 2
     :capitals | :small_letters => 3
   }
 

@@ -2,6 +2,7 @@
 // and a carry from the examples, this tries each that might do, and keeps those that give them
 // back.
 
+import series { DateOrder }
 import ./layouts { Field, Layout, Style }
 
 pub data Range { low: Int, size: Int }
@@ -80,8 +81,12 @@ fn Dial.value_at(self, index: Int, carried: Int) -> Int {
   @start + @step * index + carried - @turns_at(index, carried) * (@range?.size else 0)
 }
 
-pub fn readings_of(examples: [Text], cycles: [List<Text>]) -> List<Reading> {
-  readings = layouts.layouts_of(examples, cycles).flat_map(layout => {
+pub fn readings_of(
+  examples: [Text],
+  cycles: [List<Text>],
+  order: DateOrder? = none,
+) -> List<Reading> {
+  readings = layouts.layouts_of(examples, cycles, order).flat_map(layout => {
     dials_from(layout, 0)
       .map(dials => Reading { texts: layout.texts, fields: layout.fields, dials })
   })
@@ -213,6 +218,14 @@ fn Turning.is_tried(self, dial: Dial) -> Bool {
     if is_alone and not (-range.size < 2 * dial.step <= range.size) { return false }
   }
 
+  if @field.style is :date(style) {
+    return if @takes_carry {
+      dial.step == 0 and style.goes_by_unit()
+    } else {
+      style.goes_by_unit() or not @is_lone()
+    }
+  }
+
   if not @field.is_letters() { return true }
   if @is_lone() {
     return @field.words[0].size <= if @field.style == :capitals { 2 } else { 1 }
@@ -235,6 +248,7 @@ fn Turning.confirms(self, dial: Dial) -> Bool {
 fn Turning.ranges(self) -> List<Range?> {
   if @field.style is :names(names) { return [Range { low: 0, size: names.size }] }
   if @carry == 0 { return [none] }
+  if @field.style is :date(_) { return [] }
 
   changes = @changes().sorted()
   size = changes[changes.size - 1] - changes[0]

@@ -1,0 +1,177 @@
+// The model's dates. Where the package tries each form in turn, this looks at the shape of the
+// words and then at their padding. Its calendar is the library's.
+
+import time
+
+const long_months: List<Text> =
+  names_of("January February March April May June July August September October November December")
+
+const long_days: List<Text> = names_of("Monday Tuesday Wednesday Thursday Friday Saturday Sunday")
+
+fn names_of(names: Str) -> List<Text> { names.words().map(name => copy name) }
+
+// The pattern has strftime's codes. A style with a kept day counts months, and any other days.
+pub data DateStyle { pattern: Text, kept_day: Int? }
+
+pub fn DateStyle.has_day(self) -> Bool { @pattern.contains("%d") or @pattern.contains("%-d") }
+
+pub fn DateStyle.goes_by_unit(self) -> Bool { @kept_day is none or not @has_day() }
+
+// The library stops at 9999, so this writes a date of the first 400 years with a later year.
+pub fn DateStyle.write(self, value: Int) -> Text {
+  first = time.Date { year: 1, month: 1, day: @kept_day else 1 }
+  era = if @kept_day is none { 146_097 } else { 4800 }
+  date = (if @kept_day is none {
+    first.plus_days(value % era)
+  } else {
+    first.plus_months(value % era)
+  }) else panic("it's in the first 400 years")
+
+  (month, weekday) = (long_months[date.month - 1], long_days[date.weekday() - 1])
+  @pattern
+    .replace("%Y", (date.year + value / era * 400).zero_pad(4))
+    .replace("%m", date.month.zero_pad(2))
+    .replace("%-m", "{date.month}")
+    .replace("%d", date.day.zero_pad(2))
+    .replace("%-d", "{date.day}")
+    .replace("%B", month)
+    .replace("%b", month[..3])
+    .replace("%A", weekday)
+    .replace("%a", weekday[..3])
+}
+
+pub fn DateStyle.value_of(self, date: time.Date) -> Int {
+  first = time.Date { year: 1, month: 1, day: 1 }
+  if @kept_day is none { time.days_between(first, date) } else { first.months_until(date) }
+}
+
+// A date that takes up the words from `from` to `to` in every example.
+pub data Dated { from: Int, to: Int, pattern: Text, dates: List<time.Date> }
+
+// Lists the styles that might write it. Not all of them do.
+pub fn Dated.styles(self) -> List<DateStyle> {
+  patterns = Set.of([@pattern, @pattern.replace("%B", "%b")]).keys()
+  has_day = DateStyle { pattern: @pattern, kept_day: none }.has_day()
+  days: List<Int?> = if has_day { [none] + List.filled_by(31, at => some(at + 1)) } else { [1] }
+  patterns.flat_map(pattern => days.map(kept_day => DateStyle { pattern, kept_day }))
+}
+
+// Each row has the words of one example. The model's cycles never shift a date to another word.
+pub fn dates_in(rows: [List<Text>], is_day_first: Bool) -> List<Dated> {
+  var found = List<Dated>(), from = 0
+  while from < rows[0].size {
+    longest = [6, 5, 3, 1].filter_map(count => date_at(rows, from, from + count, is_day_first))
+    from += 1
+    if longest.first() is some(date) {
+      found.push(date)
+      from = date.to
+    }
+  }
+
+  with_weekdays(found, rows)
+}
+
+fn date_at(rows: [List<Text>], from: Int, to: Int, is_day_first: Bool) -> Dated? {
+  var shapes = Set<Text>(), dates = List<time.Date>(), days = List<Text>(), months = List<Text>()
+  for row in rows {
+    if to > row.size or (from > 0 and row[from - 1][0].is_digit()) { return none }
+    (shape, year, month, day) = try parts_of(row[from..to], is_day_first)
+    month_number =
+      month.to_int() else (1 + try long_months.find_where(name => name.starts_with(month)))
+    if year.size != 4 or month.size > 2 and month[0].is_digit() or day.size > 2 { return none }
+    dates.push(try time.Date.of(try year.to_int(), month_number, try day.to_int()))
+    shapes.add(shape)
+    days.push(day)
+    months.push(month)
+  }
+
+  if shapes.size > 1 or not (1900 <= dates[0].year <= 2099) { return none }
+
+  var pattern = copy shapes.keys()[0]
+  is_named = months[0][0].is_letter()
+  (day_shown, month_shown) = (padding_of(days), padding_of(months))
+  if not (day_shown else month_shown else (not is_named)) { pattern = pattern.replace("%D", "%-d") }
+  if not (month_shown else day_shown else true) { pattern = pattern.replace("%M", "%-m") }
+  if is_named {
+    pattern =
+      pattern.replace("%N", if months.all(name => long_months.has(name)) { "%B" } else { "%b" })
+  }
+
+  pattern = pattern.replace("%D", "%d").replace("%M", "%m")
+  if writes(pattern, dates, rows, from, to) { Dated { from, to, pattern, dates } } else { none }
+}
+
+// Returns the shape of some words, and their year, month and day. %D, %M and %N are a day, a month
+// and a month's name whose spelling is still open.
+fn parts_of(words: [Text], is_day_first: Bool) -> (Text, Text, Text, Text)? {
+  is_name = words.map(word => word[0].is_letter())
+  match words {
+    [all] if all.size == 6 => ("%Y%m", all[..4], all[4..], "01")
+    [all] if all.size == 8 => ("%Y%m%d", all[..4], all[4..6], all[6..])
+    [year, gap, month] if "-/._".contains(gap) => ("%Y{gap}%m", year, month, "01")
+    [month, " ", day, ",", " ", year] if is_name[0] => ("%N %D, %Y", year, month, day)
+    [month, " ", day, " ", year] if is_name[0] => ("%N %D %Y", year, month, day)
+    [a, gap, b, other, c] if gap == other => {
+      if is_name[2] and " -".contains(gap) { return ("%D{gap}%N{gap}%Y", c, b, a) }
+      if not "-/._".contains(gap) { return none }
+      if a.size == 4 { return ("%Y{gap}%m{gap}%d", a, b, c) }
+      if is_day_first { ("%D{gap}%M{gap}%Y", c, b, a) } else { ("%M{gap}%D{gap}%Y", c, a, b) }
+    }
+    else => none
+  }
+}
+
+// Returns whether some numbers are padded, if they show that.
+fn padding_of(numbers: [Text]) -> Bool? {
+  (try numbers.first_where(number => number.to_int() is some(..=9))).size == 2
+}
+
+fn writes(pattern: Text, dates: [time.Date], rows: [List<Text>], from: Int, to: Int) -> Bool {
+  style = DateStyle { pattern, kept_day: none }
+  every at, row in rows {
+    to <= row.size and style.write(style.value_of(dates[at])) == row[from..to].join("")
+  }
+}
+
+fn with_weekdays(found: [Dated], rows: [List<Text>]) -> List<Dated> {
+  var joined = List<Dated>()
+  for at, bare in found {
+    var date = copy bare
+    if weekday_beside(bare, rows, -1) is some(longer)
+        and longer.from >= (joined.last()?.to else 0) {
+      date = longer
+    }
+
+    if weekday_beside(date, rows, 1) is some(longer) {
+      is_lost = found.get(at + 1) is some(next)
+        and weekday_beside(next, rows, -1)?.from == longer.to - 1
+        and (date != bare
+          or (weekday_beside(next, rows, 1) is none
+            and next.from - longer.to < longer.to - 1 - bare.to))
+      if not is_lost { date = longer }
+    }
+
+    joined.push(date)
+  }
+
+  joined
+}
+
+// Returns a full date with the weekday on one side of it, if that's there and always right.
+fn weekday_beside(date: Dated, rows: [List<Text>], side: Int) -> Dated? {
+  if not DateStyle { pattern: date.pattern, kept_day: none }.has_day() { return none }
+
+  var at = if side < 0 { date.from - 1 } else { date.to }
+  while rows[0].get(at) is some(word) and not (word[0].is_letter() or word[0].is_digit()) {
+    at += side
+  }
+
+  code = if long_days.has(try rows[0].get(at)) { "%A" } else { "%a" }
+  longer = if side < 0 {
+    Dated { ..date, from: at, pattern: code + rows[0][at + 1..date.from].join("") + date.pattern }
+  } else {
+    Dated { ..date, to: at + 1, pattern: date.pattern + rows[0][date.to..at].join("") + code }
+  }
+
+  if writes(longer.pattern, date.dates, rows, longer.from, longer.to) { longer } else { none }
+}
