@@ -2,6 +2,7 @@
 // kinds of counter they have together.
 
 import series { Cycle }
+import time
 
 // Each part has three examples and the label that follows. The quarters can be read
 // in two ways that give the same labels, and each such pair has to be compared to the end.
@@ -34,4 +35,22 @@ test "a long chain of carries is continued, however far the series runs" {
 
   labels = List.filled_by(3, at => "{distance + 2 * at} of {distance - 2 * at}, {wheels[at]}")
   expect series.infer(labels[..2], [Cycle.of_numbers(0, top)]).best().next() == labels[2]
+}
+
+// Each of these dates has several readings that give the same labels, or do until the numbers in
+// front run out.
+test "many dates are continued, however many of their readings agree" {
+  dates: List<Text> = each(
+    ["30 May 2000", "30 May 2400", "30 May 2800"],
+    ["2021-04-30", "2025-04-30", "2029-04-30"],
+    ["1 May 2024", "2 May 2024", "3 May 2024"],
+  )
+  labels = List.filled_by(3, at => "{2 * at} of {8 - 2 * at}{"; {dates[at]}".repeat(30)}")
+  expect series.infer(labels[..2], series.calendar, :day_first).best().next() == labels[2]
+}
+
+test "a long list of dates is continued" {
+  first = time.Date { year: 2024, month: 1, day: 1 }
+  labels = List.filled_by(10_001, at => "{first.plus_days(at) else panic("it's before 9999")}.log")
+  expect series.infer(labels[..10_000], [], :day_first).best().next() == labels[10_000]
 }

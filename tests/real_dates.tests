@@ -1,0 +1,67 @@
+// Tests that dates stay real and never drift, against the library's calendar. None of this depends
+// on the model, or on how ties are settled.
+
+import series { Cycle, Series }
+import time
+
+type DaysAfter1900 = Int where 0 <= it < 73_000
+type Step = Int where -400 <= it <= 400
+type Day = Int where 1 <= it <= 31
+
+fn label(date: time.Date) -> Text { "{series.short_weekdays.names[date.weekday() - 1]} {date}" }
+
+fn start(days: DaysAfter1900) -> time.Date {
+  time.Date { year: 1900, month: 1, day: 1 }.plus_days(days) else panic("it's before 2100")
+}
+
+fn readings(examples: [Text], cycles: [Cycle] = series.calendar) -> List<Series> {
+  match series.infer(examples, cycles, :day_first) {
+    :only(best) => [best]
+    :ambiguous(best, rival) => [best, rival]
+  }
+}
+
+test "a step of days is always exactly that many days" (days: DaysAfter1900, step: Step) {
+  // Three labels may well be whole months apart too, but sixty never are.
+  first = start(days)
+  examples = List.filled_by(60, at => label(first.plus_days(at * step) else panic("it's near")))
+  best = readings(examples)[0]
+  for index in -1500..=7000 by 85 {
+    expect best.label_at(index) == first.plus_days(index * step).map(date => label(date))
+  }
+}
+
+test "a step of months returns to its day after a short month" (year: u8, day: Day) {
+  (first, step) = (time.Date { year: 1900 + year % 200, month: 1, day }, each(1, -1, 3, 5, 12))
+  examples = List.filled_by(2, at => label(first.plus_months(at * step) else panic("it's near")))
+  best = readings(examples)[0]
+  for index in -1800..=7000 by 97 {
+    expect best.label_at(index) == first.plus_months(index * step).map(date => label(date))
+  }
+}
+
+// What else a label has in each of two examples. Most of these may carry into the date.
+const neighbors: List<(Text, Text)> = [
+  ("8", "9"),
+  ("9", "0"),
+  ("Late", "Night"),
+  ("Night", "Early"),
+  ("Q4", "Q1"),
+  ("Nov", "Dec"),
+  ("2024", "2024"),
+]
+
+test "every label of every reading has a real date with the right weekday" (days: DaysAfter1900) {
+  (first, step) = (start(days), each(0, 1, 31))
+  second = first.plus_days(step) else panic("it's near")
+  cycles = series.calendar + [Cycle(["Early", "Late", "Night"]), Cycle.of_numbers(1, 31, 2)]
+  for (before, after) in neighbors {
+    examples: List<Text> = ["{label(first)}; {before}", "{label(second)}; {after}"]
+    for reading in readings(examples[..1], cycles) + readings(examples, cycles) {
+      for index in -2000..2000 by 199 {
+        (dated, _) = (reading.label_at(index) else continue).cut(';')
+        expect time.Date.parse(dated[4..]) is some(date) and label(date) == dated
+      }
+    }
+  }
+}
