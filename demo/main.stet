@@ -1,5 +1,6 @@
 // A program that uses the package. It continues the labels on its command line, as in
-// `demo "Q3 2024" "Q4 2024"`, or with no arguments shows a few series of its own.
+// `demo "Q3 2024" "Q4 2024"`, or with no arguments shows a few series of its own. Dates are on,
+// with the day first.
 
 import series { Series }
 
@@ -9,6 +10,7 @@ const samples: List<List<Text>> = [
   ["Q3 2024", "Q4 2024"],
   ["IMG_098.jpg", "IMG_099.jpg"],
   ["09:30", "09:45", "10:00"],
+  ["Wed 28/02/2024", "Thu 29/02/2024"],
   ["Row C", "Row B"],
 ]
 
@@ -19,7 +21,7 @@ fn main() {
 
 fn print_series(examples: [Text]) {
   Console.print(examples.join(", "))
-  match series.infer(examples, series.calendar) {
+  match series.infer(examples, series.calendar, :day_first) {
     :only(best) => show("reads as", best)
     :ambiguous(best, rival) => {
       show("reads as", best)

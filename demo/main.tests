@@ -18,3 +18,14 @@ test "the demo shows both readings of a series, and stops where one runs out" {
     "    F, E, D, ..., A",
   ]
 }
+
+test "the demo reads dates with the day first" {
+  var stdout = system.FakeStdout.new()
+  with Console = edit stdout { print_series(["11/01/2024", "18/01/2024"]) }
+
+  expect stdout.out.utf8_lossy().lines() == [
+    "11/01/2024, 18/01/2024",
+    "  reads as \{11/01/2024 +7 days}",
+    "    21/12/2023, 28/12/2023, 04/01/2024, ..., 25/01/2024, 01/02/2024, 08/02/2024",
+  ]
+}
