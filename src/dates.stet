@@ -69,7 +69,7 @@ fn first_form(examples: [Text], offsets: [Size], order: DateOrder) -> Found? {
 
   for fields in forms {
     if weekday is not none and not date_notation.has_day(fields) { continue }
-    if read_all(before + fields, examples, offsets) is some(found) { return found }
+    if read_all((copy before) + fields, examples, offsets) is some(found) { return found }
   }
 
   none
