@@ -22,11 +22,14 @@ pub fn find_difference(a: Series, b: Series) -> Int? {
   var distance = 1
   scan = max(turn_length(a, b), turn_length(b, a))
   loop {
+    var has_run_out = true
     for index in [a.example_count - 1 + distance, -distance] {
-      if a.label_at(index) != b.label_at(index) { return index }
+      label = a.label_at(index)
+      if label != b.label_at(index) { return index }
+      if label is not none { has_run_out = false }
     }
 
-    if distance > (Int.max_value() - a.example_count) / 2 { break }
+    if has_run_out or distance > (Int.max_value() - a.example_count) / 2 { break }
     distance = if distance < scan { distance + 1 } else { distance + distance / 2 + 1 }
   }
 
