@@ -1,5 +1,5 @@
 # series
-Continues a series of labels from a few examples. It divides them into fixed text and counters (numbers, letters, and cycles such as the months), and works out each counter's step, padding and carry.
+Continues a series of labels from a few examples. It divides them into fixed text and counters (numbers, letters, cycles such as the months, and if you ask, dates), and works out each counter's step, padding and carry.
 
 Add it to a Stet project with `stet add PATH/TO/THIS/FOLDER labels/series`, and then:
 
@@ -27,25 +27,54 @@ fn main() {
 | Nov 1 2024, Dec 1 2024 | `calendar` | Jan 1 2025, Feb 1 2025 |
 | Item 9 | | Item 10, Item 11 |
 
-demo/main.stet continues the labels on its command line. Build it with `stet build demo/main.stet -o tmp/demo`, and try `tmp/demo "Q3 2024" "Q4 2024"`.
+With [dates](#dates) turned on, as in `series.infer(examples, series.calendar, :day_first)`, "2024-01-30", "2024-01-31" goes on to "2024-02-01".
+
+demo/main.stet continues the labels on its command line, with dates on and the day first. Build it with `stet build demo/main.stet -o tmp/demo`, and try `tmp/demo "Q3 2024" "Q4 2024"`.
 
 ## Calls
 | Call | What it does |
 |-|-|
-| `infer(examples, cycles = [])` | Returns `:only(series)`, or `:ambiguous(best, rival)` if another reading fits too. It fails with `NoSeries` if none does. |
+| `infer(examples, cycles = [], date_order = none)` | Returns `:only(series)`, or `:ambiguous(best, rival)` if another reading fits too. It fails with `NoSeries` if none does. A `date_order` of `:day_first` or `:month_first` turns dates on. |
 | `fit.best()` | Returns the winning series in either case. |
-| `next()`, `previous()` | Return the label after the last example, or before the first. That's none if the series has run out, below 0 or before A. |
+| `next()`, `previous()` | Return the label after the last example, or before the first. That's none if the series has run out, below 0, before A or before year 1. |
 | `later(n)`, `earlier(n)` | Return n labels, nearest first, or fail with `RanOut`, which says how many there are. |
 | `label_at(index)` | Returns any label directly. The first example is at 0, and earlier ones are negative. |
-| `texts`, `counters`, `moving_count()` | Say what was inferred. A series also prints, as in `{Q3 +1 in Q1..Q4, carries right} {2024}`. |
+| `texts`, `counters`, `moving_count()` | Say what was inferred. A series also prints, as in `{Q3 +1 in Q1..Q4, carries right} {2024}`, `{2024-01-01 +7 days}` or `{2024-06-30 +3 months on day 31}`. |
 | `Cycle(names)`, `Cycle.of_numbers(0, 59, 2)` | Make a cycle, or fail with `BadCycle`. |
 | `quarters`, `months`, `short_months`, `weekdays`, `short_weekdays` | Ready-made English cycles. `calendar` lists all five. |
 
 The reading with the fewest moving counters wins, where a counter that only takes a carry isn't moving. NOTES.md says which readings are tried, and how ties are settled.
 
-Numbers can be of any size. It knows nothing of the lengths of months, ordinals, Roman numerals, signs or decimal points, so "Jan 30", "Jan 31" goes on to "Jan 32". Nor does it know the clock, so "09:30", "10:00" needs a third example or a cycle of minutes, `Cycle.of_numbers(0, 59, 2)`, or else it goes on to "10:01".
+Numbers can be of any size. It knows nothing of ordinals, Roman numerals, signs or decimal points. Outside a date it doesn't know the lengths of months either, so "Jan 30", "Jan 31" goes on to "Jan 32". Nor does it know the clock, so "09:30", "10:00" needs a third example or a cycle of minutes, `Cycle.of_numbers(0, 59, 2)`, or else it goes on to "10:01".
 
-50,000 examples take about 0.1 s. Time can grow with the square of the counters in one label, to 0.6 s for 60 and 50 s for 600. It also grows with the cycles that those counters use, to 20 s for 30 counters that each use one of 10,000 names, and with the square of a word's length, to 4 s for 100,000 letters. So limit the size of a label that comes from someone you don't trust.
+50,000 examples take about 0.1 s. Time can grow with the square of the counters in one label, to 0.6 s for 60 and 50 s for 600, or at worst 1.3 s for 60 dates and 33 s for 300. It also grows with the cycles that those counters use, to 20 s for 30 counters that each use one of 10,000 names, and with the square of a word's length, to 4 s for 100,000 letters. So limit the size of a label that comes from someone you don't trust.
+
+## Dates
+Dates are off unless you pass a `date_order`. A date has the same place and form in every example, is a real Gregorian date in each, and touches no digit. Its year is from 1900 to 2099 in the first example.
+
+| Form | Notes |
+|-|-|
+| 2024-01-31, 20240131 | The month and the day have two digits each. |
+| 2024-01, 202401 | This is a month. |
+| 31/01/2024 or 01/31/2024 | Only your order is read. |
+| 31 Jan 2024, 31-Jan-2024, Jan 31 2024, Jan 31, 2024 | The names may be long or short. They're the ready-made ones, whatever cycles you pass. |
+
+An all-digit date may be separated by any one of - / . _ throughout. Where forms overlap, the earliest is read, and then the longest. Anything else is read as with dates off, so "Part 2024-01-31", "Part 2024-01-32" goes on to "Part 2024-01-33".
+
+**Weekdays.** A weekday's name, long or short, belongs to a full date if no letter or digit is between them and it's the right day in every example. So "2024-11-15 (Fri)", "2024-12-15 (Sun)" goes on to "2025-01-15 (Wed)", and "Sunday service 2024-02-18", "Sunday service 2024-02-25" keeps its Sunday as text. The text between them has to be the same in every example, and a weekday between two dates belongs to just one.
+
+**Padding.** The day and the month are each padded as the examples show. One that they don't show follows the other, or else is padded unless the month is a name. So "30.1.2024", "31.1.2024" goes on to "1.2.2024". Padding makes no rival. A year has at least four digits, widens after 9999, and runs out before year 1.
+
+**Steps.** A date, with its weekday, is one counter, and a label may have several. Its parts never count separately, so dates that no step or carry fits are refused. It steps up or down by whole days or whole months. A step of months keeps one day of the month, and uses the last day where a month is shorter. Among otherwise equal readings, months beat days, then the latest day of the month wins, and then long names beat short. So "2024-06-30", "2024-09-30" goes on to "2024-12-31", and its rival to "2024-12-30".
+
+**Lone labels and carries.** A date's unit is a day, or a month if it has no day. In a lone label it goes up by one unit, and ranks as an unpadded number for what moves. A date gives no carry. One that isn't moving takes carries as a ready-made cycle does, one unit for each turn. With Early, Late and Night, "2024-02-29 Late", "2024-02-29 Night" goes on to "2024-03-01 Early", but quarters don't move a date unless the examples show it.
+
+Its limits:
+- Years of two digits aren't known, so "30/12/24", "31/12/24" goes on to "32/12/24". Nor are dates without a year.
+- Times of day aren't known, so "2024-01-31 22:00", "2024-01-31 23:00" goes on to "2024-01-31 24:00".
+- Twice-monthly dates aren't known, so "2024-01-01", "2024-01-15", "2024-02-01" is refused.
+- Whatever has a date's form is taken for one. "INV-2024-12" is taken for a month, and goes on to "INV-2025-01". The lone "Q4 Dec 2024" is taken for the 4th, and goes on to "Q5 Dec 2024".
+- A cycle still counts first in a lone label, so "Sunday service 2024-02-18" needs a second example, or else it goes on to "Monday service 2024-02-18".
 
 ## Guesses
 What the examples show outranks these. All but the last only choose among the readings that fit. The reading that loses still fits, so the answer is `:ambiguous`.
@@ -58,6 +87,7 @@ What the examples show outranks these. All but the last only choose among the re
 
 **One ready-made cycle doesn't move another.** One of the five only carries into another of them, or into a second use of itself, if the examples show that carry. Otherwise that name stays whole, even the 4 of Q4, and the carry goes where it would past any other fixed text, which may be nowhere. So "Sunday service Nov 2024", "Sunday service Dec 2024" goes on to "Sunday service Jan 2025", and "April rota Saturday", "April rota Sunday" to "April rota Monday". That holds for a lone label, for earlier labels, and for counting down. A cycle with the same names in the same order as a ready-made one counts as that one.
 - Any other cycle takes and gives carries before the examples show them. With Early, Late and Night, "Mon Late", "Mon Night" goes on to "Tue Early". It also passes a carry on, so "Mon Night Nov", "Mon Night Dec" goes on to "Tue Early Jan".
+- Your own Mon to Fri is another cycle, so it may move a month's name, unless you leave the months out. Listed after the calendar, it takes "May Smith Thu", "May Smith Fri" on to "June Smith Mon". Without the months, that's "May Smith Mon".
 - Months in another language aren't known, so with German ones "Sun Life Nov 2024", "Sun Life Dez 2024" goes on to "Mon Life Jan 2024".
 - A quarter that never changes beside a month stays as it is, so "Store 1234 Q4 Dec 2024" goes on to "Store 1234 Q4 Jan 2025".
 - Only a month's carry passes the 4 of Q4, so "2024 Q4 Sat", "2024 Q4 Sun" goes on to "2024 Q4 Mon".
@@ -75,9 +105,10 @@ What the examples show outranks these. All but the last only choose among the re
 - So does a letter in quotation marks, and "Plan 'A'" goes on to "Plan 'B'".
 
 ## What's proved
-- Every label is the series' fixed texts, unchanged and in order, with its counters between them. There's no label exactly where a number would go below 0 or a letter before A, and a counter that wraps never does.
+- Every label is the series' fixed texts, unchanged and in order, with its counters between them. There's no label exactly where a number would go below 0, a letter before A or a date before year 1, and a counter that wraps never does.
 - A number or letter that doesn't carry never starts over, and a number is written with all of its digits, whatever its padding. A counter that wraps stays in its range, and if it carries, its neighbor gets exactly its turns.
 - Letters count like a spreadsheet's columns, in their own case and without end, so no two values get the same letters.
+- A date counter always stands for a real date, in any year, and never drifts. At any index it's exactly that many steps from the first example, plus a unit for each turn that's carried into it. In months, it's on the day that it keeps, or the last day of a shorter month. Its weekday is counted from a Monday on 0001-01-01. Finding dates, choosing their steps and spelling them out are only tested.
 - `later` and `earlier` return just the labels that were asked for, or else fail with the number that there are before the first gap.
 - A cycle is made exactly when it has two or more names, none of them empty or repeated, and it keeps them in order.
 - None of the readings that the search finds has fewer moving counters than the winner, and the examples are only refused if it finds none. For a lone label, that's among the readings that move a counter, and the winner moves at least one. The proof stops at the search's own list of readings. That the list is complete is only tested.
@@ -87,13 +118,14 @@ The proofs are about calls that return, so they don't rule out a panic.
 ## What's checked on every call
 - The winner and the rival both give back every example, exactly and in order. If one didn't, `infer` would panic.
 - A rival differs from the winner in at least one label. It's only returned once such a label has been found.
-- A number or letter has a range only if it carries, no range goes below 0, a cycle's range is all of its names, and each carry has a neighbor to go into.
+- A date has no range and gives no carry. A number or letter has a range only if it carries, no range goes below 0, a cycle's range is all of its names, and each carry has a neighbor to go into.
 
 ## What's only tested
-- That the search finds all the readings that NOTES.md says are tried, that ties are settled in its order, and that the rival is the best reading with other labels, whenever there is one. The tests compare each answer with a slow model in tests/model, which lists the readings one by one and shares no code with the package. They use drawn labels of up to four parts, and odometers. The model only knows ASCII and values that fit an Int, so other scripts and huge numbers only have a few examples.
+- That the search finds all the readings that NOTES.md says are tried, that ties are settled in its order, and that the rival is the best reading with other labels, whenever there is one. The tests compare each answer with a slow model in tests/model, which lists the readings one by one and shares no code with the package. They use drawn labels of up to four parts, or six with dates, and odometers. The model only knows ASCII, values that fit an Int and examples with four-digit years, so other scripts and huge numbers only have a few examples.
 - That everyday series, such as invoices, episodes, dates and times, go on as they were meant to even when there's a rival.
 - That unrelated words are refused, and that a label goes on alike whether or not its accents are written apart from their letters. A cycle's names have to be spelled as the labels are.
 - That a cycle carries to the year and leaves another number alone, and that a lone file name keeps its extension. The tests draw labels of both kinds.
 - That one ready-made cycle doesn't move another unless the examples show it, and that a lone label keeps the words that an apostrophe joins. The tests draw labels of both kinds, and compare each with the same label that has a plain word instead.
+- That a date is found in each of its forms with its weekday, is spelled as in the examples, never counts in parts, and takes no carry if it moves. Besides the model, the tests compare drawn series with the library's calendar. That no date is read with dates off is tested against the model too.
 
-Readings are compared on a sample of their labels: one whole turn of the longest counter that they don't share, up to 10,000 labels each way, about 200 more out to the farthest index, the labels where they run out, and the nearest at which such a counter shows each of its cycle's names or reaches an end of its range. A rival that only differs elsewhere isn't reported.
+Readings are compared on a sample of their labels: one whole turn of the longest counter that they don't share (for a date, until it's back at the same day of the calendar's 400 years), up to 10,000 labels each way, about 200 more out to the farthest index, the labels where they run out, and the nearest at which such a counter shows each of its cycle's names or reaches an end of its range. A rival that only differs elsewhere isn't reported.

@@ -553,3 +553,8 @@ test "another cycle with the same names is preferred if it can carry, but the 3 
   expect best("May Smith Q3 2024|May Smith Q4 2024", calendar + [Cycle.of_numbers(1, 12)]).next()
     == "May Smith Q1 2025"
 }
+
+test "the caller's own Mon to Fri moves no month's name if the months are left out" {
+  workdays = Cycle(short_weekdays.names[..5])
+  expect best("May Smith Thu|May Smith Fri", [quarters, workdays]).next() == "May Smith Mon"
+}

@@ -13,7 +13,7 @@ pub type Series {
 pub Series is Equal
 
 // The series has only `available` labels in the direction that was asked for, because a number
-// would go below 0 or a letter before A.
+// would go below 0, a letter before A or a date before year 1.
 pub data RanOut { available: Int }
 
 pub RanOut is Shown {

@@ -259,3 +259,10 @@ test "another step for a date is a better rival than a less likely range" {
   expect rival("1.9 2024-01-15|2.1 2024-02-15")?.next() == "2.2 2024-03-17"
   expect rival("1.9 2024-01-15|2.1 2024-01-16")?.next() == "2.3 2024-01-17"
 }
+
+test "the README's limits on dates are right" {
+  expect after("30/12/24|31/12/24") == "32/12/24"
+  expect after("2024-01-31 22:00|2024-01-31 23:00") == "2024-01-31 24:00"
+  expect after("Q4 Dec 2024") == "Q5 Dec 2024"
+  expect after("Sunday service 2024-02-18") == "Monday service 2024-02-18"
+}
