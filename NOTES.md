@@ -53,7 +53,7 @@ Carries:
 Dates, when the caller turns them on:
 - README.md gives their forms, their padding and their steps. A date, with its weekday, is one counter or else fixed text. No part of it counts separately, even as a name in one of the caller's cycles.
 - Examples that show a day, or a month, both padded and unpadded don't have the same form, so they have no such date. After the first example, a year may be any from 0001 up.
-- The text between a date and its weekday has to be the same in every example. A date may have a weekday on each side.
+- The text between a date and its weekday has to be the same in every example, or else they're refused, even if a cycle of symbols would explain it. A date may have a weekday on each side.
 - A weekday that's right for the dates on both sides of it belongs to the one that has no other. If neither has, it belongs to the nearer, or the earlier if they're as near, and if both have, to the later.
 - A date's weekday counts as a cycle's name in rules 8 and 10, whatever cycles are passed. So "2024-01-01.Mon" goes on to "2024-01-02.Tue".
 - A date gives no carry, and a moving one takes none. One that isn't moving goes on by one unit for each turn, and in ties 1 and 3, one that takes an unshown carry ranks as a ready-made cycle that doesn't carry. So it takes such a carry from a caller's cycle before any number does.

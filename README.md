@@ -61,7 +61,7 @@ Dates are off unless you pass a `date_order`. A date has the same place and form
 
 An all-digit date may be separated by any one of - / . _ throughout. Where forms overlap, the earliest is read, and then the longest. Anything else is read as with dates off, so "Part 2024-01-31", "Part 2024-01-32" goes on to "Part 2024-01-33".
 
-**Weekdays.** A weekday's name, long or short, belongs to a full date if no letter or digit is between them and it's the right day in every example. So "2024-11-15 (Fri)", "2024-12-15 (Sun)" goes on to "2025-01-15 (Wed)", and "Sunday service 2024-02-18", "Sunday service 2024-02-25" keeps its Sunday as text. The text between them has to be the same in every example, and a weekday between two dates belongs to just one.
+**Weekdays.** A weekday's name, long or short, belongs to a full date if no letter or digit is between them and it's the right day in every example. So "2024-11-15 (Fri)", "2024-12-15 (Sun)" goes on to "2025-01-15 (Wed)", and "Sunday service 2024-02-18", "Sunday service 2024-02-25" keeps its Sunday as text. Examples are refused if the text between a date and its weekday changes. A weekday between two dates belongs to just one.
 
 **Padding.** The day and the month are each padded as the examples show. One that they don't show follows the other, or else is padded unless the month is a name. So "30.1.2024", "31.1.2024" goes on to "1.2.2024". Padding makes no rival. A year has at least four digits, widens after 9999, and runs out before year 1.
 

@@ -73,7 +73,7 @@ pub fn divide(examples: [Text], cycles: [Cycle], order: DateOrder? = none) -> Di
     offsets = copy places.offsets[from]
     rests = List.filled_by(examples.size, i => examples[i][offsets[i]..])
     cuts = if order is some(known) and dates.find_at(examples, offsets, known) is some(found) {
-      date_cuts(rests, found)
+      if found.is_split(examples, offsets) { [] } else { date_cuts(rests, found) }
     } else {
       first_cuts(rests, glossaries)
     }

@@ -34,12 +34,24 @@ pub fn is_joined_by_apostrophe(before: Str, after: Str) -> Bool {
 pub fn first_gap(text: Str) -> Str {
   var size = 0
   for character in text.chars {
-    if unicode.is_letter(character) or unicode.is_digit(character) { break }
+    if ends_gap(character) { break }
     size += character.utf8_size()
   }
 
   text[..size]
 }
+
+// Returns all that a text has after its last letter or digit.
+pub fn last_gap(text: Str) -> Str {
+  var rest = text, size = 0
+  while rest.next_back() is some(character) and not ends_gap(character) {
+    size += character.utf8_size()
+  }
+
+  text[text.size - size..]
+}
+
+fn ends_gap(character: Char) -> Bool { unicode.is_letter(character) or unicode.is_digit(character) }
 
 fn starts_with_letter(text: Str) -> Bool {
   var rest = text

@@ -178,6 +178,16 @@ test "a weekday isn't a date's if it's wrong, beyond a letter or a digit, or bes
   expect after("2024-01-01{gap}Mon|2024-02-01{gap}Thu") == "2024-03-01{gap}Sun"
 }
 
+test "a counter between a date and its weekday is refused, since the weekday could go wrong" {
+  skies = series.calendar + [Cycle(["☀", "☾"])]
+  expect best("Mon ☀ 2024-01-01|Thu ☾ 2024-02-01", skies) fails :nothing_fits
+  expect best("2024-01-01 ☀ Monday|2024-01-01 ☾ Monday", skies) fails :nothing_fits
+
+  expect after("Mon ☀ 2024-01-01|Thu ☀ 2024-02-01", 1, skies) == "Fri ☀ 2024-03-01"
+  expect after("Mon ☀ 2024-01-01|Tue ☾ 2024-02-01", 1, skies) == "Wed ☀ 2024-03-01"
+  expect after("☀ Mon 2024-01-01|☾ Thu 2024-02-01", 1, skies) == "☀ Fri 2024-03-01"
+}
+
 test "a word that only starts like a weekday isn't one" {
   expect after("2024-01-01 Money") == "2024-01-02 Money"
   expect best("2024-01-01 Mon|2024-01-02 Tues") fails :nothing_fits
