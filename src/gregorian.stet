@@ -34,11 +34,7 @@ pub fn Date.of_day_number(number: Integer) -> Date {
 
   // No year has more than 366 days, so this starts at most two years early.
   var months = day_of_era / 366 * 12
-  while days_before(months + 1) <= day_of_era {
-    invariant 0 <= months < months_in_era and days_before(months) <= day_of_era
-
-    months += 1
-  }
+  while days_before(months + 1) <= day_of_era { months += 1 }
 
   proof eras_repeat(eras.value(), months)
   year = eras.mul_int(years_in_era).add_int(months / 12 + 1)
