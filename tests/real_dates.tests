@@ -27,7 +27,10 @@ test "a step of days is always exactly that many days" (days: DaysAfter1900, ste
   examples = List.filled_by(60, at => label(first.plus_days(at * step) else panic("it's near")))
   best = readings(examples)[0]
   for index in -1500..=7000 by 85 {
-    expect best.label_at(index) == first.plus_days(index * step).map(date => label(date))
+    // The library has a year 0, where a series has run out.
+    date = first.plus_days(index * step)
+    expect best.label_at(index)
+      == if date is some(real) and real.year >= 1 { label(real) } else { none }
   }
 }
 
