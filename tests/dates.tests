@@ -134,6 +134,29 @@ test "where forms overlap, the earliest is read, and no cycle reads part of it" 
   expect rival("No 31 Dec 2024", [Cycle(["No 31", "x"])]) is none
 }
 
+test "the number of a quarter doesn't begin a date" {
+  order = each(DateOrder.all)
+  ends = fit("Q1 Mar 2024|Q2 Jun 2024|Q3 Sep 2024", order: order).best()
+  expect ends.later(2) == ["Q4 Dec 2024", "Q1 Mar 2025"] and ends.previous() == "Q4 Dec 2023"
+
+  starts = fit("Q1 Jan 2024|Q2 Apr 2024|Q3 Jul 2024|Q4 Oct 2024", order: order).best()
+  expect starts.next() == "Q1 Jan 2025"
+  expect after("Q4 Dec 2024") == "Q4 Jan 2025"
+  expect after("Store 1234 Q4 Dec 2024") == "Store 1234 Q4 Jan 2025"
+}
+
+test "nor does the number that ends a name in a cycle of the caller's" {
+  terms = series.calendar + [Cycle(["Term 1", "Term 2", "Term 3"])]
+  expect after("Term 1 Jan 2024|Term 2 May 2024|Term 3 Sep 2024", 1, terms) == "Term 1 Jan 2025"
+}
+
+test "a date after a name, or one whose day is a whole name, is still a date" {
+  expect after("Q1 31 Mar 2024|Q2 30 Jun 2024", 2) == "Q3 30 Sep 2024|Q4 31 Dec 2024"
+
+  days = Cycle.of_numbers(1, 31, 2)
+  expect after("28 Feb 2024|29 Feb 2024", 1, each(series.calendar, []) + [days]) == "1 Mar 2024"
+}
+
 test "any date is returned directly, back to year 1" {
   daily = best("2024-01-01|2024-01-02")
   expect daily.label_at(3_000_000) == "10237-09-21"
