@@ -122,9 +122,9 @@ fn drawn_dates(edit rng: random.Rng, count: Size) -> List<Text> {
 
 // The model's list grows exponentially, and each date that isn't read is several parts. Its values
 // have to fit an Int even billions of labels on, which those of two joined dates don't.
-fn is_beyond_model(examples: [Text], order: DateOrder) -> Bool {
+fn is_beyond_model(examples: [Text], cycles: [Cycle], order: DateOrder) -> Bool {
   numbers = examples.join(" ")
-  layouts.part_count(examples, order) > 6
+  layouts.part_count(examples, cycles.map(cycle => cycle.names), order) > 6
     or numbers.bytes.split_where(byte => not byte.is_digit()).any(number => number.size > 9)
 }
 
@@ -138,7 +138,42 @@ test "drawn labels with dates are read as the model reads them" (seed: u64) {
     rng.shuffle(edit parts)
     gap = pick(edit rng, Gap.all).text
     examples = List.filled_by(count, at => parts.map(part => part[at]).join(gap))
-    if is_beyond_model(examples, order) { continue }
-    judge.check_answer(examples, pick(edit rng, cycle_lists), order)
+    cycles = pick(edit rng, cycle_lists)
+    if is_beyond_model(examples, cycles, order) { continue }
+    judge.check_answer(examples, cycles, order)
+  }
+}
+
+// What comes directly before a date. Where there are several, each example has one of them.
+const leads: List<List<Text>> = [
+  ["Q"],
+  ["No "],
+  ["Lot"],
+  ["PLot"],
+  ["Plot"],
+  ["Mon "],
+  ["No ", "Nr "],
+]
+
+fn numbered(lead: Str, first: Size, last: Size, width: Size) -> Cycle {
+  cycle_of(numbers(first, last, width).names.map(number => "{lead}{number}"))
+}
+
+const numbered_lists: List<List<Cycle>> = [
+  series.calendar,
+  [series.short_months, numbers(1, 31, 1), numbered("Lot", 1, 31, 2), numbered("No ", 1, 31, 2)],
+  [numbered("Lot", 1, 31, 1), numbered("Mon ", 1, 31, 1), series.short_months, series.months],
+  [numbered("No ", 1, 9, 1), numbered("No ", 10, 29, 1), numbered("Nr ", 1, 31, 1)],
+  [cycle_of(["No 1", "Nr 1", "No 12", "Nr 12", "No 2024", "Lot202401", "Lot2023"]), series.months],
+]
+
+test "drawn dates that a word may hide are read as the model reads them" (seed: u64) {
+  (lead, order) = (each(leads), each(DateOrder.all))
+  var rng = random.new(seed)
+  for count in [1, 2, 3] {
+    examples = drawn_dates(edit rng, count).map(date => pick(edit rng, lead) + date)
+    cycles = pick(edit rng, numbered_lists)
+    if is_beyond_model(examples, cycles, order) { continue }
+    judge.check_answer(examples, cycles, order)
   }
 }

@@ -56,19 +56,29 @@ pub fn Dated.styles(self) -> List<DateStyle> {
   patterns.flat_map(pattern => days.map(kept_day => DateStyle { pattern, kept_day }))
 }
 
-// Each row has the words of one example. The model's cycles never shift a date to another word.
-pub fn dates_in(rows: [List<Text>], is_day_first: Bool) -> List<Dated> {
+// Each row has the words of one example. The model's cycles never shift a date to another word,
+// and have no name that starts after a stem and ends in a number.
+pub fn dates_in(rows: [List<Text>], cycles: [List<Text>], is_day_first: Bool) -> List<Dated> {
   var found = List<Dated>(), from = 0
   while from < rows[0].size {
     longest = [6, 5, 3, 1].filter_map(count => date_at(rows, from, from + count, is_day_first))
     from += 1
-    if longest.first() is some(date) {
+    if longest.first() is some(date) and not is_false(date, rows, cycles) {
       found.push(date)
       from = date.to
     }
   }
 
   with_weekdays(found, rows)
+}
+
+// Whether the number that a date would begin with belongs to the words before it.
+fn is_false(date: Dated, rows: [List<Text>], cycles: [List<Text>]) -> Bool {
+  if ["%Y", "%B", "%b"].has(date.pattern[..2]) { return false }
+
+  cycles.any(names => rows.all(row => {
+    any start in 0..date.from { names.has(row[start..date.from + 1].join("")) }
+  }))
 }
 
 fn date_at(rows: [List<Text>], from: Int, to: Int, is_day_first: Bool) -> Dated? {

@@ -47,7 +47,7 @@ pub fn layouts_of(
   known = order else return dateless_layouts(examples, cycles)
   rows = examples.map(example => words_of(example))
   var layouts: List<Layout> = [Layout { texts: [""], fields: [] }], done = 0
-  for date in dates.dates_in(rows, known == :day_first) {
+  for date in dates.dates_in(rows, cycles, known == :day_first) {
     before = dateless_layouts(rows.map(row => row[done..date.from].join("")), cycles)
     layouts = joined(joined(layouts, before), date_layouts(date, rows))
     done = date.to
@@ -57,9 +57,9 @@ pub fn layouts_of(
 }
 
 // Returns how many words and numbers the first example has, where a date is just one.
-pub fn part_count(examples: [Text], order: DateOrder) -> Int {
+pub fn part_count(examples: [Text], cycles: [List<Text>], order: DateOrder) -> Int {
   rows = examples.map(example => words_of(example))
-  found = dates.dates_in(rows, order == :day_first)
+  found = dates.dates_in(rows, cycles, order == :day_first)
   count_parts(rows[0]) - found.sum(date => count_parts(rows[0][date.from..date.to]) - 1)
 }
 
