@@ -61,6 +61,8 @@ Dates are off unless you pass a `date_order`. A date has the same place and form
 
 An all-digit date may be separated by any one of - / . _ throughout. Where forms overlap, the earliest is read, and then the longest. Anything else is read as with dates off, so "Part 2024-01-31", "Part 2024-01-32" goes on to "Part 2024-01-33".
 
+**Numbers that don't begin a date.** A number that ends a longer name of one cycle that you passed, in every example, isn't the day or month that a date begins with. That's the 4 of Q4, or the 1 of your own "Term 1". The stretch is read as any other text that isn't a date, so "Q2 Jun 2024", "Q3 Sep 2024" goes on to "Q4 Dec 2024".
+
 **Weekdays.** A weekday's name, long or short, belongs to a full date if no letter or digit is between them and it's the right day in every example. So "2024-11-15 (Fri)", "2024-12-15 (Sun)" goes on to "2025-01-15 (Wed)", and "Sunday service 2024-02-18", "Sunday service 2024-02-25" keeps its Sunday as text. Examples are refused if the text between a date and its weekday changes. A weekday between two dates belongs to just one.
 
 **Padding.** The day and the month are each padded as the examples show. One that they don't show follows the other, or else is padded unless the month is a name. So "30.1.2024", "31.1.2024" goes on to "1.2.2024". Padding makes no rival. A year has at least four digits, widens after 9999, and runs out before year 1.
@@ -73,7 +75,7 @@ Its limits:
 - Years of two digits aren't known, so "30/12/24", "31/12/24" goes on to "32/12/24". Nor are dates without a year.
 - Times of day aren't known, so "2024-01-31 22:00", "2024-01-31 23:00" goes on to "2024-01-31 24:00".
 - Twice-monthly dates aren't known, so "2024-01-01", "2024-01-15", "2024-02-01" is refused.
-- Whatever has a date's form is taken for one. "INV-2024-12" is taken for a month, and goes on to "INV-2025-01". The lone "Q4 Dec 2024" is taken for the 4th, and goes on to "Q5 Dec 2024".
+- Whatever has a date's form is taken for one. "INV-2024-12" is taken for a month, and goes on to "INV-2025-01".
 - A cycle still counts first in a lone label, so "Sunday service 2024-02-18" needs a second example, or else it goes on to "Monday service 2024-02-18".
 
 ## Guesses

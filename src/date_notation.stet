@@ -5,7 +5,7 @@ import big { Integer }
 import ./gregorian { Date, Day }
 import ./ready_made
 
-const digits = ascii_set("0123456789")
+internal const digits = ascii_set("0123456789")
 
 pub type NameLength = long | short
 

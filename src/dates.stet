@@ -46,15 +46,26 @@ fn forms_for(order: DateOrder) -> List<List<DateField>> {
 // A date's form, and what it is in each example.
 pub data Found { fields: List<DateField>, dates: List<Date>, sizes: List<Size> }
 
-// Returns the date that starts at these offsets, with its weekdays, if there is one.
-pub fn find_at(examples: [Text], offsets: [Size], order: DateOrder) -> Found? {
-  found = try first_form(examples, offsets, order)
+// Returns the date that starts at these offsets, with its weekdays, if there is one. `ends_names`
+// says whether the numbers that some texts end with are the ends of longer names of one cycle.
+pub fn find_at(
+  examples: [Text],
+  offsets: [Size],
+  order: DateOrder,
+  ends_names: fn([Str]) -> Bool,
+) -> Found? {
+  found = try first_form(examples, offsets, order, ends_names)
   longer = found.with_weekday_after(examples, offsets) else return found
-  if yields_weekday(found, examples, offsets, order) { found } else { longer }
+  if yields_weekday(found, examples, offsets, order, ends_names) { found } else { longer }
 }
 
 // Reads a date, and the weekday before it if the first example starts with one.
-fn first_form(examples: [Text], offsets: [Size], order: DateOrder) -> Found? {
+fn first_form(
+  examples: [Text],
+  offsets: [Size],
+  order: DateOrder,
+  ends_names: fn([Str]) -> Bool,
+) -> Found? {
   forms = if order == :day_first { day_first_forms } else { month_first_forms }
   rest = examples[0][offsets[0]..]
   weekday = first_weekday(rest)
@@ -69,10 +80,20 @@ fn first_form(examples: [Text], offsets: [Size], order: DateOrder) -> Found? {
 
   for fields in forms {
     if weekday is not none and not date_notation.has_day(fields) { continue }
-    if read_all((copy before) + fields, examples, offsets) is some(found) { return found }
+    found = read_all((copy before) + fields, examples, offsets) else continue
+    if fields[0] is not :day(_) | :month(_) { return found }
+
+    heads = List.filled_by(examples.size, i => through_next_number(examples[i], offsets[i]))
+    return if ends_names(heads) { none } else { found }
   }
 
   none
+}
+
+// Returns a text up to the end of the first number from an offset on.
+fn through_next_number(text: Str, offset: Size) -> Str {
+  start = offset + (text[offset..].find_in(date_notation.digits) else panic("a date has digits"))
+  text[..text.skip(start, date_notation.digits)]
 }
 
 fn Found.with_weekday_after(self, examples: [Text], offsets: [Size]) -> Found? {
@@ -86,10 +107,16 @@ fn Found.with_weekday_after(self, examples: [Text], offsets: [Size]) -> Found? {
 
 // Whether the weekday after a date is also the next date's, and that date has more claim to it.
 // It can't stay right for both, so it goes to one that has no other weekday, or else the nearer.
-fn yields_weekday(found: Found, examples: [Text], offsets: [Size], order: DateOrder) -> Bool {
+fn yields_weekday(
+  found: Found,
+  examples: [Text],
+  offsets: [Size],
+  order: DateOrder,
+  ends_names: fn([Str]) -> Bool,
+) -> Bool {
   gap = words.first_gap(examples[0][offsets[0] + found.sizes[0]..])
   starts = List.filled_by(examples.size, i => Size(offsets[i] + found.sizes[i] + gap.size))
-  next = first_form(examples, starts, order) else return false
+  next = first_form(examples, starts, order, ends_names) else return false
   if found.fields[0] is :weekday(_) { return true }
 
   next.with_weekday_after(examples, starts) is none

@@ -72,7 +72,8 @@ pub fn divide(examples: [Text], cycles: [Cycle], order: DateOrder? = none) -> Di
   while from < places.offsets.size {
     offsets = copy places.offsets[from]
     rests = List.filled_by(examples.size, i => examples[i][offsets[i]..])
-    cuts = if order is some(known) and dates.find_at(examples, offsets, known) is some(found) {
+    cuts = if order is some(known)
+        and date_at(examples, offsets, known, glossaries) is some(found) {
       if found.is_split(examples, offsets) { [] } else { date_cuts(rests, found) }
     } else {
       first_cuts(rests, glossaries)
@@ -97,6 +98,17 @@ pub fn divide(examples: [Text], cycles: [Cycle], order: DateOrder? = none) -> Di
   }
 
   Division { spans, offsets, end, beside }
+}
+
+fn date_at(
+  examples: [Text],
+  offsets: [Size],
+  order: DateOrder,
+  glossaries: [Glossary],
+) -> dates.Found? {
+  dates.find_at(examples, offsets, order, texts => {
+    glossaries.any(glossary => glossary.ends_with_longer_names(texts))
+  })
 }
 
 // A cycle's name may start before a date and end inside it. This drops such a span, and those that
@@ -200,6 +212,33 @@ fn Glossary.first_name(self, text: Str) -> Int? {
   }
 
   none
+}
+
+// Whether each text ends with a name that's more than its last word, as "Q4" is more than "4". The
+// names have to start where they could be read: at a word, or after the stem that their words
+// share.
+fn Glossary.ends_with_longer_names(self, texts: [Str]) -> Bool {
+  @longer_name_starts(texts[0]).any(first => {
+    stem = texts[0][words.word_start(texts[0], first)..first]
+    var first_words = List<Str>()
+    for text in texts {
+      starts = @longer_name_starts(text)
+      start =
+        starts.first_where(at => text[words.word_start(text, at)..at] == stem) else return false
+      first_words.push(words.first_word(text[start - stem.size..]))
+    }
+
+    stem.is_empty() or stem_of(first_words) == stem
+  })
+}
+
+fn Glossary.longer_name_starts(self, text: Str) -> List<Size> {
+  last_word = words.word_start(text, text.size - 1)
+  @sizes
+    .filter_map(size => Size.of(text.size - size))
+    .filter(
+      at => at < last_word and text.slice(at, text.size) is some(name) and @positions.has(name)
+    )
 }
 
 fn cycle_cut(texts: [Str], glossary: Glossary) -> Cut? {

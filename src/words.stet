@@ -17,6 +17,15 @@ pub fn first_word(text: Str) -> Str {
   text
 }
 
+// Returns where the word starts that has the byte at this offset.
+pub fn word_start(text: Str, at: Size) -> Size {
+  for start in reverse 1..=at {
+    if is_word_end(text, start) { return start }
+  }
+
+  0
+}
+
 pub fn starts_with_words(text: Str, words: Str) -> Bool {
   text.starts_with(words) and is_word_end(text, words.size)
 }

@@ -21,6 +21,9 @@ expect divided("第一章12月") == "第|一|章|12|月"
 expect starts_with_words("Mar 3", "Mar") and starts_with_words("New York", "New York")
 expect not starts_with_words("Market", "Mar") and not starts_with_words("Q10", "Q1")
 
+expect word_start("FYJan24", each(2, 3, 4)) == 2 and word_start("FYJan24", 6) == 5
+expect word_start("e\u{301}té", each(0..6)) == 0
+
 test "dividing a text loses none of it" (text: Text) {
   expect divided(text).replace("|", "") == text.replace("|", "")
 }

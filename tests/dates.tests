@@ -131,7 +131,7 @@ test "where forms overlap, the earliest is read, and no cycle reads part of it" 
   expect after("2024-12-31", 1, [Cycle.of_numbers(1, 31)]) == "2025-01-01"
   expect after("No 31-12-2024-11 B", 1, [Cycle(["No 31-12-", "x"])]) == "No 31-12-2024-12 B"
   expect rival("No 31-12-2024-11 B", [Cycle(["No 31-12-", "x"])])?.next() == "No 01-01-2025-11 B"
-  expect rival("No 31 Dec 2024", [Cycle(["No 31", "x"])]) is none
+  expect rival("No 31 Dec 2024", [Cycle(["No 31 Dec", "x"])]) is none
 }
 
 test "the number of a quarter doesn't begin a date" {
@@ -155,6 +155,31 @@ test "a date after a name, or one whose day is a whole name, is still a date" {
 
   days = Cycle.of_numbers(1, 31, 2)
   expect after("28 Feb 2024|29 Feb 2024", 1, each(series.calendar, []) + [days]) == "1 Mar 2024"
+}
+
+test "a name only hides a date if it's one cycle's in every example, and starts where a name may" {
+  (first, second) = (Cycle(["Lot 30", "x"]), Cycle(["Lot 31", "x"]))
+  lots = "Lot 30 Jan 2024|Lot 31 Jan 2024"
+  expect after(lots, 1, [Cycle(["Lot 30", "Lot 31"])]) == "Lot 30 Jan 2025"
+  expect after(lots, 1, each([first], [second], [first, second])) == "Lot 1 Feb 2024"
+  expect after("FAQ4 Dec 2024") == "FAQ5 Dec 2024"
+
+  // A name may follow a stem, but not fewer shared letters.
+  parts = [Cycle(["a30", "b31"])]
+  expect after("filea30 Jan 2024|fileb31 Jan 2024", 1, parts) == "filea30 Jan 2025"
+  expect after("fia30 Jan 2024|fib31 Jan 2024", 1, parts) == "fic1 Feb 2024"
+}
+
+test "a name hides no date that begins with its year or a month's name" {
+  expect after("FY2024-12", 1, [Cycle(["FY2024", "FY2025"])]) == "FY2025-01"
+  expect after("Dec 31 2024", 1, [Cycle(["Dec 30", "Dec 31"])]) == "Jan 1 2025"
+}
+
+test "a false date takes no weekday from a real one, and hides no date that overlaps it" {
+  periods = [Cycle(["Mon 1", "Mon 2"])]
+  expect best("2024-01-08 - Mon 1 Jan 2024|2024-01-15 - Mon 1 Jan 2024", periods).texts
+    == ["", " 1 Jan 2024"]
+  expect after("Q1 Mar 2024-03-30|Q1 Mar 2024-03-31") == "Q1 Mar 2024-04-01"
 }
 
 test "any date is returned directly, back to year 1" {
@@ -296,6 +321,5 @@ test "another step for a date is a better rival than a less likely range" {
 test "the README's limits on dates are right" {
   expect after("30/12/24|31/12/24") == "32/12/24"
   expect after("2024-01-31 22:00|2024-01-31 23:00") == "2024-01-31 24:00"
-  expect after("Q4 Dec 2024") == "Q5 Dec 2024"
   expect after("Sunday service 2024-02-18") == "Monday service 2024-02-18"
 }
