@@ -175,6 +175,34 @@ test "a name hides no date that begins with its year or a month's name" {
   expect after("Dec 31 2024", 1, [Cycle(["Dec 30", "Dec 31"])]) == "Jan 1 2025"
 }
 
+test "a number after one or two letters isn't the day before a month's name" {
+  expect after("P1 Jan 2024|P2 Feb 2024") == "P3 Mar 2024"
+  expect after("P01 Jan 2024|P02 Feb 2024|P03 Mar 2024") == "P04 Apr 2024"
+  expect after("P1-Jan-2024|P2-Feb-2024") == "P3-Mar-2024"
+  expect after("Budget v2 Dec 2024") == "Budget v2 Jan 2025"
+  expect after("FY25 Nov 2024|FY25 Dec 2024") == "FY25 Jan 2025"
+  expect rival("FY25 Nov 2024|FY25 Dec 2024")?.next() == "FY26 Jan 2024"
+  expect after("P1 Jan 2024 due 2024-01-31|P2 Feb 2024 due 2024-02-29", 2)
+    == "P3 Mar 2024 due 2024-03-31|P4 Apr 2024 due 2024-04-30"
+  expect after("WE21-Jan-2024|WE28-Jan-2024", 1, each(series.calendar, [])) == "WE35-Jan-2024"
+}
+
+test "a date after any other word, or in any other form, is still a date" {
+  for (examples, next) in [
+    ("Report30-Jan-2024.pdf|Report31-Jan-2024.pdf", "Report1-Feb-2024.pdf"),
+    ("WE21.01.2024|WE28.01.2024", "WE04.02.2024"),
+    ("D20240130|D20240131", "D20240201"),
+    ("WE 21-Jan-2024|WE 28-Jan-2024", "WE 4-Feb-2024"),
+    ("WEJan 21 2024|WEJan 28 2024", "WEFeb 4 2024"),
+    ("DUE31 Jan 2024", "DUE1 Feb 2024"),
+    ("é31 Jan 2024", "é1 Feb 2024"),
+    ("e\u{301}a31 Jan 2024", "e\u{301}a1 Feb 2024"),
+    ("ZZ30 Jan 2024|AAA31 Jan 2024", "AAB1 Feb 2024"),
+  ] {
+    expect after(examples) == next
+  }
+}
+
 test "a false date takes no weekday from a real one, and hides no date that overlaps it" {
   periods = [Cycle(["Mon 1", "Mon 2"])]
   expect best("2024-01-08 - Mon 1 Jan 2024|2024-01-15 - Mon 1 Jan 2024", periods).texts
