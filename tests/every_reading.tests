@@ -153,6 +153,9 @@ const leads: List<List<Text>> = [
   ["Plot"],
   ["Mon "],
   ["No ", "Nr "],
+  ["lotFY"],
+  ["v", "w"],
+  ["ZZ", "AAA"],
 ]
 
 fn numbered(lead: Str, first: Size, last: Size, width: Size) -> Cycle {

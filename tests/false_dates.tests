@@ -57,6 +57,22 @@ test "a label with a cycle's name for a date's first number goes on as with date
   expect answer(examples, cycles, order) == answer(examples, cycles, none)
 }
 
+fn drawn_short_word(edit rng: random.Rng) -> Text {
+  (first, second) = ("{Char(u8('A' + rng.below(26)))}", "{Char(u8('a' + rng.below(26)))}")
+  word = pick(edit rng, [first, first + second])
+  pick(edit rng, [word, word.lower_ascii(), word.upper_ascii()])
+}
+
+test "a label with a code's number before a month's name goes on as with dates off" (seed: u64) {
+  (cycles, order) = (each(series.calendar, [series.short_months], []), each(DateOrder.all))
+  var rng = random.new(seed)
+  before = pick(edit rng, ["", "", "Budget ", "12", "第", "d’"])
+  leads = List.filled_by(pick(edit rng, [1, 1, 2]), _ => before + drawn_short_word(edit rng))
+  width = 1 + rng.below(2)
+  examples = drawn_labels(edit rng, leads, width, pick(edit rng, named_tails))
+  expect answer(examples, cycles, order) == answer(examples, cycles, none)
+}
+
 // Returns the label of a period that's so many months long, with the real date that it ends on.
 fn account(name: Str, period: Int, length: Int) -> Text {
   end = time.Date { year: 2023, month: 12, day: 31 }.plus_months((period + 1) * length)
@@ -72,5 +88,13 @@ test "periods that a cycle names go on as they were meant to, beside a real date
   })
 
   found = series.infer(labels[..count], series.calendar + [periods], order).best()
+  expect found.later(30 - count) == labels[count..]
+}
+
+test "numbered periods go on as they were meant to, beside a real date" {
+  (code, width) = (each("P", "v", "Wk", "ReportFY"), each(1, 2))
+  (length, count) = (each(1, 3), each(3..=5))
+  labels = List.filled_by(30, at => account("{code}{(at + 1).zero_pad(width)}", at, length))
+  found = series.infer(labels[..count], series.calendar, :day_first).best()
   expect found.later(30 - count) == labels[count..]
 }

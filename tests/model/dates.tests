@@ -76,7 +76,11 @@ pub fn dates_in(rows: [List<Text>], cycles: [List<Text>], is_day_first: Bool) ->
 fn is_false(date: Dated, rows: [List<Text>], cycles: [List<Text>]) -> Bool {
   if ["%Y", "%B", "%b"].has(date.pattern[..2]) { return false }
 
-  cycles.any(names => rows.all(row => {
+  is_code = rows.all(row => {
+    row.get(date.from - 1) is some(word) and word[0].is_letter() and word.size <= 2
+  })
+
+  (is_code and rows[0][date.from + 2][0].is_letter()) or cycles.any(names => rows.all(row => {
     any start in 0..date.from { names.has(row[start..date.from + 1].join("")) }
   }))
 }
