@@ -61,7 +61,11 @@ Dates are off unless you pass a `date_order`. A date has the same place and form
 
 An all-digit date may be separated by any one of - / . _ throughout. Where forms overlap, the earliest is read, and then the longest. Anything else is read as with dates off, so "Part 2024-01-31", "Part 2024-01-32" goes on to "Part 2024-01-33".
 
-**Numbers that don't begin a date.** A number that ends a longer name of one cycle that you passed, in every example, isn't the day or month that a date begins with. That's the 4 of Q4, or the 1 of your own "Term 1". The stretch is read as any other text that isn't a date, so "Q2 Jun 2024", "Q3 Sep 2024" goes on to "Q4 Dec 2024".
+**Numbers that don't begin a date.** There are two kinds, and a number has to be of the same kind in every example.
+- One that ends a longer name of one cycle that you passed, like the 4 of Q4 or the 1 of your own "Term 1", isn't the day or month that a date begins with. So "Q2 Jun 2024", "Q3 Sep 2024" goes on to "Q4 Dec 2024".
+- One in a code, directly after a word of one or two ASCII letters as in P01, FY25 or v2, isn't the day before a month's name, whatever cycles you pass. So "P1 Jan 2024", "P2 Feb 2024" goes on to "P3 Mar 2024". "WE21.01.2024" still has a date.
+
+That stretch is read as any other text that isn't a date. The label may still have other dates, and one that begins with its year is never affected.
 
 **Weekdays.** A weekday's name, long or short, belongs to a full date if no letter or digit is between them and it's the right day in every example. So "2024-11-15 (Fri)", "2024-12-15 (Sun)" goes on to "2025-01-15 (Wed)", and "Sunday service 2024-02-18", "Sunday service 2024-02-25" keeps its Sunday as text. Examples are refused if the text between a date and its weekday changes. A weekday between two dates belongs to just one.
 
@@ -75,7 +79,8 @@ Its limits:
 - Years of two digits aren't known, so "30/12/24", "31/12/24" goes on to "32/12/24". Nor are dates without a year.
 - Times of day aren't known, so "2024-01-31 22:00", "2024-01-31 23:00" goes on to "2024-01-31 24:00".
 - Twice-monthly dates aren't known, so "2024-01-01", "2024-01-15", "2024-02-01" is refused.
-- Whatever has a date's form is taken for one. "INV-2024-12" is taken for a month, and goes on to "INV-2025-01".
+- Whatever has a date's form is taken for one. "INV-2024-12" is taken for a month, and goes on to "INV-2025-01". "Issue 11 Nov 2024" is taken for the 11th, so with "Issue 12 Dec 2024" it goes on to "Issue 12 Jan 2025". A comma after the number avoids that, and gives "Issue 13, Jan 2025".
+- "WE21-Jan-2024" has a code, and needs a space to be a date. With "WE28-Jan-2024" it goes on to "WE35-Jan-2024", but "WE 21-Jan-2024", "WE 28-Jan-2024" goes on to "WE 4-Feb-2024".
 - A cycle still counts first in a lone label, so "Sunday service 2024-02-18" needs a second example, or else it goes on to "Monday service 2024-02-18".
 
 ## Guesses
@@ -129,5 +134,6 @@ The proofs are about calls that return, so they don't rule out a panic.
 - That a cycle carries to the year and leaves another number alone, and that a lone file name keeps its extension. The tests draw labels of both kinds.
 - That one ready-made cycle doesn't move another unless the examples show it, and that a lone label keeps the words that an apostrophe joins. The tests draw labels of both kinds, and compare each with the same label that has a plain word instead.
 - That a date is found in each of its forms with its weekday, is spelled as in the examples, never counts in parts, and takes no carry if it moves. Besides the model, the tests compare drawn series with the library's calendar. That no date is read with dates off is tested against the model too.
+- That the number of a name or a code begins no date. The tests draw labels of both kinds, and compare each answer, rival and all, with the one for dates off.
 
 Readings are compared on a sample of their labels: one whole turn of the longest counter that they don't share (for a date, until it's back at the same day of the calendar's 400 years), up to 10,000 labels each way, about 200 more out to the farthest index, the labels where they run out, and the nearest at which such a counter shows each of its cycle's names or reaches an end of its range. A rival that only differs elsewhere isn't reported.

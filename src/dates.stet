@@ -83,8 +83,10 @@ fn first_form(
     found = read_all((copy before) + fields, examples, offsets) else continue
     if fields[0] is not :day(_) | :month(_) { return found }
 
+    // Its first number may belong to the text before it, as in "Q4 Dec 2024" or "P01 Jan 2024".
     heads = List.filled_by(examples.size, i => through_next_number(examples[i], offsets[i]))
-    return if ends_names(heads) { none } else { found }
+    is_code = fields[2] is :month_name(_) and heads.all(ends_with_code)
+    return if is_code or ends_names(heads) { none } else { found }
   }
 
   none
@@ -94,6 +96,15 @@ fn first_form(
 fn through_next_number(text: Str, offset: Size) -> Str {
   start = offset + (text[offset..].find_in(date_notation.digits) else panic("a date has digits"))
   text[..text.skip(start, date_notation.digits)]
+}
+
+// Whether the number that a text ends with is directly after a word of one or two ASCII letters.
+fn ends_with_code(text: Str) -> Bool {
+  number = words.word_start(text, text.size - 1)
+  if number == 0 { return false }
+
+  word = text[words.word_start(text, number - 1)..number]
+  word.size <= 2 and word.bytes.all(byte => byte.is_letter())
 }
 
 fn Found.with_weekday_after(self, examples: [Text], offsets: [Size]) -> Found? {

@@ -203,6 +203,10 @@ test "a date after any other word, or in any other form, is still a date" {
   }
 }
 
+test "a number that's a name's in one example and a code's in another still begins a date" {
+  expect after("ZZ30 Jan 2024|AAA31 Jan 2024", 1, [Cycle(["AAA31", "x"])]) == "AAB1 Feb 2024"
+}
+
 test "a false date takes no weekday from a real one, and hides no date that overlaps it" {
   periods = [Cycle(["Mon 1", "Mon 2"])]
   expect best("2024-01-08 - Mon 1 Jan 2024|2024-01-15 - Mon 1 Jan 2024", periods).texts
@@ -349,5 +353,7 @@ test "another step for a date is a better rival than a less likely range" {
 test "the README's limits on dates are right" {
   expect after("30/12/24|31/12/24") == "32/12/24"
   expect after("2024-01-31 22:00|2024-01-31 23:00") == "2024-01-31 24:00"
+  expect after("Issue 11 Nov 2024|Issue 12 Dec 2024") == "Issue 12 Jan 2025"
+  expect after("Issue 11, Nov 2024|Issue 12, Dec 2024") == "Issue 13, Jan 2025"
   expect after("Sunday service 2024-02-18") == "Monday service 2024-02-18"
 }
