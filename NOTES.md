@@ -1,9 +1,7 @@
 # Notes
 
 ## Open questions about the spec
-- **Whose is a weekday that's right for the dates on both sides of it?** It can't stay right for both once they move apart, so it belongs to one, as "Dates" below says. The lone "Mon 1 Jan 2024 - Mon 8 Jan 2024" goes on to "Mon 1 Jan 2024 - Tue 9 Jan 2024". The alternative is that the earlier date always has it, which gives "Mon 9 Jan 2024".
 - **Is a date read if it starts inside a stretch that's no longer one?** That stretch is read as any other text, so it is. "Q1 Mar 2024-03-30", "Q1 Mar 2024-03-31" goes on to "Q1 Mar 2024-04-01". But as the earliest of two forms that overlap, it may hide a later date, so "Q1 Jan 2024_05.01.2024" has the month 2024_05, just as "Jan 2024_05.01.2024" has. The alternative is that no date starts in such a stretch, which gives "Q1 Mar 2024-03-32".
-- **Should a quarter beside a date carry into another number?** It may not move the date, so its carry goes where it would beside a ready-made name. "Store 1234 Q3 2024-10-15", "Store 1234 Q4 2024-10-15" goes on to "Store 1235 Q1 2024-10-15". Rule 7 is taken to be about a year that can count by itself. The alternative is that such a carry goes nowhere.
 
 ## Rules that must always hold
 1. The series gives back my examples exactly, and in order.
@@ -57,9 +55,10 @@ Dates, when the caller turns them on:
 - The word of one or two letters before a code's number ends where any word does, and may differ between the examples. So "ReportFY25 Nov 2024" has no date. A number that only ends a name in some examples, and only follows such a word in the others, still begins one.
 - Examples that show a day, or a month, both padded and unpadded don't have the same form, so they have no such date. After the first example, a year may be any from 0001 up.
 - The text between a date and its weekday has to be the same in every example, or else they're refused, even if a cycle of symbols would explain it. A date may have a weekday on each side.
-- A weekday that's right for the dates on both sides of it belongs to the one that has no other. If neither has, it belongs to the nearer, or the earlier if they're as near, and if both have, to the later.
+- A weekday that's right for the dates on both sides of it belongs to the one that has no other. If neither has, it belongs to the nearer, or the earlier if they're as near, and if both have, to the later. So the lone "Mon 1 Jan 2024 - Mon 8 Jan 2024" goes on to "Mon 1 Jan 2024 - Tue 9 Jan 2024".
 - A date's weekday counts as a cycle's name in rules 8 and 10, whatever cycles are passed. So "2024-01-01.Mon" goes on to "2024-01-02.Tue".
 - A date gives no carry, and a moving one takes none. One that isn't moving goes on by one unit for each turn, and in ties 1 and 3, one that takes an unshown carry ranks as a ready-made cycle that doesn't carry. So it takes such a carry from a caller's cycle before any number does.
+- A quarter's unshown carry doesn't move a date, and goes where it would beside a ready-made name, even to a store number. Rule 7 is about a year that can count by itself, and not a date's.
 
 Ties in moving counters go, in this order, to the reading:
 1. with the fewest unshown carries from one ready-made cycle into another, or into a second use of itself. Carrying into part of a name, such as the Q or the 4 of Q4, counts as carrying into the name. If a cycle of the caller's reads just that part, its carry counts as the name's too.

@@ -312,7 +312,11 @@ test "a date that changes draws no carry away from a number, just as a weekday d
 test "a ready-made cycle only moves a date if the examples show it" {
   expect after("2024-10-15 Q3|2024-10-15 Q4") == "2024-10-15 Q1"
   expect after("2024-10 Q4|2024-11 Q1", 4) == "2024-11 Q2|2024-11 Q3|2024-11 Q4|2024-12 Q1"
-  expect after("Store 1234 Q3 2024-10-15|Store 1234 Q4 2024-10-15") == "Store 1235 Q1 2024-10-15"
+  expect after("FY24 Q3 as of 2024-10-15|FY24 Q4 as of 2024-10-15") == "FY25 Q1 as of 2024-10-15"
+
+  stores = "Store 1234 Q3 2024-10-15|Store 1234 Q4 2024-10-15"
+  expect after(stores) == "Store 1235 Q1 2024-10-15"
+  expect rival(stores)?.next() == "Store 1234 Q1 2024-10-15"
 
   // Nor does its carry pass the date.
   expect after("7 2024-10-15 Nov|7 2024-10-15 Dec") == "7 2024-10-15 Jan"
