@@ -1,7 +1,7 @@
 # Notes
 
 ## Open questions about the spec
-- **Is a date read if it starts inside a stretch that's no longer one?** That stretch is read as any other text, so it is. "Q1 Mar 2024-03-30", "Q1 Mar 2024-03-31" goes on to "Q1 Mar 2024-04-01". But as the earliest of two forms that overlap, it may hide a later date, so "Q1 Jan 2024_05.01.2024" has the month 2024_05, just as "Jan 2024_05.01.2024" has. The alternative is that no date starts in such a stretch, which gives "Q1 Mar 2024-03-32".
+- **Is a date read if it starts inside a stretch that rule 15's numbers keep from being one?** That stretch is read as any other text, so it is. "Q1 Mar 2024-03-30", "Q1 Mar 2024-03-31" goes on to "Q1 Mar 2024-04-01". But as the earliest of two forms that overlap, it may hide a later date, so "Q1 Jan 2024_05.01.2024" has the month 2024_05, just as "Jan 2024_05.01.2024" has. The alternative is that no date starts in such a stretch, which gives "Q1 Mar 2024-03-32".
 
 ## Rules that must always hold
 1. The series gives back my examples exactly, and in order.
@@ -18,7 +18,7 @@
 12. With dates on, a date in my examples is a real date in every label of every reading, and its weekday is right.
 13. Dates never drift, however far I go: a step of days is always exactly that many days, and a step of months returns to its day after a short month.
 14. With dates off, no rule about them changes any answer. With them on, rules 1 to 11 still hold.
-15. A label whose only likeness to a date begins with the number of a name or a code, such as Q4 or P01, goes on exactly as with dates off, rival and all.
+15. A label whose only likeness to a date begins with a number that may not begin one goes on exactly as with dates off, rival and all. That's a day or month that ends a longer name of one of my cycles, as in Q4, or a day between a word of one or two ASCII letters and a month's name, as in "P01 Jan 2024". It has to be of the same kind in every example.
 
 ## Other rules
 Readings:
@@ -52,7 +52,7 @@ Carries:
 Dates, when the caller turns them on:
 - README.md gives their forms, their padding and their steps. A date, with its weekday, is one counter or else fixed text. No part of it counts separately, even as a name in one of the caller's cycles.
 - A name only keeps its number from beginning a date if it starts where a cycle's name may, so the Q4 in "FAQ4 Dec 2024" doesn't. It does so even if it starts with the date's weekday, as a cycle's "Mon 1" does in "Mon 1 Jan 2024".
-- The word of one or two letters before a code's number ends where any word does, and may differ between the examples. So "ReportFY25 Nov 2024" has no date. A number that only ends a name in some examples, and only follows such a word in the others, still begins one.
+- The word of one or two letters before a code's number ends where any word does, and may differ between the examples. So "ReportFY25 Nov 2024" has no date.
 - Examples that show a day, or a month, both padded and unpadded don't have the same form, so they have no such date. After the first example, a year may be any from 0001 up.
 - The text between a date and its weekday has to be the same in every example, or else they're refused, even if a cycle of symbols would explain it. A date may have a weekday on each side.
 - A weekday that's right for the dates on both sides of it belongs to the one that has no other. If neither has, it belongs to the nearer, or the earlier if they're as near, and if both have, to the later. So the lone "Mon 1 Jan 2024 - Mon 8 Jan 2024" goes on to "Mon 1 Jan 2024 - Tue 9 Jan 2024".

@@ -135,6 +135,6 @@ The proofs are about calls that return, so they don't rule out a panic.
 - That a cycle carries to the year and leaves another number alone, and that a lone file name keeps its extension. The tests draw labels of both kinds.
 - That one ready-made cycle doesn't move another unless the examples show it, and that a lone label keeps the words that an apostrophe joins. The tests draw labels of both kinds, and compare each with the same label that has a plain word instead.
 - That a date is found in each of its forms with its weekday, is spelled as in the examples, never counts in parts, and takes no carry if it moves. Besides the model, the tests compare drawn series with the library's calendar. That no date is read with dates off is tested against the model too.
-- That the number of a name or a code begins no date. The tests draw labels of both kinds, and compare each answer, rival and all, with the one for dates off.
+- That the two kinds of number above begin no date. The tests draw labels of both kinds, and compare each answer, rival and all, with the one for dates off.
 
 Readings are compared on a sample of their labels: one whole turn of the longest counter that they don't share (for a date, until it's back at the same day of the calendar's 400 years), up to 10,000 labels each way, about 200 more out to the farthest index, the labels where they run out, and the nearest at which such a counter shows each of its cycle's names or reaches an end of its range. A rival that only differs elsewhere isn't reported.
