@@ -1,7 +1,7 @@
 # Notes
 
 ## Open questions about the spec
-- **Is a date read if it starts inside a stretch that rule 15's numbers keep from being one?** That stretch is read as any other text, so it is. "Q1 Mar 2024-03-30", "Q1 Mar 2024-03-31" goes on to "Q1 Mar 2024-04-01". But as the earliest of two forms that overlap, it may hide a later date, so "Q1 Jan 2024_05.01.2024" has the month 2024_05, just as "Jan 2024_05.01.2024" has. The alternative is that no date starts in such a stretch, which gives "Q1 Mar 2024-03-32".
+- **With working days on, may a date count from an example that's on a Saturday or a Sunday?** It doesn't. The series has to give that example back (rule 1), and then the steps on its two sides couldn't both be the same number of working days (rule 16). So such a date only steps by months, or is fixed text, and the lone Saturday "Log 2024-01-06" is refused. The cost is that the rest of the label counts without it, so "2024-01-06 Late", "2024-01-06 Night" goes on to "2024-01-06 Early". The alternative is that a first example may be on a weekend, with Monday after it and Friday before it, which gives "Log 2024-01-08" and "2024-01-08 Early".
 
 ## Rules that must always hold
 1. The series gives back my examples exactly, and in order.
@@ -16,9 +16,11 @@
 10. A lone label keeps the words that an apostrophe joins, unless one is a cycle's name.
 11. What my examples show always outranks the guesses in rules 7 to 10.
 12. With dates on, a date in my examples is a real date in every label of every reading, and its weekday is right.
-13. Dates never drift, however far I go: a step of days is always exactly that many days, and a step of months returns to its day after a short month.
+13. Dates never drift, however far I go: a step of days is always exactly that many days, or working days if those are on, and a step of months returns to its day after a short month.
 14. With dates off, no rule about them changes any answer. With them on, rules 1 to 11 still hold.
 15. A label whose only likeness to a date begins with a number that may not begin one goes on exactly as with dates off, rival and all. That's a day or month that ends a longer name of one of my cycles, as in Q4, or a day between a word of one or two ASCII letters and a month's name, as in "P01 Jan 2024". It has to be of the same kind in every example.
+16. With working days on, a date that counts days never steps onto a Saturday or a Sunday, in any reading, and every step is the same number of working days, however far I go.
+17. With working days off, or dates off, no rule about working days changes any answer. With them on, rules 1 to 15 still hold.
 
 ## Other rules
 Readings:
@@ -53,12 +55,20 @@ Dates, when the caller turns them on:
 - README.md gives their forms, their padding and their steps. A date, with its weekday, is one counter or else fixed text. No part of it counts separately, even as a name in one of the caller's cycles.
 - A name only keeps its number from beginning a date if it starts where a cycle's name may, so the Q4 in "FAQ4 Dec 2024" doesn't. It does so even if it starts with the date's weekday, as a cycle's "Mon 1" does in "Mon 1 Jan 2024".
 - The word of one or two letters before a code's number ends where any word does, and may differ between the examples. So "ReportFY25 Nov 2024" has no date.
+- A date may start inside a stretch that isn't one, such as one that rule 15's numbers keep from being a date. So "Q1 Mar 2024-03-30", "Q1 Mar 2024-03-31" goes on to "Q1 Mar 2024-04-01". As the earliest of two forms that overlap, it may hide a later date.
 - Examples that show a day, or a month, both padded and unpadded don't have the same form, so they have no such date. After the first example, a year may be any from 0001 up.
 - The text between a date and its weekday has to be the same in every example, or else they're refused, even if a cycle of symbols would explain it. A date may have a weekday on each side.
 - A weekday that's right for the dates on both sides of it belongs to the one that has no other. If neither has, it belongs to the nearer, or the earlier if they're as near, and if both have, to the later. So the lone "Mon 1 Jan 2024 - Mon 8 Jan 2024" goes on to "Mon 1 Jan 2024 - Tue 9 Jan 2024".
 - A date's weekday counts as a cycle's name in rules 8 and 10, whatever cycles are passed. So "2024-01-01.Mon" goes on to "2024-01-02.Tue".
 - A date gives no carry, and a moving one takes none. One that isn't moving goes on by one unit for each turn, and in ties 1 and 3, one that takes an unshown carry ranks as a ready-made cycle that doesn't carry. So it takes such a carry from a caller's cycle before any number does.
 - A quarter's unshown carry doesn't move a date, and goes where it would beside a ready-made name, even to a store number. Rule 7 is about a year that can count by itself, and not a date's.
+
+Working days, when the caller turns them on as well as dates:
+- A working day is any Monday to Friday. Where a date would step by days, it steps by whole working days, and the unit of a date with a day is one working day. Counting every calendar day isn't a reading, so it's never a rival.
+- Steps of months may land on a weekend. In tie 10, a step of working days is a step of days.
+- A date that's on a weekend in any example is still a date, so no part of it counts separately. It has no unit, so it takes no carry, and doesn't count in a lone label.
+- Such a date is still something else to count in rule 8. So the lone "Minutes 2024-01-06.mp4" is refused, and doesn't go on to ".mp5".
+- A date that counts working days says so when it's printed, even if it only takes a carry.
 
 Ties in moving counters go, in this order, to the reading:
 1. with the fewest unshown carries from one ready-made cycle into another, or into a second use of itself. Carrying into part of a name, such as the Q or the 4 of Q4, counts as carrying into the name. If a cycle of the caller's reads just that part, its carry counts as the name's too.
