@@ -81,6 +81,7 @@ Its limits:
 - Twice-monthly dates aren't known, so "2024-01-01", "2024-01-15", "2024-02-01" is refused.
 - Whatever has a date's form is taken for one. "INV-2024-12" is taken for a month, and goes on to "INV-2025-01". "Issue 11 Nov 2024" is taken for the 11th, so with "Issue 12 Dec 2024" it goes on to "Issue 12 Jan 2025". A comma after the number avoids that, and gives "Issue 13, Jan 2025".
 - "WE21-Jan-2024" has a code, and needs a space to be a date. With "WE28-Jan-2024" it goes on to "WE35-Jan-2024", but "WE 21-Jan-2024", "WE 28-Jan-2024" goes on to "WE 4-Feb-2024".
+- A date may start inside a stretch that isn't one, so an underscore can join a year to the next date's day. "Q1 Jan 2024_11.01.2024", "Q1 Jan 2024_12.01.2024" has the month 2024_11, and goes on to "Q1 Jan 2025_01.01.2024". A space in place of the underscore avoids that, and gives "Q1 Jan 2024 13.01.2024".
 - Beside a date, a quarter's carry goes to another number. It moves the 24 of FY24, so "FY24 Q3 as of 2024-10-15", "FY24 Q4 as of 2024-10-15" goes on to "FY25 Q1 as of 2024-10-15". It moves a store number just the same, so "Store 1234 Q3 2024-10-15", "Store 1234 Q4 2024-10-15" goes on to "Store 1235 Q1 2024-10-15". The rival leaves that number alone, and gives "Store 1234 Q1 2024-10-15".
 - A cycle still counts first in a lone label, so "Sunday service 2024-02-18" needs a second example, or else it goes on to "Monday service 2024-02-18".
 

@@ -214,6 +214,11 @@ test "a false date takes no weekday from a real one, and hides no date that over
   expect after("Q1 Mar 2024-03-30|Q1 Mar 2024-03-31") == "Q1 Mar 2024-04-01"
 }
 
+test "an underscore can join a false date's year to the next date's day, and a space can't" {
+  expect after("Q1 Jan 2024_11.01.2024|Q1 Jan 2024_12.01.2024") == "Q1 Jan 2025_01.01.2024"
+  expect after("Q1 Jan 2024 11.01.2024|Q1 Jan 2024 12.01.2024") == "Q1 Jan 2024 13.01.2024"
+}
+
 test "any date is returned directly, back to year 1" {
   daily = best("2024-01-01|2024-01-02")
   expect daily.label_at(3_000_000) == "10237-09-21"
