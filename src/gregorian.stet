@@ -1,5 +1,5 @@
-// The Gregorian calendar, from year 1 on and without end. Days and months are numbered from 0, for
-// the first of year 1. The library's time.Date would do, but it stops at 9999.
+// The Gregorian calendar, from year 1 on and without end. Days, working days and months are
+// numbered from 0, for the first of year 1. The library's time.Date would do, but it stops at 9999.
 
 import big { Integer }
 
@@ -10,6 +10,10 @@ pub type Day = Int where 1 <= it <= 31
 const years_in_era = 400
 pub const months_in_era = 4800
 pub const days_in_era = 146_097
+pub const working_days_in_era = days_in_era / 7 * working_days_in_week
+
+// They're Monday to Friday, which come first in a week.
+const working_days_in_week = 5
 
 pub type Date { pub readonly year: Integer, pub readonly month: Month, pub readonly day: Day }
   claim is_real(@year.value(), @month, @day)
@@ -41,6 +45,17 @@ pub fn Date.of_day_number(number: Integer) -> Date {
   Date { year, month: months % 12 + 1, day: day_of_era - days_before(months) + 1 }
 }
 
+pub fn Date.of_working_day_number(number: Integer) -> Date {
+  require not number.negative
+  claim not is_weekend(result.days_elapsed())
+  claim result.working_days_elapsed() == number.value()
+
+  (weeks, weekday) = split(number, working_days_in_week)
+  day_number = weeks.mul_int(7).add_int(weekday)
+  proof weeks_repeat(day_number.value())
+  Date.of_day_number(day_number)
+}
+
 // Returns that day of a month, or its last day if it's shorter.
 pub fn Date.of_month_number(number: Integer, day: Day) -> Date {
   require not number.negative
@@ -59,6 +74,18 @@ pub fn Date.day_number(self) -> Integer {
   (eras, months) = split(@month_number(), months_in_era)
   proof eras_repeat(eras.value(), months)
   eras.mul_int(days_in_era).add_int(days_before(months) + @day - 1)
+}
+
+// Returns none for a Saturday or a Sunday.
+pub fn Date.working_day_number(self) -> Integer? {
+  claim (result is none) == is_weekend(@days_elapsed())
+  claim if result is some(number) { number.value() == @working_days_elapsed() }
+
+  (weeks, weekday) = split(@day_number(), 7)
+  if weekday >= working_days_in_week { return none }
+
+  proof weeks_repeat(@days_elapsed())
+  weeks.mul_int(working_days_in_week).add_int(weekday)
 }
 
 pub fn Date.month_number(self) -> Integer { @year.sub_int(1).mul_int(12).add_int(@month - 1) }
@@ -121,6 +148,17 @@ pub spec fn days_of_months(count: Int) -> Int {
   days_of_months(count - 1) + month_length((count - 1) / 12 + 1, (count - 1) % 12 + 1)
 }
 
+// Whether the day with this number is a Saturday or a Sunday. Day 0 was a Monday.
+pub spec fn is_weekend(day: Int) -> Bool { day.floor_mod(7) is 5 | 6 }
+
+pub spec fn Date.working_days_elapsed(self) -> Int { working_days_among(@days_elapsed()) }
+
+// Goes through the first days of the calendar, one by one.
+pub spec fn working_days_among(count: Int) -> Int {
+  if count <= 0 { return 0 }
+  working_days_among(count - 1) + if is_weekend(count - 1) { 0 } else { 1 }
+}
+
 spec fn by_formula(months: Int) -> Int {
   (years, since_march) = ((months + 10) / 12, (months + 10) % 12)
   365 * years + years / 4 - years / 100 + years / 400 + (153 * since_march + 2) / 5 - 306
@@ -138,4 +176,11 @@ proof fn formula_is_right(months: Int) {
   claim days_of_months(months) == by_formula(months)
 
   if months > 0 { formula_is_right(months - 1) }
+}
+
+proof fn weeks_repeat(days: Int) {
+  require days >= 0
+  claim working_days_among(days) == days / 7 * 5 + min(days % 7, 5)
+
+  if days > 0 { weeks_repeat(days - 1) }
 }

@@ -13,6 +13,24 @@ test "every day of an era, and of the years around it, is the one that the libra
   }
 }
 
+test "the library's Mondays to Fridays are numbered in turn, through an era and beyond" {
+  first = time.Date { year: 1, month: 1, day: 1 }
+  var count = 0
+  for number in 0..days_in_era + 2000 {
+    if number == days_in_era { expect count == working_days_in_era }
+
+    date = Date.of_day_number(Integer.from_int(number))
+    if first.plus_days(number)?.weekday() is some(6 | 7) {
+      expect date.working_day_number() is none
+      continue
+    }
+
+    expect date.working_day_number() == Integer.from_int(count)
+    expect Date.of_working_day_number(Integer.from_int(count)) == date
+    count += 1
+  }
+}
+
 test "a month has the day that's asked for, or else its last" {
   first = time.Date { year: 1, month: 1, day: each(1, 28, 29, 30, 31) }
   for number in 0..months_in_era + 60 {
