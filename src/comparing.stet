@@ -57,7 +57,12 @@ fn turn_length(series: Series, other: Series) -> Int {
 // A date has no range, but all of it except the year comes around with the calendar.
 fn period_of(counter: Counter) -> Integer? {
   :date(style) = counter.notation else return (try counter.range).size
-  era = if style.unit == :days { gregorian.days_in_era } else { gregorian.months_in_era }
+  era = match style.unit {
+    :days => gregorian.days_in_era
+    :working_days => gregorian.working_days_in_era
+    :months(_) => gregorian.months_in_era
+  }
+
   step = remainder(counter.step, Integer.from_int(era)).to_int() else panic("it's less than an era")
   Integer.from_int(era / era.gcd(step))
 }

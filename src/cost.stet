@@ -18,7 +18,7 @@ pub data Cost {
   carry_distance: Int = 0,   // The characters of fixed text that carries cross.
   rightward_carries: Int = 0,
   range_doubt: Int = 0,    // In a label with a date, the likelier ranges that were passed over.
-  day_steps: Int = 0,      // Dates that count in days.
+  day_steps: Int = 0,      // Dates that count in days or working days.
   days_of_month: Int = 0,  // Minus the days that are kept by the dates that count in months.
   short_names: Int = 0,    // Dates that have a month's short name.
 }

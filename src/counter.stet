@@ -92,6 +92,9 @@ pub Counter is Shown {
     if @is_moving() {
       text.add(if @step.negative { " {@step}" } else { " +{@step}" })
       if @notation is :date(style) { text.add(describe_unit(style, @step)) }
+    } else if @notation is :date(style) and style.unit == :working_days {
+      // It takes carries, and has no step to name its unit.
+      text.add(" in working days")
     }
 
     if @range is some(range) {
@@ -111,6 +114,7 @@ fn describe_unit(style: DateNotation, step: Integer) -> Text {
   plural = if step.abs().to_int() == 1 { "" } else { "s" }
   match style.unit {
     :days => " day{plural}"
+    :working_days => " working day{plural}"
     :months(day) => " month{plural}{if style.has_own_unit() { "" } else { " on day {day}" }}"
   }
 }

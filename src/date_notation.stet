@@ -1,5 +1,5 @@
-// Writes a counter's value as a date. The value is a number of days or of months since the first of
-// year 1, so a date steps, takes carries and runs out just as a number does.
+// Writes a counter's value as a date. The value is a number of days, working days or months since
+// the first of year 1, so a date steps, takes carries and runs out just as a number does.
 
 import big { Integer }
 import ./gregorian { Date, Day }
@@ -18,26 +18,32 @@ pub type DateField =
   | weekday(NameLength)
 
 // Counting in months keeps one day of the month, or the last day of a month that's shorter.
-pub type DateUnit = days | months(Day)
+pub type DateUnit = days | working_days | months(Day)
 
 pub data DateNotation { fields: List<DateField>, unit: DateUnit }
 
 pub fn has_day(fields: [DateField]) -> Bool { fields.any(field => field is :day(_)) }
 
 // Whether it counts in the smallest unit that it writes.
-internal fn DateNotation.has_own_unit(self) -> Bool { @unit == :days or not has_day(@fields) }
+internal fn DateNotation.has_own_unit(self) -> Bool {
+  @unit is not :months(_) or not has_day(@fields)
+}
 
 internal fn DateNotation.date_at(self, value: Integer) -> Date {
   require not value.negative
   claim if @unit is :months(day) {
     result.months_elapsed() == value.value()
       and result.day == min(day, gregorian.month_length(result.year.value(), result.month))
+  } else if @unit == :working_days {
+    result.working_days_elapsed() == value.value()
+      and not gregorian.is_weekend(result.days_elapsed())
   } else {
     result.days_elapsed() == value.value()
   }
 
   match @unit {
     :days => Date.of_day_number(value)
+    :working_days => Date.of_working_day_number(value)
     :months(day) => Date.of_month_number(value, day)
   }
 }
@@ -45,7 +51,12 @@ internal fn DateNotation.date_at(self, value: Integer) -> Date {
 // Returns the value that's written as exactly this text, if there is one.
 internal fn DateNotation.read(self, text: Str) -> Integer? {
   (date, size) = try read_start(@fields, text)
-  value = if @unit == :days { date.day_number() } else { date.month_number() }
+  value = match @unit {
+    :days => date.day_number()
+    :working_days => try date.working_day_number()
+    :months(_) => date.month_number()
+  }
+
   if size == text.size and (@has_own_unit() or @date_at(value) == date) { value } else { none }
 }
 

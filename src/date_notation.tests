@@ -26,6 +26,12 @@ test "months keep their day where they have it" {
   expect written(no_day, :months(1), 12) == "000201"
 }
 
+test "working days go from a Friday to a Monday, and a weekend isn't read as one" {
+  expect List.filled_by(7, at => written(dotted, :working_days, at - 1))
+    == [none, "1.1.0001", "2.1.0001", "3.1.0001", "4.1.0001", "5.1.0001", "8.1.0001"]
+  expect counting(dotted, :working_days).read(each("6.1.2024", "7.1.2024")) is none
+}
+
 test "text that would be written another way isn't read" {
   expect counting(compact, :days).read(each("", "2024011", "20230229", "00000101", "020240101"))
     is none
@@ -36,7 +42,8 @@ test "text that would be written another way isn't read" {
 
 test "what's written reads back, at any size" (seed: u64, power: u8, day: Day) {
   value = Integer.from_i128(seed).pow(power % 4)
-  notation = counting(each(compact, dotted, named), each(DateUnit.days, DateUnit.months(day)))
+  unit = each(DateUnit.days, DateUnit.working_days, DateUnit.months(day))
+  notation = counting(each(compact, dotted, named), unit)
   text = notation.write(value) else panic("the value isn't negative")
   expect notation.read(text) == value
 }

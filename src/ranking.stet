@@ -45,7 +45,7 @@ pub fn cost_of(
     }
 
     match style.unit {
-      :days => cost.day_steps = 1
+      :days | :working_days => cost.day_steps = 1
       :months(day) => cost.days_of_month = -day
     }
 
