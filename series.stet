@@ -64,9 +64,14 @@ pub NoSeries is Shown {
 }
 
 // Finds the series that starts with these labels. Where two cycles suit them equally well, the one
-// that's listed first is used. Dates are only recognized if `date_order` is given.
-pub fn infer(examples: [Text], cycles: [Cycle] = [], date_order: DateOrder? = none) -> Fit
-    fails NoSeries {
+// that's listed first is used. Dates are only recognized if `date_order` is given. With
+// `working_days`, a date that would count days only counts Monday to Friday.
+pub fn infer(
+  examples: [Text],
+  cycles: [Cycle] = [],
+  date_order: DateOrder? = none,
+  working_days: Bool = false,
+) -> Fit fails NoSeries {
   claim if succeeds { gives_back(result.best(), examples) }
   claim if succeeds and result is :ambiguous(best, rival) {
     gives_back(rival, examples) and rivals.differ(best, rival)
@@ -75,7 +80,8 @@ pub fn infer(examples: [Text], cycles: [Cycle] = [], date_order: DateOrder? = no
   // Of the readings that the search lays out, none moves fewer counters than the best, and the
   // examples are only refused if there's none. For a lone label, only those that move are readings.
   claim if examples.size == 1 and succeeds { result.best().moving_count() >= 1 }
-  claim if examples.size > 0 and search.readings_of(examples, cycles, date_order) returns found {
+  claim if examples.size > 0
+      and search.readings_of(examples, cycles, date_order, working_days) returns found {
     every route: List<Size> {
       if found.graph.is_route(route, found.graph.start)
           and (examples.size > 1 or found.graph.moving_along(route) >= 1) {
@@ -86,7 +92,7 @@ pub fn infer(examples: [Text], cycles: [Cycle] = [], date_order: DateOrder? = no
 
   if examples.is_empty() { fail :no_examples }
 
-  readings = search.readings_of(examples, cycles, date_order)
+  readings = search.readings_of(examples, cycles, date_order, working_days)
   route = readings.best_route()
     else fail if examples.size == 1 { :no_counter } else { :nothing_fits }
   best = checked(readings.series_along(route), examples)

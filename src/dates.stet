@@ -185,7 +185,7 @@ fn is_digit_at(text: Str, at: Int) -> Bool { text.get(at) is some('0'..='9') }
 pub fn looks_like_year(number: Integer) -> Bool { number.to_int() is some(1900..=2099) }
 
 // Returns the notations that the date might count in.
-pub fn Found.notations(self) -> List<DateNotation> {
+pub fn Found.notations(self, working_days: Bool) -> List<DateNotation> {
   var spellings: List<List<DateField>> = [@fields]
 
   // May is a short name too.
@@ -195,7 +195,7 @@ pub fn Found.notations(self) -> List<DateNotation> {
 
   var units: List<DateUnit> = [:months(1)]
   if date_notation.has_day(@fields) {
-    units = [:days]
+    units = [if working_days { :working_days } else { :days }]
     for day in @dates[0].day..=31 { units.push(:months(day)) }
   }
 

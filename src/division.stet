@@ -62,26 +62,34 @@ pub fn Division.size_of(self, span: Span) -> Int { @offsets[span.to] - @offsets[
 // A span's content, and how many bytes of each example it covers.
 data Cut { content: Content, sizes: List<Size> }
 
-pub fn divide(examples: [Text], cycles: [Cycle], order: DateOrder? = none) -> Division {
+pub fn divide(
+  examples: [Text],
+  cycles: [Cycle],
+  order: DateOrder? = none,
+  working_days: Bool = false,
+) -> Division {
   require not examples.is_empty()
 
   glossaries = cycles.map(cycle => glossary_of(cycle))
-  var places = Places {}, spans = List<Span>()
+  var places = Places {}, spans = List<Span>(), dated = List<(Size, Size)>()
   var from = places.id_of(List.filled(examples.size, 0))
   end = places.id_of(examples.map(example => example.size))
   while from < places.offsets.size {
     offsets = copy places.offsets[from]
     rests = List.filled_by(examples.size, i => examples[i][offsets[i]..])
-    cuts = if order is some(known)
-        and date_at(examples, offsets, known, glossaries) is some(found) {
-      if found.is_split(examples, offsets) { [] } else { date_cuts(rests, found) }
+    var cuts = List<Cut>()
+    if order is some(known) and date_at(examples, offsets, known, glossaries) is some(found) {
+      if not found.is_split(examples, offsets) {
+        cuts = date_cuts(rests, found, working_days)
+        dated.push((from, places.id_after(offsets, found.sizes)))
+      }
     } else {
-      first_cuts(rests, glossaries)
+      cuts = first_cuts(rests, glossaries)
     }
 
     for cut in take cuts {
       if is_joined_word(cut, examples, offsets[0]) { continue }
-      to = places.id_of(List.filled_by(examples.size, i => offsets[i] + cut.sizes[i]))
+      to = places.id_after(offsets, cut.sizes)
       spans.push(Span { from, to, content: cut.content })
     }
 
@@ -89,7 +97,7 @@ pub fn divide(examples: [Text], cycles: [Cycle], order: DateOrder? = none) -> Di
   }
 
   offsets = places.offsets.map(each => each[0])
-  keep_dates_whole(edit spans, offsets)
+  keep_dates_whole(edit spans, dated, offsets)
 
   var beside = Map<(Size, Side), List<Size>>()
   for at, span in spans {
@@ -112,11 +120,11 @@ fn date_at(
 }
 
 // A cycle's name may start before a date and end inside it. This drops such a span, and those that
-// go on from there, which may include a later date that overlaps the first.
-fn keep_dates_whole(edit spans: List<Span>, offsets: [Size]) {
-  found = spans.filter_map(span => if span.is_date() { (span.from, span.to) } else { none })
+// go on from there, which may include a later date that overlaps the first. `dated` has the
+// places at each date's ends, since one that steps onto a weekend may have no span of its own.
+fn keep_dates_whole(edit spans: List<Span>, dated: [(Size, Size)], offsets: [Size]) {
   var kept = List<(Size, Size)>()
-  for (from, to) in found.sorted_by(((from, _)) => offsets[from]) {
+  for (from, to) in dated.sorted_by(((from, _)) => offsets[from]) {
     if kept.last() is some((_, last_end)) and offsets[from] < offsets[last_end] { continue }
     kept.push((from, to))
   }
@@ -145,6 +153,10 @@ fn Places.id_of(edit self, offsets: List<Size>) -> Size {
   @offsets.size - 1
 }
 
+fn Places.id_after(edit self, offsets: [Size], sizes: [Size]) -> Size {
+  @id_of(List.filled_by(offsets.size, i => offsets[i] + sizes[i]))
+}
+
 // Returns each thing that all of these texts could start with.
 fn first_cuts(texts: [Str], glossaries: [Glossary]) -> List<Cut> {
   if texts.any(text => text.is_empty()) { return [] }
@@ -162,9 +174,9 @@ fn first_cuts(texts: [Str], glossaries: [Glossary]) -> List<Cut> {
 }
 
 // A date is only ever read whole, as a counter or as fixed text.
-fn date_cuts(texts: [Str], found: dates.Found) -> List<Cut> {
+fn date_cuts(texts: [Str], found: dates.Found, working_days: Bool) -> List<Cut> {
   written = List.filled_by(texts.size, i => texts[i][..found.sizes[i]])
-  var cuts = found.notations().filter_map(style => column_cut(written, :date(style)))
+  var cuts = found.notations(working_days).filter_map(style => column_cut(written, :date(style)))
   if written.all(text => text == written[0]) { cuts.push(fixed_cut(written[0], texts.size)) }
   cuts
 }

@@ -40,10 +40,15 @@ data Piece { from: Node, to: Node, part: Part, cost: Cost }
 
 data Search { divided: read Division, cycles: [Cycle], extension_start: Size?, has_date: Bool }
 
-pub fn readings_of(examples: [Text], cycles: [Cycle], order: DateOrder? = none) -> Readings {
+pub fn readings_of(
+  examples: [Text],
+  cycles: [Cycle],
+  order: DateOrder? = none,
+  working_days: Bool = false,
+) -> Readings {
   require not examples.is_empty()
 
-  divided = division.divide(examples, cycles, order)
+  divided = division.divide(examples, cycles, order, working_days)
   extension_start = extensions.start_of_kept(examples, divided)
   has_date = divided.spans.any(span => span.is_date())
   pieces = Search { divided, cycles, extension_start, has_date }.every_piece()
