@@ -3,9 +3,12 @@
 import ./division { Division, Span }
 import ./motions
 
-// Returns where the extension starts, if there's one example and it has something before its
-// extension that can count instead.
-pub fn start_of_kept(examples: [Text], divided: Division) -> Size? {
+// An extension that should be kept. One that's fixed doesn't count even if nothing else does.
+pub data Kept { dot: Size, is_fixed: Bool }
+
+// Returns the extension, if there's one example and it has something before its extension that can
+// count instead, or a date that only can't because it's on a weekend.
+pub fn find_kept(examples: [Text], divided: Division) -> Kept? {
   [label] = examples else return none
   dot = try start_of(label)
   can_name_count = divided.spans.any(span => {
@@ -14,7 +17,8 @@ pub fn start_of_kept(examples: [Text], divided: Division) -> Size? {
       and not motions.motions_of(column, none).is_empty()
   })
 
-  if can_name_count { dot } else { none }
+  has_date = divided.spans.any(span => span.is_date())
+  if can_name_count or has_date { Kept { dot, is_fixed: not can_name_count } } else { none }
 }
 
 // Whether counting in this span would break the extension that starts at `dot`. A cycle doesn't if

@@ -10,7 +10,7 @@ import ./counter { Counter }
 import ./cycle { Cycle }
 import ./dates { DateOrder }
 import ./division { Division, Span }
-import ./extensions
+import ./extensions { Kept }
 import ./link { Link }
 import ./motions
 import ./ranking { Site }
@@ -38,7 +38,7 @@ data Node { place: Size, link: Link? = none }
 // A part, and the nodes on its left and its right.
 data Piece { from: Node, to: Node, part: Part, cost: Cost }
 
-data Search { divided: read Division, cycles: [Cycle], extension_start: Size?, has_date: Bool }
+data Search { divided: read Division, cycles: [Cycle], extension: Kept?, has_date: Bool }
 
 pub fn readings_of(
   examples: [Text],
@@ -49,9 +49,9 @@ pub fn readings_of(
   require not examples.is_empty()
 
   divided = division.divide(examples, cycles, order, working_days)
-  extension_start = extensions.start_of_kept(examples, divided)
+  extension = extensions.find_kept(examples, divided)
   has_date = divided.spans.any(span => span.is_date())
-  pieces = Search { divided, cycles, extension_start, has_date }.every_piece()
+  pieces = Search { divided, cycles, extension, has_date }.every_piece()
   lay_out(pieces, divided, examples.size)
 }
 
@@ -114,10 +114,12 @@ fn Search.pieces_of(self, span: Span, incoming: Link?) -> List<Piece> {
     :column(column) => {
       site = Site {
         offset: @divided.offsets[span.from],
-        breaks_extension: @extension_start is some(dot)
-          and extensions.is_broken_by(span, dot, @divided),
+        breaks_extension: @extension is some(kept)
+          and extensions.is_broken_by(span, kept.dot, @divided),
         is_renamed: incoming is some(link) and link.would_rename(span, @divided),
       }
+
+      if site.breaks_extension and @extension?.is_fixed == true { return [] }
 
       pieces = motions.motions_of(column, incoming).map(motion => {
         cost = ranking.cost_of(motion, column, site, incoming, @cycles)
