@@ -103,13 +103,14 @@ const date_patterns: List<Text> = [
 
 const weekday_patterns: List<Text> = ["#", "#", "#", "%a #", "%A, #", "# (%a)", "#%A", "%a # %A"]
 
-fn drawn_dates(edit rng: random.Rng, count: Size) -> List<Text> {
+fn drawn_dates(edit rng: random.Rng, count: Size, working_days: Bool = false) -> List<Text> {
   pattern = pick(edit rng, weekday_patterns).replace("#", pick(edit rng, date_patterns))
   day = pick(edit rng, [1, 9, 12, 28, 29, 30, 31])
   (year, month) = (pick(edit rng, [1900, 2023, 2024, 2099]), pick(edit rng, [1, 2, 4, 5, 9, 12]))
   first = time.Date { year, month, day: 1 }.with_day(day)
   by_months = rng.below(3) == 0
-  style = DateStyle { pattern, kept_day: if by_months { day } else { none } }
+  skips_weekends = working_days and not by_months and rng.below(3) > 0
+  style = DateStyle { pattern, kept_day: if by_months { day } else { none }, skips_weekends }
   usual = pick(edit rng, if by_months { [1, 1, -1, 2, 3, 12, 48] } else { [0, 0, 0, 1, 1, -1, 7] })
   var value = style.value_of(first), written = List<Text>()
   for _ in 0..count {
@@ -129,19 +130,32 @@ fn is_beyond_model(examples: [Text], cycles: [Cycle], order: DateOrder) -> Bool 
 }
 
 // Other parts may run into a date, to hide it or to make another.
-test "drawn labels with dates are read as the model reads them" (seed: u64) {
-  order = each(DateOrder.all)
+fn check_drawn_dates(seed: u64, order: DateOrder, working_days: Bool) {
   var rng = random.new(seed)
   for count in [1, 2, 2, 3, 3, 4] {
-    var parts = List.filled_by(1 + rng.below(2), _ => drawn_dates(edit rng, count))
+    var parts = List.filled_by(1 + rng.below(2), _ => drawn_dates(edit rng, count, working_days))
     if rng.below(4) > 0 { parts.push(drawn_examples(edit rng, count, every_place)) }
     rng.shuffle(edit parts)
     gap = pick(edit rng, Gap.all).text
     examples = List.filled_by(count, at => parts.map(part => part[at]).join(gap))
     cycles = pick(edit rng, cycle_lists)
     if is_beyond_model(examples, cycles, order) { continue }
-    judge.check_answer(examples, cycles, order)
+    judge.check_answer(examples, cycles, order, working_days)
   }
+}
+
+test "drawn labels with dates are read as the model reads them" (seed: u64) {
+  check_drawn_dates(seed, each(DateOrder.all), working_days: false)
+}
+
+test "drawn labels with working days are read as the model reads them" (seed: u64) {
+  check_drawn_dates(seed, each(DateOrder.all), working_days: true)
+}
+
+test "a file name with any day of the week is read as the model reads it" {
+  (day, lead) = (each(1..=7), each("", "Take 7 ", "PM "))
+  label: Text = "{lead}2024-01-0{day}{each(Ending.all).text}"
+  judge.check_answer([label], each(cycle_lists), :day_first, working_days: true)
 }
 
 // What comes directly before a date. Where there are several, each example has one of them.

@@ -11,7 +11,7 @@ const long_days: List<Text> = names_of("Monday Tuesday Wednesday Thursday Friday
 fn names_of(names: Str) -> List<Text> { names.words().map(name => copy name) }
 
 // The pattern has strftime's codes. A style with a kept day counts months, and any other days.
-pub data DateStyle { pattern: Text, kept_day: Int? }
+pub data DateStyle { pattern: Text, kept_day: Int?, skips_weekends: Bool = false }
 
 pub fn DateStyle.has_day(self) -> Bool { @pattern.contains("%d") or @pattern.contains("%-d") }
 
@@ -21,15 +21,16 @@ pub fn DateStyle.goes_by_unit(self) -> Bool { @kept_day is none or not @has_day(
 pub fn DateStyle.write(self, value: Int) -> Text {
   first = time.Date { year: 1, month: 1, day: @kept_day else 1 }
   era = if @kept_day is none { 146_097 } else { 4800 }
+  elapsed = if @skips_weekends { value + 2 * (value / 5) } else { value }
   date = (if @kept_day is none {
-    first.plus_days(value % era)
+    first.plus_days(elapsed % era)
   } else {
-    first.plus_months(value % era)
+    first.plus_months(elapsed % era)
   }) else panic("it's in the first 400 years")
 
   (month, weekday) = (long_months[date.month - 1], long_days[date.weekday() - 1])
   @pattern
-    .replace("%Y", (date.year + value / era * 400).zero_pad(4))
+    .replace("%Y", (date.year + elapsed / era * 400).zero_pad(4))
     .replace("%m", date.month.zero_pad(2))
     .replace("%-m", "{date.month}")
     .replace("%d", date.day.zero_pad(2))
@@ -40,8 +41,13 @@ pub fn DateStyle.write(self, value: Int) -> Text {
     .replace("%a", weekday[..3])
 }
 
+// A date that the style can't write gets the value of another.
 pub fn DateStyle.value_of(self, date: time.Date) -> Int {
   first = time.Date { year: 1, month: 1, day: 1 }
+  if @skips_weekends {
+    return time.days_between(first, date.monday()) * 5 / 7 + date.weekday() - 1
+  }
+
   if @kept_day is none { time.days_between(first, date) } else { first.months_until(date) }
 }
 
@@ -49,11 +55,13 @@ pub fn DateStyle.value_of(self, date: time.Date) -> Int {
 pub data Dated { from: Int, to: Int, pattern: Text, dates: List<time.Date> }
 
 // Lists the styles that might write it. Not all of them do.
-pub fn Dated.styles(self) -> List<DateStyle> {
+pub fn Dated.styles(self, working_days: Bool) -> List<DateStyle> {
   patterns = Set.of([@pattern, @pattern.replace("%B", "%b")]).keys()
   has_day = DateStyle { pattern: @pattern, kept_day: none }.has_day()
   days: List<Int?> = if has_day { [none] + List.filled_by(31, at => some(at + 1)) } else { [1] }
-  patterns.flat_map(pattern => days.map(kept_day => DateStyle { pattern, kept_day }))
+  patterns.flat_map(pattern => days.map(kept_day => {
+    DateStyle { pattern, kept_day, skips_weekends: working_days and kept_day is none }
+  }))
 }
 
 // Each row has the words of one example. The model's cycles never shift a date to another word,

@@ -11,18 +11,23 @@ import ./readings { Dial, Range, Reading }
 const largest_lap = 1000
 
 // Tests that the answer is the one that NOTES.md asks for.
-pub fn check_answer(examples: [Text], cycles: [Cycle], order: DateOrder? = none) {
-  compare(examples, cycles, order) catch Disagreement { reason } {
+pub fn check_answer(
+  examples: [Text],
+  cycles: [Cycle],
+  order: DateOrder? = none,
+  working_days: Bool = false,
+) {
+  compare(examples, cycles, order, working_days) catch Disagreement { reason } {
     panic("{examples} with {cycles.map(cycle => cycle.names[0])}: {reason}")
   }
 }
 
 data Disagreement { reason: Text }
 
-fn compare(examples: [Text], cycles: [Cycle], order: DateOrder?) {
+fn compare(examples: [Text], cycles: [Cycle], order: DateOrder?, working_days: Bool) {
   names = cycles.map(cycle => cycle.names)
-  listed = readings.readings_of(examples, names, order)
-  fit = series.infer(examples, cycles, order) catch refusal {
+  listed = tried_readings(examples, names, order, working_days)
+  fit = series.infer(examples, cycles, order, working_days) catch refusal {
     if not listed.is_empty() {
       fail Disagreement { reason: "refused, though {listed[0]} fits" }
     }
@@ -67,6 +72,20 @@ fn compare(examples: [Text], cycles: [Cycle], order: DateOrder?) {
       fail Disagreement { reason: "{other} was missed by {fit}" }
     }
   }
+}
+
+// A date keeps a lone label's extension from counting, even if it's on a weekend.
+fn tried_readings(
+  examples: [Text],
+  cycles: [List<Text>],
+  order: DateOrder?,
+  working_days: Bool,
+) -> List<Reading> {
+  listed = readings.readings_of(examples, cycles, order, working_days)
+  has_date = working_days and layouts.layouts_of(examples, cycles, order)
+    .any(layout => { layout.fields.any(field => field.style is :date(_)) })
+
+  listed.filter(reading => not (has_date and ranks.falls_back_on_extension(reading, listed)))
 }
 
 // Looks ever farther, since most readings part ways for good. Then it takes each dial around a few
@@ -134,6 +153,7 @@ fn date_style_of(date: series.DateNotation) -> DateStyle {
   DateStyle {
     pattern: codes.join(""),
     kept_day: if date.unit is :months(day) { day } else { none },
+    skips_weekends: date.unit == :working_days,
   }
 }
 

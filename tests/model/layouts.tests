@@ -43,13 +43,14 @@ pub fn layouts_of(
   examples: [Text],
   cycles: [List<Text>],
   order: DateOrder? = none,
+  working_days: Bool = false,
 ) -> List<Layout> {
   known = order else return dateless_layouts(examples, cycles)
   rows = examples.map(example => words_of(example))
   var layouts: List<Layout> = [Layout { texts: [""], fields: [] }], done = 0
   for date in dates.dates_in(rows, cycles, known == :day_first) {
     before = dateless_layouts(rows.map(row => row[done..date.from].join("")), cycles)
-    layouts = joined(joined(layouts, before), date_layouts(date, rows))
+    layouts = joined(joined(layouts, before), date_layouts(date, rows, working_days))
     done = date.to
   }
 
@@ -79,11 +80,11 @@ fn joined(firsts: [Layout], seconds: [Layout]) -> List<Layout> {
   }))
 }
 
-fn date_layouts(date: Dated, rows: [List<Text>]) -> List<Layout> {
+fn date_layouts(date: Dated, rows: [List<Text>], working_days: Bool) -> List<Layout> {
   words: List<Text> = rows.map(row => row[date.from..date.to].join(""))
   var layouts = List<Layout>()
   if Set.of(words).size == 1 { layouts.push(Layout { texts: [words[0]], fields: [] }) }
-  for style in date.styles() {
+  for style in date.styles(working_days) {
     values = date.dates.map(day => style.value_of(day))
     if values.map(value => style.write(value)) != words { continue }
     layouts.push(Layout { texts: ["", ""], fields: [Field { style: :date(style), words, values }] })

@@ -185,6 +185,18 @@ fn lone_choice(reading: Reading) -> (Int, Int) {
 
 // Returns where a lone label's extension starts, if some reading counts before it.
 fn kept_extension(reading: Reading, listed: [Reading]) -> Int? {
+  dot = try extension_of(reading)
+  if listed.any(other => other.offset_of(0) < dot) { dot } else { none }
+}
+
+// Whether it breaks a lone label's extension for want of anything else to count.
+pub fn falls_back_on_extension(reading: Reading, listed: [Reading]) -> Bool {
+  extension_of(reading) is some(dot)
+    and kept_extension(reading, listed) is none
+    and any at in 0..reading.dials.size { breaks_extension(reading, at, dot) }
+}
+
+fn extension_of(reading: Reading) -> Int? {
   [_] = (try reading.fields.first()).words else return none
   (name, ending) = (try reading.label_at(0)).cut_last('.')
   shape = (try ending).bytes.map(byte => {
@@ -192,11 +204,7 @@ fn kept_extension(reading: Reading, listed: [Reading]) -> Int? {
   })
 
   is_extension = ["aa", "a0", "aaa", "aa0", "a0a"].any(allowed => shape == allowed.bytes)
-  if is_extension and listed.any(other => other.offset_of(0) < name.size) {
-    name.size
-  } else {
-    none
-  }
+  if is_extension { name.size } else { none }
 }
 
 // Whether a dial is after the dot, and isn't a cycle whose name is all of the extension.

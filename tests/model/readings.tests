@@ -85,8 +85,9 @@ pub fn readings_of(
   examples: [Text],
   cycles: [List<Text>],
   order: DateOrder? = none,
+  working_days: Bool = false,
 ) -> List<Reading> {
-  readings = layouts.layouts_of(examples, cycles, order).flat_map(layout => {
+  readings = layouts.layouts_of(examples, cycles, order, working_days).flat_map(layout => {
     dials_from(layout, 0)
       .map(dials => Reading { texts: layout.texts, fields: layout.fields, dials })
   })
