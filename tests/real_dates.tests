@@ -14,8 +14,12 @@ fn start(days: DaysAfter1900) -> time.Date {
   time.Date { year: 1900, month: 1, day: 1 }.plus_days(days) else panic("it's before 2100")
 }
 
-fn readings(examples: [Text], cycles: [Cycle] = series.calendar) -> List<Series> {
-  match series.infer(examples, cycles, :day_first) {
+fn readings(
+  examples: [Text],
+  cycles: [Cycle] = series.calendar,
+  working_days: Bool = false,
+) -> List<Series> {
+  match series.infer(examples, cycles, :day_first, working_days) {
     :only(best) => [best]
     :ambiguous(best, rival) => [best, rival]
   }
@@ -43,6 +47,27 @@ test "a step of months returns to its day after a short month" (year: u8, day: D
   }
 }
 
+// Walks through the calendar a day at a time, until it has met so many Mondays to Fridays.
+fn plus_working_days(from: time.Date, count: Int) -> time.Date {
+  var date = from, left = count.abs()
+  while left > 0 {
+    date = date.plus_days(count.sign()) else panic("it's near")
+    if date.weekday() <= 5 { left -= 1 }
+  }
+
+  date
+}
+
+test "a step of working days is always exactly that many" (days: DaysAfter1900, step: Step) {
+  first = plus_working_days(start(days), 1)
+  var dates: List<time.Date> = [plus_working_days(first, -40 * step)]
+  for at in 0..140 { dates.push(plus_working_days(dates[at], step)) }
+
+  labels = dates.map(date => label(date))
+  [only] = readings(labels[40..100], working_days: true) else panic("there's a rival")
+  expect only.earlier(40).reversed() == labels[..40] and only.later(41) == labels[100..]
+}
+
 // What else a label has in each of two examples. Most of these may carry into the date.
 const neighbors: List<(Text, Text)> = [
   ("8", "9"),
@@ -64,6 +89,33 @@ test "every label of every reading has a real date with the right weekday" (days
       for index in -2000..2000 by 199 {
         (dated, _) = (reading.label_at(index) else continue).cut(';')
         expect time.Date.parse(dated[4..]) is some(date) and label(date) == dated
+      }
+    }
+  }
+}
+
+test "with working days, no reading steps onto a weekend except by months" (days: DaysAfter1900) {
+  (first, step) = (start(days), each(0, 1, 3, 31))
+  second = first.plus_days(step) else panic("it's near")
+  cycles = series.calendar + [Cycle(["Early", "Late", "Night"]), Cycle.of_numbers(1, 31, 2)]
+  for (before, after) in neighbors {
+    examples: List<Text> = ["{label(first)}; {before}", "{label(second)}; {after}"]
+    for count in 1..=2 {
+      found = readings(examples[..count], cycles, working_days: true) catch _ {
+        expect count == 2 and (first.weekday() > 5 or second.weekday() > 5)
+        continue
+      }
+
+      for reading in found {
+        is_fixed = reading.texts[0].starts_with(label(first))
+        is_monthly =
+          reading.counters.first()?.notation is some(:date(style)) and style.unit is :months(_)
+        for index in -2000..2000 by 199 {
+          (dated, _) = (reading.label_at(index) else continue).cut(';')
+          expect time.Date.parse(dated[4..]) is some(date)
+            and label(date) == dated
+            and (date.weekday() <= 5 or is_fixed or is_monthly)
+        }
       }
     }
   }

@@ -46,7 +46,9 @@ test "many dates are continued, however many of their readings agree" {
     ["1 May 2024", "2 May 2024", "3 May 2024"],
   )
   labels = List.filled_by(3, at => "{2 * at} of {8 - 2 * at}{"; {dates[at]}".repeat(30)}")
-  expect series.infer(labels[..2], series.calendar, :day_first).best().next() == labels[2]
+  working_days = each(false, true)
+  expect series.infer(labels[..2], series.calendar, :day_first, working_days).best().next()
+    == labels[2]
 }
 
 test "a long list of dates is continued" {
