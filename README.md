@@ -27,14 +27,14 @@ fn main() {
 | Nov 1 2024, Dec 1 2024 | `calendar` | Jan 1 2025, Feb 1 2025 |
 | Item 9 | | Item 10, Item 11 |
 
-With [dates](#dates) turned on, as in `series.infer(examples, series.calendar, :day_first)`, "2024-01-30", "2024-01-31" goes on to "2024-02-01".
+With [dates](#dates) turned on, as in `series.infer(examples, series.calendar, :day_first)`, "2024-01-30", "2024-01-31" goes on to "2024-02-01". Add `working_days: true` to [skip the weekends](#working-days).
 
 demo/main.stet continues the labels on its command line, with dates on and the day first. Build it with `stet build demo/main.stet -o tmp/demo`, and try `tmp/demo "Q3 2024" "Q4 2024"`.
 
 ## Calls
 | Call | What it does |
 |-|-|
-| `infer(examples, cycles = [], date_order = none)` | Returns `:only(series)`, or `:ambiguous(best, rival)` if another reading fits too. It fails with `NoSeries` if none does. A `date_order` of `:day_first` or `:month_first` turns dates on. |
+| `infer(examples, cycles = [], date_order = none, working_days = false)` | Returns `:only(series)`, or `:ambiguous(best, rival)` if another reading fits too. It fails with `NoSeries` if none does. A `date_order` of `:day_first` or `:month_first` turns dates on, and `working_days` then makes them skip weekends. |
 | `fit.best()` | Returns the winning series in either case. |
 | `next()`, `previous()` | Return the label after the last example, or before the first. That's none if the series has run out, below 0, before A or before year 1. |
 | `later(n)`, `earlier(n)` | Return n labels, nearest first, or fail with `RanOut`, which says how many there are. |
@@ -85,6 +85,19 @@ Its limits:
 - Beside a date, a quarter's carry goes to another number. It moves the 24 of FY24, so "FY24 Q3 as of 2024-10-15", "FY24 Q4 as of 2024-10-15" goes on to "FY25 Q1 as of 2024-10-15". It moves a store number just the same, so "Store 1234 Q3 2024-10-15", "Store 1234 Q4 2024-10-15" goes on to "Store 1235 Q1 2024-10-15". The rival leaves that number alone, and gives "Store 1234 Q1 2024-10-15".
 - A cycle still counts first in a lone label, so "Sunday service 2024-02-18" needs a second example, or else it goes on to "Monday service 2024-02-18".
 
+## Working days
+With `series.infer(examples, series.calendar, :day_first, working_days: true)`, "2024-01-04", "2024-01-05" goes on to "2024-01-08". The option is off by default, and does nothing while dates are off. A working day is any Monday to Friday. **Holidays and other working weeks aren't known.**
+
+- Where a date would step by days, it steps by a whole number of working days, up or down. Counting every calendar day isn't a rival.
+- The unit of a date with a day is one working day. So the lone "Log 31.05.2024" goes on to "Log 03.06.2024", and "2024-03-01 Late", "2024-03-01 Night" to "2024-03-04 Early".
+- Steps of months still beat days, and may land on a weekend. "2024-04-15", "2024-05-15" goes on to "2024-06-15", a Saturday, and its rival to "2024-06-14".
+- A date's weekday follows it. A weekday with no date, and a date with no day, go on as without the option, so "Thu", "Fri" goes on to "Sat".
+- A series prints as `{2024-01-01 +5 working days}`, or as `{2024-03-01 in working days}` if the date only takes a carry.
+
+A date that's on a Saturday or a Sunday in any example can only step by months, or stay as it is:
+- "2024-01-05", "2024-01-06" is refused, and so are a weekly series of Saturdays and the lone "Log 2024-01-06". So is the lone "Minutes 2024-01-06.mp4", which doesn't count in its extension instead.
+- The rest of the label counts without it. So "Take 7 2024-01-06" goes on to "Take 8 2024-01-06", and "2024-01-06 Late", "2024-01-06 Night" goes around to "2024-01-06 Early".
+
 ## Guesses
 What the examples show outranks these. All but the last only choose among the readings that fit. The reading that loses still fits, so the answer is `:ambiguous`.
 
@@ -118,6 +131,7 @@ What the examples show outranks these. All but the last only choose among the re
 - A number or letter that doesn't carry never starts over, and a number is written with all of its digits, whatever its padding. A counter that wraps stays in its range, and if it carries, its neighbor gets exactly its turns.
 - Letters count like a spreadsheet's columns, in their own case and without end, so no two values get the same letters.
 - A date counter always stands for a real date, in any year, and never drifts. At any index it's exactly that many steps from the first example, plus a unit for each turn that's carried into it. In months, it's on the day that it keeps, or the last day of a shorter month. Its weekday is counted from a Monday on 0001-01-01. Finding dates, choosing their steps and spelling them out are only tested.
+- A date counter whose unit is working days never stands for a Saturday or a Sunday, and its steps and carries are exact counts of Mondays to Fridays, at any index. That the option gives a date that unit is only tested.
 - `later` and `earlier` return just the labels that were asked for, or else fail with the number that there are before the first gap.
 - A cycle is made exactly when it has two or more names, none of them empty or repeated, and it keeps them in order.
 - None of the readings that the search finds has fewer moving counters than the winner, and the examples are only refused if it finds none. For a lone label, that's among the readings that move a counter, and the winner moves at least one. The proof stops at the search's own list of readings. That the list is complete is only tested.
@@ -136,6 +150,7 @@ The proofs are about calls that return, so they don't rule out a panic.
 - That a cycle carries to the year and leaves another number alone, and that a lone file name keeps its extension. The tests draw labels of both kinds.
 - That one ready-made cycle doesn't move another unless the examples show it, and that a lone label keeps the words that an apostrophe joins. The tests draw labels of both kinds, and compare each with the same label that has a plain word instead.
 - That a date is found in each of its forms with its weekday, is spelled as in the examples, never counts in parts, and takes no carry if it moves. Besides the model, the tests compare drawn series with the library's calendar. That no date is read with dates off is tested against the model too.
+- That with working days on, no reading counts every calendar day, and that an example on a weekend is treated as above. The tests compare drawn labels with the model, and drawn series with a walk through the library's calendar.
 - That the two kinds of number above begin no date. The tests draw labels of both kinds, and compare each answer, rival and all, with the one for dates off.
 
 Readings are compared on a sample of their labels: one whole turn of the longest counter that they don't share (for a date, until it's back at the same day of the calendar's 400 years), up to 10,000 labels each way, about 200 more out to the farthest index, the labels where they run out, and the nearest at which such a counter shows each of its cycle's names or reaches an end of its range. A rival that only differs elsewhere isn't reported.
