@@ -127,14 +127,22 @@ What the examples show outranks these. All but the last only choose among the re
 - So does a letter in quotation marks, and "Plan 'A'" goes on to "Plan 'B'".
 
 ## What's proved
-- Every label is the series' fixed texts, unchanged and in order, with its counters between them. There's no label exactly where a number would go below 0, a letter before A or a date before year 1, and a counter that wraps never does.
-- A number or letter that doesn't carry never starts over, and a number is written with all of its digits, whatever its padding. A counter that wraps stays in its range, and if it carries, its neighbor gets exactly its turns.
+These hold for every series that `infer` returns, however far you go:
+- Every label has the series' fixed text, unchanged and in order, with its counters in between.
+- A series runs out only where a number would go below 0, a letter before A or a date before year 1, and it gives no label there. A counter that wraps never runs out.
+- A number or letter that doesn't carry never starts over, unless it's a name in one of your cycles. A number is written with all of its digits, whatever its padding.
+- A counter that wraps stays in its range. If it carries, its neighbor goes on by exactly one for each time around.
 - Letters count like a spreadsheet's columns, in their own case and without end, so no two values get the same letters.
-- A date counter always stands for a real date, in any year, and never drifts. At any index it's exactly that many steps from the first example, plus a unit for each turn that's carried into it. In months, it's on the day that it keeps, or the last day of a shorter month. Its weekday is counted from a Monday on 0001-01-01. Finding dates, choosing their steps and spelling them out are only tested.
-- A date counter whose unit is working days never stands for a Saturday or a Sunday, and its steps and carries are exact counts of Mondays to Fridays, at any index. That the option gives a date that unit is only tested.
-- `later` and `earlier` return just the labels that were asked for, or else fail with the number that there are before the first gap.
-- A cycle is made exactly when it has two or more names, none of them empty or repeated, and it keeps them in order.
-- None of the readings that the search finds has fewer moving counters than the winner, and the examples are only refused if it finds none. For a lone label, that's among the readings that move a counter, and the winner moves at least one. The proof stops at the search's own list of readings. That the list is complete is only tested.
+- A date that counts is always a real date, and never drifts. It's exactly as far from the first example as its steps and carries add up to. A step of months keeps its day of the month, or uses the last day of a shorter month.
+- A date that counts working days is never a Saturday or a Sunday, and its steps and carries count just Mondays to Fridays.
+- The day of the week is worked out correctly for any date.
+- `later` and `earlier` return just the labels that you asked for, or else fail and say how many there are.
+
+They don't say that it's the series you meant. How your examples are read is only tested: which text is fixed, what's a date, which weekday belongs to it, and whether it steps by days, working days or months. So is writing a date and its weekday as text.
+
+These are proved too:
+- Of the readings that the search finds, none has fewer moving counters than the winner, and the examples are only refused if it finds none. For a lone label, only readings that move a counter are counted, and the winner is one of them. That the search misses no reading is only tested.
+- `Cycle(names)` succeeds exactly when there are two or more names, none of them empty or repeated, and it keeps them in order.
 
 The proofs are about calls that return, so they don't rule out a panic.
 
