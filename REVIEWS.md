@@ -48,3 +48,55 @@ Apart from the last, these follow from the written rules, so they aren't counted
    - "Season 2010-11", "Season 2011-12" goes on to "Season 2013-01".
    - With dates off, "Q3 2024/25", "Q4 2024/25" goes on to "Q1 2025/25", and "Dec 99", "Jan 00" to "Jan 01".
 7. **README.md's worst time for dates is too low.** It gives 1.3 s for 60 dates in a label, and 33 s for 300. With "2022-02-28" that many times in one example and "2023-02-28" in the next, joined by "; ", they took 3.6 s and 77 s. That's four times as long as "30 May 2000" and "30 May 2400" took. No real label is that large, but a caller may set a limit by those figures.
+
+## 2027-01-07, at 6778e2f
+Two more bugs were found, and the one above isn't fixed yet. This review looked at labels with several cycles, the caller's own cycles, and dates with the month first. Unless a case says otherwise, dates are off and the calendar cycles are passed.
+
+### What was tried
+All of it went through a caller that isn't committed. Nothing panicked.
+- 8,000 odometers of up to four wheels were built from a known answer, with numbers, letters, 20 kinds of cycle and dates, carrying either way and counting up or down. They were right, except that 31 whose examples were all in May went on with long names, and one that began "2001/03" was taken for a month and refused. README.md gives both rules.
+- 13,700 series were given their own next labels as more examples. None then moved more counters, and 67 went on differently. Most of the 22 that were read are question 4 of the review above. Three were refused (question 5 below).
+- 4,200 drawn series had a date with a weekday, with the month first. Each date was real, in the winner and the rival. The weekday was right, except in five where it also suited a date on its other side, as NOTES.md allows.
+- Labels with hashes, time stamps or 60 carries, with up to 14 cycles, each took under 0.3 s, as did 50,000 time stamps. `label_at` at both ends of Int, and `earlier` with counts up to 2^56, gave their answers at once.
+- About 250 labels were tried by hand.
+
+### Bug 1: with a cycle on each side of the year, a store's or an account's number counts
+**Input:** `series.infer(["Store 1234 Q3 2024 (Jul-Sep)", "Store 1234 Q4 2024 (Oct-Dec)"], series.calendar)`
+
+**Right answer:** "Store 1234 Q1 2025 (Jan-Mar)". The examples don't show where the quarter carries, and it could go to the year or to 1234, so by rule 7 the other number stays. It does stay if the months in parentheses are left out. None of the limits under "A cycle carries to the year" in README.md applies.
+
+**What it did:** it went on to "Store 1235 Q1 2025 (Jan-Mar)", and to another store each year. The right series was only the rival.
+
+It's the same with dates on, with all four quarters as examples, and counting down. These go wrong too:
+
+| Examples | Should go on to | Goes on to |
+|-|-|-|
+| "Flat 12 rent Oct 2024, due Nov", "Flat 12 rent Nov 2024, due Dec" | Flat 12 rent Dec 2024, due Jan | Flat 12 rent Dec 2025, due Jan, and then flat 13 |
+| "Sep 2024 Q3 Acct 40010", "Dec 2024 Q4 Acct 40010" | Mar 2025 Q1 Acct 40010 | Mar 2025 Q1 Acct 40011 |
+| "Store 1234 Q3 2024 (Jul-Sep) v2", "Store 1234 Q4 2024 (Oct-Dec) v2" | Store 1234 Q1 2025 (Jan-Mar) v2 | Store 1235 Q1 2025 (Jan-Mar) v3 |
+
+In the first, the year is wrong as well. In the last, the rival also goes to store 1235.
+
+### Bug 2: a cycle's name that ends in a date's weekday or month gives wrong weekdays, or dates that don't exist
+**Input:** `series.infer(["Gym Mon 1 Jan 2024", "Swim Wed 3 Jan 2024"], [Cycle(["Gym Mon", "Swim Wed", "Run Fri"])], :day_first)`
+
+**Right answer:** a series whose weekdays are right, or a refusal. By README.md the weekday belongs to the date, so by rule 12 it's right in every label. NOTES.md says that no part of a date counts separately, even as a name in one of the caller's cycles. The mirror image, "1 Jan 2024 Mon Gym", "3 Jan 2024 Wed Swim" with names to match, is refused.
+
+**What it did:** it went on to "Run Fri 5 Jan 2024" and then "Gym Mon 7 Jan 2024", which is a Sunday. There was no rival. With working days on, that label is "Gym Mon 9 Jan 2024", a Tuesday.
+
+These go wrong too, with dates on:
+- With a two-week timetable from "Odd Mon" to "Even Fri", "Odd Fri 2024-01-05", "Even Mon 2024-01-08" goes on to "Even Tue 2024-01-11", a Thursday, with no rival.
+- With "Winter Mar", "Spring Jun", "Summer Sep" and "Fall Dec", "Summer Sep 30, 2024", "Fall Dec 31, 2024" goes on to "Winter Mar 32, 2024", and its rival to "Winter Mar 33, 2024". With just the seasons as the cycle, it's "Winter Mar 31, 2025".
+
+### For the owner to decide
+These follow from the written rules, so they aren't counted as bugs. Each could hurt a user.
+
+1. **Should a month beside the year have the first claim to it?** With a cycle of Alice, Bob and Carol, "Jan 2024 Alice", "Feb 2024 Bob", "Mar 2024 Carol" goes on to "Apr 2025 Alice". The year advances each time the rota goes around. The rival is right.
+2. **Should a cycle that can't reach the year carry into another number?** "Store 1234 Jul-Sep 2024", "Store 1234 Oct-Dec 2024" goes on to "Store 1235 Jan-Mar 2025", and "Store 1234 Q3 Sep 2024", "Store 1234 Q4 Dec 2024" to store 1235 too. In both, the rival is right. With dates on, "Store 12 Q2 2024-06-30", "Store 12 Q3 2024-09-30" reaches store 13 in the rival as well. It's worth settling this along with bug 1.
+3. **Should a fiscal quarter be taken for a carry from its months?** "FY2025 Q1 (Oct-Dec)", "FY2025 Q2 (Jan-Mar)" goes on to "FY2025 Q2 (Apr-Jun)", and "Q3 2024 due Oct", "Q4 2024 due Jan" to "Q4 2024 due Apr". That moves the fewest counters, as the spec asks, but the rivals do the same, so the series that was meant isn't offered.
+4. **Should README.md warn that its cycle of minutes takes in every number of two digits up to 59?** With `Cycle.of_numbers(0, 59, 2)`, "IMG_58.jpg", "IMG_59.jpg" goes on to "IMG_00.jpg", which may name a file that exists. With the calendar too, "Store 12 Nov 2024", "Store 12 Dec 2024" goes on to "Store 13 Jan 2024". In both, the rival is right. A caller who always passes that cycle would meet this.
+5. **Should the shorter of two names be tried when the longer doesn't fit?** With a cycle of the grades A+, A, A-, B+, B and B-, "vA+-Q3", "vA+-Q4" goes on to "vA-Q1". But those three labels are refused as examples, since the last is read as A-.
+6. **Are these everyday labels worth knowing, or refusing?**
+   - "20th", "21st" goes on to "22sf", and "Report Anna", "Report Anne" to "Report Anni", both with no rival. README.md says that ordinals aren't known, but not that their endings count as letters.
+   - "$1,000", "$1,500" goes on to "$1,1000", and "0.50", "0.75" to "0.100". The rivals are right.
+   - With a cycle of AM and PM, "11:00 AM", "12:00 PM" goes on to "13:01 AM".
