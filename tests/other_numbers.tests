@@ -1,6 +1,7 @@
 // Tests that a number which isn't a year stays as it is, in a label that has several cycles and a
 // year. Labels are written with | between them.
 
+import random
 import series { Cycle, DateOrder, Fit }
 
 const orders: List<DateOrder?> = [none, :day_first]
@@ -36,4 +37,71 @@ test "a quarter that can't reach the year, a second year and a carry that's show
   expect after("Nov 2024 - Nov 2025|Dec 2024 - Dec 2025", order) == "Jan 2025 - Jan 2026"
   expect fit("Vol 7 Nov/Dec 2024|Vol 8 Jan/Feb 2025", order).best().later(6).last()
     == "Vol 9 Jan/Feb 2026"
+}
+
+fn pick<T: Copy>(edit rng: random.Rng, choices: [T]) -> T { choices[rng.below(choices.size)] }
+
+// One word of a label in each example. A number may be put beside it if it's a month, the year or a
+// cycle next to the year.
+data Part { words: List<Text>, is_month: Bool, may_have_number: Bool }
+
+// Returns a year with up to two cycles on each side. One that's next to it turns it.
+fn drawn_parts(edit rng: random.Rng, cycles: [Cycle], count: Size) -> List<Part> {
+  (before, after) = pick(edit rng, [(1, 1), (1, 1), (2, 0), (0, 2), (2, 1), (1, 2), (2, 2)])
+  turner = if before > 0 { before - 1 } else { 1 }
+  var parts = List<Part>(), years = List<Text>()
+  for at in 0..=before + after {
+    names = pick(edit rng, cycles).names
+    (first, step) = (rng.below(names.size), if names.size == 12 { 1 + rng.below(3) } else { 1 })
+    if at == turner {
+      years = List.filled_by(count, i => "{2024 + (first + step * i) / names.size}")
+    }
+
+    parts.push(Part {
+      words: List.filled_by(count, i => names[(first + step * i) % names.size]),
+      is_month: names.size == 12,
+      may_have_number: names.size == 12 or (at - before).abs() == 1,
+    })
+  }
+
+  parts[before] = Part { words: years, is_month: false, may_have_number: true }
+  parts
+}
+
+test "a label with a year and several cycles goes on as it does without its other numbers" (
+  seed: u64,
+) {
+  var rng = random.new(seed)
+  cycles: List<Cycle> = each(
+    [series.short_months, series.quarters],
+    [series.months, series.quarters, series.short_weekdays],
+    [series.short_months, Cycle(["Alice", "Bob", "Carol"])],
+  )
+
+  count = 2 + rng.below(2)
+  parts = drawn_parts(edit rng, cycles, count)
+
+  // Each # stands for a number with the space before it, and % for a day after a month.
+  var examples = List<Text>.filled(count, if parts[0].may_have_number { "Store# " } else { "" })
+  has_days = parts.all(part => part.is_month or part.words[0][0].is_digit())
+  for part in parts {
+    day = if has_days and part.is_month and rng.below(2) == 0 { "%" } else { "" }
+    gap = pick(edit rng, [" ", ", ", " - ", ", due "])
+    for at, edit example in examples { example.add("{part.words[at]}{day}{gap}") }
+  }
+
+  end = if parts[parts.size - 1].may_have_number { "page#" } else { "" }
+  number = pick(edit rng, [" 7", " 12", " 365", " 1234", " 40010"])
+  marked: List<Text> = examples.map(example => example + end)
+  plain = series.infer(marked.map(label => label.replace("#", "").replace("%", "")), cycles).best()
+  found =
+    series.infer(marked.map(label => label.replace("#", number).replace("%", " 15")), cycles).best()
+  for index in -30..30 {
+    label = found.label_at(index) else panic("it has run out at {index}")
+    expect label
+        .replace("Store{number}", "Store")
+        .replace("page{number}", "page")
+        .replace(" 15", "")
+      == plain.label_at(index)
+  }
 }
