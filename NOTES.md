@@ -10,7 +10,7 @@
 4. Of the readings that fit, I get one with the fewest moving counters.
 5. I'm told when another reading fits, and only when that reading really gives different labels.
 6. I get a refusal, and never a made-up label, when nothing fits or the series has run out.
-7. When my examples don't show where a cycle carries, and it could go to the year or to another number, the year advances and the other number stays.
+7. When my examples don't show where a cycle carries, and it could go to the year or to another number, the year advances and the other number stays. Where one cycle carries to a year, no month's unshown carry moves a number that isn't a year, and nor does that of another cycle that could reach the year.
 8. A lone file name with something else to count keeps its extension in every label, unless the extension is a cycle's name.
 9. One ready-made cycle going round never moves another in the best reading, unless my examples show it doing so. That's about a direct carry, and not one by way of a cycle of my own.
 10. A lone label keeps the words that an apostrophe joins, unless one is a cycle's name.
@@ -83,3 +83,8 @@ Ties in moving counters go, in this order, to the reading:
 10. with the fewest dates that step by days, then the latest days of the month for those that step by months, added up, and then the fewest dates with a month's short name.
 
 Any reading that's still tied may win.
+
+Beside a year, readings may be ranked a second time, for rule 7:
+- A stray is a number that isn't a year, and takes an unshown carry directly from a cycle of twelve names, or from one that has only fixed text without digits between it and a year. A name in one of the caller's cycles isn't such a number.
+- If the winner has a stray and a cycle that carries to a year, they're ranked again. In tie 3, a cycle then counts as not carrying if its unshown carry goes to any stray, or to a number that was one in that winner, and the fewest such carries come next. Tie 2 has no exception for a moving year. In tie 8, an unshown carry's distance leaves out each number that it passes, and a space before that.
+- If the winner has no stray, but uses tie 2's exception, the second ranking is used only if a cycle carries to a year in its winner.

@@ -102,6 +102,10 @@ A date that's on a Saturday or a Sunday in any example can only step by months, 
 What the examples show outranks these. All but the last only choose among the readings that fit. The reading that loses still fits, so the answer is `:ambiguous`.
 
 **A cycle carries to the year.** A number looks like a year if it has four digits, from 1900 to 2099, in the first example. Where readings differ only in which number takes a cycle's carry that the examples don't show, one that looks like a year wins over one that doesn't. So "Store 1234 Nov 2024", "Store 1234 Dec 2024" goes on to "Store 1234 Jan 2025". That holds for every cycle, for a lone label, and for counting down. If both numbers look like years or neither does, the longer wins, then the nearer, and then the one on the left.
+
+Where one cycle carries to a year, no month's unshown carry moves a number that isn't a year. Nor does that of any other cycle that could reach the year. The label goes on as it does without that number, so "Store 1234 Q3 2024 (Jul-Sep)", "Store 1234 Q4 2024 (Oct-Dec)" goes on to "Store 1234 Q1 2025 (Jan-Mar)".
+- A volume's number beside two months and a year stays until you show it changing. "Vol 7 Sep/Oct 2024", "Vol 7 Nov/Dec 2024" goes on to "Vol 7 Jan/Feb 2025".
+- A quarter that can't reach the year carries into the number beside it. So "FY24 Q3 Mar 2024", "FY24 Q4 Jun 2024" goes on to "FY25 Q1 Sep 2024", but "Store 1234 Q3 Sep 2024", "Store 1234 Q4 Dec 2024" to "Store 1235 Q1 Mar 2025".
 - A year of two digits isn't recognized, so "Store 1234 Dec 24" goes on to "Store 1235 Jan 24".
 - A store number such as 2001 looks like a year, so "Store 2001 Dec 2024" goes on to "Store 2002 Jan 2024".
 - A carry reaches no farther for a year, so "2024 Store 1234 Dec" goes on to "2024 Store 1235 Jan". Nor can it go to a year that counts the opposite way.
@@ -155,7 +159,7 @@ The proofs are about calls that return, so they don't rule out a panic.
 - That the search finds all the readings that NOTES.md says are tried, that ties are settled in its order, and that the rival is the best reading with other labels, whenever there is one. The tests compare each answer with a slow model in tests/model, which lists the readings one by one and shares no code with the package. They use drawn labels of up to four parts, or six with dates, and odometers. The model only knows ASCII, values that fit an Int and examples with four-digit years, so other scripts and huge numbers only have a few examples.
 - That everyday series, such as invoices, episodes, dates and times, go on as they were meant to even when there's a rival.
 - That unrelated words are refused, and that a label goes on alike whether or not its accents are written apart from their letters. A cycle's names have to be spelled as the labels are.
-- That a cycle carries to the year and leaves another number alone, and that a lone file name keeps its extension. The tests draw labels of both kinds.
+- That a cycle carries to the year and leaves another number alone, also where there are several cycles, and that a lone file name keeps its extension. The tests draw labels of both kinds.
 - That one ready-made cycle doesn't move another unless the examples show it, and that a lone label keeps the words that an apostrophe joins. The tests draw labels of both kinds, and compare each with the same label that has a plain word instead.
 - That a date is found in each of its forms with its weekday, is spelled as in the examples, never counts in parts, and takes no carry if it moves. Besides the model, the tests compare drawn series with the library's calendar. That no date is read with dates off is tested against the model too.
 - That with working days on, no reading counts every calendar day, and that an example on a weekend is treated as above. The tests compare drawn labels with the model, and drawn series with a walk through the library's calendar.

@@ -9,6 +9,7 @@ pub data Cost {
   cycles: Int = 0,           // Minus the caller's cycles in use that break no extension.
   in_extension: Int = 0,     // Counters that break a lone file name's extension.
   lost_carries: Int = 0,     // Cycles that go around without carrying.
+  strays: Int = 0,           // Carries into a number that's spared. They also count as lost.
   uneven_steps: Int = 0,     // Steps that don't divide their counter's range.
   lone_doubt: Int = 0,       // For a lone example, how unlikely its moving counter's notation is.
   lone_offset: Int = 0,      // For a lone example, minus where that counter is, to favor the last.
@@ -33,6 +34,7 @@ pub fn Cost.plus(self, other: Cost) -> Cost {
     cycles: @cycles + other.cycles,
     in_extension: @in_extension + other.in_extension,
     lost_carries: @lost_carries + other.lost_carries,
+    strays: @strays + other.strays,
     uneven_steps: @uneven_steps + other.uneven_steps,
     lone_doubt: @lone_doubt + other.lone_doubt,
     lone_offset: @lone_offset + other.lone_offset,

@@ -25,6 +25,7 @@ pub data Link {
   // Only one that seeks a year has these.
   alternative: Alternative = :nothing,
   is_from_ready_made: Bool = false,
+  is_for_year: Bool = false,  // Whether it's a month's, or its cycle could reach a year.
 }
 
 // Whether the examples show a carry. If they don't, it's still to come.

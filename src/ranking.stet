@@ -12,6 +12,8 @@ pub data Site {
   offset: Size,            // Where it is in the first example.
   breaks_extension: Bool,  // Whether it would change an extension that should be kept.
   is_renamed: Bool,        // Whether its incoming carry changes a name that should stay whole.
+  is_spared: Bool,         // Whether that carry moves a number that should stay beside a year.
+  spares_number: Bool,     // Whether it's a year, and that carry would otherwise move a number.
 }
 
 pub fn cost_of(
@@ -22,7 +24,7 @@ pub fn cost_of(
   cycles: [Cycle],
 ) -> Cost {
   counter = motion.counter
-  var cost = Cost { guesses: guess_count(motion, column, incoming) }
+  var cost = Cost { guesses: guess_count(motion, column, site, incoming) }
   if counter.is_moving() { cost.moving = 1 }
   if site.is_renamed { cost.renamings = 1 }
   if counter.range is some(range) and not range.is_divided_by(counter.step) {
@@ -52,6 +54,12 @@ pub fn cost_of(
     if style.fields.has(:month_name(:short)) { cost.short_names = 1 }
   }
 
+  // The carry earns nothing, so the reading without it is just ahead.
+  if site.is_spared {
+    cost.lost_carries = 1
+    cost.strays = 1
+  }
+
   // This covers one that takes a carry, as the 4 in "Report Dec.mp4" could.
   if site.breaks_extension { cost.in_extension = 1 }
 
@@ -79,7 +87,7 @@ fn doubt(notation: Notation) -> Int {
   }
 }
 
-fn guess_count(motion: Motion, column: Column, incoming: Link?) -> Int {
+fn guess_count(motion: Motion, column: Column, site: Site, incoming: Link?) -> Int {
   counter = motion.counter
   guesses = [
     // A number or a letter widens, unless a carry explains the examples better.
@@ -88,9 +96,7 @@ fn guess_count(motion: Motion, column: Column, incoming: Link?) -> Int {
     column.has_stem,
     // "Mon 1" and "Tue 2" probably move side by side, and not 8 days at a time. But that's no
     // reason for "Store 1234 Nov 2024" and "Store 1234 Dec 2025" to carry into the store's number.
-    incoming is some(link)
-      and counter.is_moving()
-      and not (link.alternative == :other_number and column.looks_like_year()),
+    incoming is not none and counter.is_moving() and not site.spares_number,
     // "Plan A Q3" and "Plan A Q4" probably don't lead to a plan B.
     incoming is some(link) and not link.is_shown() and column.notation is :letters(_),
     // "Dec 2024" and "Jan 2024" probably aren't 11 months back.

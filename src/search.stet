@@ -26,6 +26,7 @@ pub type Readings {
   pub readonly graph: Graph,
   pub readonly parts: List<Part>,
   pub readonly is_crossed: List<Bool>,  // Whether a carry crosses each node.
+  notes: List<Note>,
   example_count: Size,
 }
   where parts.size == graph.arcs.size and every at, part in parts {
@@ -36,9 +37,26 @@ pub type Readings {
 data Node { place: Size, link: Link? = none }
 
 // A part, and the nodes on its left and its right.
-data Piece { from: Node, to: Node, part: Part, cost: Cost }
+data Piece { from: Node, to: Node, part: Part, cost: Cost, note: Note }
 
-data Search { divided: read Division, cycles: [Cycle], extension: Kept?, has_date: Bool }
+// What the rules about a whole reading need to know of a piece.
+data Note {
+  place: Size,                  // Where it starts.
+  is_stray: Bool = false,       // Whether it's another number, and takes a carry that's for a year.
+  spares_number: Bool = false,  // Whether it's a moving year, and takes a carry to spare a number.
+}
+
+data Search {
+  divided: read Division,
+  cycles: [Cycle],
+  extension: Kept?,
+  has_date: Bool,
+  example_count: Size,
+
+  // If there's a set, readings are ranked as if the strays weren't in the label. No cycle's unshown
+  // carry should move the numbers at these places either.
+  spared: Set<Size>? = none,
+}
 
 pub fn readings_of(
   examples: [Text],
@@ -51,8 +69,27 @@ pub fn readings_of(
   divided = division.divide(examples, cycles, order, working_days)
   extension = extensions.find_kept(examples, divided)
   has_date = divided.spans.any(span => span.is_date())
-  pieces = Search { divided, cycles, extension, has_date }.every_piece()
-  lay_out(pieces, divided, examples.size)
+  Search { divided, cycles, extension, has_date, example_count: examples.size }.readings()
+}
+
+// Where a cycle carries to a year, the label goes on as it would without its other numbers. That's
+// a rule about a whole reading, so it takes a second search if the first one's winner used them.
+fn Search.readings(self) -> Readings {
+  first = lay_out(@every_piece(), @divided, @example_count)
+  if not first.notes.any(note => note.is_stray or note.spares_number) { return first }
+
+  notes = (first.best_route() else return first).map(at => first.notes[at])
+  if not notes.any(note => note.is_stray or note.spares_number) or not first.carries_to_year() {
+    return first
+  }
+
+  spared = Set.of(notes.filter(note => note.is_stray).map(note => note.place))
+  second = lay_out(Search { ..self, spared }.every_piece(), @divided, @example_count)
+  if spared.is_empty() and not second.carries_to_year() { first } else { second }
+}
+
+fn Readings.carries_to_year(self) -> Bool {
+  @best_route() is some(route) and years.has_carry_to_year(@series_along(route))
 }
 
 // Returns the route of the best reading, if any fits.
@@ -108,15 +145,23 @@ fn Search.pieces_of(self, span: Span, incoming: Link?) -> List<Piece> {
     :fixed(text) => {
       link = incoming else return [piece_over(span, none, none, :fixed(text), Cost {})]
       if not link.can_pass(text) { return [] }
-      cost = Cost { carry_distance: unicode.grapheme_count(text) }
+      cost = Cost { carry_distance: @distance_over(text, span, link) }
       [piece_over(span, link, link.past(text, span, @divided), :fixed(text), cost)]
     }
     :column(column) => {
+      is_stray = incoming?.is_for_year == true
+        and column.notation is :digits(_)
+        and not column.looks_like_year()
       site = Site {
         offset: @divided.offsets[span.from],
         breaks_extension: @extension is some(kept)
           and extensions.is_broken_by(span, kept.dot, @divided),
         is_renamed: incoming is some(link) and link.would_rename(span, @divided),
+        is_spared: @spared is some(places)
+          and (is_stray or (incoming?.seeks_year == true and places.has(span.from))),
+        spares_number: @spared is none
+          and incoming?.alternative == :other_number
+          and column.looks_like_year(),
       }
 
       if site.breaks_extension and @extension?.is_fixed == true { return [] }
@@ -126,6 +171,7 @@ fn Search.pieces_of(self, span: Span, incoming: Link?) -> List<Piece> {
         var outgoing = motion.outgoing
         if edit outgoing is some(link) and link.seeks_year {
           link.is_from_ready_made = ready_made.covers(span, @divided)
+          link.is_for_year = link.is_from_months or years.is_year_behind(span, link, @divided)
 
           // A cycle that takes a carry from one side can only pass it on to the other.
           if incoming is none {
@@ -133,12 +179,25 @@ fn Search.pieces_of(self, span: Span, incoming: Link?) -> List<Piece> {
           }
         }
 
-        piece_over(span, incoming, outgoing, :counter(motion.counter), cost)
+        piece = piece_over(span, incoming, outgoing, :counter(motion.counter), cost)
+        spares_number = site.spares_number and motion.counter.is_moving()
+        Piece { ..piece, note: Note { place: span.from, is_stray, spares_number } }
       })
 
       if @has_date { with_ranges_ranked(pieces) } else { pieces }
     }
   }
+}
+
+// Once numbers are spared, a month is as near to its year as it would be without its day, and the
+// space before that.
+fn Search.distance_over(self, word: Str, span: Span, link: Link) -> Int {
+  if @spared is none or link.is_shown() or not word[0].is_digit() {
+    return unicode.grapheme_count(word)
+  }
+
+  befores = @divided.spans_beside(span.from, :left)
+  if befores.any(at => @divided.spans[at].content == :fixed(" ")) { -1 } else { 0 }
 }
 
 // Of the pieces that only differ in their range, the likelier comes first, and so wins a tie. But
@@ -162,6 +221,7 @@ fn piece_over(span: Span, incoming: Link?, outgoing: Link?, take part: Part, cos
     to: Node { place: span.to, link: right },
     part,
     cost,
+    note: Note { place: span.from },
   }
 }
 
@@ -188,7 +248,8 @@ fn lay_out(take pieces: List<Piece>, divided: Division, example_count: Size) -> 
   }
 
   is_crossed = ordered.map(node => node.link is not none)
-  Readings { graph, parts: pieces.map(piece => piece.part), is_crossed, example_count }
+  notes = pieces.map(piece => piece.note)
+  Readings { graph, parts: pieces.map(piece => piece.part), is_crossed, notes, example_count }
 }
 
 fn number_of(node: Node, numbers: Map<Node, Size>) -> Size {

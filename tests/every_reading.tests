@@ -93,6 +93,25 @@ test "drawn labels are read as the model reads them" (seed: u64) {
   }
 }
 
+// Few of the labels above have a year, two cycles and another number.
+test "drawn labels with a year among cycles are read as the model reads them" (seed: u64) {
+  var rng = random.new(seed)
+  var places: List<Place> = [:year, :month, pick(edit rng, [:month, :quarter, :weekday, :half_day])]
+  places.extend(List.filled_by(1 + rng.below(2), _ => pick(edit rng, [:number, :near_year])))
+  rng.shuffle(edit places)
+
+  var examples = List<Text>.filled(2, "")
+  for place in places {
+    words = place.words.words().list()
+    is_still = place is :year | :number | :near_year and rng.below(4) > 0
+    (first, gap) = (rng.below(words.size - 1), pick(edit rng, [" ", " ", ", ", "-"]))
+    examples[0].add("{words[first]}{gap}")
+    examples[1].add("{words[if is_still { first } else { first + 1 }]}{gap}")
+  }
+
+  judge.check_answer(examples, pick(edit rng, cycle_lists))
+}
+
 // The last row isn't dates, or is only in part.
 const date_patterns: List<Text> = [
   "%Y-%m-%d", "%Y%m%d", "%Y_%m_%d", "%Y.%m", "%Y/%m", "%Y%m",

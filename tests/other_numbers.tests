@@ -39,11 +39,35 @@ test "a quarter that can't reach the year, a second year and a carry that's show
     == "Vol 9 Jan/Feb 2026"
 }
 
+test "a day doesn't keep its month from the year" {
+  expect after("Oct 15, 2024 - Nov 15|Nov 15, 2024 - Dec 15") == "Dec 15, 2024 - Jan 15"
+}
+
+test "a number that's spared isn't handed to a quarter that can't reach the year" {
+  expect after("Q3 of 1234 Jul-Sep 2024|Q4 of 1234 Oct-Dec 2024") == "Q1 of 1234 Jan-Mar 2025"
+  expect after("24 Q3 1234 Jul-Sep 2024|24 Q4 1234 Oct-Dec 2024") == "25 Q1 1234 Jan-Mar 2025"
+}
+
+test "another number doesn't lead a moving year to take a carry that another cycle gives it" {
+  expect after("Mar Q4 2024 Sat page 7|Apr Q1 2025 Sun page 7") == "May Q2 2025 Mon page 7"
+}
+
+test "the reading that moves the number is still a rival" {
+  expect fit("Vol 7 Jul/Aug 2024|Vol 7 Sep/Oct 2024") is :ambiguous(best, rival)
+    and best.later(2).last() == "Vol 7 Jan/Feb 2025"
+    and rival.later(2).last() == "Vol 8 Jan/Feb 2025"
+}
+
+test "the README's limits on several cycles are right" {
+  expect after("Vol 7 Sep/Oct 2024|Vol 7 Nov/Dec 2024") == "Vol 7 Jan/Feb 2025"
+  expect after("Store 1234 Q3 Sep 2024|Store 1234 Q4 Dec 2024") == "Store 1235 Q1 Mar 2025"
+}
+
 fn pick<T: Copy>(edit rng: random.Rng, choices: [T]) -> T { choices[rng.below(choices.size)] }
 
 // One word of a label in each example. A number may be put beside it if it's a month, the year or a
-// cycle next to the year.
-data Part { words: List<Text>, is_month: Bool, may_have_number: Bool }
+// cycle next to the year, and a day after a month that doesn't start over in the examples.
+data Part { words: List<Text>, may_have_day: Bool, may_have_number: Bool }
 
 // Returns a year with up to two cycles on each side. One that's next to it turns it.
 fn drawn_parts(edit rng: random.Rng, cycles: [Cycle], count: Size) -> List<Part> {
@@ -59,12 +83,12 @@ fn drawn_parts(edit rng: random.Rng, cycles: [Cycle], count: Size) -> List<Part>
 
     parts.push(Part {
       words: List.filled_by(count, i => names[(first + step * i) % names.size]),
-      is_month: names.size == 12,
+      may_have_day: names.size == 12 and first + step * (count - 1) < 12,
       may_have_number: names.size == 12 or (at - before).abs() == 1,
     })
   }
 
-  parts[before] = Part { words: years, is_month: false, may_have_number: true }
+  parts[before] = Part { words: years, may_have_day: false, may_have_number: true }
   parts
 }
 
@@ -83,9 +107,9 @@ test "a label with a year and several cycles goes on as it does without its othe
 
   // Each # stands for a number with the space before it, and % for a day after a month.
   var examples = List<Text>.filled(count, if parts[0].may_have_number { "Store# " } else { "" })
-  has_days = parts.all(part => part.is_month or part.words[0][0].is_digit())
+  has_days = parts.count(part => not part.may_have_day) == 1
   for part in parts {
-    day = if has_days and part.is_month and rng.below(2) == 0 { "%" } else { "" }
+    day = if has_days and part.may_have_day and rng.below(2) == 0 { "%" } else { "" }
     gap = pick(edit rng, [" ", ", ", " - ", ", due "])
     for at, edit example in examples { example.add("{part.words[at]}{day}{gap}") }
   }
@@ -94,14 +118,17 @@ test "a label with a year and several cycles goes on as it does without its othe
   number = pick(edit rng, [" 7", " 12", " 365", " 1234", " 40010"])
   marked: List<Text> = examples.map(example => example + end)
   plain = series.infer(marked.map(label => label.replace("#", "").replace("%", "")), cycles).best()
-  found =
-    series.infer(marked.map(label => label.replace("#", number).replace("%", " 15")), cycles).best()
+
+  // One cycle may seem to turn another, as in "Q3 2024, Q4" and "Q4 2024, Q1", and not the year.
+  if not plain.counters.any(counter => counter.start.to_int() == 2024 and not counter.is_moving()) {
+    return
+  }
+
+  numbered: List<Text> = marked.map(label => label.replace("#", number).replace("%", " 15"))
+  found = series.infer(numbered, cycles).best()
   for index in -30..30 {
     label = found.label_at(index) else panic("it has run out at {index}")
-    expect label
-        .replace("Store{number}", "Store")
-        .replace("page{number}", "page")
-        .replace(" 15", "")
-      == plain.label_at(index)
+    bare = label.replace("Store{number}", "Store").replace("page{number}", "page")
+    expect bare.replace(" 15", "") == plain.label_at(index)
   }
 }

@@ -1,10 +1,10 @@
 // Compares the package's answer with the model's list of all the readings.
 
 import big { Integer }
-import series { Cycle, DateOrder, Series }
+import series { Cycle, DateOrder, Fit, Series }
 import ./dates { DateStyle }
 import ./layouts { Style }
-import ./ranks
+import ./ranks { Setting }
 import ./readings { Dial, Range, Reading }
 
 // The model only takes a dial all the way around if it has at most this many values.
@@ -36,13 +36,22 @@ fn compare(examples: [Text], cycles: [Cycle], order: DateOrder?, working_days: B
     return
   }
 
-  best = listed_as(fit.best(), listed)
-  named = ranks.ready_made_names(examples, names, order)
-  ranked = listed
-    .map(reading => (ranks.rank_of(reading, listed, names, named), reading))
-    .sorted_by(((rank, _)) => rank)
+  // Which of two tied readings wins the first ranking may decide whether there's a second.
+  setting = ranks.setting_of(listed, names, layouts.layouts_of(examples, names, order))
+  sparings = setting.sparings()
+  for spared in sparings[1..] {
+    compare_ranks(fit, Setting { ..setting, spared }) catch Disagreement { .. } { continue }
+    return
+  }
+
+  compare_ranks(fit, Setting { ..setting, spared: sparings[0] })
+}
+
+fn compare_ranks(fit: Fit, setting: Setting) {
+  best = listed_as(fit.best(), setting.listed)
+  ranked = setting.ranked()
   (top_rank, top) = ranked[0]
-  best_rank = ranks.rank_of(best, listed, names, named)
+  best_rank = ranks.rank_of(best, setting)
   if top_rank < best_rank {
     fail Disagreement { reason: "{fit.best()} won with {best_rank}, but {top} has {top_rank}" }
   }
@@ -56,7 +65,7 @@ fn compare(examples: [Text], cycles: [Cycle], order: DateOrder?, working_days: B
   // It's proved that a rival gives other labels. What's left is that no better one was missed.
   var rival_rank: ranks.Rank? = none
   if fit is :ambiguous(_, rival) {
-    rival_rank = ranks.rank_of(listed_as(rival, listed), listed, names, named)
+    rival_rank = ranks.rank_of(listed_as(rival, setting.listed), setting)
   }
 
   for (rank, other) in ranked {

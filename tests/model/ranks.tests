@@ -1,8 +1,7 @@
 // Ranks a reading by the order of ties in NOTES.md. It looks at a whole reading at once, and asks
 // the other readings where else a carry could go.
 
-import series { DateOrder }
-import ./layouts { Field, Style }
+import ./layouts { Field, Layout, Style }
 import ./readings { Reading }
 
 // The lowest wins, and each field only settles ties in those above it.
@@ -13,6 +12,7 @@ pub data Rank {
   minus_cycles: Int,
   in_extension: Int,
   cycles_without_carry: Int,
+  strays: Int,
   uneven_steps: Int,
   lone_choice: (Int, Int),
   cycle_order: Int,
@@ -36,31 +36,104 @@ const ready_made: List<Text> = [
 // The bytes of the first example that a field takes up.
 pub data Stretch { from: Int, to: Int }
 
-// Returns each place where the examples can be read as a ready-made cycle.
-pub fn ready_made_names(examples: [Text], cycles: [List<Text>], order: DateOrder?) -> Set<Stretch> {
-  var found = Set<Stretch>()
-  for layout in layouts.layouts_of(examples, cycles, order) {
+// What a rank depends on besides the reading.
+pub data Setting {
+  listed: [Reading],
+  cycles: [List<Text>],
+  named: Set<Stretch>,       // Where the examples can be read as a ready-made cycle.
+  near_year: Set<Stretch>,   // The fields that have no digit or counter between them and a year.
+  spared: Set<Int>? = none,  // Where the first winner's strays are, in a second ranking.
+}
+
+pub fn setting_of(listed: [Reading], cycles: [List<Text>], divided: [Layout]) -> Setting {
+  var named = Set<Stretch>(), near_year = Set<Stretch>()
+  for layout in divided {
     var to = 0
     for at, field in layout.fields {
       from = to + layout.texts[at].size
       to = from + field.words[0].size
-      if is_ready_made(field.style) { found.add(Stretch { from, to }) }
+      if is_ready_made(field.style) { named.add(Stretch { from, to }) }
+      for other in [at - 1, at + 1] {
+        if layout.fields.get(other) is some(neighbor)
+            and is_year(neighbor)
+            and not layout.texts[max(at, other)].bytes.any(byte => byte.is_digit()) {
+          near_year.add(Stretch { from, to })
+        }
+      }
+    }
+  }
+
+  Setting { listed, cycles, named, near_year }
+}
+
+// Returns the readings with their ranks, best first.
+pub fn Setting.ranked(self) -> List<(Rank, Reading)> {
+  @listed.map(reading => (rank_of(reading, self), reading)).sorted_by(((rank, _)) => rank)
+}
+
+// Returns the readings that may win.
+pub fn Setting.winners(self) -> List<Reading> {
+  ranked = @ranked()
+  ranked.filter(((rank, _)) => rank == ranked[0].0).map(((_, reading)) => reading)
+}
+
+// Returns each `spared` that the last ranking may have, depending on which tied reading wins.
+pub fn Setting.sparings(self) -> List<Set<Int>?> {
+  var found = List<Set<Int>?>()
+  for first in @winners() {
+    positions = List.filled_by(first.dials.size, at => at)
+    strays =
+      Set.of(positions.filter(at => is_stray(first, at, self)).map(at => first.offset_of(at)))
+    has_yielded = positions.any(at => first.dials[at].step != 0 and spares_number(first, at, self))
+    if not strays.is_empty() and carries_to_year(first) {
+      found.push_unique(strays)
+    } else if has_yielded {
+      for second in Setting { ..self, spared: strays }.winners() {
+        found.push_unique(if carries_to_year(second) { copy strays } else { none })
+      }
+    } else {
+      found.push_unique(none)
     }
   }
 
   found
 }
 
+fn carries_to_year(reading: Reading) -> Bool {
+  any at, dial in reading.dials {
+    dial.style is :names(_) and dial.carry != 0 and is_year(reading.fields[at + dial.carry])
+  }
+}
+
+// Whether this number isn't a year, and takes the unshown carry of a month or of a cycle near one.
+fn is_stray(reading: Reading, at: Int, setting: Setting) -> Bool {
+  source = unshown_cycle_into(reading, at) else return false
+  (cycle, from) = (reading.fields[source], reading.offset_of(source))
+  reading.fields[at].style is :digits(_)
+    and not is_year(reading.fields[at])
+    and ((cycle.style is :names(names) and names.size == 12)
+      or setting.near_year.has(Stretch { from, to: from + cycle.words[0].size }))
+}
+
+fn is_spared(reading: Reading, at: Int, setting: Setting) -> Bool {
+  setting.spared is some(offsets)
+    and unshown_cycle_into(reading, at) is not none
+    and (is_stray(reading, at, setting) or offsets.has(reading.offset_of(at)))
+}
+
+// Returns the size of a text without its numbers, or the space before each.
+fn size_without_numbers(text: Str) -> Int {
+  numbers = text.bytes.split_where(byte => not byte.is_digit())
+  spaces = text.split(' ').list()[1..].count(word => word.get(0) is some('0'..='9'))
+  text.size - numbers.sum(number => number.size) - spaces
+}
+
 fn is_ready_made(style: Style) -> Bool {
   style is :names(names) and ready_made.has(names.join(" "))
 }
 
-pub fn rank_of(
-  reading: Reading,
-  listed: [Reading],
-  cycles: [List<Text>],
-  named: Set<Stretch>,
-) -> Rank {
+pub fn rank_of(reading: Reading, setting: Setting) -> Rank {
+  (listed, cycles, named) = (setting.listed, setting.cycles, setting.named)
   dials = reading.dials
   positions = List.filled_by(dials.size, at => at)
   takers = positions.filter(at => reading.source_of(at) is not none)
@@ -68,15 +141,18 @@ pub fn rank_of(
   breakers = positions.filter(at => dot is some(start) and breaks_extension(reading, at, start))
   dates = dials.filter_map(dial => if dial.style is :date(style) { style } else { none })
   drawn_in = takers.count(at => dials[at].style is :date(_) and not reading.shows_carry_into(at))
+  strays = takers.count(at => is_spared(reading, at, setting))
   Rank {
     moving: reading.moving_count(),
     renamings: takers.count(at => is_renamed(reading, at, named)),
-    guesses: positions.sum(at => guess_count(reading, at, listed, named)),
+    guesses: positions.sum(at => guess_count(reading, at, setting)),
     minus_cycles: -positions.count(at => dials[at].style is :names(_) and not breakers.has(at))
       - drawn_in,
     in_extension: breakers.size,
     cycles_without_carry: dials.count(dial => dial.style is :names(_) and dial.carry == 0)
-      + drawn_in,
+      + drawn_in
+      + strays,
+    strays,
     uneven_steps: dials.count(dial => {
       dial.range is some(range) and dial.step != 0 and range.size % dial.step != 0
     }),
@@ -92,7 +168,10 @@ pub fn rank_of(
     }),
     distance: positions.sum(at => {
       carry = dials[at].carry
-      if carry == 0 { 0 } else { reading.texts[max(at, at + carry)].size }
+      if carry == 0 { return 0 }
+      gap = reading.texts[max(at, at + carry)]
+      is_plain = setting.spared is none or reading.shows_carry_into(at + carry)
+      if is_plain { gap.size } else { size_without_numbers(gap) }
     }),
     rightward: dials.count(dial => dial.carry == 1),
     date_choice: (
@@ -116,12 +195,12 @@ fn is_renamed(reading: Reading, at: Int, named: Set<Stretch>) -> Bool {
   })
 }
 
-fn guess_count(reading: Reading, at: Int, listed: [Reading], named: Set<Stretch>) -> Int {
+fn guess_count(reading: Reading, at: Int, setting: Setting) -> Int {
   (field, dial) = (reading.fields[at], reading.dials[at])
   takes_carry = reading.source_of(at) is not none
   guesses = [
     dial.range is not none and dial.style is not :names(_),
-    dial.step != 0 and takes_carry and not spares_number(reading, at, listed, named),
+    dial.step != 0 and takes_carry and not spares_number(reading, at, setting),
     field.is_letters() and layouts.stem_of(field.words) is not none,
     field.is_letters() and takes_carry and not reading.shows_carry_into(at),
     dial.carry != 0
@@ -135,15 +214,15 @@ fn guess_count(reading: Reading, at: Int, listed: [Reading], named: Set<Stretch>
 
 // Whether this is a year that takes a cycle's unshown carry, which other readings give to a number
 // that doesn't change, and never to such a number that's a year.
-fn spares_number(reading: Reading, at: Int, listed: [Reading], named: Set<Stretch>) -> Bool {
+fn spares_number(reading: Reading, at: Int, setting: Setting) -> Bool {
   cycle = unshown_cycle_into(reading, at) else return false
-  if not is_year(reading.fields[at]) { return false }
+  if not is_year(reading.fields[at]) or setting.spared is not none { return false }
 
   var numbers = List<Field>()
-  for other in listed {
+  for other in setting.listed {
     for to, field in other.fields {
       source = unshown_cycle_into(other, to) else continue
-      if is_renamed(other, to, named) { continue }
+      if is_renamed(other, to, setting.named) { continue }
       is_same_carry = other.offset_of(source) == reading.offset_of(cycle)
         and other.fields[source] == reading.fields[cycle]
         and side_fed_from(other, source) == side_fed_from(reading, cycle)
