@@ -1,6 +1,6 @@
-// Tests that a lone file name goes on just as its name would without the extension.
+// Tests that file names keep their extension. Labels are written with | between them.
 
-import series { Cycle }
+import series { Cycle, DateOrder, Fit }
 
 type Piece = Int where 0 <= it < 16
 type Start = Int where 0 <= it < 6
@@ -35,4 +35,26 @@ test "a lone file name with something else to count keeps its extension in every
   for index in -30..30 {
     expect file.label_at(index) == plain.label_at(index).map(label => label.replace("!", extension))
   }
+}
+
+fn fit(examples: Str, cycles: [Cycle] = [], order: DateOrder? = none) -> Fit {
+  series.infer(examples.split('|').map(label => copy label), series.calendar + cycles, order)
+}
+
+test "two file names keep an extension that's the same in both" {
+  order = each(none, some(DateOrder.day_first))
+  expect fit("Report Nov.mp4|Report Dec.mp4", [], order) is :ambiguous(best, rival)
+    and best.next() == "Report Jan.mp4"
+    and rival.next() == "Report Jan.mp5"
+  expect fit("Report Jan.mp4|Report Feb.mp4", [], order).best().previous() == "Report Dec.mp4"
+
+  years = fit("Report 2024 Nov.mp4|Report 2024 Dec.mp4", [Cycle.of_numbers(1, 12)], order)
+  expect years.best().next() == "Report 2025 Jan.mp4"
+}
+
+test "an extension that changes in the examples, or is a cycle's name, still counts" {
+  order = each(none, some(DateOrder.day_first))
+  expect fit("take 1.mp3|take 1.mp4", [], order).best().next() == "take 1.mp5"
+  expect fit("Nov.mp4|Dec.mp4|Jan.mp5", [], order).best().next() == "Feb.mp5"
+  expect fit("Nov.mp4|Dec.mp4", [Cycle(["mp4", "avi"])], order).best().next() == "Jan.avi"
 }
