@@ -1,5 +1,6 @@
 // Tests that file names keep their extension. Labels are written with | between them.
 
+import random
 import series { Cycle, DateOrder, Fit }
 
 type Piece = Int where 0 <= it < 16
@@ -37,8 +38,10 @@ test "a lone file name with something else to count keeps its extension in every
   }
 }
 
+fn labels(text: Str) -> List<Text> { text.split('|').map(label => copy label) }
+
 fn fit(examples: Str, cycles: [Cycle] = [], order: DateOrder? = none) -> Fit {
-  series.infer(examples.split('|').map(label => copy label), series.calendar + cycles, order)
+  series.infer(labels(examples), series.calendar + cycles, order)
 }
 
 test "two file names keep an extension that's the same in both" {
@@ -57,4 +60,53 @@ test "an extension that changes in the examples, or is a cycle's name, still cou
   expect fit("take 1.mp3|take 1.mp4", [], order).best().next() == "take 1.mp5"
   expect fit("Nov.mp4|Dec.mp4|Jan.mp5", [], order).best().next() == "Feb.mp5"
   expect fit("Nov.mp4|Dec.mp4", [Cycle(["mp4", "avi"])], order).best().next() == "Jan.avi"
+}
+
+fn pick<T: Copy>(edit rng: random.Rng, choices: [T]) -> T { choices[rng.below(choices.size)] }
+
+const endings: List<Text> = [".mp4", ".MP3", ".B2", ".m4a", ".mpZ", ".tar.bz2", ".jpg"]
+
+// These have names for parts of those endings, and names that run into them from before the dot.
+const risky_cycles: List<Text> = [
+  "1 2 3 4 5 6 7 8 9 10 11 12",
+  "A B Z",
+  "mp MP bz",
+  "Early Late Night",
+  ".mp .MP .av",
+  "Nov. Dec. May",
+  "Nov.mp4 Dec.mp4 Jan.avi",
+]
+
+fn drawn_cycles(edit rng: random.Rng) -> List<Cycle> {
+  var cycles = copy series.calendar
+  for names in risky_cycles {
+    if rng.below(2) == 0 { cycles.push(Cycle(names.words().map(name => copy name))) }
+  }
+
+  rng.shuffle(edit cycles)
+  cycles
+}
+
+// What a name may have, in each of three examples.
+const name_parts: List<Text> = [
+  "Oct|Nov|Dec",
+  "Nov|Dec|Jan",
+  "Q2|Q3|Q4",
+  "Sun|Sat|Fri",
+  "Early|Late|Night",
+  "7|8|9",
+  "2024|2024|2024",
+  "2024-01-05|2024-01-05|2024-01-05",
+  "B|B|B",
+  "clip|clip|clip",
+]
+
+test "any file names with the same extension keep it in every label" (seed: u64) {
+  var rng = random.new(seed)
+  parts = List.filled_by(1 + rng.below(3), _ => labels(pick(edit rng, name_parts)))
+  ending = pick(edit rng, endings)
+  examples: List<Text> =
+    List.filled_by(2 + rng.below(2), at => parts.map(part => part[at]).join(" ") + ending)
+  best = series.infer(examples, drawn_cycles(edit rng), each(none, some(:day_first))).best()
+  for index in -40..40 { expect best.label_at(index)?.ends_with(ending) != false }
 }
