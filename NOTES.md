@@ -11,7 +11,7 @@
 5. I'm told when another reading fits, and only when that reading really gives different labels.
 6. I get a refusal, and never a made-up label, when nothing fits or the series has run out.
 7. When my examples don't show where a cycle carries, and it could go to the year or to another number, the year advances and the other number stays. Where one cycle carries to a year, no month's unshown carry moves a number that isn't a year, and nor does that of another cycle that could reach the year.
-8. A lone file name with something else to count keeps its extension in every label, unless the extension is a cycle's name.
+8. A lone file name with something else to count keeps its extension in every label, and so do two or more that have the same one, whatever cycles I pass, unless the whole extension is a cycle's name.
 9. One ready-made cycle going round never moves another in the best reading, unless my examples show it doing so. That's about a direct carry, and not one by way of a cycle of my own.
 10. A lone label keeps the words that an apostrophe joins, unless one is a cycle's name.
 11. What my examples show always outranks the guesses in rules 7 to 10.
@@ -37,6 +37,7 @@ Dividing labels:
 - A cycle's names match whole words, or what's left of one after those shared first letters, in their exact case and spelling. Where two of them match, the longer is read.
 - A label that's repeated goes on repeating.
 - A lone label goes up by one, and other steps aren't rivals. Its letters only count if there's one, or two capitals, and no apostrophe joins them to another letter, in any script. A number, a letter or a cycle's name that's only part of its extension only counts, or takes a carry, if nothing before the extension can count. So "IMG_1234.mp4" keeps its ending with a cycle of the numbers 1 to 12.
+- A cycle's name that starts before an extension and runs into it is treated as a part of the extension, unless all of that cycle's names end with the same piece of it. A name that's the whole extension may have the dot or not.
 - Only the endings that README.md describes are extensions. ".3gp", ".m3u8" and ".h264" aren't.
 
 Carries:
@@ -73,7 +74,7 @@ Working days, when the caller turns them on as well as dates:
 Ties in moving counters go, in this order, to the reading:
 1. with the fewest unshown carries from one ready-made cycle into another, or into a second use of itself. Carrying into part of a name, such as the Q or the 4 of Q4, counts as carrying into the name. If a cycle of the caller's reads just that part, its carry counts as the name's too.
 2. with the fewest guesses. Those are a number or letter that wraps, a counter that both moves and takes a carry, a word whose shared start counts too, and a carry that isn't shown and either goes to a letter or goes back more than half a turn. But a moving year that takes a cycle's unshown carry isn't a guess if that carry could otherwise go to a number that doesn't change, and no such number is a year. So "Store 1234 Nov 2024", "Store 1234 Dec 2025" goes on to "Store 1234 Jan 2027", though "Nov 2024", "Dec 2025" goes on to "Jan 2026". The 4 of a Q4 that tie 1 keeps whole isn't such a number.
-3. that uses the most of the caller's cycles, apart from any that change an extension which should be kept, then that keeps a lone label's extension, and then that has the fewest cycles which don't carry.
+3. that uses the most of the caller's cycles, apart from any that change an extension which should be kept, then that keeps that extension, and then that has the fewest cycles which don't carry.
 4. whose steps divide their ranges.
 5. in which, for a lone label, a cycle moves, or else a padded number, any number or date, and last letters. Among equals, the last in the label moves. So "S01E10" goes on to "S02E10", with "S01E11" as the rival, since only its first number shows any padding.
 6. whose cycles the caller listed first, by the sum of their positions in the list.

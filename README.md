@@ -119,11 +119,11 @@ Where one cycle carries to a year, no month's unshown carry moves a number that 
 - Only a month's carry passes the 4 of Q4, so "2024 Q4 Sat", "2024 Q4 Sun" goes on to "2024 Q4 Mon".
 - In a lone label, just one of those names counts, and it's the last if all else is equal. So "Mon Dec 15 2024" goes on to "Mon Jan 15 2025".
 
-**A lone file name keeps its extension.** An extension is the very end of a label: a dot, an ASCII letter in either case, and then one or two more ASCII letters or digits that aren't both digits. In a lone label, a number or letter inside it counts, or takes a carry, only if nothing before it can count. So "IMG_1234.mp4" goes on to "IMG_1235.mp4", and "Report Dec.mp4" to "Report Jan.mp4".
+**A file name keeps its extension.** An extension is the very end of a label: a dot, an ASCII letter in either case, and then one or two more ASCII letters or digits that aren't both digits. In a lone label, a number or letter inside it counts, or takes a carry, only if nothing before it can count. So "IMG_1234.mp4" goes on to "IMG_1235.mp4", and "Report Dec.mp4" to "Report Jan.mp4". An extension that's the same in two or more examples stays too, whatever cycles you pass, so "Report Nov.mp4", "Report Dec.mp4" goes on to "Report Jan.mp4".
 - "song.mp3" has only its extension to count with, so it goes on to "song.mp4".
 - A cycle's name still counts first if it's the whole extension, so "2024.Q4" goes on to "2025.Q1". One that's only part of it doesn't, as with the 4 of ".mp4" and a cycle of the numbers 1 to 12.
 - Endings such as ".7z", ".3gp", ".c" and ".W05" aren't extensions, so "IMG_1234.3gp" goes on to "IMG_1234.4gp".
-- With two or more examples this rule plays no part, so "take 1.mp3", "take 1.mp4" goes on to "take 1.mp5", and "Nov.mp4", "Dec.mp4" to "Jan.mp5".
+- An extension that changes in the examples counts, so "take 1.mp3", "take 1.mp4" goes on to "take 1.mp5", and "Nov.mp4", "Dec.mp4", "Jan.mp5" to "Feb.mp5".
 
 **A lone label keeps the words that an apostrophe joins.** Where ' or ’ has a letter directly on each side, the two words that it joins aren't letter counters. They neither count nor take a carry, even in a rival. So "Plan B for John's team" goes on to "Plan C for John's team", and "John's report" is refused, as having nothing to count with. A letter with an accent is a letter, whether the accent is joined or apart.
 - "Team A's notes" needs a second example. With two or more this rule plays no part, so "Team A's notes", "Team B's notes" goes on to "Team C's notes".
@@ -159,7 +159,7 @@ The proofs are about calls that return, so they don't rule out a panic.
 - That the search finds all the readings that NOTES.md says are tried, that ties are settled in its order, and that the rival is the best reading with other labels, whenever there is one. The tests compare each answer with a slow model in tests/model, which lists the readings one by one and shares no code with the package. They use drawn labels of up to four parts, or six with dates, and odometers. The model only knows ASCII, values that fit an Int and examples with four-digit years, so other scripts and huge numbers only have a few examples.
 - That everyday series, such as invoices, episodes, dates and times, go on as they were meant to even when there's a rival.
 - That unrelated words are refused, and that a label goes on alike whether or not its accents are written apart from their letters. A cycle's names have to be spelled as the labels are.
-- That a cycle carries to the year and leaves another number alone, also where there are several cycles, and that a lone file name keeps its extension. The tests draw labels of both kinds.
+- That a cycle carries to the year and leaves another number alone, also where there are several cycles, and that file names keep their extension. The tests draw labels of both kinds.
 - That one ready-made cycle doesn't move another unless the examples show it, and that a lone label keeps the words that an apostrophe joins. The tests draw labels of both kinds, and compare each with the same label that has a plain word instead.
 - That a date is found in each of its forms with its weekday, is spelled as in the examples, never counts in parts, and takes no carry if it moves. Besides the model, the tests compare drawn series with the library's calendar. That no date is read with dates off is tested against the model too.
 - That with working days on, no reading counts every calendar day, and that an example on a weekend is treated as above. The tests compare drawn labels with the model, and drawn series with a walk through the library's calendar.

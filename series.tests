@@ -410,7 +410,7 @@ test "an extension counts if nothing else can, if it's a cycle's name, or if the
   expect best("take.PM1", [Cycle(["AM", "PM"])]).next() == "take.AM2"
   expect best("2024.Q4", calendar).next() == "2025.Q1"
   expect best("take 1.mp3|take 1.mp4", calendar).next() == "take 1.mp5"
-  expect best("Nov.mp4|Dec.mp4", calendar).next() == "Jan.mp5"
+  expect best("Nov.mp4|Dec.mp4|Jan.mp5", calendar).next() == "Feb.mp5"
 }
 
 test "other endings aren't extensions" {

@@ -7,7 +7,7 @@ pub data Cost {
   renamings: Int = 0,        // Unshown carries from a ready-made name into another, or a date.
   guesses: Int = 0,          // Things that are assumed though nothing asked for them.
   cycles: Int = 0,           // Minus the caller's cycles in use that break no extension.
-  in_extension: Int = 0,     // Counters that break a lone file name's extension.
+  in_extension: Int = 0,     // Counters that break a file name's extension.
   lost_carries: Int = 0,     // Cycles that go around without carrying.
   strays: Int = 0,           // Carries into a number that's spared. They also count as lost.
   uneven_steps: Int = 0,     // Steps that don't divide their counter's range.

@@ -62,23 +62,30 @@ test "an extension that changes in the examples, or is a cycle's name, still cou
   expect fit("Nov.mp4|Dec.mp4", [Cycle(["mp4", "avi"])], order).best().next() == "Jan.avi"
 }
 
+test "a cycle's name that runs into the extension only counts first if it can't change it" {
+  mixed = [Cycle(["a.mp4", "b.mp4", "c.avi"])]
+  expect fit("a.mp4|b.mp4", mixed).best().next() == "c.mp4"
+  expect fit("7 b.mp4", mixed).best().next() == "8 b.mp4"
+  expect fit("a.mp4|b.mp4", [Cycle(["a.mp4", "b.mp4"])]).best().next() == "a.mp4"
+  expect fit("Nov.mp4|Dec.mp4", [Cycle([".mp4", ".avi"])]).best().next() == "Jan.avi"
+}
+
 fn pick<T: Copy>(edit rng: random.Rng, choices: [T]) -> T { choices[rng.below(choices.size)] }
 
-const endings: List<Text> = [".mp4", ".MP3", ".B2", ".m4a", ".mpZ", ".tar.bz2", ".jpg"]
+const endings: List<Text> = [".mp4", ".MP3", ".B2", ".m4a", ".mpZ", ".bz2", ".jpg"]
 
 // These have names for parts of those endings, and names that run into them from before the dot.
 const risky_cycles: List<Text> = [
   "1 2 3 4 5 6 7 8 9 10 11 12",
   "A B Z",
   "mp MP bz",
-  "Early Late Night",
   ".mp .MP .av",
   "Nov. Dec. May",
   "Nov.mp4 Dec.mp4 Jan.avi",
 ]
 
 fn drawn_cycles(edit rng: random.Rng) -> List<Cycle> {
-  var cycles = copy series.calendar
+  var cycles = series.calendar + [Cycle(["Early", "Late", "Night"])]
   for names in risky_cycles {
     if rng.below(2) == 0 { cycles.push(Cycle(names.words().map(name => copy name))) }
   }
@@ -94,7 +101,7 @@ const name_parts: List<Text> = [
   "Q2|Q3|Q4",
   "Sun|Sat|Fri",
   "Early|Late|Night",
-  "7|8|9",
+  "(7)|(8)|(9)",
   "2024|2024|2024",
   "2024-01-05|2024-01-05|2024-01-05",
   "B|B|B",

@@ -262,9 +262,11 @@ fn lone_choice(reading: Reading) -> (Int, Int) {
   (kind, -reading.offset_of(at))
 }
 
-// Returns where a lone label's extension starts, if some reading counts before it.
+// Returns where the examples' extension starts. In a lone label, some reading has to count before
+// it.
 fn kept_extension(reading: Reading, listed: [Reading]) -> Int? {
   dot = try extension_of(reading)
+  if reading.fields[0].words.size > 1 { return dot }
   if listed.any(other => other.offset_of(0) < dot) { dot } else { none }
 }
 
@@ -276,8 +278,13 @@ pub fn falls_back_on_extension(reading: Reading, listed: [Reading]) -> Bool {
 }
 
 fn extension_of(reading: Reading) -> Int? {
-  [_] = (try reading.fields.first()).words else return none
-  (name, ending) = (try reading.label_at(0)).cut_last('.')
+  examples = List.filled_by((try reading.fields.first()).words.size, at => {
+    reading.label_at(at) else panic("a reading gives its examples")
+  })
+
+  (name, ending) = examples[0].cut_last('.')
+  if examples.any(example => example.cut_last('.').1 != ending) { return none }
+
   shape = (try ending).bytes.map(byte => {
     if byte.is_letter() { u8('a') } else if byte.is_digit() { '0' } else { ' ' }
   })
@@ -286,7 +293,8 @@ fn extension_of(reading: Reading) -> Int? {
   if is_extension { name.size } else { none }
 }
 
-// Whether a dial is after the dot, and isn't a cycle whose name is all of the extension.
+// Whether a dial is after the dot, and isn't a cycle whose name is all of the extension. No name of
+// the model's cycles runs into an extension from before it.
 fn breaks_extension(reading: Reading, at: Int, dot: Int) -> Bool {
   label = reading.label_at(0) else panic("a reading gives its example")
   field = reading.fields[at]
