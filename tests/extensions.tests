@@ -117,3 +117,16 @@ test "any file names with the same extension keep it in every label" (seed: u64)
   best = series.infer(examples, drawn_cycles(edit rng), each(none, some(:day_first))).best()
   for index in -40..40 { expect best.label_at(index)?.ends_with(ending) != false }
 }
+
+test "a lone file name with a date keeps its extension, though a cycle has part of it" {
+  for (label, next) in [
+    ("Minutes 2024-01-31.mp4", "Minutes 2024-02-01.mp4"),
+    ("Podcast 2024-01.mp3", "Podcast 2024-02.mp3"),
+    ("backup-20240131.tar.bz2", "backup-20240201.tar.bz2"),
+  ] {
+    expect fit(label, [Cycle.of_numbers(1, 12)], :day_first) is :ambiguous(best, _)
+      and best.next() == next
+  }
+
+  expect fit("2024-01.B2", [Cycle(["A", "B", "C"])], :day_first).best().next() == "2024-02.B2"
+}
