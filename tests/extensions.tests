@@ -130,3 +130,19 @@ test "a lone file name with a date keeps its extension, though a cycle has part 
 
   expect fit("2024-01.B2", [Cycle(["A", "B", "C"])], :day_first).best().next() == "2024-02.B2"
 }
+
+const date_forms: List<Text> = ["2024-01-31", "2024-01", "20240131", "Fri 5 Jan 2024", "5.1.2024"]
+
+test "any lone file name with a date goes on as it does without its extension" (seed: u64) {
+  var rng = random.new(seed)
+  var parts = List.filled_by(rng.below(3), _ => labels(pick(edit rng, name_parts))[0])
+  parts.insert(rng.below(parts.size + 1), pick(edit rng, date_forms))
+  (name, ending) = (parts.join(" "), pick(edit rng, endings))
+  (cycles, working_days) = (drawn_cycles(edit rng), each(false, true))
+
+  plain = series.infer(["{name}!"], cycles, :day_first, working_days).best()
+  file = series.infer([name + ending], cycles, :day_first, working_days).best()
+  for index in -30..30 {
+    expect file.label_at(index) == plain.label_at(index).map(label => label.replace("!", ending))
+  }
+}
