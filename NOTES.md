@@ -61,7 +61,7 @@ Dates, when the caller turns them on:
 - The text between a date and its weekday has to be the same in every example, or else they're refused, even if a cycle of symbols would explain it. A date may have a weekday on each side.
 - A weekday that's right for the dates on both sides of it belongs to the one that has no other. If neither has, it belongs to the nearer, or the earlier if they're as near, and if both have, to the later. So the lone "Mon 1 Jan 2024 - Mon 8 Jan 2024" goes on to "Mon 1 Jan 2024 - Tue 9 Jan 2024".
 - A date's weekday counts as a cycle's name in rules 8 and 10, whatever cycles are passed. So "2024-01-01.Mon" goes on to "2024-01-02.Tue".
-- A date gives no carry, and a moving one takes none. One that isn't moving goes on by one unit for each turn, and in ties 1 and 3, one that takes an unshown carry ranks as a ready-made cycle that doesn't carry. So it takes such a carry from a caller's cycle before any number does.
+- A date gives no carry, and a moving one takes none. One that isn't moving goes on by one unit for each turn, and in ties 1 and 3, one that takes an unshown carry ranks as a ready-made cycle that doesn't carry. So it takes such a carry from a caller's cycle before any number does. It isn't counted among the cycles in use if that cycle changes an extension which should be kept.
 - A quarter's unshown carry doesn't move a date, and goes where it would beside a ready-made name, even to a store number. Rule 7 is about a year that can count by itself, and not a date's.
 
 Working days, when the caller turns them on as well as dates:

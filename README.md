@@ -121,7 +121,7 @@ Where one cycle carries to a year, no month's unshown carry moves a number that 
 
 **A file name keeps its extension.** An extension is the very end of a label: a dot, an ASCII letter in either case, and then one or two more ASCII letters or digits that aren't both digits. In a lone label, a number or letter inside it counts, or takes a carry, only if nothing before it can count. So "IMG_1234.mp4" goes on to "IMG_1235.mp4", and "Report Dec.mp4" to "Report Jan.mp4". An extension that's the same in two or more examples stays too, whatever cycles you pass, so "Report Nov.mp4", "Report Dec.mp4" goes on to "Report Jan.mp4".
 - "song.mp3" has only its extension to count with, so it goes on to "song.mp4".
-- A cycle's name still counts first if it's the whole extension, so "2024.Q4" goes on to "2025.Q1". One that's only part of it doesn't, as with the 4 of ".mp4" and a cycle of the numbers 1 to 12.
+- A cycle's name still counts first if it's the whole extension, so "2024.Q4" goes on to "2025.Q1". One that's only part of it doesn't, as with the 4 of ".mp4" and a cycle of the numbers 1 to 12. Nor does it carry into a date, so "Minutes 2024-01-31.mp4" goes on to "Minutes 2024-02-01.mp4".
 - Endings such as ".7z", ".3gp", ".c" and ".W05" aren't extensions, so "IMG_1234.3gp" goes on to "IMG_1234.4gp".
 - An extension that changes in the examples counts, so "take 1.mp3", "take 1.mp4" goes on to "take 1.mp5", and "Nov.mp4", "Dec.mp4", "Jan.mp5" to "Feb.mp5".
 

@@ -26,6 +26,7 @@ pub data Link {
   alternative: Alternative = :nothing,
   is_from_ready_made: Bool = false,
   is_for_year: Bool = false,  // Whether it's a month's, or its cycle could reach a year.
+  is_from_extension: Bool = false,
 }
 
 // Whether the examples show a carry. If they don't, it's still to come.

@@ -41,8 +41,9 @@ pub fn cost_of(
 
   if column.notation is :date(style) {
     // Like a ready-made cycle, it takes a carry before any number if it would otherwise be fixed.
+    // But that's no reason to count in an extension.
     if incoming is some(link) and not link.is_shown() {
-      cost.cycles = -1
+      if not link.is_from_extension { cost.cycles = -1 }
       cost.lost_carries = 1
     }
 

@@ -171,6 +171,7 @@ fn Search.pieces_of(self, span: Span, incoming: Link?) -> List<Piece> {
         var outgoing = motion.outgoing
         if edit outgoing is some(link) and link.seeks_year {
           link.is_from_ready_made = ready_made.covers(span, @divided)
+          link.is_from_extension = site.breaks_extension
           link.is_for_year = link.is_from_months or years.is_year_behind(span, link, @divided)
 
           // A cycle that takes a carry from one side can only pass it on to the other.

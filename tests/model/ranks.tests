@@ -140,17 +140,17 @@ pub fn rank_of(reading: Reading, setting: Setting) -> Rank {
   dot = kept_extension(reading, listed)
   breakers = positions.filter(at => dot is some(start) and breaks_extension(reading, at, start))
   dates = dials.filter_map(dial => if dial.style is :date(style) { style } else { none })
-  drawn_in = takers.count(at => dials[at].style is :date(_) and not reading.shows_carry_into(at))
+  drawn_in = takers.filter(at => dials[at].style is :date(_) and not reading.shows_carry_into(at))
   strays = takers.count(at => is_spared(reading, at, setting))
   Rank {
     moving: reading.moving_count(),
     renamings: takers.count(at => is_renamed(reading, at, named)),
     guesses: positions.sum(at => guess_count(reading, at, setting)),
     minus_cycles: -positions.count(at => dials[at].style is :names(_) and not breakers.has(at))
-      - drawn_in,
+      - drawn_in.count(at => not breakers.any(from => unshown_cycle_into(reading, at) == from)),
     in_extension: breakers.size,
     cycles_without_carry: dials.count(dial => dial.style is :names(_) and dial.carry == 0)
-      + drawn_in
+      + drawn_in.size
       + strays,
     strays,
     uneven_steps: dials.count(dial => {
