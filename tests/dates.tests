@@ -134,6 +134,17 @@ test "where forms overlap, the earliest is read, and no cycle reads part of it" 
   expect rival("No 31 Dec 2024", [Cycle(["No 31 Dec", "x"])]) is none
 }
 
+test "a cycle's name that ends in a date's weekday or month doesn't break the date" {
+  classes = "Gym Mon 1 Jan 2024|Swim Wed 3 Jan 2024"
+  with_days = series.calendar + [Cycle(["Gym Mon", "Swim Wed", "Run Fri"])]
+  expect best(classes, with_days) fails :nothing_fits
+  expect after(classes, 2, series.calendar + [Cycle(["Gym", "Swim", "Run"])])
+    == "Run Fri 5 Jan 2024|Gym Sun 7 Jan 2024"
+
+  seasons = series.calendar + [Cycle(["Winter Mar", "Spring Jun", "Summer Sep", "Fall Dec"])]
+  expect best("Summer Sep 30, 2024|Fall Dec 31, 2024", seasons) fails :nothing_fits
+}
+
 test "the number of a quarter doesn't begin a date" {
   order = each(DateOrder.all)
   ends = fit("Q1 Mar 2024|Q2 Jun 2024|Q3 Sep 2024", order: order).best()
