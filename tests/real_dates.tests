@@ -1,8 +1,9 @@
 // Tests that dates stay real and never drift, against the library's calendar. None of this depends
-// on the model, or on how ties are settled.
+// on the model's rules, or on how ties are settled.
 
 import series { Cycle, Series }
 import time
+import ./model/dates { DateStyle }
 
 type DaysAfter1900 = Int where 0 <= it < 73_000
 type Step = Int where -400 <= it <= 400
@@ -117,6 +118,61 @@ test "with working days, no reading steps onto a weekend except by months" (days
             and (date.weekday() <= 5 or is_fixed or is_monthly)
         }
       }
+    }
+  }
+}
+
+fn written(pattern: Str, date: time.Date) -> Text {
+  style = DateStyle { pattern, kept_day: none }
+  style.write(style.value_of(date))
+}
+
+// Whether a text ends with a real date in this pattern of strftime's codes, with the right weekday.
+fn ends_with_real_date(text: Str, pattern: Str) -> Bool {
+  numbers = text.bytes.split_where(byte => not byte.is_digit()).filter_map(run => run.to_int())
+  year = numbers.max() else return false
+  any month in 1..=12 {
+    numbers.any(day => {
+      time.Date.of(year, month, day) is some(date) and text.ends_with(written(pattern, date))
+    })
+  }
+}
+
+// A cycle's names have what's before the |, and the rest follows. None ends with a date's first
+// number, which would keep it from being a date.
+const cut_patterns: List<Text> = [
+  "%a| %-d %b %Y",
+  "%A, |%d/%m/%Y",
+  "%a %-d %b| %Y",
+  "%a %Y|-%m-%d",
+  "%b| %-d, %Y",
+  "%B %-d|, %Y",
+  "%a %b| %-d %Y",
+  "%Y-%m|-%d",
+  "%-d.%-m|.%Y",
+  "%Y-%m-%d| %a",
+]
+
+const name_starts: List<List<Text>> = [
+  ["Gym ", "Swim ", "Run "],
+  ["Odd ", "Even ", "Even "],
+  ["", "Long run ", "Rest, "],
+  ["Day ", "Day ", "Day "],
+]
+
+test "no cycle's names break a date, however much of it they have" (days: DaysAfter1900) {
+  (pattern, starts) = (each(cut_patterns), name_starts[days % name_starts.size])
+  (head, tail) = (pattern.cut('|').0, pattern.replace("|", ""))
+  step = [1, 2, 31, 92][days / 4 % 4]
+  chosen = List.filled_by(3, at => start(days).plus_days(at * step) else panic("it's near"))
+  names = Set.of(List.filled_by(3, at => starts[at] + written(head, chosen[at])))
+  own = Cycle(names.keys() + ["Nap"])
+  examples = List.filled_by(2, at => starts[at] + written(tail, chosen[at]))
+  cycles = if days % 3 == 0 { [own] + series.calendar } else { series.calendar + [own] }
+  found = readings(examples, cycles, working_days: days % 5 == 0) catch :nothing_fits { return }
+  for reading in found {
+    for index in -12..12 {
+      expect reading.label_at(index) is some(text) and ends_with_real_date(text, tail)
     }
   }
 }
