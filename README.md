@@ -71,7 +71,7 @@ That stretch is read as any other text that isn't a date. The label may still ha
 
 **Padding.** The day and the month are each padded as the examples show. One that they don't show follows the other, or else is padded unless the month is a name. So "30.1.2024", "31.1.2024" goes on to "1.2.2024". Padding makes no rival. A year has at least four digits, widens after 9999, and runs out before year 1.
 
-**Steps.** A date, with its weekday, is one counter, and a label may have several. Its parts never count separately, so dates that no step or carry fits are refused. It steps up or down by whole days or whole months. A step of months keeps one day of the month, and uses the last day where a month is shorter. Among otherwise equal readings, months beat days, then the latest day of the month wins, and then long names beat short. So "2024-06-30", "2024-09-30" goes on to "2024-12-31", and its rival to "2024-12-30".
+**Steps.** A date, with its weekday, is one counter, and a label may have several. Its parts never count separately, so dates that no step or carry fits are refused. Nor do they count as part of a cycle's name, so with a cycle of "Gym Mon", "Swim Wed" and "Run Fri", the examples "Gym Mon 1 Jan 2024", "Swim Wed 3 Jan 2024" are refused. A cycle of just Gym, Swim and Run continues them. It steps up or down by whole days or whole months. A step of months keeps one day of the month, and uses the last day where a month is shorter. Among otherwise equal readings, months beat days, then the latest day of the month wins, and then long names beat short. So "2024-06-30", "2024-09-30" goes on to "2024-12-31", and its rival to "2024-12-30".
 
 **Lone labels and carries.** A date's unit is a day, or a month if it has no day. In a lone label it goes up by one unit, and ranks as an unpadded number for what moves. A date gives no carry. One that isn't moving takes carries as a ready-made cycle does, one unit for each turn. With Early, Late and Night, "2024-02-29 Late", "2024-02-29 Night" goes on to "2024-03-01 Early", but quarters don't move a date unless the examples show it.
 
@@ -161,7 +161,7 @@ The proofs are about calls that return, so they don't rule out a panic.
 - That unrelated words are refused, and that a label goes on alike whether or not its accents are written apart from their letters. A cycle's names have to be spelled as the labels are.
 - That a cycle carries to the year and leaves another number alone, also where there are several cycles, and that file names keep their extension. The tests draw labels of both kinds.
 - That one ready-made cycle doesn't move another unless the examples show it, and that a lone label keeps the words that an apostrophe joins. The tests draw labels of both kinds, and compare each with the same label that has a plain word instead.
-- That a date is found in each of its forms with its weekday, is spelled as in the examples, never counts in parts, and takes no carry if it moves. Besides the model, the tests compare drawn series with the library's calendar. That no date is read with dates off is tested against the model too.
+- That a date is found in each of its forms with its weekday, is spelled as in the examples, never counts in parts, even inside a cycle's names, and takes no carry if it moves. Besides the model, the tests compare drawn series with the library's calendar. That no date is read with dates off is tested against the model too.
 - That with working days on, no reading counts every calendar day, and that an example on a weekend is treated as above. The tests compare drawn labels with the model, and drawn series with a walk through the library's calendar.
 - That the two kinds of number above begin no date. The tests draw labels of both kinds, and compare each answer, rival and all, with the one for dates off.
 

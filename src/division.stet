@@ -81,15 +81,20 @@ pub fn divide(
     rests = List.filled_by(examples.size, i => examples[i][offsets[i]..])
     var cuts = List<Cut>()
     if order is some(known) and date_at(examples, offsets, known, glossaries) is some(found) {
-      if not found.is_split(examples, offsets) {
-        cuts = date_cuts(rests, found, working_days)
-        dated.push((from, places.id_after(offsets, found.sizes)))
-      }
+      if not found.is_split(examples, offsets) { cuts = date_cuts(rests, found, working_days) }
+      dated.push((from, places.id_after(offsets, found.sizes)))
     } else {
       cuts = first_cuts(rests, glossaries)
     }
 
     for cut in take cuts {
+      // A date may start inside a cycle's name, where no other cut leads.
+      if order is some(known) {
+        for inner in inner_places(cut, examples, offsets) {
+          if date_at(examples, inner, known, glossaries) is not none { _ = places.id_of(inner) }
+        }
+      }
+
       if is_joined_word(cut, examples, offsets[0]) { continue }
       to = places.id_after(offsets, cut.sizes)
       spans.push(Span { from, to, content: cut.content })
@@ -119,6 +124,21 @@ fn date_at(
   dates.find_at(examples, offsets, order, texts => {
     glossaries.any(glossary => glossary.ends_with_longer_names(texts))
   })
+}
+
+// Returns where each word of a cycle's names starts, counting from their ends, apart from the cut's
+// own start.
+fn inner_places(cut: Cut, examples: [Text], offsets: [Size]) -> List<List<Size>> {
+  if cut.content is not :column(Column { notation: :names(_), .. }) { return [] }
+
+  var found = List<List<Size>>()
+  var inner = List.filled_by(offsets.size, i => Size(offsets[i] + cut.sizes[i]))
+  while every i, at in inner { at > offsets[i] } {
+    for i, edit at in inner { at = max(words.word_start(examples[i], at - 1), offsets[i]) }
+    if inner != offsets { found.push(inner) }
+  }
+
+  found
 }
 
 // A cycle's name may start before a date and end inside it. This drops such a span, and those that

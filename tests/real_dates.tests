@@ -131,9 +131,13 @@ fn written(pattern: Str, date: time.Date) -> Text {
 fn ends_with_real_date(text: Str, pattern: Str) -> Bool {
   numbers = text.bytes.split_where(byte => not byte.is_digit()).filter_map(run => run.to_int())
   year = numbers.max() else return false
+
+  // The examples may not show the padding, or whether May is a short name.
+  spellings = [("%-", "%-"), ("%-", "%"), ("%b", "%B"), ("%B", "%b")]
   any month in 1..=12 {
     numbers.any(day => {
-      time.Date.of(year, month, day) is some(date) and text.ends_with(written(pattern, date))
+      time.Date.of(year, month, day) is some(date)
+        and spellings.any(((from, to)) => text.ends_with(written(pattern.replace(from, to), date)))
     })
   }
 }
