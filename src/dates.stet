@@ -1,7 +1,6 @@
 // Finds a date that's at the same place, and in the same form, in every example.
 
 import big { Integer }
-import unicode
 import ./date_notation { DateField, DateNotation, DateUnit, NameLength }
 import ./gregorian { Date }
 import ./words
@@ -43,59 +42,34 @@ fn forms_for(order: DateOrder) -> List<List<DateField>> {
   forms
 }
 
-// A date's form, and what it is in each example.
-pub data Found { fields: List<DateField>, dates: List<Date>, sizes: List<Size> }
+// A date's form, and what and where it is in each example.
+pub data Found { fields: List<DateField>, dates: List<Date>, starts: List<Size>, ends: List<Size> }
 
-// Returns the date that starts at these offsets, with its weekdays, if there is one. `ends_names`
-// says whether the numbers that some texts end with are the ends of longer names of one cycle.
+// Returns the date that starts at these offsets, without its weekdays, if there is one.
+// `ends_names` says whether the numbers that some texts end with are the ends of longer names of
+// one cycle.
 pub fn find_at(
   examples: [Text],
   offsets: [Size],
   order: DateOrder,
   ends_names: fn([Str]) -> Bool,
 ) -> Found? {
-  found = try first_form(examples, offsets, order, ends_names)
-  longer = found.with_weekday_after(examples, offsets) else return found
-  if yields_weekday(found, examples, offsets, order, ends_names) { found } else { longer }
-}
+  if any i, example in examples { is_digit_at(example, offsets[i] - 1) } { return none }
 
-// Reads a date, and the weekday before it if the first example starts with one.
-fn first_form(
-  examples: [Text],
-  offsets: [Size],
-  order: DateOrder,
-  ends_names: fn([Str]) -> Bool,
-) -> Found? {
-  forms = if order == :day_first { day_first_forms } else { month_first_forms }
-  rest = examples[0][offsets[0]..]
-  weekday = first_weekday(rest)
-  if weekday is none and any i, example in examples { is_digit_at(example, offsets[i] - 1) } {
-    return none
-  }
-
-  var before = List<DateField>()
-  if weekday is some((length, size)) {
-    before = [:weekday(length), :text(words.first_gap(rest[size..]))]
-  }
-
-  for fields in forms {
-    if weekday is not none and not date_notation.has_day(fields) { continue }
-    found = read_all((copy before) + fields, examples, offsets) else continue
+  for fields in if order == :day_first { day_first_forms } else { month_first_forms } {
+    found = read_all(fields, examples, offsets) else continue
     if fields[0] is not :day(_) | :month(_) { return found }
 
     // Its first number may belong to the text before it, as in "Q4 Dec 2024" or "P01 Jan 2024".
-    heads = List.filled_by(examples.size, i => through_next_number(examples[i], offsets[i]))
+    heads = List.filled_by(examples.size, i => {
+      examples[i][..examples[i].skip(offsets[i], date_notation.digits)]
+    })
+
     is_code = fields[2] is :month_name(_) and heads.all(ends_with_code)
     return if is_code or ends_names(heads) { none } else { found }
   }
 
   none
-}
-
-// Returns a text up to the end of the first number from an offset on.
-fn through_next_number(text: Str, offset: Size) -> Str {
-  start = offset + (text[offset..].find_in(date_notation.digits) else panic("a date has digits"))
-  text[..text.skip(start, date_notation.digits)]
 }
 
 // Whether the number that a text ends with is directly after a word of one or two ASCII letters.
@@ -107,41 +81,13 @@ fn ends_with_code(text: Str) -> Bool {
   word.size <= 2 and word.bytes.all(byte => byte.is_letter())
 }
 
-fn Found.with_weekday_after(self, examples: [Text], offsets: [Size]) -> Found? {
-  if not date_notation.has_day(@fields) { return none }
-
-  rest = examples[0][offsets[0] + @sizes[0]..]
-  gap = words.first_gap(rest)
-  (length, _) = try first_weekday(rest[gap.size..])
-  read_all(@fields + [:text(gap), :weekday(length)], examples, offsets)
-}
-
-// Whether the weekday after a date is also the next date's, and that date has more claim to it.
-// It can't stay right for both, so it goes to one that has no other weekday, or else the nearer.
-fn yields_weekday(
-  found: Found,
-  examples: [Text],
-  offsets: [Size],
-  order: DateOrder,
-  ends_names: fn([Str]) -> Bool,
-) -> Bool {
-  gap = words.first_gap(examples[0][offsets[0] + found.sizes[0]..])
-  starts = List.filled_by(examples.size, i => Size(offsets[i] + found.sizes[i] + gap.size))
-  next = first_form(examples, starts, order, ends_names) else return false
-  if found.fields[0] is :weekday(_) { return true }
-
-  next.with_weekday_after(examples, starts) is none
-    and next.fields[1] is :text(next_gap)
-    and unicode.grapheme_count(next_gap) < unicode.grapheme_count(gap)
-}
-
 // Whether the text between a date and its weekday changes, as a cycle of symbols could. They're
 // one counter, which has no room for another, and the weekday would go wrong if it counted alone.
-pub fn Found.is_split(self, examples: [Text], offsets: [Size]) -> Bool {
+pub fn Found.is_split(self, examples: [Text]) -> Bool {
   if not date_notation.has_day(@fields) { return false }
 
-  befores = List.filled_by(examples.size, i => examples[i][..offsets[i]])
-  afters = List.filled_by(examples.size, i => examples[i][offsets[i] + @sizes[i]..])
+  befores = List.filled_by(examples.size, i => examples[i][..@starts[i]])
+  afters = List.filled_by(examples.size, i => examples[i][@ends[i]..])
   (lefts, rights) = (befores.map(words.last_gap), afters.map(words.first_gap))
   NameLength.all.any(length => {
     names = date_notation.weekday_names(length)
@@ -156,28 +102,17 @@ pub fn Found.is_split(self, examples: [Text], offsets: [Size]) -> Bool {
   })
 }
 
-// Returns the kind and the size of the weekday's name that a text starts with.
-fn first_weekday(text: Str) -> (NameLength, Size)? {
-  for length in NameLength.all {
-    for name in date_notation.weekday_names(length) {
-      if words.starts_with_words(text, name) { return (length, name.size) }
-    }
-  }
-
-  none
-}
-
 fn read_all(fields: [DateField], examples: [Text], offsets: [Size]) -> Found? {
-  var dates = List<Date>(), sizes = List<Size>()
+  var dates = List<Date>(), ends = List<Size>()
   for i, example in examples {
     (date, size) = try date_notation.read_start(fields, example[offsets[i]..])
     if i == 0 and not looks_like_year(date.year) { return none }
     if not words.is_word_end(example, offsets[i] + size) { return none }
     dates.push(date)
-    sizes.push(size)
+    ends.push(offsets[i] + size)
   }
 
-  Found { fields, dates, sizes }
+  Found { fields, dates, starts: offsets, ends }
 }
 
 fn is_digit_at(text: Str, at: Int) -> Bool { text.get(at) is some('0'..='9') }

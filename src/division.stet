@@ -7,8 +7,9 @@ import big { Integer }
 import unicode
 import ./counter { Side }
 import ./cycle { Cycle }
-import ./dates { DateOrder }
+import ./dates { DateOrder, Found }
 import ./notation { Case, Notation }
+import ./pairing { Weekday }
 import ./words
 
 // Words that share this many first letters have a stem, which may be fixed text, like "file" in
@@ -64,6 +65,12 @@ pub fn Division.size_of(self, span: Span) -> Int { @offsets[span.to] - @offsets[
 // A span's content, and how many bytes of each example it covers.
 data Cut { content: Content, sizes: List<Size> }
 
+fn Cut.is_name(self) -> Bool { @content is :column(column) and column.notation is :names(_) }
+
+fn after(offsets: [Size], cut: Cut) -> List<Size> {
+  List.filled_by(offsets.size, i => offsets[i] + cut.sizes[i])
+}
+
 pub fn divide(
   examples: [Text],
   cycles: [Cycle],
@@ -73,39 +80,51 @@ pub fn divide(
   require not examples.is_empty()
 
   glossaries = cycles.map(cycle => glossary_of(cycle))
-  var places = Places {}, spans = List<Span>(), dated = List<(Size, Size)>()
+  var places = Places {}, spans = List<Span>(), dated = List<Found>(), weekdays = List<Weekday>()
   var from = places.id_of(List.filled(examples.size, 0))
   end = places.id_of(examples.map(example => example.size))
   while from < places.offsets.size {
     offsets = copy places.offsets[from]
-    rests = List.filled_by(examples.size, i => examples[i][offsets[i]..])
-    var cuts = List<Cut>()
     if order is some(known) and date_at(examples, offsets, known, glossaries) is some(found) {
-      if not found.is_split(examples, offsets) { cuts = date_cuts(rests, found, working_days) }
-      dated.push((from, places.id_after(offsets, found.sizes)))
+      _ = places.id_of(found.ends)
+      dated.push(found)
     } else {
-      cuts = first_cuts(rests, glossaries)
-    }
+      cuts = first_cuts(List.filled_by(examples.size, i => examples[i][offsets[i]..]), glossaries)
 
-    for cut in take cuts {
-      // A date may start inside a cycle's name, where no other cut leads.
+      // A date may start inside a cycle's name, or after a weekday, where no cut leads.
       if order is some(known) {
-        for inner in inner_places(cut, examples, offsets) {
+        for inner in cuts.flat_map(cut => inner_places(cut, examples, offsets)) {
           if date_at(examples, inner, known, glossaries) is not none { _ = places.id_of(inner) }
+        }
+
+        for weekday in weekdays_at(examples, offsets, cuts) {
+          if weekday.starts == offsets { _ = places.id_of(weekday.ends) }
+          weekdays.push(weekday)
         }
       }
 
-      if is_joined_word(cut, examples, offsets[0]) { continue }
-      to = places.id_after(offsets, cut.sizes)
-      spans.push(Span { from, to, content: cut.content })
+      for cut in take cuts {
+        if is_joined_word(cut, examples, offsets[0]) { continue }
+        spans.push(Span { from, to: places.id_of(after(offsets, cut)), content: cut.content })
+      }
     }
 
     from += 1
   }
 
-  offsets = places.offsets.map(each => each[0])
-  keep_dates_whole(edit spans, dated, offsets)
+  whole = pairing.with_weekdays(earliest(dated), weekdays, examples)
+  spans.retain(span => {
+    not overlaps(whole, places.offsets[span.from][0], places.offsets[span.to][0])
+  })
 
+  for found in whole {
+    (start, stop) = (places.id_of(found.starts), places.id_of(found.ends))
+    for cut in date_cuts(examples, found, working_days) {
+      spans.push(Span { from: start, to: stop, content: cut.content })
+    }
+  }
+
+  offsets = places.offsets.map(each => each[0])
   var beside = Map<(Size, Side), List<Size>>()
   for at, span in spans {
     beside.get_or_insert((span.from, :right), []).push(at)
@@ -115,12 +134,7 @@ pub fn divide(
   Division { spans, offsets, end, beside }
 }
 
-fn date_at(
-  examples: [Text],
-  offsets: [Size],
-  order: DateOrder,
-  glossaries: [Glossary],
-) -> dates.Found? {
+fn date_at(examples: [Text], offsets: [Size], order: DateOrder, glossaries: [Glossary]) -> Found? {
   dates.find_at(examples, offsets, order, texts => {
     glossaries.any(glossary => glossary.ends_with_longer_names(texts))
   })
@@ -129,10 +143,10 @@ fn date_at(
 // Returns where each word of a cycle's names starts, counting from their ends, apart from the cut's
 // own start.
 fn inner_places(cut: Cut, examples: [Text], offsets: [Size]) -> List<List<Size>> {
-  if cut.content is not :column(Column { notation: :names(_), .. }) { return [] }
+  if not cut.is_name() { return [] }
 
   var found = List<List<Size>>()
-  var inner = List.filled_by(offsets.size, i => Size(offsets[i] + cut.sizes[i]))
+  var inner = after(offsets, cut)
   while every i, at in inner { at > offsets[i] } {
     for i, edit at in inner { at = max(words.word_start(examples[i], at - 1), offsets[i]) }
     if inner != offsets { found.push(inner) }
@@ -141,21 +155,39 @@ fn inner_places(cut: Cut, examples: [Text], offsets: [Size]) -> List<List<Size>>
   found
 }
 
-// A cycle's name may start before a date and end inside it. This drops such a span, and those that
-// go on from there, which may include a later date that overlaps the first. `dated` has the
-// places at each date's ends, since one that steps onto a weekend may have no span of its own.
-fn keep_dates_whole(edit spans: List<Span>, dated: [(Size, Size)], offsets: [Size]) {
-  var kept = List<(Size, Size)>()
-  for (from, to) in dated.sorted_by(((from, _)) => offsets[from]) {
-    if kept.last() is some((_, last_end)) and offsets[from] < offsets[last_end] { continue }
-    kept.push((from, to))
+// Returns the weekdays in the first word at a place, and in the cycles' names that start there.
+fn weekdays_at(examples: [Text], offsets: [Size], cuts: [Cut]) -> List<Weekday> {
+  if examples[0].size == offsets[0] { return [] }
+
+  var ends: List<List<Size>> = [
+    List.filled_by(
+      offsets.size,
+      i => offsets[i] + words.first_word(examples[i][offsets[i]..]).size,
+    ),
+  ]
+
+  for cut in cuts {
+    if cut.is_name() { ends.push_unique(after(offsets, cut)) }
   }
 
-  spans.retain(span => {
-    passed = kept.partition_point(((_, to)) => offsets[to] <= offsets[span.from])
-    (from, to) = kept.get(passed) else return true
-    offsets[span.to] <= offsets[from] or (span.from, span.to) == (from, to)
-  })
+  ends.flat_map(end => pairing.weekdays_between(examples, offsets, end))
+}
+
+// Returns the dates in order, without any that overlaps an earlier one.
+fn earliest(dated: [Found]) -> List<Found> {
+  var kept = List<Found>()
+  for found in dated.sorted_by(found => found.starts[0]) {
+    if kept.last() is some(last) and found.starts[0] < last.ends[0] { continue }
+    kept.push(found)
+  }
+
+  kept
+}
+
+// Whether a stretch of the first example has part of a date. The dates have to be in order.
+fn overlaps(dated: [Found], from: Size, to: Size) -> Bool {
+  dated.get(dated.partition_point(found => found.ends[0] <= from)) is some(next)
+    and next.starts[0] < to
 }
 
 // Whether a cut would count a word that an apostrophe joins, with no second example to ask for it.
@@ -175,10 +207,6 @@ fn Places.id_of(edit self, offsets: List<Size>) -> Size {
   @offsets.size - 1
 }
 
-fn Places.id_after(edit self, offsets: [Size], sizes: [Size]) -> Size {
-  @id_of(List.filled_by(offsets.size, i => offsets[i] + sizes[i]))
-}
-
 // Returns each thing that all of these texts could start with.
 fn first_cuts(texts: [Str], glossaries: [Glossary]) -> List<Cut> {
   if texts.any(text => text.is_empty()) { return [] }
@@ -196,10 +224,12 @@ fn first_cuts(texts: [Str], glossaries: [Glossary]) -> List<Cut> {
 }
 
 // A date is only ever read whole, as a counter or as fixed text.
-fn date_cuts(texts: [Str], found: dates.Found, working_days: Bool) -> List<Cut> {
-  written = List.filled_by(texts.size, i => texts[i][..found.sizes[i]])
+fn date_cuts(examples: [Text], found: Found, working_days: Bool) -> List<Cut> {
+  if found.is_split(examples) { return [] }
+
+  written = List.filled_by(examples.size, i => examples[i][found.starts[i]..found.ends[i]])
   var cuts = found.notations(working_days).filter_map(style => column_cut(written, :date(style)))
-  if written.all(text => text == written[0]) { cuts.push(fixed_cut(written[0], texts.size)) }
+  if written.all(text => text == written[0]) { cuts.push(fixed_cut(written[0], written.size)) }
   cuts
 }
 

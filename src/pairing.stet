@@ -1,0 +1,134 @@
+// Finds the weekdays in the examples, and works out which date each belongs to.
+
+import unicode
+import ./date_notation { NameLength }
+import ./dates { Found }
+import ./words
+
+// A weekday's name in every example. Its days count from 0, for a Monday.
+pub data Weekday { days: List<Int>, length: NameLength, starts: List<Size>, ends: List<Size> }
+
+// A weekday's name in one text.
+data Name { day: Int, length: NameLength, start: Size, end: Size }
+
+// Returns the weekdays that every example has between these offsets.
+pub fn weekdays_between(examples: [Text], starts: [Size], ends: [Size]) -> List<Weekday> {
+  var rows = List<List<Name>>()
+  for i, example in examples {
+    rows.push(names_in(example[starts[i]..ends[i]]))
+    if rows[i].is_empty() { return [] }
+  }
+
+  count = rows.map(row => row.size).min() else 0
+  List.filled_by(count, at => at).filter_map(at => {
+    length = rows[0][at].length
+    if rows.any(row => row[at].length != length) { return none }
+    Weekday {
+      days: rows.map(row => row[at].day),
+      length,
+      starts: List.filled_by(rows.size, i => starts[i] + rows[i][at].start),
+      ends: List.filled_by(rows.size, i => starts[i] + rows[i][at].end),
+    }
+  })
+}
+
+fn names_in(text: Str) -> List<Name> {
+  var found = List<Name>(), start = 0
+  while start < text.size {
+    word = words.first_word(text[start..])
+    for length in NameLength.all {
+      day = date_notation.weekday_names(length).find_where(name => name == word) else continue
+      found.push(Name { day, length, start, end: start + word.size })
+    }
+
+    start += word.size
+  }
+
+  found
+}
+
+// A weekday, and the positions of the dates on each side that it could belong to, nearest first.
+data Choice { weekday: Weekday, before: List<Size>, after: List<Size> }
+
+// Returns the dates with their weekdays as part of them. They have to be in order, and apart.
+pub fn with_weekdays(found: [Found], weekdays: [Weekday], examples: [Text]) -> List<Found> {
+  choices = choices_of(weekdays, found, examples)
+  var joined: List<Found> = copy found
+  var has_weekday = List.filled(found.size, false)
+  for done, choice in choices {
+    at = owner_of(choice, choices[done + 1..], has_weekday, found, examples[0])
+    has_weekday[at] = true
+    if join(joined[at], choice.weekday, examples) is some(longer) { joined[at] = longer }
+  }
+
+  joined
+}
+
+// Returns the weekdays that suit some date, in the order that they choose in.
+fn choices_of(weekdays: [Weekday], found: [Found], examples: [Text]) -> List<Choice> {
+  var choices = List<Choice>()
+  for weekday in weekdays {
+    suited = List
+      .filled_by(found.size, at => Size(at))
+      .filter(at => { suits(weekday, found[at], examples) })
+
+    if suited.is_empty() { continue }
+    count = suited.count(at => found[at].starts[0] < weekday.starts[0])
+    choices.push(Choice { weekday, before: suited[..count].reversed(), after: suited[count..] })
+  }
+
+  choices.sort_by_int(choice => choice.weekday.starts[0])
+  choices.dedup_by(choice => choice.weekday.starts[0])
+  choices
+}
+
+fn suits(weekday: Weekday, found: Found, examples: [Text]) -> Bool {
+  date_notation.has_day(found.fields) and every i, date in found.dates {
+    gap_between(weekday, found, examples[i], i) is some(gap)
+      and words.first_gap(gap) == gap
+      and date.weekday() == weekday.days[i]
+  }
+}
+
+// A weekday can't stay right for two dates, so it goes to one that has no other weekday, or else
+// the nearer. If both have another, it goes to the later.
+fn owner_of(
+  choice: Choice,
+  waiting: [Choice],
+  has_weekday: [Bool],
+  found: [Found],
+  first: Str,
+) -> Size {
+  left = choice.before.first() else return choice.after[0]
+  right = choice.after.first() else return left
+  if has_weekday[left] { return right }
+  if has_weekday[right] or waiting.any(other => other.before.first() == right) { return left }
+
+  weekday = choice.weekday
+  is_right_nearer = unicode.grapheme_count(first[weekday.ends[0]..found[right].starts[0]])
+    < unicode.grapheme_count(first[found[left].ends[0]..weekday.starts[0]])
+  if is_right_nearer { right } else { left }
+}
+
+// Returns the date with the weekday as part of it, if the text between them never changes.
+fn join(found: Found, weekday: Weekday, examples: [Text]) -> Found? {
+  gap = try gap_between(weekday, found, examples[0], 0)
+  if any i, example in examples { gap_between(weekday, found, example, i) != gap } { return none }
+
+  if weekday.starts[0] < found.starts[0] {
+    fields = [:weekday(weekday.length), :text(gap)] + found.fields
+    Found { ..found, fields, starts: weekday.starts }
+  } else {
+    fields = found.fields + [:text(gap), :weekday(weekday.length)]
+    Found { ..found, fields, ends: weekday.ends }
+  }
+}
+
+// Returns the text between a weekday and a date in example i.
+fn gap_between(weekday: Weekday, found: Found, example: Str, i: Size) -> Str? {
+  if weekday.starts[0] < found.starts[0] {
+    example.slice(weekday.ends[i], found.starts[i])
+  } else {
+    example.slice(found.ends[i], weekday.starts[i])
+  }
+}
