@@ -1,7 +1,10 @@
 // Tests weekdays that have words or numbers between them and their dates. Labels are written with |
 // between them.
 
-import series { Cycle, Fit }
+import random
+import series { Cycle, Fit, Series }
+import time
+import ./model/dates { DateStyle }
 
 fn labels(text: Str) -> List<Text> { text.split('|').map(label => copy label) }
 
@@ -35,4 +38,72 @@ test "text between them that never changes stays fixed" {
 test "a weekday that never changes, or is wrong for the date, doesn't belong to it" {
   expect after("Sun Life 2024-09-15|Sun Life 2024-12-15") == "Sun Life 2025-03-15"
   expect after("Thu standup 2024-01-05|Fri standup 2024-01-06") == "Sat standup 2024-01-07"
+}
+
+fn pick<T: Copy>(edit rng: random.Rng, choices: [T]) -> T { choices[rng.below(choices.size)] }
+
+fn readings_in(found: Fit) -> List<Series> {
+  match found {
+    :only(best) => [best]
+    :ambiguous(best, rival) => [best, rival]
+  }
+}
+
+fn written(pattern: Str, date: time.Date) -> Text {
+  style = DateStyle { pattern, kept_day: none }
+  style.write(style.value_of(date))
+}
+
+// Returns dates that step by days, working days or months, or by a day for every three.
+fn drawn_dates(edit rng: random.Rng, count: Size, working_days: Bool) -> List<time.Date> {
+  first = time.Date { year: 2024, month: 1 + rng.below(12), day: 1 + rng.below(28) }
+  (kind, step) = (rng.below(4), pick(edit rng, [1, 1, 2, 3, -1]))
+  style = DateStyle {
+    pattern: "%Y-%m-%d",
+    kept_day: if kind == 0 { first.day } else { none },
+    skips_weekends: working_days and kind != 0,
+  }
+
+  List.filled_by(count, at => {
+    value = style.value_of(first) + if kind == 1 { (at + 4 - count) / 3 } else { at * step }
+    time.Date.parse(style.write(value)) else panic("it's a real date")
+  })
+}
+
+const shifts: List<Text> = ["Early", "Late", "Night"]
+const date_patterns: List<Text> = ["%Y-%m-%d", "%d/%m/%Y", "%-d %b %Y", "%B %-d, %Y"]
+
+// Text that's the same in every example. Some of it could count, or take a carry.
+const fixed_gaps: List<Text> = [
+  " standup ",
+  " 09:00 ",
+  ", room 7 B, ",
+  " 第 ",
+  " Late Q4 (2024) ",
+  " since 2020-05-05, ",
+]
+
+test "a weekday goes on just as it does with nothing but symbols before its date" (seed: u64) {
+  var rng = random.new(seed)
+  (count, working_days) = (2 + rng.below(3), each(false, true))
+  cycles = series.calendar[..pick(edit rng, [0, 5, 5])] + [Cycle(shifts)]
+  (day, date) = (pick(edit rng, ["%a", "%A"]), pick(edit rng, date_patterns))
+  pair = if rng.below(2) == 0 { "{day}~{date}" } else { "{date}~{day}" }
+  (frame, gap) =
+    (pick(edit rng, ["*", "Store 1234: *", "#: *", "*: &"]), pick(edit rng, fixed_gaps))
+  chosen = drawn_dates(edit rng, count, working_days)
+  examples: List<Text> = List.filled_by(count, at => {
+    shift = shifts[(at + 4 - count) % 3]
+    frame.replace("*", written(pair, chosen[at])).replace("#", "{at + 5}").replace("&", shift)
+  })
+
+  plain = readings_in(series.infer(examples, cycles, :day_first, working_days) catch _ { return })
+  parted: List<Text> = examples.map(example => example.replace("~", gap))
+  found = readings_in(series.infer(parted, cycles, :day_first, working_days))
+  expect found.size == plain.size
+  for at, reading in found {
+    for index in -20..20 {
+      expect reading.label_at(index) == plain[at].label_at(index)?.replace("~", gap)
+    }
+  }
 }
