@@ -15,7 +15,7 @@
 9. One ready-made cycle going round never moves another in the best reading, unless my examples show it doing so. That's about a direct carry, and not one by way of a cycle of my own.
 10. A lone label keeps the words that an apostrophe joins, unless one is a cycle's name.
 11. What my examples show always outranks the guesses in rules 7 to 10.
-12. With dates on, a date in my examples is a real date in every label of every reading, and its weekday is right.
+12. With dates on, a date in my examples is a real date in every label of every reading, and its weekday is right. That includes a weekday that's parted from it by words or numbers, if it changes in my examples.
 13. Dates never drift, however far I go: a step of days is always exactly that many days, or working days if those are on, and a step of months returns to its day after a short month.
 14. With dates off, no rule about them changes any answer. With them on, rules 1 to 11 still hold.
 15. A label whose only likeness to a date begins with a number that may not begin one goes on exactly as with dates off, rival and all. That's a day or month that ends a longer name of one of my cycles, as in Q4, or a day between a word of one or two ASCII letters and a month's name, as in "P01 Jan 2024". It has to be of the same kind in every example.
@@ -60,6 +60,7 @@ Dates, when the caller turns them on:
 - Examples that show a day, or a month, both padded and unpadded don't have the same form, so they have no such date. After the first example, a year may be any from 0001 up.
 - The text between a date and its weekday has to be the same in every example, or else they're refused, even if a cycle of symbols would explain it. A date may have a weekday on each side.
 - A weekday that's right for the dates on both sides of it belongs to the one that has no other. If neither has, it belongs to the nearer, or the earlier if they're as near, and if both have, to the later. So the lone "Mon 1 Jan 2024 - Mon 8 Jan 2024" goes on to "Mon 1 Jan 2024 - Tue 9 Jan 2024".
+- If it suits more dates, only the nearest on each side is considered. If they're all on one side, it belongs to the nearest that has no other weekday, or else the last. Weekdays in front of all the dates that they suit choose first, from right to left, and then the rest from left to right. A date on a weekday's right has another already if it's the nearest one that a later weekday suits on its left.
 - A date's weekday counts as a cycle's name in rules 8 and 10, whatever cycles are passed. So "2024-01-01.Mon" goes on to "2024-01-02.Tue".
 - A date gives no carry, and a moving one takes none. One that isn't moving goes on by one unit for each turn, and in ties 1 and 3, one that takes an unshown carry ranks as a ready-made cycle that doesn't carry. So it takes such a carry from a caller's cycle before any number does. It isn't counted among the cycles in use if that cycle changes an extension which should be kept.
 - A quarter's unshown carry doesn't move a date, and goes where it would beside a ready-made name, even to a store number. Rule 7 is about a year that can count by itself, and not a date's.

@@ -67,7 +67,7 @@ An all-digit date may be separated by any one of - / . _ throughout. Where forms
 
 That stretch is read as any other text that isn't a date. The label may still have other dates, and one that begins with its year is never affected.
 
-**Weekdays.** A weekday's name, long or short, belongs to a full date if no letter or digit is between them and it's the right day in every example. So "2024-11-15 (Fri)", "2024-12-15 (Sun)" goes on to "2025-01-15 (Wed)", and "Sunday service 2024-02-18", "Sunday service 2024-02-25" keeps its Sunday as text. Examples are refused if the text between a date and its weekday changes. A weekday between two dates belongs to just one.
+**Weekdays.** A weekday's name, long or short, belongs to a full date if it's the right day in every example, and either changes in them or has no letter or digit between it and the date. So "2024-11-15 (Fri)", "2024-12-15 (Sun)" goes on to "2025-01-15 (Wed)", and "Fri report 2024-11-15", "Sun report 2024-12-15" to "Wed report 2025-01-15". A weekday that suits several dates belongs to just one. Text between them that's the same in every example stays fixed. Examples are refused if the text between a date and its weekday changes.
 
 **Padding.** The day and the month are each padded as the examples show. One that they don't show follows the other, or else is padded unless the month is a name. So "30.1.2024", "31.1.2024" goes on to "1.2.2024". Padding makes no rival. A year has at least four digits, widens after 9999, and runs out before year 1.
 
@@ -83,6 +83,7 @@ Its limits:
 - "WE21-Jan-2024" has a code, and needs a space to be a date. With "WE28-Jan-2024" it goes on to "WE35-Jan-2024", but "WE 21-Jan-2024", "WE 28-Jan-2024" goes on to "WE 4-Feb-2024".
 - A date may start inside a stretch that isn't one, so an underscore can join a year to the next date's day. "Q1 Jan 2024_11.01.2024", "Q1 Jan 2024_12.01.2024" has the month 2024_11, and goes on to "Q1 Jan 2025_01.01.2024". A space in place of the underscore avoids that, and gives "Q1 Jan 2024 13.01.2024".
 - Beside a date, a quarter's carry goes to another number. It moves the 24 of FY24, so "FY24 Q3 as of 2024-10-15", "FY24 Q4 as of 2024-10-15" goes on to "FY25 Q1 as of 2024-10-15". It moves a store number just the same, so "Store 1234 Q3 2024-10-15", "Store 1234 Q4 2024-10-15" goes on to "Store 1235 Q1 2024-10-15". The rival leaves that number alone, and gives "Store 1234 Q1 2024-10-15".
+- A weekday that's parted from its date, and never changes in your examples, doesn't follow it. "Sun Life 2024-09-15", "Sun Life 2024-12-15" are both Sundays, and go on to "Sun Life 2025-03-15", a Saturday.
 - A cycle still counts first in a lone label, so "Sunday service 2024-02-18" needs a second example, or else it goes on to "Monday service 2024-02-18".
 
 ## Working days

@@ -112,7 +112,8 @@ pub fn divide(
     from += 1
   }
 
-  whole = pairing.with_weekdays(earliest(dated), weekdays, examples)
+  // A date that never changes may be part of the text between another and its weekday.
+  whole = earliest(pairing.with_weekdays(earliest(dated), weekdays, examples))
   spans.retain(span => {
     not overlaps(whole, places.offsets[span.from][0], places.offsets[span.to][0])
   })

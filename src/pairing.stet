@@ -64,34 +64,40 @@ pub fn with_weekdays(found: [Found], weekdays: [Weekday], examples: [Text]) -> L
   joined
 }
 
-// Returns the weekdays that suit some date, in the order that they choose in.
+// Returns the weekdays that suit some date, in the order that they choose in. That's from left to
+// right, except that those in front of all their dates go first, and from the dates outward.
 fn choices_of(weekdays: [Weekday], found: [Found], examples: [Text]) -> List<Choice> {
   var choices = List<Choice>()
   for weekday in weekdays {
-    suited = List
-      .filled_by(found.size, at => Size(at))
-      .filter(at => { suits(weekday, found[at], examples) })
+    var before = List<Size>(), after = List<Size>()
+    for at, date in found {
+      if not suits(weekday, date, examples) { continue }
+      if date.starts[0] < weekday.starts[0] { before.push(at) } else { after.push(at) }
+    }
 
-    if suited.is_empty() { continue }
-    count = suited.count(at => found[at].starts[0] < weekday.starts[0])
-    choices.push(Choice { weekday, before: suited[..count].reversed(), after: suited[count..] })
+    if before.is_empty() and after.is_empty() { continue }
+    choices.push(Choice { weekday, before: before.reversed(), after })
   }
 
-  choices.sort_by_int(choice => choice.weekday.starts[0])
+  choices.sort_by_int(
+    choice => choice.weekday.starts[0] * if choice.before.is_empty() { -1 } else { 1 }
+  )
   choices.dedup_by(choice => choice.weekday.starts[0])
   choices
 }
 
+// One that never changes may be a name, as in "Sun Life", so it has to be next to the date.
 fn suits(weekday: Weekday, found: Found, examples: [Text]) -> Bool {
+  changes = weekday.days.any(day => day != weekday.days[0])
   date_notation.has_day(found.fields) and every i, date in found.dates {
     gap_between(weekday, found, examples[i], i) is some(gap)
-      and words.first_gap(gap) == gap
+      and (changes or words.first_gap(gap) == gap)
       and date.weekday() == weekday.days[i]
   }
 }
 
 // A weekday can't stay right for two dates, so it goes to one that has no other weekday, or else
-// the nearer. If both have another, it goes to the later.
+// the nearer. If they all have another, it goes to the later.
 fn owner_of(
   choice: Choice,
   waiting: [Choice],
@@ -99,8 +105,13 @@ fn owner_of(
   found: [Found],
   first: Str,
 ) -> Size {
-  left = choice.before.first() else return choice.after[0]
-  right = choice.after.first() else return left
+  (some(left), some(right)) = (choice.before.first(), choice.after.first()) else {
+    suited = choice.before + choice.after
+    return suited.first_where(at => not has_weekday[at])
+      else suited.max()
+      else panic("it suits one")
+  }
+
   if has_weekday[left] { return right }
   if has_weekday[right] or waiting.any(other => other.before.first() == right) { return left }
 

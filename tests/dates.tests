@@ -263,15 +263,21 @@ test "a weekday is part of its date, whatever cycles are passed" {
   }
 }
 
-test "a weekday isn't a date's if it's wrong, beyond a letter or a digit, or beside a month" {
+test "a weekday isn't a date's if it's wrong, parted from it and unchanging, or beside a month" {
   expect after("Sunday service 2024-02-18|Sunday service 2024-02-25") == "Sunday service 2024-03-03"
   expect after("Mon 2024-01-01|Mon 2024-02-01") == "Mon 2024-03-01"
   expect after("2024-01-01 Mon|2024-02-01 Tue") == "2024-03-01 Wed"
   expect after("Mon 2024-01|Thu 2024-02") == "Sun 2024-03"
   expect after("2024-01 Mon|2024-02 Thu") == "2024-03 Sun"
   gap = each(" é ", " 第 ", " 7 ", " ٧ ")
-  expect after("Mon{gap}2024-01-01|Thu{gap}2024-02-01") == "Sun{gap}2024-03-01"
-  expect after("2024-01-01{gap}Mon|2024-02-01{gap}Thu") == "2024-03-01{gap}Sun"
+  expect after("2024-04-01{gap}Mon|2024-07-01{gap}Mon") == "2024-10-01{gap}Mon"
+  expect after("Mon{gap}2024-04-01|Mon{gap}2024-07-01") == "Mon{gap}2024-10-01"
+}
+
+test "one that changes is its date's beyond any letter or digit" {
+  gap = each(" é ", " 第 ", " 7 ", " ٧ ")
+  expect after("Mon{gap}2024-01-01|Thu{gap}2024-02-01") == "Fri{gap}2024-03-01"
+  expect after("2024-01-01{gap}Mon|2024-02-01{gap}Thu") == "2024-03-01{gap}Fri"
 }
 
 test "a counter between a date and its weekday is refused, since the weekday could go wrong" {

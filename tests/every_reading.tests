@@ -120,7 +120,9 @@ const date_patterns: List<Text> = [
   "%Y-%-m-%-d", "%d/%m-%Y", "%d%m%Y", "%b %Y", "%Y-%m/%d",
 ]
 
-const weekday_patterns: List<Text> = ["#", "#", "#", "%a #", "%A, #", "# (%a)", "#%A", "%a # %A"]
+const weekday_patterns: List<Text> = [
+  "#", "#", "#", "%a #", "%A, #", "# (%a)", "#%A", "%a # %A", "%a No. #", "# 12 %A",
+]
 
 fn drawn_dates(edit rng: random.Rng, count: Size, working_days: Bool = false) -> List<Text> {
   pattern = pick(edit rng, weekday_patterns).replace("#", pick(edit rng, date_patterns))

@@ -40,6 +40,24 @@ test "a weekday that never changes, or is wrong for the date, doesn't belong to 
   expect after("Thu standup 2024-01-05|Fri standup 2024-01-06") == "Sat standup 2024-01-07"
 }
 
+// Both dates are on the same weekdays in the examples, but the 15th steps by months.
+test "a weekday that suits two dates goes to the one with no other, or else the nearer" {
+  for (frame, expected) in [
+    ("M due ? x D", "M due Sun x D"),
+    ("M x ? due D", "M x Fri due D"),
+    ("M x ? y D", "M x Fri y D"),
+    ("? M x ? due D", "Fri M x Sun due D"),
+    ("? M - ? review D", "Fri M - Sun review D"),
+    ("M due ? x D y ?", "M due Fri x D y Sun"),
+    ("? M x ? due D ?", "Fri M x Sun due D Sun"),
+  ] {
+    first = frame.replace("M", "2024-01-15").replace("D", "2024-01-08").replace("?", "Mon")
+    second = frame.replace("M", "2024-02-15").replace("D", "2024-01-11").replace("?", "Thu")
+    third = expected.replace("M", "2024-03-15").replace("D", "2024-01-14")
+    expect after("{first}|{second}") == third
+  }
+}
+
 fn pick<T: Copy>(edit rng: random.Rng, choices: [T]) -> T { choices[rng.below(choices.size)] }
 
 fn readings_in(found: Fit) -> List<Series> {
@@ -92,6 +110,8 @@ test "a weekday goes on just as it does with nothing but symbols before its date
   (frame, gap) =
     (pick(edit rng, ["*", "Store 1234: *", "#: *", "*: &"]), pick(edit rng, fixed_gaps))
   chosen = drawn_dates(edit rng, count, working_days)
+  if chosen.all(other => other.weekday() == chosen[0].weekday()) { return }
+
   examples: List<Text> = List.filled_by(count, at => {
     shift = shifts[(at + 4 - count) % 3]
     frame.replace("*", written(pair, chosen[at])).replace("#", "{at + 5}").replace("&", shift)

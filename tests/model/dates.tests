@@ -156,43 +156,72 @@ fn writes(pattern: Text, dates: [time.Date], rows: [List<Text>], from: Int, to: 
 }
 
 fn with_weekdays(found: [Dated], rows: [List<Text>]) -> List<Dated> {
-  var joined = List<Dated>()
-  for at, bare in found {
-    var date = copy bare
-    if weekday_beside(bare, rows, -1) is some(longer)
-        and longer.from >= (joined.last()?.to else 0) {
-      date = longer
+  words = List.filled_by(rows[0].size, at => at)
+  leading = words.filter(at => found.all(date => at < date.from or not suits(at, date, rows)))
+  waiting = leading.reversed() + words.filter(at => not leading.has(at))
+  var owners = Map<Int, Int>()
+  for done, at in waiting {
+    if owner_of(at, found, owners.values(), waiting[done + 1..], rows) is some(owner) {
+      owners[at] = owner
     }
+  }
 
-    if weekday_beside(date, rows, 1) is some(longer) {
-      is_lost = found.get(at + 1) is some(next)
-        and weekday_beside(next, rows, -1)?.from == longer.to - 1
-        and (date != bare
-          or (weekday_beside(next, rows, 1) is none
-            and next.from - longer.to < longer.to - 1 - bare.to))
-      if not is_lost { date = longer }
+  var joined = List<Dated>()
+  for number, bare in found {
+    var date = copy bare
+    for at in words[..bare.from].reversed() + words[bare.to..] {
+      if owners.get(at) == number and with_weekday(date, at, rows) is some(longer) { date = longer }
     }
 
     joined.push(date)
   }
 
-  joined
+  joined.filter(date => not joined.any(outer => outer.from < date.from and date.to < outer.to))
 }
 
-// Returns a full date with the weekday on one side of it, if that's there and always right.
-fn weekday_beside(date: Dated, rows: [List<Text>], side: Int) -> Dated? {
-  if not DateStyle { pattern: date.pattern, kept_day: none }.has_day() { return none }
+// Whether the word at some position is a weekday that could belong to a date.
+fn suits(at: Int, date: Dated, rows: [List<Text>]) -> Bool {
+  is_right = ["%A", "%a"].any(code => writes(code, date.dates, rows, at, at + 1))
+  is_right
+    and DateStyle { pattern: date.pattern, kept_day: none }.has_day()
+    and (rows.any(row => row[at] != rows[0][at])
+      or rows.all(row => is_symbols(text_between(at, date, row))))
+}
 
-  var at = if side < 0 { date.from - 1 } else { date.to }
-  while rows[0].get(at) is some(word) and not (word[0].is_letter() or word[0].is_digit()) {
-    at += side
+fn is_symbols(text: Str) -> Bool {
+  not text.bytes.any(byte => byte.is_letter() or byte.is_digit())
+}
+
+fn text_between(at: Int, date: Dated, row: [Text]) -> Text {
+  if at < date.from { row[at + 1..date.from].join("") } else { row[date.to..at].join("") }
+}
+
+// Returns which date the word at some position belongs to. `taken` have a weekday already.
+fn owner_of(at: Int, found: [Dated], taken: [Int], waiting: [Int], rows: [List<Text>]) -> Int? {
+  suited = List.filled_by(found.size, n => n).filter(n => suits(at, found[n], rows))
+  var rivals = copy suited, spoken_for = copy taken
+  if suited.last_where(n => found[n].from < at) is some(left)
+      and suited.first_where(n => at < found[n].from) is some(right) {
+    rivals = [left, right]
+    if waiting.any(later => {
+      found.find_last_where(date => date.from < later and suits(later, date, rows)) == right
+    }) {
+      spoken_for.push(right)
+    }
   }
 
-  code = if long_days.has(try rows[0].get(at)) { "%A" } else { "%a" }
-  longer = if side < 0 {
-    Dated { ..date, from: at, pattern: code + rows[0][at + 1..date.from].join("") + date.pattern }
+  free = rivals.filter(n => not spoken_for.has(n))
+  free.min_by(n => (text_between(at, found[n], rows[0]).size, n)) else rivals.last()
+}
+
+// Returns a date with the weekday at some position, if the text between them never changes.
+fn with_weekday(date: Dated, at: Int, rows: [List<Text>]) -> Dated? {
+  code = if long_days.has(rows[0][at]) { "%A" } else { "%a" }
+  gap = text_between(at, date, rows[0])
+  longer = if at < date.from {
+    Dated { ..date, from: at, pattern: code + gap + date.pattern }
   } else {
-    Dated { ..date, to: at + 1, pattern: date.pattern + rows[0][date.to..at].join("") + code }
+    Dated { ..date, to: at + 1, pattern: date.pattern + gap + code }
   }
 
   if writes(longer.pattern, date.dates, rows, longer.from, longer.to) { longer } else { none }
