@@ -58,6 +58,41 @@ test "a weekday that suits two dates goes to the one with no other, or else the 
   }
 }
 
+test "a weekday stays right when the text between it and its date counts" {
+  takes = "Thu take 7 2024-01-04|Fri take 8 2024-01-05"
+  expect after(takes) == "Sat take 9 2024-01-06"
+  expect after(takes, working_days: true) == "Mon take 9 2024-01-08"
+  expect after(takes, []) == "Sat take 9 2024-01-06"
+  expect after("2024-01-06 09:00 Sat|2024-01-07 10:00 Sun") == "2024-01-08 11:00 Mon"
+  expect fit("Fri take 7 2024-11-15|Sun take 8 2024-12-15") is :ambiguous(best, rival)
+    and best.next() == "Wed take 9 2025-01-15"
+    and rival.next() == "Tue take 9 2025-01-14"
+
+  with_shifts = series.calendar + [Cycle(shifts)]
+  expect after("Mon Night 2024-01-01|Tue Early 2024-01-02", with_shifts) == "Tue Late 2024-01-02"
+}
+
+test "a weekday in a cycle's names is refused if they'd leave the date behind" {
+  classes = [Cycle(["Mon Gym", "Wed Swim", "Fri Run"])]
+  expect fit("Mon Gym 1 Jan 2024|Wed Swim 3 Jan 2024", classes) fails :nothing_fits
+}
+
+test "a weekday that's always right as a cycle's name isn't refused" {
+  expect after("Sun week 1 2024-01-07|Mon week 2 2024-01-08") == "Tue week 2 2024-01-09"
+  expect after("2024-01-06 W01 Sat|2024-01-07 W01 Sun|2024-01-08 W02 Mon") == "2024-01-09 W02 Tue"
+  expect after("W1 Sat run 2024-01-06|W1 Sun run 2024-01-07|W2 Mon run 2024-01-08")
+    == "W2 Tue run 2024-01-09"
+  expect after("W1 Sat take 7 2024-01-06|W1 Sun take 8 2024-01-07") == "W2 Mon take 9 2024-01-08"
+
+  classes = [Cycle(labels("Mon Gym|Tue Swim|Wed Run|Thu Row|Fri Ski"))]
+  expect after("Thu Row 2024-01-04|Fri Ski 2024-01-05", classes, working_days: true)
+    == "Mon Gym 2024-01-08"
+  expect after(
+    "Mon AM run 1 2024-01-01|Mon PM run 2 2024-01-01|Tue AM run 1 2024-01-02",
+    series.calendar + [Cycle(["AM", "PM"])],
+  ) == "Tue PM run 2 2024-01-02"
+}
+
 fn pick<T: Copy>(edit rng: random.Rng, choices: [T]) -> T { choices[rng.below(choices.size)] }
 
 fn readings_in(found: Fit) -> List<Series> {
