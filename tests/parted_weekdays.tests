@@ -162,3 +162,65 @@ test "a weekday goes on just as it does with nothing but symbols before its date
     }
   }
 }
+
+// Whether a label's weekday is right for its date, which has to be real.
+fn is_right(label: Str) -> Bool {
+  date = label.words().filter_map(word => time.Date.parse(word)).first() else return false
+  label.contains(written("%a", date))
+}
+
+const sports: List<Text> = ["Gym", "Swim", "Run", "Row", "Ski", "Nap", "Walk"]
+
+// Returns what else a label may have, at some index and on some date.
+fn drawn_word(kind: Int, at: Int, date: time.Date) -> Text {
+  match kind {
+    0 => "#{at + 7}"
+    1 => shifts[(at + 1) % 3]
+    2 => "W{time.days_between(time.Date { year: 2023, month: 1, day: 2 }, date) / 7}"
+    3 => sports[date.weekday() - 1]
+    4 => "1{at}:00"
+    5 => "Q{(at + 2) % 4 + 1}"
+    else => "1234"
+  }
+}
+
+fn drawn_cycles(edit rng: random.Rng) -> List<Cycle> {
+  days = series.short_weekdays.names
+  timetable: List<Text> = List.filled_by(7, at => "{days[at]} {sports[at]}")
+  own = [shifts, sports, copy days[..5], timetable, copy timetable[..5], copy timetable[..3]]
+  var cycles = if rng.below(4) > 0 { copy series.calendar } else { [] }
+  for names in own {
+    if rng.below(2) == 0 { cycles.push(Cycle(names)) }
+  }
+
+  rng.shuffle(edit cycles)
+  cycles
+}
+
+test "a weekday that changes is right in every label of every reading, whatever's between" (
+  seed: u64,
+) {
+  var rng = random.new(seed)
+  working_days = each(false, true)
+  chosen = drawn_dates(edit rng, 2 + rng.below(3), working_days)
+  if chosen.all(other => other.weekday() == chosen[0].weekday()) { return }
+
+  var parts: List<List<Text>> =
+    ["%a", "%Y-%m-%d"].map(code => chosen.map(date => written(code, date)))
+  for _ in 0..1 + rng.below(3) {
+    kind = rng.below(7)
+    parts.push(List.filled_by(chosen.size, at => drawn_word(kind, at, chosen[at])))
+  }
+
+  rng.shuffle(edit parts)
+  examples = List.filled_by(chosen.size, at => parts.map(part => part[at]).join(" "))
+  found = series.infer(examples, drawn_cycles(edit rng), :day_first, working_days) catch _ {
+    return
+  }
+
+  for reading in readings_in(found) {
+    for index in -30..30 {
+      expect reading.label_at(index).map(label => is_right(label)) != false
+    }
+  }
+}
