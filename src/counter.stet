@@ -1,7 +1,7 @@
 // One part of a label that counts.
 
 import big { Integer }
-import ./date_notation { DateNotation }
+import ./date_notation { DateNotation, NameLength }
 import ./notation { Notation }
 
 pub type Side = left | right
@@ -15,6 +15,9 @@ pub type Counter {
   pub readonly step: Integer,   // What it adds for each label, apart from a neighbor's carries.
   pub readonly range: Range?,   // Without one, it widens.
   pub readonly carry: Side?,    // The neighbor that advances each time it goes around its range.
+
+  // For a weekday that's apart from its date, the position of that counter, whose value it shows.
+  pub readonly follows: Size?,
 }
   where if notation is :names(cycle) {
     range is some(whole) and whole.low.is_zero() and whole.size.to_int() == cycle.names.size
@@ -33,7 +36,22 @@ internal fn Counter.new(
   take range: Range? = none,
   carry: Side? = none,
 ) -> Counter {
-  Counter { notation, start, step, range, carry }
+  Counter { notation, start, step, range, carry, follows: none }
+}
+
+// Returns a counter that shows the weekday of this date, which is at `position` in its series.
+internal fn Counter.weekday(self, length: NameLength, position: Size) -> Counter {
+  claim not result.is_moving()
+
+  :date(style) = @notation else panic("only a date has a weekday")
+  Counter {
+    notation: :date(DateNotation { fields: [:weekday(length)], unit: style.unit }),
+    start: @start,
+    step: Integer.from_int(0),
+    range: none,
+    carry: none,
+    follows: position,
+  }
 }
 
 // A counter's value, and how many times it has gone around to get there, or minus that if it went
@@ -89,7 +107,9 @@ pub fn Counter.is_moving(self) -> Bool { not @step.is_zero() }
 pub Counter is Shown {
   fn text(self) -> Text {
     var text = @describe(@start)
-    if @is_moving() {
+    if @follows is not none {
+      text.add(" follows its date")
+    } else if @is_moving() {
       text.add(if @step.negative { " {@step}" } else { " +{@step}" })
       if @notation is :date(style) { text.add(describe_unit(style, @step)) }
     } else if @notation is :date(style) and style.unit == :working_days {

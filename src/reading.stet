@@ -8,7 +8,10 @@ pub type Series {
   pub readonly texts: List<Text>,
   pub readonly counters: List<Counter>,
   pub readonly example_count: Size,
-} where texts.size == counters.size + 1 and has_every_neighbor(counters)
+}
+  where texts.size == counters.size + 1
+    and has_every_neighbor(counters)
+    and has_every_date(counters)
 
 pub Series is Equal
 
@@ -27,6 +30,21 @@ fn has_every_neighbor(counters: [Counter]) -> Bool {
       some(:left) => i > 0
       some(:right) => i + 1 < counters.size and counters[i + 1].carry != :left
       none => true
+    }
+  }
+}
+
+// Whether each weekday that follows a date has one, and turns a value into a day just as that does.
+fn has_every_date(counters: [Counter]) -> Bool {
+  every i in 0..counters.size {
+    if counters[i].follows is some(at) {
+      at < counters.size
+        and counters[at].follows is none
+        and counters[at].notation is :date(date)
+        and counters[i].notation is :date(weekday)
+        and weekday.unit == date.unit
+    } else {
+      true
     }
   }
 }
@@ -109,12 +127,16 @@ pub fn Series.moving_count(self) -> Int {
 fn Series.values_at(self, index: Int) -> List<Integer> {
   claim result.size == @counters.size
   claim every i, value in result {
-    value.value() == @counters[i].value_after(index, @carried_into(i, index))
+    if @counters[i].follows is some(date) {
+      value.value() == result[date].value()
+    } else {
+      value.value() == @counters[i].value_after(index, @carried_into(i, index))
+    }
   }
 
   // A number or a letter that doesn't carry never starts over.
   claim every i, counter in @counters {
-    if counter.notation is not :names(_) and counter.carry is none {
+    if counter.notation is not :names(_) and counter.carry is none and counter.follows is none {
       result[i].value()
         == counter.start.value() + counter.step.value() * index + @carried_into(i, index)
     }
@@ -143,7 +165,10 @@ fn Series.values_at(self, index: Int) -> List<Integer> {
     }
   }
 
-  List.filled_by(@counters.size, i => @counters[i].position_at(index, carried[i]).value)
+  List.filled_by(@counters.size, i => {
+    at = @counters[i].follows else i
+    @counters[at].position_at(index, carried[at]).value
+  })
 }
 
 // Describes the series for a person, as in "{Q3 +1 in Q1..Q4, carries right} {2024}".

@@ -1,5 +1,6 @@
 import ./counter { Range, Side }
 import ./cycle { Cycle }
+import ./date_notation { DateNotation }
 
 fn widening(start: Int, step: Int, width: Size = 1) -> Counter {
   Counter(:digits(width), Integer.from_int(start), Integer.from_int(step))
@@ -49,4 +50,18 @@ test "a carry needs a neighbor that doesn't carry back" {
   expect not has_every_neighbor([leftward, widening(0, 0)])
   expect not has_every_neighbor([widening(0, 0), rightward])
   expect not has_every_neighbor([rightward, leftward])
+}
+
+test "a weekday follows its date, even when that only takes a carry" {
+  style = DateNotation { fields: [:day(1), :text("."), :month(1)], unit: :working_days }
+  friday = Counter(:date(style), Integer.from_int(4), Integer.from_int(0))
+  counters = [friday.weekday(:short, 2), carrying(1, 1, 0, 2, :right), friday]
+  shifts = assemble(["", " ", " ", ""], counters, 1)
+  expect shifts.later(3) == ["Mon 00 8.1", "Mon 01 8.1", "Tue 00 9.1"]
+  expect shifts.earlier(10) fails RanOut { available: 9 }
+  expect shifts.moving_count() == 1 and "{counters[0]}" == "Fri follows its date"
+
+  monthly = Counter(:date(DateNotation { ..style, unit: :months(5) }), friday.start, friday.step)
+  expect not has_every_date([friday.weekday(:short, 1), each(monthly, widening(0, 1))])
+  expect not has_every_date([friday.weekday(:short, each(0, 1))])
 }
