@@ -58,7 +58,12 @@ Dates, when the caller turns them on:
 - The word of one or two letters before a code's number ends where any word does, and may differ between the examples. So "ReportFY25 Nov 2024" has no date.
 - A date may start inside a stretch that isn't one, such as one that rule 15's numbers keep from being a date. So "Q1 Mar 2024-03-30", "Q1 Mar 2024-03-31" goes on to "Q1 Mar 2024-04-01". As the earliest of two forms that overlap, it may hide a later date.
 - Examples that show a day, or a month, both padded and unpadded don't have the same form, so they have no such date. After the first example, a year may be any from 0001 up.
-- The text between a date and its weekday has to be the same in every example, or else they're refused, even if a cycle of symbols would explain it. A date may have a weekday on each side.
+- A date may have several weekdays. If no letter or digit is between a date and its weekday, that text has to be the same in every example, or else they're refused, even if a cycle of symbols would explain it.
+- Any other text between them that's the same in every example is part of the date's counter. If it changes, the weekday is a counter of its own, which no carry passes. All such weekdays in a label are read in the first of these ways that applies:
+  1. As a cycle's names, if the winner would then have them in time, and only readings that do are tried. In time means that neither the weekday nor its date takes a carry, the date steps by days or working days, and each name that has a weekday has the right one. So "Sun week 1 2024-01-07", "Mon week 2 2024-01-08" goes on to "Tue week 2 2024-01-09".
+  2. As following their dates, whatever cycles are passed, if any reading then fits. Such a weekday isn't moving, and neither gives nor takes a carry.
+  3. As a cycle's names in time, along with those that have only fixed words before their dates. A weekday that's next to a date then belongs to no farther one. So "W1 Sat run 2024-01-06", "W1 Sun run 2024-01-07", "W2 Mon run 2024-01-08" isn't refused.
+- As a cycle's name, a weekday gives no unshown carry toward its date. So "2024-01-06 09:00 Sat", "2024-01-07 10:00 Sun" goes on to "2024-01-08 11:00 Mon".
 - A weekday that's right for the dates on both sides of it belongs to the one that has no other. If neither has, it belongs to the nearer, or the earlier if they're as near, and if both have, to the later. So the lone "Mon 1 Jan 2024 - Mon 8 Jan 2024" goes on to "Mon 1 Jan 2024 - Tue 9 Jan 2024".
 - If it suits more dates, only the nearest on each side is considered. If they're all on one side, it belongs to the nearest that has no other weekday, or else the last. Weekdays in front of all the dates that they suit choose first, from right to left, and then the rest from left to right. A date on a weekday's right has another already if it's the nearest one that a later weekday suits on its left.
 - A date's weekday counts as a cycle's name in rules 8 and 10, whatever cycles are passed. So "2024-01-01.Mon" goes on to "2024-01-02.Tue".

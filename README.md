@@ -39,7 +39,7 @@ demo/main.stet continues the labels on its command line, with dates on and the d
 | `next()`, `previous()` | Return the label after the last example, or before the first. That's none if the series has run out, below 0, before A or before year 1. |
 | `later(n)`, `earlier(n)` | Return n labels, nearest first, or fail with `RanOut`, which says how many there are. |
 | `label_at(index)` | Returns any label directly. The first example is at 0, and earlier ones are negative. |
-| `texts`, `counters`, `moving_count()` | Say what was inferred. A series also prints, as in `{Q3 +1 in Q1..Q4, carries right} {2024}`, `{2024-01-01 +7 days}` or `{2024-06-30 +3 months on day 31}`. |
+| `texts`, `counters`, `moving_count()` | Say what was inferred. A series also prints, as in `{Q3 +1 in Q1..Q4, carries right} {2024}`, `{2024-01-01 +7 days}` or `{2024-06-30 +3 months on day 31}`. A weekday with a counter between it and its date may print as `{Thu follows its date}`. |
 | `Cycle(names)`, `Cycle.of_numbers(0, 59, 2)` | Make a cycle, or fail with `BadCycle`. |
 | `quarters`, `months`, `short_months`, `weekdays`, `short_weekdays` | Ready-made English cycles. `calendar` lists all five. |
 
@@ -67,7 +67,7 @@ An all-digit date may be separated by any one of - / . _ throughout. Where forms
 
 That stretch is read as any other text that isn't a date. The label may still have other dates, and one that begins with its year is never affected.
 
-**Weekdays.** A weekday's name, long or short, belongs to a full date if it's the right day in every example, and either changes in them or has no letter or digit between it and the date. So "2024-11-15 (Fri)", "2024-12-15 (Sun)" goes on to "2025-01-15 (Wed)", and "Fri report 2024-11-15", "Sun report 2024-12-15" to "Wed report 2025-01-15". A weekday that suits several dates belongs to just one. Text between them that's the same in every example stays fixed. Examples are refused if the text between a date and its weekday changes.
+**Weekdays.** A weekday's name, long or short, belongs to a full date if it's the right day in every example, and either changes in them or has no letter or digit between it and the date. So "2024-11-15 (Fri)", "2024-12-15 (Sun)" goes on to "2025-01-15 (Wed)", and "Fri report 2024-11-15", "Sun report 2024-12-15" to "Wed report 2025-01-15". A weekday that suits several dates belongs to just one. Text between them that's the same in every example stays fixed. If it changes, the weekday is still right in every label, or else the examples are refused. So "Thu take 7 2024-01-04", "Fri take 8 2024-01-05" goes on to "Sat take 9 2024-01-06", or with working days to "Mon take 9 2024-01-08". They're refused if only symbols are between the two and those change, or if the weekday is in a name of a cycle that wouldn't keep time with the date.
 
 **Padding.** The day and the month are each padded as the examples show. One that they don't show follows the other, or else is padded unless the month is a name. So "30.1.2024", "31.1.2024" goes on to "1.2.2024". Padding makes no rival. A year has at least four digits, widens after 9999, and runs out before year 1.
 
@@ -155,6 +155,7 @@ The proofs are about calls that return, so they don't rule out a panic.
 - The winner and the rival both give back every example, exactly and in order. If one didn't, `infer` would panic.
 - A rival differs from the winner in at least one label. It's only returned once such a label has been found.
 - A date has no range and gives no carry. A number or letter has a range only if it carries, no range goes below 0, a cycle's range is all of its names, and each carry has a neighbor to go into.
+- A weekday that follows a date from elsewhere in the label has such a date, and the same unit.
 
 ## What's only tested
 - That the search finds all the readings that NOTES.md says are tried, that ties are settled in its order, and that the rival is the best reading with other labels, whenever there is one. The tests compare each answer with a slow model in tests/model, which lists the readings one by one and shares no code with the package. They use drawn labels of up to four parts, or six with dates, and odometers. The model only knows ASCII, values that fit an Int and examples with four-digit years, so other scripts and huge numbers only have a few examples.
@@ -163,6 +164,7 @@ The proofs are about calls that return, so they don't rule out a panic.
 - That a cycle carries to the year and leaves another number alone, also where there are several cycles, and that file names keep their extension. The tests draw labels of both kinds.
 - That one ready-made cycle doesn't move another unless the examples show it, and that a lone label keeps the words that an apostrophe joins. The tests draw labels of both kinds, and compare each with the same label that has a plain word instead.
 - That a date is found in each of its forms with its weekday, is spelled as in the examples, never counts in parts, even inside a cycle's names, and takes no carry if it moves. Besides the model, the tests compare drawn series with the library's calendar. That no date is read with dates off is tested against the model too.
+- That a weekday which changes is right in every label of every reading, whatever is between it and its date. The tests draw such labels, and compare them with the model and the library's calendar.
 - That with working days on, no reading counts every calendar day, and that an example on a weekend is treated as above. The tests compare drawn labels with the model, and drawn series with a walk through the library's calendar.
 - That the two kinds of number above begin no date. The tests draw labels of both kinds, and compare each answer, rival and all, with the one for dates off.
 

@@ -9,7 +9,7 @@ import ./counter { Side }
 import ./cycle { Cycle }
 import ./dates { DateOrder, Found }
 import ./notation { Case, Notation }
-import ./pairing { Weekday }
+import ./pairing { Parted, Weekday }
 import ./words
 
 // Words that share this many first letters have a stem, which may be fixed text, like "file" in
@@ -52,6 +52,8 @@ pub data Division {
   offsets: List<Size>,  // Where each place is in the first example. It rises along every span.
   end: Size,
   beside: Map<(Size, Side), List<Size>>,
+  parted: List<(Size, Size, Parted)>,  // Each is between those two places.
+  has_joined_words: Bool,              // Whether a date has words between it and its weekday.
 }
 
 // Returns the positions in `spans` of those that touch a place on one side.
@@ -76,6 +78,7 @@ pub fn divide(
   cycles: [Cycle],
   order: DateOrder? = none,
   working_days: Bool = false,
+  joins_words: Bool = true,
 ) -> Division {
   require not examples.is_empty()
 
@@ -112,8 +115,13 @@ pub fn divide(
     from += 1
   }
 
+  paired = pairing.pair(earliest(dated), weekdays, examples, joins_words)
+  parted = paired.parted.map(each => {
+    (places.id_of(each.weekday.starts), places.id_of(each.weekday.ends), each)
+  })
+
   // A date that never changes may be part of the text between another and its weekday.
-  whole = earliest(pairing.with_weekdays(earliest(dated), weekdays, examples))
+  whole = earliest(paired.dates)
   spans.retain(span => {
     not overlaps(whole, places.offsets[span.from][0], places.offsets[span.to][0])
   })
@@ -132,7 +140,7 @@ pub fn divide(
     beside.get_or_insert((span.to, :left), []).push(at)
   }
 
-  Division { spans, offsets, end, beside }
+  Division { spans, offsets, end, beside, parted, has_joined_words: paired.has_joined_words }
 }
 
 fn date_at(examples: [Text], offsets: [Size], order: DateOrder, glossaries: [Glossary]) -> Found? {

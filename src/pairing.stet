@@ -5,11 +5,12 @@ import ./date_notation { NameLength }
 import ./dates { Found }
 import ./words
 
-// A weekday's name in every example. Its days count from 0, for a Monday.
-pub data Weekday { days: List<Int>, length: NameLength, starts: List<Size>, ends: List<Size> }
+// A weekday's name in every example. Its days count from 0, for a Monday. It has no length if a
+// cycle of the caller's mixes long names with short.
+pub data Weekday { days: List<Int>, length: NameLength?, starts: List<Size>, ends: List<Size> }
 
 // A weekday's name in one text.
-data Name { day: Int, length: NameLength, start: Size, end: Size }
+pub data Name { day: Int, length: NameLength, start: Size, end: Size }
 
 // Returns the weekdays that every example has between these offsets.
 pub fn weekdays_between(examples: [Text], starts: [Size], ends: [Size]) -> List<Weekday> {
@@ -20,19 +21,18 @@ pub fn weekdays_between(examples: [Text], starts: [Size], ends: [Size]) -> List<
   }
 
   count = rows.map(row => row.size).min() else 0
-  List.filled_by(count, at => at).filter_map(at => {
+  List.filled_by(count, at => {
     length = rows[0][at].length
-    if rows.any(row => row[at].length != length) { return none }
     Weekday {
       days: rows.map(row => row[at].day),
-      length,
+      length: if rows.all(row => row[at].length == length) { length } else { none },
       starts: List.filled_by(rows.size, i => starts[i] + rows[i][at].start),
       ends: List.filled_by(rows.size, i => starts[i] + rows[i][at].end),
     }
   })
 }
 
-fn names_in(text: Str) -> List<Name> {
+pub fn names_in(text: Str) -> List<Name> {
   var found = List<Name>(), start = 0
   while start < text.size {
     word = words.first_word(text[start..])
@@ -50,33 +50,59 @@ fn names_in(text: Str) -> List<Name> {
 // A weekday, and the positions of the dates on each side that it could belong to, nearest first.
 data Choice { weekday: Weekday, before: List<Size>, after: List<Size> }
 
-// Returns the dates with their weekdays as part of them. They have to be in order, and apart.
-pub fn with_weekdays(found: [Found], weekdays: [Weekday], examples: [Text]) -> List<Found> {
-  choices = choices_of(weekdays, found, examples)
-  var joined: List<Found> = copy found
+// A weekday that's outside its date's counter, and where that starts in the first example.
+pub data Parted { weekday: Weekday, date_offset: Size }
+
+pub data Paired {
+  dates: List<Found>,  // Each has the weekdays that were joined to it.
+  parted: List<Parted>,
+  has_joined_words: Bool,  // Whether a date took in a letter or a digit with its weekday.
+}
+
+// Joins each weekday to its date, unless the text between them changes, or has a letter or a digit
+// and `joins_words` is false. The dates have to be in order, and apart.
+pub fn pair(found: [Found], weekdays: [Weekday], examples: [Text], joins_words: Bool) -> Paired {
+  choices = choices_of(weekdays, found, examples, joins_words)
+  var joined: List<Found> = copy found, apart = List<(Weekday, Size)>(), has_joined_words = false
   var has_weekday = List.filled(found.size, false)
   for done, choice in choices {
     at = owner_of(choice, choices[done + 1..], has_weekday, found, examples[0])
     has_weekday[at] = true
-    if join(joined[at], choice.weekday, examples) is some(longer) { joined[at] = longer }
+    has_words = not is_next_to(choice.weekday, found[at], examples)
+    if (joins_words or not has_words)
+        and join(joined[at], choice.weekday, examples) is some(longer) {
+      joined[at] = longer
+      has_joined_words = has_joined_words or has_words
+    } else {
+      apart.push((choice.weekday, at))
+    }
   }
 
-  joined
+  parted = apart.map(((weekday, at)) => Parted { weekday, date_offset: joined[at].starts[0] })
+  Paired { dates: joined, parted, has_joined_words }
 }
 
 // Returns the weekdays that suit some date, in the order that they choose in. That's from left to
 // right, except that those in front of all their dates go first, and from the dates outward.
-fn choices_of(weekdays: [Weekday], found: [Found], examples: [Text]) -> List<Choice> {
+fn choices_of(
+  weekdays: [Weekday],
+  found: [Found],
+  examples: [Text],
+  joins_words: Bool,
+) -> List<Choice> {
   var choices = List<Choice>()
   for weekday in weekdays {
-    var before = List<Size>(), after = List<Size>()
-    for at, date in found {
-      if not suits(weekday, date, examples) { continue }
-      if date.starts[0] < weekday.starts[0] { before.push(at) } else { after.push(at) }
+    var suited = List.filled_by(found.size, at => Size(at))
+    suited.retain(at => suits(weekday, found[at], examples))
+    if suited.is_empty() { continue }
+
+    // It isn't taken from a date that it can be joined to, for one that it can't.
+    if not joins_words and suited.any(at => is_next_to(weekday, found[at], examples)) {
+      suited.retain(at => is_next_to(weekday, found[at], examples))
     }
 
-    if before.is_empty() and after.is_empty() { continue }
-    choices.push(Choice { weekday, before: before.reversed(), after })
+    count = suited.count(at => found[at].starts[0] < weekday.starts[0])
+    choices.push(Choice { weekday, before: suited[..count].reversed(), after: suited[count..] })
   }
 
   choices.sort_by_int(
@@ -89,10 +115,14 @@ fn choices_of(weekdays: [Weekday], found: [Found], examples: [Text]) -> List<Cho
 // One that never changes may be a name, as in "Sun Life", so it has to be next to the date.
 fn suits(weekday: Weekday, found: Found, examples: [Text]) -> Bool {
   changes = weekday.days.any(day => day != weekday.days[0])
-  date_notation.has_day(found.fields) and every i, date in found.dates {
-    gap_between(weekday, found, examples[i], i) is some(gap)
-      and (changes or words.first_gap(gap) == gap)
-      and date.weekday() == weekday.days[i]
+  date_notation.has_day(found.fields)
+    and (changes or is_next_to(weekday, found, examples))
+    and every i, date in found.dates { date.weekday() == weekday.days[i] }
+}
+
+fn is_next_to(weekday: Weekday, found: Found, examples: [Text]) -> Bool {
+  every i, example in examples {
+    gap_between(weekday, found, example, i) is some(gap) and words.first_gap(gap) == gap
   }
 }
 
@@ -123,14 +153,14 @@ fn owner_of(
 
 // Returns the date with the weekday as part of it, if the text between them never changes.
 fn join(found: Found, weekday: Weekday, examples: [Text]) -> Found? {
-  gap = try gap_between(weekday, found, examples[0], 0)
+  (length, gap) = (try weekday.length, try gap_between(weekday, found, examples[0], 0))
   if any i, example in examples { gap_between(weekday, found, example, i) != gap } { return none }
 
   if weekday.starts[0] < found.starts[0] {
-    fields = [:weekday(weekday.length), :text(gap)] + found.fields
+    fields = [:weekday(length), :text(gap)] + found.fields
     Found { ..found, fields, starts: weekday.starts }
   } else {
-    fields = found.fields + [:text(gap), :weekday(weekday.length)]
+    fields = found.fields + [:text(gap), :weekday(length)]
     Found { ..found, fields, ends: weekday.ends }
   }
 }

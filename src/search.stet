@@ -8,18 +8,23 @@ import unicode
 import ./cost { Cost }
 import ./counter { Counter }
 import ./cycle { Cycle }
+import ./date_notation { NameLength }
 import ./dates { DateOrder }
 import ./division { Division, Span }
 import ./extensions { Kept }
 import ./link { Link }
 import ./motions
+import ./parted
 import ./ranking { Site }
 import ./reading { Series }
 import ./ready_made
 import ./routes { Arc, Graph }
 import ./years
 
-pub type Part = fixed(Text) | counter(Counter)
+pub type Part =
+  | fixed(Text)
+  | counter(Counter)
+  | weekday(length: NameLength, date_offset: Size)  // It follows the date that starts there.
 
 // Arc i of the graph adds parts[i] to a reading.
 pub type Readings {
@@ -41,20 +46,27 @@ data Piece { from: Node, to: Node, part: Part, cost: Cost, note: Note }
 
 // What the rules about a whole reading need to know of a piece.
 data Note {
-  place: Size,                  // Where it starts.
+  offset: Size,                 // Where it starts in the first example.
   is_stray: Bool = false,       // Whether it's another number, and takes a carry that's for a year.
   spares_number: Bool = false,  // Whether it's a moving year, and takes a carry to spare a number.
+  may_go_wrong: Bool = false,   // Whether it could put a parted weekday out of time with its date.
 }
+
+// How a weekday is read if it's outside its date's counter: as following that, as a cycle's name
+// that stays in time with it, or as any cycle's name.
+type Weekdays = following | in_time | free
 
 data Search {
   divided: read Division,
   cycles: [Cycle],
+  working_days: Bool,
   extension: Kept?,
   has_date: Bool,
   example_count: Size,
+  weekdays: Weekdays = :following,
 
   // If there's a set, readings are ranked as if the strays weren't in the label. No cycle's unshown
-  // carry should move the numbers at these places either.
+  // carry should move the numbers at these offsets either.
   spared: Set<Size>? = none,
 }
 
@@ -67,15 +79,44 @@ pub fn readings_of(
   require not examples.is_empty()
 
   divided = division.divide(examples, cycles, order, working_days)
-  extension = extensions.find_kept(examples, divided)
-  has_date = divided.spans.any(span => span.is_date())
-  Search { divided, cycles, extension, has_date, example_count: examples.size }.readings()
+  search = Search(divided, examples, cycles, working_days)
+  if search.can_count_weekdays() { return Search { ..search, weekdays: :in_time }.readings() }
+
+  following = search.readings()
+  has_parted = divided.has_joined_words or not divided.parted.is_empty()
+  if not has_parted or following.best_route() is not none { return following }
+
+  // Only as a cycle's name can a weekday give a carry that the examples show, or be in a longer
+  // name.
+  apart = division.divide(examples, cycles, order, working_days, joins_words: false)
+  Search { ..Search(apart, examples, cycles, working_days), weekdays: :in_time }.readings()
 }
+
+fn Search.new(divided: Division, examples: [Text], cycles: [Cycle], working_days: Bool) -> Search {
+  Search {
+    divided,
+    cycles,
+    working_days,
+    extension: extensions.find_kept(examples, divided),
+    has_date: divided.spans.any(span => span.is_date()),
+    example_count: examples.size,
+  }
+}
+
+// Whether there are parted weekdays, and the best reading keeps them right as a cycle's names.
+fn Search.can_count_weekdays(self) -> Bool {
+  if @divided.parted.is_empty() { return false }
+
+  free = Search { ..self, weekdays: :free }.laid_out()
+  free.best_route() is some(route) and not route.any(at => free.notes[at].may_go_wrong)
+}
+
+fn Search.laid_out(self) -> Readings { lay_out(@every_piece(), @divided, @example_count) }
 
 // Where a cycle carries to a year, the label goes on as it would without its other numbers. That's
 // a rule about a whole reading, so it takes a second search if the first one's winner used them.
 fn Search.readings(self) -> Readings {
-  first = lay_out(@every_piece(), @divided, @example_count)
+  first = @laid_out()
   if not first.notes.any(note => note.is_stray or note.spares_number) { return first }
 
   notes = (first.best_route() else return first).map(at => first.notes[at])
@@ -83,8 +124,8 @@ fn Search.readings(self) -> Readings {
     return first
   }
 
-  spared = Set.of(notes.filter(note => note.is_stray).map(note => note.place))
-  second = lay_out(Search { ..self, spared }.every_piece(), @divided, @example_count)
+  spared = Set.of(notes.filter(note => note.is_stray).map(note => note.offset))
+  second = Search { ..self, spared }.laid_out()
   if spared.is_empty() and not second.carries_to_year() { first } else { second }
 }
 
@@ -102,6 +143,7 @@ pub fn Readings.series_along(self, route: [Size]) -> Series {
   claim result.moving_count() == @graph.moving_along(route)
 
   var texts: List<Text> = [""], counters = List<Counter>()
+  counted = route.filter(at => @parts[at] is not :fixed(_))
   for done, at in route {
     invariant counters.count(counter => counter.is_moving()) == @graph.moving_along(route[..done])
 
@@ -111,15 +153,40 @@ pub fn Readings.series_along(self, route: [Size]) -> Series {
         counters.push(counter)
         texts.push("")
       }
+      :weekday(length, date_offset) => {
+        counters.push(@weekday_along(counted, length, date_offset))
+        texts.push("")
+      }
     }
   }
 
   reading.assemble(texts, counters, @example_count)
 }
 
+// `counted` has a route's arcs that aren't fixed text.
+fn Readings.weekday_along(self, counted: [Size], length: NameLength, date_offset: Size) -> Counter {
+  claim not result.is_moving()
+
+  position = counted.partition_point(at => @notes[at].offset < date_offset)
+  :counter(date) = @parts[counted[position]] else panic("a date that changes is a counter")
+  date.weekday(length, position)
+}
+
 // Starts with the pieces that take no carry, and follows each carry to the pieces that take it.
 fn Search.every_piece(self) -> List<Piece> {
   var pieces = @divided.spans.flat_map(span => @pieces_of(span, none))
+  if @weekdays == :following {
+    for (from, to, each) in @divided.parted {
+      pieces.push(Piece {
+        from: Node { place: from },
+        to: Node { place: to },
+        part: :weekday(each.weekday.length else continue, each.date_offset),
+        cost: Cost {},
+        note: Note { offset: @divided.offsets[from] },
+      })
+    }
+  }
+
   var followed = Set<Node>(), done = 0
   while done < pieces.size {
     reached = pieces[done].reached_by_carry()
@@ -141,24 +208,32 @@ fn Piece.reached_by_carry(self) -> Node? {
 }
 
 fn Search.pieces_of(self, span: Span, incoming: Link?) -> List<Piece> {
+  if @weekdays == :following and not parted.weekdays_in(span, @divided).is_empty() { return [] }
+
+  offset = @divided.offsets[span.from]
+  may_go_wrong =
+    @weekdays != :following and parted.may_go_wrong(span, incoming, @divided, @working_days)
+  if may_go_wrong and @weekdays == :in_time { return [] }
+
+  note = Note { offset, may_go_wrong }
   match span.content {
     :fixed(text) => {
-      link = incoming else return [piece_over(span, none, none, :fixed(text), Cost {})]
+      link = incoming else return [piece_over(span, none, none, :fixed(text), Cost {}, note)]
       if not link.can_pass(text) { return [] }
       cost = Cost { carry_distance: @distance_over(text, span, link) }
-      [piece_over(span, link, link.past(text, span, @divided), :fixed(text), cost)]
+      [piece_over(span, link, link.past(text, span, @divided), :fixed(text), cost, note)]
     }
     :column(column) => {
       is_stray = incoming?.is_for_year == true
         and column.notation is :digits(_)
         and not column.looks_like_year()
       site = Site {
-        offset: @divided.offsets[span.from],
+        offset,
         breaks_extension: @extension is some(kept)
           and extensions.is_broken_by(span, kept.dot, @divided),
         is_renamed: incoming is some(link) and link.would_rename(span, @divided),
-        is_spared: @spared is some(places)
-          and (is_stray or (incoming?.seeks_year == true and places.has(span.from))),
+        is_spared: @spared is some(offsets)
+          and (is_stray or (incoming?.seeks_year == true and offsets.has(offset))),
         spares_number: @spared is none
           and incoming?.alternative == :other_number
           and column.looks_like_year(),
@@ -166,7 +241,9 @@ fn Search.pieces_of(self, span: Span, incoming: Link?) -> List<Piece> {
 
       if site.breaks_extension and @extension?.is_fixed == true { return [] }
 
-      pieces = motions.motions_of(column, incoming).map(motion => {
+      var tried = motions.motions_of(column, incoming)
+      tried.retain(motion => not parted.carries_inward(span, motion.outgoing, @divided))
+      pieces = tried.map(motion => {
         cost = ranking.cost_of(motion, column, site, incoming, @cycles)
         var outgoing = motion.outgoing
         if edit outgoing is some(link) and link.seeks_year {
@@ -180,9 +257,9 @@ fn Search.pieces_of(self, span: Span, incoming: Link?) -> List<Piece> {
           }
         }
 
-        piece = piece_over(span, incoming, outgoing, :counter(motion.counter), cost)
         spares_number = site.spares_number and motion.counter.is_moving()
-        Piece { ..piece, note: Note { place: span.from, is_stray, spares_number } }
+        noted = Note { ..note, is_stray, spares_number }
+        piece_over(span, incoming, outgoing, :counter(motion.counter), cost, noted)
       })
 
       if @has_date { with_ranges_ranked(pieces) } else { pieces }
@@ -214,7 +291,14 @@ fn with_ranges_ranked(pieces: [Piece]) -> List<Piece> {
   })
 }
 
-fn piece_over(span: Span, incoming: Link?, outgoing: Link?, take part: Part, cost: Cost) -> Piece {
+fn piece_over(
+  span: Span,
+  incoming: Link?,
+  outgoing: Link?,
+  take part: Part,
+  cost: Cost,
+  note: Note,
+) -> Piece {
   is_leftward = (incoming else outgoing)?.side == :left
   (left, right) = if is_leftward { (outgoing, incoming) } else { (incoming, outgoing) }
   Piece {
@@ -222,7 +306,7 @@ fn piece_over(span: Span, incoming: Link?, outgoing: Link?, take part: Part, cos
     to: Node { place: span.to, link: right },
     part,
     cost,
-    note: Note { place: span.from },
+    note,
   }
 }
 

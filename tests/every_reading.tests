@@ -65,9 +65,14 @@ fn numbers(first: Size, last: Size, width: Size) -> Cycle {
 
 fn pick<T: Copy>(edit rng: random.Rng, choices: [T]) -> T { choices[rng.below(choices.size)] }
 
-fn drawn_examples(edit rng: random.Rng, count: Size, places: [Place]) -> List<Text> {
+fn drawn_examples(
+  edit rng: random.Rng,
+  count: Size,
+  places: [Place],
+  most: Size = 4,
+) -> List<Text> {
   var examples = List<Text>.filled(count, "")
-  place_count = 1 + rng.below(4)
+  place_count = 1 + rng.below(most)
   for done in 0..place_count {
     words = pick(edit rng, places).words.words().list()
     gap = if done == 0 { "" } else { pick(edit rng, Gap.all).text }
@@ -171,6 +176,30 @@ test "drawn labels with dates are read as the model reads them" (seed: u64) {
 
 test "drawn labels with working days are read as the model reads them" (seed: u64) {
   check_drawn_dates(seed, each(DateOrder.all), working_days: true)
+}
+
+// Dates a week apart share their weekdays, so a weekday may suit either.
+test "drawn weekdays apart from their dates are read as the model reads them" (seed: u64) {
+  var rng = random.new(seed)
+  (count, working_days) = (2 + rng.below(2), each(false, true))
+  first = time.Date { year: 2024, month: 1, day: 1 + rng.below(14) }
+  steps = pick(edit rng, [[0, 1, 2], [0, 1, 2], [0, 0, 1], [0, 31, 60], [0, 3, 4]])
+  var patterns: List<Text> = ["%a", "%Y-%m-%d"]
+  patterns.extend(List.filled_by(rng.below(3), _ => pick(edit rng, [
+    "%a", "%A", "%Y%m%d", "No", "12",
+  ])))
+  var parts = patterns.map(pattern => {
+    style = DateStyle { pattern, kept_day: none }
+    weeks = rng.below(2)
+    List.filled_by(count, at => style.write(style.value_of(first) + steps[at] + 7 * weeks * at))
+  })
+
+  parts.push(drawn_examples(edit rng, count, [:digit, :number, :half_day], 2))
+  rng.shuffle(edit parts)
+  examples = List.filled_by(count, at => parts.map(part => part[at]).join(" "))
+  cycles = pick(edit rng, cycle_lists)
+  if is_beyond_model(examples, cycles, :day_first) { return }
+  judge.check_answer(examples, cycles, :day_first, working_days)
 }
 
 test "a file name with any day of the week is read as the model reads it" {

@@ -88,6 +88,11 @@ test "a weekday that's always right as a cycle's name isn't refused" {
   expect after("Thu Row 2024-01-04|Fri Ski 2024-01-05", classes, working_days: true)
     == "Mon Gym 2024-01-08"
   expect after(
+    "Mon Gym 2024-01-01 Mon to 2024-01-08|Tue Swim 2024-01-02 Tue to 2024-01-09",
+    classes,
+    working_days: true,
+  ) == "Wed Run 2024-01-03 Wed to 2024-01-10"
+  expect after(
     "Mon AM run 1 2024-01-01|Mon PM run 2 2024-01-01|Tue AM run 1 2024-01-02",
     series.calendar + [Cycle(["AM", "PM"])],
   ) == "Tue PM run 2 2024-01-02"

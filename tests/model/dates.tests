@@ -52,7 +52,13 @@ pub fn DateStyle.value_of(self, date: time.Date) -> Int {
 }
 
 // A date that takes up the words from `from` to `to` in every example.
-pub data Dated { from: Int, to: Int, pattern: Text, dates: List<time.Date> }
+pub data Dated {
+  from: Int,
+  to: Int,
+  pattern: Text,
+  dates: List<time.Date>,
+  parted: List<Int> = [],  // The positions of its weekdays that aren't among those words.
+}
 
 // Lists the styles that might write it. Not all of them do.
 pub fn Dated.styles(self, working_days: Bool) -> List<DateStyle> {
@@ -66,7 +72,12 @@ pub fn Dated.styles(self, working_days: Bool) -> List<DateStyle> {
 
 // Each row has the words of one example. The model's cycles never shift a date to another word,
 // and have no name that starts after a stem and ends in a number.
-pub fn dates_in(rows: [List<Text>], cycles: [List<Text>], is_day_first: Bool) -> List<Dated> {
+pub fn dates_in(
+  rows: [List<Text>],
+  cycles: [List<Text>],
+  is_day_first: Bool,
+  joins_words: Bool = true,
+) -> List<Dated> {
   var found = List<Dated>(), from = 0
   while from < rows[0].size {
     longest = [6, 5, 3, 1].filter_map(count => date_at(rows, from, from + count, is_day_first))
@@ -77,7 +88,7 @@ pub fn dates_in(rows: [List<Text>], cycles: [List<Text>], is_day_first: Bool) ->
     }
   }
 
-  with_weekdays(found, rows)
+  with_weekdays(found, rows, joins_words)
 }
 
 // Whether the number that a date would begin with belongs to the words before it.
@@ -155,13 +166,14 @@ fn writes(pattern: Text, dates: [time.Date], rows: [List<Text>], from: Int, to: 
   }
 }
 
-fn with_weekdays(found: [Dated], rows: [List<Text>]) -> List<Dated> {
+fn with_weekdays(found: [Dated], rows: [List<Text>], joins_words: Bool) -> List<Dated> {
   words = List.filled_by(rows[0].size, at => at)
-  leading = words.filter(at => found.all(date => at < date.from or not suits(at, date, rows)))
+  suited = words.map(at => suited_by(at, found, rows, joins_words))
+  leading = words.filter(at => suited[at].all(n => at < found[n].from))
   waiting = leading.reversed() + words.filter(at => not leading.has(at))
   var owners = Map<Int, Int>()
   for done, at in waiting {
-    if owner_of(at, found, owners.values(), waiting[done + 1..], rows) is some(owner) {
+    if owner_of(at, found, suited, owners.values(), waiting[done + 1..], rows[0]) is some(owner) {
       owners[at] = owner
     }
   }
@@ -170,13 +182,26 @@ fn with_weekdays(found: [Dated], rows: [List<Text>]) -> List<Dated> {
   for number, bare in found {
     var date = copy bare
     for at in words[..bare.from].reversed() + words[bare.to..] {
-      if owners.get(at) == number and with_weekday(date, at, rows) is some(longer) { date = longer }
+      if owners.get(at) != number { continue }
+      may_join = joins_words or is_symbols(text_between(at, bare, rows[0]))
+      if may_join and with_weekday(date, at, rows) is some(longer) {
+        date = longer
+      } else {
+        date.parted.push(at)
+      }
     }
 
     joined.push(date)
   }
 
   joined.filter(date => not joined.any(outer => outer.from < date.from and date.to < outer.to))
+}
+
+// Returns which dates the word at some position could belong to.
+fn suited_by(at: Int, found: [Dated], rows: [List<Text>], joins_words: Bool) -> List<Int> {
+  suited = List.filled_by(found.size, n => n).filter(n => suits(at, found[n], rows))
+  near = suited.filter(n => is_symbols(text_between(at, found[n], rows[0])))
+  if joins_words or near.is_empty() { suited } else { near }
 }
 
 // Whether the word at some position is a weekday that could belong to a date.
@@ -197,26 +222,34 @@ fn text_between(at: Int, date: Dated, row: [Text]) -> Text {
 }
 
 // Returns which date the word at some position belongs to. `taken` have a weekday already.
-fn owner_of(at: Int, found: [Dated], taken: [Int], waiting: [Int], rows: [List<Text>]) -> Int? {
-  suited = List.filled_by(found.size, n => n).filter(n => suits(at, found[n], rows))
-  var rivals = copy suited, spoken_for = copy taken
-  if suited.last_where(n => found[n].from < at) is some(left)
-      and suited.first_where(n => at < found[n].from) is some(right) {
+fn owner_of(
+  at: Int,
+  found: [Dated],
+  suited: [List<Int>],
+  taken: [Int],
+  waiting: [Int],
+  row: [Text],
+) -> Int? {
+  var rivals = copy suited[at], spoken_for = copy taken
+  if suited[at].last_where(n => found[n].from < at) is some(left)
+      and suited[at].first_where(n => at < found[n].from) is some(right) {
     rivals = [left, right]
-    if waiting.any(later => {
-      found.find_last_where(date => date.from < later and suits(later, date, rows)) == right
-    }) {
+    if waiting.any(later => suited[later].last_where(n => found[n].from < later) == right) {
       spoken_for.push(right)
     }
   }
 
   free = rivals.filter(n => not spoken_for.has(n))
-  free.min_by(n => (text_between(at, found[n], rows[0]).size, n)) else rivals.last()
+  free.min_by(n => (text_between(at, found[n], row).size, n)) else rivals.last()
+}
+
+pub fn code_of(weekday: Text) -> Text {
+  if long_days.has(weekday) { "%A" } else { "%a" }
 }
 
 // Returns a date with the weekday at some position, if the text between them never changes.
 fn with_weekday(date: Dated, at: Int, rows: [List<Text>]) -> Dated? {
-  code = if long_days.has(rows[0][at]) { "%A" } else { "%a" }
+  code = code_of(rows[0][at])
   gap = text_between(at, date, rows[0])
   longer = if at < date.from {
     Dated { ..date, from: at, pattern: code + gap + date.pattern }

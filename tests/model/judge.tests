@@ -3,7 +3,8 @@
 import big { Integer }
 import series { Cycle, DateOrder, Fit, Series }
 import ./dates { DateStyle }
-import ./layouts { Style }
+import ./layouts { Parting, Style }
+import ./parted
 import ./ranks { Setting }
 import ./readings { Dial, Range, Reading }
 
@@ -24,27 +25,83 @@ pub fn check_answer(
 
 data Disagreement { reason: Text }
 
+// Which of two tied readings wins one ranking may decide what's ranked next, so the answer only has
+// to suit one of the settings.
 fn compare(examples: [Text], cycles: [Cycle], order: DateOrder?, working_days: Bool) {
-  names = cycles.map(cycle => cycle.names)
-  listed = tried_readings(examples, names, order, working_days)
+  question = Question { examples, cycles: cycles.map(cycle => cycle.names), order, working_days }
+  tried = question.settings()
   fit = series.infer(examples, cycles, order, working_days) catch refusal {
-    if not listed.is_empty() {
-      fail Disagreement { reason: "refused, though {listed[0]} fits" }
+    if not tried.any(setting => setting.listed.is_empty()) {
+      fail Disagreement { reason: "refused, though {tried[0].listed[0]} fits" }
     }
 
     expect refusal == if examples.size == 1 { :no_counter } else { :nothing_fits }
     return
   }
 
-  // Which of two tied readings wins the first ranking may decide whether there's a second.
-  setting = ranks.setting_of(listed, names, layouts.layouts_of(examples, names, order))
-  sparings = setting.sparings()
-  for spared in sparings[1..] {
-    compare_ranks(fit, Setting { ..setting, spared }) catch Disagreement { .. } { continue }
+  settings = tried.flat_map(first => first.sparings().map(spared => Setting { ..first, spared }))
+  if settings.is_empty() {
+    fail Disagreement { reason: "{fit.best()} won, though nothing fits" }
+  }
+
+  for setting in settings[1..] {
+    compare_ranks(fit, setting) catch Disagreement { .. } { continue }
     return
   }
 
-  compare_ranks(fit, Setting { ..setting, spared: sparings[0] })
+  compare_ranks(fit, settings[0])
+}
+
+data Question { examples: [Text], cycles: List<List<Text>>, order: DateOrder?, working_days: Bool }
+
+// Returns the readings that may be tried, by NOTES.md's rules for a weekday apart from its date.
+fn Question.settings(self) -> List<Setting> {
+  following = @setting(:following)
+  if @parted(:apart).is_empty() { return [following] }
+
+  var found = List<Setting>()
+  (counting, own) = (@setting(:counting), @parted(:counting))
+  are_right =
+    counting.winners().map(winner => not own.is_empty() and parted.is_in_time(winner, own))
+  if are_right.has(true) { found.push(in_time(counting, own)) }
+  if are_right.is_empty() or are_right.has(false) {
+    found.push(
+      if following.listed.is_empty() {
+        in_time(@setting(:apart), @parted(:apart))
+      } else {
+        following
+      }
+    )
+  }
+
+  found
+}
+
+fn Question.parted(self, parting: Parting) -> List<(Int, Int)> {
+  layouts.parted_in(@examples, @cycles, @order, parting)
+}
+
+fn Question.setting(self, parting: Parting) -> Setting {
+  divided = layouts.layouts_of(@examples, @cycles, @order, parting: parting)
+  listed = readings.readings_of(@examples, @cycles, @order, @working_days, parting)
+  weekdays = @parted(parting)
+
+  // A date keeps a lone label's extension from counting, even if it's on a weekend.
+  has_date =
+    @working_days and divided.any(layout => layout.fields.any(field => field.style is :date(_)))
+  tried = listed.filter(reading => {
+    not (has_date and ranks.falls_back_on_extension(reading, listed))
+      and not parted.carries_inward(reading, weekdays)
+  })
+
+  ranks.setting_of(tried, @cycles, divided)
+}
+
+fn in_time(setting: Setting, weekdays: [(Int, Int)]) -> Setting {
+  Setting {
+    ..setting,
+    listed: setting.listed.filter(reading => parted.is_in_time(reading, weekdays)),
+  }
 }
 
 fn compare_ranks(fit: Fit, setting: Setting) {
@@ -83,20 +140,6 @@ fn compare_ranks(fit: Fit, setting: Setting) {
   }
 }
 
-// A date keeps a lone label's extension from counting, even if it's on a weekend.
-fn tried_readings(
-  examples: [Text],
-  cycles: [List<Text>],
-  order: DateOrder?,
-  working_days: Bool,
-) -> List<Reading> {
-  listed = readings.readings_of(examples, cycles, order, working_days)
-  has_date = working_days and layouts.layouts_of(examples, cycles, order)
-    .any(layout => { layout.fields.any(field => field.style is :date(_)) })
-
-  listed.filter(reading => not (has_date and ranks.falls_back_on_extension(reading, listed)))
-}
-
 // Looks ever farther, since most readings part ways for good. Then it takes each dial around a few
 // times, by strides that let it show every value.
 fn differ(a: Reading, b: Reading) -> Bool {
@@ -121,7 +164,7 @@ fn differ_at(a: Reading, b: Reading, distance: Int) -> Bool {
 
 // Returns the listed reading that has just this series' texts and counters.
 fn listed_as(found: Series, listed: [Reading]) -> Reading {
-  dials = found.counters.map(counter => dial_of(counter))
+  dials = found.counters.map(counter => dial_of(counter, found))
   reading = listed.first_where(reading => reading.texts == found.texts and reading.dials == dials)
     else fail Disagreement { reason: "{found} isn't one of the readings that are tried" }
   for index in [-1000, -13, -1, 0, 1, 5, 13, 1000] {
@@ -132,7 +175,14 @@ fn listed_as(found: Series, listed: [Reading]) -> Reading {
   reading
 }
 
-fn dial_of(counter: series.Counter) -> Dial {
+fn dial_of(counter: series.Counter, found: Series) -> Dial {
+  if counter.follows is some(at) and counter.notation is :date(date) {
+    offset = found.texts[..at + 1].sum(text => text.size)
+      + found.counters[..at].sum(other => other.notation.write(other.start)?.size else 0)
+    style = Style.weekday(date_style_of(date).pattern, offset)
+    return Dial { style, start: 0, step: small(counter.step), range: none, carry: 0 }
+  }
+
   style: Style = match counter.notation {
     :digits(width) => :digits(width)
     :letters(case) => if case == :upper { :capitals } else { :small_letters }

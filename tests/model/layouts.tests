@@ -4,7 +4,13 @@
 import series { DateOrder }
 import ./dates { DateStyle, Dated }
 
-pub type Style = digits(Int) | capitals | small_letters | names(List<Text>) | date(DateStyle)
+pub type Style =
+  | digits(Int)
+  | capitals
+  | small_letters
+  | names(List<Text>)
+  | date(DateStyle)
+  | weekday(code: Text, date_offset: Int)
 
 // What might count, with its text and its value in each example.
 pub data Field { style: Style, words: List<Text>, values: List<Int> }
@@ -21,6 +27,7 @@ pub fn Style.write(self, value: Int) -> Text? {
     :small_letters => column_name(value).lower_ascii()
     :names(names) => names[value]
     :date(style) => style.write(value)
+    :weekday(_, _) => panic("it's written from its date")
   }
 }
 
@@ -38,24 +45,59 @@ pub fn Field.width(self) -> Int? {
   if @words.all(word => word.size == @words[0].size) { @words[0].size } else { none }
 }
 
+// How a weekday is read if it has words or numbers between it and its date.
+pub type Parting =
+  | following  // It's in the date if they're fixed text, and otherwise it follows the date.
+  | counting   // It's in the date if they're fixed text, and otherwise it's like any other word.
+  | apart      // It's like any other word.
+
 // Takes the dates out first, and divides the text around them as if it stood alone.
 pub fn layouts_of(
   examples: [Text],
   cycles: [List<Text>],
   order: DateOrder? = none,
   working_days: Bool = false,
+  parting: Parting = :following,
 ) -> List<Layout> {
   known = order else return dateless_layouts(examples, cycles)
   rows = examples.map(example => words_of(example))
+  var taken = List<(Int, Int, List<Layout>)>()
+  for date in dates.dates_in(rows, cycles, known == :day_first, parting != :apart) {
+    taken.push((date.from, date.to, date_layouts(date, rows, working_days)))
+    if parting != :following { continue }
+    for at in date.parted {
+      style = Style.weekday(dates.code_of(rows[0][at]), offset_of(date.from, rows[0]))
+      field = Field { style, words: rows.map(row => row[at]), values: rows.map(_ => 0) }
+      taken.push((at, at + 1, [Layout { texts: ["", ""], fields: [field] }]))
+    }
+  }
+
   var layouts: List<Layout> = [Layout { texts: [""], fields: [] }], done = 0
-  for date in dates.dates_in(rows, cycles, known == :day_first) {
-    before = dateless_layouts(rows.map(row => row[done..date.from].join("")), cycles)
-    layouts = joined(joined(layouts, before), date_layouts(date, rows, working_days))
-    done = date.to
+  for (from, to, own) in taken.sorted_by(((from, _, _)) => from) {
+    before = dateless_layouts(rows.map(row => row[done..from].join("")), cycles)
+    layouts = joined(joined(layouts, before), own)
+    done = to
   }
 
   joined(layouts, dateless_layouts(rows.map(row => row[done..].join("")), cycles))
 }
+
+// Returns where each weekday that isn't in its date is in the first example, and where that date
+// is.
+pub fn parted_in(
+  examples: [Text],
+  cycles: [List<Text>],
+  order: DateOrder?,
+  parting: Parting,
+) -> List<(Int, Int)> {
+  known = order else return []
+  rows = examples.map(example => words_of(example))
+  dates.dates_in(rows, cycles, known == :day_first, parting != :apart).flat_map(date => {
+    date.parted.map(at => (offset_of(at, rows[0]), offset_of(date.from, rows[0])))
+  })
+}
+
+fn offset_of(at: Int, words: [Text]) -> Int { words[..at].sum(word => word.size) }
 
 // Returns how many words and numbers the first example has, where a date is just one.
 pub fn part_count(examples: [Text], cycles: [List<Text>], order: DateOrder) -> Int {

@@ -38,8 +38,8 @@ pub data Stretch { from: Int, to: Int }
 
 // What a rank depends on besides the reading.
 pub data Setting {
-  listed: [Reading],
-  cycles: [List<Text>],
+  listed: List<Reading>,
+  cycles: List<List<Text>>,
   named: Set<Stretch>,       // Where the examples can be read as a ready-made cycle.
   near_year: Set<Stretch>,   // The fields that have no digit or counter between them and a year.
   spared: Set<Int>? = none,  // Where the first winner's strays are, in a second ranking.
@@ -257,6 +257,7 @@ fn lone_choice(reading: Reading) -> (Int, Int) {
     :digits(_) => if word.size > 1 and word[0] == '0' { 1 } else { 2 }
     :date(_) => 2
     :capitals | :small_letters => 3
+    :weekday(_, _) => panic("it doesn't move")
   }
 
   (kind, -reading.offset_of(at))

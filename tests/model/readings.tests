@@ -3,7 +3,8 @@
 // back.
 
 import series { DateOrder }
-import ./layouts { Field, Layout, Style }
+import ./dates { DateStyle }
+import ./layouts { Field, Layout, Parting, Style }
 
 pub data Range { low: Int, size: Int }
 
@@ -15,12 +16,32 @@ pub data Reading { texts: List<Text>, fields: List<Field>, dials: List<Dial> }
 
 pub fn Reading.label_at(self, index: Int) -> Text? {
   var label = copy @texts[0]
-  for at, dial in @dials {
-    label.add(try dial.style.write(dial.value_at(index, @carried_into(at, index))))
+  for at in 0..@dials.size {
+    label.add(try @word_at(at, index))
     label.add(@texts[at + 1])
   }
 
   label
+}
+
+pub fn Reading.word_at(self, at: Int, index: Int) -> Text? {
+  if @dials[at].style is :weekday(code, date_offset) {
+    return @weekday_at(@dial_at(date_offset), code, index)
+  }
+
+  @dials[at].style.write(@dials[at].value_at(index, @carried_into(at, index)))
+}
+
+// Returns the weekday of the date that one of its dials has.
+pub fn Reading.weekday_at(self, at: Int, code: Text, index: Int) -> Text? {
+  :date(style) = @dials[at].style else panic("it's a date")
+  Style.date(DateStyle { ..style, pattern: code })
+    .write(@dials[at].value_at(index, @carried_into(at, index)))
+}
+
+// Returns the last dial that starts by some offset in the first example.
+pub fn Reading.dial_at(self, offset: Int) -> Int {
+  List.filled_by(@dials.size, at => at).count(at => @offset_of(at) <= offset) - 1
 }
 
 pub Reading is Shown {
@@ -86,8 +107,9 @@ pub fn readings_of(
   cycles: [List<Text>],
   order: DateOrder? = none,
   working_days: Bool = false,
+  parting: Parting = :following,
 ) -> List<Reading> {
-  readings = layouts.layouts_of(examples, cycles, order, working_days).flat_map(layout => {
+  readings = layouts.layouts_of(examples, cycles, order, working_days, parting).flat_map(layout => {
     dials_from(layout, 0)
       .map(dials => Reading { texts: layout.texts, fields: layout.fields, dials })
   })
@@ -171,6 +193,11 @@ fn may_carry(from: Field, gap: Str, to: Field, is_shown: Bool) -> Bool {
 data Turning { field: Field, sign: Int, carry: Int, given: List<Int>, takes_carry: Bool }
 
 fn Turning.dials(self) -> List<Dial> {
+  if @field.style is :weekday(_, _) {
+    if @carry != 0 or @takes_carry or @sign < 0 { return [] }
+    return [Dial { style: @field.style, start: 0, step: 0, range: none, carry: 0 }]
+  }
+
   var dials = List<Dial>()
   for range in @ranges() {
     // Only a number that wraps is padded to the width that it happens to have.
