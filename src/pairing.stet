@@ -63,18 +63,23 @@ pub data Paired {
 // and `joins_words` is false. The dates have to be in order, and apart.
 pub fn pair(found: [Found], weekdays: [Weekday], examples: [Text], joins_words: Bool) -> Paired {
   choices = choices_of(weekdays, found, examples, joins_words)
-  var joined: List<Found> = copy found, apart = List<(Weekday, Size)>(), has_joined_words = false
-  var has_weekday = List.filled(found.size, false)
+  var owned = List<(Weekday, Size)>(), has_weekday = List.filled(found.size, false)
   for done, choice in choices {
     at = owner_of(choice, choices[done + 1..], has_weekday, found, examples[0])
     has_weekday[at] = true
-    has_words = not is_next_to(choice.weekday, found[at], examples)
-    if (joins_words or not has_words)
-        and join(joined[at], choice.weekday, examples) is some(longer) {
+    owned.push((choice.weekday, at))
+  }
+
+  // The nearest is joined first, so that it isn't text that changes on the way to the next.
+  owned.sort_by_int(((weekday, at)) => (weekday.starts[0] - found[at].starts[0]).abs())
+  var joined: List<Found> = copy found, apart = List<(Weekday, Size)>(), has_joined_words = false
+  for (weekday, at) in owned {
+    has_words = not is_next_to(weekday, found[at], examples)
+    if (joins_words or not has_words) and join(joined[at], weekday, examples) is some(longer) {
       joined[at] = longer
       has_joined_words = has_joined_words or has_words
     } else {
-      apart.push((choice.weekday, at))
+      apart.push((weekday, at))
     }
   }
 
@@ -105,9 +110,11 @@ fn choices_of(
     choices.push(Choice { weekday, before: suited[..count].reversed(), after: suited[count..] })
   }
 
-  choices.sort_by_int(
-    choice => choice.weekday.starts[0] * if choice.before.is_empty() { -1 } else { 1 }
-  )
+  choices.sort_by_int(choice => {
+    start = choice.weekday.starts[0]
+    if choice.before.is_empty() { -start } else { start }
+  })
+
   choices.dedup_by(choice => choice.weekday.starts[0])
   choices
 }

@@ -58,6 +58,12 @@ test "a weekday that suits two dates goes to the one with no other, or else the 
   }
 }
 
+test "both weekdays before a date are part of it, even if they suit an earlier date too" {
+  terms =
+    "Mon 1 Jan 2024 to Monday eve, Mon 8 Jan 2024|Tue 2 Jan 2024 to Tuesday eve, Tue 9 Jan 2024"
+  expect fit(terms).best().counters.size == 2
+}
+
 test "a weekday stays right when the text between it and its date counts" {
   takes = "Thu take 7 2024-01-04|Fri take 8 2024-01-05"
   expect after(takes) == "Sat take 9 2024-01-06"
