@@ -1,7 +1,7 @@
 # Notes
 
 ## Open questions about the spec
-- **With working days on, may a date count from an example that's on a Saturday or a Sunday?** It doesn't. The series has to give that example back (rule 1), and then the steps on its two sides couldn't both be the same number of working days (rule 16). So such a date only steps by months, or is fixed text, and the lone Saturday "Log 2024-01-06" is refused. The cost is that the rest of the label counts without it, so "2024-01-06 Late", "2024-01-06 Night" goes on to "2024-01-06 Early". The alternative is that a first example may be on a weekend, with Monday after it and Friday before it, which gives "Log 2024-01-08" and "2024-01-08 Early".
+None.
 
 ## Rules that must always hold
 1. The series gives back my examples exactly, and in order.
@@ -73,7 +73,7 @@ Dates, when the caller turns them on:
 Working days, when the caller turns them on as well as dates:
 - A working day is any Monday to Friday. Where a date would step by days, it steps by whole working days, and the unit of a date with a day is one working day. Counting every calendar day isn't a reading, so it's never a rival.
 - Steps of months may land on a weekend. In tie 10, a step of working days is a step of days.
-- A date that's on a weekend in any example is still a date, so no part of it counts separately. It has no unit, so it takes no carry, and doesn't count in a lone label.
+- A date that's on a weekend in any example is still a date, so no part of it counts separately. It doesn't count working days from there. It has no unit, so it takes no carry, and doesn't count in a lone label.
 - Such a date is still something else to count in rule 8. So the lone "Minutes 2024-01-06.mp4" is refused, and doesn't go on to ".mp5".
 - A date that counts working days says so when it's printed, even if it only takes a carry.
 

@@ -47,7 +47,7 @@ The reading with the fewest moving counters wins, where a counter that only take
 
 Numbers can be of any size. It knows nothing of ordinals, Roman numerals, signs or decimal points. Outside a date it doesn't know the lengths of months either, so "Jan 30", "Jan 31" goes on to "Jan 32". Nor does it know the clock, so "09:30", "10:00" needs a third example or a cycle of minutes, `Cycle.of_numbers(0, 59, 2)`, or else it goes on to "10:01".
 
-50,000 examples take about 0.1 s. Time can grow with the square of the counters in one label, to 0.6 s for 60 and 50 s for 600, or at worst 1.3 s for 60 dates and 33 s for 300. It also grows with the cycles that those counters use, to 20 s for 30 counters that each use one of 10,000 names, and with the square of a word's length, to 4 s for 100,000 letters. So limit the size of a label that comes from someone you don't trust.
+50,000 examples take about 0.1 s. Time can grow with the square of the counters in one label, to 0.6 s for 60 and 50 s for 600, or at worst about 5 s for 60 dates and over a minute for 300. It also grows with the cycles that those counters use, to 20 s for 30 counters that each use one of 10,000 names, and with the square of a word's length, to 4 s for 100,000 letters. So limit the size of a label that comes from someone you don't trust.
 
 ## Dates
 Dates are off unless you pass a `date_order`. A date has the same place and form in every example, is a real Gregorian date in each, and touches no digit. Its year is from 1900 to 2099 in the first example.
@@ -82,6 +82,7 @@ Its limits:
 - Whatever has a date's form is taken for one. "INV-2024-12" is taken for a month, and goes on to "INV-2025-01". "Issue 11 Nov 2024" is taken for the 11th, so with "Issue 12 Dec 2024" it goes on to "Issue 12 Jan 2025". A comma after the number avoids that, and gives "Issue 13, Jan 2025".
 - "WE21-Jan-2024" has a code, and needs a space to be a date. With "WE28-Jan-2024" it goes on to "WE35-Jan-2024", but "WE 21-Jan-2024", "WE 28-Jan-2024" goes on to "WE 4-Feb-2024".
 - A date may start inside a stretch that isn't one, so an underscore can join a year to the next date's day. "Q1 Jan 2024_11.01.2024", "Q1 Jan 2024_12.01.2024" has the month 2024_11, and goes on to "Q1 Jan 2025_01.01.2024". A space in place of the underscore avoids that, and gives "Q1 Jan 2024 13.01.2024".
+- A slash, dash or dot can join an earlier number to a date and hide it. "logs/2024/11.01.2024", "logs/2024/12.01.2024" has the month 2024/11, and goes on to "logs/2025/01.01.2024". "app-1.2.2024-01-30.log", "app-1.2.2024-01-31.log" goes on to "app-1.2.2024-01-32.log".
 - Beside a date, a quarter's carry goes to another number. It moves the 24 of FY24, so "FY24 Q3 as of 2024-10-15", "FY24 Q4 as of 2024-10-15" goes on to "FY25 Q1 as of 2024-10-15". It moves a store number just the same, so "Store 1234 Q3 2024-10-15", "Store 1234 Q4 2024-10-15" goes on to "Store 1235 Q1 2024-10-15". The rival leaves that number alone, and gives "Store 1234 Q1 2024-10-15".
 - A weekday that's parted from its date, and never changes in your examples, doesn't follow it. "Sun Life 2024-09-15", "Sun Life 2024-12-15" are both Sundays, and go on to "Sun Life 2025-03-15", a Saturday.
 - A cycle still counts first in a lone label, so "Sunday service 2024-02-18" needs a second example, or else it goes on to "Monday service 2024-02-18".
@@ -104,9 +105,12 @@ What the examples show outranks these. All but the last only choose among the re
 
 **A cycle carries to the year.** A number looks like a year if it has four digits, from 1900 to 2099, in the first example. Where readings differ only in which number takes a cycle's carry that the examples don't show, one that looks like a year wins over one that doesn't. So "Store 1234 Nov 2024", "Store 1234 Dec 2024" goes on to "Store 1234 Jan 2025". That holds for every cycle, for a lone label, and for counting down. If both numbers look like years or neither does, the longer wins, then the nearer, and then the one on the left.
 
-Where one cycle carries to a year, no month's unshown carry moves a number that isn't a year. Nor does that of any other cycle that could reach the year. The label goes on as it does without that number, so "Store 1234 Q3 2024 (Jul-Sep)", "Store 1234 Q4 2024 (Oct-Dec)" goes on to "Store 1234 Q1 2025 (Jan-Mar)".
+Where one cycle carries to a year, no month's unshown carry moves a number that isn't a year. Nor does that of any other cycle that could reach the year. The label goes on as it does without that number, so "Store 1234 Q3 2024 (Jul-Sep)", "Store 1234 Q4 2024 (Oct-Dec)" goes on to "Store 1234 Q1 2025 (Jan-Mar)". These two rules have limits:
 - A volume's number beside two months and a year stays until you show it changing. "Vol 7 Sep/Oct 2024", "Vol 7 Nov/Dec 2024" goes on to "Vol 7 Jan/Feb 2025".
 - A quarter that can't reach the year carries into the number beside it. So "FY24 Q3 Mar 2024", "FY24 Q4 Jun 2024" goes on to "FY25 Q1 Sep 2024", but "Store 1234 Q3 Sep 2024", "Store 1234 Q4 Dec 2024" to "Store 1235 Q1 Mar 2025".
+- Your own cycle beside a year may take that year from the months. With Alice, Bob and Carol, "Jan 2024 Alice", "Feb 2024 Bob", "Mar 2024 Carol" goes on to "Apr 2025 Alice".
+- A fiscal quarter may be taken for its months' carry, so "FY2025 Q1 (Oct-Dec)", "FY2025 Q2 (Jan-Mar)" goes on to "FY2025 Q2 (Apr-Jun)".
+- A cycle of minutes takes in every number from 00 to 59. With one, "Store 12 Nov 2024", "Store 12 Dec 2024" goes on to "Store 13 Jan 2024", and "IMG_58.jpg", "IMG_59.jpg" to "IMG_00.jpg".
 - A year of two digits isn't recognized, so "Store 1234 Dec 24" goes on to "Store 1235 Jan 24".
 - A store number such as 2001 looks like a year, so "Store 2001 Dec 2024" goes on to "Store 2002 Jan 2024".
 - A carry reaches no farther for a year, so "2024 Store 1234 Dec" goes on to "2024 Store 1235 Jan". Nor can it go to a year that counts the opposite way.

@@ -382,4 +382,6 @@ test "the README's limits on dates are right" {
   expect after("Issue 11 Nov 2024|Issue 12 Dec 2024") == "Issue 12 Jan 2025"
   expect after("Issue 11, Nov 2024|Issue 12, Dec 2024") == "Issue 13, Jan 2025"
   expect after("Sunday service 2024-02-18") == "Monday service 2024-02-18"
+  expect after("logs/2024/11.01.2024|logs/2024/12.01.2024") == "logs/2025/01.01.2024"
+  expect after("app-1.2.2024-01-30.log|app-1.2.2024-01-31.log") == "app-1.2.2024-01-32.log"
 }

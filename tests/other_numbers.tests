@@ -61,6 +61,16 @@ test "the reading that moves the number is still a rival" {
 test "the README's limits on several cycles are right" {
   expect after("Vol 7 Sep/Oct 2024|Vol 7 Nov/Dec 2024") == "Vol 7 Jan/Feb 2025"
   expect after("Store 1234 Q3 Sep 2024|Store 1234 Q4 Dec 2024") == "Store 1235 Q1 Mar 2025"
+  expect after("FY2025 Q1 (Oct-Dec)|FY2025 Q2 (Jan-Mar)") == "FY2025 Q2 (Apr-Jun)"
+
+  cycles = series.calendar + [Cycle(["Alice", "Bob", "Carol"]), Cycle.of_numbers(0, 59, 2)]
+  for (examples, next) in [
+    ("Jan 2024 Alice|Feb 2024 Bob|Mar 2024 Carol", "Apr 2025 Alice"),
+    ("Store 12 Nov 2024|Store 12 Dec 2024", "Store 13 Jan 2024"),
+    ("IMG_58.jpg|IMG_59.jpg", "IMG_00.jpg"),
+  ] {
+    expect fit(examples, cycles: cycles).best().next() == next
+  }
 }
 
 fn pick<T: Copy>(edit rng: random.Rng, choices: [T]) -> T { choices[rng.below(choices.size)] }
