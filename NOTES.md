@@ -53,7 +53,7 @@ Carries:
 - The 4 of a fixed Q4 stops a carry like any other number, and only a month's passes it. So "2024 Q4 Sat", "2024 Q4 Sun" goes on to "2024 Q4 Mon", and "2024 Q1-Q3", "2024 Q1-Q4" to "2024 Q1-Q1".
 
 Dates, when the caller turns them on:
-- README.md gives their forms, their padding and their steps. A date, with its weekday, is one counter or else fixed text. No part of it counts separately, even as a name in one of the caller's cycles, or a part of one. Inside such names, a date has the same place if it starts as many words from their ends.
+- README.md gives their forms, their padding and their steps. A date, with its weekday except as below, is one counter or else fixed text. No part of it counts separately, even as a name in one of the caller's cycles, or a part of one. Inside such names, a date has the same place if it starts as many words from their ends.
 - A name only keeps its number from beginning a date if it starts where a cycle's name may, so the Q4 in "FAQ4 Dec 2024" doesn't. It does so even if it starts with the date's weekday, as a cycle's "Mon 1" does in "Mon 1 Jan 2024".
 - The word of one or two letters before a code's number ends where any word does, and may differ between the examples. So "ReportFY25 Nov 2024" has no date.
 - A date may start inside a stretch that isn't one, such as one that rule 15's numbers keep from being a date. So "Q1 Mar 2024-03-30", "Q1 Mar 2024-03-31" goes on to "Q1 Mar 2024-04-01". As the earliest of two forms that overlap, it may hide a later date.

@@ -71,7 +71,7 @@ That stretch is read as any other text that isn't a date. The label may still ha
 
 **Padding.** The day and the month are each padded as the examples show. One that they don't show follows the other, or else is padded unless the month is a name. So "30.1.2024", "31.1.2024" goes on to "1.2.2024". Padding makes no rival. A year has at least four digits, widens after 9999, and runs out before year 1.
 
-**Steps.** A date, with its weekday, is one counter, and a label may have several. Its parts never count separately, so dates that no step or carry fits are refused. Nor do they count as part of a cycle's name, so with a cycle of "Gym Mon", "Swim Wed" and "Run Fri", the examples "Gym Mon 1 Jan 2024", "Swim Wed 3 Jan 2024" are refused. A cycle of just Gym, Swim and Run continues them. It steps up or down by whole days or whole months. A step of months keeps one day of the month, and uses the last day where a month is shorter. Among otherwise equal readings, months beat days, then the latest day of the month wins, and then long names beat short. So "2024-06-30", "2024-09-30" goes on to "2024-12-31", and its rival to "2024-12-30".
+**Steps.** A date is one counter, along with its weekday unless another counter is between them, and a label may have several. Its parts never count separately, so dates that no step or carry fits are refused. Nor do they count as part of a cycle's name, so with a cycle of "Gym Mon", "Swim Wed" and "Run Fri", the examples "Gym Mon 1 Jan 2024", "Swim Wed 3 Jan 2024" are refused. A cycle of just Gym, Swim and Run continues them. It steps up or down by whole days or whole months. A step of months keeps one day of the month, and uses the last day where a month is shorter. Among otherwise equal readings, months beat days, then the latest day of the month wins, and then long names beat short. So "2024-06-30", "2024-09-30" goes on to "2024-12-31", and its rival to "2024-12-30".
 
 **Lone labels and carries.** A date's unit is a day, or a month if it has no day. In a lone label it goes up by one unit, and ranks as an unpadded number for what moves. A date gives no carry. One that isn't moving takes carries as a ready-made cycle does, one unit for each turn. With Early, Late and Night, "2024-02-29 Late", "2024-02-29 Night" goes on to "2024-03-01 Early", but quarters don't move a date unless the examples show it.
 
@@ -108,6 +108,7 @@ What the examples show outranks these. All but the last only choose among the re
 Where one cycle carries to a year, no month's unshown carry moves a number that isn't a year. Nor does that of any other cycle that could reach the year. The label goes on as it does without that number, so "Store 1234 Q3 2024 (Jul-Sep)", "Store 1234 Q4 2024 (Oct-Dec)" goes on to "Store 1234 Q1 2025 (Jan-Mar)". These two rules have limits:
 - A volume's number beside two months and a year stays until you show it changing. "Vol 7 Sep/Oct 2024", "Vol 7 Nov/Dec 2024" goes on to "Vol 7 Jan/Feb 2025".
 - A quarter that can't reach the year carries into the number beside it. So "FY24 Q3 Mar 2024", "FY24 Q4 Jun 2024" goes on to "FY25 Q1 Sep 2024", but "Store 1234 Q3 Sep 2024", "Store 1234 Q4 Dec 2024" to "Store 1235 Q1 Mar 2025".
+- If no cycle carries to the year, another number may still move. In "Store 1234 Jul-Sep 2024", "Store 1234 Oct-Dec 2025" the year has a step of its own, and the next label is "Store 1235 Jan-Mar 2026".
 - Your own cycle beside a year may take that year from the months. With Alice, Bob and Carol, "Jan 2024 Alice", "Feb 2024 Bob", "Mar 2024 Carol" goes on to "Apr 2025 Alice".
 - A fiscal quarter may be taken for its months' carry, so "FY2025 Q1 (Oct-Dec)", "FY2025 Q2 (Jan-Mar)" goes on to "FY2025 Q2 (Apr-Jun)".
 - A cycle of minutes takes in every number from 00 to 59. With one, "Store 12 Nov 2024", "Store 12 Dec 2024" goes on to "Store 13 Jan 2024", and "IMG_58.jpg", "IMG_59.jpg" to "IMG_00.jpg".

@@ -61,6 +61,7 @@ test "the reading that moves the number is still a rival" {
 test "the README's limits on several cycles are right" {
   expect after("Vol 7 Sep/Oct 2024|Vol 7 Nov/Dec 2024") == "Vol 7 Jan/Feb 2025"
   expect after("Store 1234 Q3 Sep 2024|Store 1234 Q4 Dec 2024") == "Store 1235 Q1 Mar 2025"
+  expect after("Store 1234 Jul-Sep 2024|Store 1234 Oct-Dec 2025") == "Store 1235 Jan-Mar 2026"
   expect after("FY2025 Q1 (Oct-Dec)|FY2025 Q2 (Jan-Mar)") == "FY2025 Q2 (Apr-Jun)"
 
   cycles = series.calendar + [Cycle(["Alice", "Bob", "Carol"]), Cycle.of_numbers(0, 59, 2)]
