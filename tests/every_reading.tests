@@ -202,6 +202,11 @@ test "drawn weekdays apart from their dates are read as the model reads them" (s
   judge.check_answer(examples, cycles, :day_first, working_days)
 }
 
+test "a weekday that's next to one date and belongs to another is read as the model reads it" {
+  examples: List<Text> = ["2024-01-01 9 Mon 20240101 Monday", "2024-01-04 8 Thu 20240104 Thursday"]
+  judge.check_answer(examples, series.calendar, :day_first)
+}
+
 test "a file name with any day of the week is read as the model reads it" {
   (day, lead) = (each(1..=7), each("", "Take 7 ", "PM "))
   label: Text = "{lead}2024-01-0{day}{each(Ending.all).text}"

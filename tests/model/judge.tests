@@ -56,11 +56,11 @@ data Question { examples: [Text], cycles: List<List<Text>>, order: DateOrder?, w
 
 // Returns the readings that may be tried, by NOTES.md's rules for a weekday apart from its date.
 fn Question.settings(self) -> List<Setting> {
-  following = @setting(:following)
-  if @parted(:apart).is_empty() { return [following] }
+  (following, own) = (@setting(:following), @parted(:counting))
+  if own.is_empty() and not following.listed.is_empty() { return [following] }
 
   var found = List<Setting>()
-  (counting, own) = (@setting(:counting), @parted(:counting))
+  counting = @setting(:counting)
   are_right =
     counting.winners().map(winner => not own.is_empty() and parted.is_in_time(winner, own))
   if are_right.has(true) { found.push(in_time(counting, own)) }
