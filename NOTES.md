@@ -16,16 +16,12 @@ None.
 10. A lone label keeps the words that an apostrophe joins, unless one is a cycle's name.
 11. What my examples show always outranks the guesses in rules 7 to 10.
 12. With dates on, a date in my examples is a real date in every label of every reading, and its weekday is right. That includes a weekday that's parted from it by words or numbers, if it changes in my examples.
-13. Dates never drift, however far I go: a step of days is always exactly that many days, or working days if those are on, and a step of months returns to its day after a short month.
-14. With dates off, no rule about them changes any answer. With them on, rules 1 to 11 still hold.
+13. Dates never drift, however far I go. A step of days is always exactly that many days, and a step of months returns to its day after a short month. With working days on, a date that counts days always steps by the same number of working days, and never onto a Saturday or a Sunday, in any reading.
+14. No rule about dates changes any answer while dates are off, and none about working days does while either option is off. Turning them on suspends none of the other rules.
 15. A label whose only likeness to a date begins with a number that may not begin one goes on exactly as with dates off, rival and all. That's a day or month that ends a longer name of one of my cycles, as in Q4, or a day between a word of one or two ASCII letters and a month's name, as in "P01 Jan 2024". It has to be of the same kind in every example.
-16. With working days on, a date that counts days never steps onto a Saturday or a Sunday, in any reading, and every step is the same number of working days, however far I go.
-17. With working days off, or dates off, no rule about working days changes any answer. With them on, rules 1 to 15 still hold.
 
 ## Other rules
-Readings:
-- A counter is "moving" if it has a step of its own. The year in "Q4 2024", "Q1 2025" changes only by a carry, so it isn't moving. So "Sun 5", "Mon 6" goes on to "Tue 6", with "Tue 7" as the rival, since it has the same shape as "Week 5 Sun", "Week 6 Mon".
-- Endlessly many readings fit any examples, so only those below are tried. Only the best rival is returned.
+Endlessly many readings fit any examples, so only those that README.md and these rules describe are tried.
 
 Dividing labels:
 - No cycle is used unless the caller passes it, so "Q3", "Q4" with no cycles goes on to "Q5".
@@ -36,30 +32,25 @@ Dividing labels:
 - With two examples, letters step by at most 26, so that "cat", "dog" is refused. A third example can confirm any step, unless the letters wrap just once, so that it's needed for the size of their range. Then that size has to be two steps, as in "1 am", "1 pm", "2 am", or their full width. So "1 cat", "1 dog", "2 ant" is refused.
 - A cycle's names match whole words, or what's left of one after those shared first letters, in their exact case and spelling. Where two of them match, the longer is read.
 - A label that's repeated goes on repeating.
-- A lone label goes up by one, and other steps aren't rivals. Its letters only count if there's one, or two capitals, and no apostrophe joins them to another letter, in any script. A number, a letter or a cycle's name that's only part of its extension only counts, or takes a carry, if nothing before the extension can count. So "IMG_1234.mp4" keeps its ending with a cycle of the numbers 1 to 12.
+- A lone label goes up by one, and other steps aren't rivals. Its letters only count if there's one, or two capitals.
 - A cycle's name that starts before an extension and runs into it is treated as a part of the extension, unless all of that cycle's names end with the same piece of it. A name that's the whole extension may have the dot or not.
-- Only the endings that README.md describes are extensions. ".3gp", ".m3u8" and ".h264" aren't.
 
 Carries:
 - A cycle carries before the examples show it. A number or a letter widens until they do, so "A98", "A99" goes on to "A100", with "B00" as the rival.
+- A number that goes up as a cycle starts over is read as taking its carry, and so isn't moving. "Sun 5", "Mon 6" has the same shape as "Week 5 Sun", "Week 6 Mon", so it goes on to "Tue 6", with "Tue 7" as the rival.
 - A chain of carries goes all left or all right, and its counters count all up or all down. No counter takes carries from both sides.
 - A counter that wraps steps by less than a whole turn. A cycle on its own goes the shorter way around, or up if both are as long.
 - A carry that the examples show may pass over any fixed text, and goes to a counter that changes in them. One that they don't goes to a cycle, a date, a number or one capital, and passes over no number, except that a cycle of twelve names passes over those of one or two digits, to reach the year.
 - If the examples show a number or letter both wrapping and not wrapping, that gives its range's size. The range starts at 0, 1 or A if it can, and otherwise at one of the ends that the examples show.
 - Otherwise two ranges are tried. One is its full width, such as 00 to 99, which only carries left, and isn't tried if the examples would wrap by more than half a turn. The other runs from 0, 1 or A to the highest example. It's only tried if the examples wrap from one of those ends to the other, by a step of one or by a carry alone, and not for a countdown through two values.
-- A colon doesn't make a clock. Without a third example or a cycle of minutes, "09:30", "10:00" goes on to "10:01".
-- A cycle of the caller's passes a carry on from one ready-made cycle to another. With Early, Late and Night, "Mon Night Nov", "Mon Night Dec" goes on to "Tue Early Jan".
-- A cycle of the caller's that has some of the ready-made names is another cycle, so it may carry, even if the calendar is listed first. With Mon to Fri listed after the calendar, "May Smith Thu", "May Smith Fri" goes on to "June Smith Mon".
-- The 4 of a fixed Q4 stops a carry like any other number, and only a month's passes it. So "2024 Q4 Sat", "2024 Q4 Sun" goes on to "2024 Q4 Mon", and "2024 Q1-Q3", "2024 Q1-Q4" to "2024 Q1-Q1".
 
 Dates, when the caller turns them on:
-- README.md gives their forms, their padding and their steps. A date, with its weekday except as below, is one counter or else fixed text. No part of it counts separately, even as a name in one of the caller's cycles, or a part of one. Inside such names, a date has the same place if it starts as many words from their ends.
+- A date that isn't a counter is fixed text. Inside a cycle's names, a date has the same place in each example if it starts as many words from their ends.
 - A name only keeps its number from beginning a date if it starts where a cycle's name may, so the Q4 in "FAQ4 Dec 2024" doesn't. It does so even if it starts with the date's weekday, as a cycle's "Mon 1" does in "Mon 1 Jan 2024".
 - The word of one or two letters before a code's number ends where any word does, and may differ between the examples. So "ReportFY25 Nov 2024" has no date.
-- A date may start inside a stretch that isn't one, such as one that rule 15's numbers keep from being a date. So "Q1 Mar 2024-03-30", "Q1 Mar 2024-03-31" goes on to "Q1 Mar 2024-04-01". As the earliest of two forms that overlap, it may hide a later date.
 - Examples that show a day, or a month, both padded and unpadded don't have the same form, so they have no such date. After the first example, a year may be any from 0001 up.
-- A date may have several weekdays. If no letter or digit is between a date and its weekday, that text has to be the same in every example, or else they're refused, even if a cycle of symbols would explain it.
-- Any other text between them that's the same in every example is part of the date's counter. If it changes, the weekday is a counter of its own, which no carry passes. All such weekdays in a label are read in the first of these ways that applies:
+- A date may have several weekdays. Text between the two that's the same in every example is part of the date's counter.
+- If that text changes and has no letter or digit, the examples are refused even if a cycle of symbols would explain it. If it changes and has one, the weekday is parted. It's then a counter of its own, which no carry passes. All the parted weekdays in a label are read in the first of these ways that applies:
   1. As a cycle's names, if the winner would then have them in time, and only readings that do are tried. In time means that neither the weekday nor its date takes a carry, the date steps by days or working days, and each name that has a weekday has the right one. So "Sun week 1 2024-01-07", "Mon week 2 2024-01-08" goes on to "Tue week 2 2024-01-09".
   2. As following their dates, whatever cycles are passed, if any reading then fits. Such a weekday isn't moving, and neither gives nor takes a carry.
   3. As a cycle's names in time, along with those that have only fixed words before their dates. A weekday that's next to a date then belongs to no farther one. So "W1 Sat run 2024-01-06", "W1 Sun run 2024-01-07", "W2 Mon run 2024-01-08" isn't refused.
@@ -67,15 +58,8 @@ Dates, when the caller turns them on:
 - A weekday that's right for the dates on both sides of it belongs to the one that has no other. If neither has, it belongs to the nearer, or the earlier if they're as near, and if both have, to the later. So the lone "Mon 1 Jan 2024 - Mon 8 Jan 2024" goes on to "Mon 1 Jan 2024 - Tue 9 Jan 2024".
 - If it suits more dates, only the nearest on each side is considered. If they're all on one side, it belongs to the nearest that has no other weekday, or else the last. Weekdays in front of all the dates that they suit choose first, from right to left, and then the rest from left to right. A date on a weekday's right has another already if it's the nearest one that a later weekday suits on its left.
 - A date's weekday counts as a cycle's name in rules 8 and 10, whatever cycles are passed. So "2024-01-01.Mon" goes on to "2024-01-02.Tue".
-- A date gives no carry, and a moving one takes none. One that isn't moving goes on by one unit for each turn, and in ties 1 and 3, one that takes an unshown carry ranks as a ready-made cycle that doesn't carry. So it takes such a carry from a caller's cycle before any number does. It isn't counted among the cycles in use if that cycle changes an extension which should be kept.
-- A quarter's unshown carry doesn't move a date, and goes where it would beside a ready-made name, even to a store number. Rule 7 is about a year that can count by itself, and not a date's.
-
-Working days, when the caller turns them on as well as dates:
-- A working day is any Monday to Friday. Where a date would step by days, it steps by whole working days, and the unit of a date with a day is one working day. Counting every calendar day isn't a reading, so it's never a rival.
-- Steps of months may land on a weekend. In tie 10, a step of working days is a step of days.
-- A date that's on a weekend in any example is still a date, so no part of it counts separately. It doesn't count working days from there. It has no unit, so it takes no carry, and doesn't count in a lone label.
-- Such a date is still something else to count in rule 8. So the lone "Minutes 2024-01-06.mp4" is refused, and doesn't go on to ".mp5".
-- A date that counts working days says so when it's printed, even if it only takes a carry.
+- A moving date takes no carry. In ties 1 and 3, one that takes an unshown carry ranks as a ready-made cycle that doesn't carry. So it takes such a carry from a caller's cycle before any number does. It isn't counted among the cycles in use if that cycle changes an extension which should be kept.
+- Rule 7 is about a year that can count by itself, and not a date's.
 
 Ties in moving counters go, in this order, to the reading:
 1. with the fewest unshown carries from one ready-made cycle into another, or into a second use of itself. Carrying into part of a name, such as the Q or the 4 of Q4, counts as carrying into the name. If a cycle of the caller's reads just that part, its carry counts as the name's too.
@@ -87,7 +71,7 @@ Ties in moving counters go, in this order, to the reading:
 7. in which the most years take a cycle's carry that isn't shown. README.md says what looks like a year.
 8. that carries into the longer number, not counting its padding, then the nearer in characters, and then the one on the left. Each is added up over all of its carries.
 9. that has the likelier range for a counter. A size that's a multiple of 10 starts at 0 before 1, and any other at 1 before 0. A range starts at the lowest example before it ends at the highest. The full width is likelier for a number that's 0 in some example, and otherwise less likely.
-10. with the fewest dates that step by days, then the latest days of the month for those that step by months, added up, and then the fewest dates with a month's short name.
+10. with the fewest dates that step by days or working days, then the latest days of the month for those that step by months, added up, and then the fewest dates with a month's short name.
 
 Any reading that's still tied may win.
 
