@@ -3,6 +3,7 @@
 import random
 import series { Cycle }
 import unicode
+import ./helpers { offered }
 
 // What a place in a label has in each of three examples.
 const places: List<List<Text>> = [
@@ -29,12 +30,7 @@ const seasons: List<Text> = ["Printemps", "Été", "Automne", "Hiver"]
 fn answer(examples: [Text], spell: fn(Str) -> Text) -> List<Text?> {
   cycles = [series.quarters, Cycle(seasons.map(name => spell(name)))]
   fit = series.infer(examples.map(example => spell(example)), cycles) catch _ { return [] }
-  offered: List<series.Series> = match fit {
-    :only(best) => [best]
-    :ambiguous(best, rival) => [best, rival]
-  }
-
-  offered.flat_map(found => {
+  offered(fit).flat_map(found => {
     List.filled_by(12, at => found.label_at(at - 4).map(label => unicode.nfc(label)))
   })
 }

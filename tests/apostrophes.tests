@@ -1,8 +1,9 @@
 // Tests that a lone label keeps the words that an apostrophe joins, and that any other apostrophe
 // is just punctuation.
 
-import series { Series }
+import series
 import unicode
+import ./helpers { offered }
 
 type Word = Int where 0 <= it < 10
 type Piece = Int where 0 <= it < 8
@@ -31,12 +32,7 @@ const pieces: List<Text> = ["", "", "report", "B", "7", "2024", "Dec", "Q4"]
 // Returns some labels of the winner and of the rival.
 fn answer(examples: [Text]) -> List<Text?> {
   fit = series.infer(examples, series.calendar) catch _ { return [] }
-  offered: List<Series> = match fit {
-    :only(best) => [best]
-    :ambiguous(best, rival) => [best, rival]
-  }
-
-  offered.flat_map(found => { List.filled_by(16, at => found.label_at(at - 3)) })
+  offered(fit).flat_map(found => { List.filled_by(16, at => found.label_at(at - 3)) })
 }
 
 // Returns the answer for examples that have `stand_in`, with `text` put back in its place.

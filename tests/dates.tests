@@ -1,9 +1,10 @@
 // Examples of how dates are read and continued. Labels are written with | between them.
 
 import series { Cycle, DateOrder, Fit, RanOut, Series }
+import ./helpers { labels, shifts }
 
 fn fit(examples: Str, cycles: [Cycle] = series.calendar, order: DateOrder? = :day_first) -> Fit {
-  series.infer(examples.split('|').map(label => copy label), cycles, order)
+  series.infer(labels(examples), cycles, order)
 }
 
 fn best(examples: Str, cycles: [Cycle] = series.calendar) -> Series { fit(examples, cycles).best() }
@@ -303,7 +304,7 @@ test "a weekday that's right for the dates on both sides stays with its own" {
   expect rival("2024-01-01 Mon 2024-01-08")?.next() == "2024-01-02 Tue 2024-01-08"
 }
 
-fn with_shifts() -> List<Cycle> { series.calendar + [Cycle(["Early", "Late", "Night"])] }
+fn with_shifts() -> List<Cycle> { series.calendar + [shifts] }
 
 test "a date that isn't moving takes a carry, one unit for each turn" {
   for (examples, next) in [
@@ -360,8 +361,8 @@ test "a rival is reported even if it differs on just one leap day" {
   // The numbers leave nine labels, and 2100 is no leap year.
   examples = "0 8 2097-02-28|1 7 2098-02-28"
   expect best(examples).later(7)[5..] == ["7 1 2104-02-29", "8 0 2105-02-28"]
-  expect rival(examples)?.later(7) is some(labels)
-    and labels[5..] == ["7 1 2104-02-28", "8 0 2105-02-28"]
+  expect rival(examples)?.later(7) is some(later)
+    and later[5..] == ["7 1 2104-02-28", "8 0 2105-02-28"]
 }
 
 test "days that always give the same dates as months aren't a rival" {

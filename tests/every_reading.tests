@@ -3,6 +3,7 @@
 import random
 import series { Cycle, DateOrder }
 import time
+import ./helpers { cycle_of, pick }
 import ./model/dates { DateStyle }
 import ./model/judge
 import ./model/layouts
@@ -55,15 +56,9 @@ const cycle_lists: List<List<Cycle>> = [
   [series.quarters, numbers(1, 12, 1), series.short_months, cycle_of(["Sat", "Sun"])],
 ]
 
-fn cycle_of(names: [Text]) -> Cycle {
-  Cycle(names) catch _ { panic("the names are all different") }
-}
-
 fn numbers(first: Size, last: Size, width: Size) -> Cycle {
   Cycle.of_numbers(first, last, width) catch _ { panic("the names are all different") }
 }
-
-fn pick<T: Copy>(edit rng: random.Rng, choices: [T]) -> T { choices[rng.below(choices.size)] }
 
 fn drawn_examples(
   edit rng: random.Rng,

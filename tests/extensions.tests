@@ -2,6 +2,7 @@
 
 import random
 import series { Cycle, DateOrder, Fit }
+import ./helpers { labels, pick, shifts }
 
 type Piece = Int where 0 <= it < 16
 type Start = Int where 0 <= it < 6
@@ -38,8 +39,6 @@ test "a lone file name with something else to count keeps its extension in every
   }
 }
 
-fn labels(text: Str) -> List<Text> { text.split('|').map(label => copy label) }
-
 fn fit(examples: Str, cycles: [Cycle] = [], order: DateOrder? = none) -> Fit {
   series.infer(labels(examples), series.calendar + cycles, order)
 }
@@ -70,8 +69,6 @@ test "a cycle's name that runs into the extension only counts first if it can't 
   expect fit("Nov.mp4|Dec.mp4", [Cycle([".mp4", ".avi"])]).best().next() == "Jan.avi"
 }
 
-fn pick<T: Copy>(edit rng: random.Rng, choices: [T]) -> T { choices[rng.below(choices.size)] }
-
 const endings: List<Text> = [".mp4", ".MP3", ".B2", ".m4a", ".mpZ", ".bz2", ".jpg"]
 
 // These have names for parts of those endings, and names that run into them from before the dot.
@@ -85,7 +82,7 @@ const risky_cycles: List<Text> = [
 ]
 
 fn drawn_cycles(edit rng: random.Rng) -> List<Cycle> {
-  var cycles = series.calendar + [Cycle(["Early", "Late", "Night"])]
+  var cycles = series.calendar + [shifts]
   for names in risky_cycles {
     if rng.below(2) == 0 { cycles.push(Cycle(names.words().map(name => copy name))) }
   }

@@ -4,7 +4,7 @@
 import random
 import series { Cycle, DateOrder, Fit }
 import time
-import ./model/dates { DateStyle }
+import ./helpers { pick, written }
 
 // What follows a number to make it look like the start of a date, in strftime's codes.
 const named_tails: List<Text> = [" %b %Y", " %B %Y", "-%b-%Y", "-%B-%Y"]
@@ -12,8 +12,6 @@ const digit_tails: List<Text> = ["/%m/%Y", ".%-m.%Y", "-%m-%Y", "_%-m_%Y"]
 
 // The rest of a label. Its weekdays are right for the false date.
 const frames: List<Text> = ["*", "*", "Store 1234 *", "%a *", "* (%A)", "*.pdf", "7-%A, * B"]
-
-fn pick<T: Copy>(edit rng: random.Rng, choices: [T]) -> T { choices[rng.below(choices.size)] }
 
 fn answer(examples: [Text], cycles: [Cycle], order: DateOrder?) -> Fit? {
   series.infer(examples, cycles, order) catch _ { none }
@@ -29,8 +27,7 @@ fn drawn_labels(edit rng: random.Rng, leads: [Text], width: Size, tail: Str) -> 
     date = time.Date { year: 2024, month: 1, day: number }.plus_months(month + at * month_step)
       else panic("it's near")
     pattern = frame.replace("*", "{leads[number % leads.size]}{number.zero_pad(width)}{tail}")
-    style = DateStyle { pattern, kept_day: none }
-    style.write(style.value_of(date))
+    written(pattern, date)
   })
 }
 

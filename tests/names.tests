@@ -3,8 +3,7 @@
 
 import random
 import series { Cycle }
-
-const shifts: List<Text> = ["Early", "Late", "Night"]
+import ./helpers { pick, shifts }
 
 // What else a label can have, in each of three examples.
 const other_parts: List<List<Text>> = [
@@ -15,8 +14,6 @@ const other_parts: List<List<Text>> = [
   ["B", "B", "B"],
   ["rota", "rota", "rota"],
 ]
-
-fn pick<T: Copy>(edit rng: random.Rng, choices: [T]) -> T { choices[rng.below(choices.size)] }
 
 // The calendar as it comes, as a caller might type it, and beside a cycle that has the 4 of Q4.
 fn cycle_lists() -> List<List<Cycle>> {
@@ -100,7 +97,7 @@ test "a carry from or into any other cycle needn't be shown" {
 
   // The same names in another order are another cycle.
   days = series.weekdays.names
-  other = Cycle(each(shifts, days[6..] + days[..6]))
+  other = Cycle(each(shifts.names, days[6..] + days[..6]))
   if ready == series.weekdays and other.size() == 7 { return }
 
   (driving, driven) = each((ready, other), (other, ready))

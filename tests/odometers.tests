@@ -5,6 +5,7 @@
 // that has the odometer in it.
 
 import series { Cycle, Series }
+import ./helpers { offered }
 import ./model/judge
 import ./model/readings
 
@@ -109,12 +110,7 @@ fn check_against(odometers: [Odometer], example_count: Int) {
 
   fit = series.infer(examples, cycles)
   best = fit.best()
-  offered: List<Series> = match fit {
-    :only(_) => [best]
-    :ambiguous(_, rival) => [best, rival]
-  }
-
-  for reading in offered {
+  for reading in offered(fit) {
     for index, example in examples { expect reading.label_at(index) == example }
     for index in -9..40 {
       label = reading.label_at(index) else continue
@@ -123,7 +119,7 @@ fn check_against(odometers: [Odometer], example_count: Int) {
   }
 
   expect best.moving_count() <= odometers.sum(odometer => 1 + odometer.last_step)
-  expect offered.all(reading => best.moving_count() <= reading.moving_count())
+  expect offered(fit).all(reading => best.moving_count() <= reading.moving_count())
   expect fit is :ambiguous(_, _) or follows(best, odometers)
 
   judge.check_answer(examples, cycles)

@@ -3,11 +3,12 @@
 
 import random
 import series { Cycle, DateOrder, Fit }
+import ./helpers { labels, pick }
 
 const orders: List<DateOrder?> = [none, :day_first]
 
 fn fit(examples: Str, order: DateOrder? = none, cycles: [Cycle] = series.calendar) -> Fit {
-  series.infer(examples.split('|').map(label => copy label), cycles, order)
+  series.infer(labels(examples), cycles, order)
 }
 
 fn after(examples: Str, order: DateOrder? = none, count: Size = 1) -> Text {
@@ -73,8 +74,6 @@ test "the README's limits on several cycles are right" {
     expect fit(examples, cycles: cycles).best().next() == next
   }
 }
-
-fn pick<T: Copy>(edit rng: random.Rng, choices: [T]) -> T { choices[rng.below(choices.size)] }
 
 // One word of a label in each example. A number may be put beside it if it's a month, the year or a
 // cycle next to the year, and a day after a month that doesn't start over in the examples.

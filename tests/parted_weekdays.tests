@@ -2,11 +2,10 @@
 // between them.
 
 import random
-import series { Cycle, Fit, Series }
+import series { Cycle, Fit }
 import time
+import ./helpers { labels, offered, pick, shifts, written }
 import ./model/dates { DateStyle }
-
-fn labels(text: Str) -> List<Text> { text.split('|').map(label => copy label) }
 
 fn fit(examples: Str, cycles: [Cycle] = series.calendar, working_days: Bool = false) -> Fit {
   series.infer(labels(examples), cycles, :day_first, working_days)
@@ -74,7 +73,7 @@ test "a weekday stays right when the text between it and its date counts" {
     and best.next() == "Wed take 9 2025-01-15"
     and rival.next() == "Tue take 9 2025-01-14"
 
-  with_shifts = series.calendar + [Cycle(shifts)]
+  with_shifts = series.calendar + [shifts]
   expect after("Mon Night 2024-01-01|Tue Early 2024-01-02", with_shifts) == "Tue Late 2024-01-02"
 }
 
@@ -104,20 +103,6 @@ test "a weekday that's always right as a cycle's name isn't refused" {
   ) == "Tue PM run 2 2024-01-02"
 }
 
-fn pick<T: Copy>(edit rng: random.Rng, choices: [T]) -> T { choices[rng.below(choices.size)] }
-
-fn readings_in(found: Fit) -> List<Series> {
-  match found {
-    :only(best) => [best]
-    :ambiguous(best, rival) => [best, rival]
-  }
-}
-
-fn written(pattern: Str, date: time.Date) -> Text {
-  style = DateStyle { pattern, kept_day: none }
-  style.write(style.value_of(date))
-}
-
 // Returns dates that step by days, working days or months, or by a day for every three.
 fn drawn_dates(edit rng: random.Rng, count: Size, working_days: Bool) -> List<time.Date> {
   first = time.Date { year: 2024, month: 1 + rng.below(12), day: 1 + rng.below(28) }
@@ -134,7 +119,6 @@ fn drawn_dates(edit rng: random.Rng, count: Size, working_days: Bool) -> List<ti
   })
 }
 
-const shifts: List<Text> = ["Early", "Late", "Night"]
 const date_patterns: List<Text> = ["%Y-%m-%d", "%d/%m/%Y", "%-d %b %Y", "%B %-d, %Y"]
 
 // Text that's the same in every example. Some of it could count, or take a carry.
@@ -150,7 +134,7 @@ const fixed_gaps: List<Text> = [
 test "a weekday goes on just as it does with nothing but symbols before its date" (seed: u64) {
   var rng = random.new(seed)
   (count, working_days) = (2 + rng.below(3), each(false, true))
-  cycles = series.calendar[..pick(edit rng, [0, 5, 5])] + [Cycle(shifts)]
+  cycles = series.calendar[..pick(edit rng, [0, 5, 5])] + [shifts]
   (day, date) = (pick(edit rng, ["%a", "%A"]), pick(edit rng, date_patterns))
   pair = if rng.below(2) == 0 { "{day}~{date}" } else { "{date}~{day}" }
   (frame, gap) =
@@ -159,13 +143,13 @@ test "a weekday goes on just as it does with nothing but symbols before its date
   if chosen.all(other => other.weekday() == chosen[0].weekday()) { return }
 
   examples: List<Text> = List.filled_by(count, at => {
-    shift = shifts[(at + 4 - count) % 3]
+    shift = shifts.names[(at + 4 - count) % 3]
     frame.replace("*", written(pair, chosen[at])).replace("#", "{at + 5}").replace("&", shift)
   })
 
-  plain = readings_in(series.infer(examples, cycles, :day_first, working_days) catch _ { return })
+  plain = offered(series.infer(examples, cycles, :day_first, working_days) catch _ { return })
   parted: List<Text> = examples.map(example => example.replace("~", gap))
-  found = readings_in(series.infer(parted, cycles, :day_first, working_days))
+  found = offered(series.infer(parted, cycles, :day_first, working_days))
   expect found.size == plain.size
   for at, reading in found {
     for index in -20..20 {
@@ -186,7 +170,7 @@ const sports: List<Text> = ["Gym", "Swim", "Run", "Row", "Ski", "Nap", "Walk"]
 fn drawn_word(kind: Int, at: Int, date: time.Date) -> Text {
   match kind {
     0 => "#{at + 7}"
-    1 => shifts[(at + 1) % 3]
+    1 => shifts.names[(at + 1) % 3]
     2 => "W{time.days_between(time.Date { year: 2023, month: 1, day: 2 }, date) / 7}"
     3 => sports[date.weekday() - 1]
     4 => "1{at}:00"
@@ -198,7 +182,7 @@ fn drawn_word(kind: Int, at: Int, date: time.Date) -> Text {
 fn drawn_cycles(edit rng: random.Rng) -> List<Cycle> {
   days = series.short_weekdays.names
   timetable: List<Text> = List.filled_by(7, at => "{days[at]} {sports[at]}")
-  own = [shifts, sports, copy days[..5], timetable, copy timetable[..5], copy timetable[..3]]
+  own = [shifts.names, sports, copy days[..5], timetable, copy timetable[..5], copy timetable[..3]]
   var cycles = if rng.below(4) > 0 { copy series.calendar } else { [] }
   for names in own {
     if rng.below(2) == 0 { cycles.push(Cycle(names)) }
@@ -229,7 +213,7 @@ test "a weekday that changes is right in every label of every reading, whatever'
     return
   }
 
-  for reading in readings_in(found) {
+  for reading in offered(found) {
     for index in -30..30 {
       expect reading.label_at(index).map(label => is_right(label)) != false
     }

@@ -3,7 +3,7 @@
 
 import series { Cycle, Series }
 import time
-import ./model/dates { DateStyle }
+import ./helpers { offered, shifts, written }
 
 type DaysAfter1900 = Int where 0 <= it < 73_000
 type Step = Int where -400 <= it <= 400
@@ -20,10 +20,7 @@ fn readings(
   cycles: [Cycle] = series.calendar,
   working_days: Bool = false,
 ) -> List<Series> {
-  match series.infer(examples, cycles, :day_first, working_days) {
-    :only(best) => [best]
-    :ambiguous(best, rival) => [best, rival]
-  }
+  offered(series.infer(examples, cycles, :day_first, working_days))
 }
 
 test "a step of days is always exactly that many days" (days: DaysAfter1900, step: Step) {
@@ -83,7 +80,7 @@ const neighbors: List<(Text, Text)> = [
 test "every label of every reading has a real date with the right weekday" (days: DaysAfter1900) {
   (first, step) = (start(days), each(0, 1, 31))
   second = first.plus_days(step) else panic("it's near")
-  cycles = series.calendar + [Cycle(["Early", "Late", "Night"]), Cycle.of_numbers(1, 31, 2)]
+  cycles = series.calendar + [shifts, Cycle.of_numbers(1, 31, 2)]
   for (before, after) in neighbors {
     examples: List<Text> = ["{label(first)}; {before}", "{label(second)}; {after}"]
     for reading in readings(examples[..1], cycles) + readings(examples, cycles) {
@@ -98,7 +95,7 @@ test "every label of every reading has a real date with the right weekday" (days
 test "with working days, no reading steps onto a weekend except by months" (days: DaysAfter1900) {
   (first, step) = (start(days), each(0, 1, 3, 31))
   second = first.plus_days(step) else panic("it's near")
-  cycles = series.calendar + [Cycle(["Early", "Late", "Night"]), Cycle.of_numbers(1, 31, 2)]
+  cycles = series.calendar + [shifts, Cycle.of_numbers(1, 31, 2)]
   for (before, after) in neighbors {
     examples: List<Text> = ["{label(first)}; {before}", "{label(second)}; {after}"]
     for count in 1..=2 {
@@ -120,11 +117,6 @@ test "with working days, no reading steps onto a weekend except by months" (days
       }
     }
   }
-}
-
-fn written(pattern: Str, date: time.Date) -> Text {
-  style = DateStyle { pattern, kept_day: none }
-  style.write(style.value_of(date))
 }
 
 // Whether a text ends with a real date in this pattern of strftime's codes, with the right weekday.

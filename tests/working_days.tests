@@ -1,8 +1,7 @@
 // Examples of how dates go on with working days. Labels are written with | between them.
 
 import series { Cycle, Fit, Series }
-
-fn labels(examples: Str) -> List<Text> { examples.split('|').map(label => copy label) }
+import ./helpers { labels, shifts }
 
 fn fit(examples: Str, cycles: [Cycle] = series.calendar) -> Fit {
   series.infer(labels(examples), cycles, :day_first, working_days: true)
@@ -22,7 +21,7 @@ fn rival(examples: Str) -> Series? {
   if fit(examples) is :ambiguous(_, other) { other } else { none }
 }
 
-fn with_shifts() -> List<Cycle> { series.calendar + [Cycle(["Early", "Late", "Night"])] }
+fn with_shifts() -> List<Cycle> { series.calendar + [shifts] }
 
 test "a Monday follows a Friday, but only with the option" {
   reports = "2024-01-04|2024-01-05|2024-01-08"
