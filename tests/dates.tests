@@ -1,54 +1,40 @@
-// Examples of how dates are read and continued. Labels are written with | between them.
+// Examples of how dates are read and continued.
 
-import series { Cycle, DateOrder, Fit, RanOut, Series }
-import ./helpers { labels, shifts }
-
-fn fit(examples: Str, cycles: [Cycle] = series.calendar, order: DateOrder? = :day_first) -> Fit {
-  series.infer(labels(examples), cycles, order)
-}
-
-fn best(examples: Str, cycles: [Cycle] = series.calendar) -> Series { fit(examples, cycles).best() }
-
-fn after(examples: Str, count: Size = 1, cycles: [Cycle] = series.calendar) -> Text {
-  best(examples, cycles).later(count).join("|")
-}
-
-fn rival(examples: Str, cycles: [Cycle] = series.calendar) -> Series? {
-  if fit(examples, cycles) is :ambiguous(_, other) { other } else { none }
-}
+import series { Cycle, DateOrder, RanOut }
+import ./helpers { shifts, with_calendar, with_dates }
 
 test "a date goes on past the end of its month, but only if dates are on" {
   backups = "backup-2024-02-27.tar|backup-2024-02-28.tar"
-  expect after(backups, 2) == "backup-2024-02-29.tar|backup-2024-03-01.tar"
-  expect rival(backups) is none
-  expect fit(backups, order: none).best().later(2).last() == "backup-2024-02-30.tar"
+  expect with_dates.after(backups, 2) == "backup-2024-02-29.tar|backup-2024-03-01.tar"
+  expect with_dates.rival(backups) is none
+  expect with_calendar.best(backups).later(2).last() == "backup-2024-02-30.tar"
   expect series.infer(["2024-01-30", "2024-01-31"]).best().next() == "2024-01-32"
-  expect after("19000227|19000228") == "19000301"
+  expect with_dates.after("19000227|19000228") == "19000301"
 }
 
 test "a date with no day is a month" {
-  expect after("2024_11|2024_12") == "2025_01"
-  expect after("202502|202501") == "202412"
-  expect after("INV-2024-12") == "INV-2025-01"
+  expect with_dates.after("2024_11|2024_12") == "2025_01"
+  expect with_dates.after("202502|202501") == "202412"
+  expect with_dates.after("INV-2024-12") == "INV-2025-01"
 }
 
 test "months beat days, and then the latest day of the month wins" {
-  expect after("2024-01-31|2024-02-29", 2) == "2024-03-31|2024-04-30"
-  expect rival("2024-01-31|2024-02-29")?.next() == "2024-03-29"
-  expect after("2024-06-30|2024-09-30") == "2024-12-31"
-  expect rival("2024-06-30|2024-09-30")?.next() == "2024-12-30"
-  expect after("2024-12-30|2025-01-30", 2) == "2025-02-28|2025-03-30"
+  expect with_dates.after("2024-01-31|2024-02-29", 2) == "2024-03-31|2024-04-30"
+  expect with_dates.rival("2024-01-31|2024-02-29")?.next() == "2024-03-29"
+  expect with_dates.after("2024-06-30|2024-09-30") == "2024-12-31"
+  expect with_dates.rival("2024-06-30|2024-09-30")?.next() == "2024-12-30"
+  expect with_dates.after("2024-12-30|2025-01-30", 2) == "2025-02-28|2025-03-30"
 
   monthly = "2024-01-15|2024-02-15|2024-03-15"
-  expect best(monthly).previous() == "2023-12-15" and rival(monthly) is none
+  expect with_dates.best(monthly).previous() == "2023-12-15" and with_dates.rival(monthly) is none
 }
 
 test "the day and the month are only read in the caller's order" {
-  expect after("11/01/2024|12/01/2024") == "13/01/2024"
-  expect fit("11/01/2024|12/01/2024", order: :month_first).best().next() == "01/01/2025"
-  expect after("01/30/2024|01/31/2024") == "01/32/2024"
-  expect fit("30/01/2024|31/01/2024", order: :month_first).best().next() == "32/01/2024"
-  expect fit("30-Jan-2024|31-Jan-2024", order: :month_first).best().next() == "1-Feb-2024"
+  expect with_dates.after("11/01/2024|12/01/2024") == "13/01/2024"
+  expect with_dates.in_order(:month_first).best("11/01/2024|12/01/2024").next() == "01/01/2025"
+  expect with_dates.after("01/30/2024|01/31/2024") == "01/32/2024"
+  expect with_dates.in_order(:month_first).best("30/01/2024|31/01/2024").next() == "32/01/2024"
+  expect with_dates.in_order(:month_first).best("30-Jan-2024|31-Jan-2024").next() == "1-Feb-2024"
 }
 
 test "padding that isn't shown follows the other part's, or else the kind of month" {
@@ -63,52 +49,53 @@ test "padding that isn't shown follows the other part's, or else the kind of mon
     ("Dec 30, 2024|Dec 31, 2024", "Jan 1, 2025"),
     ("Dec 09 2024|Dec 23 2024", "Jan 06 2025"),
   ] {
-    expect after(examples) == next
+    expect with_dates.after(examples) == next
   }
 
-  expect rival(each("30/12/2024|31/12/2024", "Dec 30, 2024|Dec 31, 2024")) is none
-  expect best("1/1/2024|02/1/2024") fails :nothing_fits
+  expect with_dates.rival(each("30/12/2024|31/12/2024", "Dec 30, 2024|Dec 31, 2024")) is none
+  expect with_dates.best("1/1/2024|02/1/2024") fails :nothing_fits
 }
 
 test "long names beat short, whatever cycles are passed" {
-  cycles = each(series.calendar, [series.short_months], [])
-  expect after("30 May 2024|31 May 2024", 1, cycles) == "1 June 2024"
-  expect rival("30 May 2024|31 May 2024", cycles)?.next() == "1 Jun 2024"
-  expect after("1 Apr 2024|1 May 2024", 1, cycles) == "1 Jun 2024"
+  setup = with_dates.using(each(series.calendar, [series.short_months], []))
+  expect setup.after("30 May 2024|31 May 2024") == "1 June 2024"
+  expect setup.rival("30 May 2024|31 May 2024")?.next() == "1 Jun 2024"
+  expect setup.after("1 Apr 2024|1 May 2024") == "1 Jun 2024"
 
   // A step of days comes after that, and the short names never show here.
-  expect rival("1 May 2026|1 May 2027", cycles)?.next() == "30 April 2028"
+  expect setup.rival("1 May 2026|1 May 2027")?.next() == "30 April 2028"
 }
 
 test "a label may have several dates and other counters" {
   invoices = "Invoice 0098 due 2024-11-30|Invoice 0099 due 2024-12-31"
-  expect after(invoices, 2) == "Invoice 0100 due 2025-01-31|Invoice 0101 due 2025-02-28"
-  expect best(invoices).moving_count() == 2
-  expect after("2024-01-01 to 2024-01-31|2024-02-01 to 2024-02-29", 2)
+  expect with_dates.after(invoices, 2) == "Invoice 0100 due 2025-01-31|Invoice 0101 due 2025-02-28"
+  expect with_dates.best(invoices).moving_count() == 2
+  expect with_dates.after("2024-01-01 to 2024-01-31|2024-02-01 to 2024-02-29", 2)
     == "2024-03-01 to 2024-03-31|2024-04-01 to 2024-04-30"
 
   wings = Cycle(["North", "North East", "Room 1"])
-  expect after("North 2024-01-30|North East 2024-01-31", 1, [wings]) == "Room 1 2024-02-01"
+  expect with_dates.using([wings]).after("North 2024-01-30|North East 2024-01-31")
+    == "Room 1 2024-02-01"
 }
 
 test "in a lone label, a date goes up by one unit and ranks as an unpadded number" {
-  expect after("Minutes 2024-12-31.mp4") == "Minutes 2025-01-01.mp4"
-  expect after("Store 1234 2024-12") == "Store 1234 2025-01"
-  expect after("IMG_20240131_0042.jpg") == "IMG_20240131_0043.jpg"
-  expect after("INV-2024-03-1099") == "INV-2024-03-1100"
-  expect after("No. 007 of 2024-01-31") == "No. 008 of 2024-01-31"
-  expect after("2024-01-31 B") == "2024-02-01 B"
-  expect after("Q2 of 2024-01-31") == "Q3 of 2024-01-31"
-  expect rival("2024-01-31") is none
+  expect with_dates.after("Minutes 2024-12-31.mp4") == "Minutes 2025-01-01.mp4"
+  expect with_dates.after("Store 1234 2024-12") == "Store 1234 2025-01"
+  expect with_dates.after("IMG_20240131_0042.jpg") == "IMG_20240131_0043.jpg"
+  expect with_dates.after("INV-2024-03-1099") == "INV-2024-03-1100"
+  expect with_dates.after("No. 007 of 2024-01-31") == "No. 008 of 2024-01-31"
+  expect with_dates.after("2024-01-31 B") == "2024-02-01 B"
+  expect with_dates.after("Q2 of 2024-01-31") == "Q3 of 2024-01-31"
+  expect with_dates.rival("2024-01-31") is none
 }
 
 test "dates that no step fits are refused, though their parts could count" {
-  expect best("2024-01-01|2024-01-15|2024-02-01") fails :nothing_fits
-  expect best("2024-01-01|2024-02-02|2024-03-03") fails :nothing_fits
+  expect with_dates.best("2024-01-01|2024-01-15|2024-02-01") fails :nothing_fits
+  expect with_dates.best("2024-01-01|2024-02-02|2024-03-03") fails :nothing_fits
 }
 
 test "anything else is read as with dates off" {
-  expect after("Part 2024-01-31|Part 2024-01-32") == "Part 2024-01-33"
+  expect with_dates.after("Part 2024-01-31|Part 2024-01-32") == "Part 2024-01-33"
   examples = each(
     "1899-12-30|1899-12-31",
     "2100-12-30|2100-12-31",
@@ -123,80 +110,84 @@ test "anything else is read as with dates off" {
     "30 DEC 2024|31 DEC 2024",
     "28/02/2023|29/02/2023",
   )
-  expect fit(examples) == fit(examples, order: none)
+  expect with_dates.fit(examples) == with_calendar.fit(examples)
 }
 
 test "where forms overlap, the earliest is read, and no cycle reads part of it" {
-  expect after("30-12-2024-01-15|31-12-2024-01-15") == "01-01-2025-01-15"
-  expect after("2024-01-30-01-2025|2024-01-31-01-2025") == "2024-02-01-01-2025"
-  expect after("2024-12-31", 1, [Cycle.of_numbers(1, 31)]) == "2025-01-01"
-  expect after("No 31-12-2024-11 B", 1, [Cycle(["No 31-12-", "x"])]) == "No 31-12-2024-12 B"
-  expect rival("No 31-12-2024-11 B", [Cycle(["No 31-12-", "x"])])?.next() == "No 01-01-2025-11 B"
-  expect rival("No 31 Dec 2024", [Cycle(["No 31 Dec", "x"])]) is none
+  expect with_dates.after("30-12-2024-01-15|31-12-2024-01-15") == "01-01-2025-01-15"
+  expect with_dates.after("2024-01-30-01-2025|2024-01-31-01-2025") == "2024-02-01-01-2025"
+  expect with_dates.using([Cycle.of_numbers(1, 31)]).after("2024-12-31") == "2025-01-01"
+  expect with_dates.using([Cycle(["No 31-12-", "x"])]).after("No 31-12-2024-11 B")
+    == "No 31-12-2024-12 B"
+  expect with_dates.using([Cycle(["No 31-12-", "x"])]).rival("No 31-12-2024-11 B")?.next()
+    == "No 01-01-2025-11 B"
+  expect with_dates.using([Cycle(["No 31 Dec", "x"])]).rival("No 31 Dec 2024") is none
 }
 
 test "a cycle's name that ends in a date's weekday or month doesn't break the date" {
   classes = "Gym Mon 1 Jan 2024|Swim Wed 3 Jan 2024"
-  with_days = series.calendar + [Cycle(["Gym Mon", "Swim Wed", "Run Fri"])]
-  expect best(classes, with_days) fails :nothing_fits
-  expect after(classes, 2, series.calendar + [Cycle(["Gym", "Swim", "Run"])])
+  with_days = with_dates.adding([Cycle(["Gym Mon", "Swim Wed", "Run Fri"])])
+  expect with_days.best(classes) fails :nothing_fits
+  expect with_dates.adding([Cycle(["Gym", "Swim", "Run"])]).after(classes, 2)
     == "Run Fri 5 Jan 2024|Gym Sun 7 Jan 2024"
 
-  seasons = series.calendar + [Cycle(["Winter Mar", "Spring Jun", "Summer Sep", "Fall Dec"])]
-  expect best("Summer Sep 30, 2024|Fall Dec 31, 2024", seasons) fails :nothing_fits
+  with_seasons = with_dates.adding([Cycle(["Winter Mar", "Spring Jun", "Summer Sep", "Fall Dec"])])
+  expect with_seasons.best("Summer Sep 30, 2024|Fall Dec 31, 2024") fails :nothing_fits
 }
 
 test "the number of a quarter doesn't begin a date" {
   order = each(DateOrder.all)
-  ends = fit("Q1 Mar 2024|Q2 Jun 2024|Q3 Sep 2024", order: order).best()
+  ends = with_dates.in_order(order).best("Q1 Mar 2024|Q2 Jun 2024|Q3 Sep 2024")
   expect ends.later(2) == ["Q4 Dec 2024", "Q1 Mar 2025"] and ends.previous() == "Q4 Dec 2023"
 
-  starts = fit("Q1 Jan 2024|Q2 Apr 2024|Q3 Jul 2024|Q4 Oct 2024", order: order).best()
+  starts = with_dates.in_order(order).best("Q1 Jan 2024|Q2 Apr 2024|Q3 Jul 2024|Q4 Oct 2024")
   expect starts.next() == "Q1 Jan 2025"
-  expect after("Q4 Dec 2024") == "Q4 Jan 2025"
-  expect after("Store 1234 Q4 Dec 2024") == "Store 1234 Q4 Jan 2025"
+  expect with_dates.after("Q4 Dec 2024") == "Q4 Jan 2025"
+  expect with_dates.after("Store 1234 Q4 Dec 2024") == "Store 1234 Q4 Jan 2025"
 }
 
 test "nor does the number that ends a name in a cycle of the caller's" {
-  terms = series.calendar + [Cycle(["Term 1", "Term 2", "Term 3"])]
-  expect after("Term 1 Jan 2024|Term 2 May 2024|Term 3 Sep 2024", 1, terms) == "Term 1 Jan 2025"
+  with_terms = with_dates.adding([Cycle(["Term 1", "Term 2", "Term 3"])])
+  expect with_terms.after("Term 1 Jan 2024|Term 2 May 2024|Term 3 Sep 2024") == "Term 1 Jan 2025"
 }
 
 test "a date after a name, or one whose day is a whole name, is still a date" {
-  expect after("Q1 31 Mar 2024|Q2 30 Jun 2024", 2) == "Q3 30 Sep 2024|Q4 31 Dec 2024"
+  expect with_dates.after("Q1 31 Mar 2024|Q2 30 Jun 2024", 2) == "Q3 30 Sep 2024|Q4 31 Dec 2024"
 
   days = Cycle.of_numbers(1, 31, 2)
-  expect after("28 Feb 2024|29 Feb 2024", 1, each(series.calendar, []) + [days]) == "1 Mar 2024"
+  expect with_dates.using(each(series.calendar, []) + [days]).after("28 Feb 2024|29 Feb 2024")
+    == "1 Mar 2024"
 }
 
 test "a name only hides a date if it's one cycle's in every example, and starts where a name may" {
   (first, second) = (Cycle(["Lot 30", "x"]), Cycle(["Lot 31", "x"]))
   lots = "Lot 30 Jan 2024|Lot 31 Jan 2024"
-  expect after(lots, 1, [Cycle(["Lot 30", "Lot 31"])]) == "Lot 30 Jan 2025"
-  expect after(lots, 1, each([first], [second], [first, second])) == "Lot 1 Feb 2024"
-  expect after("FAQ4 Dec 2024") == "FAQ5 Dec 2024"
+  expect with_dates.using([Cycle(["Lot 30", "Lot 31"])]).after(lots) == "Lot 30 Jan 2025"
+  expect with_dates.using(each([first], [second], [first, second])).after(lots) == "Lot 1 Feb 2024"
+  expect with_dates.after("FAQ4 Dec 2024") == "FAQ5 Dec 2024"
 
   // A name may follow a stem, but not fewer shared letters.
   parts = [Cycle(["a30", "b31"])]
-  expect after("filea30 Jan 2024|fileb31 Jan 2024", 1, parts) == "filea30 Jan 2025"
-  expect after("fia30 Jan 2024|fib31 Jan 2024", 1, parts) == "fic1 Feb 2024"
+  expect with_dates.using(parts).after("filea30 Jan 2024|fileb31 Jan 2024") == "filea30 Jan 2025"
+  expect with_dates.using(parts).after("fia30 Jan 2024|fib31 Jan 2024") == "fic1 Feb 2024"
 }
 
 test "a name hides no date that begins with its year or a month's name" {
-  expect after("FY2024-12", 1, [Cycle(["FY2024", "FY2025"])]) == "FY2025-01"
-  expect after("Dec 31 2024", 1, [Cycle(["Dec 30", "Dec 31"])]) == "Jan 1 2025"
+  expect with_dates.using([Cycle(["FY2024", "FY2025"])]).after("FY2024-12") == "FY2025-01"
+  expect with_dates.using([Cycle(["Dec 30", "Dec 31"])]).after("Dec 31 2024") == "Jan 1 2025"
 }
 
 test "a number after one or two letters isn't the day before a month's name" {
-  expect after("P1 Jan 2024|P2 Feb 2024") == "P3 Mar 2024"
-  expect after("P01 Jan 2024|P02 Feb 2024|P03 Mar 2024") == "P04 Apr 2024"
-  expect after("P1-Jan-2024|P2-Feb-2024") == "P3-Mar-2024"
-  expect after("Budget v2 Dec 2024") == "Budget v2 Jan 2025"
-  expect after("FY25 Nov 2024|FY25 Dec 2024") == "FY25 Jan 2025"
-  expect rival("FY25 Nov 2024|FY25 Dec 2024")?.next() == "FY26 Jan 2024"
-  expect after("P1 Jan 2024 due 2024-01-31|P2 Feb 2024 due 2024-02-29", 2)
+  expect with_dates.after("P1 Jan 2024|P2 Feb 2024") == "P3 Mar 2024"
+  expect with_dates.after("P01 Jan 2024|P02 Feb 2024|P03 Mar 2024") == "P04 Apr 2024"
+  expect with_dates.after("P1-Jan-2024|P2-Feb-2024") == "P3-Mar-2024"
+  expect with_dates.after("Budget v2 Dec 2024") == "Budget v2 Jan 2025"
+  expect with_dates.after("FY25 Nov 2024|FY25 Dec 2024") == "FY25 Jan 2025"
+  expect with_dates.rival("FY25 Nov 2024|FY25 Dec 2024")?.next() == "FY26 Jan 2024"
+  expect with_dates.after("P1 Jan 2024 due 2024-01-31|P2 Feb 2024 due 2024-02-29", 2)
     == "P3 Mar 2024 due 2024-03-31|P4 Apr 2024 due 2024-04-30"
-  expect after("WE21-Jan-2024|WE28-Jan-2024", 1, each(series.calendar, [])) == "WE35-Jan-2024"
+  expect with_dates.using(each(series.calendar, [])).after("WE21-Jan-2024|WE28-Jan-2024")
+    == "WE35-Jan-2024"
 }
 
 test "a date after any other word, or in any other form, is still a date" {
@@ -211,47 +202,51 @@ test "a date after any other word, or in any other form, is still a date" {
     ("e\u{301}a31 Jan 2024", "e\u{301}a1 Feb 2024"),
     ("ZZ30 Jan 2024|AAA31 Jan 2024", "AAB1 Feb 2024"),
   ] {
-    expect after(examples) == next
+    expect with_dates.after(examples) == next
   }
 }
 
 test "a number that's a name's in one example and a code's in another still begins a date" {
-  expect after("ZZ30 Jan 2024|AAA31 Jan 2024", 1, [Cycle(["AAA31", "x"])]) == "AAB1 Feb 2024"
+  expect with_dates.using([Cycle(["AAA31", "x"])]).after("ZZ30 Jan 2024|AAA31 Jan 2024")
+    == "AAB1 Feb 2024"
 }
 
 test "a false date takes no weekday from a real one, and hides no date that overlaps it" {
   periods = [Cycle(["Mon 1", "Mon 2"])]
-  expect best("2024-01-08 - Mon 1 Jan 2024|2024-01-15 - Mon 1 Jan 2024", periods).texts
+  expect with_dates.using(periods)
+      .best("2024-01-08 - Mon 1 Jan 2024|2024-01-15 - Mon 1 Jan 2024").texts
     == ["", " 1 Jan 2024"]
-  expect after("Q1 Mar 2024-03-30|Q1 Mar 2024-03-31") == "Q1 Mar 2024-04-01"
+  expect with_dates.after("Q1 Mar 2024-03-30|Q1 Mar 2024-03-31") == "Q1 Mar 2024-04-01"
 }
 
 test "an underscore can join a false date's year to the next date's day, and a space can't" {
-  expect after("Q1 Jan 2024_11.01.2024|Q1 Jan 2024_12.01.2024") == "Q1 Jan 2025_01.01.2024"
-  expect after("Q1 Jan 2024 11.01.2024|Q1 Jan 2024 12.01.2024") == "Q1 Jan 2024 13.01.2024"
+  expect with_dates.after("Q1 Jan 2024_11.01.2024|Q1 Jan 2024_12.01.2024")
+    == "Q1 Jan 2025_01.01.2024"
+  expect with_dates.after("Q1 Jan 2024 11.01.2024|Q1 Jan 2024 12.01.2024")
+    == "Q1 Jan 2024 13.01.2024"
 }
 
 test "any date is returned directly, back to year 1" {
-  daily = best("2024-01-01|2024-01-02")
+  daily = with_dates.best("2024-01-01|2024-01-02")
   expect daily.label_at(3_000_000) == "10237-09-21"
   expect daily.label_at(-738_885) == "0001-01-01" and daily.label_at(-738_886) is none
   expect daily.label_at(Int.max_value()) == "25252734927768578-07-27"
-  expect best("202402|202401").later(1 << 50) fails RanOut { available: 2023 * 12 }
-  expect after("20240101|120240101") == "220240101"
+  expect with_dates.best("202402|202401").later(1 << 50) fails RanOut { available: 2023 * 12 }
+  expect with_dates.after("20240101|120240101") == "220240101"
 }
 
 test "a printed series gives each date's step" {
-  expect "{best("2024-01-01|2024-01-08")}" == "\{2024-01-01 +7 days}"
-  expect "{best("2024-01-02|2024-01-01")}" == "\{2024-01-02 -1 day}"
-  expect "{best("2024-06-30|2024-09-30")}" == "\{2024-06-30 +3 months on day 31}"
-  expect "{best("2024-06")}" == "\{2024-06 +1 month}"
+  expect "{with_dates.best("2024-01-01|2024-01-08")}" == "\{2024-01-01 +7 days}"
+  expect "{with_dates.best("2024-01-02|2024-01-01")}" == "\{2024-01-02 -1 day}"
+  expect "{with_dates.best("2024-06-30|2024-09-30")}" == "\{2024-06-30 +3 months on day 31}"
+  expect "{with_dates.best("2024-06")}" == "\{2024-06 +1 month}"
 }
 
 test "a weekday is part of its date, whatever cycles are passed" {
-  cycles = each(series.calendar, [])
+  setup = with_dates.using(each(series.calendar, []))
   days = "Sun 29 Dec 2024|Mon 30 Dec 2024"
-  expect after(days, 2, cycles) == "Tue 31 Dec 2024|Wed 1 Jan 2025"
-  expect best(days, cycles).moving_count() == 1 and rival(days, cycles) is none
+  expect setup.after(days, 2) == "Tue 31 Dec 2024|Wed 1 Jan 2025"
+  expect setup.best(days).moving_count() == 1 and setup.rival(days) is none
   for (examples, next) in [
     ("2024-11-15 (Fri)|2024-12-15 (Sun)", "2025-01-15 (Wed)"),
     ("Wednesday, January 31, 2024", "Thursday, February 1, 2024"),
@@ -260,51 +255,53 @@ test "a weekday is part of its date, whatever cycles are passed" {
     ("7Mon — 1.1.2024 (Monday)|8Thu — 1.2.2024 (Thursday)", "9Fri — 1.3.2024 (Friday)"),
     ("2024-01-01.Mon", "2024-01-02.Tue"),
   ] {
-    expect after(examples, 1, cycles) == next
+    expect setup.after(examples) == next
   }
 }
 
 test "a weekday isn't a date's if it's wrong, parted from it and unchanging, or beside a month" {
-  expect after("Sunday service 2024-02-18|Sunday service 2024-02-25") == "Sunday service 2024-03-03"
-  expect after("Mon 2024-01-01|Mon 2024-02-01") == "Mon 2024-03-01"
-  expect after("2024-01-01 Mon|2024-02-01 Tue") == "2024-03-01 Wed"
-  expect after("Mon 2024-01|Thu 2024-02") == "Sun 2024-03"
-  expect after("2024-01 Mon|2024-02 Thu") == "2024-03 Sun"
+  expect with_dates.after("Sunday service 2024-02-18|Sunday service 2024-02-25")
+    == "Sunday service 2024-03-03"
+  expect with_dates.after("Mon 2024-01-01|Mon 2024-02-01") == "Mon 2024-03-01"
+  expect with_dates.after("2024-01-01 Mon|2024-02-01 Tue") == "2024-03-01 Wed"
+  expect with_dates.after("Mon 2024-01|Thu 2024-02") == "Sun 2024-03"
+  expect with_dates.after("2024-01 Mon|2024-02 Thu") == "2024-03 Sun"
   gap = each(" é ", " 第 ", " 7 ", " ٧ ")
-  expect after("2024-04-01{gap}Mon|2024-07-01{gap}Mon") == "2024-10-01{gap}Mon"
-  expect after("Mon{gap}2024-04-01|Mon{gap}2024-07-01") == "Mon{gap}2024-10-01"
+  expect with_dates.after("2024-04-01{gap}Mon|2024-07-01{gap}Mon") == "2024-10-01{gap}Mon"
+  expect with_dates.after("Mon{gap}2024-04-01|Mon{gap}2024-07-01") == "Mon{gap}2024-10-01"
 }
 
 test "one that changes is its date's beyond any letter or digit" {
   gap = each(" é ", " 第 ", " 7 ", " ٧ ")
-  expect after("Mon{gap}2024-01-01|Thu{gap}2024-02-01") == "Fri{gap}2024-03-01"
-  expect after("2024-01-01{gap}Mon|2024-02-01{gap}Thu") == "2024-03-01{gap}Fri"
+  expect with_dates.after("Mon{gap}2024-01-01|Thu{gap}2024-02-01") == "Fri{gap}2024-03-01"
+  expect with_dates.after("2024-01-01{gap}Mon|2024-02-01{gap}Thu") == "2024-03-01{gap}Fri"
 }
 
 test "a counter between a date and its weekday is refused, since the weekday could go wrong" {
-  skies = series.calendar + [Cycle(["☀", "☾"])]
-  expect best("Mon ☀ 2024-01-01|Thu ☾ 2024-02-01", skies) fails :nothing_fits
-  expect best("2024-01-01 ☀ Monday|2024-01-01 ☾ Monday", skies) fails :nothing_fits
+  with_skies = with_dates.adding([Cycle(["☀", "☾"])])
+  expect with_skies.best("Mon ☀ 2024-01-01|Thu ☾ 2024-02-01") fails :nothing_fits
+  expect with_skies.best("2024-01-01 ☀ Monday|2024-01-01 ☾ Monday") fails :nothing_fits
 
-  expect after("Mon ☀ 2024-01-01|Thu ☀ 2024-02-01", 1, skies) == "Fri ☀ 2024-03-01"
-  expect after("Mon ☀ 2024-01-01|Tue ☾ 2024-02-01", 1, skies) == "Wed ☀ 2024-03-01"
-  expect after("☀ Mon 2024-01-01|☾ Thu 2024-02-01", 1, skies) == "☀ Fri 2024-03-01"
+  expect with_skies.after("Mon ☀ 2024-01-01|Thu ☀ 2024-02-01") == "Fri ☀ 2024-03-01"
+  expect with_skies.after("Mon ☀ 2024-01-01|Tue ☾ 2024-02-01") == "Wed ☀ 2024-03-01"
+  expect with_skies.after("☀ Mon 2024-01-01|☾ Thu 2024-02-01") == "☀ Fri 2024-03-01"
 }
 
 test "a word that only starts like a weekday isn't one" {
-  expect after("2024-01-01 Money") == "2024-01-02 Money"
-  expect best("2024-01-01 Mon|2024-01-02 Tues") fails :nothing_fits
+  expect with_dates.after("2024-01-01 Money") == "2024-01-02 Money"
+  expect with_dates.best("2024-01-01 Mon|2024-01-02 Tues") fails :nothing_fits
 }
 
 test "a weekday that's right for the dates on both sides stays with its own" {
-  expect after("Mon 1 Jan 2024 - Mon 8 Jan 2024") == "Mon 1 Jan 2024 - Tue 9 Jan 2024"
-  expect after("Mon 1.1.2024 Mon 8.1.2024 Mon") == "Mon 1.1.2024 Tue 9.1.2024 Tue"
-  expect after("1.1.2024 - Mon, 8.1.2024 - Mon") == "1.1.2024 - Mon, 9.1.2024 - Tue"
-  expect after("2024-01-01 - Monday 1 January 2024") == "2024-01-01 - Tuesday 2 January 2024"
-  expect rival("2024-01-01 Mon 2024-01-08")?.next() == "2024-01-02 Tue 2024-01-08"
+  expect with_dates.after("Mon 1 Jan 2024 - Mon 8 Jan 2024") == "Mon 1 Jan 2024 - Tue 9 Jan 2024"
+  expect with_dates.after("Mon 1.1.2024 Mon 8.1.2024 Mon") == "Mon 1.1.2024 Tue 9.1.2024 Tue"
+  expect with_dates.after("1.1.2024 - Mon, 8.1.2024 - Mon") == "1.1.2024 - Mon, 9.1.2024 - Tue"
+  expect with_dates.after("2024-01-01 - Monday 1 January 2024")
+    == "2024-01-01 - Tuesday 2 January 2024"
+  expect with_dates.rival("2024-01-01 Mon 2024-01-08")?.next() == "2024-01-02 Tue 2024-01-08"
 }
 
-fn with_shifts() -> List<Cycle> { series.calendar + [shifts] }
+const with_shifts = with_dates.adding([shifts])
 
 test "a date that isn't moving takes a carry, one unit for each turn" {
   for (examples, next) in [
@@ -314,75 +311,76 @@ test "a date that isn't moving takes a carry, one unit for each turn" {
     ("2024-12 Late|2024-12 Night", "2025-01 Early"),
     ("2024-02-29 Night|2024-03-01 Early", "2024-03-01 Late"),
   ] {
-    expect after(examples, 1, with_shifts()) == next
-    expect best(examples, with_shifts()).moving_count() == 1
+    expect with_shifts.after(examples) == next
+    expect with_shifts.best(examples).moving_count() == 1
   }
 
-  expect after("2024-01-31 run 2|2024-01-31 run 3|2024-02-01 run 1", 3)
+  expect with_dates.after("2024-01-31 run 2|2024-01-31 run 3|2024-02-01 run 1", 3)
     == "2024-02-01 run 2|2024-02-01 run 3|2024-02-02 run 1"
 }
 
 test "a date takes the carry of the caller's cycle before a number does" {
   number = each("7", "123456789", "2024")
-  expect after("{number} Night, 2024-02-29", 1, with_shifts()) == "{number} Early, 2024-03-01"
+  expect with_shifts.after("{number} Night, 2024-02-29") == "{number} Early, 2024-03-01"
 }
 
 test "a date that changes draws no carry away from a number, just as a weekday doesn't" {
-  expect after("Week 1 day 5, Mon|Week 2 day 1, Tue") == "Week 2 day 2, Wed"
-  expect after("Week 1 day 5, 2024-01-01|Week 2 day 1, 2024-01-02") == "Week 2 day 2, 2024-01-03"
+  expect with_dates.after("Week 1 day 5, Mon|Week 2 day 1, Tue") == "Week 2 day 2, Wed"
+  expect with_dates.after("Week 1 day 5, 2024-01-01|Week 2 day 1, 2024-01-02")
+    == "Week 2 day 2, 2024-01-03"
 }
 
 test "a ready-made cycle only moves a date if the examples show it" {
-  expect after("2024-10-15 Q3|2024-10-15 Q4") == "2024-10-15 Q1"
-  expect after("2024-10 Q4|2024-11 Q1", 4) == "2024-11 Q2|2024-11 Q3|2024-11 Q4|2024-12 Q1"
-  expect after("FY24 Q3 as of 2024-10-15|FY24 Q4 as of 2024-10-15") == "FY25 Q1 as of 2024-10-15"
+  expect with_dates.after("2024-10-15 Q3|2024-10-15 Q4") == "2024-10-15 Q1"
+  expect with_dates.after("2024-10 Q4|2024-11 Q1", 4)
+    == "2024-11 Q2|2024-11 Q3|2024-11 Q4|2024-12 Q1"
+  expect with_dates.after("FY24 Q3 as of 2024-10-15|FY24 Q4 as of 2024-10-15")
+    == "FY25 Q1 as of 2024-10-15"
 
   stores = "Store 1234 Q3 2024-10-15|Store 1234 Q4 2024-10-15"
-  expect after(stores) == "Store 1235 Q1 2024-10-15"
-  expect rival(stores)?.next() == "Store 1234 Q1 2024-10-15"
+  expect with_dates.after(stores) == "Store 1235 Q1 2024-10-15"
+  expect with_dates.rival(stores)?.next() == "Store 1234 Q1 2024-10-15"
 
   // Nor does its carry pass the date.
-  expect after("7 2024-10-15 Nov|7 2024-10-15 Dec") == "7 2024-10-15 Jan"
-  expect rival("7 2024-10-15 Nov|7 2024-10-15 Dec")?.next() == "7 2024-10-16 Jan"
+  expect with_dates.after("7 2024-10-15 Nov|7 2024-10-15 Dec") == "7 2024-10-15 Jan"
+  expect with_dates.rival("7 2024-10-15 Nov|7 2024-10-15 Dec")?.next() == "7 2024-10-16 Jan"
 }
 
 test "a date gives no carry, and takes none if it's moving" {
-  expect rival("7 2024-12-30|7 2024-12-31") is none
-  expect after("2024-01-01 Late|2024-01-02 Night", 1, with_shifts()) == "2024-01-03 Early"
-  expect rival("2024-01-01 Late|2024-01-02 Night", with_shifts()) is none
-  expect after("2024-01-15 Night|2024-02-15 Early", 1, with_shifts()) == "2024-03-15 Late"
-  expect best(
-    "2024-01-01 Late|2024-01-02 Night|2024-01-04 Early",
-    with_shifts(),
-  ) fails :nothing_fits
+  expect with_dates.rival("7 2024-12-30|7 2024-12-31") is none
+  expect with_shifts.after("2024-01-01 Late|2024-01-02 Night") == "2024-01-03 Early"
+  expect with_shifts.rival("2024-01-01 Late|2024-01-02 Night") is none
+  expect with_shifts.after("2024-01-15 Night|2024-02-15 Early") == "2024-03-15 Late"
+  expect with_shifts.best("2024-01-01 Late|2024-01-02 Night|2024-01-04 Early") fails :nothing_fits
 }
 
 test "a rival is reported even if it differs on just one leap day" {
   // The numbers leave nine labels, and 2100 is no leap year.
   examples = "0 8 2097-02-28|1 7 2098-02-28"
-  expect best(examples).later(7)[5..] == ["7 1 2104-02-29", "8 0 2105-02-28"]
-  expect rival(examples)?.later(7) is some(later)
+  expect with_dates.best(examples).later(7)[5..] == ["7 1 2104-02-29", "8 0 2105-02-28"]
+  expect with_dates.rival(examples)?.later(7) is some(later)
     and later[5..] == ["7 1 2104-02-28", "8 0 2105-02-28"]
 }
 
 test "days that always give the same dates as months aren't a rival" {
-  expect rival("2000-05-31|2400-05-31") is none
-  expect rival("31 May 2000|31 May 2400") is none
-  expect rival("2001-04-30|2005-04-30")?.label_at(25) == "2101-05-01"
+  expect with_dates.rival("2000-05-31|2400-05-31") is none
+  expect with_dates.rival("31 May 2000|31 May 2400") is none
+  expect with_dates.rival("2001-04-30|2005-04-30")?.label_at(25) == "2101-05-01"
 }
 
 test "another step for a date is a better rival than a less likely range" {
-  expect after("1.9 2024-01-15|2.1 2024-02-15") == "2.2 2024-03-15"
-  expect rival("1.9 2024-01-15|2.1 2024-02-15")?.next() == "2.2 2024-03-17"
-  expect rival("1.9 2024-01-15|2.1 2024-01-16")?.next() == "2.3 2024-01-17"
+  expect with_dates.after("1.9 2024-01-15|2.1 2024-02-15") == "2.2 2024-03-15"
+  expect with_dates.rival("1.9 2024-01-15|2.1 2024-02-15")?.next() == "2.2 2024-03-17"
+  expect with_dates.rival("1.9 2024-01-15|2.1 2024-01-16")?.next() == "2.3 2024-01-17"
 }
 
 test "the README's limits on dates are right" {
-  expect after("30/12/24|31/12/24") == "32/12/24"
-  expect after("2024-01-31 22:00|2024-01-31 23:00") == "2024-01-31 24:00"
-  expect after("Issue 11 Nov 2024|Issue 12 Dec 2024") == "Issue 12 Jan 2025"
-  expect after("Issue 11, Nov 2024|Issue 12, Dec 2024") == "Issue 13, Jan 2025"
-  expect after("Sunday service 2024-02-18") == "Monday service 2024-02-18"
-  expect after("logs/2024/11.01.2024|logs/2024/12.01.2024") == "logs/2025/01.01.2024"
-  expect after("app-1.2.2024-01-30.log|app-1.2.2024-01-31.log") == "app-1.2.2024-01-32.log"
+  expect with_dates.after("30/12/24|31/12/24") == "32/12/24"
+  expect with_dates.after("2024-01-31 22:00|2024-01-31 23:00") == "2024-01-31 24:00"
+  expect with_dates.after("Issue 11 Nov 2024|Issue 12 Dec 2024") == "Issue 12 Jan 2025"
+  expect with_dates.after("Issue 11, Nov 2024|Issue 12, Dec 2024") == "Issue 13, Jan 2025"
+  expect with_dates.after("Sunday service 2024-02-18") == "Monday service 2024-02-18"
+  expect with_dates.after("logs/2024/11.01.2024|logs/2024/12.01.2024") == "logs/2025/01.01.2024"
+  expect with_dates.after("app-1.2.2024-01-30.log|app-1.2.2024-01-31.log")
+    == "app-1.2.2024-01-32.log"
 }

@@ -1,9 +1,44 @@
 // What the tests in this folder share. The model in model/ uses none of it.
 
 import random
-import series { Cycle, Fit, Series }
+import series { Cycle, DateOrder, Fit, Series }
 import time
 import ./model/dates { DateStyle }
+
+// What a test passes to `infer` besides its examples. Its methods take those with | between them,
+// as in `with_calendar.after("Q3 2024|Q4 2024")`.
+pub data Setup { cycles: List<Cycle> = [], order: DateOrder? = none, working_days: Bool = false }
+
+// Each of these adds one thing to the one before it.
+pub const no_cycles = Setup {}
+pub const with_calendar = Setup { ..no_cycles, cycles: series.calendar }
+pub const with_dates = Setup { ..with_calendar, order: :day_first }
+pub const with_working_days = Setup { ..with_dates, working_days: true }
+
+pub fn with_cycles(cycles: [Cycle]) -> Setup { Setup { cycles } }
+
+// Lists more cycles after its own.
+pub fn Setup.adding(self, cycles: [Cycle]) -> Setup { Setup { ..self, cycles: @cycles + cycles } }
+
+// Lists these cycles in place of its own.
+pub fn Setup.using(self, cycles: [Cycle]) -> Setup { Setup { ..self, cycles } }
+
+pub fn Setup.in_order(self, order: DateOrder?) -> Setup { Setup { ..self, order } }
+
+pub fn Setup.fit(self, examples: Str) -> Fit {
+  series.infer(labels(examples), @cycles, @order, @working_days)
+}
+
+pub fn Setup.best(self, examples: Str) -> Series { @fit(examples).best() }
+
+pub fn Setup.rival(self, examples: Str) -> Series? {
+  if @fit(examples) is :ambiguous(_, other) { other } else { none }
+}
+
+// Returns the winner's next labels, with | between them.
+pub fn Setup.after(self, examples: Str, count: Size = 1) -> Text {
+  @best(examples).later(count).join("|")
+}
 
 pub const shifts: Cycle = cycle_of(["Early", "Late", "Night"])
 
