@@ -1,8 +1,8 @@
-// Tests that file names keep their extension. Labels are written with | between them.
+// Tests that file names keep their extension.
 
 import random
-import series { Cycle, DateOrder, Fit }
-import ./helpers { labels, pick, shifts }
+import series { Cycle }
+import ./helpers { labels, pick, shifts, with_calendar, with_dates }
 
 type Piece = Int where 0 <= it < 16
 type Start = Int where 0 <= it < 6
@@ -39,34 +39,30 @@ test "a lone file name with something else to count keeps its extension in every
   }
 }
 
-fn fit(examples: Str, cycles: [Cycle] = [], order: DateOrder? = none) -> Fit {
-  series.infer(labels(examples), series.calendar + cycles, order)
-}
-
 test "two file names keep an extension that's the same in both" {
-  order = each(none, some(DateOrder.day_first))
-  expect fit("Report Nov.mp4|Report Dec.mp4", [], order) is :ambiguous(best, rival)
+  setup = each(with_calendar, with_dates)
+  expect setup.fit("Report Nov.mp4|Report Dec.mp4") is :ambiguous(best, rival)
     and best.next() == "Report Jan.mp4"
     and rival.next() == "Report Jan.mp5"
-  expect fit("Report Jan.mp4|Report Feb.mp4", [], order).best().previous() == "Report Dec.mp4"
+  expect setup.best("Report Jan.mp4|Report Feb.mp4").previous() == "Report Dec.mp4"
 
-  years = fit("Report 2024 Nov.mp4|Report 2024 Dec.mp4", [Cycle.of_numbers(1, 12)], order)
+  years = setup.adding([Cycle.of_numbers(1, 12)]).fit("Report 2024 Nov.mp4|Report 2024 Dec.mp4")
   expect years.best().next() == "Report 2025 Jan.mp4"
 }
 
 test "an extension that changes in the examples, or is a cycle's name, still counts" {
-  order = each(none, some(DateOrder.day_first))
-  expect fit("take 1.mp3|take 1.mp4", [], order).best().next() == "take 1.mp5"
-  expect fit("Nov.mp4|Dec.mp4|Jan.mp5", [], order).best().next() == "Feb.mp5"
-  expect fit("Nov.mp4|Dec.mp4", [Cycle(["mp4", "avi"])], order).best().next() == "Jan.avi"
+  setup = each(with_calendar, with_dates)
+  expect setup.best("take 1.mp3|take 1.mp4").next() == "take 1.mp5"
+  expect setup.best("Nov.mp4|Dec.mp4|Jan.mp5").next() == "Feb.mp5"
+  expect setup.adding([Cycle(["mp4", "avi"])]).best("Nov.mp4|Dec.mp4").next() == "Jan.avi"
 }
 
 test "a cycle's name that runs into the extension only counts first if it can't change it" {
   mixed = [Cycle(["a.mp4", "b.mp4", "c.avi"])]
-  expect fit("a.mp4|b.mp4", mixed).best().next() == "c.mp4"
-  expect fit("7 b.mp4", mixed).best().next() == "8 b.mp4"
-  expect fit("a.mp4|b.mp4", [Cycle(["a.mp4", "b.mp4"])]).best().next() == "a.mp4"
-  expect fit("Nov.mp4|Dec.mp4", [Cycle([".mp4", ".avi"])]).best().next() == "Jan.avi"
+  expect with_calendar.adding(mixed).best("a.mp4|b.mp4").next() == "c.mp4"
+  expect with_calendar.adding(mixed).best("7 b.mp4").next() == "8 b.mp4"
+  expect with_calendar.adding([Cycle(["a.mp4", "b.mp4"])]).best("a.mp4|b.mp4").next() == "a.mp4"
+  expect with_calendar.adding([Cycle([".mp4", ".avi"])]).best("Nov.mp4|Dec.mp4").next() == "Jan.avi"
 }
 
 const endings: List<Text> = [".mp4", ".MP3", ".B2", ".m4a", ".mpZ", ".bz2", ".jpg"]
@@ -121,11 +117,11 @@ test "a lone file name with a date keeps its extension, though a cycle has part 
     ("Podcast 2024-01.mp3", "Podcast 2024-02.mp3"),
     ("backup-20240131.tar.bz2", "backup-20240201.tar.bz2"),
   ] {
-    expect fit(label, [Cycle.of_numbers(1, 12)], :day_first) is :ambiguous(best, _)
+    expect with_dates.adding([Cycle.of_numbers(1, 12)]).fit(label) is :ambiguous(best, _)
       and best.next() == next
   }
 
-  expect fit("2024-01.B2", [Cycle(["A", "B", "C"])], :day_first).best().next() == "2024-02.B2"
+  expect with_dates.adding([Cycle(["A", "B", "C"])]).best("2024-01.B2").next() == "2024-02.B2"
 }
 
 const date_forms: List<Text> = ["2024-01-31", "2024-01", "20240131", "Fri 5 Jan 2024", "5.1.2024"]

@@ -1,69 +1,63 @@
 // Tests that a number which isn't a year stays as it is, in a label that has several cycles and a
-// year. Labels are written with | between them.
+// year.
 
 import random
-import series { Cycle, DateOrder, Fit }
-import ./helpers { labels, pick }
-
-const orders: List<DateOrder?> = [none, :day_first]
-
-fn fit(examples: Str, order: DateOrder? = none, cycles: [Cycle] = series.calendar) -> Fit {
-  series.infer(labels(examples), cycles, order)
-}
-
-fn after(examples: Str, order: DateOrder? = none, count: Size = 1) -> Text {
-  fit(examples, order).best().later(count).join("|")
-}
+import series { Cycle }
+import ./helpers { pick, with_calendar, with_cycles, with_dates }
 
 test "a store's number stays when there's a cycle on each side of the year" {
-  (order, end) = (each(orders), each("", " v2"))
-  found = fit("Store 1234 Q3 2024 (Jul-Sep){end}|Store 1234 Q4 2024 (Oct-Dec){end}", order)
+  (setup, end) = (each(with_calendar, with_dates), each("", " v2"))
+  found = setup.fit("Store 1234 Q3 2024 (Jul-Sep){end}|Store 1234 Q4 2024 (Oct-Dec){end}")
   expect found.best().next() == "Store 1234 Q1 2025 (Jan-Mar){end}"
   expect found.best().label_at(-3) == "Store 1234 Q4 2023 (Oct-Dec){end}"
   expect found is :ambiguous(_, _)
 }
 
 test "nor does a flat's or an account's number take a second cycle's carry" {
-  order = each(orders)
-  expect after("Flat 12 rent Oct 2024, due Nov|Flat 12 rent Nov 2024, due Dec", order, 2)
+  setup = each(with_calendar, with_dates)
+  expect setup.after("Flat 12 rent Oct 2024, due Nov|Flat 12 rent Nov 2024, due Dec", 2)
     == "Flat 12 rent Dec 2024, due Jan|Flat 12 rent Jan 2025, due Feb"
-  expect after("Sep 2024 Q3 Acct 40010|Dec 2024 Q4 Acct 40010", order) == "Mar 2025 Q1 Acct 40010"
-  expect after("Store 1234 Jul-Sep 2024|Store 1234 Oct-Dec 2024", order)
-    == "Store 1234 Jan-Mar 2025"
+  expect setup.after("Sep 2024 Q3 Acct 40010|Dec 2024 Q4 Acct 40010") == "Mar 2025 Q1 Acct 40010"
+  expect setup.after("Store 1234 Jul-Sep 2024|Store 1234 Oct-Dec 2024") == "Store 1234 Jan-Mar 2025"
 }
 
 test "a quarter that can't reach the year, a second year and a carry that's shown still count" {
-  order = each(orders)
-  expect after("FY24 Q3 Mar 2024|FY24 Q4 Jun 2024", order) == "FY25 Q1 Sep 2024"
-  expect after("Nov 2024 - Nov 2025|Dec 2024 - Dec 2025", order) == "Jan 2025 - Jan 2026"
-  expect fit("Vol 7 Nov/Dec 2024|Vol 8 Jan/Feb 2025", order).best().later(6).last()
-    == "Vol 9 Jan/Feb 2026"
+  setup = each(with_calendar, with_dates)
+  expect setup.after("FY24 Q3 Mar 2024|FY24 Q4 Jun 2024") == "FY25 Q1 Sep 2024"
+  expect setup.after("Nov 2024 - Nov 2025|Dec 2024 - Dec 2025") == "Jan 2025 - Jan 2026"
+  expect setup.best("Vol 7 Nov/Dec 2024|Vol 8 Jan/Feb 2025").later(6).last() == "Vol 9 Jan/Feb 2026"
 }
 
 test "a day doesn't keep its month from the year" {
-  expect after("Oct 15, 2024 - Nov 15|Nov 15, 2024 - Dec 15") == "Dec 15, 2024 - Jan 15"
+  expect with_calendar.after("Oct 15, 2024 - Nov 15|Nov 15, 2024 - Dec 15")
+    == "Dec 15, 2024 - Jan 15"
 }
 
 test "a number that's spared isn't handed to a quarter that can't reach the year" {
-  expect after("Q3 of 1234 Jul-Sep 2024|Q4 of 1234 Oct-Dec 2024") == "Q1 of 1234 Jan-Mar 2025"
-  expect after("24 Q3 1234 Jul-Sep 2024|24 Q4 1234 Oct-Dec 2024") == "25 Q1 1234 Jan-Mar 2025"
+  expect with_calendar.after("Q3 of 1234 Jul-Sep 2024|Q4 of 1234 Oct-Dec 2024")
+    == "Q1 of 1234 Jan-Mar 2025"
+  expect with_calendar.after("24 Q3 1234 Jul-Sep 2024|24 Q4 1234 Oct-Dec 2024")
+    == "25 Q1 1234 Jan-Mar 2025"
 }
 
 test "another number doesn't lead a moving year to take a carry that another cycle gives it" {
-  expect after("Mar Q4 2024 Sat page 7|Apr Q1 2025 Sun page 7") == "May Q2 2025 Mon page 7"
+  expect with_calendar.after("Mar Q4 2024 Sat page 7|Apr Q1 2025 Sun page 7")
+    == "May Q2 2025 Mon page 7"
 }
 
 test "the reading that moves the number is still a rival" {
-  expect fit("Vol 7 Jul/Aug 2024|Vol 7 Sep/Oct 2024") is :ambiguous(best, rival)
+  expect with_calendar.fit("Vol 7 Jul/Aug 2024|Vol 7 Sep/Oct 2024") is :ambiguous(best, rival)
     and best.later(2).last() == "Vol 7 Jan/Feb 2025"
     and rival.later(2).last() == "Vol 8 Jan/Feb 2025"
 }
 
 test "the README's limits on several cycles are right" {
-  expect after("Vol 7 Sep/Oct 2024|Vol 7 Nov/Dec 2024") == "Vol 7 Jan/Feb 2025"
-  expect after("Store 1234 Q3 Sep 2024|Store 1234 Q4 Dec 2024") == "Store 1235 Q1 Mar 2025"
-  expect after("Store 1234 Jul-Sep 2024|Store 1234 Oct-Dec 2025") == "Store 1235 Jan-Mar 2026"
-  expect after("FY2025 Q1 (Oct-Dec)|FY2025 Q2 (Jan-Mar)") == "FY2025 Q2 (Apr-Jun)"
+  expect with_calendar.after("Vol 7 Sep/Oct 2024|Vol 7 Nov/Dec 2024") == "Vol 7 Jan/Feb 2025"
+  expect with_calendar.after("Store 1234 Q3 Sep 2024|Store 1234 Q4 Dec 2024")
+    == "Store 1235 Q1 Mar 2025"
+  expect with_calendar.after("Store 1234 Jul-Sep 2024|Store 1234 Oct-Dec 2025")
+    == "Store 1235 Jan-Mar 2026"
+  expect with_calendar.after("FY2025 Q1 (Oct-Dec)|FY2025 Q2 (Jan-Mar)") == "FY2025 Q2 (Apr-Jun)"
 
   cycles = series.calendar + [Cycle(["Alice", "Bob", "Carol"]), Cycle.of_numbers(0, 59, 2)]
   for (examples, next) in [
@@ -71,7 +65,7 @@ test "the README's limits on several cycles are right" {
     ("Store 12 Nov 2024|Store 12 Dec 2024", "Store 13 Jan 2024"),
     ("IMG_58.jpg|IMG_59.jpg", "IMG_00.jpg"),
   ] {
-    expect fit(examples, cycles: cycles).best().next() == next
+    expect with_cycles(cycles).best(examples).next() == next
   }
 }
 

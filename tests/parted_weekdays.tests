@@ -1,42 +1,34 @@
-// Tests weekdays that have words or numbers between them and their dates. Labels are written with |
-// between them.
+// Tests weekdays that have words or numbers between them and their dates.
 
 import random
-import series { Cycle, Fit }
+import series { Cycle }
 import time
-import ./helpers { labels, offered, pick, shifts, written }
+import ./helpers { labels, offered, pick, shifts, with_dates, with_working_days, written }
 import ./model/dates { DateStyle }
-
-fn fit(examples: Str, cycles: [Cycle] = series.calendar, working_days: Bool = false) -> Fit {
-  series.infer(labels(examples), cycles, :day_first, working_days)
-}
-
-fn after(examples: Str, cycles: [Cycle] = series.calendar, working_days: Bool = false) -> Text {
-  fit(examples, cycles, working_days).best().later(1)[0]
-}
 
 test "a weekday follows its date over a weekend, though a word is between them" {
   standups = "Thursday standup 2024-01-04|Friday standup 2024-01-05"
-  expect after(standups, working_days: true) == "Monday standup 2024-01-08"
-  expect after("{standups}|Monday standup 2024-01-08", working_days: true)
+  expect with_working_days.after(standups) == "Monday standup 2024-01-08"
+  expect with_working_days.after("{standups}|Monday standup 2024-01-08")
     == "Tuesday standup 2024-01-09"
 }
 
 test "it follows a step of months too, and the rival's step of days" {
-  expect fit("Fri report 2024-11-15|Sun report 2024-12-15") is :ambiguous(best, rival)
+  expect with_dates.fit("Fri report 2024-11-15|Sun report 2024-12-15") is :ambiguous(best, rival)
     and best.next() == "Wed report 2025-01-15"
     and rival.next() == "Tue report 2025-01-14"
 }
 
 test "text between them that never changes stays fixed" {
-  expect after("Sunday the 7 January 2024|Monday the 8 January 2024")
+  expect with_dates.after("Sunday the 7 January 2024|Monday the 8 January 2024")
     == "Tuesday the 9 January 2024"
-  expect after("2024-01-06 09:00 Sat|2024-01-07 09:00 Sun") == "2024-01-08 09:00 Mon"
+  expect with_dates.after("2024-01-06 09:00 Sat|2024-01-07 09:00 Sun") == "2024-01-08 09:00 Mon"
 }
 
 test "a weekday that never changes, or is wrong for the date, doesn't belong to it" {
-  expect after("Sun Life 2024-09-15|Sun Life 2024-12-15") == "Sun Life 2025-03-15"
-  expect after("Thu standup 2024-01-05|Fri standup 2024-01-06") == "Sat standup 2024-01-07"
+  expect with_dates.after("Sun Life 2024-09-15|Sun Life 2024-12-15") == "Sun Life 2025-03-15"
+  expect with_dates.after("Thu standup 2024-01-05|Fri standup 2024-01-06")
+    == "Sat standup 2024-01-07"
 }
 
 // Both dates are on the same weekdays in the examples, but the 15th steps by months.
@@ -53,54 +45,53 @@ test "a weekday that suits two dates goes to the one with no other, or else the 
     first = frame.replace("M", "2024-01-15").replace("D", "2024-01-08").replace("?", "Mon")
     second = frame.replace("M", "2024-02-15").replace("D", "2024-01-11").replace("?", "Thu")
     third = expected.replace("M", "2024-03-15").replace("D", "2024-01-14")
-    expect after("{first}|{second}") == third
+    expect with_dates.after("{first}|{second}") == third
   }
 }
 
 test "both weekdays before a date are part of it, even if they suit an earlier date too" {
   terms =
     "Mon 1 Jan 2024 to Monday eve, Mon 8 Jan 2024|Tue 2 Jan 2024 to Tuesday eve, Tue 9 Jan 2024"
-  expect fit(terms).best().counters.size == 2
+  expect with_dates.best(terms).counters.size == 2
 }
 
 test "a weekday stays right when the text between it and its date counts" {
   takes = "Thu take 7 2024-01-04|Fri take 8 2024-01-05"
-  expect after(takes) == "Sat take 9 2024-01-06"
-  expect after(takes, working_days: true) == "Mon take 9 2024-01-08"
-  expect after(takes, []) == "Sat take 9 2024-01-06"
-  expect after("2024-01-06 09:00 Sat|2024-01-07 10:00 Sun") == "2024-01-08 11:00 Mon"
-  expect fit("Fri take 7 2024-11-15|Sun take 8 2024-12-15") is :ambiguous(best, rival)
+  expect with_dates.after(takes) == "Sat take 9 2024-01-06"
+  expect with_working_days.after(takes) == "Mon take 9 2024-01-08"
+  expect with_dates.using([]).after(takes) == "Sat take 9 2024-01-06"
+  expect with_dates.after("2024-01-06 09:00 Sat|2024-01-07 10:00 Sun") == "2024-01-08 11:00 Mon"
+  expect with_dates.fit("Fri take 7 2024-11-15|Sun take 8 2024-12-15") is :ambiguous(best, rival)
     and best.next() == "Wed take 9 2025-01-15"
     and rival.next() == "Tue take 9 2025-01-14"
 
-  with_shifts = series.calendar + [shifts]
-  expect after("Mon Night 2024-01-01|Tue Early 2024-01-02", with_shifts) == "Tue Late 2024-01-02"
+  expect with_dates.adding([shifts]).after("Mon Night 2024-01-01|Tue Early 2024-01-02")
+    == "Tue Late 2024-01-02"
 }
 
 test "a weekday in a cycle's names is refused if they'd leave the date behind" {
   classes = [Cycle(["Mon Gym", "Wed Swim", "Fri Run"])]
-  expect fit("Mon Gym 1 Jan 2024|Wed Swim 3 Jan 2024", classes) fails :nothing_fits
+  expect with_dates.using(classes).fit("Mon Gym 1 Jan 2024|Wed Swim 3 Jan 2024") fails :nothing_fits
 }
 
 test "a weekday that's always right as a cycle's name isn't refused" {
-  expect after("Sun week 1 2024-01-07|Mon week 2 2024-01-08") == "Tue week 2 2024-01-09"
-  expect after("2024-01-06 W01 Sat|2024-01-07 W01 Sun|2024-01-08 W02 Mon") == "2024-01-09 W02 Tue"
-  expect after("W1 Sat run 2024-01-06|W1 Sun run 2024-01-07|W2 Mon run 2024-01-08")
+  expect with_dates.after("Sun week 1 2024-01-07|Mon week 2 2024-01-08") == "Tue week 2 2024-01-09"
+  expect with_dates.after("2024-01-06 W01 Sat|2024-01-07 W01 Sun|2024-01-08 W02 Mon")
+    == "2024-01-09 W02 Tue"
+  expect with_dates.after("W1 Sat run 2024-01-06|W1 Sun run 2024-01-07|W2 Mon run 2024-01-08")
     == "W2 Tue run 2024-01-09"
-  expect after("W1 Sat take 7 2024-01-06|W1 Sun take 8 2024-01-07") == "W2 Mon take 9 2024-01-08"
+  expect with_dates.after("W1 Sat take 7 2024-01-06|W1 Sun take 8 2024-01-07")
+    == "W2 Mon take 9 2024-01-08"
 
   classes = [Cycle(labels("Mon Gym|Tue Swim|Wed Run|Thu Row|Fri Ski"))]
-  expect after("Thu Row 2024-01-04|Fri Ski 2024-01-05", classes, working_days: true)
+  expect with_working_days.using(classes).after("Thu Row 2024-01-04|Fri Ski 2024-01-05")
     == "Mon Gym 2024-01-08"
-  expect after(
-    "Mon Gym 2024-01-01 Mon to 2024-01-08|Tue Swim 2024-01-02 Tue to 2024-01-09",
-    classes,
-    working_days: true,
-  ) == "Wed Run 2024-01-03 Wed to 2024-01-10"
-  expect after(
-    "Mon AM run 1 2024-01-01|Mon PM run 2 2024-01-01|Tue AM run 1 2024-01-02",
-    series.calendar + [Cycle(["AM", "PM"])],
-  ) == "Tue PM run 2 2024-01-02"
+  expect with_working_days.using(classes)
+      .after("Mon Gym 2024-01-01 Mon to 2024-01-08|Tue Swim 2024-01-02 Tue to 2024-01-09")
+    == "Wed Run 2024-01-03 Wed to 2024-01-10"
+  expect with_dates.adding([Cycle(["AM", "PM"])])
+      .after("Mon AM run 1 2024-01-01|Mon PM run 2 2024-01-01|Tue AM run 1 2024-01-02")
+    == "Tue PM run 2 2024-01-02"
 }
 
 // Returns dates that step by days, working days or months, or by a day for every three.
