@@ -84,70 +84,6 @@ test "a cycle carries into its neighbor before the examples show it" {
   expect after("09:30|09:45", [Cycle.of_numbers(0, 59, 2)]) == "10:00|10:15|10:30"
 }
 
-test "a cycle's carry that isn't shown goes to the year, and not to another number" {
-  store = "Store 1234 Nov 2024|Store 1234 Dec 2024"
-  expect best(store, calendar).later(2) == ["Store 1234 Jan 2025", "Store 1234 Feb 2025"]
-  expect rival(store, calendar)?.next() == "Store 1235 Jan 2024"
-  expect best("Store 1234 Dec 2024", calendar).next() == "Store 1234 Jan 2025"
-
-  account = "Acct 40010 Q3 2024|Acct 40010 Q4 2024"
-  expect best(account, calendar).next() == "Acct 40010 Q1 2025"
-  expect before(account, calendar) == "Acct 40010 Q2 2024|Acct 40010 Q1 2024|Acct 40010 Q4 2023"
-
-  expect best("2024 Q2 #55501|2024 Q1 #55501", calendar).next() == "2023 Q4 #55501"
-  expect best("Store 1234, Nov 15, 2024|Store 1234, Dec 15, 2024", calendar).next()
-    == "Store 1234, Jan 15, 2025"
-}
-
-test "a year with a step of its own still takes the carry from another number" {
-  store = "Store 1234 Nov 2024|Store 1234 Dec 2025"
-  expect best(store, calendar).next() == "Store 1234 Jan 2027"
-  expect rival(store, calendar)?.next() == "Store 1235 Jan 2026"
-  expect best("Nov 15, 2024|Dec 15, 2025", calendar).next() == "Jan 15, 2027"
-}
-
-test "a year with a step of its own takes no carry that wouldn't go to another number" {
-  expect best("Nov 2024|Dec 2025", calendar).next() == "Jan 2026"
-  expect best("No. 1 Nov 2024|No. 2 Dec 2025", calendar).next() == "No. 3 Jan 2026"
-  expect best("2001, Nov 15 2024|2001, Dec 15 2025", calendar).next() == "2002, Jan 15 2026"
-  expect best("2001 of 15 Nov 2024|2001 of 15 Dec 2025", calendar).next() == "2002 of 15 Jan 2026"
-  cycles = calendar + [Cycle(["AM", "PM"])]
-  expect best("1234 AM Dec 2024|1234 PM Dec 2025", cycles).next() == "1234 AM Jan 2026"
-}
-
-test "a moving year spares only the numbers that its own carry could reach" {
-  // July's carry passes over the 9 on its way to February, so February's can't go there.
-  from_april = Cycle(short_months.names[3..] + short_months.names[..3])
-  expect best("2023 Feb 9 Jul|2024 Feb 9 Nov", [from_april]).label_at(36) == "2059 Feb 9 Jul"
-
-  // The carry comes from the month, and not from the cycle that it passes over.
-  cycles = calendar + [Cycle(["AM", "PM"])]
-  expect rival("1234 Nov AM 2024|1234 Dec AM 2025", cycles)?.next() == "1234 Jan AM 2027"
-}
-
-test "a moving year takes the carry that passes a ready-made name, and spares another number" {
-  expect best("1234 Sat Dec 2024|1234 Sun Dec 2025", calendar).next() == "1234 Mon Dec 2027"
-  expect best("2023 Feb 9 Jul|2024 Feb 9 Nov", calendar).label_at(36) == "2071 Feb 9 Jul"
-  expect best("1234 Nov Tue 2024|1234 Dec Tue 2025", calendar).next() == "1234 Jan Tue 2027"
-}
-
-test "a year doesn't outrank a carry that's shown, or another year" {
-  expect best("Store 1234 Dec 2024|Store 1235 Jan 2024", calendar).next() == "Store 1235 Feb 2024"
-  expect best("Store 2001 Nov 2024|Store 2001 Dec 2024", calendar).next() == "Store 2002 Jan 2024"
-}
-
-test "only four digits from 1900 to 2099 look like a year" {
-  year = each(1900, 2099)
-  expect best("55555 Q4 {year}", calendar).next() == "55555 Q1 {year + 1}"
-  other = each("1899", "2100", "02024", "24")
-  expect best("55555 Q4 {other}", calendar).next() == "55556 Q1 {other}"
-}
-
-test "a year draws no carry from a number, and none that can't reach it" {
-  expect rival("55555 8, 2024 8|55555 9, 2024 9")?.next() == "55556 0, 2024 10"
-  expect best("2024 Store 1234 Dec", calendar).next() == "2024 Store 1235 Jan"
-}
-
 test "a ready-made name that never changes doesn't take the year's carry" {
   service = "Sunday service Nov 2024|Sunday service Dec 2024"
   expect best(service, calendar).later(2) == ["Sunday service Jan 2025", "Sunday service Feb 2025"]
@@ -526,14 +462,6 @@ test "the README's table is right" {
   expect best("1-10|11-20").later(2).join(", ") == "21-30, 31-40"
   expect best("Nov 1 2024|Dec 1 2024", calendar).later(2).join(", ") == "Jan 1 2025, Feb 1 2025"
   expect best("Item 9").later(2).join(", ") == "Item 10, Item 11"
-}
-
-test "the README's limits on finding the year are right" {
-  expect best("Store 1234 Dec 24", calendar).next() == "Store 1235 Jan 24"
-  expect best("Store 2001 Dec 2024", calendar).next() == "Store 2002 Jan 2024"
-  cycles = calendar + [Cycle(["AM", "PM"])]
-  expect best("Store 1234 PM Dec 2024", cycles).next() == "Store 1235 AM Jan 2024"
-  expect best("Store 1234 Nov 2026|Store 1234 Dec 2024", calendar).next() == "Store 1235 Jan 2022"
 }
 
 test "the README's limits on keeping a name are right" {

@@ -40,6 +40,11 @@ pub fn Setup.after(self, examples: Str, count: Size = 1) -> Text {
   @best(examples).later(count).join("|")
 }
 
+// Returns the winner's earlier labels, nearest first, with | between them.
+pub fn Setup.before(self, examples: Str, count: Size = 1) -> Text {
+  @best(examples).earlier(count).join("|")
+}
+
 pub const shifts: Cycle = cycle_of(["Early", "Late", "Night"])
 
 // Makes a cycle where a failure can't be passed on, as in a constant.
