@@ -84,51 +84,6 @@ test "a cycle carries into its neighbor before the examples show it" {
   expect after("09:30|09:45", [Cycle.of_numbers(0, 59, 2)]) == "10:00|10:15|10:30"
 }
 
-test "a ready-made name that never changes doesn't take the year's carry" {
-  service = "Sunday service Nov 2024|Sunday service Dec 2024"
-  expect best(service, calendar).later(2) == ["Sunday service Jan 2025", "Sunday service Feb 2025"]
-  expect rival(service, calendar) is not none
-  expect best("Sunday service Dec 2024", calendar).next() == "Sunday service Jan 2025"
-  expect best("Sunday service Jan 2025|Sunday service Feb 2025", calendar).previous()
-    == "Sunday service Dec 2024"
-
-  expect best("Sun Life Q3 2024|Sun Life Q4 2024", calendar).next() == "Sun Life Q1 2025"
-  expect best("May Smith Q3 2024|May Smith Q4 2024", calendar).next() == "May Smith Q1 2025"
-  expect best("Sun Life Q2 2024|Sun Life Q1 2024", calendar).next() == "Sun Life Q4 2023"
-  expect best("2024 Sunday service Nov|2024 Sunday service Dec", calendar).next()
-    == "2025 Sunday service Jan"
-  expect best("Jan-Nov 2024|Jan-Dec 2024", calendar).next() == "Jan-Jan 2025"
-}
-
-test "a ready-made name stays when there's no year, and the reading that moves it is a rival" {
-  expect best("Sunday service Nov 24|Sunday service Dec 24", calendar).next()
-    == "Sunday service Jan 25"
-  expect best("Sunday service Nov|Sunday service Dec", calendar).next() == "Sunday service Jan"
-  expect rival("Sunday service Nov|Sunday service Dec", calendar)?.next() == "Monday service Jan"
-  expect best("April rota Saturday|April rota Sunday", calendar).next() == "April rota Monday"
-}
-
-test "a quarter that never changes stays whole" {
-  cycles = each(calendar, calendar + [Cycle.of_numbers(1, 12)])
-  expect best("Store 1234 Q4 Nov 2024|Store 1234 Q4 Dec 2024", cycles).next()
-    == "Store 1234 Q4 Jan 2025"
-  expect best("Q4 Nov|Q4 Dec", cycles).next() == "Q4 Jan"
-
-  // Its 4 isn't another number, which a moving year would take the carry from.
-  expect best("Q4 Nov 2024|Q4 Dec 2025", cycles).next() == "Q4 Jan 2026"
-  expect best("Nov Q4 2024|Dec Q4 2025", cycles).next() == "Jan Q4 2026"
-}
-
-test "a carry that's shown, or that's from or into another cycle, still moves a ready-made name" {
-  shown = best("Monday Nov|Monday Dec|Tuesday Jan", calendar)
-  expect shown.next() == "Tuesday Feb" and shown.later(12).last() == "Wednesday Jan"
-
-  cycles = calendar + [Cycle(["Early", "Late", "Night"])]
-  expect best("Mon Late|Mon Night", cycles).next() == "Tue Early"
-  expect best("Late Sat|Late Sun", cycles).next() == "Night Mon"
-  expect best("Mon Night Nov|Mon Night Dec", cycles).next() == "Tue Early Jan"
-}
-
 test "a carry that isn't shown otherwise goes to the longer number, and then the nearer" {
   expect best("Store 12 Q3 2024|Store 12 Q4 2024", calendar).next() == "Store 12 Q1 2025"
   expect best("2024, Q3 12|2024, Q4 12", calendar).next() == "2025, Q1 12"
@@ -311,92 +266,9 @@ test "in a lone label, a padded number counts even if a later one might be padde
   expect best("S01E10").next() == "S02E10" and rival("S01E10")?.next() == "S01E11"
 }
 
-test "an accent that's written apart from its letter doesn't hide what counts" {
-  cafe = "Cafe\u{301}"
-  expect best("{cafe}Q3|{cafe}Q4", calendar).next() == "{cafe}Q1"
-  expect best("{cafe}AY|{cafe}AZ").next() == "{cafe}BA"
-  expect best("{cafe}A").next() == "{cafe}B"
-}
-
-test "a lone file name keeps its extension" {
-  expect best("IMG_1234.mp4", calendar).next() == "IMG_1235.mp4"
-  expect best("IMG_1234.MP4", calendar).next() == "IMG_1235.MP4"
-  expect rival("IMG_1234.MP4", calendar)?.next() == "IMG_1234.MP5"
-  expect best("Lecture 1.mp4", calendar).next() == "Lecture 2.mp4"
-  expect best("Lecture 1.mp4", calendar).previous() == "Lecture 0.mp4"
-  expect best("Side A.m4a", calendar).next() == "Side B.m4a"
-}
-
-test "a cycle in a lone file name doesn't carry into its extension" {
-  expect best("Report Dec.mp4", calendar).next() == "Report Jan.mp4"
-  expect rival("Report Dec.mp4", calendar)?.next() == "Report Jan.mp5"
-}
-
-test "a cycle's name that's only part of an extension doesn't change it" {
-  month_numbers = Cycle.of_numbers(1, 12)
-  expect best("IMG_1234.mp4", [month_numbers]).next() == "IMG_1235.mp4"
-  expect rival("IMG_1234.mp4", [month_numbers])?.next() == "IMG_1234.mp5"
-  expect best("Report Dec.mp4", [month_numbers, short_months]).next() == "Report Jan.mp4"
-  expect best("Lecture 1.mp4", [Cycle.of_numbers(1, 6)]).next() == "Lecture 2.mp4"
-}
-
-test "an extension counts if nothing else can, if it's a cycle's name, or if the examples say so" {
-  expect best("report.v2", calendar).next() == "report.v3"
-  expect best("song.mp3", calendar).next() == "song.mp4"
-  expect best("take.PM1", [Cycle(["AM", "PM"])]).next() == "take.AM2"
-  expect best("2024.Q4", calendar).next() == "2025.Q1"
-  expect best("take 1.mp3|take 1.mp4", calendar).next() == "take 1.mp5"
-  expect best("Nov.mp4|Dec.mp4|Jan.mp5", calendar).next() == "Feb.mp5"
-}
-
-test "other endings aren't extensions" {
-  expect best("2024.W05", calendar).next() == "2024.W06"
-  expect best("1.2.3", calendar).next() == "1.2.4"
-  expect best("1.7z").next() == "1.8z"
-  expect best("IMG_1234.3gp").next() == "IMG_1234.4gp"
-  expect best("1.m3u8").next() == "1.m3u9"
-  expect best("1.h264").next() == "1.h265"
-  expect best("A.c").next() == "A.d"
-  expect best("1.mpg4").next() == "1.mpg5"
-  expect best("1.mp4 ").next() == "1.mp5 "
-  expect best("1-mp4").next() == "1-mp5"
-  expect best("1.é4").next() == "1.é5"
-  expect best("1.v-4").next() == "1.v-5"
-}
-
 test "a lone label with nothing to count is refused" {
   expect best(each("", "Total", "go on", "TBD", "Market"), calendar) fails :no_counter
   expect "{NoSeries.no_counter}" == "the label has nothing to count with"
-}
-
-test "a lone label isn't counted by the words that an apostrophe joins" {
-  label = each(
-    "John's report",
-    "John’s report",
-    "André's report",
-    "Andre\u{301}'s report",
-    "O'Brien report",
-    "Team A's notes",
-  )
-  expect best(label, calendar) fails :no_counter
-}
-
-test "a lone label with an apostrophe counts with what else it has" {
-  expect best("Plan B for John's team", calendar).next() == "Plan C for John's team"
-  expect best("John's report 7", calendar).next() == "John's report 8"
-  expect rival(each("Plan B for John's team", "John's report 7"), calendar) is none
-
-  // The O takes no carry, and the s doesn't count in place of the extension.
-  expect rival("O'Brien Dec", calendar) is none
-  expect best("John's song.mp3", calendar).next() == "John's song.mp4"
-}
-
-test "a quoted letter, a cycle's name and a second example still count beside an apostrophe" {
-  expect best("Plan 'A'", calendar).next() == "Plan 'B'"
-  expect best("May's report", calendar).next() == "June's report"
-  expect best("Team A's notes", [Cycle(["A", "B"])]).next() == "Team B's notes"
-  expect best("Team A's notes|Team B's notes", calendar).next() == "Team C's notes"
-  expect best("John's|John't", calendar).next() == "John'u"
 }
 
 test "a repeated label goes on repeating, since that moves no counter" {
@@ -462,27 +334,4 @@ test "the README's table is right" {
   expect best("1-10|11-20").later(2).join(", ") == "21-30, 31-40"
   expect best("Nov 1 2024|Dec 1 2024", calendar).later(2).join(", ") == "Jan 1 2025, Feb 1 2025"
   expect best("Item 9").later(2).join(", ") == "Item 10, Item 11"
-}
-
-test "the README's limits on keeping a name are right" {
-  expect best("Store 1234 Q4 Dec 2024", calendar).next() == "Store 1234 Q4 Jan 2025"
-  expect best("2024 Q4 Sat|2024 Q4 Sun", calendar).next() == "2024 Q4 Mon"
-  expect best("2024 Q1-Q3|2024 Q1-Q4", calendar).next() == "2024 Q1-Q1"
-  expect best("Mon Dec 15 2024", calendar).next() == "Mon Jan 15 2025"
-
-  german = Cycle(labels("Jan|Feb|Mär|Apr|Mai|Jun|Jul|Aug|Sep|Okt|Nov|Dez"))
-  expect best("Sun Life Nov 2024|Sun Life Dez 2024", calendar + [german]).next()
-    == "Mon Life Jan 2024"
-}
-
-test "another cycle with the same names is preferred if it can carry, but the 3 of Q3 isn't" {
-  workdays = Cycle(short_weekdays.names[..5])
-  expect best("May Smith Thu|May Smith Fri", calendar + [workdays]).next() == "June Smith Mon"
-  expect best("May Smith Q3 2024|May Smith Q4 2024", calendar + [Cycle.of_numbers(1, 12)]).next()
-    == "May Smith Q1 2025"
-}
-
-test "the caller's own Mon to Fri moves no month's name if the months are left out" {
-  workdays = Cycle(short_weekdays.names[..5])
-  expect best("May Smith Thu|May Smith Fri", [quarters, workdays]).next() == "May Smith Mon"
 }

@@ -3,7 +3,81 @@
 
 import random
 import series { Cycle }
-import ./helpers { pick, shifts }
+import ./helpers { labels, pick, shifts, with_calendar, with_cycles }
+
+test "a ready-made name that never changes doesn't take the year's carry" {
+  service = "Sunday service Nov 2024|Sunday service Dec 2024"
+  expect with_calendar.best(service).later(2)
+    == ["Sunday service Jan 2025", "Sunday service Feb 2025"]
+  expect with_calendar.rival(service) is not none
+  expect with_calendar.best("Sunday service Dec 2024").next() == "Sunday service Jan 2025"
+  expect with_calendar.best("Sunday service Jan 2025|Sunday service Feb 2025").previous()
+    == "Sunday service Dec 2024"
+
+  expect with_calendar.best("Sun Life Q3 2024|Sun Life Q4 2024").next() == "Sun Life Q1 2025"
+  expect with_calendar.best("May Smith Q3 2024|May Smith Q4 2024").next() == "May Smith Q1 2025"
+  expect with_calendar.best("Sun Life Q2 2024|Sun Life Q1 2024").next() == "Sun Life Q4 2023"
+  expect with_calendar.best("2024 Sunday service Nov|2024 Sunday service Dec").next()
+    == "2025 Sunday service Jan"
+  expect with_calendar.best("Jan-Nov 2024|Jan-Dec 2024").next() == "Jan-Jan 2025"
+}
+
+test "a ready-made name stays when there's no year, and the reading that moves it is a rival" {
+  expect with_calendar.best("Sunday service Nov 24|Sunday service Dec 24").next()
+    == "Sunday service Jan 25"
+  expect with_calendar.best("Sunday service Nov|Sunday service Dec").next() == "Sunday service Jan"
+  expect with_calendar.rival("Sunday service Nov|Sunday service Dec")?.next()
+    == "Monday service Jan"
+  expect with_calendar.best("April rota Saturday|April rota Sunday").next() == "April rota Monday"
+}
+
+test "a quarter that never changes stays whole" {
+  setup = each(with_calendar, with_calendar.adding([Cycle.of_numbers(1, 12)]))
+  expect setup.best("Store 1234 Q4 Nov 2024|Store 1234 Q4 Dec 2024").next()
+    == "Store 1234 Q4 Jan 2025"
+  expect setup.best("Q4 Nov|Q4 Dec").next() == "Q4 Jan"
+
+  // Its 4 isn't another number, which a moving year would take the carry from.
+  expect setup.best("Q4 Nov 2024|Q4 Dec 2025").next() == "Q4 Jan 2026"
+  expect setup.best("Nov Q4 2024|Dec Q4 2025").next() == "Jan Q4 2026"
+}
+
+test "a carry that's shown, or that's from or into another cycle, still moves a ready-made name" {
+  shown = with_calendar.best("Monday Nov|Monday Dec|Tuesday Jan")
+  expect shown.next() == "Tuesday Feb" and shown.later(12).last() == "Wednesday Jan"
+
+  with_shifts = with_calendar.adding([shifts])
+  expect with_shifts.best("Mon Late|Mon Night").next() == "Tue Early"
+  expect with_shifts.best("Late Sat|Late Sun").next() == "Night Mon"
+  expect with_shifts.best("Mon Night Nov|Mon Night Dec").next() == "Tue Early Jan"
+}
+
+test "a cycle with only some of the weekdays may move a month, but one with the 3 of Q3 doesn't" {
+  workdays = Cycle(series.short_weekdays.names[..5])
+  expect with_calendar.adding([workdays]).best("May Smith Thu|May Smith Fri").next()
+    == "June Smith Mon"
+  expect with_calendar.adding([Cycle.of_numbers(1, 12)])
+      .best("May Smith Q3 2024|May Smith Q4 2024")
+      .next()
+    == "May Smith Q1 2025"
+}
+
+test "the caller's own Mon to Fri moves no month's name if the months are left out" {
+  workdays = Cycle(series.short_weekdays.names[..5])
+  expect with_cycles([series.quarters, workdays]).best("May Smith Thu|May Smith Fri").next()
+    == "May Smith Mon"
+}
+
+test "the README's limits on keeping a name are right" {
+  expect with_calendar.best("Store 1234 Q4 Dec 2024").next() == "Store 1234 Q4 Jan 2025"
+  expect with_calendar.best("2024 Q4 Sat|2024 Q4 Sun").next() == "2024 Q4 Mon"
+  expect with_calendar.best("2024 Q1-Q3|2024 Q1-Q4").next() == "2024 Q1-Q1"
+  expect with_calendar.best("Mon Dec 15 2024").next() == "Mon Jan 15 2025"
+
+  german = Cycle(labels("Jan|Feb|Mär|Apr|Mai|Jun|Jul|Aug|Sep|Okt|Nov|Dez"))
+  expect with_calendar.adding([german]).best("Sun Life Nov 2024|Sun Life Dez 2024").next()
+    == "Mon Life Jan 2024"
+}
 
 // What else a label can have, in each of three examples.
 const other_parts: List<List<Text>> = [
@@ -88,8 +162,8 @@ fn geared(driving: [Text], driven: [Text], step: Int, is_leftward: Bool) -> List
 
 test "a carry that's shown goes from any ready-made cycle into any other" {
   (driving, driven) = (each(series.calendar), each(series.calendar))
-  labels = geared(driving.names, driven.names, each(1, -1), each(false, true))
-  expect series.infer(labels[..3], series.calendar).best().later(37) == labels[3..]
+  turned = geared(driving.names, driven.names, each(1, -1), each(false, true))
+  expect series.infer(turned[..3], series.calendar).best().later(37) == turned[3..]
 }
 
 test "a carry from or into any other cycle needn't be shown" {
@@ -101,6 +175,6 @@ test "a carry from or into any other cycle needn't be shown" {
   if ready == series.weekdays and other.size() == 7 { return }
 
   (driving, driven) = each((ready, other), (other, ready))
-  labels = geared(driving.names, driven.names, each(1, -1), each(false, true))
-  expect series.infer(labels[..2], [ready, other]).best().later(38) == labels[2..]
+  turned = geared(driving.names, driven.names, each(1, -1), each(false, true))
+  expect series.infer(turned[..2], [ready, other]).best().later(38) == turned[2..]
 }

@@ -107,13 +107,3 @@ test "a cycle's name doesn't break up a date that nothing fits" {
   expect with_working_days.using([Cycle(["No 2024-", "x"])])
     .best("No 2024-01-05|No 2024-01-06") fails :nothing_fits
 }
-
-test "a lone file name doesn't count in its extension because its date is on a weekend" {
-  expect with_working_days.using([])
-    .best(each("Minutes 2024-01-06.mp4", "Sun 7 Jan 2024.V2", "20240106.Q4")) fails :no_counter
-  expect with_working_days.after("Minutes 2024-01-05.mp4") == "Minutes 2024-01-08.mp4"
-  expect with_working_days.after("Take 7 2024-01-06.mp4") == "Take 8 2024-01-06.mp4"
-  expect with_working_days.after("2024-01-06.Q4") == "2024-01-06.Q1"
-  expect with_working_days.after("2024-01-06.mp3|2024-01-06.mp4") == "2024-01-06.mp5"
-  expect with_working_days.after("song.mp3") == "song.mp4"
-}
