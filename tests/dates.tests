@@ -242,65 +242,6 @@ test "a printed series gives each date's step" {
   expect "{with_dates.best("2024-06")}" == "\{2024-06 +1 month}"
 }
 
-test "a weekday is part of its date, whatever cycles are passed" {
-  setup = with_dates.using(each(series.calendar, []))
-  days = "Sun 29 Dec 2024|Mon 30 Dec 2024"
-  expect setup.after(days, 2) == "Tue 31 Dec 2024|Wed 1 Jan 2025"
-  expect setup.best(days).moving_count() == 1 and setup.rival(days) is none
-  for (examples, next) in [
-    ("2024-11-15 (Fri)|2024-12-15 (Sun)", "2025-01-15 (Wed)"),
-    ("Wednesday, January 31, 2024", "Thursday, February 1, 2024"),
-    ("Mon20240101|Thu20240201", "Fri20240301"),
-    ("20240101Monday|20240201Thursday", "20240301Friday"),
-    ("7Mon — 1.1.2024 (Monday)|8Thu — 1.2.2024 (Thursday)", "9Fri — 1.3.2024 (Friday)"),
-    ("2024-01-01.Mon", "2024-01-02.Tue"),
-  ] {
-    expect setup.after(examples) == next
-  }
-}
-
-test "a weekday isn't a date's if it's wrong, parted from it and unchanging, or beside a month" {
-  expect with_dates.after("Sunday service 2024-02-18|Sunday service 2024-02-25")
-    == "Sunday service 2024-03-03"
-  expect with_dates.after("Mon 2024-01-01|Mon 2024-02-01") == "Mon 2024-03-01"
-  expect with_dates.after("2024-01-01 Mon|2024-02-01 Tue") == "2024-03-01 Wed"
-  expect with_dates.after("Mon 2024-01|Thu 2024-02") == "Sun 2024-03"
-  expect with_dates.after("2024-01 Mon|2024-02 Thu") == "2024-03 Sun"
-  gap = each(" é ", " 第 ", " 7 ", " ٧ ")
-  expect with_dates.after("2024-04-01{gap}Mon|2024-07-01{gap}Mon") == "2024-10-01{gap}Mon"
-  expect with_dates.after("Mon{gap}2024-04-01|Mon{gap}2024-07-01") == "Mon{gap}2024-10-01"
-}
-
-test "one that changes is its date's beyond any letter or digit" {
-  gap = each(" é ", " 第 ", " 7 ", " ٧ ")
-  expect with_dates.after("Mon{gap}2024-01-01|Thu{gap}2024-02-01") == "Fri{gap}2024-03-01"
-  expect with_dates.after("2024-01-01{gap}Mon|2024-02-01{gap}Thu") == "2024-03-01{gap}Fri"
-}
-
-test "a counter between a date and its weekday is refused, since the weekday could go wrong" {
-  with_skies = with_dates.adding([Cycle(["☀", "☾"])])
-  expect with_skies.best("Mon ☀ 2024-01-01|Thu ☾ 2024-02-01") fails :nothing_fits
-  expect with_skies.best("2024-01-01 ☀ Monday|2024-01-01 ☾ Monday") fails :nothing_fits
-
-  expect with_skies.after("Mon ☀ 2024-01-01|Thu ☀ 2024-02-01") == "Fri ☀ 2024-03-01"
-  expect with_skies.after("Mon ☀ 2024-01-01|Tue ☾ 2024-02-01") == "Wed ☀ 2024-03-01"
-  expect with_skies.after("☀ Mon 2024-01-01|☾ Thu 2024-02-01") == "☀ Fri 2024-03-01"
-}
-
-test "a word that only starts like a weekday isn't one" {
-  expect with_dates.after("2024-01-01 Money") == "2024-01-02 Money"
-  expect with_dates.best("2024-01-01 Mon|2024-01-02 Tues") fails :nothing_fits
-}
-
-test "a weekday that's right for the dates on both sides stays with its own" {
-  expect with_dates.after("Mon 1 Jan 2024 - Mon 8 Jan 2024") == "Mon 1 Jan 2024 - Tue 9 Jan 2024"
-  expect with_dates.after("Mon 1.1.2024 Mon 8.1.2024 Mon") == "Mon 1.1.2024 Tue 9.1.2024 Tue"
-  expect with_dates.after("1.1.2024 - Mon, 8.1.2024 - Mon") == "1.1.2024 - Mon, 9.1.2024 - Tue"
-  expect with_dates.after("2024-01-01 - Monday 1 January 2024")
-    == "2024-01-01 - Tuesday 2 January 2024"
-  expect with_dates.rival("2024-01-01 Mon 2024-01-08")?.next() == "2024-01-02 Tue 2024-01-08"
-}
-
 const with_shifts = with_dates.adding([shifts])
 
 test "a date that isn't moving takes a carry, one unit for each turn" {

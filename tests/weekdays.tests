@@ -1,10 +1,69 @@
-// Tests weekdays that have words or numbers between them and their dates.
+// Tests which date a weekday belongs to, and that it stays right, whatever is between the two.
 
 import random
 import series { Cycle }
 import time
 import ./helpers { labels, offered, pick, shifts, with_dates, with_working_days, written }
 import ./model/dates { DateStyle }
+
+test "a weekday is part of its date, whatever cycles are passed" {
+  setup = with_dates.using(each(series.calendar, []))
+  days = "Sun 29 Dec 2024|Mon 30 Dec 2024"
+  expect setup.after(days, 2) == "Tue 31 Dec 2024|Wed 1 Jan 2025"
+  expect setup.best(days).moving_count() == 1 and setup.rival(days) is none
+  for (examples, next) in [
+    ("2024-11-15 (Fri)|2024-12-15 (Sun)", "2025-01-15 (Wed)"),
+    ("Wednesday, January 31, 2024", "Thursday, February 1, 2024"),
+    ("Mon20240101|Thu20240201", "Fri20240301"),
+    ("20240101Monday|20240201Thursday", "20240301Friday"),
+    ("7Mon — 1.1.2024 (Monday)|8Thu — 1.2.2024 (Thursday)", "9Fri — 1.3.2024 (Friday)"),
+    ("2024-01-01.Mon", "2024-01-02.Tue"),
+  ] {
+    expect setup.after(examples) == next
+  }
+}
+
+test "a weekday isn't a date's if it's wrong, parted from it and unchanging, or beside a month" {
+  expect with_dates.after("Sunday service 2024-02-18|Sunday service 2024-02-25")
+    == "Sunday service 2024-03-03"
+  expect with_dates.after("Mon 2024-01-01|Mon 2024-02-01") == "Mon 2024-03-01"
+  expect with_dates.after("2024-01-01 Mon|2024-02-01 Tue") == "2024-03-01 Wed"
+  expect with_dates.after("Mon 2024-01|Thu 2024-02") == "Sun 2024-03"
+  expect with_dates.after("2024-01 Mon|2024-02 Thu") == "2024-03 Sun"
+  gap = each(" é ", " 第 ", " 7 ", " ٧ ")
+  expect with_dates.after("2024-04-01{gap}Mon|2024-07-01{gap}Mon") == "2024-10-01{gap}Mon"
+  expect with_dates.after("Mon{gap}2024-04-01|Mon{gap}2024-07-01") == "Mon{gap}2024-10-01"
+}
+
+test "a weekday that changes belongs to its date, beyond any letter or digit" {
+  gap = each(" é ", " 第 ", " 7 ", " ٧ ")
+  expect with_dates.after("Mon{gap}2024-01-01|Thu{gap}2024-02-01") == "Fri{gap}2024-03-01"
+  expect with_dates.after("2024-01-01{gap}Mon|2024-02-01{gap}Thu") == "2024-03-01{gap}Fri"
+}
+
+test "symbols that change between a date and its weekday are refused" {
+  with_skies = with_dates.adding([Cycle(["☀", "☾"])])
+  expect with_skies.best("Mon ☀ 2024-01-01|Thu ☾ 2024-02-01") fails :nothing_fits
+  expect with_skies.best("2024-01-01 ☀ Monday|2024-01-01 ☾ Monday") fails :nothing_fits
+
+  expect with_skies.after("Mon ☀ 2024-01-01|Thu ☀ 2024-02-01") == "Fri ☀ 2024-03-01"
+  expect with_skies.after("Mon ☀ 2024-01-01|Tue ☾ 2024-02-01") == "Wed ☀ 2024-03-01"
+  expect with_skies.after("☀ Mon 2024-01-01|☾ Thu 2024-02-01") == "☀ Fri 2024-03-01"
+}
+
+test "a word that only starts like a weekday isn't a date's weekday" {
+  expect with_dates.after("2024-01-01 Money") == "2024-01-02 Money"
+  expect with_dates.best("2024-01-01 Mon|2024-01-02 Tues") fails :nothing_fits
+}
+
+test "a weekday that's right for the dates on both sides stays with its own" {
+  expect with_dates.after("Mon 1 Jan 2024 - Mon 8 Jan 2024") == "Mon 1 Jan 2024 - Tue 9 Jan 2024"
+  expect with_dates.after("Mon 1.1.2024 Mon 8.1.2024 Mon") == "Mon 1.1.2024 Tue 9.1.2024 Tue"
+  expect with_dates.after("1.1.2024 - Mon, 8.1.2024 - Mon") == "1.1.2024 - Mon, 9.1.2024 - Tue"
+  expect with_dates.after("2024-01-01 - Monday 1 January 2024")
+    == "2024-01-01 - Tuesday 2 January 2024"
+  expect with_dates.rival("2024-01-01 Mon 2024-01-08")?.next() == "2024-01-02 Tue 2024-01-08"
+}
 
 test "a weekday follows its date over a weekend, though a word is between them" {
   standups = "Thursday standup 2024-01-04|Friday standup 2024-01-05"
@@ -13,13 +72,13 @@ test "a weekday follows its date over a weekend, though a word is between them" 
     == "Tuesday standup 2024-01-09"
 }
 
-test "it follows a step of months too, and the rival's step of days" {
+test "a weekday follows a step of months across a word, and the rival's step of days" {
   expect with_dates.fit("Fri report 2024-11-15|Sun report 2024-12-15") is :ambiguous(best, rival)
     and best.next() == "Wed report 2025-01-15"
     and rival.next() == "Tue report 2025-01-14"
 }
 
-test "text between them that never changes stays fixed" {
+test "text that never changes between a weekday and its date stays fixed" {
   expect with_dates.after("Sunday the 7 January 2024|Monday the 8 January 2024")
     == "Tuesday the 9 January 2024"
   expect with_dates.after("2024-01-06 09:00 Sat|2024-01-07 09:00 Sun") == "2024-01-08 09:00 Mon"
@@ -69,7 +128,7 @@ test "a weekday stays right when the text between it and its date counts" {
     == "Tue Late 2024-01-02"
 }
 
-test "a weekday in a cycle's names is refused if they'd leave the date behind" {
+test "a weekday in a cycle's names is refused if those would leave the date behind" {
   classes = [Cycle(["Mon Gym", "Wed Swim", "Fri Run"])]
   expect with_dates.using(classes).fit("Mon Gym 1 Jan 2024|Wed Swim 3 Jan 2024") fails :nothing_fits
 }
@@ -95,7 +154,7 @@ test "a weekday that's always right as a cycle's name isn't refused" {
 }
 
 // Returns dates that step by days, working days or months, or by a day for every three.
-fn drawn_dates(edit rng: random.Rng, count: Size, working_days: Bool) -> List<time.Date> {
+fn drawn_days(edit rng: random.Rng, count: Size, working_days: Bool) -> List<time.Date> {
   first = time.Date { year: 2024, month: 1 + rng.below(12), day: 1 + rng.below(28) }
   (kind, step) = (rng.below(4), pick(edit rng, [1, 1, 2, 3, -1]))
   style = DateStyle {
@@ -130,7 +189,7 @@ test "a weekday goes on just as it does with nothing but symbols before its date
   pair = if rng.below(2) == 0 { "{day}~{date}" } else { "{date}~{day}" }
   (frame, gap) =
     (pick(edit rng, ["*", "Store 1234: *", "#: *", "*: &"]), pick(edit rng, fixed_gaps))
-  chosen = drawn_dates(edit rng, count, working_days)
+  chosen = drawn_days(edit rng, count, working_days)
   if chosen.all(other => other.weekday() == chosen[0].weekday()) { return }
 
   examples: List<Text> = List.filled_by(count, at => {
@@ -170,7 +229,7 @@ fn drawn_word(kind: Int, at: Int, date: time.Date) -> Text {
   }
 }
 
-fn drawn_cycles(edit rng: random.Rng) -> List<Cycle> {
+fn drawn_timetables(edit rng: random.Rng) -> List<Cycle> {
   days = series.short_weekdays.names
   timetable: List<Text> = List.filled_by(7, at => "{days[at]} {sports[at]}")
   own = [shifts.names, sports, copy days[..5], timetable, copy timetable[..5], copy timetable[..3]]
@@ -188,7 +247,7 @@ test "a weekday that changes is right in every label of every reading, whatever'
 ) {
   var rng = random.new(seed)
   working_days = each(false, true)
-  chosen = drawn_dates(edit rng, 2 + rng.below(3), working_days)
+  chosen = drawn_days(edit rng, 2 + rng.below(3), working_days)
   if chosen.all(other => other.weekday() == chosen[0].weekday()) { return }
 
   var parts: List<List<Text>> =
@@ -200,7 +259,7 @@ test "a weekday that changes is right in every label of every reading, whatever'
 
   rng.shuffle(edit parts)
   examples = List.filled_by(chosen.size, at => parts.map(part => part[at]).join(" "))
-  found = series.infer(examples, drawn_cycles(edit rng), :day_first, working_days) catch _ {
+  found = series.infer(examples, drawn_timetables(edit rng), :day_first, working_days) catch _ {
     return
   }
 
