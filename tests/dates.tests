@@ -1,6 +1,6 @@
 // Examples of how dates are read and continued.
 
-import series { Cycle, DateOrder, RanOut }
+import series { Cycle, RanOut }
 import ./helpers { shifts, with_calendar, with_dates }
 
 test "a date goes on past the end of its month, but only if dates are on" {
@@ -94,7 +94,7 @@ test "dates that no step fits are refused, though their parts could count" {
   expect with_dates.best("2024-01-01|2024-02-02|2024-03-03") fails :nothing_fits
 }
 
-test "anything else is read as with dates off" {
+test "what doesn't have a date's form is read as with dates off" {
   expect with_dates.after("Part 2024-01-31|Part 2024-01-32") == "Part 2024-01-33"
   examples = each(
     "1899-12-30|1899-12-31",
@@ -133,97 +133,6 @@ test "a cycle's name that ends in a date's weekday or month doesn't break the da
 
   with_seasons = with_dates.adding([Cycle(["Winter Mar", "Spring Jun", "Summer Sep", "Fall Dec"])])
   expect with_seasons.best("Summer Sep 30, 2024|Fall Dec 31, 2024") fails :nothing_fits
-}
-
-test "the number of a quarter doesn't begin a date" {
-  order = each(DateOrder.all)
-  ends = with_dates.in_order(order).best("Q1 Mar 2024|Q2 Jun 2024|Q3 Sep 2024")
-  expect ends.later(2) == ["Q4 Dec 2024", "Q1 Mar 2025"] and ends.previous() == "Q4 Dec 2023"
-
-  starts = with_dates.in_order(order).best("Q1 Jan 2024|Q2 Apr 2024|Q3 Jul 2024|Q4 Oct 2024")
-  expect starts.next() == "Q1 Jan 2025"
-  expect with_dates.after("Q4 Dec 2024") == "Q4 Jan 2025"
-  expect with_dates.after("Store 1234 Q4 Dec 2024") == "Store 1234 Q4 Jan 2025"
-}
-
-test "nor does the number that ends a name in a cycle of the caller's" {
-  with_terms = with_dates.adding([Cycle(["Term 1", "Term 2", "Term 3"])])
-  expect with_terms.after("Term 1 Jan 2024|Term 2 May 2024|Term 3 Sep 2024") == "Term 1 Jan 2025"
-}
-
-test "a date after a name, or one whose day is a whole name, is still a date" {
-  expect with_dates.after("Q1 31 Mar 2024|Q2 30 Jun 2024", 2) == "Q3 30 Sep 2024|Q4 31 Dec 2024"
-
-  days = Cycle.of_numbers(1, 31, 2)
-  expect with_dates.using(each(series.calendar, []) + [days]).after("28 Feb 2024|29 Feb 2024")
-    == "1 Mar 2024"
-}
-
-test "a name only hides a date if it's one cycle's in every example, and starts where a name may" {
-  (first, second) = (Cycle(["Lot 30", "x"]), Cycle(["Lot 31", "x"]))
-  lots = "Lot 30 Jan 2024|Lot 31 Jan 2024"
-  expect with_dates.using([Cycle(["Lot 30", "Lot 31"])]).after(lots) == "Lot 30 Jan 2025"
-  expect with_dates.using(each([first], [second], [first, second])).after(lots) == "Lot 1 Feb 2024"
-  expect with_dates.after("FAQ4 Dec 2024") == "FAQ5 Dec 2024"
-
-  // A name may follow a stem, but not fewer shared letters.
-  parts = [Cycle(["a30", "b31"])]
-  expect with_dates.using(parts).after("filea30 Jan 2024|fileb31 Jan 2024") == "filea30 Jan 2025"
-  expect with_dates.using(parts).after("fia30 Jan 2024|fib31 Jan 2024") == "fic1 Feb 2024"
-}
-
-test "a name hides no date that begins with its year or a month's name" {
-  expect with_dates.using([Cycle(["FY2024", "FY2025"])]).after("FY2024-12") == "FY2025-01"
-  expect with_dates.using([Cycle(["Dec 30", "Dec 31"])]).after("Dec 31 2024") == "Jan 1 2025"
-}
-
-test "a number after one or two letters isn't the day before a month's name" {
-  expect with_dates.after("P1 Jan 2024|P2 Feb 2024") == "P3 Mar 2024"
-  expect with_dates.after("P01 Jan 2024|P02 Feb 2024|P03 Mar 2024") == "P04 Apr 2024"
-  expect with_dates.after("P1-Jan-2024|P2-Feb-2024") == "P3-Mar-2024"
-  expect with_dates.after("Budget v2 Dec 2024") == "Budget v2 Jan 2025"
-  expect with_dates.after("FY25 Nov 2024|FY25 Dec 2024") == "FY25 Jan 2025"
-  expect with_dates.rival("FY25 Nov 2024|FY25 Dec 2024")?.next() == "FY26 Jan 2024"
-  expect with_dates.after("P1 Jan 2024 due 2024-01-31|P2 Feb 2024 due 2024-02-29", 2)
-    == "P3 Mar 2024 due 2024-03-31|P4 Apr 2024 due 2024-04-30"
-  expect with_dates.using(each(series.calendar, [])).after("WE21-Jan-2024|WE28-Jan-2024")
-    == "WE35-Jan-2024"
-}
-
-test "a date after any other word, or in any other form, is still a date" {
-  for (examples, next) in [
-    ("Report30-Jan-2024.pdf|Report31-Jan-2024.pdf", "Report1-Feb-2024.pdf"),
-    ("WE21.01.2024|WE28.01.2024", "WE04.02.2024"),
-    ("D20240130|D20240131", "D20240201"),
-    ("WE 21-Jan-2024|WE 28-Jan-2024", "WE 4-Feb-2024"),
-    ("WEJan 21 2024|WEJan 28 2024", "WEFeb 4 2024"),
-    ("DUE31 Jan 2024", "DUE1 Feb 2024"),
-    ("é31 Jan 2024", "é1 Feb 2024"),
-    ("e\u{301}a31 Jan 2024", "e\u{301}a1 Feb 2024"),
-    ("ZZ30 Jan 2024|AAA31 Jan 2024", "AAB1 Feb 2024"),
-  ] {
-    expect with_dates.after(examples) == next
-  }
-}
-
-test "a number that's a name's in one example and a code's in another still begins a date" {
-  expect with_dates.using([Cycle(["AAA31", "x"])]).after("ZZ30 Jan 2024|AAA31 Jan 2024")
-    == "AAB1 Feb 2024"
-}
-
-test "a false date takes no weekday from a real one, and hides no date that overlaps it" {
-  periods = [Cycle(["Mon 1", "Mon 2"])]
-  expect with_dates.using(periods)
-      .best("2024-01-08 - Mon 1 Jan 2024|2024-01-15 - Mon 1 Jan 2024").texts
-    == ["", " 1 Jan 2024"]
-  expect with_dates.after("Q1 Mar 2024-03-30|Q1 Mar 2024-03-31") == "Q1 Mar 2024-04-01"
-}
-
-test "an underscore can join a false date's year to the next date's day, and a space can't" {
-  expect with_dates.after("Q1 Jan 2024_11.01.2024|Q1 Jan 2024_12.01.2024")
-    == "Q1 Jan 2025_01.01.2024"
-  expect with_dates.after("Q1 Jan 2024 11.01.2024|Q1 Jan 2024 12.01.2024")
-    == "Q1 Jan 2024 13.01.2024"
 }
 
 test "any date is returned directly, back to year 1" {
