@@ -1,8 +1,40 @@
-// Tests that labels of many counters are answered within a test's time limit, whichever
-// kinds of counter they have together.
+// Tests that many examples, or labels of many counters, are answered within a test's time limit,
+// whichever kinds of counter they have together.
 
 import series { Cycle }
 import time
+import ./helpers { with_calendar, with_cycles }
+
+test "a long list of examples is continued" {
+  examples = List.filled_by(10_000, i => "INV-{2024 + i / 4}-Q{i % 4 + 1}")
+  expect series.infer(examples, series.calendar).best().next() == "INV-4524-Q1"
+}
+
+test "a long list of examples is continued in a long cycle" {
+  tickets = Cycle.of_numbers(0, 99_999, 5)
+  expect series.infer(tickets.names, [tickets]).best().next() == "00000"
+}
+
+// Each of these 20 quarters is also a fixed "Q" and a number, which makes a million readings.
+test "a label with many counters is continued" {
+  expect with_calendar.best("1{" Q4".repeat(20)}|2{" Q1".repeat(20)}").next()
+    == "2{" Q1".repeat(19)} Q2"
+}
+
+test "a long range doesn't slow down a label with many counters" {
+  examples = [("Q3 2024, ", "A9998"), ("Q4 2024, ", "A9999"), ("Q1 2025, ", "B0000")].map(
+    ((quarter, serial)) => quarter.repeat(30) + serial
+  )
+  expect series.infer(examples, series.calendar).best().next() == "Q2 2025, ".repeat(30) + "B0001"
+}
+
+// Each 6 may wrap after 6 or after 9, and the two long numbers run out far away on either side.
+test "a long chain of carries is continued in a series that runs out both ways" {
+  (first, second) = ("170000000000 of 1700000000000", "170000000002 of 1699999999998")
+  examples = "{first}, 1{" 6".repeat(30)}|{second}, 2{" 0".repeat(30)}"
+  expect with_cycles([Cycle.of_numbers(0, 6)]).best(examples).next()
+    == "170000000004 of 1699999999996, 2{" 0".repeat(29)} 1"
+}
 
 // Each part has three examples and the label that follows. The quarters can be read
 // in two ways that give the same labels, and each such pair has to be compared to the end.
