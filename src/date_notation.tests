@@ -9,25 +9,25 @@ fn counting(fields: [DateField], unit: DateUnit) -> Notation {
   :date(DateNotation { fields, unit })
 }
 
-fn written(fields: [DateField], unit: DateUnit, value: Int) -> Text? {
+fn date_text(fields: [DateField], unit: DateUnit, value: Int) -> Text? {
   counting(fields, unit).write(Integer.from_int(value))
 }
 
 test "a year has at least four digits, widens after 9999, and runs out before year 1" {
-  expect written(compact, :days, -1) is none
-  expect written(compact, :days, 0) == "00010101"
-  expect written(dotted, :days, 3_652_058) == "31.12.9999"
-  expect written(named, :days, 3_652_059) == "January 01, 10000"
+  expect date_text(compact, :days, -1) is none
+  expect date_text(compact, :days, 0) == "00010101"
+  expect date_text(dotted, :days, 3_652_058) == "31.12.9999"
+  expect date_text(named, :days, 3_652_059) == "January 01, 10000"
 }
 
 test "months keep their day where they have it" {
-  expect List.filled_by(3, month => written(dotted, :months(30), month))
+  expect List.filled_by(3, month => date_text(dotted, :months(30), month))
     == ["30.1.0001", "28.2.0001", "30.3.0001"]
-  expect written(no_day, :months(1), 12) == "000201"
+  expect date_text(no_day, :months(1), 12) == "000201"
 }
 
 test "working days go from a Friday to a Monday, and a weekend isn't read as one" {
-  expect List.filled_by(7, at => written(dotted, :working_days, at - 1))
+  expect List.filled_by(7, at => date_text(dotted, :working_days, at - 1))
     == [none, "1.1.0001", "2.1.0001", "3.1.0001", "4.1.0001", "5.1.0001", "8.1.0001"]
   expect counting(dotted, :working_days).read(each("6.1.2024", "7.1.2024")) is none
 }

@@ -1,20 +1,11 @@
-import ./counter { Range }
-
-fn number(start: Int, step: Int) -> Counter {
-  Counter(:digits(1), Integer.from_int(start), Integer.from_int(step))
-}
-
-fn wrapping(start: Int, step: Int, low: Int, size: Int) -> Counter {
-  range = Range { low: Integer.from_int(low), size: Integer.from_int(size) }
-  Counter(:digits(2), Integer.from_int(start), Integer.from_int(step), range, :left)
-}
+import ./samples { widening, wrapping }
 
 test "a series runs out just past its last label" {
   start = each(0, 1, 2, 7, 1000, 1 << 62)
-  rising = reading.assemble(["", ""], [number(start, 1)], 1)
+  rising = reading.assemble(["", ""], [widening(start, 1)], 1)
   expect first_missing(rising, :down) == -start - 1 and first_missing(rising, :up) is none
 
-  falling = reading.assemble(["", ""], [number(start, -2)], 1)
+  falling = reading.assemble(["", ""], [widening(start, -2)], 1)
   expect first_missing(falling, :up) == start / 2 + 1 and first_missing(falling, :down) is none
 }
 
@@ -50,7 +41,7 @@ test "the longest lap takes few calls, and doesn't overflow" (start: Int, step: 
 }
 
 test "the ends of a range are found behind a carry" {
-  (hours, seconds) = (number(500, 0), wrapping(30, 7, 0, 60))
+  (hours, seconds) = (widening(500, 0), wrapping(30, 7, 0, 60))
   clock = reading.assemble(["", ":", ":", ""], [hours, wrapping(20, 0, 0, 60), seconds], 1)
   other = reading.assemble(["", ":", ":", ""], [hours, wrapping(20, 0, 1, 60), seconds], 1)
   expect Set.of(rare_values(clock, other).filter_map(index => clock.label_at(index)))

@@ -1,10 +1,10 @@
-fn written(notation: Notation, value: Int) -> Text? { notation.write(Integer.from_int(value)) }
+fn text_of(notation: Notation, value: Int) -> Text? { notation.write(Integer.from_int(value)) }
 
 test "digits are padded, and widen when the padding is used up" {
-  expect written(:digits(3), 0) == "000"
-  expect written(:digits(3), 999) == "999"
-  expect written(:digits(3), 1000) == "1000"
-  expect written(:digits(3), -1) is none
+  expect text_of(:digits(3), 0) == "000"
+  expect text_of(:digits(3), 999) == "999"
+  expect text_of(:digits(3), 1000) == "1000"
+  expect text_of(:digits(3), -1) is none
 }
 
 test "letters run like a spreadsheet's columns" {
@@ -16,8 +16,8 @@ test "letters run like a spreadsheet's columns" {
     (702, "AAA"),
     (16383, "XFD"),
   ] {
-    expect written(:letters(:upper), value) == text
-    expect written(:letters(:lower), value) == text.lower_ascii()
+    expect text_of(:letters(:upper), value) == text
+    expect text_of(:letters(:lower), value) == text.lower_ascii()
   }
 }
 
@@ -27,7 +27,7 @@ test "letters go through every word in order, with shorter ones first" {
   for _ in 0..3 {
     words = words.flat_map(word => alphabet.map(letter => "{word}{letter}"))
     for word in words {
-      expect written(:letters(:upper), value) == word
+      expect text_of(:letters(:upper), value) == word
       value += 1
     }
   }
@@ -35,8 +35,8 @@ test "letters go through every word in order, with shorter ones first" {
 
 test "a cycle has no name past its last" {
   sizes = Notation.names(Cycle(["S", "M", "L"]))
-  expect written(sizes, 2) == "L"
-  expect written(sizes, 3) is none
+  expect text_of(sizes, 2) == "L"
+  expect text_of(sizes, 3) is none
   expect sizes.read("M") == Integer.from_int(1)
   expect sizes.read("XL") is none
 }

@@ -1,15 +1,6 @@
-import ./counter { Range, Side }
 import ./cycle { Cycle }
 import ./date_notation { DateNotation }
-
-fn widening(start: Int, step: Int, width: Size = 1) -> Counter {
-  Counter(:digits(width), Integer.from_int(start), Integer.from_int(step))
-}
-
-fn carrying(start: Int, step: Int, low: Int, size: Int, side: Side) -> Counter {
-  range = Range { low: Integer.from_int(low), size: Integer.from_int(size) }
-  Counter(:digits(2), Integer.from_int(start), Integer.from_int(step), range, side)
-}
+import ./samples { widening, wrapping }
 
 test "a padded number widens, and runs out below zero" {
   pages = assemble(["p", ".txt"], [widening(2, 49, 2)], 2)
@@ -21,7 +12,7 @@ test "a padded number widens, and runs out below zero" {
 }
 
 test "a cycle carries to its right, and borrows on the way back" {
-  number = carrying(2, 1, 0, 4, :right)
+  number = wrapping(2, 1, 0, 4, :right)
   names = Cycle(["Q1", "Q2", "Q3", "Q4"])
   quarter = Counter(:names(names), number.start, number.step, number.range, number.carry)
   quarters = assemble(["", " ", ""], [quarter, widening(2024, 0)], 2)
@@ -32,9 +23,9 @@ test "a cycle carries to its right, and borrows on the way back" {
 }
 
 test "a carry passes along a chain in either direction" {
-  clock = [widening(0, 0), carrying(59, 0, 0, 60, :left), carrying(59, 1, 0, 60, :left)]
+  clock = [widening(0, 0), wrapping(59, 0, 0, 60, :left), wrapping(59, 1, 0, 60, :left)]
   expect assemble(["", ":", ":", ""], clock, 1).next() == "1:00:00"
-  mirrored = [carrying(59, 1, 0, 60, :right), carrying(59, 0, 0, 60, :right), widening(0, 0)]
+  mirrored = [wrapping(59, 1, 0, 60, :right), wrapping(59, 0, 0, 60, :right), widening(0, 0)]
   expect assemble(["", ":", ":", ""], mirrored, 1).next() == "00:00:1"
 }
 
@@ -45,7 +36,7 @@ test "the farthest indexes don't overflow" {
 }
 
 test "a carry needs a neighbor that doesn't carry back" {
-  (leftward, rightward) = (carrying(0, 1, 0, 9, :left), carrying(0, 1, 0, 9, :right))
+  (leftward, rightward) = (wrapping(0, 1, 0, 9, :left), wrapping(0, 1, 0, 9, :right))
   expect has_every_neighbor([rightward, widening(0, 0), leftward])
   expect not has_every_neighbor([leftward, widening(0, 0)])
   expect not has_every_neighbor([widening(0, 0), rightward])
@@ -55,7 +46,7 @@ test "a carry needs a neighbor that doesn't carry back" {
 test "a weekday follows its date, even when that only takes a carry" {
   style = DateNotation { fields: [:day(1), :text("."), :month(1)], unit: :working_days }
   friday = Counter(:date(style), Integer.from_int(4), Integer.from_int(0))
-  counters = [friday.weekday(:short, 2), carrying(1, 1, 0, 2, :right), friday]
+  counters = [friday.weekday(:short, 2), wrapping(1, 1, 0, 2, :right), friday]
   shifts = assemble(["", " ", " ", ""], counters, 1)
   expect shifts.later(3) == ["Mon 00 8.1", "Mon 01 8.1", "Tue 00 9.1"]
   expect shifts.earlier(10) fails RanOut { available: 9 }
