@@ -60,3 +60,9 @@ test "a repeated label goes on repeating, since that moves no counter" {
   expect with_calendar.after("Q1|Q1", 3) == "Q1|Q1|Q1"
   expect no_cycles.after("|", 3) == "||"
 }
+
+test "an ordinal's ending counts as letters, and a comma parts two numbers" {
+  expect with_calendar.after("20th|21st") == "22sf"
+  expect with_calendar.after("$1,000|$1,500") == "$1,1000"
+  expect with_calendar.rival("$1,000|$1,500")?.next() == "$2,000"
+}

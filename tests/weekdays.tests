@@ -1,7 +1,7 @@
 // Tests which date a weekday belongs to, and that it stays right, whatever is between the two.
 
 import random
-import series { Cycle }
+import series { Cycle, RanOut }
 import time
 import ./helpers { labels, offered, pick, shifts, with_dates, with_working_days, written }
 import ./model/dates { DateStyle }
@@ -49,6 +49,11 @@ test "symbols that change between a date and its weekday are refused" {
   expect with_skies.after("Mon ☀ 2024-01-01|Thu ☀ 2024-02-01") == "Fri ☀ 2024-03-01"
   expect with_skies.after("Mon ☀ 2024-01-01|Tue ☾ 2024-02-01") == "Wed ☀ 2024-03-01"
   expect with_skies.after("☀ Mon 2024-01-01|☾ Thu 2024-02-01") == "☀ Fri 2024-03-01"
+}
+
+test "symbols that change after a weekday are refused, wherever it is in a cycle's names" {
+  with_skies = with_dates.adding([Cycle(["Sun Life Mon ☀", "Acme Thu ☾"])])
+  expect with_skies.fit("Sun Life Mon ☀ 2024-01-01|Acme Thu ☾ 2024-02-01") fails :nothing_fits
 }
 
 test "a word that only starts like a weekday isn't a date's weekday" {
@@ -126,6 +131,55 @@ test "a weekday stays right when the text between it and its date counts" {
 
   expect with_dates.adding([shifts]).after("Mon Night 2024-01-01|Tue Early 2024-01-02")
     == "Tue Late 2024-01-02"
+}
+
+test "a weekday across a word follows its date both ways, with the month first" {
+  standups = "Thursday standup 01/04/2024|Friday standup 01/05/2024"
+  expect with_working_days.in_order(:month_first).fit(standups) is :only(found)
+    and found.next() == "Monday standup 01/08/2024"
+    and found.earlier(4).last() == "Friday standup 12/29/2023"
+}
+
+test "a parted weekday follows its date downward, until the number between them runs out" {
+  takes = with_working_days.best("Tue take 9 2024-01-09|Mon take 8 2024-01-08")
+  expect takes.next() == "Fri take 7 2024-01-05"
+  expect takes.later(8).last() == "Wed take 0 2023-12-27"
+  expect takes.later(9) fails RanOut { available: 8 }
+}
+
+test "a parted weekday follows a date at the end of each month, and is printed as following it" {
+  runs = "Wed run 1 2024-01-31|Thu run 2 2024-02-29"
+  expect with_dates.after(runs, 2) == "Sun run 3 2024-03-31|Tue run 4 2024-04-30"
+  expect with_dates.rival(runs)?.next() == "Fri run 3 2024-03-29"
+  expect with_dates.before(runs) == "Sun run 0 2023-12-31"
+  expect "{with_dates.best(runs)}"
+    == "\{Wed follows its date} run \{1 +1} \{2024-01-31 +1 month on day 31}"
+}
+
+test "a weekday across a word follows a date that only takes a carry" {
+  rota = with_working_days.adding([shifts])
+    .best("Fri rota 2024-03-01 Late|Fri rota 2024-03-01 Night|Mon rota 2024-03-04 Early")
+  expect rota.later(3)
+    == labels("Mon rota 2024-03-04 Late|Mon rota 2024-03-04 Night|Tue rota 2024-03-05 Early")
+  expect rota.moving_count() == 1
+}
+
+test "a date may have one weekday next to it and another that's parted from it" {
+  takes = "Thu 2024-01-04 take 7 Thursday|Fri 2024-01-05 take 8 Friday"
+  expect with_dates.after(takes) == "Sat 2024-01-06 take 9 Saturday"
+  expect with_working_days.after(takes) == "Mon 2024-01-08 take 9 Monday"
+}
+
+test "with working days, a parted weekday doesn't let its date step onto a Saturday" {
+  takes = "Thu take 7 2024-01-04|Fri take 8 2024-01-05|Sat take 9 2024-01-06"
+  expect with_working_days.fit(takes) fails :nothing_fits
+}
+
+test "a parted weekday that counts as a cycle's name may carry into a store's number" {
+  takes = "Store 1234 Wed take 40 17/04/2019|Store 1234 Thu take 41 18/04/2019"
+  expect with_dates.fit(takes) is :ambiguous(best, rival)
+    and best.later(4).last() == "Store 1235 Mon take 45 22/04/2019"
+    and rival.later(4).last() == "Store 1234 Mon take 45 22/04/2019"
 }
 
 test "a weekday in a cycle's names is refused if those would leave the date behind" {

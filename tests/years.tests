@@ -128,6 +128,23 @@ test "beside a year, the reading that moves another number is still a rival" {
     and rival.later(2).last() == "Vol 8 Jan/Feb 2025"
 }
 
+test "a store's number stays beside two cycles, counting down or with a cycle of the caller's" {
+  stores = "Store 1234 Q2 2024 (Apr-Jun).mp4|Store 1234 Q1 2024 (Jan-Mar).mp4"
+  expect with_calendar.fit(stores) is :ambiguous(best, _)
+    and best.next() == "Store 1234 Q4 2023 (Oct-Dec).mp4"
+
+  with_seasons = with_calendar.adding([Cycle(["Spring", "Summer", "Fall", "Winter"])])
+  expect with_seasons.after("Shop 77 Fall 2024 (Sep)|Shop 77 Winter 2024 (Dec)")
+    == "Shop 77 Spring 2025 (Mar)"
+}
+
+test "a second month seems to turn the first, until a third example shows that it doesn't" {
+  rents = "Flat 12 rent Nov 2024, due Dec|Flat 12 rent Dec 2024, due Jan"
+  expect with_calendar.after(rents) == "Flat 12 rent Dec 2024, due Feb"
+  expect with_calendar.after("Flat 12 rent Oct 2024, due Nov|{rents}")
+    == "Flat 12 rent Jan 2025, due Feb"
+}
+
 test "the README's limits on several cycles are right" {
   expect with_calendar.after("Vol 7 Sep/Oct 2024|Vol 7 Nov/Dec 2024") == "Vol 7 Jan/Feb 2025"
   expect with_calendar.after("Store 1234 Q3 Sep 2024|Store 1234 Q4 Dec 2024")
