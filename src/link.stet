@@ -2,7 +2,7 @@
 
 import ./counter { Side }
 import ./division { Division, Span }
-import ./ready_made
+import ./renaming
 
 // Whether a chain of counters counts up or down. Its counters all go the same way, like the digits
 // of one number.
@@ -41,7 +41,7 @@ pub fn Link.can_pass(self, word: Str) -> Bool {
 // Whether it would change a name that should stay whole, if it went into this span. "Sunday service
 // Dec" doesn't lead to a Monday service, and a date is kept as such a name is.
 pub fn Link.would_rename(self, span: Span, divided: Division) -> Bool {
-  @is_from_ready_made and (span.is_date() or ready_made.covers(span, divided))
+  @is_from_ready_made and (span.is_date() or renaming.is_in_name(span, divided))
 }
 
 // Returns the carry after it has passed over a span's word. A number that it can pass is too short

@@ -17,7 +17,7 @@ import ./motions
 import ./parted
 import ./ranking { Site }
 import ./reading { Series }
-import ./ready_made
+import ./renaming
 import ./routes { Arc, Graph }
 import ./years
 
@@ -247,7 +247,7 @@ fn Search.pieces_of(self, span: Span, incoming: Link?) -> List<Piece> {
         cost = ranking.cost_of(motion, column, site, incoming, @cycles)
         var outgoing = motion.outgoing
         if edit outgoing is some(link) and link.seeks_year {
-          link.is_from_ready_made = ready_made.covers(span, @divided)
+          link.is_from_ready_made = renaming.is_in_name(span, @divided)
           link.is_from_extension = site.breaks_extension
           link.is_for_year = link.is_from_months or years.is_year_behind(span, link, @divided)
 
