@@ -2,6 +2,8 @@
 
 import big { Integer }
 import ./date_notation { DateField, DateNotation, DateUnit, NameLength }
+import ./false_dates
+import ./glossary { Glossary }
 import ./gregorian { Date }
 import ./words
 
@@ -46,39 +48,20 @@ fn forms_for(order: DateOrder) -> List<List<DateField>> {
 pub data Found { fields: List<DateField>, dates: List<Date>, starts: List<Size>, ends: List<Size> }
 
 // Returns the date that starts at these offsets, without its weekdays, if there is one.
-// `ends_names` says whether the numbers that some texts end with are the ends of longer names of
-// one cycle.
 pub fn find_at(
   examples: [Text],
   offsets: [Size],
   order: DateOrder,
-  ends_names: fn([Str]) -> Bool,
+  glossaries: [Glossary],
 ) -> Found? {
   if any i, example in examples { is_digit_at(example, offsets[i] - 1) } { return none }
 
   for fields in if order == :day_first { day_first_forms } else { month_first_forms } {
     found = read_all(fields, examples, offsets) else continue
-    if fields[0] is not :day(_) | :month(_) { return found }
-
-    // Its first number may belong to the text before it, as in "Q4 Dec 2024" or "P01 Jan 2024".
-    heads = List.filled_by(examples.size, i => {
-      examples[i][..examples[i].skip(offsets[i], date_notation.digits)]
-    })
-
-    is_code = fields[2] is :month_name(_) and heads.all(ends_with_code)
-    return if is_code or ends_names(heads) { none } else { found }
+    return if false_dates.is_false(fields, examples, offsets, glossaries) { none } else { found }
   }
 
   none
-}
-
-// Whether the number that a text ends with is directly after a word of one or two ASCII letters.
-fn ends_with_code(text: Str) -> Bool {
-  number = words.word_start(text, text.size - 1)
-  if number == 0 { return false }
-
-  word = text[words.word_start(text, number - 1)..number]
-  word.size <= 2 and word.bytes.all(byte => byte.is_letter())
 }
 
 // Whether the text between a date and its weekday changes, as a cycle of symbols could. They're

@@ -4,17 +4,13 @@
 // the combinations would grow exponentially, so they're kept as a graph.
 
 import big { Integer }
-import unicode
 import ./counter { Side }
 import ./cycle { Cycle }
 import ./dates { DateOrder, Found }
+import ./glossary { Glossary }
 import ./notation { Case, Notation }
 import ./pairing { Parted, Weekday }
 import ./words
-
-// Words that share this many first letters have a stem, which may be fixed text, like "file" in
-// "filea" and "fileb". With fewer, as in "AY" and "AZ", only the whole word can count.
-const shortest_stem = 3
 
 // What might be a counter, and its value in each example.
 pub data Column {
@@ -82,13 +78,13 @@ pub fn divide(
 ) -> Division {
   require not examples.is_empty()
 
-  glossaries = cycles.map(cycle => glossary_of(cycle))
+  glossaries = cycles.map(cycle => Glossary(cycle))
   var places = Places {}, spans = List<Span>(), dated = List<Found>(), weekdays = List<Weekday>()
   var from = places.id_of(List.filled(examples.size, 0))
   end = places.id_of(examples.map(example => example.size))
   while from < places.offsets.size {
     offsets = copy places.offsets[from]
-    if order is some(known) and date_at(examples, offsets, known, glossaries) is some(found) {
+    if order is some(known) and dates.find_at(examples, offsets, known, glossaries) is some(found) {
       _ = places.id_of(found.ends)
       dated.push(found)
     } else {
@@ -97,7 +93,9 @@ pub fn divide(
       // A date may start inside a cycle's name, or after a weekday, where no cut leads.
       if order is some(known) {
         for inner in cuts.flat_map(cut => inner_places(cut, examples, offsets)) {
-          if date_at(examples, inner, known, glossaries) is not none { _ = places.id_of(inner) }
+          if dates.find_at(examples, inner, known, glossaries) is not none {
+            _ = places.id_of(inner)
+          }
         }
 
         for weekday in weekdays_at(examples, offsets, cuts) {
@@ -141,12 +139,6 @@ pub fn divide(
   }
 
   Division { spans, offsets, end, beside, parted, has_joined_words: paired.has_joined_words }
-}
-
-fn date_at(examples: [Text], offsets: [Size], order: DateOrder, glossaries: [Glossary]) -> Found? {
-  dates.find_at(examples, offsets, order, texts => {
-    glossaries.any(glossary => glossary.ends_with_longer_names(texts))
-  })
 }
 
 // Returns where each word of a cycle's names starts, counting from their ends, apart from the cut's
@@ -220,7 +212,7 @@ fn first_cuts(texts: [Str], glossaries: [Glossary]) -> List<Cut> {
   first_words = texts.map(text => words.first_word(text))
   if column_cut(first_words, :digits(padding(first_words))) is some(cut) { cuts.push(cut) }
   cuts.append(Case.all.filter_map(case => column_cut(first_words, :letters(case))))
-  if stem_of(first_words) is some(stem) { cuts.push(fixed_cut(stem, texts.size)) }
+  if words.stem_of(first_words) is some(stem) { cuts.push(fixed_cut(stem, texts.size)) }
   if first_words.all(word => word == first_words[0]) {
     cuts.push(fixed_cut(first_words[0], texts.size))
   }
@@ -251,63 +243,8 @@ fn column_cut(texts: [Str], take notation: Notation) -> Cut? {
 fn cut_with_values(texts: [Str], take notation: Notation, take values: List<Integer>) -> Cut {
   sizes: List<Size> = texts.map(text => text.size)
   common_size = if sizes.all(size => size == sizes[0]) { sizes[0] } else { none }
-  has_stem = notation is :letters(_) and stem_of(texts) is not none
+  has_stem = notation is :letters(_) and words.stem_of(texts) is not none
   Cut { content: :column(Column { notation, values, common_size, has_stem }), sizes }
-}
-
-// A cycle, with what it takes to find a name without going through them all.
-data Glossary {
-  cycle: Cycle,
-  positions: Map<Text, Int>,
-  sizes: List<Size>,  // The sizes that its names have, shortest first.
-}
-
-fn glossary_of(cycle: Cycle) -> Glossary {
-  var positions = Map<Text, Int>(), sizes = Set<Size>()
-  for at, name in cycle.names {
-    positions[name] = at
-    sizes.add(name.size)
-  }
-
-  Glossary { cycle, positions, sizes: sizes.keys().sorted() }
-}
-
-// Returns the position of the name that a text starts with. Where two match, as "North" and
-// "North East" may, the longer one is read.
-fn Glossary.first_name(self, text: Str) -> Int? {
-  for size in reverse @sizes {
-    name = text.slice(0, size) else continue
-    if @positions.get(name) is some(at) and words.starts_with_words(text, name) { return at }
-  }
-
-  none
-}
-
-// Whether each text ends with a name that's more than its last word, as "Q4" is more than "4". The
-// names have to start where they could be read: at a word, or after the stem that their words
-// share.
-fn Glossary.ends_with_longer_names(self, texts: [Str]) -> Bool {
-  @longer_name_starts(texts[0]).any(first => {
-    stem = texts[0][words.word_start(texts[0], first)..first]
-    var first_words = List<Str>()
-    for text in texts {
-      starts = @longer_name_starts(text)
-      start =
-        starts.first_where(at => text[words.word_start(text, at)..at] == stem) else return false
-      first_words.push(words.first_word(text[start - stem.size..]))
-    }
-
-    stem.is_empty() or stem_of(first_words) == stem
-  })
-}
-
-fn Glossary.longer_name_starts(self, text: Str) -> List<Size> {
-  last_word = words.word_start(text, text.size - 1)
-  @sizes
-    .filter_map(size => Size.of(text.size - size))
-    .filter(
-      at => at < last_word and text.slice(at, text.size) is some(name) and @positions.has(name)
-    )
 }
 
 fn cycle_cut(texts: [Str], glossary: Glossary) -> Cut? {
@@ -324,16 +261,4 @@ fn cycle_cut(texts: [Str], glossary: Glossary) -> Cut? {
 // A number is only known to be padded if one of its examples has a leading zero.
 fn padding(numbers: [Str]) -> Size {
   numbers.first_where(number => number.size > 1 and number[0] == '0')?.size else 1
-}
-
-// Returns the stem that some words share, unless they're all the same word. A run of As isn't one,
-// since it pads letters as zeros pad digits.
-fn stem_of(first_words: [Str]) -> Str? {
-  var shared = first_words[0]
-  for word in first_words { shared = shared.common_prefix(word) }
-  if unicode.grapheme_count(shared) < shortest_stem or first_words.all(word => word == shared) {
-    return none
-  }
-
-  if shared.bytes.all(byte => byte.is_digit() or byte is 'a' | 'A') { none } else { shared }
 }

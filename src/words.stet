@@ -6,6 +6,10 @@
 
 import unicode
 
+// Words that share this many first letters have a stem, which may be fixed text, like "file" in
+// "filea" and "fileb". With fewer, as in "AY" and "AZ", only the whole word can count.
+const shortest_stem = 3
+
 type Kind = digit | upper | lower | accent | other
 
 // Returns the word that a text starts with, which is empty only if the text is.
@@ -28,6 +32,18 @@ pub fn word_start(text: Str, at: Size) -> Size {
 
 pub fn starts_with_words(text: Str, words: Str) -> Bool {
   text.starts_with(words) and is_word_end(text, words.size)
+}
+
+// Returns the stem that some words share, unless they're all the same word. A run of As isn't one,
+// since it pads letters as zeros pad digits.
+pub fn stem_of(first_words: [Str]) -> Str? {
+  var shared = first_words[0]
+  for word in first_words { shared = shared.common_prefix(word) }
+  if unicode.grapheme_count(shared) < shortest_stem or first_words.all(word => word == shared) {
+    return none
+  }
+
+  if shared.bytes.all(byte => byte.is_digit() or byte is 'a' | 'A') { none } else { shared }
 }
 
 // Whether an apostrophe joins the letters between these two texts to another letter, as it does the
