@@ -5,10 +5,11 @@
 
 import big { Integer }
 import ./counter { Side }
+import ./cuts { Cut }
 import ./cycle { Cycle }
 import ./dates { DateOrder, Found }
 import ./glossary { Glossary }
-import ./notation { Case, Notation }
+import ./notation { Notation }
 import ./pairing { Parted, Weekday }
 import ./words
 
@@ -60,15 +61,6 @@ pub fn Division.spans_beside(self, place: Size, side: Side) -> [Size] {
 // Returns how many bytes of the first example a span covers.
 pub fn Division.size_of(self, span: Span) -> Int { @offsets[span.to] - @offsets[span.from] }
 
-// A span's content, and how many bytes of each example it covers.
-data Cut { content: Content, sizes: List<Size> }
-
-fn Cut.is_name(self) -> Bool { @content is :column(column) and column.notation is :names(_) }
-
-fn after(offsets: [Size], cut: Cut) -> List<Size> {
-  List.filled_by(offsets.size, i => offsets[i] + cut.sizes[i])
-}
-
 pub fn divide(
   examples: [Text],
   cycles: [Cycle],
@@ -88,25 +80,24 @@ pub fn divide(
       _ = places.id_of(found.ends)
       dated.push(found)
     } else {
-      cuts = first_cuts(List.filled_by(examples.size, i => examples[i][offsets[i]..]), glossaries)
+      here = cuts.cuts_at(examples, offsets, glossaries)
 
       // A date may start inside a cycle's name, or after a weekday, where no cut leads.
       if order is some(known) {
-        for inner in cuts.flat_map(cut => inner_places(cut, examples, offsets)) {
+        for inner in here.flat_map(cut => inner_places(cut, examples, offsets)) {
           if dates.find_at(examples, inner, known, glossaries) is not none {
             _ = places.id_of(inner)
           }
         }
 
-        for weekday in weekdays_at(examples, offsets, cuts) {
+        for weekday in weekdays_at(examples, offsets, here) {
           if weekday.starts == offsets { _ = places.id_of(weekday.ends) }
           weekdays.push(weekday)
         }
       }
 
-      for cut in take cuts {
-        if is_joined_word(cut, examples, offsets[0]) { continue }
-        spans.push(Span { from, to: places.id_of(after(offsets, cut)), content: cut.content })
+      for cut in take here {
+        spans.push(Span { from, to: places.id_of(cut.ends(offsets)), content: cut.content })
       }
     }
 
@@ -126,7 +117,7 @@ pub fn divide(
 
   for found in whole {
     (start, stop) = (places.id_of(found.starts), places.id_of(found.ends))
-    for cut in date_cuts(examples, found, working_days) {
+    for cut in cuts.date_cuts(examples, found, working_days) {
       spans.push(Span { from: start, to: stop, content: cut.content })
     }
   }
@@ -147,7 +138,7 @@ fn inner_places(cut: Cut, examples: [Text], offsets: [Size]) -> List<List<Size>>
   if not cut.is_name() { return [] }
 
   var found = List<List<Size>>()
-  var inner = after(offsets, cut)
+  var inner = cut.ends(offsets)
   while every i, at in inner { at > offsets[i] } {
     for i, edit at in inner { at = max(words.word_start(examples[i], at - 1), offsets[i]) }
     if inner != offsets { found.push(inner) }
@@ -164,7 +155,7 @@ fn weekdays_at(examples: [Text], offsets: [Size], cuts: [Cut]) -> List<Weekday> 
 
   var ends: List<List<Size>> = [word_ends]
   for cut in cuts {
-    if cut.is_name() { ends.push_unique(after(offsets, cut)) }
+    if cut.is_name() { ends.push_unique(cut.ends(offsets)) }
   }
 
   ends.flat_map(end => pairing.weekdays_between(examples, offsets, end))
@@ -187,14 +178,6 @@ fn overlaps(dated: [Found], from: Size, to: Size) -> Bool {
     and next.starts[0] < to
 }
 
-// Whether a cut would count a word that an apostrophe joins, with no second example to ask for it.
-fn is_joined_word(cut: Cut, examples: [Text], offset: Size) -> Bool {
-  [label] = examples else return false
-  cut.content is :column(column)
-    and column.notation is :letters(_)
-    and words.is_joined_by_apostrophe(label[..offset], label[offset + cut.sizes[0]..])
-}
-
 type Places { offsets: List<List<Size>> = [], ids: Map<List<Size>, Size> = Map() }
 
 fn Places.id_of(edit self, offsets: List<Size>) -> Size {
@@ -202,63 +185,4 @@ fn Places.id_of(edit self, offsets: List<Size>) -> Size {
   @ids[offsets] = @offsets.size
   @offsets.push(offsets)
   @offsets.size - 1
-}
-
-// Returns each thing that all of these texts could start with.
-fn first_cuts(texts: [Str], glossaries: [Glossary]) -> List<Cut> {
-  if texts.any(text => text.is_empty()) { return [] }
-
-  var cuts = glossaries.filter_map(glossary => cycle_cut(texts, glossary))
-  first_words = texts.map(text => words.first_word(text))
-  if column_cut(first_words, :digits(padding(first_words))) is some(cut) { cuts.push(cut) }
-  cuts.append(Case.all.filter_map(case => column_cut(first_words, :letters(case))))
-  if words.stem_of(first_words) is some(stem) { cuts.push(fixed_cut(stem, texts.size)) }
-  if first_words.all(word => word == first_words[0]) {
-    cuts.push(fixed_cut(first_words[0], texts.size))
-  }
-
-  cuts
-}
-
-// A date is only ever read whole, as a counter or as fixed text.
-fn date_cuts(examples: [Text], found: Found, working_days: Bool) -> List<Cut> {
-  if found.is_split(examples) { return [] }
-
-  written = List.filled_by(examples.size, i => examples[i][found.starts[i]..found.ends[i]])
-  var cuts = found.notations(working_days).filter_map(style => column_cut(written, :date(style)))
-  if written.all(text => text == written[0]) { cuts.push(fixed_cut(written[0], written.size)) }
-  cuts
-}
-
-fn fixed_cut(text: Str, example_count: Size) -> Cut {
-  Cut { content: :fixed(text), sizes: List.filled(example_count, text.size) }
-}
-
-fn column_cut(texts: [Str], take notation: Notation) -> Cut? {
-  var values = List<Integer>()
-  for text in texts { values.push(try notation.read(text)) }
-  cut_with_values(texts, notation, values)
-}
-
-fn cut_with_values(texts: [Str], take notation: Notation, take values: List<Integer>) -> Cut {
-  sizes: List<Size> = texts.map(text => text.size)
-  common_size = if sizes.all(size => size == sizes[0]) { sizes[0] } else { none }
-  has_stem = notation is :letters(_) and words.stem_of(texts) is not none
-  Cut { content: :column(Column { notation, values, common_size, has_stem }), sizes }
-}
-
-fn cycle_cut(texts: [Str], glossary: Glossary) -> Cut? {
-  var names = List<Str>(), values = List<Integer>()
-  for text in texts {
-    at = try glossary.first_name(text)
-    names.push(glossary.cycle.names[at])
-    values.push(Integer.from_int(at))
-  }
-
-  cut_with_values(names, :names(glossary.cycle), values)
-}
-
-// A number is only known to be padded if one of its examples has a leading zero.
-fn padding(numbers: [Str]) -> Size {
-  numbers.first_where(number => number.size > 1 and number[0] == '0')?.size else 1
 }
