@@ -10,6 +10,7 @@ import ./counter { Counter }
 import ./cycle { Cycle }
 import ./date_notation { NameLength }
 import ./dates { DateOrder }
+import ./dividing
 import ./division { Division, Span }
 import ./extensions { Kept }
 import ./link { Link }
@@ -78,7 +79,7 @@ pub fn readings_of(
 ) -> Readings {
   require not examples.is_empty()
 
-  divided = division.divide(examples, cycles, order, working_days)
+  divided = dividing.divide(examples, cycles, order, working_days)
   search = Search(divided, examples, cycles, working_days)
   if search.can_count_weekdays() { return Search { ..search, weekdays: :in_time }.readings() }
 
@@ -88,7 +89,7 @@ pub fn readings_of(
 
   // Only as a cycle's name can a weekday give a carry that the examples show, or be in a longer
   // name.
-  apart = division.divide(examples, cycles, order, working_days, joins_words: false)
+  apart = dividing.divide(examples, cycles, order, working_days, joins_words: false)
   Search { ..Search(apart, examples, cycles, working_days), weekdays: :in_time }.readings()
 }
 

@@ -1,3 +1,5 @@
+import ./division { Content }
+
 // Lists every way to divide the examples, with each column as its kind and its values.
 fn ways(examples: [Text], cycles: [Cycle] = []) -> List<Text> {
   ways_from(divide(examples, cycles), 0).sorted()

@@ -1,0 +1,63 @@
+// Divides the examples into fixed text and columns of values, in every way that suits all of them.
+
+import ./cuts
+import ./cycle { Cycle }
+import ./dates { DateOrder, Found }
+import ./division { Division, Span }
+import ./pairing
+import ./scan { Scan }
+
+pub fn divide(
+  examples: [Text],
+  cycles: [Cycle],
+  order: DateOrder? = none,
+  working_days: Bool = false,
+  joins_words: Bool = true,
+) -> Division {
+  require not examples.is_empty()
+
+  var scanned = Scan(examples, cycles, order)
+  paired = pairing.pair(earliest(scanned.dates), scanned.weekdays, examples, joins_words)
+  parted = paired.parted.map(each => {
+    (scanned.places.id_of(each.weekday.starts), scanned.places.id_of(each.weekday.ends), each)
+  })
+
+  // A date that never changes may be part of the text between another and its weekday.
+  put_in_dates(edit scanned, earliest(paired.dates), examples, working_days)
+
+  offsets = scanned.places.offsets.map(each => each[0])
+  Division(take scanned.spans, offsets, scanned.end, parted, paired.has_joined_words)
+}
+
+// Replaces each span that has part of a date with those that have all of it. The dates have to be
+// in order, and apart.
+fn put_in_dates(edit scanned: Scan, whole: [Found], examples: [Text], working_days: Bool) {
+  edit places = scanned.places
+  scanned.spans.retain(span => {
+    not overlaps(whole, places.offsets[span.from][0], places.offsets[span.to][0])
+  })
+
+  for found in whole {
+    (from, to) = (places.id_of(found.starts), places.id_of(found.ends))
+    for cut in cuts.date_cuts(examples, found, working_days) {
+      scanned.spans.push(Span { from, to, content: cut.content })
+    }
+  }
+}
+
+// Returns the dates in order, without any that overlaps an earlier one.
+fn earliest(dated: [Found]) -> List<Found> {
+  var kept = List<Found>()
+  for found in dated.sorted_by(found => found.starts[0]) {
+    if kept.last() is some(last) and found.starts[0] < last.ends[0] { continue }
+    kept.push(found)
+  }
+
+  kept
+}
+
+// Whether a stretch of the first example has part of a date. The dates have to be in order.
+fn overlaps(dated: [Found], from: Size, to: Size) -> Bool {
+  dated.get(dated.partition_point(found => found.ends[0] <= from)) is some(next)
+    and next.starts[0] < to
+}
