@@ -50,8 +50,6 @@ fn is_joined_word(cut: Cut, examples: [Text], offset: Size) -> Bool {
 
 // A date is only ever read whole, as a counter or as fixed text.
 pub fn date_cuts(examples: [Text], found: Found, working_days: Bool) -> List<Cut> {
-  if found.is_split(examples) { return [] }
-
   written = List.filled_by(examples.size, i => examples[i][found.starts[i]..found.ends[i]])
   var cuts = found.notations(working_days).filter_map(style => column_cut(written, :date(style)))
   if written.all(text => text == written[0]) { cuts.push(fixed_cut(written[0], written.size)) }

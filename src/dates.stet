@@ -64,27 +64,6 @@ pub fn find_at(
   none
 }
 
-// Whether the text between a date and its weekday changes, as a cycle of symbols could. They're
-// one counter, which has no room for another, and the weekday would go wrong if it counted alone.
-pub fn Found.is_split(self, examples: [Text]) -> Bool {
-  if not date_notation.has_day(@fields) { return false }
-
-  befores = List.filled_by(examples.size, i => examples[i][..@starts[i]])
-  afters = List.filled_by(examples.size, i => examples[i][@ends[i]..])
-  (lefts, rights) = (befores.map(words.last_gap), afters.map(words.first_gap))
-  NameLength.all.any(length => {
-    names = date_notation.weekday_names(length)
-    has_left = lefts.any(gap => gap != lefts[0])
-      and every i, date in @dates { befores[i].ends_with("{names[date.weekday()]}{lefts[i]}") }
-
-    has_right = rights.any(gap => gap != rights[0]) and every i, date in @dates {
-      words.starts_with_words(afters[i][rights[i].size..], names[date.weekday()])
-    }
-
-    has_left or has_right
-  })
-}
-
 fn read_all(fields: [DateField], examples: [Text], offsets: [Size]) -> Found? {
   var dates = List<Date>(), ends = List<Size>()
   for i, example in examples {

@@ -38,6 +38,9 @@ fn put_in_dates(edit scanned: Scan, whole: [Found], examples: [Text], working_da
   })
 
   for found in whole {
+    // Nothing crosses a date that has no span, so the examples are refused.
+    if pairing.has_changing_symbols(found, examples) { continue }
+
     (from, to) = (places.id_of(found.starts), places.id_of(found.ends))
     for cut in cuts.date_cuts(examples, found, working_days) {
       scanned.spans.push(Span { from, to, content: cut.content })

@@ -180,3 +180,28 @@ fn gap_between(weekday: Weekday, found: Found, example: Str, i: Size) -> Str? {
     example.slice(found.ends[i], weekday.starts[i])
   }
 }
+
+// Whether only symbols are between a date and a weekday that suits it, and they change. NOTES.md
+// refuses such examples, whichever date the weekday belongs to. This looks outward from the date,
+// since a cycle's names may have the weekday at no place that the examples share.
+pub fn has_changing_symbols(found: Found, examples: [Text]) -> Bool {
+  if not date_notation.has_day(found.fields) { return false }
+
+  count = examples.size
+  lefts = List.filled_by(count, i => words.last_gap(examples[i][..found.starts[i]]))
+  rights = List.filled_by(count, i => words.first_gap(examples[i][found.ends[i]..]))
+  var beyond = List<Weekday>()
+  if lefts.any(gap => gap != lefts[0]) {
+    ends: List<Size> = List.filled_by(count, i => found.starts[i] - lefts[i].size)
+    starts: List<Size> =
+      List.filled_by(count, i => ends[i] - words.last_word(examples[i][..ends[i]]).size)
+    beyond.append(weekdays_between(examples, starts, ends))
+  }
+
+  if rights.any(gap => gap != rights[0]) {
+    starts: List<Size> = List.filled_by(count, i => found.ends[i] + rights[i].size)
+    beyond.append(weekdays_between(examples, starts, words.first_word_ends(examples, starts)))
+  }
+
+  beyond.any(weekday => weekday.length is not none and suits(weekday, found, examples))
+}

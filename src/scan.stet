@@ -88,11 +88,7 @@ fn inner_places(cut: Cut, examples: [Text], offsets: [Size]) -> List<List<Size>>
 
 // Returns the weekdays in the first word at a place, and in the cycles' names that start there.
 fn weekdays_at(examples: [Text], offsets: [Size], cuts: [Cut]) -> List<Weekday> {
-  word_ends: List<Size> = List.filled_by(offsets.size, i => {
-    offsets[i] + words.first_word(examples[i][offsets[i]..]).size
-  })
-
-  var ends: List<List<Size>> = [word_ends]
+  var ends: List<List<Size>> = [words.first_word_ends(examples, offsets)]
   for cut in cuts {
     if cut.is_name() { ends.push_unique(cut.ends(offsets)) }
   }

@@ -21,6 +21,16 @@ pub fn first_word(text: Str) -> Str {
   text
 }
 
+// Returns where the word ends that each text has at its offset.
+pub fn first_word_ends(texts: [Text], offsets: [Size]) -> List<Size> {
+  List.filled_by(offsets.size, i => offsets[i] + first_word(texts[i][offsets[i]..]).size)
+}
+
+// Returns the word that a text ends with, which is empty only if the text is.
+pub fn last_word(text: Str) -> Str {
+  if text.is_empty() { text } else { text[word_start(text, text.size - 1)..] }
+}
+
 // Returns where the word starts that has the byte at this offset.
 pub fn word_start(text: Str, at: Size) -> Size {
   for start in reverse 1..=at {

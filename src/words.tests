@@ -21,6 +21,7 @@ expect divided("第一章12月") == "第|一|章|12|月"
 expect starts_with_words("Mar 3", "Mar") and starts_with_words("New York", "New York")
 expect not starts_with_words("Market", "Mar") and not starts_with_words("Q10", "Q1")
 
+expect last_word("FYJan") == "Jan" and last_word("Jan24") == "24" and last_word("") == ""
 expect word_start("FYJan24", each(2, 3, 4)) == 2 and word_start("FYJan24", 6) == 5
 expect word_start("e\u{301}té", each(0..6)) == 0
 
