@@ -4,29 +4,51 @@ import ./cuts
 import ./cycle { Cycle }
 import ./dates { DateOrder, Found }
 import ./division { Division, Span }
-import ./pairing
-import ./scan { Scan }
+import ./pairing { Joining, Weekday }
+import ./parted { Parted }
+import ./scan { Places, Scan }
+
+pub data Divided {
+  division: Division,
+  parted: List<Parted>,
+  has_only_close_weekdays: Bool,  // Whether each is joined to its date across symbols alone.
+}
 
 pub fn divide(
   examples: [Text],
   cycles: [Cycle],
   order: DateOrder? = none,
   working_days: Bool = false,
-  joins_words: Bool = true,
-) -> Division {
+  joining: Joining = :across_any_text,
+) -> Divided {
   require not examples.is_empty()
 
   var scanned = Scan(examples, cycles, order)
-  paired = pairing.pair(earliest(scanned.dates), scanned.weekdays, examples, joins_words)
-  parted = paired.parted.map(each => {
-    (scanned.places.id_of(each.weekday.starts), scanned.places.id_of(each.weekday.ends), each)
+  paired = pairing.pair(earliest(scanned.dates), scanned.weekdays, examples, joining)
+  parted = paired.unjoined.map(each => {
+    parted_of(each.weekday, paired.dates[each.date], edit scanned.places)
   })
 
   // A date that never changes may be part of the text between another and its weekday.
   put_in_dates(edit scanned, earliest(paired.dates), examples, working_days)
 
   offsets = scanned.places.offsets.map(each => each[0])
-  Division(take scanned.spans, offsets, scanned.end, parted, paired.has_joined_words)
+  Divided {
+    division: Division(take scanned.spans, offsets, scanned.end),
+    parted,
+    has_only_close_weekdays: paired.is_close,
+  }
+}
+
+fn parted_of(weekday: Weekday, date: Found, edit places: Places) -> Parted {
+  Parted {
+    from: places.id_of(weekday.starts),
+    to: places.id_of(weekday.ends),
+    offset: weekday.starts[0],
+    date_offset: date.starts[0],
+    days: weekday.days,
+    length: weekday.length,
+  }
 }
 
 // Replaces each span that has part of a date with those that have all of it. The dates have to be

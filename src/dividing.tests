@@ -2,7 +2,7 @@ import ./division { Content }
 
 // Lists every way to divide the examples, with each column as its kind and its values.
 fn ways(examples: [Text], cycles: [Cycle] = []) -> List<Text> {
-  ways_from(divide(examples, cycles), 0).sorted()
+  ways_from(divide(examples, cycles).division, 0).sorted()
 }
 
 fn ways_from(division: Division, place: Size) -> List<Text> {

@@ -7,7 +7,6 @@ import big { Integer }
 import ./counter { Side }
 import ./dates
 import ./notation { Notation }
-import ./pairing { Parted }
 
 // What might be a counter, and its value in each example.
 pub data Column {
@@ -45,24 +44,16 @@ pub data Division {
   offsets: List<Size>,  // Where each place is in the first example. It rises along every span.
   end: Size,
   beside: Map<(Size, Side), List<Size>>,
-  parted: List<(Size, Size, Parted)>,  // Each is between those two places.
-  has_joined_words: Bool,              // Whether a date has words between it and its weekday.
 }
 
-pub fn Division.new(
-  take spans: List<Span>,
-  take offsets: List<Size>,
-  end: Size,
-  take parted: List<(Size, Size, Parted)>,
-  has_joined_words: Bool,
-) -> Division {
+pub fn Division.new(take spans: List<Span>, take offsets: List<Size>, end: Size) -> Division {
   var beside = Map<(Size, Side), List<Size>>()
   for at, span in spans {
     beside.get_or_insert((span.from, :right), []).push(at)
     beside.get_or_insert((span.to, :left), []).push(at)
   }
 
-  Division { spans, offsets, end, beside, parted, has_joined_words }
+  Division { spans, offsets, end, beside }
 }
 
 // Returns the positions in `spans` of those that touch a place on one side.

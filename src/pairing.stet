@@ -50,41 +50,46 @@ pub fn names_in(text: Str) -> List<Name> {
 // A weekday, and the positions of the dates on each side that it could belong to, nearest first.
 data Choice { weekday: Weekday, before: List<Size>, after: List<Size> }
 
-// A weekday that's outside its date's counter, and where that starts in the first example.
-pub data Parted { weekday: Weekday, date_offset: Size }
+// A weekday, and the position of the date that it belongs to.
+pub data Pair { weekday: Weekday, date: Size }
+
+// What may be between a weekday and its date, for the two to be joined as one counter. Either way,
+// it has to be the same in every example.
+pub type Joining = across_any_text | across_symbols
 
 pub data Paired {
-  dates: List<Found>,  // Each has the weekdays that were joined to it.
-  parted: List<Parted>,
-  has_joined_words: Bool,  // Whether a date took in a letter or a digit with its weekday.
+  dates: List<Found>,    // Each has the weekdays that were joined to it.
+  unjoined: List<Pair>,  // The other weekdays that have a date.
+  is_close: Bool,        // Whether every weekday that has a date was joined across symbols alone.
 }
 
-// Joins each weekday to its date, unless the text between them changes, or has a letter or a digit
-// and `joins_words` is false. The dates have to be in order, and apart.
-pub fn pair(found: [Found], weekdays: [Weekday], examples: [Text], joins_words: Bool) -> Paired {
-  choices = choices_of(weekdays, found, examples, joins_words)
-  var owned = List<(Weekday, Size)>(), has_weekday = List.filled(found.size, false)
+// Gives each weekday to its date, and joins them if it can. The dates have to be in order, and
+// apart.
+pub fn pair(found: [Found], weekdays: [Weekday], examples: [Text], joining: Joining) -> Paired {
+  choices = choices_of(weekdays, found, examples, joining)
+  var pairs = List<Pair>(), has_weekday = List.filled(found.size, false)
   for done, choice in choices {
-    at = owner_of(choice, choices[done + 1..], has_weekday, found, examples[0])
-    has_weekday[at] = true
-    owned.push((choice.weekday, at))
+    date = owner_of(choice, choices[done + 1..], has_weekday, found, examples[0])
+    has_weekday[date] = true
+    pairs.push(Pair { weekday: choice.weekday, date })
   }
 
   // The nearest is joined first, so that it isn't text that changes on the way to the next.
-  owned.sort_by_int(((weekday, at)) => (weekday.starts[0] - found[at].starts[0]).abs())
-  var joined: List<Found> = copy found, apart = List<(Weekday, Size)>(), has_joined_words = false
-  for (weekday, at) in owned {
-    has_words = not is_next_to(weekday, found[at], examples)
-    if (joins_words or not has_words) and join(joined[at], weekday, examples) is some(longer) {
-      joined[at] = longer
-      has_joined_words = has_joined_words or has_words
+  pairs.sort_by_int(each => (each.weekday.starts[0] - found[each.date].starts[0]).abs())
+  var paired = Paired { dates: found, unjoined: [], is_close: true }
+  for each in take pairs {
+    is_next = is_next_to(each.weekday, found[each.date], examples)
+    may_join = is_next or joining == :across_any_text
+    if may_join and join(paired.dates[each.date], each.weekday, examples) is some(longer) {
+      paired.dates[each.date] = longer
+      if not is_next { paired.is_close = false }
     } else {
-      apart.push((weekday, at))
+      paired.unjoined.push(each)
+      paired.is_close = false
     }
   }
 
-  parted = apart.map(((weekday, at)) => Parted { weekday, date_offset: joined[at].starts[0] })
-  Paired { dates: joined, parted, has_joined_words }
+  paired
 }
 
 // Returns the weekdays that suit some date, in the order that they choose in. That's from left to
@@ -93,7 +98,7 @@ fn choices_of(
   weekdays: [Weekday],
   found: [Found],
   examples: [Text],
-  joins_words: Bool,
+  joining: Joining,
 ) -> List<Choice> {
   var choices = List<Choice>()
   for weekday in weekdays {
@@ -102,7 +107,7 @@ fn choices_of(
     if suited.is_empty() { continue }
 
     // It isn't taken from a date that it can be joined to, for one that it can't.
-    if not joins_words and suited.any(at => is_next_to(weekday, found[at], examples)) {
+    if joining == :across_symbols and suited.any(at => is_next_to(weekday, found[at], examples)) {
       suited.retain(at => is_next_to(weekday, found[at], examples))
     }
 

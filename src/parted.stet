@@ -1,40 +1,83 @@
-// Says which counters keep a weekday right, if it's outside its date's counter and counts as a name
-// in a cycle. That takes a date and a cycle that both go by even steps, and stay in time.
+// A weekday is parted if it belongs to a date, and isn't in that date's counter. This says which
+// counters may stand for the two, so that the weekday is right in every label.
+//
+// NOTES.md gives three ways to read parted weekdays, and `search.readings_of` tries them in order.
 
+import ./date_notation { NameLength }
 import ./division { Column, Division, Span }
 import ./link { Link }
-import ./pairing { Parted }
+import ./pairing
 
-// Returns the parted weekdays that a span has.
-pub fn weekdays_in(span: Span, divided: Division) -> List<Parted> {
-  (from, to) = (divided.offsets[span.from], divided.offsets[span.to])
-  divided.parted.filter_map(((start, _, parted)) => {
-    if from <= divided.offsets[start] < to { copy parted } else { none }
+pub data Parted {
+  from: Size,  // The places on each side of it.
+  to: Size,
+  offset: Size,  // Where it starts in the first example, and where its date does.
+  date_offset: Size,
+  days: List<Int>,  // These two are as in a Weekday.
+  length: NameLength?,
+}
+
+pub type Treatment =
+  | following      // Each shows its date's weekday, and is in no other counter.
+  | names_in_time  // Each is in a cycle's names, which have to stay in time with its date.
+  | any_names      // Each is in a cycle's names. This is only a trial, since they may not.
+
+// A label's parted weekdays, and how one search treats them.
+pub data Weekdays { parted: [Parted], treatment: Treatment, working_days: Bool }
+
+// Returns those that are read as following their dates.
+pub fn Weekdays.followers(self) -> [Parted] {
+  if @treatment == :following { @parted } else { [] }
+}
+
+// Whether no reading may have this span, while it takes this carry.
+pub fn Weekdays.rule_out(self, span: Span, incoming: Link?, divided: Division) -> Bool {
+  match @treatment {
+    :following => @parted.any(weekday => weekday.is_in(span, divided))
+    :names_in_time => @may_lose_time(span, incoming, divided)
+    :any_names => false
+  }
+}
+
+// Whether a reading that has this span, and this carry, fails the trial.
+pub fn Weekdays.fail_trial(self, span: Span, incoming: Link?, divided: Division) -> Bool {
+  @treatment == :any_names and @may_lose_time(span, incoming, divided)
+}
+
+// Whether a weekday's carry that isn't shown would go into the text between it and its date.
+pub fn Weekdays.carry_inward(self, span: Span, outgoing: Link?, divided: Division) -> Bool {
+  outgoing is some(link) and not link.is_shown() and @parted.any(weekday => {
+    weekday.is_in(span, divided)
+      and (link.side == :left) == (weekday.date_offset < divided.offsets[span.from])
   })
 }
 
-// Whether a span's counters might leave a parted weekday wrong, while they take this carry.
-pub fn may_go_wrong(span: Span, incoming: Link?, divided: Division, working_days: Bool) -> Bool {
+// A cycle and a date only stay in time if both go by even steps, with no carry into either.
+fn Weekdays.may_lose_time(self, span: Span, incoming: Link?, divided: Division) -> Bool {
   :column(column) = span.content else return false
   offset = divided.offsets[span.from]
   if column.notation is :date(style) {
-    return divided.parted.any(((_, _, parted)) => parted.date_offset == offset)
+    return @parted.any(weekday => weekday.date_offset == offset)
       and (incoming is not none or style.unit is :months(_))
   }
 
-  weekdays_in(span, divided).any(parted => {
-    incoming is not none or not keeps_time(column, parted, offset, working_days)
+  @parted.any(weekday => {
+    weekday.is_in(span, divided)
+      and (incoming is not none or not keeps_time(column, weekday, offset, @working_days))
   })
 }
 
+fn Parted.is_in(self, span: Span, divided: Division) -> Bool {
+  divided.offsets[span.from] <= @offset < divided.offsets[span.to]
+}
+
 // Whether each name that a cycle steps to has the weekday that a step of days gives, if it has one.
-fn keeps_time(column: Column, parted: Parted, offset: Size, working_days: Bool) -> Bool {
+fn keeps_time(column: Column, weekday: Parted, offset: Size, working_days: Bool) -> Bool {
   :names(cycle) = column.notation else return false
   (first, second) = (position(column, 0), position(column, 1))
-  which = pairing.names_in(cycle.names[first])
-    .count(name => { offset + name.start < parted.weekday.starts[0] })
+  which = pairing.names_in(cycle.names[first]).count(name => offset + name.start < weekday.offset)
 
-  days = parted.weekday.days
+  days = weekday.days
   week = if working_days { 5 } else { 7 }
   every index in 0..cycle.size() * week {
     name = cycle.names[(first + index * (second - first)).floor_mod(cycle.size())]
@@ -45,11 +88,4 @@ fn keeps_time(column: Column, parted: Parted, offset: Size, working_days: Bool) 
 
 fn position(column: Column, example: Size) -> Int {
   column.values[example].to_int() else panic("a cycle's values are positions in it")
-}
-
-// Whether a weekday's carry that isn't shown would go into the text between it and its date.
-pub fn carries_inward(span: Span, outgoing: Link?, divided: Division) -> Bool {
-  outgoing is some(link) and not link.is_shown() and weekdays_in(span, divided).any(parted => {
-    (link.side == :left) == (parted.date_offset < divided.offsets[span.from])
-  })
 }

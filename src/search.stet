@@ -10,12 +10,12 @@ import ./counter { Counter }
 import ./cycle { Cycle }
 import ./date_notation { NameLength }
 import ./dates { DateOrder }
-import ./dividing
+import ./dividing { Divided }
 import ./division { Division, Span }
 import ./extensions { Kept }
 import ./link { Link }
 import ./motions
-import ./parted
+import ./parted { Treatment, Weekdays }
 import ./ranking { Site }
 import ./reading { Series }
 import ./renaming
@@ -50,27 +50,24 @@ data Note {
   offset: Size,                 // Where it starts in the first example.
   is_stray: Bool = false,       // Whether it's another number, and takes a carry that's for a year.
   spares_number: Bool = false,  // Whether it's a moving year, and takes a carry to spare a number.
-  may_go_wrong: Bool = false,   // Whether it could put a parted weekday out of time with its date.
+  fails_trial: Bool = false,    // Whether it could put a parted weekday out of time with its date.
 }
-
-// How a weekday is read if it's outside its date's counter: as following that, as a cycle's name
-// that stays in time with it, or as any cycle's name.
-type Weekdays = following | in_time | free
 
 data Search {
   divided: read Division,
   cycles: [Cycle],
-  working_days: Bool,
   extension: Kept?,
   has_date: Bool,
   example_count: Size,
-  weekdays: Weekdays = :following,
+  weekdays: Weekdays,
 
   // If there's a set, readings are ranked as if the strays weren't in the label. No cycle's unshown
   // carry should move the numbers at these offsets either.
   spared: Set<Size>? = none,
 }
 
+// Tries the three ways to read parted weekdays, in the order that NOTES.md gives. A label that has
+// none just gets the second.
 pub fn readings_of(
   examples: [Text],
   cycles: [Cycle],
@@ -79,37 +76,43 @@ pub fn readings_of(
 ) -> Readings {
   require not examples.is_empty()
 
-  divided = dividing.divide(examples, cycles, order, working_days)
-  search = Search(divided, examples, cycles, working_days)
-  if search.can_count_weekdays() { return Search { ..search, weekdays: :in_time }.readings() }
+  joined = dividing.divide(examples, cycles, order, working_days, :across_any_text)
+  search = Search(joined, examples, cycles, working_days)
 
+  // 1. As a cycle's names, if the winner would then have them in time.
+  if not joined.parted.is_empty() and search.treating(:any_names).passes_trial() {
+    return search.treating(:names_in_time).readings()
+  }
+
+  // 2. As following their dates, if any reading then fits, or there are none to read another way.
   following = search.readings()
-  has_parted = divided.has_joined_words or not divided.parted.is_empty()
-  if not has_parted or following.best_route() is not none { return following }
+  if joined.has_only_close_weekdays or following.best_route() is not none { return following }
 
-  // Only as a cycle's name can a weekday give a carry that the examples show, or be in a longer
-  // name.
-  apart = dividing.divide(examples, cycles, order, working_days, joins_words: false)
-  Search { ..Search(apart, examples, cycles, working_days), weekdays: :in_time }.readings()
+  // 3. As a cycle's names in time, along with those that have only fixed words before their dates.
+  // Only as a name can a weekday give a carry that the examples show, or be in a longer name.
+  apart = dividing.divide(examples, cycles, order, working_days, :across_symbols)
+  Search(apart, examples, cycles, working_days).treating(:names_in_time).readings()
 }
 
-fn Search.new(divided: Division, examples: [Text], cycles: [Cycle], working_days: Bool) -> Search {
+fn Search.new(divided: Divided, examples: [Text], cycles: [Cycle], working_days: Bool) -> Search {
   Search {
-    divided,
+    divided: divided.division,
     cycles,
-    working_days,
-    extension: extensions.find_kept(examples, divided),
-    has_date: divided.spans.any(span => span.is_date()),
+    extension: extensions.find_kept(examples, divided.division),
+    has_date: divided.division.spans.any(span => span.is_date()),
     example_count: examples.size,
+    weekdays: Weekdays { parted: divided.parted, treatment: :following, working_days },
   }
 }
 
-// Whether there are parted weekdays, and the best reading keeps them right as a cycle's names.
-fn Search.can_count_weekdays(self) -> Bool {
-  if @divided.parted.is_empty() { return false }
+fn Search.treating(self, treatment: Treatment) -> Search {
+  Search { ..self, weekdays: Weekdays { ..@weekdays, treatment } }
+}
 
-  free = Search { ..self, weekdays: :free }.laid_out()
-  free.best_route() is some(route) and not route.any(at => free.notes[at].may_go_wrong)
+// Whether there's a winner, and it has every parted weekday in time with its date.
+fn Search.passes_trial(self) -> Bool {
+  tried = @laid_out()
+  tried.best_route() is some(route) and not route.any(at => tried.notes[at].fails_trial)
 }
 
 fn Search.laid_out(self) -> Readings { lay_out(@every_piece(), @divided, @example_count) }
@@ -176,16 +179,14 @@ fn Readings.weekday_along(self, counted: [Size], length: NameLength, date_offset
 // Starts with the pieces that take no carry, and follows each carry to the pieces that take it.
 fn Search.every_piece(self) -> List<Piece> {
   var pieces = @divided.spans.flat_map(span => @pieces_of(span, none))
-  if @weekdays == :following {
-    for (from, to, each) in @divided.parted {
-      pieces.push(Piece {
-        from: Node { place: from },
-        to: Node { place: to },
-        part: :weekday(each.weekday.length else continue, each.date_offset),
-        cost: Cost {},
-        note: Note { offset: @divided.offsets[from] },
-      })
-    }
+  for weekday in @weekdays.followers() {
+    pieces.push(Piece {
+      from: Node { place: weekday.from },
+      to: Node { place: weekday.to },
+      part: :weekday(weekday.length else continue, weekday.date_offset),
+      cost: Cost {},
+      note: Note { offset: weekday.offset },
+    })
   }
 
   var followed = Set<Node>(), done = 0
@@ -209,14 +210,10 @@ fn Piece.reached_by_carry(self) -> Node? {
 }
 
 fn Search.pieces_of(self, span: Span, incoming: Link?) -> List<Piece> {
-  if @weekdays == :following and not parted.weekdays_in(span, @divided).is_empty() { return [] }
+  if @weekdays.rule_out(span, incoming, @divided) { return [] }
 
   offset = @divided.offsets[span.from]
-  may_go_wrong =
-    @weekdays != :following and parted.may_go_wrong(span, incoming, @divided, @working_days)
-  if may_go_wrong and @weekdays == :in_time { return [] }
-
-  note = Note { offset, may_go_wrong }
+  note = Note { offset, fails_trial: @weekdays.fail_trial(span, incoming, @divided) }
   match span.content {
     :fixed(text) => {
       link = incoming else return [piece_over(span, none, none, :fixed(text), Cost {}, note)]
@@ -243,7 +240,7 @@ fn Search.pieces_of(self, span: Span, incoming: Link?) -> List<Piece> {
       if site.breaks_extension and @extension?.is_fixed == true { return [] }
 
       var tried = motions.motions_of(column, incoming)
-      tried.retain(motion => not parted.carries_inward(span, motion.outgoing, @divided))
+      tried.retain(motion => not @weekdays.carry_inward(span, motion.outgoing, @divided))
       pieces = tried.map(motion => {
         cost = ranking.cost_of(motion, column, site, incoming, @cycles)
         var outgoing = motion.outgoing
