@@ -2,10 +2,10 @@
 // "Q" and a number from 1 to 4 describe the quarters.
 
 import big { Integer }
+import ./carry { Direction }
 import ./counter { Counter, remainder }
 import ./edges
 import ./gregorian
-import ./link { Direction }
 import ./reading { Series }
 
 // The most labels that are compared one by one on each side of the examples. It only matters when a

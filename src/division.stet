@@ -34,6 +34,8 @@ pub data Span { from: Size, to: Size, content: Content }
 
 pub fn Span.is_date(self) -> Bool { @content is :column(column) and column.notation is :date(_) }
 
+pub fn Span.is_name(self) -> Bool { @content is :column(column) and column.notation is :names(_) }
+
 pub fn Span.end_on(self, side: Side) -> Size {
   if side == :left { @from } else { @to }
 }

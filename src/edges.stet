@@ -2,8 +2,8 @@
 // out, where a counter reaches an end of its range, and where a cycle shows each of its names.
 
 import big { Integer }
+import ./carry { Direction }
 import ./counter { Counter, Side }
-import ./link { Direction }
 import ./reading { Series }
 
 // Returns the nearest index that has no label, going up or down from the first example. A series

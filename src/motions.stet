@@ -1,9 +1,9 @@
 // Works out each way that a counter could move to give the values in a column.
 
 import big { Integer }
+import ./carry { Carry, Direction }
 import ./counter { Counter, Range, Side }
 import ./division { Column }
-import ./link { Direction, Link }
 import ./notation { Notation }
 import ./ranges { Carrying }
 
@@ -12,11 +12,11 @@ import ./ranges { Carrying }
 const largest_unconfirmed_letter_step = 26
 
 // A counter, and the carry that it passes on.
-pub data Motion { counter: Counter, outgoing: Link? = none }
+pub data Motion { counter: Counter, outgoing: Carry? = none }
 
 // Returns the counters that give a column's values while they take the `incoming` carry.
-pub fn motions_of(column: Column, incoming: Link?) -> List<Motion> {
-  if incoming is some(link) and not can_take(column, link) { return [] }
+pub fn motions_of(column: Column, incoming: Carry?) -> List<Motion> {
+  if incoming is some(carry) and not can_take(column, carry) { return [] }
 
   changes = own_changes(column, incoming)
   if column.notation is :date(style) {
@@ -32,7 +32,7 @@ pub fn motions_of(column: Column, incoming: Link?) -> List<Motion> {
 
   for direction in Direction.all {
     for side in Side.all {
-      if incoming is some(link) and (link.direction, link.side) != (direction, side) { continue }
+      if incoming is some(carry) and (carry.direction, carry.side) != (direction, side) { continue }
       carrying = Carrying { changes, direction, side, takes_carry: incoming is not none }
       for range in ranges.ranges_of(column, carrying) {
         if with_carry(column, carrying, range) is some(motion) { motions.push_unique(motion) }
@@ -47,8 +47,8 @@ pub fn motions_of(column: Column, incoming: Link?) -> List<Motion> {
   motions
 }
 
-fn can_take(column: Column, link: Link) -> Bool {
-  if link.is_shown() { return not column.is_constant() }
+fn can_take(column: Column, carry: Carry) -> Bool {
+  if carry.is_shown() { return not column.is_constant() }
 
   // With nothing to show for it, a word isn't taken for a counter, though one capital may be.
   match column.notation {
@@ -58,14 +58,14 @@ fn can_take(column: Column, link: Link) -> Bool {
 }
 
 // Returns how the value changes from each example to the next, apart from what's carried into it.
-fn own_changes(column: Column, incoming: Link?) -> List<Integer> {
+fn own_changes(column: Column, incoming: Carry?) -> List<Integer> {
   // A lone example shows no change, so a counter goes up by one, unless it's taking a carry.
   if column.is_lone() {
     return [Integer.from_int(if incoming is none { 1 } else { 0 })]
   }
 
   List.filled_by(column.values.size - 1, i => {
-    carried = if incoming is some(link) and link.carries[i] { link.direction.sign } else { 0 }
+    carried = if incoming is some(carry) and carry.happens[i] { carry.direction.sign } else { 0 }
     column.values[i + 1].sub(column.values[i]).sub_int(carried)
   })
 }
@@ -87,11 +87,14 @@ fn without_carry(column: Column, changes: [Integer], direction: Direction?) -> C
 
 fn with_carry(column: Column, carrying: Carrying, range: Range) -> Motion? {
   step = try step_around(carrying.changes, range, carrying.direction)
-  carries = carrying.changes.map(change => change != step)
+  outgoing = Carry {
+    side: carrying.side,
+    direction: carrying.direction,
+    happens: carrying.changes.map(change => change != step),
 
-  // Any cycle of twelve names is taken for the months, so that they work in every language.
-  is_from_months = column.notation is :names(cycle) and cycle.size() == 12
-  seeks_year = column.notation is :names(_) and not carries.has(true)
+    // Any cycle of twelve names is taken for the months, so that they work in every language.
+    is_from_months: column.notation is :names(cycle) and cycle.size() == 12,
+  }
 
   // A number that wraps keeps its width, so that "9:50" and "10:25" go on to "11:00", not "11:0".
   notation = if column.notation is :digits(_) and column.common_size is some(width) {
@@ -100,16 +103,7 @@ fn with_carry(column: Column, carrying: Carrying, range: Range) -> Motion? {
     column.notation
   }
 
-  Motion {
-    counter: Counter(notation, column.values[0], step, range, carrying.side),
-    outgoing: Link {
-      side: carrying.side,
-      direction: carrying.direction,
-      carries,
-      is_from_months,
-      seeks_year,
-    },
-  }
+  Motion { counter: Counter(notation, column.values[0], step, range, carrying.side), outgoing }
 }
 
 // Returns the step of less than a full turn that makes all of these changes, if there is one.
@@ -133,8 +127,8 @@ fn is_coincidence(column: Column, motion: Motion) -> Bool {
 fn is_step_confirmed(column: Column, motion: Motion) -> Bool {
   if column.values.size != 3 { return column.values.size > 3 }
 
-  link = motion.outgoing else return true
-  if link.carries[0] == link.carries[1] { return true }
+  carry = motion.outgoing else return true
+  if carry.happens[0] == carry.happens[1] { return true }
 
   // Letters that wrap just once need the third example for the size of their range. So only a size
   // that's no accident confirms them: two steps, as in "am", "pm", "am", or their full width.

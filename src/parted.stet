@@ -3,9 +3,9 @@
 //
 // NOTES.md gives three ways to read parted weekdays, and `search.readings_of` tries them in order.
 
+import ./carry { Carry }
 import ./date_notation { NameLength }
 import ./division { Column, Division, Span }
-import ./link { Link }
 import ./pairing
 
 pub data Parted {
@@ -30,40 +30,40 @@ pub fn Weekdays.followers(self) -> [Parted] {
   if @treatment == :following { @parted } else { [] }
 }
 
-// Whether no reading may have this span, while it takes this carry.
-pub fn Weekdays.rule_out(self, span: Span, incoming: Link?, divided: Division) -> Bool {
+// Whether no reading may have this span.
+pub fn Weekdays.rule_out(self, span: Span, takes_carry: Bool, divided: Division) -> Bool {
   match @treatment {
     :following => @parted.any(weekday => weekday.is_in(span, divided))
-    :names_in_time => @may_lose_time(span, incoming, divided)
+    :names_in_time => @may_lose_time(span, takes_carry, divided)
     :any_names => false
   }
 }
 
-// Whether a reading that has this span, and this carry, fails the trial.
-pub fn Weekdays.fail_trial(self, span: Span, incoming: Link?, divided: Division) -> Bool {
-  @treatment == :any_names and @may_lose_time(span, incoming, divided)
+// Whether a reading that has this span fails the trial.
+pub fn Weekdays.fail_trial(self, span: Span, takes_carry: Bool, divided: Division) -> Bool {
+  @treatment == :any_names and @may_lose_time(span, takes_carry, divided)
 }
 
 // Whether a weekday's carry that isn't shown would go into the text between it and its date.
-pub fn Weekdays.carry_inward(self, span: Span, outgoing: Link?, divided: Division) -> Bool {
-  outgoing is some(link) and not link.is_shown() and @parted.any(weekday => {
+pub fn Weekdays.carry_inward(self, span: Span, outgoing: Carry?, divided: Division) -> Bool {
+  outgoing is some(carry) and not carry.is_shown() and @parted.any(weekday => {
     weekday.is_in(span, divided)
-      and (link.side == :left) == (weekday.date_offset < divided.offsets[span.from])
+      and (carry.side == :left) == (weekday.date_offset < divided.offsets[span.from])
   })
 }
 
 // A cycle and a date only stay in time if both go by even steps, with no carry into either.
-fn Weekdays.may_lose_time(self, span: Span, incoming: Link?, divided: Division) -> Bool {
+fn Weekdays.may_lose_time(self, span: Span, takes_carry: Bool, divided: Division) -> Bool {
   :column(column) = span.content else return false
   offset = divided.offsets[span.from]
   if column.notation is :date(style) {
     return @parted.any(weekday => weekday.date_offset == offset)
-      and (incoming is not none or style.unit is :months(_))
+      and (takes_carry or style.unit is :months(_))
   }
 
   @parted.any(weekday => {
     weekday.is_in(span, divided)
-      and (incoming is not none or not keeps_time(column, weekday, offset, @working_days))
+      and (takes_carry or not keeps_time(column, weekday, offset, @working_days))
   })
 }
 

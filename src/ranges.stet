@@ -4,10 +4,10 @@
 // unless the examples give the range's size, only the ranges that people really use are tried.
 
 import big { Integer }
+import ./carry { Direction }
 import ./counter { Range, Side }
 import ./cycle { Cycle }
 import ./division { Column }
-import ./link { Direction }
 import ./notation { Case, Notation }
 
 // How a column would carry. `changes` are its own, without what's carried into it.

@@ -42,8 +42,8 @@ pub fn cost_of(
   if column.notation is :date(style) {
     // Like a ready-made cycle, it takes a carry before any number if it would otherwise be fixed.
     // But that's no reason to count in an extension.
-    if incoming is some(link) and not link.is_shown() {
-      if not link.is_from_extension { cost.cycles = -1 }
+    if incoming is some(link) and not link.carry.is_shown() {
+      if link.source?.breaks_extension != true { cost.cycles = -1 }
       cost.lost_carries = 1
     }
 
@@ -64,7 +64,7 @@ pub fn cost_of(
   // This covers one that takes a carry, as the 4 in "Report Dec.mp4" could.
   if site.breaks_extension { cost.in_extension = 1 }
 
-  if incoming is some(link) and link.seeks_year and column.looks_like_year() { cost.years = -1 }
+  if incoming?.source is not none and column.looks_like_year() { cost.years = -1 }
 
   if incoming is not none and column.notation is :digits(_) {
     cost.neighbor_digits = -column.values[0].decimal().size
@@ -99,10 +99,10 @@ fn guess_count(motion: Motion, column: Column, site: Site, incoming: Link?) -> I
     // reason for "Store 1234 Nov 2024" and "Store 1234 Dec 2025" to carry into the store's number.
     incoming is not none and counter.is_moving() and not site.spares_number,
     // "Plan A Q3" and "Plan A Q4" probably don't lead to a plan B.
-    incoming is some(link) and not link.is_shown() and column.notation is :letters(_),
+    incoming is some(link) and not link.carry.is_shown() and column.notation is :letters(_),
     // "Dec 2024" and "Jan 2024" probably aren't 11 months back.
-    motion.outgoing is some(link)
-      and not link.is_shown()
+    motion.outgoing is some(carry)
+      and not carry.is_shown()
       and counter.step.negative
       and counter.range is some(range)
       and range.is_over_half(counter.step),

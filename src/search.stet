@@ -18,7 +18,6 @@ import ./motions
 import ./parted { Treatment, Weekdays }
 import ./ranking { Site }
 import ./reading { Series }
-import ./renaming
 import ./routes { Arc, Graph }
 import ./years
 
@@ -195,7 +194,7 @@ fn Search.every_piece(self) -> List<Piece> {
     done += 1
     if reached is some(node) and node.link is some(link) and not followed.has(node) {
       followed.add(node)
-      for at in @divided.spans_beside(node.place, link.side) {
+      for at in @divided.spans_beside(node.place, link.carry.side) {
         pieces.append(@pieces_of(@divided.spans[at], link))
       }
     }
@@ -206,23 +205,31 @@ fn Search.every_piece(self) -> List<Piece> {
 
 // Returns the node where a carry leaves this piece, if one does.
 fn Piece.reached_by_carry(self) -> Node? {
-  if @from.link?.side == :left { @from } else if @to.link?.side == :right { @to } else { none }
+  if @from.link?.carry.side == :left {
+    @from
+  } else if @to.link?.carry.side == :right {
+    @to
+  } else {
+    none
+  }
 }
 
 fn Search.pieces_of(self, span: Span, incoming: Link?) -> List<Piece> {
-  if @weekdays.rule_out(span, incoming, @divided) { return [] }
+  takes_carry = incoming is not none
+  if @weekdays.rule_out(span, takes_carry, @divided) { return [] }
 
   offset = @divided.offsets[span.from]
-  note = Note { offset, fails_trial: @weekdays.fail_trial(span, incoming, @divided) }
+  note = Note { offset, fails_trial: @weekdays.fail_trial(span, takes_carry, @divided) }
   match span.content {
     :fixed(text) => {
       link = incoming else return [piece_over(span, none, none, :fixed(text), Cost {}, note)]
-      if not link.can_pass(text) { return [] }
+      if not link.carry.can_pass(text) { return [] }
       cost = Cost { carry_distance: @distance_over(text, span, link) }
       [piece_over(span, link, link.past(text, span, @divided), :fixed(text), cost, note)]
     }
     :column(column) => {
-      is_stray = incoming?.is_for_year == true
+      reach = incoming?.source?.reach
+      is_stray = reach?.is_for_year == true
         and column.notation is :digits(_)
         and not column.looks_like_year()
       site = Site {
@@ -231,29 +238,21 @@ fn Search.pieces_of(self, span: Span, incoming: Link?) -> List<Piece> {
           and extensions.is_broken_by(span, kept.dot, @divided),
         is_renamed: incoming is some(link) and link.would_rename(span, @divided),
         is_spared: @spared is some(offsets)
-          and (is_stray or (incoming?.seeks_year == true and offsets.has(offset))),
+          and (is_stray or (reach is not none and offsets.has(offset))),
         spares_number: @spared is none
-          and incoming?.alternative == :other_number
+          and reach?.alternative == :other_number
           and column.looks_like_year(),
       }
 
       if site.breaks_extension and @extension?.is_fixed == true { return [] }
 
-      var tried = motions.motions_of(column, incoming)
+      var tried = motions.motions_of(column, incoming?.carry)
       tried.retain(motion => not @weekdays.carry_inward(span, motion.outgoing, @divided))
       pieces = tried.map(motion => {
         cost = ranking.cost_of(motion, column, site, incoming, @cycles)
-        var outgoing = motion.outgoing
-        if edit outgoing is some(link) and link.seeks_year {
-          link.is_from_ready_made = renaming.is_in_name(span, @divided)
-          link.is_from_extension = site.breaks_extension
-          link.is_for_year = link.is_from_months or years.is_year_behind(span, link, @divided)
-
-          // A cycle that takes a carry from one side can only pass it on to the other.
-          if incoming is none {
-            link.alternative = years.alternative_behind(span, link, @divided)
-          }
-        }
+        outgoing = motion.outgoing.map(carry => {
+          Link(carry, span, takes_carry, site.breaks_extension, @divided)
+        })
 
         spares_number = site.spares_number and motion.counter.is_moving()
         noted = Note { ..note, is_stray, spares_number }
@@ -268,7 +267,7 @@ fn Search.pieces_of(self, span: Span, incoming: Link?) -> List<Piece> {
 // Once numbers are spared, a month is as near to its year as it would be without its day, and the
 // space before that.
 fn Search.distance_over(self, word: Str, span: Span, link: Link) -> Int {
-  if @spared is none or link.is_shown() or not word[0].is_digit() {
+  if @spared is none or link.carry.is_shown() or not word[0].is_digit() {
     return unicode.grapheme_count(word)
   }
 
@@ -297,7 +296,7 @@ fn piece_over(
   cost: Cost,
   note: Note,
 ) -> Piece {
-  is_leftward = (incoming else outgoing)?.side == :left
+  is_leftward = (incoming else outgoing)?.carry.side == :left
   (left, right) = if is_leftward { (outgoing, incoming) } else { (incoming, outgoing) }
   Piece {
     from: Node { place: span.from, link: left },
