@@ -1,11 +1,11 @@
 // Finds a date that's at the same place, and in the same form, in every example.
 
-import big { Integer }
 import ./date_notation { DateField, DateNotation, DateUnit, NameLength }
 import ./false_dates
 import ./glossary { Glossary }
 import ./gregorian { Date }
 import ./words
+import ./years
 
 // Which comes first in a date such as 01/02/2024.
 pub type DateOrder = day_first | month_first
@@ -68,7 +68,7 @@ fn read_all(fields: [DateField], examples: [Text], offsets: [Size]) -> Found? {
   var dates = List<Date>(), ends = List<Size>()
   for i, example in examples {
     (date, size) = try date_notation.read_start(fields, example[offsets[i]..])
-    if i == 0 and not looks_like_year(date.year) { return none }
+    if i == 0 and not years.is_year(:digits(4), date.year) { return none }
     if not words.is_word_end(example, offsets[i] + size) { return none }
     dates.push(date)
     ends.push(offsets[i] + size)
@@ -78,8 +78,6 @@ fn read_all(fields: [DateField], examples: [Text], offsets: [Size]) -> Found? {
 }
 
 fn is_digit_at(text: Str, at: Int) -> Bool { text.get(at) is some('0'..='9') }
-
-pub fn looks_like_year(number: Integer) -> Bool { number.to_int() is some(1900..=2099) }
 
 // Returns the notations that the date might count in.
 pub fn Found.notations(self, working_days: Bool) -> List<DateNotation> {

@@ -5,7 +5,6 @@
 
 import big { Integer }
 import ./counter { Side }
-import ./dates
 import ./notation { Notation }
 
 // What might be a counter, and its value in each example.
@@ -19,13 +18,6 @@ pub data Column {
 pub fn Column.is_lone(self) -> Bool { @values.size == 1 }
 
 pub fn Column.is_constant(self) -> Bool { @values.all(value => value == @values[0]) }
-
-pub fn Column.looks_like_year(self) -> Bool { is_year(@notation, @values[0]) }
-
-// Whether a counter has four digits, from 1900 to 2099, in the first example.
-pub fn is_year(notation: Notation, first: Integer) -> Bool {
-  notation is :digits(width) and width <= 4 and dates.looks_like_year(first)
-}
 
 pub type Content = fixed(Text) | column(Column)
 

@@ -1,19 +1,26 @@
-// Says what each counter adds to the cost of a reading.
+// Says what each counter, and each text that a carry passes, adds to the cost of a reading.
 
+import unicode
 import ./cost { Cost }
 import ./cycle { Cycle }
 import ./division { Column }
 import ./link { Link }
 import ./motions { Motion }
 import ./notation { Notation }
+import ./years { Taker }
 
-// What the rest of the label says about a column.
+// What the rest of the label says about a counter.
 pub data Site {
   offset: Size,            // Where it is in the first example.
   breaks_extension: Bool,  // Whether it would change an extension that should be kept.
   is_renamed: Bool,        // Whether its incoming carry changes a name that should stay whole.
-  is_spared: Bool,         // Whether that carry moves a number that should stay beside a year.
-  spares_number: Bool,     // Whether it's a year, and that carry would otherwise move a number.
+  taker: Taker,            // What the year rule makes of it.
+}
+
+// Returns what it costs for a carry to pass some fixed text. Its distance is all the characters
+// that it passes, less those that the year rule leaves out.
+pub fn cost_of_passing(text: Str, left_out: Size) -> Cost {
+  Cost { carry_distance: unicode.grapheme_count(text) - left_out }
 }
 
 pub fn cost_of(
@@ -56,7 +63,7 @@ pub fn cost_of(
   }
 
   // The carry earns nothing, so the reading without it is just ahead.
-  if site.is_spared {
+  if site.taker == :barred {
     cost.lost_carries = 1
     cost.strays = 1
   }
@@ -64,7 +71,7 @@ pub fn cost_of(
   // This covers one that takes a carry, as the 4 in "Report Dec.mp4" could.
   if site.breaks_extension { cost.in_extension = 1 }
 
-  if incoming?.source is not none and column.looks_like_year() { cost.years = -1 }
+  if site.taker is :year | :excused_year { cost.years = -1 }
 
   if incoming is not none and column.notation is :digits(_) {
     cost.neighbor_digits = -column.values[0].decimal().size
@@ -97,7 +104,7 @@ fn guess_count(motion: Motion, column: Column, site: Site, incoming: Link?) -> I
     column.has_stem,
     // "Mon 1" and "Tue 2" probably move side by side, and not 8 days at a time. But that's no
     // reason for "Store 1234 Nov 2024" and "Store 1234 Dec 2025" to carry into the store's number.
-    incoming is not none and counter.is_moving() and not site.spares_number,
+    incoming is not none and counter.is_moving() and site.taker != :excused_year,
     // "Plan A Q3" and "Plan A Q4" probably don't lead to a plan B.
     incoming is some(link) and not link.carry.is_shown() and column.notation is :letters(_),
     // "Dec 2024" and "Jan 2024" probably aren't 11 months back.

@@ -4,14 +4,13 @@
 // a fixed text or a counter. So whether a counter fits only depends on the nodes beside it, and the
 // readings never have to be listed.
 
-import unicode
 import ./cost { Cost }
 import ./counter { Counter }
 import ./cycle { Cycle }
 import ./date_notation { NameLength }
 import ./dates { DateOrder }
 import ./dividing { Divided }
-import ./division { Division, Span }
+import ./division { Column, Division, Span }
 import ./extensions { Kept }
 import ./link { Link }
 import ./motions
@@ -19,7 +18,7 @@ import ./parted { Treatment, Weekdays }
 import ./ranking { Site }
 import ./reading { Series }
 import ./routes { Arc, Graph }
-import ./years
+import ./years { Ranking, Taker }
 
 pub type Part =
   | fixed(Text)
@@ -46,10 +45,9 @@ data Piece { from: Node, to: Node, part: Part, cost: Cost, note: Note }
 
 // What the rules about a whole reading need to know of a piece.
 data Note {
-  offset: Size,                 // Where it starts in the first example.
-  is_stray: Bool = false,       // Whether it's another number, and takes a carry that's for a year.
-  spares_number: Bool = false,  // Whether it's a moving year, and takes a carry to spare a number.
-  fails_trial: Bool = false,    // Whether it could put a parted weekday out of time with its date.
+  offset: Size,               // Where it starts in the first example.
+  taker: Taker = :ordinary,   // What the year rule makes of it.
+  fails_trial: Bool = false,  // Whether it could put a parted weekday out of time with its date.
 }
 
 data Search {
@@ -59,10 +57,7 @@ data Search {
   has_date: Bool,
   example_count: Size,
   weekdays: Weekdays,
-
-  // If there's a set, readings are ranked as if the strays weren't in the label. No cycle's unshown
-  // carry should move the numbers at these offsets either.
-  spared: Set<Size>? = none,
+  ranking: Ranking = :first,
 }
 
 // Tries the three ways to read parted weekdays, in the order that NOTES.md gives. A label that has
@@ -116,24 +111,17 @@ fn Search.passes_trial(self) -> Bool {
 
 fn Search.laid_out(self) -> Readings { lay_out(@every_piece(), @divided, @example_count) }
 
-// Where a cycle carries to a year, the label goes on as it would without its other numbers. That's
-// a rule about a whole reading, so it takes a second search if the first one's winner used them.
+// Lays out the readings, and then does so again if the year rule wants them ranked another way.
 fn Search.readings(self) -> Readings {
   first = @laid_out()
-  if not first.notes.any(note => note.is_stray or note.spares_number) { return first }
+  if not first.notes.any(note => note.taker.raises_doubt()) { return first }
 
-  notes = (first.best_route() else return first).map(at => first.notes[at])
-  if not notes.any(note => note.is_stray or note.spares_number) or not first.carries_to_year() {
-    return first
-  }
-
-  spared = Set.of(notes.filter(note => note.is_stray).map(note => note.offset))
-  second = Search { ..self, spared }.laid_out()
-  if spared.is_empty() and not second.carries_to_year() { first } else { second }
-}
-
-fn Readings.carries_to_year(self) -> Bool {
-  @best_route() is some(route) and years.has_carry_to_year(@series_along(route))
+  route = first.best_route() else return first
+  takers = route.map(at => (first.notes[at].offset, first.notes[at].taker))
+  ranking = years.second_ranking(first.series_along(route), takers) else return first
+  second = Search { ..self, ranking }.laid_out()
+  winner = second.best_route().map(best => second.series_along(best))
+  if ranking.stands(winner) { second } else { first }
 }
 
 // Returns the route of the best reading, if any fits.
@@ -214,65 +202,51 @@ fn Piece.reached_by_carry(self) -> Node? {
   }
 }
 
+// Returns the pieces that read this span, while it takes this carry.
 fn Search.pieces_of(self, span: Span, incoming: Link?) -> List<Piece> {
-  takes_carry = incoming is not none
-  if @weekdays.rule_out(span, takes_carry, @divided) { return [] }
+  if @weekdays.rule_out(span, incoming is not none, @divided) { return [] }
 
-  offset = @divided.offsets[span.from]
-  note = Note { offset, fails_trial: @weekdays.fail_trial(span, takes_carry, @divided) }
   match span.content {
-    :fixed(text) => {
-      link = incoming else return [piece_over(span, none, none, :fixed(text), Cost {}, note)]
-      if not link.carry.can_pass(text) { return [] }
-      cost = Cost { carry_distance: @distance_over(text, span, link) }
-      [piece_over(span, link, link.past(text, span, @divided), :fixed(text), cost, note)]
-    }
-    :column(column) => {
-      reach = incoming?.source?.reach
-      is_stray = reach?.is_for_year == true
-        and column.notation is :digits(_)
-        and not column.looks_like_year()
-      site = Site {
-        offset,
-        breaks_extension: @extension is some(kept)
-          and extensions.is_broken_by(span, kept.dot, @divided),
-        is_renamed: incoming is some(link) and link.would_rename(span, @divided),
-        is_spared: @spared is some(offsets)
-          and (is_stray or (reach is not none and offsets.has(offset))),
-        spares_number: @spared is none
-          and reach?.alternative == :other_number
-          and column.looks_like_year(),
-      }
-
-      if site.breaks_extension and @extension?.is_fixed == true { return [] }
-
-      var tried = motions.motions_of(column, incoming?.carry)
-      tried.retain(motion => not @weekdays.carry_inward(span, motion.outgoing, @divided))
-      pieces = tried.map(motion => {
-        cost = ranking.cost_of(motion, column, site, incoming, @cycles)
-        outgoing = motion.outgoing.map(carry => {
-          Link(carry, span, takes_carry, site.breaks_extension, @divided)
-        })
-
-        spares_number = site.spares_number and motion.counter.is_moving()
-        noted = Note { ..note, is_stray, spares_number }
-        piece_over(span, incoming, outgoing, :counter(motion.counter), cost, noted)
-      })
-
-      if @has_date { with_ranges_ranked(pieces) } else { pieces }
-    }
+    :fixed(text) => if @fixed_piece(text, span, incoming) is some(piece) { [piece] } else { [] }
+    :column(column) => @counter_pieces(column, span, incoming)
   }
 }
 
-// Once numbers are spared, a month is as near to its year as it would be without its day, and the
-// space before that.
-fn Search.distance_over(self, word: Str, span: Span, link: Link) -> Int {
-  if @spared is none or link.carry.is_shown() or not word[0].is_digit() {
-    return unicode.grapheme_count(word)
-  }
+// Returns none if the carry can't pass the text.
+fn Search.fixed_piece(self, text: Str, span: Span, incoming: Link?) -> Piece? {
+  note = Note { offset: @divided.offsets[span.from] }
+  link = incoming else return piece_over(span, none, none, :fixed(text), Cost {}, note)
+  if not link.carry.can_pass(text) { return none }
 
-  befores = @divided.spans_beside(span.from, :left)
-  if befores.any(at => @divided.spans[at].content == :fixed(" ")) { -1 } else { 0 }
+  cost = ranking.cost_of_passing(text, @ranking.left_out(text, span, link.carry, @divided))
+  piece_over(span, link, link.past(text, span, @divided), :fixed(text), cost, note)
+}
+
+fn Search.counter_pieces(self, column: Column, span: Span, incoming: Link?) -> List<Piece> {
+  breaks_extension = @extension is some(kept) and extensions.is_broken_by(span, kept.dot, @divided)
+  if breaks_extension and @extension?.is_fixed == true { return [] }
+
+  (offset, takes_carry) = (@divided.offsets[span.from], incoming is not none)
+  is_renamed = incoming is some(link) and link.would_rename(span, @divided)
+  fails_trial = @weekdays.fail_trial(span, takes_carry, @divided)
+
+  var tried = motions.motions_of(column, incoming?.carry)
+  tried.retain(motion => not @weekdays.carry_inward(span, motion.outgoing, @divided))
+  pieces = tried.map(motion => {
+    taker: Taker = match incoming?.source {
+      some(source) => @ranking.taker_of(column, offset, motion.counter.is_moving(), source.reach)
+      none => :ordinary
+    }
+
+    site = Site { offset, breaks_extension, is_renamed, taker }
+    cost = ranking.cost_of(motion, column, site, incoming, @cycles)
+    outgoing =
+      motion.outgoing.map(carry => Link(carry, span, takes_carry, breaks_extension, @divided))
+    note = Note { offset, taker, fails_trial }
+    piece_over(span, incoming, outgoing, :counter(motion.counter), cost, note)
+  })
+
+  if @has_date { with_ranges_ranked(pieces) } else { pieces }
 }
 
 // Of the pieces that only differ in their range, the likelier comes first, and so wins a tie. But
