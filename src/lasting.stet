@@ -7,7 +7,7 @@
 import big { Integer }
 import ./cost { Cost }
 import ./counter { Counter }
-import ./search { Readings }
+import ./reading_graph { Readings }
 
 // A way from the start of a label to a node.
 data Way {

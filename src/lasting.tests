@@ -1,5 +1,6 @@
 import ./cycle { Cycle }
 import ./routes { Graph }
+import ./search
 
 type Column = Int where 0 <= it < 9
 type Distance = Int where -700 <= it <= 700

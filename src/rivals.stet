@@ -5,7 +5,7 @@ import ./cost { Cost }
 import ./edges
 import ./lasting
 import ./reading { Series }
-import ./search { Readings }
+import ./reading_graph { Readings }
 
 data Rival { series: Series, cost: Cost }
 
