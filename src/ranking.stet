@@ -1,12 +1,12 @@
 // Says what each counter, and each text that a carry passes, adds to the cost of a reading.
 
 import unicode
-import ./cost { Cost }
+import ./cost { CarryCost, Cost, CycleCost, DateCost, LoneCost }
+import ./counter { Counter }
 import ./cycle { Cycle }
 import ./division { Column }
 import ./link { Link }
 import ./motions { Motion }
-import ./notation { Notation }
 import ./years { Taker }
 
 // What the rest of the label says about a counter.
@@ -20,9 +20,10 @@ pub data Site {
 // Returns what it costs for a carry to pass some fixed text. Its distance is all the characters
 // that it passes, less those that the year rule leaves out.
 pub fn cost_of_passing(text: Str, left_out: Size) -> Cost {
-  Cost { carry_distance: unicode.grapheme_count(text) - left_out }
+  Cost { carries: CarryCost { distance: unicode.grapheme_count(text) - left_out } }
 }
 
+// Tie 9 is left out, since it compares a counter with the others that the column could be.
 pub fn cost_of(
   motion: Motion,
   column: Column,
@@ -31,70 +32,26 @@ pub fn cost_of(
   cycles: [Cycle],
 ) -> Cost {
   counter = motion.counter
-  var cost = Cost { guesses: guess_count(motion, column, site, incoming) }
-  if counter.is_moving() { cost.moving = 1 }
-  if site.is_renamed { cost.renamings = 1 }
-  if counter.range is some(range) and not range.is_divided_by(counter.step) {
-    cost.uneven_steps = 1
-  }
-
-  if counter.carry == :right { cost.rightward_carries = 1 }
-
-  if column.notation is :names(cycle) {
-    if not site.breaks_extension { cost.cycles = -1 }
-    cost.cycle_order = cycles.find(cycle) else panic("a column's cycle is one of the caller's")
-    if counter.carry is none { cost.lost_carries = 1 }
-  }
-
-  if column.notation is :date(style) {
-    // Like a ready-made cycle, it takes a carry before any number if it would otherwise be fixed.
-    // But that's no reason to count in an extension.
-    if incoming is some(link) and not link.carry.is_shown() {
-      if link.source?.breaks_extension != true { cost.cycles = -1 }
-      cost.lost_carries = 1
-    }
-
-    match style.unit {
-      :days | :working_days => cost.day_steps = 1
-      :months(day) => cost.days_of_month = -day
-    }
-
-    if style.fields.has(:month_name(:short)) { cost.short_names = 1 }
-  }
-
-  // The carry earns nothing, so the reading without it is just ahead.
-  if site.taker == :barred {
-    cost.lost_carries = 1
-    cost.strays = 1
-  }
-
-  // This covers one that takes a carry, as the 4 in "Report Dec.mp4" could.
-  if site.breaks_extension { cost.in_extension = 1 }
-
-  if site.taker is :year | :excused_year { cost.years = -1 }
-
-  if incoming is not none and column.notation is :digits(_) {
-    cost.neighbor_digits = -column.values[0].decimal().size
-  }
-
-  if column.is_lone() and counter.is_moving() {
-    cost.lone_doubt = doubt(column.notation)
-    cost.lone_offset = -site.offset
-  }
-
-  cost
-}
-
-// Padding marks a number as a counter, as in "track01.mp3".
-fn doubt(notation: Notation) -> Int {
-  match notation {
-    :names(_) => 0
-    :digits(width) => if width > 1 { 1 } else { 2 }
-    :date(_) => 2
-    :letters(_) => 3
+  is_uneven = counter.range is some(range) and not range.is_divided_by(counter.step)
+  Cost {
+    moving: one_if(counter.is_moving()),
+    renamings: one_if(site.is_renamed),
+    guesses: guess_count(motion, column, site, incoming),
+    cycles: cycle_cost(counter, site, incoming),
+    uneven_steps: one_if(is_uneven),
+    lone: lone_cost(counter, column, site),
+    cycle_order: cycle_position(counter, cycles),
+    minus_years: -one_if(site.taker is :year | :excused_year),
+    carries: carry_cost(counter, incoming),
+    dates: date_cost(counter),
   }
 }
 
+fn one_if(is_so: Bool) -> Int {
+  if is_so { 1 } else { 0 }
+}
+
+// Tie 2.
 fn guess_count(motion: Motion, column: Column, site: Site, incoming: Link?) -> Int {
   counter = motion.counter
   guesses = [
@@ -116,4 +73,69 @@ fn guess_count(motion: Motion, column: Column, site: Site, incoming: Link?) -> I
   ]
 
   guesses.count(is_guess => is_guess)
+}
+
+// Tie 3.
+fn cycle_cost(counter: Counter, site: Site, incoming: Link?) -> CycleCost {
+  // This covers one that takes a carry, as the 4 in "Report Dec.mp4" could.
+  var cost = CycleCost { in_extension: one_if(site.breaks_extension) }
+  if counter.notation is :names(_) {
+    if not site.breaks_extension { cost.minus_used = -1 }
+    if counter.carry is none { cost.lost_carries = 1 }
+  }
+
+  // Like a ready-made cycle, a date takes a carry before any number if it would otherwise be fixed.
+  // But that's no reason to count in an extension.
+  if counter.notation is :date(_) and incoming is some(link) and not link.carry.is_shown() {
+    if link.source?.breaks_extension != true { cost.minus_used = -1 }
+    cost.lost_carries = 1
+  }
+
+  // The carry earns nothing, so the reading without it is just ahead.
+  if site.taker == :barred {
+    cost.lost_carries = 1
+    cost.strays = 1
+  }
+
+  cost
+}
+
+// Tie 5. Padding marks a number as a counter, as in "track01.mp3". That's the column's, since a
+// counter that wraps is padded whether or not the label shows it.
+fn lone_cost(counter: Counter, column: Column, site: Site) -> LoneCost {
+  if not column.is_lone() or not counter.is_moving() { return LoneCost {} }
+
+  doubt = match column.notation {
+    :names(_) => 0
+    :digits(width) => if width > 1 { 1 } else { 2 }
+    :date(_) => 2
+    :letters(_) => 3
+  }
+
+  LoneCost { doubt, minus_offset: -site.offset }
+}
+
+// Tie 6.
+fn cycle_position(counter: Counter, cycles: [Cycle]) -> Int {
+  :names(cycle) = counter.notation else return 0
+  cycles.find(cycle) else panic("a counter's cycle is one of the caller's")
+}
+
+// Tie 8, apart from the distance, which is in the cost of the text that a carry passes.
+fn carry_cost(counter: Counter, incoming: Link?) -> CarryCost {
+  is_taking_number = incoming is not none and counter.notation is :digits(_)
+  CarryCost {
+    minus_digits: if is_taking_number { -counter.start.decimal().size } else { 0 },
+    rightward: one_if(counter.carry == :right),
+  }
+}
+
+// Tie 10.
+fn date_cost(counter: Counter) -> DateCost {
+  :date(style) = counter.notation else return DateCost {}
+  short_names = one_if(style.fields.has(:month_name(:short)))
+  match style.unit {
+    :days | :working_days => DateCost { day_steps: 1, short_names }
+    :months(day) => DateCost { minus_days_of_month: -day, short_names }
+  }
 }
