@@ -1,7 +1,7 @@
 # Notes
 
 ## Open questions about the spec
-None.
+- Should tie 9 rank rivals in the same way with and without a date? Today it only ranks a rival against another kind of reading if the label has a date. So "0 9 1 0", "1 1 0 8" has the rival "1 3 0 6", but "1 1 1 16" if both end with the same date. Ranking them alike would make the code simpler, and change a few such rivals.
 
 ## Rules that must always hold
 1. The series gives back my examples exactly, and in order.

@@ -12,7 +12,7 @@ pub data Cost {
   cycle_order: Int = 0,               // Tie 6: the positions of the cycles in the caller's list.
   minus_years: Int = 0,               // Tie 7: years that take a cycle's unshown carry.
   carries: CarryCost = CarryCost {},  // Tie 8.
-  range_doubt: Int = 0,               // Tie 9: in a label with a date, likelier ranges passed over.
+  range_doubt: Int = 0,               // Tie 9, beside a date. See `put_range_order_in_cost`.
   dates: DateCost = DateCost {},      // Tie 10.
 }
 

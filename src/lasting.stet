@@ -9,10 +9,14 @@ import ./cost { Cost }
 import ./counter { Counter }
 import ./reading_graph { Readings }
 
+// Like the Graph's own searches, this one prefers earlier arcs where the costs are the same.
+data Rank { cost: Cost, sum_of_positions: Int }
+
+Rank is Ordered
+
 // A way from the start of a label to a node.
 data Way {
-  // After its cost comes the sum of its arcs' positions, since a likelier range has an earlier arc.
-  rank: (Cost, Int),
+  rank: Rank,
 
   // If a carry crosses the node to the right, this is what it has carried by the index. If one
   // crosses to the left, it's the most that can be borrowed from the counters there, and none if
@@ -26,7 +30,8 @@ data Way {
 pub fn best_route_reaching(index: Int, readings: Readings) -> List<Size>? {
   graph = readings.graph
   var ways = List<List<Way>>.filled(graph.node_count, [])
-  ways[graph.start].push(Way { rank: (Cost {}, 0), margin: none, last: none })
+  free = Rank { cost: Cost {}, sum_of_positions: 0 }
+  ways[graph.start].push(Way { rank: free, margin: none, last: none })
   for at, arc in graph.arcs {
     for from, way in copy ways[arc.from] {
       var margin = copy way.margin
@@ -38,7 +43,11 @@ pub fn best_route_reaching(index: Int, readings: Readings) -> List<Size>? {
         margin = none
       }
 
-      rank = (way.rank.0.plus(arc.cost), way.rank.1 + at)
+      rank = Rank {
+        cost: way.rank.cost.plus(arc.cost),
+        sum_of_positions: way.rank.sum_of_positions + at,
+      }
+
       offer(Way { rank, margin, last: (at, from) }, edit ways[arc.to])
     }
   }

@@ -114,7 +114,7 @@ fn Search.counter_pieces(self, column: Column, span: Span, incoming: Link?) -> L
 
   var tried = motions.motions_of(column, incoming?.carry)
   tried.retain(motion => not @weekdays.carry_inward(span, motion.outgoing, @divided))
-  pieces = tried.map(motion => {
+  var pieces = tried.map(motion => {
     taker: Taker = match incoming?.source {
       some(source) => @ranking.taker_of(column, offset, motion.counter.is_moving(), source.reach)
       none => :ordinary
@@ -128,20 +128,25 @@ fn Search.counter_pieces(self, column: Column, span: Span, incoming: Link?) -> L
     piece_over(span, incoming, outgoing, :counter(motion.counter), cost, note)
   })
 
-  if @has_date { with_ranges_ranked(pieces) } else { pieces }
+  if @has_date { put_range_order_in_cost(edit pieces) }
+  pieces
 }
 
-// Of the pieces that only differ in their range, the likelier comes first, and so wins a tie. But
-// that has to be settled before the ties between a date's steps, which takes a cost.
-fn with_ranges_ranked(pieces: [Piece]) -> List<Piece> {
-  List.filled_by(pieces.size, at => {
-    piece = pieces[at]
-    range_doubt = pieces[..at].count(other => {
-      other.from == piece.from and other.to == piece.to and other.cost == piece.cost
-    })
+// Tie 9 is the order of a span's pieces: `ranges.ranges_of` lists the likelier range first, and a
+// Graph prefers the earlier arc once all of the cost is tied. But a date has tie 10 to come after
+// it, so beside a date this counts each piece's place in that order, and puts it into the cost.
+//
+// Doing so in every label would change some rivals, which tests/rivals.tests shows.
+fn put_range_order_in_cost(edit pieces: [Piece]) {
+  for at in reverse 0..pieces.size {
+    likelier = pieces[..at].count(other => differ_only_in_range(other, pieces[at]))
+    pieces[at].cost.range_doubt = likelier
+  }
+}
 
-    Piece { ..piece, cost: Cost { ..piece.cost, range_doubt } }
-  })
+// The two have to be for the same span, and the same incoming carry.
+fn differ_only_in_range(a: Piece, b: Piece) -> Bool {
+  a.from == b.from and a.to == b.to and a.cost == b.cost
 }
 
 fn piece_over(

@@ -13,7 +13,8 @@ import ./notation { Case, Notation }
 // How a column would carry. `changes` are its own, without what's carried into it.
 pub data Carrying { changes: [Integer], direction: Direction, side: Side, takes_carry: Bool }
 
-// Returns the ranges to try, likeliest first. Each holds all of the column's values.
+// Returns the ranges to try, likeliest first, which is all that tie 9 goes by. Each holds all of
+// the column's values.
 pub fn ranges_of(column: Column, carrying: Carrying) -> List<Range> {
   if column.notation is :names(cycle) { return [whole_range(cycle)] }
   if column.notation is :date(_) { return [] }

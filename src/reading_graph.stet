@@ -82,7 +82,8 @@ fn Readings.weekday_along(self, counted: [Size], length: NameLength, date_offset
   date.weekday(length, position)
 }
 
-// Numbers the nodes from left to right, and sorts the pieces to match, as a Graph needs.
+// Numbers the nodes from left to right, and sorts the pieces to match, as a Graph needs. Pieces
+// that leave the same node keep their order, so the one that was found first wins a tie.
 pub fn lay_out(take pieces: List<Piece>, divided: Division, example_count: Size) -> Readings {
   (start, end) = (Node { place: 0 }, Node { place: divided.end })
   var nodes = Set.of([start, end])

@@ -4,7 +4,8 @@ import ./cost { Cost }
 
 pub data Arc { from: Size, to: Size, cost: Cost } where from < to
 
-// A route goes from `start` to `end`, and is given as the positions of its arcs in `arcs`.
+// A route goes from `start` to `end`, and is given as the positions of its arcs in `arcs`. Where
+// two arcs between the same nodes cost the same, every search prefers the earlier.
 pub data Graph { arcs: List<Arc>, node_count: Size, start: Size, end: Size }
   where start < node_count
     and end < node_count

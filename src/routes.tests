@@ -69,3 +69,9 @@ test "detours cover every arc of every route, cheapest first" (
     }
   }
 }
+
+test "of two arcs that only differ in their position, each search takes the earlier" {
+  graph = graph_of([(0, 1, 1, 0), (0, 1, 1, 0), (1, 4, 0, 0), (1, 4, 0, 0)])
+  expect graph.cheapest_route() == [0, 2] and graph.cheapest_moving_route() == [0, 2]
+  expect graph.detours_from([0, 2]).list() == [[1, 2], [0, 3]]
+}

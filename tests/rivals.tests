@@ -1,7 +1,7 @@
 // Examples of when another reading is reported, and which one.
 
 import series { Cycle }
-import ./helpers { no_cycles, with_calendar, with_cycles }
+import ./helpers { no_cycles, with_calendar, with_cycles, with_dates }
 
 test "another reading that fits is reported" {
   expect with_calendar.rival("Q3 2024|Q4 2024")?.next() == "Q1 2024"
@@ -56,6 +56,20 @@ test "a rival is reported even if two counters have to differ for it to have ano
   found = no_cycles.rival("8 3, 59 No. 00|3 8, 45 No. 99") else panic("there's a rival")
   expect found.previous() == "12 8, 72 No. 01"
   expect found.counters.map(counter => counter.carry is not none) == [false, true, false, true]
+}
+
+test "a rival that only differs by lasting longer has the likelier range" {
+  // The 6 may wrap after 6 or after 9, and with no 0 among its examples the first is likelier.
+  expect no_cycles.best("2 1 0 6|8 0 3 1").next() is none
+  expect no_cycles.rival("2 1 0 6|8 0 3 1")?.next() == "13 1 5 2"
+}
+
+// The winner has the 9 wrap to 1. One rival has it wrap to 0 instead, and the other is tied with
+// the winner all the way, by a longer chain of carries.
+test "a less likely range only puts a rival behind a different reading if there's a date" {
+  expect with_dates.rival("0 9 1 0|1 1 0 8")?.next() == "1 3 0 6"
+  expect with_dates.rival("0 9 1 0, 2024-01-15|1 1 0 8, 2024-01-15")?.next()
+    == "1 1 1 16, 2024-01-15"
 }
 
 test "a reading that gives the same labels isn't a rival" {
