@@ -24,7 +24,6 @@
 Endlessly many readings fit any examples, so only those that README.md and these rules describe are tried.
 
 Dividing labels:
-- No cycle is used unless the caller passes it, so "Q3", "Q4" with no cycles goes on to "Q5".
 - A run of ASCII digits is one number, so "202412" is only a year and a month if dates are on.
 - A number is padded only if an example has a leading zero, or if it wraps and has the same width in every example. So "9" comes before "10", "11".
 - A word ends where its case changes, as in "RowB" and "FYJan", though it may start with a capital. An accent is part of its letter, even if it's written apart.
@@ -33,7 +32,7 @@ Dividing labels:
 - A cycle's names match whole words, or what's left of one after those shared first letters, in their exact case and spelling. Where two of them match, the longer is read.
 - A label that's repeated goes on repeating.
 - A lone label goes up by one, and other steps aren't rivals. Its letters only count if there's one, or two capitals.
-- A cycle's name that starts before an extension and runs into it is treated as a part of the extension, unless all of that cycle's names end with the same piece of it. A name that's the whole extension may have the dot or not.
+- A cycle's name that's only part of an extension ranks like any other counter in it, so "IMG_1234.mp4" keeps its ending with a cycle of the numbers 1 to 12. One that starts before an extension and runs into it is treated as such a part, unless all of that cycle's names end with the same piece of it. A name that's the whole extension may have the dot or not.
 
 Carries:
 - A cycle carries before the examples show it. A number or a letter widens until they do, so "A98", "A99" goes on to "A100", with "B00" as the rival.
@@ -46,16 +45,18 @@ Carries:
 
 Dates, when the caller turns them on:
 - A date that isn't a counter is fixed text. Inside a cycle's names, a date has the same place in each example if it starts as many words from their ends.
+- A stretch that rule 15 keeps from being a date is read like any other text. A date may start inside any stretch that isn't one, and may then hide a later date. A date that begins with its year is never affected. The letters of a code matter whatever cycles are passed.
 - A name only keeps its number from beginning a date if it starts where a cycle's name may, so the Q4 in "FAQ4 Dec 2024" doesn't. It does so even if it starts with the date's weekday, as a cycle's "Mon 1" does in "Mon 1 Jan 2024".
 - The word of one or two letters before a code's number ends where any word does, and may differ between the examples. So "ReportFY25 Nov 2024" has no date.
+- The day and the month are each padded as the examples show. One that they don't show follows the other, or else is padded unless the month is a name. So "30.1.2024", "31.1.2024" goes on to "1.2.2024". Padding makes no rival. A year has at least four digits, and widens after 9999.
 - Examples that show a day, or a month, both padded and unpadded don't have the same form, so they have no such date. After the first example, a year may be any from 0001 up.
-- A date may have several weekdays. Text between the two that's the same in every example is part of the date's counter.
+- A date may have several weekdays. Text between a date and its weekday that's the same in every example is part of the date's counter.
 - If that text changes and has no letter or digit, the examples are refused even if a cycle of symbols would explain it. If it changes and has one, the weekday is parted. It's then a counter of its own, which no carry passes. All the parted weekdays in a label are read in the first of these ways that applies:
   1. As a cycle's names, if the winner would then have them in time, and only readings that do are tried. In time means that neither the weekday nor its date takes a carry, the date steps by days or working days, and each name that has a weekday has the right one. So "Sun week 1 2024-01-07", "Mon week 2 2024-01-08" goes on to "Tue week 2 2024-01-09".
   2. As following their dates, whatever cycles are passed, if any reading then fits. Such a weekday isn't moving, and neither gives nor takes a carry.
   3. As a cycle's names in time, along with those that have only fixed words before their dates. A weekday that's next to a date then belongs to no farther one. So "W1 Sat run 2024-01-06", "W1 Sun run 2024-01-07", "W2 Mon run 2024-01-08" isn't refused.
 - As a cycle's name, a weekday gives no unshown carry toward its date. So "2024-01-06 09:00 Sat", "2024-01-07 10:00 Sun" goes on to "2024-01-08 11:00 Mon".
-- A weekday that's right for the dates on both sides of it belongs to the one that has no other. If neither has, it belongs to the nearer, or the earlier if they're as near, and if both have, to the later. So the lone "Mon 1 Jan 2024 - Mon 8 Jan 2024" goes on to "Mon 1 Jan 2024 - Tue 9 Jan 2024".
+- A weekday belongs to just one date. If it's right for the dates on both sides of it, that's the one that has no other. If neither has, it belongs to the nearer, or the earlier if they're as near, and if both have, to the later. So the lone "Mon 1 Jan 2024 - Mon 8 Jan 2024" goes on to "Mon 1 Jan 2024 - Tue 9 Jan 2024".
 - If it suits more dates, only the nearest on each side is considered. If they're all on one side, it belongs to the nearest that has no other weekday, or else the last. Weekdays in front of all the dates that they suit choose first, from right to left, and then the rest from left to right. A date on a weekday's right has another already if it's the nearest one that a later weekday suits on its left.
 - A date's weekday counts as a cycle's name in rules 8 and 10, whatever cycles are passed. So "2024-01-01.Mon" goes on to "2024-01-02.Tue".
 - A moving date takes no carry. In ties 1 and 3, one that takes an unshown carry ranks as a ready-made cycle that doesn't carry. So it takes such a carry from a caller's cycle before any number does. It isn't counted among the cycles in use if that cycle changes an extension which should be kept.

@@ -1,6 +1,14 @@
 // The examples that README.md starts with. Its limits are tested along with their rules.
 
+import series
 import ./helpers { no_cycles, with_calendar }
+
+test "the README's program prints what its comments say" {
+  fit = series.infer(["Q3 2024", "Q4 2024"], [series.quarters])
+  expect fit.best().later(2).join(", ") == "Q1 2025, Q2 2025"
+  expect fit.best().earlier(3).join(", ") == "Q2 2024, Q1 2024, Q4 2023"
+  expect fit is :ambiguous(_, rival) and rival.later(2).join(", ") == "Q1 2024, Q2 2024"
+}
 
 test "the README's table is right" {
   expect no_cycles.best("IMG_998.jpg|IMG_999.jpg").later(2).join(", ")
