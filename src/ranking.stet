@@ -18,7 +18,8 @@ pub data Site {
 }
 
 // Returns what it costs for a carry to pass some fixed text. Its distance is all the characters
-// that it passes, less those that the year rule leaves out.
+// that it passes, less those that the year rule leaves out. Those may include the space before this
+// text, which has its own piece, so only the sum along a whole carry is a distance.
 pub fn cost_of_passing(text: Str, left_out: Size) -> Cost {
   Cost { carries: CarryCost { distance: unicode.grapheme_count(text) - left_out } }
 }
